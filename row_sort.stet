@@ -21,6 +21,17 @@ pub fn group_by_row(row_count: Size, rows: [Size], columns: [Size]) -> Rows {
   Rows { offsets, cells }
 }
 
+// As `group_by_row`, with each row in order of column. Equal positions stay in the order given.
+// Rows are sorted one at a time, so neither time nor memory depends on how wide the matrix is.
+pub fn sort_by_row_and_column(row_count: Size, rows: [Size], columns: [Size]) -> Rows {
+  var sorted = group_by_row(row_count, rows, columns)
+  for row in 0..row_count {
+    sorted.cells[sorted.offsets[row]..sorted.offsets[row + 1]].sort_by_int(cell => cell.column)
+  }
+
+  sorted
+}
+
 fn row_offsets(row_count: Size, rows: [Size]) -> List<Size> {
   var offsets = List<Size>.filled(row_count + 1, 0)
   for row in rows { offsets[row + 1] += 1 }

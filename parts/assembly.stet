@@ -1,0 +1,93 @@
+// Assembly has two halves. The first sorts the triples' positions to find each one's slot, and the
+// second puts the values there.
+
+part of csr
+
+// The triple at `index` in the list has a position that the shape doesn't.
+pub data TripleOutside { index: Int, row: Int, column: Int, shape: Shape }
+
+TripleOutside is Shown {
+  fn text(self) -> Text {
+    "triple {@index} is at ({@row}, {@column}), outside a {@shape} matrix"
+  }
+}
+
+// What sorting found out about a list of triples, apart from their values.
+type Plan {
+  pattern: Frozen<Pattern>,
+
+  // For each slot, the first triple at its position.
+  firsts: List<Size>,
+
+  // For each triple, the slot that it's added to, or `no_slot` if it's one of `firsts`.
+  repeat_slots: List<Int>,
+}
+
+const no_slot = -1
+
+// Builds a matrix from triples in any order. Those that share a position are combined in the order
+// given, so values a, b and c become add(add(a, b), c).
+pub fn Matrix.assemble<T: Owned + Copy, E>(
+  shape: Shape,
+  triples: [Triple<T>],
+  add: fn(T, T) -> T fails E,
+) -> Matrix<T> fails TripleOutside | E {
+  Plan.new(shape, triples).fill(triples, add)
+}
+
+fn Plan.new<T>(shape: Shape, triples: [Triple<T>]) -> Plan fails TripleOutside {
+  var rows = List<Size>(), columns = List<Size>()
+  rows.reserve_exact(triples.size)
+  columns.reserve_exact(triples.size)
+  for index, triple in triples {
+    if not shape.has(triple.row, triple.column) {
+      fail TripleOutside { index, row: triple.row, column: triple.column, shape }
+    }
+
+    rows.push(triple.row)
+    columns.push(triple.column)
+  }
+
+  Plan.of_positions(shape, rows, columns)
+}
+
+// Gives each distinct position a slot.
+fn Plan.of_positions(shape: Shape, rows: [Size], columns: [Size]) -> Plan {
+  sorted = row_sort.sort_by_row_and_column(shape.rows, rows, columns)
+  var offsets: List<Size> = [0], slot_columns = List<Size>(), firsts = List<Size>()
+  var repeat_slots = List.filled(rows.size, no_slot)
+  for row in 0..shape.rows {
+    start = sorted.offsets[row]
+    for at in start..sorted.offsets[row + 1] {
+      cell = sorted.cells[at]
+      if at > start and sorted.cells[at - 1].column == cell.column {
+        repeat_slots[cell.source] = firsts.size - 1
+      } else {
+        slot_columns.push(cell.column)
+        firsts.push(cell.source)
+      }
+    }
+
+    offsets.push(firsts.size)
+  }
+
+  Plan {
+    pattern: Frozen.of(Pattern { shape, offsets, columns: slot_columns }),
+    firsts,
+    repeat_slots,
+  }
+}
+
+// Starting each slot from its first triple means that T needs no zero.
+fn Plan.fill<T: Owned + Copy, E>(
+  self,
+  triples: [Triple<T>],
+  add: fn(T, T) -> T fails E,
+) -> Matrix<T> fails E {
+  var values = @firsts.map(index => triples[index].value)
+  for index, slot in @repeat_slots {
+    if slot != no_slot { values[slot] = add(values[slot], triples[index].value) }
+  }
+
+  Matrix { pattern: @pattern, slot_values: values }
+}
