@@ -12,9 +12,28 @@ TripleOutside is Shown {
   }
 }
 
-// What sorting found out about a list of triples, apart from their values.
-type Plan {
+// The first way in which some triples differ from those that a plan was made for.
+pub type PlanMismatch = triple_count(planned: Size, given: Size) | moved(index: Int)
+
+PlanMismatch is Shown {
+  fn text(self) -> Text {
+    match self {
+      :triple_count(planned, given) => {
+        "the plan is for {planned.with_noun("triple", "triples")}, but was given {given}"
+      }
+      :moved(index) => "triple {index} isn't at the position that the plan was made for"
+    }
+  }
+}
+
+// Remembers where each triple in a list goes, so that new values can be assembled without sorting.
+// It holds no values, so one plan serves any value type and any addition.
+pub type Plan {
   pattern: Frozen<Pattern>,
+
+  // The position of each triple. They're kept whole, since a hash could let a changed one through.
+  rows: List<Size>,
+  columns: List<Size>,
 
   // For each slot, the first triple at its position.
   firsts: List<Size>,
@@ -35,7 +54,8 @@ pub fn Matrix.assemble<T: Owned + Copy, E>(
   Plan.new(shape, triples).fill(triples, add)
 }
 
-fn Plan.new<T>(shape: Shape, triples: [Triple<T>]) -> Plan fails TripleOutside {
+// Makes a plan for the triples' positions. Their values are ignored.
+pub fn Plan.new<T>(shape: Shape, triples: [Triple<T>]) -> Plan fails TripleOutside {
   var rows = List<Size>(), columns = List<Size>()
   rows.reserve_exact(triples.size)
   columns.reserve_exact(triples.size)
@@ -51,8 +71,27 @@ fn Plan.new<T>(shape: Shape, triples: [Triple<T>]) -> Plan fails TripleOutside {
   Plan.of_positions(shape, rows, columns)
 }
 
+// Returns what `Matrix.assemble` would, in time proportional to the number of triples. They must
+// have the positions that the plan was made for, in the same order. If they don't, this fails
+// before it calls `add`.
+pub fn Plan.refill<T: Owned + Copy, E>(
+  self,
+  triples: [Triple<T>],
+  add: fn(T, T) -> T fails E,
+) -> Matrix<T> fails PlanMismatch | E {
+  @check_positions(triples)
+  @fill(triples, add)
+}
+
+fn Plan.check_positions<T>(self, triples: [Triple<T>]) fails PlanMismatch {
+  if triples.size != @rows.size { fail :triple_count(planned: @rows.size, given: triples.size) }
+  for index, triple in triples {
+    if triple.row != @rows[index] or triple.column != @columns[index] { fail :moved(index) }
+  }
+}
+
 // Gives each distinct position a slot.
-fn Plan.of_positions(shape: Shape, rows: [Size], columns: [Size]) -> Plan {
+fn Plan.of_positions(shape: Shape, take rows: List<Size>, take columns: List<Size>) -> Plan {
   sorted = row_sort.sort_by_row_and_column(shape.rows, rows, columns)
   var offsets: List<Size> = [0], slot_columns = List<Size>(), firsts = List<Size>()
   var repeat_slots = List.filled(rows.size, no_slot)
@@ -73,6 +112,8 @@ fn Plan.of_positions(shape: Shape, rows: [Size], columns: [Size]) -> Plan {
 
   Plan {
     pattern: Frozen.of(Pattern { shape, offsets, columns: slot_columns }),
+    rows,
+    columns,
     firsts,
     repeat_slots,
   }

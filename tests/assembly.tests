@@ -1,9 +1,6 @@
 import csr { Matrix, Shape, Triple, TripleOutside }
 import random
-import ./model { Dense, Extent, Spots, expect_same, plus, triples_in }
-
-fn at(row: Int, column: Int, value: Int) -> Triple<Int> { Triple { row, column, value } }
-fn sum(a: Int, b: Int) -> Int { a + b }
+import ./model { Dense, Extent, Spots, at, expect_same, plus, sum, triples_in }
 
 const three_by_four = Shape { rows: 3, columns: 4 }
 

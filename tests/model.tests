@@ -7,6 +7,10 @@ import csr { Matrix, Shape, Triple }
 
 pub fn plus(a: Text, b: Text) -> Text { "({a}+{b})" }
 
+// These two are for examples that are written out by hand.
+pub fn at(row: Int, column: Int, value: Int) -> Triple<Int> { Triple { row, column, value } }
+pub fn sum(a: Int, b: Int) -> Int { a + b }
+
 // There are few rows and columns, so that positions often coincide.
 pub type Extent = Int where 0 <= it <= 5
 pub type Spots = List<(u8, u8)>
