@@ -6,9 +6,9 @@
 
 pub module
 
-import ./row_sort { Cell }
+import ./row_sort
 
-part parts/assembly
+part parts/assembly, parts/transposition
 
 pub data Shape { rows: Size, columns: Size }
 

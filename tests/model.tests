@@ -39,6 +39,13 @@ pub fn Dense.assemble(shape: Shape, triples: [Triple<Text>]) -> Dense {
   })
 }
 
+// Returns the same table in both forms.
+pub fn sample(rows: Extent, columns: Extent, spots: Spots, name: Str) -> (Matrix<Text>, Dense) {
+  shape = Shape { rows, columns }
+  triples = triples_in(shape, spots, name)
+  (Matrix.assemble(shape, triples, plus), Dense.assemble(shape, triples))
+}
+
 // Adds from left to right.
 pub fn total(terms: [Text]) -> Text? {
   var sum = copy try terms.first()
