@@ -8,7 +8,7 @@ pub module
 
 import ./row_sort
 
-part parts/assembly, parts/transposition
+part parts/assembly, parts/transposition, parts/builder, parts/stacking
 
 pub data Shape { rows: Size, columns: Size }
 

@@ -1,0 +1,64 @@
+import csr { Matrix, Shape, StackError }
+import ./model { Dense, Extent, Spots, at, expect_same, sample, sum }
+
+type Blocks = List<(Extent, Spots)> where 1 <= it.size <= 4
+
+test "a vertical stack has each block's rows in turn" (columns: Extent, blocks: Blocks) {
+  var matrices = List<Matrix<Text>>(), cells = List<List<Text?>>()
+  for index, (rows, spots) in blocks {
+    (matrix, dense) = sample(rows, columns, spots, "b{index}_")
+    matrices.push(matrix)
+    cells.extend(dense.cells)
+  }
+
+  expected = Dense { shape: Shape { rows: cells.size, columns }, cells }
+  expect_same(Matrix.stack_vertically(matrices), expected)
+}
+
+test "a horizontal stack joins the blocks' rows" (rows: Extent, blocks: Blocks) {
+  var matrices = List<Matrix<Text>>(), cells = List.filled(rows, List<Text?>())
+  for index, (columns, spots) in blocks {
+    (matrix, dense) = sample(rows, columns, spots, "b{index}_")
+    matrices.push(matrix)
+    for row in 0..rows { cells[row].extend(dense.cells[row]) }
+  }
+
+  expected = Dense { shape: Shape { rows, columns: blocks.sum(block => Int(block.0)) }, cells }
+  expect_same(Matrix.stack_horizontally(matrices), expected)
+}
+
+fn blank(rows: Size, columns: Size) -> Matrix<Int> {
+  Matrix.assemble(Shape { rows, columns }, [], sum)
+}
+
+test "the first block that doesn't line up is named" {
+  blocks = [blank(2, 3), blank(2, 4), blank(0, 3)]
+  first = Shape { rows: 2, columns: 3 }
+  expect Matrix.stack_vertically(blocks) fails StackError.misfit(
+    1,
+    Shape { rows: 2, columns: 4 },
+    first,
+  )
+  expect Matrix.stack_horizontally(blocks) fails StackError.misfit(
+    2,
+    Shape { rows: 0, columns: 3 },
+    first,
+  )
+}
+
+expect Matrix<Int>.stack_vertically([]) fails StackError.no_blocks
+expect Matrix<Int>.stack_horizontally([]) fails StackError.no_blocks
+
+test "a stack can be as wide as a Size allows, and no wider" {
+  one = Matrix.assemble(Shape { rows: 1, columns: 1 }, [at(0, 0, 7)], sum)
+  widest = Matrix.stack_horizontally([blank(1, (1 << 56) - 1), one])
+  expect widest.triples() == [at(0, (1 << 56) - 1, 7)]
+  expect Matrix.stack_horizontally([widest, one]) fails StackError.too_large
+}
+
+test "each refusal has a message" {
+  misfit = StackError.misfit(2, Shape { rows: 0, columns: 3 }, Shape { rows: 2, columns: 3 })
+  expect "{misfit}" == "block 2 is 0 by 3, and block 0 is 2 by 3"
+  expect "{StackError.no_blocks}" == "there are no blocks to stack"
+  expect "{StackError.too_large}" == "the stack would have more than 2^56 rows or columns"
+}
