@@ -8,7 +8,7 @@ pub module
 
 import ./row_sort
 
-part parts/assembly, parts/transposition, parts/builder, parts/stacking
+part parts/assembly, parts/transposition, parts/builder, parts/stacking, parts/extraction
 
 pub data Shape { rows: Size, columns: Size }
 
