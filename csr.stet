@@ -8,7 +8,12 @@ pub module
 
 import ./row_sort
 
-part parts/assembly, parts/transposition, parts/builder, parts/stacking, parts/extraction
+part parts/assembly
+part parts/transposition
+part parts/builder
+part parts/stacking
+part parts/extraction
+part parts/products
 
 pub data Shape { rows: Size, columns: Size }
 

@@ -1,6 +1,6 @@
 import csr { Matrix, Shape, Triple, TripleOutside }
 import random
-import ./model { Dense, Extent, Spots, at, expect_same, plus, sum, triples_in }
+import ./model { Dense, Extent, Overflow, Spots, at, expect_same, plus, sum, triples_in }
 
 const three_by_four = Shape { rows: 3, columns: 4 }
 
@@ -57,8 +57,6 @@ test "width costs no memory" {
   matrix = Matrix.assemble(Shape { rows: 1, columns: 1 << 56 }, [at(0, last, 1), at(0, 0, 2)], sum)
   expect matrix.triples() == [at(0, 0, 2), at(0, last, 1)]
 }
-
-data Overflow {}
 
 test "a failure of the caller's addition is passed on" {
   triples = [at(0, 0, Int.max_value()), at(0, 0, 1)]
