@@ -1,0 +1,93 @@
+// Runs each operation on millions of triples, checks its answer, and prints how long it took.
+
+import csr { Matrix, Plan, Shape, Triple }
+import random
+
+const side = 1_000_000
+
+fn plus(a: Int, b: Int) -> Int { a + b }
+fn times(a: Int, b: Int) -> Int { a * b }
+
+fn timed<R, E>(label: Str, work: fn() -> R fails E) -> R fails E {
+  start = Clock.monotonic()
+  answer = work()
+  Console.print("  {label.pad_end(20)} {(Clock.monotonic() - start).ms()} ms")
+  answer
+}
+
+fn check(label: Str, holds: Bool) {
+  if not holds { panic("{label} gave a wrong answer") }
+}
+
+fn apply(matrix: Matrix<Int>, vector: [Int]) -> List<Int> {
+  matrix.multiply_vector(vector, 0, plus, times)
+}
+
+// A mesh of squares, each of which couples its four corners, as in a finite element model.
+fn mesh_triples(edit rng: random.Rng) -> List<Triple<Int>> {
+  width = side.isqrt()
+  var triples = List<Triple<Int>>()
+  for y in 0..width - 1 {
+    for x in 0..width - 1 {
+      corner = y * width + x
+      corners = [corner, corner + 1, corner + width, corner + width + 1]
+      for row in corners {
+        for column in corners { triples.push(Triple { row, column, value: rng.below(100) }) }
+      }
+    }
+  }
+
+  triples
+}
+
+fn scattered_triples(edit rng: random.Rng, count: Int, rows: Int) -> List<Triple<Int>> {
+  List.filled_by(count, _ => {
+    Triple { row: rng.below(rows), column: rng.below(side), value: rng.below(100) }
+  })
+}
+
+// Answers are checked by their products with a random vector, which a misplaced value would change.
+fn try_everything(name: Str, triples: [Triple<Int>], vector: [Int]) {
+  Console.print("{name}: {triples.size.with_commas()} triples")
+  shape = Shape { rows: side, columns: side }
+  var expected = List.filled(side, 0), expected_transposed = List.filled(side, 0)
+  for triple in triples {
+    expected[triple.row] += triple.value * vector[triple.column]
+    expected_transposed[triple.column] += triple.value * vector[triple.row]
+  }
+
+  matrix = timed("assemble", () => Matrix.assemble(shape, triples, plus))
+  check("assemble", timed("multiply_vector", () => apply(matrix, vector)) == expected)
+
+  plan = timed("Plan.new", () => Plan.new(shape, triples))
+  check("refill", timed("refill", () => plan.refill(triples, plus)) == matrix)
+
+  transposed = timed("transposed", () => matrix.transposed())
+  check("transposed", apply(transposed, vector) == expected_transposed)
+
+  blocks = [matrix, transposed]
+  tall = timed("stack_vertically", () => Matrix.stack_vertically(blocks))
+  check("submatrix", timed("submatrix", () => tall.submatrix(side, 0, shape)) == transposed)
+  wide = timed("stack_horizontally", () => Matrix.stack_horizontally(blocks))
+  check("stack_horizontally", wide.submatrix(0, side, shape) == transposed)
+
+  backward = List.filled_by(side, i => side - 1 - i)
+  flipped = timed("select_rows", () => matrix.select_rows(backward))
+  check("select_rows", apply(flipped, vector) == expected.reversed())
+  mirrored = timed("select_columns", () => matrix.select_columns(backward))
+  check("select_columns", apply(mirrored, vector.reversed()) == expected)
+
+  product = timed("multiply", () => matrix.multiply(matrix, plus, times))
+  check("multiply", apply(product, vector) == apply(matrix, expected))
+  Console.print(
+    "  {matrix.entry_count().with_commas()} entries, and {product.entry_count().with_commas()} in the square"
+  )
+}
+
+fn main() {
+  var rng = random.new(1)
+  vector = List.filled_by(side, _ => rng.below(1000))
+  try_everything("mesh", mesh_triples(edit rng), vector)
+  try_everything("scattered", scattered_triples(edit rng, 5_000_000, side), vector)
+  try_everything("four long rows", scattered_triples(edit rng, 5_000_000, 4), vector)
+}
