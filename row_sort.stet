@@ -14,6 +14,10 @@ pub fn group_by_row(row_count: Size, rows: [Size], columns: [Size]) -> Rows {
   var next = copy offsets
   var cells = List.filled(rows.size, Cell { column: 0, source: 0 })
   for source, row in rows {
+    // Scattered rows miss the cache twice, so each miss is started some passes early.
+    if rows.get(source + 32) is some(later) { next.prefetch(later) }
+    if rows.get(source + 16) is some(later) { cells.prefetch(next[later]) }
+
     cells[next[row]] = Cell { column: columns[source], source }
     next[row] += 1
   }

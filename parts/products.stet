@@ -49,6 +49,7 @@ fn Matrix.multiply_in_lanes<T: Owned, U: Owned, V: Owned + Copy, E>(
     start = builder.columns.size
     sums.clear()
     for left_slot in @pattern.offsets[row]..@pattern.offsets[row + 1] {
+      prefetch_rows(@pattern.columns[left_slot..], right, lanes)
       inner = @pattern.columns[left_slot]
       for right_slot in right.pattern.offsets[inner]..right.pattern.offsets[inner + 1] {
         term = times(@slot_values[left_slot], right.slot_values[right_slot])
@@ -67,6 +68,16 @@ fn Matrix.multiply_in_lanes<T: Owned, U: Owned, V: Owned + Copy, E>(
   }
 
   builder.finish()
+}
+
+// `upcoming` lists the rows of `right` that will be read next. If they're scattered, each one
+// misses the cache for its offset and then for its entries, so those are fetched in two stages.
+inline fn prefetch_rows<U: Owned>(upcoming: [Size], right: Matrix<U>, lanes: [Size]) {
+  if upcoming.size <= 12 { return }
+  right.pattern.offsets.prefetch(upcoming[12])
+  start = right.pattern.offsets[upcoming[6]]
+  lanes.prefetch(start)
+  right.slot_values.prefetch(start)
 }
 
 // Numbers the distinct columns from 0. Returns each one's number, and how many there are.
