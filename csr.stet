@@ -6,7 +6,7 @@
 
 pub module
 
-import ./row_sort
+import ./row_sort { are_offsets }
 
 part parts/assembly
 part parts/transposition
@@ -30,11 +30,15 @@ pub data Triple<T> { row: Int, column: Int, value: T }
 
 // Where a matrix has entries. Row r has the slots offsets[r]..offsets[r + 1].
 type Pattern { shape: Shape, offsets: List<Size>, columns: List<Size> }
+  claim are_offsets(@offsets, @shape.rows, @columns.size)
+  claim every column in @columns { column < @shape.columns }
+  claim every row in 0..@shape.rows { increases(@columns, @offsets[row], @offsets[row + 1]) }
 
 Pattern is Equal
 
 // The pattern is frozen so that a plan can share it with every matrix that it fills.
 pub type Matrix<T: Owned> { pattern: Frozen<Pattern>, slot_values: List<T> }
+  claim @slot_values.size == @pattern.columns.size
 
 Matrix is Equal
 
@@ -90,8 +94,30 @@ fn Pattern.first_slot_from(self, row: Int, column: Int) -> Int {
 
 // Returns the row of each slot.
 fn Pattern.slot_rows(self) -> List<Size> {
+  claim result.size == @columns.size
+  claim every slot, row in result { @row_has_slot(row, slot) }
+
   var rows = List<Size>()
   rows.reserve_exact(@columns.size)
-  for row in 0..@shape.rows { rows.grow_to(@offsets[row + 1], row) }
+  for row in 0..@shape.rows {
+    invariant rows.size == @offsets[row]
+    invariant every slot, r in rows { @row_has_slot(r, slot) }
+
+    rows.grow_to(@offsets[row + 1], row)
+  }
+
   rows
+}
+
+spec fn Pattern.row_has_slot(self, row: Int, slot: Int) -> Bool {
+  0 <= row < @shape.rows and @offsets[row] <= slot < @offsets[row + 1]
+}
+
+// The columns in start..end strictly increase.
+spec fn increases(columns: [Size], start: Int, end: Int) -> Bool {
+  require 0 <= start, end <= columns.size
+
+  every j in start..end {
+    every i in start..j { columns[i] < columns[j] }
+  }
 }

@@ -11,6 +11,10 @@ pub fn group_by_row(row_count: Size, rows: [Size], columns: [Size]) -> Rows {
   require rows.size == columns.size
   claim are_offsets(result.offsets, row_count, rows.size) and result.cells.size == rows.size
   claim are_in_their_rows(result.offsets, result.cells, row_count, rows, columns)
+  claim every cell in result.cells {
+    cell.source < rows.size and cell.column == columns[cell.source]
+  }
+
   claim has_every_source(result.cells)
   claim are_in_given_order(result.offsets, result.cells, row_count)
 
@@ -48,6 +52,13 @@ pub fn group_by_row(row_count: Size, rows: [Size], columns: [Size]) -> Rows {
     spec places = places + [next[row]]
     cells[next[row]] = Cell { column: columns[source], source }
     next[row] += 1
+  }
+
+  prove every at in 0..cells.size {
+    cells[at].source < rows.size and cells[at].column == columns[cells[at].source]
+  } by {
+    r = row_of(offsets, row_count, at)
+    prove offsets[r] <= at < offsets[r + 1]
   }
 
   Rows { offsets, cells }
@@ -120,6 +131,15 @@ pub spec fn are_offsets(offsets: [Size], row_count: Int, total: Int) -> Bool {
     and every j in 0..offsets.size {
       every i in 0..j { offsets[i] <= offsets[j] }
     }
+}
+
+// The run that an item is in, among the first `row_count`.
+pub spec fn row_of(offsets: [Size], row_count: Int, at: Int) -> Int {
+  require 0 <= row_count < offsets.size, offsets[0] <= at < offsets[row_count]
+  decreases row_count
+  claim 0 <= result < row_count and offsets[result] <= at < offsets[result + 1]
+
+  if offsets[row_count - 1] <= at { row_count - 1 } else { row_of(offsets, row_count - 1, at) }
 }
 
 // Each cell stands for a position of the input, and is in that position's row.

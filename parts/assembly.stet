@@ -41,6 +41,7 @@ pub type Plan {
   // For each triple, the slot that it's added to, or `no_slot` if it's one of `firsts`.
   repeat_slots: List<Int>,
 }
+  claim @firsts.size == @pattern.columns.size
 
 const no_slot = -1
 
@@ -60,6 +61,9 @@ pub fn Plan.new<T>(shape: Shape, triples: [Triple<T>]) -> Plan fails TripleOutsi
   rows.reserve_exact(triples.size)
   columns.reserve_exact(triples.size)
   for index, triple in triples {
+    invariant rows.size == index and columns.size == index
+    invariant every column in columns { column < shape.columns }
+
     if not shape.has(triple.row, triple.column) {
       fail TripleOutside { index, row: triple.row, column: triple.column, shape }
     }
@@ -92,12 +96,28 @@ fn Plan.check_positions<T>(self, triples: [Triple<T>]) fails PlanMismatch {
 
 // Gives each distinct position a slot.
 fn Plan.of_positions(shape: Shape, take rows: List<Size>, take columns: List<Size>) -> Plan {
+  proved require every column in columns { column < shape.columns }
+
   sorted = row_sort.sort_by_row_and_column(shape.rows, rows, columns)
   var offsets: List<Size> = [0], slot_columns = List<Size>(), firsts = List<Size>()
   var repeat_slots = List.filled(rows.size, no_slot)
   for row in 0..shape.rows {
+    invariant firsts.size == slot_columns.size and are_offsets(offsets, row, firsts.size)
+    invariant every column in slot_columns { column < shape.columns }
+    invariant every r in 0..row { increases(slot_columns, offsets[r], offsets[r + 1]) }
+
     start = sorted.offsets[row]
     for at in start..sorted.offsets[row + 1] {
+      invariant firsts.size == slot_columns.size and offsets[row] <= firsts.size
+      invariant every column in slot_columns { column < shape.columns }
+      invariant every r in 0..row { increases(slot_columns, offsets[r], offsets[r + 1]) }
+      invariant increases(slot_columns, offsets[row], firsts.size)
+      invariant if at == start {
+        firsts.size == offsets[row]
+      } else {
+        firsts.size > offsets[row] and slot_columns[firsts.size - 1] == sorted.cells[at - 1].column
+      }
+
       cell = sorted.cells[at]
       if at > start and sorted.cells[at - 1].column == cell.column {
         repeat_slots[cell.source] = firsts.size - 1

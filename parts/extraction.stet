@@ -62,21 +62,60 @@ pub fn Matrix.select_columns<T: Owned + Copy>(self, columns: [Int]) -> Matrix<T>
     fail :no_such_column(column, shape)
   }
 
-  // This is a Map because the matrix may be too wide for a list with an item for each column.
-  var new_columns = Map<Int, List<Size>>()
-  for index, column in columns { new_columns.get_or_insert(column, []).push(index) }
-
+  places = places_of(columns)
   var builder = Builder<T>.new(Shape { rows: shape.rows, columns: columns.size }, 0)
   var entries = List<Entry<T>>()
   for row in 0..shape.rows {
+    invariant builder.shape == Shape { rows: shape.rows, columns: columns.size }
+    invariant builder.row() == row and builder.row_start() == builder.columns.size
+
     entries.clear()
     for slot in @pattern.offsets[row]..@pattern.offsets[row + 1] {
-      targets = new_columns.get(@pattern.columns[slot]) else continue
-      for column in targets { entries.push(Entry { column, value: @slot_values[slot] }) }
+      invariant entries.all_distinct(entry => entry.column)
+      invariant every entry in entries {
+        entry.column < columns.size
+          and slot > @pattern.offsets[row]
+          and columns[entry.column] <= @pattern.columns[slot - 1]
+      }
+
+      targets = places.get(@pattern.columns[slot]) else continue
+      add_copies(edit entries, targets, @slot_values[slot])
     }
 
     builder.add_unsorted_row(edit entries)
   }
 
   builder.finish()
+}
+
+fn add_copies<T: Owned + Copy>(edit entries: List<Entry<T>>, columns: [Size], value: T) {
+  for column in columns { entries.push(Entry { column, value }) }
+}
+
+// Returns the indexes at which each column appears in the list. This is a Map because a matrix may
+// be too wide for a list with an item for each of its columns.
+fn places_of(columns: [Int]) -> Map<Int, List<Size>> {
+  claim are_places(result, columns, columns.size)
+
+  var places = Map<Int, List<Size>>()
+  for index, column in columns {
+    invariant are_places(places, columns, index)
+
+    places.get_or_insert(column, []).push(index)
+  }
+
+  places
+}
+
+// The map has each of the first `count` indexes exactly once, under the column that's there.
+spec fn are_places(places: Map<Int, List<Size>>, columns: [Int], count: Int) -> Bool {
+  require count <= columns.size
+
+  (every column, indexes in places {
+    increases(indexes, 0, indexes.size)
+      and every index in indexes { index < count and columns[index] == column }
+  })
+    and every index in 0..count {
+      places.get(columns[index]) is some(indexes) and indexes.has(index)
+    }
 }

@@ -39,35 +39,86 @@ fn Matrix.multiply_in_lanes<T: Owned, U: Owned, V: Owned + Copy, E>(
   add: fn(V, V) -> V fails E,
   times: fn(T, U) -> V fails E,
 ) -> Matrix<V> fails E {
-  var builder = Builder<V>.new(Shape { rows: @shape().rows, columns: right.shape().columns }, 0)
-  var sums = List<Entry<V>>()
+  proved require are_lanes(lanes, lane_count, right.pattern.columns)
 
-  // Each lane's latest sum is sums[marks[lane] - start]. A mark below `start` is left over from an
-  // earlier row, so the marks never need clearing.
-  var marks = List.filled(lane_count, -1)
+  var builder = Builder<V>.new(Shape { rows: @shape().rows, columns: right.shape().columns }, 0)
+  var sums = RowSums<V>.new(right.pattern, lanes, lane_count)
   for row in 0..@shape().rows {
-    start = builder.columns.size
-    sums.clear()
+    invariant builder.shape == Shape { rows: @shape().rows, columns: right.shape().columns }
+    invariant builder.row() == row and builder.row_start() == builder.columns.size
+    invariant identical(sums.right, right.pattern)
+
     for left_slot in @pattern.offsets[row]..@pattern.offsets[row + 1] {
       prefetch_rows(@pattern.columns[left_slot..], right, lanes)
       inner = @pattern.columns[left_slot]
       for right_slot in right.pattern.offsets[inner]..right.pattern.offsets[inner + 1] {
-        term = times(@slot_values[left_slot], right.slot_values[right_slot])
-        lane = lanes[right_slot]
-        if marks[lane] >= start {
-          at = marks[lane] - start
-          sums[at].value = add(sums[at].value, term)
-        } else {
-          marks[lane] = start + sums.size
-          sums.push(Entry { column: right.pattern.columns[right_slot], value: term })
-        }
+        sums.add_term(
+          right_slot,
+          times(@slot_values[left_slot], right.slot_values[right_slot]),
+          add,
+        )
       }
     }
 
-    builder.add_unsorted_row(edit sums)
+    sums.move_to(edit builder)
   }
 
   builder.finish()
+}
+
+// The sums so far in one row of a product. A lane's sum is entries[marks[lane] - start]. A mark
+// below `start` is left over from an earlier row, so the marks never need clearing.
+type RowSums<V: Owned> {
+  right: Frozen<Pattern>,
+  lanes: [Size],
+  marks: List<Int>,
+  start: Int,
+  entries: List<Entry<V>>,
+}
+  claim are_lanes(@lanes, @marks.size, @right.columns)
+  claim every mark in @marks { mark < @start + @entries.size }
+  claim every entry in @entries { entry.column < @right.shape.columns }
+  claim @entries.all_distinct(entry => entry.column)
+  claim every slot, lane in @lanes {
+    if @marks[lane] >= @start {
+      @entries[@marks[lane] - @start].column == @right.columns[slot]
+    } else {
+      every entry in @entries { entry.column != @right.columns[slot] }
+    }
+  }
+
+fn RowSums.new(right: Frozen<Pattern>, lanes: [Size], lane_count: Size) -> RowSums<V> {
+  from lanes
+  proved require are_lanes(lanes, lane_count, right.columns)
+
+  RowSums { right, lanes, marks: List.filled(lane_count, -1), start: 0, entries: [] }
+}
+
+// Adds a term to the sum for the column that a slot of the right factor is in.
+inline fn RowSums.add_term<V: Owned, E>(
+  edit self,
+  slot: Int,
+  take term: V,
+  add: fn(V, V) -> V fails E,
+) fails E {
+  lane = @lanes[slot]
+  if @marks[lane] >= @start {
+    at = @marks[lane] - @start
+    @entries[at].value = add(@entries[at].value, term)
+  } else {
+    @marks[lane] = @start + @entries.size
+    @entries.push(Entry { column: @right.columns[slot], value: term })
+  }
+}
+
+// Writes the row, and gets ready for the next one.
+fn RowSums.move_to<V: Owned + Copy>(edit self, edit builder: Builder<V>) {
+  proved require builder.row_start() == builder.columns.size
+    and builder.shape.columns == @right.shape.columns
+
+  builder.add_unsorted_row(edit @entries)
+  @start += @entries.size
+  @entries.clear()
 }
 
 // `upcoming` lists the rows of `right` that will be read next. If they're scattered, each one
@@ -82,9 +133,15 @@ inline fn prefetch_rows<U: Owned>(upcoming: [Size], right: Matrix<U>, lanes: [Si
 
 // Numbers the distinct columns from 0. Returns each one's number, and how many there are.
 fn number_distinct(columns: [Size]) -> (List<Size>, Size) {
+  claim are_lanes(result.0, result.1, columns)
+
   var numbers = Map<Size, Size>(), lanes = List<Size>()
   lanes.reserve_exact(columns.size)
-  for column in columns {
+  for at, column in columns {
+    invariant are_lanes(lanes, numbers.size, columns[..at])
+    invariant every i in 0..at { numbers.get(columns[i]) == lanes[i] }
+    invariant every key, _ in numbers { columns[..at].has(key) }
+
     unused = numbers.size
     lanes.push(numbers.get_or_insert(column, unused))
   }
@@ -117,4 +174,12 @@ pub fn Matrix.multiply_vector<T: Owned, U, V: Owned + Copy, E>(
   }
 
   sums
+}
+
+spec fn are_lanes(lanes: [Size], lane_count: Int, columns: [Size]) -> Bool {
+  lanes.size == columns.size
+    and (every lane in lanes { lane < lane_count })
+    and every i in 0..lanes.size {
+      every j in 0..lanes.size { (lanes[i] == lanes[j]) == (columns[i] == columns[j]) }
+    }
 }

@@ -22,8 +22,16 @@ StackError is Shown {
 pub fn Matrix.stack_vertically<T: Owned + Copy>(blocks: [Matrix<T>]) -> Matrix<T> fails StackError {
   (columns, rows) = stack_extents(blocks, shape => shape.columns, shape => shape.rows)
   var builder = Builder<T>.new(Shape { rows, columns }, blocks.sum(block => block.entry_count()))
-  for block in blocks {
+  for index, block in blocks {
+    invariant builder.shape == Shape { rows, columns }
+      and builder.row_start() == builder.columns.size
+    invariant builder.row() == total_rows(blocks[..index])
+
     for row in 0..block.shape().rows {
+      invariant builder.shape == Shape { rows, columns }
+        and builder.row_start() == builder.columns.size
+      invariant builder.row() == total_rows(blocks[..index]) + row
+
       builder.copy_row(block, row, 0)
       builder.end_row()
     }
@@ -38,8 +46,15 @@ pub fn Matrix.stack_horizontally<T: Owned + Copy>(blocks: [Matrix<T>]) -> Matrix
   (rows, columns) = stack_extents(blocks, shape => shape.rows, shape => shape.columns)
   var builder = Builder<T>.new(Shape { rows, columns }, blocks.sum(block => block.entry_count()))
   for row in 0..rows {
+    invariant builder.shape == Shape { rows, columns }
+    invariant builder.row() == row and builder.row_start() == builder.columns.size
+
     var shift = 0
-    for block in blocks {
+    for index, block in blocks {
+      invariant builder.shape == Shape { rows, columns } and builder.row() == row
+      invariant shift == total_columns(blocks[..index]) and builder.is_left_of(shift)
+
+      prove shift + block.shape().columns <= columns
       builder.copy_row(block, row, shift)
       shift += block.shape().columns
     }
@@ -56,15 +71,33 @@ fn stack_extents<T: Owned>(
   shared_side: fn(Shape) -> Size,
   stacked_side: fn(Shape) -> Size,
 ) -> (Size, Size) fails StackError {
+  claim if succeeds {
+    every block in blocks { shared_side(block.shape()) == result.0 }
+  }
+
+  claim if succeeds {
+    result.1 == blocks.sum(block => Int(stacked_side(block.shape())))
+  }
+
   if blocks.is_empty() { fail :no_blocks }
 
   first = blocks[0].shape()
   var total: Size = 0
   for index, block in blocks {
+    invariant total == blocks[..index].sum(each => Int(stacked_side(each.shape())))
+
     shape = block.shape()
     if shared_side(shape) != shared_side(first) { fail :misfit(index, shape, first) }
     total = Size.of(total + stacked_side(shape)) else fail :too_large
   }
 
   (shared_side(first), total)
+}
+
+pub spec fn total_rows<T: Owned>(blocks: [Matrix<T>]) -> Int {
+  blocks.sum(block => Int(block.shape().rows))
+}
+
+pub spec fn total_columns<T: Owned>(blocks: [Matrix<T>]) -> Int {
+  blocks.sum(block => Int(block.shape().columns))
 }
