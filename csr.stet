@@ -14,6 +14,7 @@ part parts/builder
 part parts/stacking
 part parts/extraction
 part parts/products
+part proofs/uniqueness
 
 pub data Shape { rows: Size, columns: Size }
 
@@ -27,6 +28,8 @@ pub fn Shape.has(self, row: Int, column: Int) -> Bool {
 }
 
 pub data Triple<T> { row: Int, column: Int, value: T }
+
+const no_slot = -1
 
 // Where a matrix has entries. Row r has the slots offsets[r]..offsets[r + 1].
 type Pattern { shape: Shape, offsets: List<Size>, columns: List<Size> }
@@ -68,6 +71,8 @@ pub fn Matrix.row(self, row: Int) -> Row<T>? {
 
 // Returns none if there's no entry at the position, as for any that's outside the matrix.
 pub fn Matrix.get(self, row: Int, column: Int) -> read T? {
+  claim identical(result, @entry(row, column))
+
   @slot_values[try @pattern.find(row, column)]
 }
 
@@ -81,6 +86,8 @@ pub fn Matrix.triples<T: Owned + Copy>(self) -> List<Triple<T>> {
 
 // Returns the slot of the entry at a position.
 fn Pattern.find(self, row: Int, column: Int) -> Int? {
+  claim (result else no_slot) == @slot_at(row, column) and result != no_slot
+
   if not (0 <= row < @shape.rows) { return none }
   slot = @first_slot_from(row, column)
   if slot < @offsets[row + 1] and @columns[slot] == column { slot } else { none }
@@ -88,6 +95,12 @@ fn Pattern.find(self, row: Int, column: Int) -> Int? {
 
 // Returns the row's first slot that's at or after a column, or else the end of the row.
 fn Pattern.first_slot_from(self, row: Int, column: Int) -> Int {
+  proved require 0 <= row < @shape.rows
+  claim @offsets[row] <= result <= @offsets[row + 1]
+  claim every slot in @offsets[row]..@offsets[row + 1] {
+    (slot < result) == (@columns[slot] < column)
+  }
+
   start = @offsets[row]
   start + @columns[start..@offsets[row + 1]].partition_point(other => other < column)
 }
@@ -107,6 +120,43 @@ fn Pattern.slot_rows(self) -> List<Size> {
   }
 
   rows
+}
+
+// The value at a position, as found by searching all of its row in the flat lists.
+pub spec fn Matrix.entry(self, row: Int, column: Int) -> T? {
+  slot = @pattern.slot_at(row, column)
+  if slot == no_slot { none } else { @slot_values[slot] }
+}
+
+spec fn Pattern.slot_at(self, row: Int, column: Int) -> Int {
+  opaque
+
+  claim result == no_slot or (@row_has_slot(row, result) and @columns[result] == column)
+  claim every slot in 0..@columns.size {
+    if @row_has_slot(row, slot) and @columns[slot] == column { result == slot }
+  }
+
+  if 0 <= row < @shape.rows {
+    search(@columns, @offsets[row], @offsets[row + 1], column)
+  } else {
+    no_slot
+  }
+}
+
+// A slot in start..end that has the column, if there is one.
+spec fn search(columns: [Size], start: Int, end: Int, column: Int) -> Int {
+  opaque
+
+  require 0 <= start, end <= columns.size
+  decreases end - start
+  claim if result == no_slot {
+    every slot in start..end { columns[slot] != column }
+  } else {
+    start <= result < end and columns[result] == column
+  }
+
+  if end <= start { return no_slot }
+  if columns[end - 1] == column { end - 1 } else { search(columns, start, end - 1, column) }
 }
 
 spec fn Pattern.row_has_slot(self, row: Int, slot: Int) -> Bool {

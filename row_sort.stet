@@ -71,11 +71,16 @@ pub fn sort_by_row_and_column(row_count: Size, rows: [Size], columns: [Size]) ->
   claim are_offsets(result.offsets, row_count, rows.size) and result.cells.size == rows.size
   claim are_in_their_rows(result.offsets, result.cells, row_count, rows, columns)
   claim has_every_source(result.cells)
+  claim result.cells.all_distinct(cell => cell.source)
   claim are_in_column_order(result.offsets, result.cells, row_count)
 
   var sorted = group_by_row(row_count, rows, columns)
   for row in 0..row_count {
     sort_by_column(edit sorted.cells, sorted.offsets[row], sorted.offsets[row + 1])
+  }
+
+  prove every at, cell in sorted.cells {
+    cell.source < rows.size and rows[cell.source] == row_of(sorted.offsets, row_count, at)
   }
 
   sorted

@@ -42,8 +42,13 @@ pub type Plan {
   repeat_slots: List<Int>,
 }
   claim @firsts.size == @pattern.columns.size
-
-const no_slot = -1
+  claim @columns.size == @rows.size and @repeat_slots.size == @rows.size
+  claim every slot, first in @firsts {
+    first < @rows.size and @pattern.slot_at(@rows[first], @columns[first]) == slot
+  }
+  claim every index in 0..@rows.size {
+    is_routed(index, @pattern.slot_at(@rows[index], @columns[index]), @firsts, @repeat_slots)
+  }
 
 // Builds a matrix from triples in any order. Those that share a position are combined in the order
 // given, so values a, b and c become add(add(a, b), c).
@@ -52,17 +57,32 @@ pub fn Matrix.assemble<T: Owned + Copy, E>(
   triples: [Triple<T>],
   add: fn(T, T) -> T fails E,
 ) -> Matrix<T> fails TripleOutside | E {
+  claim if E is nothing {
+    fails == any triple in triples { not shape.has(triple.row, triple.column) }
+  }
+
+  claim if E is nothing and succeeds {
+    result.shape() == shape and is_assembled(result, triples, add)
+  }
+
   Plan.new(shape, triples).fill(triples, add)
 }
 
 // Makes a plan for the triples' positions. Their values are ignored.
 pub fn Plan.new<T>(shape: Shape, triples: [Triple<T>]) -> Plan fails TripleOutside {
+  claim fails == any triple in triples { not shape.has(triple.row, triple.column) }
+  claim if succeeds { result.pattern.shape == shape and result.is_for(triples) }
+
   var rows = List<Size>(), columns = List<Size>()
   rows.reserve_exact(triples.size)
   columns.reserve_exact(triples.size)
   for index, triple in triples {
     invariant rows.size == index and columns.size == index
-    invariant every column in columns { column < shape.columns }
+    invariant every i in 0..index {
+      rows[i] == triples[i].row
+        and columns[i] == triples[i].column
+        and shape.has(rows[i], columns[i])
+    }
 
     if not shape.has(triple.row, triple.column) {
       fail TripleOutside { index, row: triple.row, column: triple.column, shape }
@@ -83,11 +103,18 @@ pub fn Plan.refill<T: Owned + Copy, E>(
   triples: [Triple<T>],
   add: fn(T, T) -> T fails E,
 ) -> Matrix<T> fails PlanMismatch | E {
+  claim if E is nothing { succeeds == @is_for(triples) }
+  claim if E is nothing and succeeds {
+    result.shape() == @pattern.shape and is_assembled(result, triples, add)
+  }
+
   @check_positions(triples)
   @fill(triples, add)
 }
 
 fn Plan.check_positions<T>(self, triples: [Triple<T>]) fails PlanMismatch {
+  claim succeeds == @is_for(triples)
+
   if triples.size != @rows.size { fail :triple_count(planned: @rows.size, given: triples.size) }
   for index, triple in triples {
     if triple.row != @rows[index] or triple.column != @columns[index] { fail :moved(index) }
@@ -97,11 +124,16 @@ fn Plan.check_positions<T>(self, triples: [Triple<T>]) fails PlanMismatch {
 // Gives each distinct position a slot.
 fn Plan.of_positions(shape: Shape, take rows: List<Size>, take columns: List<Size>) -> Plan {
   proved require every column in columns { column < shape.columns }
+  claim result.pattern.shape == shape and result.rows == old rows and result.columns == old columns
 
   sorted = row_sort.sort_by_row_and_column(shape.rows, rows, columns)
   var offsets: List<Size> = [0], slot_columns = List<Size>(), firsts = List<Size>()
   var repeat_slots = List.filled(rows.size, no_slot)
+  spec var cell_slots = List<Int>()
   for row in 0..shape.rows {
+    invariant repeat_slots.size == rows.size and cell_slots.size == sorted.offsets[row]
+    invariant are_firsts(firsts, offsets, slot_columns, rows, columns)
+    invariant are_routed(sorted.cells, cell_slots, firsts, repeat_slots, rows, columns)
     invariant firsts.size == slot_columns.size and are_offsets(offsets, row, firsts.size)
     invariant every column in slot_columns { column < shape.columns }
     invariant every r in 0..row { increases(slot_columns, offsets[r], offsets[r + 1]) }
@@ -109,6 +141,10 @@ fn Plan.of_positions(shape: Shape, take rows: List<Size>, take columns: List<Siz
     start = sorted.offsets[row]
     for at in start..sorted.offsets[row + 1] {
       invariant firsts.size == slot_columns.size and offsets[row] <= firsts.size
+      invariant repeat_slots.size == rows.size and cell_slots.size == at
+      invariant are_firsts(firsts, offsets, slot_columns, rows, columns)
+      invariant are_routed(sorted.cells, cell_slots, firsts, repeat_slots, rows, columns)
+      invariant at == start or cell_slots[at - 1] == firsts.size - 1
       invariant every column in slot_columns { column < shape.columns }
       invariant every r in 0..row { increases(slot_columns, offsets[r], offsets[r + 1]) }
       invariant increases(slot_columns, offsets[row], firsts.size)
@@ -125,18 +161,25 @@ fn Plan.of_positions(shape: Shape, take rows: List<Size>, take columns: List<Siz
         slot_columns.push(cell.column)
         firsts.push(cell.source)
       }
+
+      spec cell_slots = cell_slots + [firsts.size - 1]
     }
 
     offsets.push(firsts.size)
   }
 
-  Plan {
-    pattern: Frozen.of(Pattern { shape, offsets, columns: slot_columns }),
-    rows,
-    columns,
-    firsts,
-    repeat_slots,
+  pattern = Pattern { shape, offsets, columns: slot_columns }
+  prove every slot, first in firsts { pattern.slot_at(rows[first], columns[first]) == slot }
+  prove every at, cell in sorted.cells {
+    pattern.slot_at(rows[cell.source], columns[cell.source]) == cell_slots[at]
   }
+
+  prove every index in 0..rows.size {
+    row_sort.has_source(sorted.cells, index)
+      and is_routed(index, pattern.slot_at(rows[index], columns[index]), firsts, repeat_slots)
+  }
+
+  Plan { pattern: Frozen.of(pattern), rows, columns, firsts, repeat_slots }
 }
 
 // Starting each slot from its first triple means that T needs no zero.
@@ -145,10 +188,106 @@ fn Plan.fill<T: Owned + Copy, E>(
   triples: [Triple<T>],
   add: fn(T, T) -> T fails E,
 ) -> Matrix<T> fails E {
+  proved require @is_for(triples)
+  claim if E is nothing and succeeds {
+    result.shape() == @pattern.shape and is_assembled(result, triples, add)
+  }
+
   var values = @firsts.map(index => triples[index].value)
   for index, slot in @repeat_slots {
+    invariant values.size == @firsts.size
+    invariant every s, first in @firsts {
+      if first >= index { identical(values[s], triples[first].value) }
+    }
+
+    invariant if E is nothing {
+      every row: Int, column: Int {
+        s = @pattern.slot_at(row, column)
+        identical(
+          combined(triples[..index], row, column, add),
+          if s != no_slot and @firsts[s] < index { some(values[s]) } else { none },
+        )
+      }
+    }
+
     if slot != no_slot { values[slot] = add(values[slot], triples[index].value) }
   }
 
   Matrix { pattern: @pattern, slot_values: values }
+}
+
+// The triples have exactly the positions that the plan was made for, in the same order.
+pub spec fn Plan.is_for<T>(self, triples: [Triple<T>]) -> Bool {
+  triples.size == @rows.size
+    and every i, triple in triples { triple.row == @rows[i] and triple.column == @columns[i] }
+}
+
+// At every position, the matrix has just what the triples there combine to.
+pub spec fn is_assembled<T: Owned>(
+  matrix: Matrix<T>,
+  triples: [Triple<T>],
+  add: fn(T, T) -> T,
+) -> Bool {
+  every row: Int, column: Int {
+    identical(matrix.entry(row, column), combined(triples, row, column, add))
+  }
+}
+
+// Adds up the values at one position, in the order given. It's none if there aren't any.
+pub spec fn combined<T>(triples: [Triple<T>], row: Int, column: Int, add: fn(T, T) -> T) -> T? {
+  last = triples.last() else return none
+  earlier = combined(triples[..triples.size - 1], row, column, add)
+  if last.row != row or last.column != column { return earlier }
+  if earlier is some(sum) { add(sum, last.value) } else { last.value }
+}
+
+// The triple at `index` either starts the slot, or is added to it after the one that does.
+spec fn is_routed(index: Int, slot: Int, firsts: [Size], repeat_slots: [Int]) -> Bool {
+  require 0 <= index < repeat_slots.size
+
+  0 <= slot < firsts.size
+    and firsts[slot] <= index
+    and repeat_slots[index] == if firsts[slot] == index { no_slot } else { slot }
+}
+
+// Each slot so far is at the position of its first triple. The last row may still be open.
+spec fn are_firsts(
+  firsts: [Size],
+  offsets: [Size],
+  slot_columns: [Size],
+  rows: [Size],
+  columns: [Size],
+) -> Bool {
+  slot_columns.size == firsts.size and columns.size == rows.size and every slot, first in firsts {
+    first < rows.size
+      and slot_columns[slot] == columns[first]
+      and rows[first] < offsets.size
+      and offsets[rows[first]] <= slot
+      and (rows[first] + 1 == offsets.size or slot < offsets[rows[first] + 1])
+  }
+}
+
+// The cells that have a slot so far are routed to it, and the rest are untouched.
+spec fn are_routed(
+  cells: [row_sort.Cell],
+  cell_slots: [Int],
+  firsts: [Size],
+  repeat_slots: [Int],
+  rows: [Size],
+  columns: [Size],
+) -> Bool {
+  require columns.size == rows.size,
+    repeat_slots.size == rows.size,
+    every first in firsts { first < rows.size }
+
+  every at, cell in cells {
+    cell.source < rows.size
+      and if at < cell_slots.size {
+        is_routed(cell.source, cell_slots[at], firsts, repeat_slots)
+          and rows[firsts[cell_slots[at]]] == rows[cell.source]
+          and columns[firsts[cell_slots[at]]] == columns[cell.source]
+      } else {
+        repeat_slots[cell.source] == no_slot
+      }
+  }
 }

@@ -1,0 +1,25 @@
+// Laws about several calls. This file is only here for its proofs, and can't be imported by the
+// package's users.
+
+import ./csr { Matrix, Plan, Shape, Triple }
+
+// A plan that was made for `planned` accepts `given` exactly when the two have the same positions,
+// and then returns the matrix that assembling `given` from scratch does.
+pub fn refilling_equals_assembling(
+  shape: Shape,
+  planned: [Triple<Int>],
+  given: [Triple<Int>],
+  add: fn(Int, Int) -> Int,
+) -> Bool {
+  claim result
+
+  plan = Plan.new(shape, planned) catch _ { return true }
+  refilled = plan.refill(given, add) catch _ { return not have_same_positions(planned, given) }
+  assembled = Matrix.assemble(shape, given, add) catch _ { return false }
+  proof csr.entries_decide_a_matrix(refilled, assembled)
+  have_same_positions(planned, given) and refilled == assembled
+}
+
+fn have_same_positions(a: [Triple<Int>], b: [Triple<Int>]) -> Bool {
+  a.size == b.size and every i in 0..a.size { a[i].row == b[i].row and a[i].column == b[i].column }
+}
