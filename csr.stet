@@ -6,7 +6,7 @@
 
 pub module
 
-import ./row_sort { are_offsets }
+import ./row_sort { Cell, Rows, are_offsets }
 
 part parts/assembly
 part parts/transposition

@@ -269,7 +269,7 @@ spec fn are_firsts(
 
 // The cells that have a slot so far are routed to it, and the rest are untouched.
 spec fn are_routed(
-  cells: [row_sort.Cell],
+  cells: [Cell],
   cell_slots: [Int],
   firsts: [Size],
   repeat_slots: [Int],

@@ -14,6 +14,9 @@ type Entry<T: Owned> { column: Size, value: T }
 
 // `capacity` is how many entries to make room for at the start.
 fn Builder.new(shape: Shape, capacity: Int) -> Builder<T> {
+  claim result.is_at_start_of(0, shape)
+  claim every row: Int, column: Int { result.entry(row, column) is none }
+
   var builder = Builder<T> { shape, offsets: [0], columns: [], values: [] }
   builder.offsets.reserve_exact(shape.rows)
   builder.columns.reserve_exact(capacity)
@@ -43,6 +46,18 @@ fn Builder.copy_slots<T: Owned + Copy>(
     @columns[slot] == source.pattern.columns[slot - old @columns.size + start] + shift
   }
 
+  claim every row: Int, column: Int {
+    slot = search(source.pattern.columns, start, end, column - shift)
+    identical(
+      @entry(row, column),
+      if row == @row() and slot != no_slot {
+        some(source.slot_values[slot])
+      } else {
+        (old self).entry(row, column)
+      },
+    )
+  }
+
   for column in source.pattern.columns[start..end] { @columns.push(column + shift) }
   @values.extend(source.slot_values[start..end])
 }
@@ -52,23 +67,48 @@ fn Builder.copy_row<T: Owned + Copy>(edit self, source: Matrix<T>, row: Int, shi
   proved require 0 <= row < source.shape().rows
   proved require @is_left_of(shift) and shift + source.shape().columns <= @shape.columns
   claim @is_left_of(shift + source.shape().columns)
+    and @shape == old @shape
+    and @offsets == old @offsets
+  claim every r: Int, column: Int {
+    identical(
+      @entry(r, column),
+      if r == @row() and column >= shift {
+        source.entry(row, column - shift)
+      } else {
+        (old self).entry(r, column)
+      },
+    )
+  }
 
   @copy_slots(source, source.pattern.offsets[row], source.pattern.offsets[row + 1], shift)
 }
 
-fn Builder.end_row(edit self) { @offsets.push(@columns.size) }
+fn Builder.end_row(edit self) {
+  claim @is_at_start_of(old @row() + 1, old @shape)
+  claim every row: Int, column: Int {
+    identical(@entry(row, column), (old self).entry(row, column))
+  }
+
+  @offsets.push(@columns.size)
+}
 
 // Sorts the entries, whose columns must all differ, and adds them as a whole row.
 fn Builder.add_unsorted_row<T: Owned + Copy>(edit self, edit entries: [Entry<T>]) {
   proved require @row_start() == @columns.size
   proved require entries.all_distinct(entry => entry.column)
   proved require every entry in entries { entry.column < @shape.columns }
-  claim @shape == old @shape and @row() == old @row() + 1 and @row_start() == @columns.size
+  claim @is_at_start_of(old @row() + 1, old @shape)
+  claim every row: Int, column: Int {
+    identical(
+      @entry(row, column),
+      if row == old @row() { value_in(old entries, column) } else { (old self).entry(row, column) },
+    )
+  }
 
   entries.sort_by_int(entry => entry.column)
   for at, entry in entries {
     invariant @columns == old @columns + entries[..at].map(e => e.column)
-    invariant @values.size == @columns.size
+    invariant identical(@values, old @values + entries[..at].map(e => e.value))
 
     @columns.push(entry.column)
     @values.push(entry.value)
@@ -79,6 +119,10 @@ fn Builder.add_unsorted_row<T: Owned + Copy>(edit self, edit entries: [Entry<T>]
 
 fn Builder.finish(take self) -> Matrix<T> {
   proved require @row() == @shape.rows and @row_start() == @columns.size
+  claim result.shape() == old @shape
+  claim every row: Int, column: Int {
+    identical(result.entry(row, column), (old self).entry(row, column))
+  }
 
   Builder { shape, offsets, columns, values } = take self
   Matrix { pattern: Frozen.of(Pattern { shape, offsets, columns }), slot_values: values }
@@ -92,4 +136,21 @@ spec fn Builder.row_start(self) -> Int { @offsets.last() else 0 }
 // All that the current row has so far is to the left of a column.
 spec fn Builder.is_left_of(self, column: Int) -> Bool {
   every slot in @row_start()..@columns.size { @columns[slot] < column }
+}
+
+// The rows before this one have been ended, and it's still empty.
+spec fn Builder.is_at_start_of(self, row: Int, shape: Shape) -> Bool {
+  @shape == shape and @row() == row and @row_start() == @columns.size
+}
+
+// What has been written at a position so far.
+spec fn Builder.entry(self, row: Int, column: Int) -> T? {
+  if not (0 <= row <= @row()) { return none }
+  end = if row == @row() { @columns.size } else { Int(@offsets[row + 1]) }
+  slot = search(@columns, @offsets[row], end, column)
+  if slot == no_slot { none } else { @values[slot] }
+}
+
+spec fn value_in<T: Owned>(entries: [Entry<T>], column: Int) -> T? {
+  entries[try entries.find_where(entry => entry.column == column)].value
 }

@@ -20,17 +20,40 @@ StackError is Shown {
 
 // Puts each block below the one before. They must all have the same number of columns.
 pub fn Matrix.stack_vertically<T: Owned + Copy>(blocks: [Matrix<T>]) -> Matrix<T> fails StackError {
-  (columns, rows) = stack_extents(blocks, shape => shape.columns, shape => shape.rows)
-  var builder = Builder<T>.new(Shape { rows, columns }, blocks.sum(block => block.entry_count()))
+  claim succeeds
+    == (blocks.size > 0
+      and total_rows(blocks) <= 1 << 56
+      and every block in blocks { block.shape().columns == blocks[0].shape().columns })
+  claim if succeeds {
+    result.shape().rows == total_rows(blocks)
+      and result.shape().columns == blocks[0].shape().columns
+  }
+
+  claim if succeeds {
+    every row: Int, column: Int {
+      identical(result.entry(row, column), vertical_entry(blocks, row, column))
+    }
+  }
+
+  (columns, rows) = stack_extents(blocks, each => each.columns, each => each.rows)
+  shape = Shape { rows, columns }
+  var builder = Builder<T>.new(shape, blocks.sum(block => block.entry_count()))
   for index, block in blocks {
-    invariant builder.shape == Shape { rows, columns }
-      and builder.row_start() == builder.columns.size
-    invariant builder.row() == total_rows(blocks[..index])
+    spec top = total_rows(blocks[..index])
+
+    invariant builder.is_at_start_of(top, shape)
+    invariant every r: Int, c: Int {
+      identical(builder.entry(r, c), vertical_entry(blocks[..index], r, c))
+    }
 
     for row in 0..block.shape().rows {
-      invariant builder.shape == Shape { rows, columns }
-        and builder.row_start() == builder.columns.size
-      invariant builder.row() == total_rows(blocks[..index]) + row
+      invariant builder.is_at_start_of(top + row, shape)
+      invariant every r: Int, c: Int {
+        identical(
+          builder.entry(r, c),
+          if r < top + row { vertical_entry(blocks[..index + 1], r, c) } else { none },
+        )
+      }
 
       builder.copy_row(block, row, 0)
       builder.end_row()
@@ -43,16 +66,45 @@ pub fn Matrix.stack_vertically<T: Owned + Copy>(blocks: [Matrix<T>]) -> Matrix<T
 // Puts each block to the right of the one before. They must all have the same number of rows.
 pub fn Matrix.stack_horizontally<T: Owned + Copy>(blocks: [Matrix<T>]) -> Matrix<T>
     fails StackError {
-  (rows, columns) = stack_extents(blocks, shape => shape.rows, shape => shape.columns)
-  var builder = Builder<T>.new(Shape { rows, columns }, blocks.sum(block => block.entry_count()))
+  claim succeeds
+    == (blocks.size > 0
+      and total_columns(blocks) <= 1 << 56
+      and every block in blocks { block.shape().rows == blocks[0].shape().rows })
+  claim if succeeds {
+    result.shape().rows == blocks[0].shape().rows
+      and result.shape().columns == total_columns(blocks)
+  }
+
+  claim if succeeds {
+    every row: Int, column: Int {
+      identical(result.entry(row, column), horizontal_entry(blocks, row, column))
+    }
+  }
+
+  (rows, columns) = stack_extents(blocks, each => each.rows, each => each.columns)
+  shape = Shape { rows, columns }
+  var builder = Builder<T>.new(shape, blocks.sum(block => block.entry_count()))
   for row in 0..rows {
-    invariant builder.shape == Shape { rows, columns }
-    invariant builder.row() == row and builder.row_start() == builder.columns.size
+    invariant builder.is_at_start_of(row, shape)
+    invariant every r: Int, c: Int {
+      if r < row {
+        identical(builder.entry(r, c), horizontal_entry(blocks, r, c))
+      }
+    }
 
     var shift = 0
     for index, block in blocks {
-      invariant builder.shape == Shape { rows, columns } and builder.row() == row
+      invariant builder.shape == shape and builder.row() == row
       invariant shift == total_columns(blocks[..index]) and builder.is_left_of(shift)
+      invariant every r: Int, c: Int {
+        if r < row {
+          identical(builder.entry(r, c), horizontal_entry(blocks, r, c))
+        }
+      }
+
+      invariant every c: Int {
+        identical(builder.entry(row, c), horizontal_entry(blocks[..index], row, c))
+      }
 
       prove shift + block.shape().columns <= columns
       builder.copy_row(block, row, shift)
@@ -71,12 +123,13 @@ fn stack_extents<T: Owned>(
   shared_side: fn(Shape) -> Size,
   stacked_side: fn(Shape) -> Size,
 ) -> (Size, Size) fails StackError {
+  spec length = blocks.sum(block => Int(stacked_side(block.shape())))
+  claim succeeds
+    == (blocks.size > 0
+      and length <= 1 << 56
+      and every block in blocks { shared_side(block.shape()) == shared_side(blocks[0].shape()) })
   claim if succeeds {
-    every block in blocks { shared_side(block.shape()) == result.0 }
-  }
-
-  claim if succeeds {
-    result.1 == blocks.sum(block => Int(stacked_side(block.shape())))
+    result.0 == shared_side(blocks[0].shape()) and result.1 == length
   }
 
   if blocks.is_empty() { fail :no_blocks }
@@ -100,4 +153,24 @@ pub spec fn total_rows<T: Owned>(blocks: [Matrix<T>]) -> Int {
 
 pub spec fn total_columns<T: Owned>(blocks: [Matrix<T>]) -> Int {
   blocks.sum(block => Int(block.shape().columns))
+}
+
+// The last block starts below all the others.
+pub spec fn vertical_entry<T: Owned>(blocks: [Matrix<T>], row: Int, column: Int) -> T? {
+  last = blocks.last() else return none
+  others = blocks[..blocks.size - 1]
+  top = total_rows(others)
+  if row < top { vertical_entry(others, row, column) } else { last.entry(row - top, column) }
+}
+
+// The last block starts to the right of all the others.
+pub spec fn horizontal_entry<T: Owned>(blocks: [Matrix<T>], row: Int, column: Int) -> T? {
+  claim if result is not none {
+    any block in blocks { 0 <= row < block.shape().rows }
+  }
+
+  last = blocks.last() else return none
+  others = blocks[..blocks.size - 1]
+  left = total_columns(others)
+  if column < left { horizontal_entry(others, row, column) } else { last.entry(row, column - left) }
 }
