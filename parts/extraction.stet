@@ -21,6 +21,20 @@ ExtractError is Shown {
 // Copies out the block whose top left corner is at (top, left). That corner becomes (0, 0).
 pub fn Matrix.submatrix<T: Owned + Copy>(self, top: Int, left: Int, block: Shape) -> Matrix<T>
     fails ExtractError {
+  claim succeeds
+    == (top >= 0
+      and left >= 0
+      and top + block.rows <= @shape().rows
+      and left + block.columns <= @shape().columns)
+  claim if succeeds { result.shape() == block }
+  claim if succeeds {
+    every row in 0..block.rows {
+      every column in 0..block.columns {
+        identical(result.entry(row, column), @entry(top + row, left + column))
+      }
+    }
+  }
+
   shape = @pattern.shape
   if not (0 <= top <= shape.rows - block.rows and 0 <= left <= shape.columns - block.columns) {
     fail :block_outside(top, left, block, shape)
@@ -28,6 +42,11 @@ pub fn Matrix.submatrix<T: Owned + Copy>(self, top: Int, left: Int, block: Shape
 
   var builder = Builder<T>.new(block, 0)
   for row in top..top + block.rows {
+    invariant builder.is_at_start_of(row - top, block)
+    invariant every r in 0..row - top {
+      every c in 0..block.columns { identical(builder.entry(r, c), @entry(top + r, left + c)) }
+    }
+
     start = @pattern.first_slot_from(row, left)
     end = @pattern.first_slot_from(row, left + block.columns)
     builder.copy_slots(self, start, end, -left)
@@ -39,13 +58,29 @@ pub fn Matrix.submatrix<T: Owned + Copy>(self, top: Int, left: Int, block: Shape
 
 // Row i of the result is row rows[i] of this matrix. They can be in any order, and can repeat.
 pub fn Matrix.select_rows<T: Owned + Copy>(self, rows: [Int]) -> Matrix<T> fails ExtractError {
+  claim succeeds == every row in rows { 0 <= row < @shape().rows }
+  claim if succeeds {
+    result.shape() == Shape { rows: rows.size, columns: @shape().columns }
+  }
+
+  claim if succeeds {
+    every index, row in rows {
+      every column: Int { identical(result.entry(index, column), @entry(row, column)) }
+    }
+  }
+
   shape = @pattern.shape
   if rows.first_where(row => not (0 <= row < shape.rows)) is some(row) {
     fail :no_such_row(row, shape)
   }
 
   var builder = Builder<T>.new(Shape { rows: rows.size, columns: shape.columns }, 0)
-  for row in rows {
+  for index, row in rows {
+    invariant builder.is_at_start_of(index, Shape { rows: rows.size, columns: shape.columns })
+    invariant every r in 0..index {
+      every c: Int { identical(builder.entry(r, c), @entry(rows[r], c)) }
+    }
+
     builder.copy_row(self, row, 0)
     builder.end_row()
   }
@@ -57,6 +92,17 @@ pub fn Matrix.select_rows<T: Owned + Copy>(self, rows: [Int]) -> Matrix<T> fails
 // repeat.
 pub fn Matrix.select_columns<T: Owned + Copy>(self, columns: [Int]) -> Matrix<T>
     fails ExtractError {
+  claim succeeds == every column in columns { 0 <= column < @shape().columns }
+  claim if succeeds {
+    result.shape() == Shape { rows: @shape().rows, columns: columns.size }
+  }
+
+  claim if succeeds {
+    every row in 0..@shape().rows {
+      every index, column in columns { identical(result.entry(row, index), @entry(row, column)) }
+    }
+  }
+
   shape = @pattern.shape
   if columns.first_where(column => not (0 <= column < shape.columns)) is some(column) {
     fail :no_such_column(column, shape)
@@ -66,8 +112,10 @@ pub fn Matrix.select_columns<T: Owned + Copy>(self, columns: [Int]) -> Matrix<T>
   var builder = Builder<T>.new(Shape { rows: shape.rows, columns: columns.size }, 0)
   var entries = List<Entry<T>>()
   for row in 0..shape.rows {
-    invariant builder.shape == Shape { rows: shape.rows, columns: columns.size }
-    invariant builder.row() == row and builder.row_start() == builder.columns.size
+    invariant builder.is_at_start_of(row, Shape { rows: shape.rows, columns: columns.size })
+    invariant every r in 0..row {
+      every c in 0..columns.size { identical(builder.entry(r, c), @entry(r, columns[c])) }
+    }
 
     entries.clear()
     for slot in @pattern.offsets[row]..@pattern.offsets[row + 1] {
@@ -76,6 +124,13 @@ pub fn Matrix.select_columns<T: Owned + Copy>(self, columns: [Int]) -> Matrix<T>
         entry.column < columns.size
           and slot > @pattern.offsets[row]
           and columns[entry.column] <= @pattern.columns[slot - 1]
+      }
+
+      invariant every c in 0..columns.size {
+        identical(
+          value_in(entries, c),
+          if @pattern.slot_at(row, columns[c]) < slot { @entry(row, columns[c]) } else { none },
+        )
       }
 
       targets = places.get(@pattern.columns[slot]) else continue
@@ -89,6 +144,15 @@ pub fn Matrix.select_columns<T: Owned + Copy>(self, columns: [Int]) -> Matrix<T>
 }
 
 fn add_copies<T: Owned + Copy>(edit entries: List<Entry<T>>, columns: [Size], value: T) {
+  claim identical(entries, old entries + columns.map(column => Entry { column, value }))
+  claim every column: Int {
+    identical(
+      value_in(entries, column),
+      value_in(old entries, column)
+        else if columns.any(c => c == column) { some(value) } else { none },
+    )
+  }
+
   for column in columns { entries.push(Entry { column, value }) }
 }
 
