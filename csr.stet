@@ -15,6 +15,7 @@ part parts/stacking
 part parts/extraction
 part parts/products
 part proofs/uniqueness
+part proofs/gaps
 
 pub data Shape { rows: Size, columns: Size }
 

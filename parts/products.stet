@@ -16,6 +16,9 @@ pub fn Matrix.multiply<T: Owned, U: Owned, V: Owned + Copy, E>(
   add: fn(V, V) -> V fails E,
   times: fn(T, U) -> V fails E,
 ) -> Matrix<V> fails FactorMismatch | E {
+  claim if E is nothing { succeeds == (@shape().columns == right.shape().rows) }
+  claim if E is nothing and succeeds { is_product(result, self, right, add, times) }
+
   if @shape().columns != right.shape().rows {
     fail FactorMismatch { left: @shape(), right: right.shape() }
   }
@@ -40,24 +43,68 @@ fn Matrix.multiply_in_lanes<T: Owned, U: Owned, V: Owned + Copy, E>(
   times: fn(T, U) -> V fails E,
 ) -> Matrix<V> fails E {
   proved require are_lanes(lanes, lane_count, right.pattern.columns)
+  claim if E is nothing and succeeds { is_product(result, self, right, add, times) }
 
-  var builder = Builder<V>.new(Shape { rows: @shape().rows, columns: right.shape().columns }, 0)
+  shape = Shape { rows: @shape().rows, columns: right.shape().columns }
+  var builder = Builder<V>.new(shape, 0)
   var sums = RowSums<V>.new(right.pattern, lanes, lane_count)
   for row in 0..@shape().rows {
-    invariant builder.shape == Shape { rows: @shape().rows, columns: right.shape().columns }
-    invariant builder.row() == row and builder.row_start() == builder.columns.size
-    invariant identical(sums.right, right.pattern)
+    invariant builder.is_at_start_of(row, shape)
+    invariant identical(sums.right, right.pattern) and sums.entries.is_empty()
+    invariant if E is nothing {
+      every r in 0..row {
+        every c: Int {
+          identical(
+            builder.entry(r, c),
+            sum_of_terms(self, right, r, c, @shape().columns, add, times),
+          )
+        }
+      }
+    }
 
+    spec var done = 0
     for left_slot in @pattern.offsets[row]..@pattern.offsets[row + 1] {
+      invariant identical(sums.right, right.pattern)
+      invariant done
+        == if left_slot == @pattern.offsets[row] { 0 } else { @pattern.columns[left_slot - 1] + 1 }
+      invariant if E is nothing {
+        every c: Int {
+          identical(value_in(sums.entries, c), sum_of_terms(self, right, row, c, done, add, times))
+        }
+      }
+
       prefetch_rows(@pattern.columns[left_slot..], right, lanes)
       inner = @pattern.columns[left_slot]
+      proof if E is nothing { gaps_add_no_terms(self, right, row, done, inner, add, times) }
       for right_slot in right.pattern.offsets[inner]..right.pattern.offsets[inner + 1] {
+        invariant identical(sums.right, right.pattern)
+        invariant if E is nothing {
+          every c: Int {
+            count = if right.pattern.slot_at(inner, c) < right_slot {
+              inner + 1
+            } else {
+              Int(inner)
+            }
+
+            identical(
+              value_in(sums.entries, c),
+              sum_of_terms(self, right, row, c, count, add, times),
+            )
+          }
+        }
+
         sums.add_term(
           right_slot,
           times(@slot_values[left_slot], right.slot_values[right_slot]),
           add,
         )
       }
+
+      spec done = inner + 1
+    }
+
+    proof if E is nothing {
+      gaps_add_no_terms(self, right, row, done, @shape().columns, add, times)
     }
 
     sums.move_to(edit builder)
@@ -101,6 +148,17 @@ inline fn RowSums.add_term<V: Owned, E>(
   take term: V,
   add: fn(V, V) -> V fails E,
 ) fails E {
+  claim identical(@right, old @right)
+  claim if E is nothing {
+    every column: Int {
+      before = value_in(old @entries, column)
+      identical(
+        value_in(@entries, column),
+        if column == @right.columns[slot] { some(added_to(before, old term, add)) } else { before },
+      )
+    }
+  }
+
   lane = @lanes[slot]
   if @marks[lane] >= @start {
     at = @marks[lane] - @start
@@ -158,6 +216,14 @@ pub fn Matrix.multiply_vector<T: Owned, U, V: Owned + Copy, E>(
   add: fn(V, V) -> V fails E,
   times: fn(T, U) -> V fails E,
 ) -> List<V> fails FactorMismatch | E {
+  claim if E is nothing { succeeds == (@shape().columns == vector.size) }
+  claim if succeeds { result.size == @shape().rows }
+  claim if E is nothing and succeeds {
+    every row, sum in result {
+      identical(sum, row_total(self, vector, row, vector.size, zero, add, times))
+    }
+  }
+
   if @shape().columns != vector.size {
     fail FactorMismatch { left: @shape(), right: Shape { rows: vector.size, columns: 1 } }
   }
@@ -165,9 +231,33 @@ pub fn Matrix.multiply_vector<T: Owned, U, V: Owned + Copy, E>(
   var sums = List<V>()
   sums.reserve_exact(@shape().rows)
   for row in 0..@shape().rows {
+    invariant sums.size == row
+    invariant if E is nothing {
+      every r, total in sums {
+        identical(total, row_total(self, vector, r, vector.size, zero, add, times))
+      }
+    }
+
     var sum = copy zero
+    spec var done = 0
     for slot in @pattern.offsets[row]..@pattern.offsets[row + 1] {
-      sum = add(sum, times(@slot_values[slot], vector[@pattern.columns[slot]]))
+      invariant done
+        == if slot == @pattern.offsets[row] { 0 } else { @pattern.columns[slot - 1] + 1 }
+      invariant if E is nothing {
+        identical(sum, row_total(self, vector, row, done, zero, add, times))
+      }
+
+      column = @pattern.columns[slot]
+      proof if E is nothing {
+        gaps_keep_the_total(self, vector, row, done, column, zero, add, times)
+      }
+
+      sum = add(sum, times(@slot_values[slot], vector[column]))
+      spec done = column + 1
+    }
+
+    proof if E is nothing {
+      gaps_keep_the_total(self, vector, row, done, vector.size, zero, add, times)
     }
 
     sums.push(sum)
@@ -182,4 +272,65 @@ spec fn are_lanes(lanes: [Size], lane_count: Int, columns: [Size]) -> Bool {
     and every i in 0..lanes.size {
       every j in 0..lanes.size { (lanes[i] == lanes[j]) == (columns[i] == columns[j]) }
     }
+}
+
+// This is the textbook definition, which goes through every k of the inner dimension.
+pub spec fn is_product<T: Owned, U: Owned, V: Owned>(
+  product: Matrix<V>,
+  left: Matrix<T>,
+  right: Matrix<U>,
+  add: fn(V, V) -> V,
+  times: fn(T, U) -> V,
+) -> Bool {
+  product.shape() == Shape { rows: left.shape().rows, columns: right.shape().columns }
+    and every row in 0..left.shape().rows {
+      every column: Int {
+        identical(
+          product.entry(row, column),
+          sum_of_terms(left, right, row, column, left.shape().columns, add, times),
+        )
+      }
+    }
+}
+
+// Adds up left(row, k) times right(k, column), for each k below `count` at which both are stored.
+pub spec fn sum_of_terms<T: Owned, U: Owned, V>(
+  left: Matrix<T>,
+  right: Matrix<U>,
+  row: Int,
+  column: Int,
+  count: Int,
+  add: fn(V, V) -> V,
+  times: fn(T, U) -> V,
+) -> V? {
+  decreases count
+
+  if count <= 0 { return none }
+  earlier = sum_of_terms(left, right, row, column, count - 1, add, times)
+  a = left.entry(row, count - 1) else return earlier
+  b = right.entry(count - 1, column) else return earlier
+  added_to(earlier, times(a, b), add)
+}
+
+pub spec fn added_to<V>(earlier: V?, term: V, add: fn(V, V) -> V) -> V {
+  if earlier is some(sum) { add(sum, term) } else { term }
+}
+
+// Adds matrix(row, k) times vector[k] to `zero`, for each k below `count` that the row stores.
+pub spec fn row_total<T: Owned, U, V>(
+  matrix: Matrix<T>,
+  vector: [U],
+  row: Int,
+  count: Int,
+  zero: V,
+  add: fn(V, V) -> V,
+  times: fn(T, U) -> V,
+) -> V {
+  require count <= vector.size
+  decreases count
+
+  if count <= 0 { return zero }
+  earlier = row_total(matrix, vector, row, count - 1, zero, add, times)
+  value = matrix.entry(row, count - 1) else return earlier
+  add(earlier, times(value, vector[count - 1]))
 }
