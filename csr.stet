@@ -6,6 +6,8 @@
 
 pub module
 
+must only panic explicitly
+
 import ./row_sort { Cell, Rows, are_offsets }
 
 part parts/assembly
@@ -64,6 +66,18 @@ pub fn Matrix.values(self) -> [T] { @slot_values }
 
 // Returns none if the matrix has no such row.
 pub fn Matrix.row(self, row: Int) -> Row<T>? {
+  claim (result is not none) == (0 <= row < @shape().rows)
+  claim if result is some(found) {
+    increases(found.columns, 0, found.columns.size)
+      and found.values.size == found.columns.size
+      and (every i, column in found.columns {
+        identical(@entry(row, column), some(found.values[i]))
+      })
+      and every column in 0..@shape().columns {
+        @entry(row, column) is none or found.columns.has(column)
+      }
+  }
+
   if not (0 <= row < @pattern.shape.rows) { return none }
   start = @pattern.offsets[row]
   end = @pattern.offsets[row + 1]
@@ -79,6 +93,12 @@ pub fn Matrix.get(self, row: Int, column: Int) -> read T? {
 
 // Lists the entries by row, and then by column.
 pub fn Matrix.triples<T: Owned + Copy>(self) -> List<Triple<T>> {
+  claim result.size == @entry_count()
+  claim every slot, triple in result {
+    @pattern.slot_at(triple.row, triple.column) == slot
+      and identical(triple.value, @slot_values[slot])
+  }
+
   rows = @pattern.slot_rows()
   List.filled_by(@slot_values.size, slot => {
     Triple { row: rows[slot], column: @pattern.columns[slot], value: @slot_values[slot] }

@@ -9,6 +9,7 @@ pub data Rows { offsets: List<Size>, cells: List<Cell> }
 // Groups the positions (rows[i], columns[i]) by row. Each row keeps them in the order given.
 pub fn group_by_row(row_count: Size, rows: [Size], columns: [Size]) -> Rows {
   require rows.size == columns.size
+  proved require every row in rows { row < row_count }
   claim are_offsets(result.offsets, row_count, rows.size) and result.cells.size == rows.size
   claim are_in_their_rows(result.offsets, result.cells, row_count, rows, columns)
   claim every cell in result.cells {
@@ -68,6 +69,7 @@ pub fn group_by_row(row_count: Size, rows: [Size], columns: [Size]) -> Rows {
 // Rows are sorted one at a time, so neither time nor memory depends on how wide the matrix is.
 pub fn sort_by_row_and_column(row_count: Size, rows: [Size], columns: [Size]) -> Rows {
   require rows.size == columns.size
+  proved require every row in rows { row < row_count }
   claim are_offsets(result.offsets, row_count, rows.size) and result.cells.size == rows.size
   claim are_in_their_rows(result.offsets, result.cells, row_count, rows, columns)
   claim has_every_source(result.cells)
@@ -106,7 +108,7 @@ fn sort_by_column(edit cells: [Cell], start: Int, end: Int) {
 }
 
 fn row_offsets(row_count: Size, rows: [Size]) -> List<Size> {
-  claim every row in rows { row < row_count }
+  proved require every row in rows { row < row_count }
   claim are_offsets(result, row_count, rows.size)
   claim every r in 0..row_count { result[r + 1] == result[r] + count_in(rows, r) }
 

@@ -123,7 +123,8 @@ fn Plan.check_positions<T>(self, triples: [Triple<T>]) fails PlanMismatch {
 
 // Gives each distinct position a slot.
 fn Plan.of_positions(shape: Shape, take rows: List<Size>, take columns: List<Size>) -> Plan {
-  proved require every column in columns { column < shape.columns }
+  proved require rows.size == columns.size
+  proved require every i in 0..rows.size { shape.has(rows[i], columns[i]) }
   claim result.pattern.shape == shape and result.rows == old rows and result.columns == old columns
 
   sorted = row_sort.sort_by_row_and_column(shape.rows, rows, columns)

@@ -35,7 +35,7 @@ fn Builder.copy_slots<T: Owned + Copy>(
   proved require 0 <= start <= end <= source.pattern.columns.size
   proved require increases(source.pattern.columns, start, end)
   proved require every slot in start..end {
-    source.pattern.columns[slot] + shift < @shape.columns
+    0 <= source.pattern.columns[slot] + shift < @shape.columns
       and @is_left_of(source.pattern.columns[slot] + shift)
   }
 
@@ -65,7 +65,9 @@ fn Builder.copy_slots<T: Owned + Copy>(
 // Adds a whole row of `source` to the current row, moved `shift` columns to the right.
 fn Builder.copy_row<T: Owned + Copy>(edit self, source: Matrix<T>, row: Int, shift: Int) {
   proved require 0 <= row < source.shape().rows
-  proved require @is_left_of(shift) and shift + source.shape().columns <= @shape.columns
+  proved require shift >= 0
+    and @is_left_of(shift)
+    and shift + source.shape().columns <= @shape.columns
   claim @is_left_of(shift + source.shape().columns)
     and @shape == old @shape
     and @offsets == old @offsets
@@ -98,6 +100,7 @@ fn Builder.add_unsorted_row<T: Owned + Copy>(edit self, edit entries: [Entry<T>]
   proved require entries.all_distinct(entry => entry.column)
   proved require every entry in entries { entry.column < @shape.columns }
   claim @is_at_start_of(old @row() + 1, old @shape)
+  claim @columns.size == old @columns.size + entries.size
   claim every row: Int, column: Int {
     identical(
       @entry(row, column),

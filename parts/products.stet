@@ -51,6 +51,7 @@ fn Matrix.multiply_in_lanes<T: Owned, U: Owned, V: Owned + Copy, E>(
   for row in 0..@shape().rows {
     invariant builder.is_at_start_of(row, shape)
     invariant identical(sums.right, right.pattern) and sums.entries.is_empty()
+    invariant sums.start == builder.columns.size
     invariant if E is nothing {
       every r in 0..row {
         every c: Int {
@@ -148,7 +149,7 @@ inline fn RowSums.add_term<V: Owned, E>(
   take term: V,
   add: fn(V, V) -> V fails E,
 ) fails E {
-  claim identical(@right, old @right)
+  claim identical(@right, old @right) and @start == old @start
   claim if E is nothing {
     every column: Int {
       before = value_in(old @entries, column)
@@ -173,6 +174,7 @@ inline fn RowSums.add_term<V: Owned, E>(
 fn RowSums.move_to<V: Owned + Copy>(edit self, edit builder: Builder<V>) {
   proved require builder.row_start() == builder.columns.size
     and builder.shape.columns == @right.shape.columns
+  proved require @start == builder.columns.size
 
   builder.add_unsorted_row(edit @entries)
   @start += @entries.size

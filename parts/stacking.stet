@@ -37,7 +37,7 @@ pub fn Matrix.stack_vertically<T: Owned + Copy>(blocks: [Matrix<T>]) -> Matrix<T
 
   (columns, rows) = stack_extents(blocks, each => each.columns, each => each.rows)
   shape = Shape { rows, columns }
-  var builder = Builder<T>.new(shape, blocks.sum(block => block.entry_count()))
+  var builder = Builder<T>.new(shape, total_entries(blocks))
   for index, block in blocks {
     spec top = total_rows(blocks[..index])
 
@@ -83,7 +83,7 @@ pub fn Matrix.stack_horizontally<T: Owned + Copy>(blocks: [Matrix<T>]) -> Matrix
 
   (rows, columns) = stack_extents(blocks, each => each.rows, each => each.columns)
   shape = Shape { rows, columns }
-  var builder = Builder<T>.new(shape, blocks.sum(block => block.entry_count()))
+  var builder = Builder<T>.new(shape, total_entries(blocks))
   for row in 0..rows {
     invariant builder.is_at_start_of(row, shape)
     invariant every r: Int, c: Int {
@@ -145,6 +145,15 @@ fn stack_extents<T: Owned>(
   }
 
   (shared_side(first), total)
+}
+
+fn total_entries<T: Owned>(blocks: [Matrix<T>]) -> Size {
+  var total: Size = 0
+  for block in blocks {
+    total = Size.of(total + block.entry_count()) else panic("more entries than memory could hold")
+  }
+
+  total
 }
 
 pub spec fn total_rows<T: Owned>(blocks: [Matrix<T>]) -> Int {
