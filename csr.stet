@@ -6,8 +6,6 @@
 
 pub module
 
-must only panic explicitly
-
 import ./row_sort { Cell, Rows, are_offsets }
 
 part parts/assembly

@@ -1,6 +1,10 @@
 // Laws about several calls. This file is only here for its proofs, and can't be imported by the
 // package's users.
 
+// This covers the whole package. It's here and not in csr.stet, where every program that imports
+// the package would have to prove it again for its own types.
+must only panic explicitly
+
 import ./csr { Matrix, Plan, Shape, Triple }
 
 // A plan that was made for `planned` accepts `given` exactly when the two have the same positions,
