@@ -30,6 +30,10 @@ pub fn Shape.has(self, row: Int, column: Int) -> Bool {
 
 pub data Triple<T> { row: Int, column: Int, value: T }
 
+Triple<T: Shown> is Shown {
+  fn text(self) -> Text { "({@row}, {@column}, {@value})" }
+}
+
 const no_slot = -1
 
 // Where a matrix has entries. Row r has the slots offsets[r]..offsets[r + 1].
