@@ -137,7 +137,6 @@ fn Pattern.slot_rows(self) -> List<Size> {
   rows.reserve_exact(@columns.size)
   for row in 0..@shape.rows {
     invariant rows.size == @offsets[row]
-    invariant every slot, r in rows { @row_has_slot(r, slot) }
 
     rows.grow_to(@offsets[row + 1], row)
   }

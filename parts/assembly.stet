@@ -77,13 +77,6 @@ pub fn Plan.new<T>(shape: Shape, triples: [Triple<T>]) -> Plan fails TripleOutsi
   rows.reserve_exact(triples.size)
   columns.reserve_exact(triples.size)
   for index, triple in triples {
-    invariant rows.size == index and columns.size == index
-    invariant every i in 0..index {
-      rows[i] == triples[i].row
-        and columns[i] == triples[i].column
-        and shape.has(rows[i], columns[i])
-    }
-
     if not shape.has(triple.row, triple.column) {
       fail TripleOutside { index, row: triple.row, column: triple.column, shape }
     }
@@ -130,23 +123,20 @@ fn Plan.of_positions(shape: Shape, take rows: List<Size>, take columns: List<Siz
   sorted = row_sort.sort_by_row_and_column(shape.rows, rows, columns)
   var offsets: List<Size> = [0], slot_columns = List<Size>(), firsts = List<Size>()
   var repeat_slots = List.filled(rows.size, no_slot)
-  spec var cell_slots = List<Int>()
+  spec var cell_slots = List<Int>()  // The slot of each sorted cell so far.
   for row in 0..shape.rows {
-    invariant repeat_slots.size == rows.size and cell_slots.size == sorted.offsets[row]
+    // Each slot so far is where its first triple says.
     invariant are_firsts(firsts, offsets, slot_columns, rows, columns)
+    invariant repeat_slots.size == rows.size and cell_slots.size == sorted.offsets[row]
     invariant are_routed(sorted.cells, cell_slots, firsts, repeat_slots, rows, columns)
     invariant firsts.size == slot_columns.size and are_offsets(offsets, row, firsts.size)
     invariant every column in slot_columns { column < shape.columns }
-    invariant every r in 0..row { increases(slot_columns, offsets[r], offsets[r + 1]) }
 
     start = sorted.offsets[row]
     for at in start..sorted.offsets[row + 1] {
-      invariant firsts.size == slot_columns.size and offsets[row] <= firsts.size
-      invariant repeat_slots.size == rows.size and cell_slots.size == at
       invariant are_firsts(firsts, offsets, slot_columns, rows, columns)
       invariant are_routed(sorted.cells, cell_slots, firsts, repeat_slots, rows, columns)
       invariant at == start or cell_slots[at - 1] == firsts.size - 1
-      invariant every column in slot_columns { column < shape.columns }
       invariant every r in 0..row { increases(slot_columns, offsets[r], offsets[r + 1]) }
       invariant increases(slot_columns, offsets[row], firsts.size)
       invariant if at == start {
@@ -196,7 +186,6 @@ fn Plan.fill<T: Owned + Copy, E>(
 
   var values = @firsts.map(index => triples[index].value)
   for index, slot in @repeat_slots {
-    invariant values.size == @firsts.size
     invariant every s, first in @firsts {
       if first >= index { identical(values[s], triples[first].value) }
     }

@@ -63,7 +63,7 @@ fn Matrix.multiply_in_lanes<T: Owned, U: Owned, V: Owned + Copy, E>(
       }
     }
 
-    spec var done = 0
+    spec var done = 0  // The terms for each k below this have been added.
     for left_slot in @pattern.offsets[row]..@pattern.offsets[row + 1] {
       invariant identical(sums.right, right.pattern)
       invariant done
@@ -198,7 +198,6 @@ fn number_distinct(columns: [Size]) -> (List<Size>, Size) {
   var numbers = Map<Size, Size>(), lanes = List<Size>()
   lanes.reserve_exact(columns.size)
   for at, column in columns {
-    invariant are_lanes(lanes, numbers.size, columns[..at])
     invariant every i in 0..at { numbers.get(columns[i]) == lanes[i] }
     invariant every key, _ in numbers { columns[..at].has(key) }
 
@@ -234,14 +233,9 @@ pub fn Matrix.multiply_vector<T: Owned, U, V: Owned + Copy, E>(
   sums.reserve_exact(@shape().rows)
   for row in 0..@shape().rows {
     invariant sums.size == row
-    invariant if E is nothing {
-      every r, total in sums {
-        identical(total, row_total(self, vector, r, vector.size, zero, add, times))
-      }
-    }
 
     var sum = copy zero
-    spec var done = 0
+    spec var done = 0  // The terms for each column below this have been added.
     for slot in @pattern.offsets[row]..@pattern.offsets[row + 1] {
       invariant done
         == if slot == @pattern.offsets[row] { 0 } else { @pattern.columns[slot - 1] + 1 }
@@ -258,6 +252,7 @@ pub fn Matrix.multiply_vector<T: Owned, U, V: Owned + Copy, E>(
       spec done = column + 1
     }
 
+    // The row has nothing to the right of its last entry, so the sum is complete.
     proof if E is nothing {
       gaps_keep_the_total(self, vector, row, done, vector.size, zero, add, times)
     }

@@ -40,7 +40,6 @@ proof fn cells_mirror_slots(original: Pattern, transpose: Pattern, rows: [Size],
       prove row_sort.has_source(cells, source) and rows[source] == row
       if cells.find_where(cell => cell.source == source) is some(at) {
         prove row_sort.row_of(transpose.offsets, transpose.shape.rows, at) == column
-        prove transpose.slot_at(column, row) == at
       }
     }
   }

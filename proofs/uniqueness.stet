@@ -9,14 +9,7 @@ pub proof fn entries_decide_a_matrix<T: Owned>(a: Matrix<T>, b: Matrix<T>) {
   require every row: Int, column: Int { identical(a.entry(row, column), b.entry(row, column)) }
   claim identical(a, b)
 
-  prove every row: Int, column: Int {
-    (a.pattern.slot_at(row, column) == no_slot) == (b.pattern.slot_at(row, column) == no_slot)
-  } by {
-    prove identical(a.entry(row, column), b.entry(row, column))
-  }
-
   first_rows_agree(a.pattern, b.pattern, a.shape().rows)
-  prove a.pattern.offsets == b.pattern.offsets and a.pattern.columns == b.pattern.columns
   prove every slot in 0..a.slot_values.size {
     identical(a.slot_values[slot], b.slot_values[slot])
   } by {
@@ -49,8 +42,4 @@ proof fn first_rows_agree(a: Pattern, b: Pattern, count: Int) {
   }
 
   same_members_sorted(in_a, in_b, (x, y) => x < y)
-  prove every slot in a.offsets[row]..a.offsets[count] {
-    in_a[slot - a.offsets[row]] == in_b[slot - a.offsets[row]]
-      and a.columns[slot] == b.columns[slot]
-  }
 }
