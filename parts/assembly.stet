@@ -58,7 +58,7 @@ pub fn Matrix.assemble<T: Owned + Copy, E>(
   add: fn(T, T) -> T fails E,
 ) -> Matrix<T> fails TripleOutside | E {
   claim if E is nothing {
-    fails == any triple in triples { not shape.has(triple.row, triple.column) }
+    fails == any triple in triples { is_outside(triple, shape) }
   }
 
   claim if E is nothing and succeeds {
@@ -70,7 +70,7 @@ pub fn Matrix.assemble<T: Owned + Copy, E>(
 
 // Makes a plan for the triples' positions. Their values are ignored.
 pub fn Plan.new<T>(shape: Shape, triples: [Triple<T>]) -> Plan fails TripleOutside {
-  claim fails == any triple in triples { not shape.has(triple.row, triple.column) }
+  claim fails == any triple in triples { is_outside(triple, shape) }
   claim if succeeds { result.pattern.shape == shape and result.is_for(triples) }
 
   var rows = List<Size>(), columns = List<Size>()
@@ -204,6 +204,11 @@ fn Plan.fill<T: Owned + Copy, E>(
   }
 
   Matrix { pattern: @pattern, slot_values: values }
+}
+
+// This doesn't call `Shape.has`, so that a slip there can't hide behind the claims.
+pub spec fn is_outside<T>(triple: Triple<T>, shape: Shape) -> Bool {
+  min(triple.row, triple.column) < 0 or triple.row >= shape.rows or triple.column >= shape.columns
 }
 
 // The triples have exactly the positions that the plan was made for, in the same order.
