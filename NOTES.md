@@ -13,3 +13,9 @@
 6. A product uses only my addition and multiplication, with the operands in order, so it's right even if they don't commute.
 
 ## Other rules
+- When several triples, blocks, rows or columns are at fault, the failure names the first. A plan reports a wrong number of triples before any that moved.
+- Stacking an empty list of blocks is refused, since its shape would be a guess. So is a stack with more than 2^56 rows or columns.
+- A matrix or a block may have no rows or no columns. An empty block may start at the matrix's far edge, but not beyond it.
+- A negative index is outside the matrix. It doesn't count from the end.
+- Two matrices are equal when they have the same shape and the same entries. A stored zero differs from no entry.
+- A triple prints as `(row, column, value)`, and a shape as `2 by 3`.
