@@ -55,7 +55,7 @@ Rows and columns count from 0. No call changes a matrix.
 - **Your arithmetic may fail,** as on an overflow, and the call passes that failure on. It needn't be commutative or associative.
 - **Every row costs 8 bytes, even an empty one, and columns cost nothing.** A matrix can be 2^56 columns wide. But one with more rows than memory can hold, such as that one's transpose, ends the program, so check a row count that comes from outside.
 
-test/large.stet times each call. On one core of a test machine, the 16 million triples of a mesh took about 0.4 s to assemble and 0.15 s to refill.
+test/large.stet times each call. In the best runs on one core of a test machine, the 16 million triples of a mesh took about 0.4 s to assemble and 0.15 s to refill.
 
 ## What's proved
 - In every matrix, each row's columns strictly increase and lie inside the shape.
