@@ -1,0 +1,15 @@
+// Compares every call with the plain version, on matrices of each kind and of several sizes.
+
+import random
+import /tests/comparison { Kind, Sample }
+
+fn main() {
+  var rng = random.new(1)
+  for count in [0, 1, 40, 700, 9000, 65_536, 200_000] {
+    for kind in Kind.all {
+      Sample.new(kind, count, edit rng).compare_everything(edit rng)
+    }
+
+    Console.print("Every call agrees on {count} triples.")
+  }
+}

@@ -1,0 +1,167 @@
+// Makes matrices of many kinds, and compares every operation on them with the plain version.
+
+import csr { Matrix, Plan, Shape, Triple }
+import random
+import ./plain { Table }
+
+pub type Kind = scattered | skewed | crowded | long_rows | wide | banded | grid
+
+pub data Sample { shape: Shape, triples: List<Triple<u64>> }
+
+// Returns about `count` triples.
+pub fn Sample.new(kind: Kind, count: Size, edit rng: random.Rng) -> Sample {
+  side = count / 4 + 1 + rng.below(8)
+  few = count.isqrt() / 2 + 1
+  shape = match kind {
+    :scattered | :skewed | :banded | :grid => Shape { rows: side, columns: side + rng.below(3) }
+    :crowded => Shape { rows: few * 4, columns: few / 4 + 1 }
+    :long_rows => Shape { rows: 3, columns: side * 8 }
+    :wide => Shape { rows: side, columns: 1 << (30 + rng.below(26)) }
+  }
+
+  var triples = List<Triple<u64>>()
+  step = rng.below(4)
+  for index in 0..count {
+    (row, column) = match kind {
+      :scattered | :crowded | :long_rows => (rng.below(shape.rows), rng.below(shape.columns))
+      :skewed => (rng.below(rng.below(side) + 1), rng.below(rng.below(side) + 1))
+      :wide => (rng.below(side), shape.columns - 1 - rng.below(side) * (shape.columns / side))
+      :banded => (index / 4, index / 4 * step + index % 4 * 3)
+      :grid => (index / 4 + index % 2, index / 4 + index / 2 % 2 * few)
+    }
+
+    // A regular pattern gets a few flaws, which a shortcut for such patterns mustn't overlook.
+    flaw = Int(rng.below(100) == 0)
+    value = u64(rng.below(1 << 32))
+    triples.push(Triple { row: row % shape.rows, column: (column + flaw) % shape.columns, value })
+  }
+
+  Sample { shape, triples }
+}
+
+// These are neither commutative nor associative.
+fn plus(a: u64, b: u64) -> u64 { a *% 31 +% b }
+fn times(a: u64, b: u64) -> u64 { (a +% 1) *% (b *% 2 +% 7) }
+
+// Adds the number of the call to each answer, so that calls in another order give another matrix.
+fn counted(edit calls: u64, answer: u64) -> u64 {
+  calls += 1
+  answer +% calls
+}
+
+fn check(label: Str, holds: Bool) {
+  if not holds { panic("{label} differs from the plain version") }
+}
+
+// It has to equal the assembled matrix too, which shows that what a matrix caches is right.
+fn check_same(label: Str, matrix: Matrix<u64>, table: Table<u64>) {
+  check(label, Table.of(matrix) == table)
+  check(label, matrix == Matrix.assemble(table.shape, table.entries, plus))
+}
+
+pub fn Sample.compare_everything(self, edit rng: random.Rng) {
+  @compare_assembly(edit rng)
+  matrix = Matrix.assemble(@shape, @triples, plus)
+  compare_stacks(matrix)
+  compare_extraction(matrix, edit rng)
+
+  // The transpose of a wide matrix wouldn't fit in memory, and nor would a vector for it.
+  if @shape.columns < 1 << 30 {
+    check_same("transposed", matrix.transposed(), Table.of(matrix).transposed())
+    compare_vector_product(matrix)
+  }
+
+  if @shape.rows <= @shape.columns {
+    square = Shape { rows: @shape.rows, columns: @shape.rows }
+    folded = @triples.map(triple => Triple { ..triple, column: triple.column % square.columns })
+    compare_product(Matrix.assemble(square, folded, plus), matrix)
+  } else {
+    top = matrix.submatrix(0, 0, Shape { ..@shape, rows: 2 })
+    compare_product(top, matrix.transposed())
+  }
+}
+
+fn Sample.compare_assembly(self, edit rng: random.Rng) {
+  var calls: u64 = 0
+  table = plain.assemble(@shape, @triples, (a, b) => counted(edit calls, plus(a, b)))
+  calls = 0
+  matrix = Matrix.assemble(@shape, @triples, (a, b) => counted(edit calls, plus(a, b)))
+  check_same("assemble", matrix, table)
+
+  plan = Plan.new(@shape, @triples.map(triple => Triple { ..triple, value: 0 }))
+  calls = 0
+  check("refill", plan.refill(@triples, (a, b) => counted(edit calls, plus(a, b))) == matrix)
+  if @triples.is_empty() { return }
+
+  // The first and the last of these are as they were in their low 32 bits.
+  first = rng.below(@triples.size)
+  for (down, right) in [(1 << 32, 0), (0, 1), (-1, 0), (0, -(1 << 32))] {
+    var moved = copy @triples
+    for index in [first, first + rng.below(moved.size - first)] {
+      moved[index].row += down
+      moved[index].column += right
+    }
+
+    _ = plan.refill(moved, (_, _) => panic("a refused refill added")) catch e {
+      check("a refusal", e == :moved(first))
+      continue
+    }
+
+    panic("a plan accepted a triple that had moved")
+  }
+}
+
+fn compare_stacks(matrix: Matrix<u64>) {
+  other = matrix.select_rows(List.filled_by(matrix.shape().rows, row => row / 2))
+  (a, b) = (Table.of(matrix), Table.of(other))
+  check_same("stack_vertically", Matrix.stack_vertically([matrix, other]), a.above(b))
+  check_same("stack_horizontally", Matrix.stack_horizontally([matrix, other]), a.beside(b))
+}
+
+fn compare_extraction(matrix: Matrix<u64>, edit rng: random.Rng) {
+  table = Table.of(matrix)
+  shape = table.shape
+  (top, left) = (rng.below(shape.rows / 2 + 1), rng.below(shape.columns / 2 + 1))
+  block = Shape { rows: shape.rows - top, columns: shape.columns - left - rng.below(left + 1) }
+  check_same("submatrix", matrix.submatrix(top, left, block), table.submatrix(top, left, block))
+
+  for rows in selections(List.filled_by(shape.rows, row => row), edit rng) {
+    check_same("select_rows", matrix.select_rows(rows), table.select_rows(rows))
+  }
+
+  var used = matrix.columns().map(column => Int(column)).sorted()
+  used.dedup()
+  for columns in selections(used, edit rng) {
+    check_same("select_columns", matrix.select_columns(columns), table.select_columns(columns))
+  }
+}
+
+fn selections(all: [Int], edit rng: random.Rng) -> List<List<Int>> {
+  with_repeats = List.filled_by(all.size, _ => all[rng.below(all.size)])
+  [
+    all.filter(_ => rng.below(200) != 0),
+    all.filter(_ => rng.below(2) == 0),
+    with_repeats.sorted(),
+    with_repeats,
+    with_repeats.first_items(3).list(),
+  ]
+}
+
+fn compare_vector_product(matrix: Matrix<u64>) {
+  vector = List.filled_by(matrix.shape().columns, column => u64(column))
+  var calls: u64 = 0
+  expected =
+    Table.of(matrix).multiply_vector(vector, 5, plus, (a, b) => counted(edit calls, times(a, b)))
+  calls = 0
+  sums = matrix.multiply_vector(vector, u64(5), plus, (a, b) => counted(edit calls, times(a, b)))
+  check("multiply_vector", sums == expected)
+}
+
+fn compare_product(left: Matrix<u64>, right: Matrix<u64>) {
+  (a, b) = (Table.of(left), Table.of(right))
+  var calls: u64 = 0
+  expected = a.multiply(b, plus, (x, y) => counted(edit calls, times(x, y)))
+  calls = 0
+  product = left.multiply(right, plus, (x, y) => counted(edit calls, times(x, y)))
+  check_same("multiply", product, expected)
+}
