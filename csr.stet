@@ -6,8 +6,10 @@
 
 pub module
 
+import parallel
 import ./row_sort { Cell, Rows, are_offsets }
 
+part parts/shifts
 part parts/assembly
 part parts/transposition
 part parts/builder
@@ -37,12 +39,24 @@ Triple<T: Shown> is Shown {
 const no_slot = -1
 
 // Where a matrix has entries. Row r has the slots offsets[r]..offsets[r + 1].
-type Pattern { shape: Shape, offsets: List<Size>, columns: List<Size> }
+type Pattern {
+  shape: Shape,
+  offsets: List<Size>,
+  columns: List<Size>,
+
+  // How far each row is to the right of the one above, or `unrelated`. See parts/shifts.stet.
+  shifts: List<u8>,
+}
   claim are_offsets(@offsets, @shape.rows, @columns.size)
   claim every column in @columns { column < @shape.columns }
   claim every row in 0..@shape.rows { increases(@columns, @offsets[row], @offsets[row + 1]) }
 
 Pattern is Equal
+
+fn Pattern.new(shape: Shape, take offsets: List<Size>, take columns: List<Size>) -> Pattern {
+  shifts = row_shifts(offsets, columns)
+  Pattern { shape, offsets, columns, shifts }
+}
 
 // The pattern is frozen so that a plan can share it with every matrix that it fills.
 pub type Matrix<T: Owned> { pattern: Frozen<Pattern>, slot_values: List<T> }

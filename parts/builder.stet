@@ -128,7 +128,7 @@ fn Builder.finish(take self) -> Matrix<T> {
   }
 
   Builder { shape, offsets, columns, values } = take self
-  Matrix { pattern: Frozen.of(Pattern { shape, offsets, columns }), slot_values: values }
+  Matrix { pattern: Frozen.of(Pattern.new(shape, offsets, columns)), slot_values: values }
 }
 
 // The row that's being written.

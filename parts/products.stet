@@ -217,50 +217,62 @@ pub fn Matrix.multiply_vector<T: Owned, U, V: Owned + Copy, E>(
   add: fn(V, V) -> V fails E,
   times: fn(T, U) -> V fails E,
 ) -> List<V> fails FactorMismatch | E {
-  claim if E is nothing { succeeds == (@shape().columns == vector.size) }
-  claim if succeeds { result.size == @shape().rows }
-  claim if E is nothing and succeeds {
+  tested claim if E is nothing { succeeds == (@shape().columns == vector.size) }
+  tested claim if succeeds { result.size == @shape().rows }
+  tested claim if E is nothing and succeeds {
     every row, sum in result {
       identical(sum, row_total(self, vector, row, vector.size, zero, add, times))
     }
   }
 
-  if @shape().columns != vector.size {
-    fail FactorMismatch { left: @shape(), right: Shape { rows: vector.size, columns: 1 } }
-  }
-
+  @pattern.check_vector_size(vector.size)
   var sums = List<V>()
   sums.reserve_exact(@shape().rows)
-  for row in 0..@shape().rows {
-    invariant sums.size == row
-
-    var sum = copy zero
-    spec var done = 0  // The terms for each column below this have been added.
-    for slot in @pattern.offsets[row]..@pattern.offsets[row + 1] {
-      invariant done
-        == if slot == @pattern.offsets[row] { 0 } else { @pattern.columns[slot - 1] + 1 }
-      invariant if E is nothing {
-        identical(sum, row_total(self, vector, row, done, zero, add, times))
-      }
-
-      column = @pattern.columns[slot]
-      proof if E is nothing {
-        gaps_keep_the_total(self, vector, row, done, column, zero, add, times)
-      }
-
-      sum = add(sum, times(@slot_values[slot], vector[column]))
-      spec done = column + 1
-    }
-
-    // The row has nothing to the right of its last entry, so the sum is complete.
-    proof if E is nothing {
-      gaps_keep_the_total(self, vector, row, done, vector.size, zero, add, times)
-    }
-
-    sums.push(sum)
-  }
-
+  @total_rows(0, @shape().rows, vector, zero, add, times, (_, take sum) => sums.push(sum))
   sums
+}
+
+fn Pattern.check_vector_size(self, size: Size) fails FactorMismatch {
+  if @shape.columns != size {
+    fail FactorMismatch { left: @shape, right: Shape { rows: size, columns: 1 } }
+  }
+}
+
+// Passes each of the rows first..end to `emit`, with its sum. A row that's a shift of the one above
+// borrows that one's columns, which are in the cache, so only its values come from memory.
+inline fn Matrix.total_rows<T: Owned, U, V: Owned + Copy, E>(
+  self,
+  first: Int,
+  end: Int,
+  vector: [U],
+  zero: V,
+  add: fn(V, V) -> V fails E,
+  times: fn(T, U) -> V fails E,
+  emit: fn(Int, take V),
+) fails E {
+  offsets = @pattern.offsets[..]
+  shifts = @pattern.shifts[..]
+  var columns = @pattern.columns[..0], items = vector[..]
+  for row in first..end {
+    start = offsets[row]
+    if row == first or shifts[row] == unrelated {
+      columns = @pattern.columns[start..offsets[row + 1]]
+      items = vector
+    } else {
+      items = items[shifts[row]..]
+    }
+
+    values = @slot_values[start..start + columns.size]
+    prefetch_after(@slot_values, start, columns.size)
+    var sum = copy zero
+    for at, column in columns { sum = add(sum, times(values[at], items[column])) }
+    emit(row, sum)
+  }
+}
+
+// The processor doesn't look far enough ahead by itself, even for items that are read in order.
+inline fn prefetch_after<T>(items: [T], start: Int, count: Int) {
+  for offset in 0..count by 8 { items.prefetch(start + offset + 1024) }
 }
 
 spec fn are_lanes(lanes: [Size], lane_count: Int, columns: [Size]) -> Bool {

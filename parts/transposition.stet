@@ -16,7 +16,7 @@ pub fn Matrix.transposed<T: Owned + Copy>(self) -> Matrix<T> {
     }
   }
 
-  pattern = Pattern { shape, offsets, columns: cells.map(cell => cell.column) }
+  pattern = Pattern.new(shape, offsets, cells.map(cell => cell.column))
   proof cells_mirror_slots(@pattern, pattern, rows, cells)
   Matrix { pattern: Frozen.of(pattern), slot_values: cells.map(cell => @slot_values[cell.source]) }
 }

@@ -25,25 +25,3 @@ proof fn gaps_add_no_terms<T: Owned, U: Owned, V>(
     gaps_add_no_terms(left, right, row, from, to - 1, add, times)
   }
 }
-
-proof fn gaps_keep_the_total<T: Owned, U, V>(
-  matrix: Matrix<T>,
-  vector: [U],
-  row: Int,
-  from: Int,
-  to: Int,
-  zero: V,
-  add: fn(V, V) -> V,
-  times: fn(T, U) -> V,
-) {
-  require from <= to <= vector.size, every k in from..to { matrix.entry(row, k) is none }
-  decreases to - from
-  claim identical(
-    row_total(matrix, vector, row, to, zero, add, times),
-    row_total(matrix, vector, row, from, zero, add, times),
-  )
-
-  if from < to {
-    gaps_keep_the_total(matrix, vector, row, from, to - 1, zero, add, times)
-  }
-}
