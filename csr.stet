@@ -7,6 +7,7 @@
 pub module
 
 import parallel
+import ./buckets { Buckets, Position, Word, advance, count_to_starts, running_totals }
 import ./row_sort { Cell, Rows, are_offsets }
 
 part parts/shifts
@@ -47,20 +48,16 @@ type Pattern {
   // How far each row is to the right of the one above, or `unrelated`. See parts/shifts.stet.
   shifts: List<u8>,
 }
-  claim are_offsets(@offsets, @shape.rows, @columns.size)
-  claim every column in @columns { column < @shape.columns }
-  claim every row in 0..@shape.rows { increases(@columns, @offsets[row], @offsets[row + 1]) }
+  tested claim are_offsets(@offsets, @shape.rows, @columns.size)
+  tested claim every column in @columns { column < @shape.columns }
+  tested claim every row in 0..@shape.rows { increases(@columns, @offsets[row], @offsets[row + 1]) }
+  tested claim are_shifts(@shifts, @offsets, @columns)
 
 Pattern is Equal
 
-fn Pattern.new(shape: Shape, take offsets: List<Size>, take columns: List<Size>) -> Pattern {
-  shifts = row_shifts(offsets, columns)
-  Pattern { shape, offsets, columns, shifts }
-}
-
 // The pattern is frozen so that a plan can share it with every matrix that it fills.
 pub type Matrix<T: Owned> { pattern: Frozen<Pattern>, slot_values: List<T> }
-  claim @slot_values.size == @pattern.columns.size
+  tested claim @slot_values.size == @pattern.columns.size
 
 Matrix is Equal
 

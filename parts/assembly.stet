@@ -159,7 +159,8 @@ fn Plan.of_positions(shape: Shape, take rows: List<Size>, take columns: List<Siz
     offsets.push(firsts.size)
   }
 
-  pattern = Pattern.new(shape, offsets, slot_columns)
+  shifts = row_shifts(offsets, slot_columns)
+  pattern = Pattern { shape, offsets, columns: slot_columns, shifts }
   prove every slot, first in firsts { pattern.slot_at(rows[first], columns[first]) == slot }
   prove every at, cell in sorted.cells {
     pattern.slot_at(rows[cell.source], columns[cell.source]) == cell_slots[at]

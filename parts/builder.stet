@@ -128,7 +128,8 @@ fn Builder.finish(take self) -> Matrix<T> {
   }
 
   Builder { shape, offsets, columns, values } = take self
-  Matrix { pattern: Frozen.of(Pattern.new(shape, offsets, columns)), slot_values: values }
+  shifts = row_shifts(offsets, columns)
+  Matrix { pattern: Frozen.of(Pattern { shape, offsets, columns, shifts }), slot_values: values }
 }
 
 // The row that's being written.

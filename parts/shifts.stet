@@ -23,3 +23,22 @@ inline fn shift_between(above: [Size], below: [Size]) -> u8 {
   for at, column in below { differences |= (column - above[at]) ^ shift }
   if differences == 0 { u8(shift) } else { unrelated }
 }
+
+// Each row's shift says just how it relates to the row above.
+spec fn are_shifts(shifts: [u8], offsets: [Size], columns: [Size]) -> Bool {
+  shifts.size == offsets.size - 1 and every row, shift in shifts {
+    if shift == unrelated {
+      not any other in 0..unrelated { is_shifted(offsets, columns, row, other) }
+    } else {
+      is_shifted(offsets, columns, row, shift)
+    }
+  }
+}
+
+spec fn is_shifted(offsets: [Size], columns: [Size], row: Int, shift: Int) -> Bool {
+  if not (0 < row < offsets.size - 1) { return false }
+  (above, start, end) = (offsets[row - 1], offsets[row], offsets[row + 1])
+  above < start < end <= columns.size
+    and end - start == start - above
+    and every slot in start..end { columns[slot] == columns[slot - start + above] + shift }
+}

@@ -2,45 +2,84 @@ part of csr
 
 // Swaps rows and columns. The result needs an offset for each of this matrix's columns.
 pub fn Matrix.transposed<T: Owned + Copy>(self) -> Matrix<T> {
-  claim result.shape() == Shape { rows: @shape().columns, columns: @shape().rows }
-  claim every row: Int, column: Int { identical(result.entry(column, row), @entry(row, column)) }
-
-  shape = Shape { rows: @pattern.shape.columns, columns: @pattern.shape.rows }
-
-  // The slots are in order of row, and grouping keeps that order, so the new rows need no sorting.
-  rows = @pattern.slot_rows()
-  Rows { offsets, cells } = row_sort.group_by_row(shape.rows, @pattern.columns, rows)
-  prove every row in 0..shape.rows {
-    every j in offsets[row]..offsets[row + 1] {
-      every i in offsets[row]..j { cells[i].column < cells[j].column }
-    }
+  tested claim result.shape() == Shape { rows: @shape().columns, columns: @shape().rows }
+  tested claim every row: Int, column: Int {
+    identical(result.entry(column, row), @entry(row, column))
   }
 
-  pattern = Pattern.new(shape, offsets, cells.map(cell => cell.column))
-  proof cells_mirror_slots(@pattern, pattern, rows, cells)
-  Matrix { pattern: Frozen.of(pattern), slot_values: cells.map(cell => @slot_values[cell.source]) }
+  @pattern.transposed().apply(@slot_values)
 }
 
-// Each cell links a slot of the transpose with the original's slot at the mirrored position.
-proof fn cells_mirror_slots(original: Pattern, transpose: Pattern, rows: [Size], cells: [Cell]) {
-  require transpose.shape.rows == original.shape.columns
-  require rows.size == original.columns.size,
-    every slot, row in rows { original.row_has_slot(row, slot) }
-  require cells.size == rows.size, transpose.columns == cells.map(cell => cell.column)
-  require row_sort.are_in_their_rows(
-    transpose.offsets, cells, transpose.shape.rows, original.columns, rows,
-  )
-  require row_sort.has_every_source(cells)
-  claim every row: Int, column: Int {
-    slot = transpose.slot_at(column, row)
-    original.slot_at(row, column) == if slot == no_slot { no_slot } else { Int(cells[slot].source) }
-  } by {
-    source = original.slot_at(row, column)
-    if source != no_slot {
-      prove row_sort.has_source(cells, source) and rows[source] == row
-      if cells.find_where(cell => cell.source == source) is some(at) {
-        prove row_sort.row_of(transpose.offsets, transpose.shape.rows, at) == column
-      }
-    }
+// A pattern, and for each of its slots, the slot of another matrix that has its value.
+type Shuffle { pattern: Pattern, sources: List<Size> } where sources.size == pattern.columns.size
+
+fn Shuffle.apply<T: Owned + Copy>(take self, values: [T]) -> Matrix<T> {
+  Shuffle { pattern, sources } = take self
+  slot_values = List.filled_by(sources.size, slot => fetch(values, sources, slot))
+  Matrix { pattern: Frozen.of(pattern), slot_values }
+}
+
+inline fn fetch<T: Copy>(values: [T], sources: [Size], slot: Int) -> T {
+  if sources.get(slot + 48) is some(later) { values.prefetch(later) }
+  values[sources[slot]]
+}
+
+fn Pattern.transposed(self) -> Shuffle {
+  if buckets.fits_i32(@shape.rows, @shape.columns, @columns.size) {
+    @transposed_with<i32>()
+  } else {
+    @transposed_with<Int>()
   }
+}
+
+data Mirrored<W: Word> { column: W, source: W }
+
+fn Pattern.transposed_with<W: Word>(self) -> Shuffle {
+  (offsets, entries) = group_by_row(Buckets.new(@shape.columns, @mirrored_positions<W>()))
+  columns = parallel.map(entries, entry => Size(entry.column.unpack()))
+  shape = Shape { rows: @shape.columns, columns: @shape.rows }
+  Shuffle {
+    pattern: Pattern { shape, shifts: row_shifts(offsets, columns), offsets, columns },
+    sources: parallel.map(entries, entry => Size(entry.source.unpack())),
+  }
+}
+
+fn Pattern.mirrored_positions<W: Word>(self) -> List<Position<W>> {
+  var positions = List.filled(@columns.size, Position { row: W.pack(0), column: W.pack(0) })
+  positions.parallel_chunks(1 << 18, (first, edit part) => {
+    var row = @offsets.partition_point(offset => offset <= first) - 1
+    for at, edit position in part {
+      while @offsets[row + 1] <= first + at { row += 1 }
+      position = Position { row: W.pack(@columns[first + at]), column: W.pack(row) }
+    }
+  })
+
+  positions
+}
+
+// The positions were given in order of their new column, and grouping keeps that order, so the new
+// rows need no sorting.
+fn group_by_row<W: Word>(take sorted: Buckets<W>) -> (List<Size>, List<Mirrored<W>>) {
+  sizes = parallel.filled_by(sorted.count(), bucket => sorted.size_of(bucket))
+  first_slots = running_totals(sizes.size, bucket => sizes[bucket])
+  var entries = List.filled(sorted.cells.size, Mirrored { column: W.pack(0), source: W.pack(0) })
+  row_ends = parallel.map_parts(edit entries, first_slots, (bucket, edit part) => {
+    top = sorted.first_row(bucket)
+    var next = List.filled(sorted.first_row(bucket + 1) - top, W.pack(0))
+    sorted.each_cell(bucket, (_, position) => {
+      _ = advance(edit next, position.row.unpack() - top)
+    })
+
+    count_to_starts(edit next)
+    sorted.each_cell(bucket, (cell, position) => {
+      part[advance(edit next, position.row.unpack() - top)] = Mirrored {
+        column: position.column,
+        source: W.pack(sorted.index_of(cell)),
+      }
+    })
+
+    next
+  })
+
+  (sorted.join_offsets(first_slots, bucket => row_ends[bucket]), entries)
 }

@@ -1,0 +1,34 @@
+// A `tested claim` is only checked on the calls that its own module's tests make. So these make
+// each call, on matrices that are small enough for the claims' slow definitions.
+
+type Extent = Int where 1 <= it <= 5
+type Spots = List<(u8, u8)> where it.size <= 16
+
+// These are neither commutative nor associative.
+fn plus(a: Int, b: Int) -> Int { a *% 31 +% b }
+fn times(a: Int, b: Int) -> Int { a *% (b +% 7) }
+
+fn triples_in(shape: Shape, spots: Spots) -> List<Triple<Int>> {
+  List.filled_by(spots.size, at => Triple {
+    row: Int(spots[at].0) % shape.rows,
+    column: Int(spots[at].1) % shape.columns,
+    value: at + 1,
+  })
+}
+
+fn sample(rows: Extent, columns: Extent, spots: Spots) -> Matrix<Int> {
+  shape = Shape { rows, columns }
+  Matrix.assemble(shape, triples_in(shape, spots), plus)
+}
+
+test "the claims on transposing hold" (rows: Extent, columns: Extent, spots: Spots) {
+  matrix = sample(rows, columns, spots)
+  expect matrix.transposed().transposed() == matrix
+}
+
+test "the claims on a product with a vector hold" (rows: Extent, columns: Extent, spots: Spots) {
+  matrix = sample(rows, columns, spots)
+  vector = List.filled_by(columns, column => column + 1)
+  expect matrix.multiply_vector(vector, 9, plus, times).size == rows
+  expect matrix.multiply_vector(vector[1..], 9, plus, times) fails FactorMismatch { .. }
+}
