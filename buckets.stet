@@ -30,7 +30,10 @@ pub fn fits_i32(rows: Size, columns: Size, count: Size) -> Bool {
 
 pub data Position<W: Word> { row: W, column: W }
 
-pub const batch_size = 1 << 15
+// A batch of triples fits in a core's cache with room to spare. Its size isn't a power of two,
+// since then a bucket's cells in different batches would compete for the same few places in the
+// cache.
+pub const batch_size = 64 * 243
 
 // A bucket is meant to hold about this many positions. But each batch has a count for each bucket,
 // so past a limit the buckets grow instead.
@@ -121,18 +124,32 @@ pub fn Buckets.size_of(self, bucket: Int) -> Size {
   size
 }
 
-// Visits a bucket's cells in the order that they were given.
-pub inline fn Buckets.each_cell(self, bucket: Int, visit: fn(Int, Position<W>)) {
+// Whether a typical batch has cells in more buckets than a cache could hold the values of.
+pub fn Buckets.are_scattered(self) -> Bool {
+  var segments = 0
+  for at in 1..@starts.size { segments += Int(@starts[at] > @starts[at - 1]) }
+  segments > 16 * @batch_count()
+}
+
+// Visits a bucket's cells in the order that they were given, a batch at a time. `visit` gets the
+// index of the first, and the cells.
+pub inline fn Buckets.each_segment(self, bucket: Int, visit: fn(Int, [Position<W>])) {
   batch_count = @batch_count()
   for batch in 0..batch_count {
-    if batch + 2 < batch_count {
-      (start, end) = @segment(batch + 2, bucket)
+    if batch + 4 < batch_count {
+      (start, end) = @segment(batch + 4, bucket)
       for cell in start..min(end, start + 256) by 8 { @cells.prefetch(cell) }
     }
 
     (start, end) = @segment(batch, bucket)
-    for at, position in @cells[start..end] { visit(start + at, position) }
+    visit(start, @cells[start..end])
   }
+}
+
+pub inline fn Buckets.each_cell(self, bucket: Int, visit: fn(Int, Position<W>)) {
+  @each_segment(bucket, (first, segment) => {
+    for at, position in segment { visit(first + at, position) }
+  })
 }
 
 // Joins each bucket's offsets, which count from that bucket's first slot, into a matrix's.

@@ -7,11 +7,13 @@
 pub module
 
 import parallel
-import ./buckets { Buckets, Position, Word, advance, count_to_starts, running_totals }
-import ./row_sort { Cell, Rows, are_offsets }
+import ./buckets { Buckets, Position, Word, advance, batch_size, count_to_starts, running_totals }
+import ./slots { Slots, is_repeat, slot_of }
 
 part parts/shifts
 part parts/assembly
+part parts/routes
+part parts/stages
 part parts/transposition
 part parts/builder
 part parts/stacking
@@ -194,6 +196,17 @@ spec fn search(columns: [Size], start: Int, end: Int, column: Int) -> Int {
 
 spec fn Pattern.row_has_slot(self, row: Int, slot: Int) -> Bool {
   0 <= row < @shape.rows and @offsets[row] <= slot < @offsets[row + 1]
+}
+
+// They divide `total` items into `row_count` runs, with no gap or overlap.
+spec fn are_offsets(offsets: [Size], row_count: Int, total: Int) -> Bool {
+  row_count >= 0
+    and offsets.size == row_count + 1
+    and offsets[0] == 0
+    and offsets[row_count] == total
+    and every j in 0..offsets.size {
+      every i in 0..j { offsets[i] <= offsets[j] }
+    }
 }
 
 // The columns in start..end strictly increase.

@@ -21,6 +21,16 @@ fn sample(rows: Extent, columns: Extent, spots: Spots) -> Matrix<Int> {
   Matrix.assemble(shape, triples_in(shape, spots), plus)
 }
 
+test "the claims on assembly hold" (rows: Extent, columns: Extent, spots: Spots, others: Spots) {
+  shape = Shape { rows, columns }
+  triples = triples_in(shape, spots)
+  plan = Plan.new(shape, triples)
+  expect plan.refill(triples, plus) == Matrix.assemble(shape, triples, plus)
+
+  _ = plan.refill(triples_in(shape, others), plus) catch _ {}
+  _ = Matrix.assemble(Shape { rows: 3, columns: 3 }, triples, plus) catch _ {}
+}
+
 test "the claims on transposing hold" (rows: Extent, columns: Extent, spots: Spots) {
   matrix = sample(rows, columns, spots)
   expect matrix.transposed().transposed() == matrix

@@ -28,27 +28,13 @@ PlanMismatch is Shown {
 
 // Remembers where each triple in a list goes, so that new values can be assembled without sorting.
 // It holds no values, so one plan serves any value type and any addition.
-pub type Plan {
-  pattern: Frozen<Pattern>,
+pub type Plan { pattern: Frozen<Pattern>, triple_count: Size, routing: Routing }
+  tested claim are_routes(@routing.listed(), @triple_count, @pattern)
 
-  // The position of each triple. They're kept whole, since a hash could let a changed one through.
-  rows: List<Size>,
-  columns: List<Size>,
+type Routing = narrow(Router<i32>) | wide(Router<Int>)
 
-  // For each slot, the first triple at its position.
-  firsts: List<Size>,
-
-  // For each triple, the slot that it's added to, or `no_slot` if it's one of `firsts`.
-  repeat_slots: List<Int>,
-}
-  claim @firsts.size == @pattern.columns.size
-  claim @columns.size == @rows.size and @repeat_slots.size == @rows.size
-  claim every slot, first in @firsts {
-    first < @rows.size and @pattern.slot_at(@rows[first], @columns[first]) == slot
-  }
-  claim every index in 0..@rows.size {
-    is_routed(index, @pattern.slot_at(@rows[index], @columns[index]), @firsts, @repeat_slots)
-  }
+// Each kind keeps the triples' positions whole, since a hash could let a changed one through.
+type Router<W: Word> = direct(Routes<W>) | staged(Stages<W>)
 
 // Builds a matrix from triples in any order. Those that share a position are combined in the order
 // given, so values a, b and c become add(add(a, b), c).
@@ -57,35 +43,31 @@ pub fn Matrix.assemble<T: Owned + Copy, E>(
   triples: [Triple<T>],
   add: fn(T, T) -> T fails E,
 ) -> Matrix<T> fails TripleOutside | E {
-  claim if E is nothing {
+  tested claim if E is nothing {
     fails == any triple in triples { is_outside(triple, shape) }
   }
 
-  claim if E is nothing and succeeds {
+  tested claim if E is nothing and succeeds {
     result.shape() == shape and is_assembled(result, triples, add)
   }
 
-  Plan.new(shape, triples).fill(triples, add)
+  plan = Plan.new(shape, triples)
+  plan.with_values(match plan.routing {
+    :narrow(router) => router.fill(triples, add)
+    :wide(router) => router.fill(triples, add)
+  })
 }
 
 // Makes a plan for the triples' positions. Their values are ignored.
 pub fn Plan.new<T>(shape: Shape, triples: [Triple<T>]) -> Plan fails TripleOutside {
-  claim fails == any triple in triples { is_outside(triple, shape) }
-  claim if succeeds { result.pattern.shape == shape and result.is_for(triples) }
+  tested claim fails == any triple in triples { is_outside(triple, shape) }
+  tested claim if succeeds { result.pattern.shape == shape and result.is_for(triples) }
 
-  var rows = List<Size>(), columns = List<Size>()
-  rows.reserve_exact(triples.size)
-  columns.reserve_exact(triples.size)
-  for index, triple in triples {
-    if not shape.has(triple.row, triple.column) {
-      fail TripleOutside { index, row: triple.row, column: triple.column, shape }
-    }
-
-    rows.push(triple.row)
-    columns.push(triple.column)
+  if buckets.fits_i32(shape.rows, shape.columns, triples.size) {
+    Plan.of_positions(shape, positions_of<T, i32>(shape, triples), Routing.narrow)
+  } else {
+    Plan.of_positions(shape, positions_of<T, Int>(shape, triples), Routing.wide)
   }
-
-  Plan.of_positions(shape, rows, columns)
 }
 
 // Returns what `Matrix.assemble` would, in time proportional to the number of triples. They must
@@ -96,115 +78,105 @@ pub fn Plan.refill<T: Owned + Copy, E>(
   triples: [Triple<T>],
   add: fn(T, T) -> T fails E,
 ) -> Matrix<T> fails PlanMismatch | E {
-  claim if E is nothing { succeeds == @is_for(triples) }
-  claim if E is nothing and succeeds {
+  tested claim if E is nothing { succeeds == @is_for(triples) }
+  tested claim if E is nothing and succeeds {
     result.shape() == @pattern.shape and is_assembled(result, triples, add)
   }
 
-  @check_positions(triples)
-  @fill(triples, add)
+  @check_count(triples.size)
+  @with_values(match @routing {
+    :narrow(router) => router.refill(triples, add)
+    :wide(router) => router.refill(triples, add)
+  })
 }
 
-fn Plan.check_positions<T>(self, triples: [Triple<T>]) fails PlanMismatch {
-  claim succeeds == @is_for(triples)
+fn Plan.with_values<T: Owned>(self, take slot_values: List<T>) -> Matrix<T> {
+  require slot_values.size == @pattern.columns.size
 
-  if triples.size != @rows.size { fail :triple_count(planned: @rows.size, given: triples.size) }
-  for index, triple in triples {
-    if triple.row != @rows[index] or triple.column != @columns[index] { fail :moved(index) }
+  Matrix { pattern: @pattern, slot_values }
+}
+
+fn Plan.check_count(self, given: Size) fails PlanMismatch {
+  if given != @triple_count { fail :triple_count(planned: @triple_count, given) }
+}
+
+// How many triples ahead to prefetch, as the processor doesn't look far enough by itself.
+const triples_ahead = 256
+
+fn positions_of<T, W: Word>(shape: Shape, triples: [Triple<T>]) -> List<Position<W>>
+    fails TripleOutside {
+  var positions = List.filled(triples.size, Position { row: W.pack(0), column: W.pack(0) })
+  copy_positions(shape, triples, 0, edit positions)
+  positions
+}
+
+// Fills `positions` from the triples at `first` and after.
+fn copy_positions<T, W: Word>(
+  shape: Shape,
+  triples: [Triple<T>],
+  first: Int,
+  edit positions: [Position<W>],
+) fails TripleOutside {
+  for at, Triple { row, column, .. } in triples[first..first + positions.size] {
+    triples.prefetch(first + at + triples_ahead)
+    if not shape.has(row, column) { fail TripleOutside { index: first + at, row, column, shape } }
+    positions[at] = Position { row: W.pack(row), column: W.pack(column) }
   }
 }
 
-// Gives each distinct position a slot.
-fn Plan.of_positions(shape: Shape, take rows: List<Size>, take columns: List<Size>) -> Plan {
-  proved require rows.size == columns.size
-  proved require every i in 0..rows.size { shape.has(rows[i], columns[i]) }
-  claim result.pattern.shape == shape and result.rows == old rows and result.columns == old columns
+fn Plan.of_positions<W: Word>(
+  shape: Shape,
+  take given: List<Position<W>>,
+  routing_of: fn(take Router<W>) -> Routing,
+) -> Plan {
+  proved require every at in given { shape.has(at.row.unpack(), at.column.unpack()) }
 
-  sorted = row_sort.sort_by_row_and_column(shape.rows, rows, columns)
-  var offsets: List<Size> = [0], slot_columns = List<Size>(), firsts = List<Size>()
-  var repeat_slots = List.filled(rows.size, no_slot)
-  spec var cell_slots = List<Int>()  // The slot of each sorted cell so far.
-  for row in 0..shape.rows {
-    // Each slot so far is where its first triple says.
-    invariant are_firsts(firsts, offsets, slot_columns, rows, columns)
-    invariant repeat_slots.size == rows.size and cell_slots.size == sorted.offsets[row]
-    invariant are_routed(sorted.cells, cell_slots, firsts, repeat_slots, rows, columns)
-    invariant firsts.size == slot_columns.size and are_offsets(offsets, row, firsts.size)
-    invariant every column in slot_columns { column < shape.columns }
-
-    start = sorted.offsets[row]
-    for at in start..sorted.offsets[row + 1] {
-      invariant are_firsts(firsts, offsets, slot_columns, rows, columns)
-      invariant are_routed(sorted.cells, cell_slots, firsts, repeat_slots, rows, columns)
-      invariant at == start or cell_slots[at - 1] == firsts.size - 1
-      invariant every r in 0..row { increases(slot_columns, offsets[r], offsets[r + 1]) }
-      invariant increases(slot_columns, offsets[row], firsts.size)
-      invariant if at == start {
-        firsts.size == offsets[row]
-      } else {
-        firsts.size > offsets[row] and slot_columns[firsts.size - 1] == sorted.cells[at - 1].column
-      }
-
-      cell = sorted.cells[at]
-      if at > start and sorted.cells[at - 1].column == cell.column {
-        repeat_slots[cell.source] = firsts.size - 1
-      } else {
-        slot_columns.push(cell.column)
-        firsts.push(cell.source)
-      }
-
-      spec cell_slots = cell_slots + [firsts.size - 1]
-    }
-
-    offsets.push(firsts.size)
-  }
-
-  shifts = row_shifts(offsets, slot_columns)
-  pattern = Pattern { shape, offsets, columns: slot_columns, shifts }
-  prove every slot, first in firsts { pattern.slot_at(rows[first], columns[first]) == slot }
-  prove every at, cell in sorted.cells {
-    pattern.slot_at(rows[cell.source], columns[cell.source]) == cell_slots[at]
-  }
-
-  prove every index in 0..rows.size {
-    row_sort.has_source(sorted.cells, index)
-      and is_routed(index, pattern.slot_at(rows[index], columns[index]), firsts, repeat_slots)
-  }
-
-  Plan { pattern: Frozen.of(pattern), rows, columns, firsts, repeat_slots }
+  triple_count = given.size
+  positions = Buckets.new(shape.rows, given)
+  sorted = Slots.new(positions)
+  offsets = positions.join_offsets(sorted.starts, bucket => sorted.buckets[bucket].row_ends)
+  routing = routing_of(Router.new(positions, sorted))
+  columns = sorted.columns()
+  pattern = Pattern { shape, shifts: row_shifts(offsets, columns), offsets, columns }
+  Plan { pattern: Frozen.of(pattern), triple_count, routing }
 }
 
-// Starting each slot from its first triple means that T needs no zero.
-fn Plan.fill<T: Owned + Copy, E>(
+fn Router.new(take positions: Buckets<W>, sorted: Slots<W>) -> Router<W> {
+  has_few_repeats = sorted.count() > positions.cells.size / 4 * 3
+  if has_few_repeats and positions.are_scattered() {
+    :staged(Stages.new(positions, sorted))
+  } else {
+    :direct(Routes.new(positions, sorted))
+  }
+}
+
+// This is for the very triples that the plan was made from, which need no check.
+fn Router.fill<W: Word, T: Owned + Copy, E>(
   self,
   triples: [Triple<T>],
   add: fn(T, T) -> T fails E,
-) -> Matrix<T> fails E {
-  proved require @is_for(triples)
-  claim if E is nothing and succeeds {
-    result.shape() == @pattern.shape and is_assembled(result, triples, add)
-  }
-
-  var values = @firsts.map(index => triples[index].value)
-  for index, slot in @repeat_slots {
-    invariant every s, first in @firsts {
-      if first >= index { identical(values[s], triples[first].value) }
+) -> List<T> fails E {
+  match self {
+    :direct(routes) => routes.fill(triples, add)
+    :staged(stages) => {
+      staged = stages.stage(triples) catch _ { panic("a plan refused its own triples") }
+      stages.fill(staged, triples, add)
     }
-
-    invariant if E is nothing {
-      every row: Int, column: Int {
-        s = @pattern.slot_at(row, column)
-        identical(
-          combined(triples[..index], row, column, add),
-          if s != no_slot and @firsts[s] < index { some(values[s]) } else { none },
-        )
-      }
-    }
-
-    if slot != no_slot { values[slot] = add(values[slot], triples[index].value) }
   }
+}
 
-  Matrix { pattern: @pattern, slot_values: values }
+fn Router.refill<W: Word, T: Owned + Copy, E>(
+  self,
+  triples: [Triple<T>],
+  add: fn(T, T) -> T fails E,
+) -> List<T> fails PlanMismatch | E {
+  match self {
+    :direct(routes) => {
+      routes.check(triples)
+      routes.fill(triples, add)
+    }
+    :staged(stages) => stages.fill(stages.stage(triples), triples, add)
+  }
 }
 
 // This doesn't call `Shape.has`, so that a slip there can't hide behind the claims.
@@ -214,8 +186,33 @@ pub spec fn is_outside<T>(triple: Triple<T>, shape: Shape) -> Bool {
 
 // The triples have exactly the positions that the plan was made for, in the same order.
 pub spec fn Plan.is_for<T>(self, triples: [Triple<T>]) -> Bool {
-  triples.size == @rows.size
-    and every i, triple in triples { triple.row == @rows[i] and triple.column == @columns[i] }
+  routes = @routing.listed()
+  triples.size == routes.size and every i, triple in triples {
+    triple.row == routes[i].row and triple.column == routes[i].column
+  }
+}
+
+// The route of each triple, in the order given.
+spec fn Routing.listed(self) -> List<Route<Int>> {
+  match self {
+    :narrow(:direct(routes)) => routes.listed()
+    :narrow(:staged(stages)) => stages.listed()
+    :wide(:direct(routes)) => routes.listed()
+    :wide(:staged(stages)) => stages.listed()
+  }
+}
+
+// Each triple goes to the slot at its position. The first to get there starts it, and none is left
+// empty.
+spec fn are_routes(routes: [Route<Int>], count: Int, pattern: Pattern) -> Bool {
+  routes.size == count
+    and routes.count(route => not is_repeat(route.target)) == pattern.columns.size
+    and every index, route in routes {
+      slot = slot_of(route.target)
+      slot >= 0
+        and pattern.slot_at(route.row, route.column) == slot
+        and is_repeat(route.target) == routes[..index].any(other => slot_of(other.target) == slot)
+    }
 }
 
 // At every position, the matrix has just what the triples there combine to.
@@ -235,55 +232,4 @@ pub spec fn combined<T>(triples: [Triple<T>], row: Int, column: Int, add: fn(T, 
   earlier = combined(triples[..triples.size - 1], row, column, add)
   if last.row != row or last.column != column { return earlier }
   if earlier is some(sum) { add(sum, last.value) } else { last.value }
-}
-
-// The triple at `index` either starts the slot, or is added to it after the one that does.
-spec fn is_routed(index: Int, slot: Int, firsts: [Size], repeat_slots: [Int]) -> Bool {
-  require 0 <= index < repeat_slots.size
-
-  0 <= slot < firsts.size
-    and firsts[slot] <= index
-    and repeat_slots[index] == if firsts[slot] == index { no_slot } else { slot }
-}
-
-// Each slot so far is at the position of its first triple. The last row may still be open.
-spec fn are_firsts(
-  firsts: [Size],
-  offsets: [Size],
-  slot_columns: [Size],
-  rows: [Size],
-  columns: [Size],
-) -> Bool {
-  slot_columns.size == firsts.size and columns.size == rows.size and every slot, first in firsts {
-    first < rows.size
-      and slot_columns[slot] == columns[first]
-      and rows[first] < offsets.size
-      and offsets[rows[first]] <= slot
-      and (rows[first] + 1 == offsets.size or slot < offsets[rows[first] + 1])
-  }
-}
-
-// The cells that have a slot so far are routed to it, and the rest are untouched.
-spec fn are_routed(
-  cells: [Cell],
-  cell_slots: [Int],
-  firsts: [Size],
-  repeat_slots: [Int],
-  rows: [Size],
-  columns: [Size],
-) -> Bool {
-  require columns.size == rows.size,
-    repeat_slots.size == rows.size,
-    every first in firsts { first < rows.size }
-
-  every at, cell in cells {
-    cell.source < rows.size
-      and if at < cell_slots.size {
-        is_routed(cell.source, cell_slots[at], firsts, repeat_slots)
-          and rows[firsts[cell_slots[at]]] == rows[cell.source]
-          and columns[firsts[cell_slots[at]]] == columns[cell.source]
-      } else {
-        repeat_slots[cell.source] == no_slot
-      }
-  }
 }

@@ -11,7 +11,7 @@ pub fn Matrix.transposed<T: Owned + Copy>(self) -> Matrix<T> {
 }
 
 // A pattern, and for each of its slots, the slot of another matrix that has its value.
-type Shuffle { pattern: Pattern, sources: List<Size> } where sources.size == pattern.columns.size
+type Shuffle { pattern: Pattern, sources: List<Int> } where sources.size == pattern.columns.size
 
 fn Shuffle.apply<T: Owned + Copy>(take self, values: [T]) -> Matrix<T> {
   Shuffle { pattern, sources } = take self
@@ -19,9 +19,9 @@ fn Shuffle.apply<T: Owned + Copy>(take self, values: [T]) -> Matrix<T> {
   Matrix { pattern: Frozen.of(pattern), slot_values }
 }
 
-inline fn fetch<T: Copy>(values: [T], sources: [Size], slot: Int) -> T {
-  if sources.get(slot + 48) is some(later) { values.prefetch(later) }
-  values[sources[slot]]
+inline fn fetch<T: Copy, W: Word>(values: [T], sources: [W], slot: Int) -> T {
+  if sources.get(slot + 48) is some(later) { values.prefetch(later.unpack()) }
+  values[sources[slot].unpack()]
 }
 
 fn Pattern.transposed(self) -> Shuffle {
@@ -40,7 +40,7 @@ fn Pattern.transposed_with<W: Word>(self) -> Shuffle {
   shape = Shape { rows: @shape.columns, columns: @shape.rows }
   Shuffle {
     pattern: Pattern { shape, shifts: row_shifts(offsets, columns), offsets, columns },
-    sources: parallel.map(entries, entry => Size(entry.source.unpack())),
+    sources: parallel.map(entries, entry => entry.source.unpack()),
   }
 }
 

@@ -13,7 +13,7 @@ pub proof fn entries_decide_a_matrix<T: Owned>(a: Matrix<T>, b: Matrix<T>) {
   prove every slot in 0..a.slot_values.size {
     identical(a.slot_values[slot], b.slot_values[slot])
   } by {
-    row = row_sort.row_of(a.pattern.offsets, a.shape().rows, slot)
+    row = row_of(a.pattern.offsets, a.shape().rows, slot)
     prove identical(a.entry(row, a.pattern.columns[slot]), b.entry(row, a.pattern.columns[slot]))
   }
 }
@@ -42,4 +42,13 @@ proof fn first_rows_agree(a: Pattern, b: Pattern, count: Int) {
   }
 
   same_members_sorted(in_a, in_b, (x, y) => x < y)
+}
+
+// The run that an item is in, among the first `row_count`.
+spec fn row_of(offsets: [Size], row_count: Int, at: Int) -> Int {
+  require 0 <= row_count < offsets.size, offsets[0] <= at < offsets[row_count]
+  decreases row_count
+  claim 0 <= result < row_count and offsets[result] <= at < offsets[result + 1]
+
+  if offsets[row_count - 1] <= at { row_count - 1 } else { row_of(offsets, row_count - 1, at) }
 }

@@ -81,7 +81,7 @@ pub fn Sample.compare_everything(self, edit rng: random.Rng) {
   }
 }
 
-fn Sample.compare_assembly(self, edit rng: random.Rng) {
+pub fn Sample.compare_assembly(self, edit rng: random.Rng) {
   var calls: u64 = 0
   table = plain.assemble(@shape, @triples, (a, b) => counted(edit calls, plus(a, b)))
   calls = 0

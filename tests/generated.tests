@@ -1,3 +1,4 @@
+import csr { Shape, Triple }
 import random
 import ./comparison { Kind, Sample }
 
@@ -5,4 +6,15 @@ import ./comparison { Kind, Sample }
 test "every call agrees with the plain version" (kind: Kind, count: u8, seed: u32) {
   var rng = random.new(seed)
   Sample.new(kind, count, edit rng).compare_everything(edit rng)
+}
+
+test "a few triples in a great many rows agree with the plain version" {
+  var rng = random.new(1)
+  shape = Shape { rows: 800_000, columns: each(3, 1 << 56) }
+  var triples = List.filled_by(200, at => {
+    Triple { row: rng.below(shape.rows), column: rng.below(shape.columns), value: u64(at) }
+  })
+
+  triples.append(triples[..20].reversed() + triples[..10])
+  Sample { shape, triples }.compare_assembly(edit rng)
 }
