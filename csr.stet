@@ -11,11 +11,13 @@ import ./buckets { Buckets, Position, Word, advance, batch_size, count_to_starts
 import ./slots { Slots, is_repeat, slot_of }
 
 part parts/shifts
+part parts/splitting
 part parts/assembly
 part parts/routes
 part parts/stages
 part parts/transposition
 part parts/builder
+part parts/collage
 part parts/stacking
 part parts/extraction
 part parts/products
@@ -196,6 +198,13 @@ spec fn search(columns: [Size], start: Int, end: Int, column: Int) -> Int {
 
 spec fn Pattern.row_has_slot(self, row: Int, slot: Int) -> Bool {
   0 <= row < @shape.rows and @offsets[row] <= slot < @offsets[row + 1]
+}
+
+// The lists meet the first three claims on a Pattern.
+spec fn is_pattern(shape: Shape, offsets: [Size], columns: [Size]) -> Bool {
+  are_offsets(offsets, shape.rows, columns.size)
+    and (every column in columns { column < shape.columns })
+    and every row in 0..shape.rows { increases(columns, offsets[row], offsets[row + 1]) }
 }
 
 // They divide `total` items into `row_count` runs, with no gap or overlap.

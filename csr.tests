@@ -42,3 +42,30 @@ test "the claims on a product with a vector hold" (rows: Extent, columns: Extent
   expect matrix.multiply_vector(vector, 9, plus, times).size == rows
   expect matrix.multiply_vector(vector[1..], 9, plus, times) fails FactorMismatch { .. }
 }
+
+test "the claims on stacks hold" (rows: Extent, columns: Extent, other: Extent, spots: Spots) {
+  matrix = sample(rows, columns, spots)
+  blocks = [matrix, sample(other, columns, spots.reversed()), matrix]
+  expect Matrix.stack_vertically(blocks).shape().rows == 2 * rows + other
+  _ = Matrix.stack_horizontally(blocks) catch _ {}
+
+  turned = blocks.map(block => block.transposed())
+  expect Matrix.stack_horizontally(turned) == Matrix.stack_vertically(blocks).transposed()
+  _ = Matrix.stack_vertically(turned) catch _ {}
+}
+
+type Pick = Int where -1 <= it <= 5
+type Picks = List<Pick> where it.size <= 6
+
+test "the claims on extraction hold" (spots: Spots, top: Pick, left: Pick, picks: Picks) {
+  matrix = sample(5, 5, spots)
+  _ = matrix.submatrix(top, left, Shape { rows: 2, columns: 3 }) catch _ {}
+
+  indexes = picks.map(pick => Int(pick))
+  by_column = matrix.transposed().select_columns(indexes) catch _ {
+    expect matrix.select_rows(indexes) fails ExtractError.no_such_row(_, _)
+    return
+  }
+
+  expect matrix.select_rows(indexes) == by_column.transposed()
+}

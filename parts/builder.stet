@@ -24,67 +24,6 @@ fn Builder.new(shape: Shape, capacity: Int) -> Builder<T> {
   builder
 }
 
-// Adds the slots start..end of `source` to the current row, moved `shift` columns to the right.
-fn Builder.copy_slots<T: Owned + Copy>(
-  edit self,
-  source: Matrix<T>,
-  start: Int,
-  end: Int,
-  shift: Int,
-) {
-  proved require 0 <= start <= end <= source.pattern.columns.size
-  proved require increases(source.pattern.columns, start, end)
-  proved require every slot in start..end {
-    0 <= source.pattern.columns[slot] + shift < @shape.columns
-      and @is_left_of(source.pattern.columns[slot] + shift)
-  }
-
-  claim @shape == old @shape and @offsets == old @offsets
-  claim @columns.size == old @columns.size + end - start
-  claim every slot in 0..old @columns.size { @columns[slot] == old @columns[slot] }
-  claim every slot in old @columns.size..@columns.size {
-    @columns[slot] == source.pattern.columns[slot - old @columns.size + start] + shift
-  }
-
-  claim every row: Int, column: Int {
-    slot = search(source.pattern.columns, start, end, column - shift)
-    identical(
-      @entry(row, column),
-      if row == @row() and slot != no_slot {
-        some(source.slot_values[slot])
-      } else {
-        (old self).entry(row, column)
-      },
-    )
-  }
-
-  for column in source.pattern.columns[start..end] { @columns.push(column + shift) }
-  @values.extend(source.slot_values[start..end])
-}
-
-// Adds a whole row of `source` to the current row, moved `shift` columns to the right.
-fn Builder.copy_row<T: Owned + Copy>(edit self, source: Matrix<T>, row: Int, shift: Int) {
-  proved require 0 <= row < source.shape().rows
-  proved require shift >= 0
-    and @is_left_of(shift)
-    and shift + source.shape().columns <= @shape.columns
-  claim @is_left_of(shift + source.shape().columns)
-    and @shape == old @shape
-    and @offsets == old @offsets
-  claim every r: Int, column: Int {
-    identical(
-      @entry(r, column),
-      if r == @row() and column >= shift {
-        source.entry(row, column - shift)
-      } else {
-        (old self).entry(r, column)
-      },
-    )
-  }
-
-  @copy_slots(source, source.pattern.offsets[row], source.pattern.offsets[row + 1], shift)
-}
-
 fn Builder.end_row(edit self) {
   claim @is_at_start_of(old @row() + 1, old @shape)
   claim every row: Int, column: Int {
@@ -136,11 +75,6 @@ fn Builder.finish(take self) -> Matrix<T> {
 spec fn Builder.row(self) -> Int { @offsets.size - 1 }
 
 spec fn Builder.row_start(self) -> Int { @offsets.last() else 0 }
-
-// All that the current row has so far is to the left of a column.
-spec fn Builder.is_left_of(self, column: Int) -> Bool {
-  every slot in @row_start()..@columns.size { @columns[slot] < column }
-}
 
 // The rows before this one have been ended, and it's still empty.
 spec fn Builder.is_at_start_of(self, row: Int, shape: Shape) -> Bool {

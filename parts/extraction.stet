@@ -21,13 +21,13 @@ ExtractError is Shown {
 // Copies out the block whose top left corner is at (top, left). That corner becomes (0, 0).
 pub fn Matrix.submatrix<T: Owned + Copy>(self, top: Int, left: Int, block: Shape) -> Matrix<T>
     fails ExtractError {
-  claim succeeds
+  tested claim succeeds
     == (top >= 0
       and left >= 0
       and top + block.rows <= @shape().rows
       and left + block.columns <= @shape().columns)
-  claim if succeeds { result.shape() == block }
-  claim if succeeds {
+  tested claim if succeeds { result.shape() == block }
+  tested claim if succeeds {
     every row in 0..block.rows {
       every column in 0..block.columns {
         identical(result.entry(row, column), @entry(top + row, left + column))
@@ -35,57 +35,50 @@ pub fn Matrix.submatrix<T: Owned + Copy>(self, top: Int, left: Int, block: Shape
     }
   }
 
-  shape = @pattern.shape
+  block_collage(@pattern, top, left, block).apply([@values()])
+}
+
+fn block_collage(source: Frozen<Pattern>, top: Int, left: Int, block: Shape) -> Collage
+    fails ExtractError {
+  shape = source.shape
   if not (0 <= top <= shape.rows - block.rows and 0 <= left <= shape.columns - block.columns) {
     fail :block_outside(top, left, block, shape)
   }
 
-  var builder = Builder<T>.new(block, 0)
-  for row in top..top + block.rows {
-    invariant builder.is_at_start_of(row - top, block)
-    invariant every r in 0..row - top {
-      every c in 0..block.columns { identical(builder.entry(r, c), @entry(top + r, left + c)) }
-    }
+  (offsets, parts) = cut_rows(even_bounds(block.rows, 16), (row, edit part) => {
+    start = source.first_slot_from(top + row, left)
+    part.add(0, start, source.first_slot_from(top + row, left + block.columns))
+  })
 
-    start = @pattern.first_slot_from(row, left)
-    end = @pattern.first_slot_from(row, left + block.columns)
-    builder.copy_slots(self, start, end, -left)
-    builder.end_row()
-  }
-
-  builder.finish()
+  Collage { shape: block, offsets, pieces: Pieces.new([source], [-left], parts) }
 }
 
 // Row i of the result is row rows[i] of this matrix. They can be in any order, and can repeat.
 pub fn Matrix.select_rows<T: Owned + Copy>(self, rows: [Int]) -> Matrix<T> fails ExtractError {
-  claim succeeds == every row in rows { 0 <= row < @shape().rows }
-  claim if succeeds {
+  tested claim succeeds == every row in rows { 0 <= row < @shape().rows }
+  tested claim if succeeds {
     result.shape() == Shape { rows: rows.size, columns: @shape().columns }
   }
 
-  claim if succeeds {
+  tested claim if succeeds {
     every index, row in rows {
       every column: Int { identical(result.entry(index, column), @entry(row, column)) }
     }
   }
 
-  shape = @pattern.shape
+  rows_collage(@pattern, rows).apply([@values()])
+}
+
+fn rows_collage(source: Frozen<Pattern>, rows: [Int]) -> Collage fails ExtractError {
+  shape = source.shape
   if rows.first_where(row => not (0 <= row < shape.rows)) is some(row) {
     fail :no_such_row(row, shape)
   }
 
-  var builder = Builder<T>.new(Shape { rows: rows.size, columns: shape.columns }, 0)
-  for index, row in rows {
-    invariant builder.is_at_start_of(index, Shape { rows: rows.size, columns: shape.columns })
-    invariant every r in 0..index {
-      every c: Int { identical(builder.entry(r, c), @entry(rows[r], c)) }
-    }
-
-    builder.copy_row(self, row, 0)
-    builder.end_row()
-  }
-
-  builder.finish()
+  (offsets, parts) =
+    cut_rows(even_bounds(rows.size, 2), (index, edit part) => part.add_row(0, source, rows[index]))
+  pieces = Pieces.new([source], [0], parts)
+  Collage { shape: Shape { ..shape, rows: rows.size }, offsets, pieces }
 }
 
 // Column i of the result is column columns[i] of this matrix. They can be in any order, and can

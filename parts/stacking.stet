@@ -20,140 +20,103 @@ StackError is Shown {
 
 // Puts each block below the one before. They must all have the same number of columns.
 pub fn Matrix.stack_vertically<T: Owned + Copy>(blocks: [Matrix<T>]) -> Matrix<T> fails StackError {
-  claim succeeds
+  tested claim succeeds
     == (blocks.size > 0
       and total_rows(blocks) <= 1 << 56
       and every block in blocks { block.shape().columns == blocks[0].shape().columns })
-  claim if succeeds {
+  tested claim if succeeds {
     result.shape().rows == total_rows(blocks)
       and result.shape().columns == blocks[0].shape().columns
   }
 
-  claim if succeeds {
+  tested claim if succeeds {
     every row: Int, column: Int {
       identical(result.entry(row, column), vertical_entry(blocks, row, column))
     }
   }
 
+  vertical_collage(patterns_of(blocks)).apply(values_of(blocks))
+}
+
+fn vertical_collage(take blocks: List<Frozen<Pattern>>) -> Collage fails StackError {
   (columns, rows) = stack_extents(blocks, each => each.columns, each => each.rows)
-  shape = Shape { rows, columns }
-  var builder = Builder<T>.new(shape, total_entries(blocks))
-  for index, block in blocks {
-    spec top = total_rows(blocks[..index])
+  tops = running_totals(blocks.size, index => blocks[index].shape.rows)
+  (offsets, parts) = cut_rows(even_bounds(rows, 4), (row, edit part) => {
+    index = tops.partition_point(top => top <= row) - 1
+    part.add_row(index, blocks[index], row - tops[index])
+  })
 
-    invariant builder.is_at_start_of(top, shape)
-    invariant every r: Int, c: Int {
-      identical(builder.entry(r, c), vertical_entry(blocks[..index], r, c))
-    }
-
-    for row in 0..block.shape().rows {
-      invariant builder.is_at_start_of(top + row, shape)
-      invariant every r: Int, c: Int {
-        identical(
-          builder.entry(r, c),
-          if r < top + row { vertical_entry(blocks[..index + 1], r, c) } else { none },
-        )
-      }
-
-      builder.copy_row(block, row, 0)
-      builder.end_row()
-    }
-  }
-
-  builder.finish()
+  distances = List.filled(blocks.size, 0)
+  Collage { shape: Shape { rows, columns }, offsets, pieces: Pieces.new(blocks, distances, parts) }
 }
 
 // Puts each block to the right of the one before. They must all have the same number of rows.
 pub fn Matrix.stack_horizontally<T: Owned + Copy>(blocks: [Matrix<T>]) -> Matrix<T>
     fails StackError {
-  claim succeeds
+  tested claim succeeds
     == (blocks.size > 0
       and total_columns(blocks) <= 1 << 56
       and every block in blocks { block.shape().rows == blocks[0].shape().rows })
-  claim if succeeds {
+  tested claim if succeeds {
     result.shape().rows == blocks[0].shape().rows
       and result.shape().columns == total_columns(blocks)
   }
 
-  claim if succeeds {
+  tested claim if succeeds {
     every row: Int, column: Int {
       identical(result.entry(row, column), horizontal_entry(blocks, row, column))
     }
   }
 
+  horizontal_collage(patterns_of(blocks)).apply(values_of(blocks))
+}
+
+fn horizontal_collage(take blocks: List<Frozen<Pattern>>) -> Collage fails StackError {
   (rows, columns) = stack_extents(blocks, each => each.rows, each => each.columns)
-  shape = Shape { rows, columns }
-  var builder = Builder<T>.new(shape, total_entries(blocks))
-  for row in 0..rows {
-    invariant builder.is_at_start_of(row, shape)
-    invariant every r: Int, c: Int {
-      if r < row {
-        identical(builder.entry(r, c), horizontal_entry(blocks, r, c))
-      }
-    }
+  (offsets, parts) = cut_rows(even_bounds(rows, blocks.size), (row, edit part) => {
+    for index, block in blocks { part.add_row(index, block, row) }
+  })
 
-    var shift = 0
-    for index, block in blocks {
-      invariant builder.shape == shape and builder.row() == row
-      invariant shift == total_columns(blocks[..index]) and builder.is_left_of(shift)
-      invariant every r: Int, c: Int {
-        if r < row {
-          identical(builder.entry(r, c), horizontal_entry(blocks, r, c))
-        }
-      }
+  lefts = running_totals(blocks.size, index => blocks[index].shape.columns)
+  Collage { shape: Shape { rows, columns }, offsets, pieces: Pieces.new(blocks, lefts, parts) }
+}
 
-      invariant every c: Int {
-        identical(builder.entry(row, c), horizontal_entry(blocks[..index], row, c))
-      }
+fn patterns_of<T: Owned>(blocks: [Matrix<T>]) -> List<Frozen<Pattern>> {
+  blocks.map(block => block.pattern)
+}
 
-      prove shift + block.shape().columns <= columns
-      builder.copy_row(block, row, shift)
-      shift += block.shape().columns
-    }
-
-    builder.end_row()
-  }
-
-  builder.finish()
+fn values_of<T: Owned>(blocks: [Matrix<T>]) -> List<[T]> {
+  List.filled_by(blocks.size, index => blocks[index].values())
 }
 
 // Returns the length of the side that the blocks share, and the total of their other sides.
-fn stack_extents<T: Owned>(
-  blocks: [Matrix<T>],
+fn stack_extents(
+  blocks: [Frozen<Pattern>],
   shared_side: fn(Shape) -> Size,
   stacked_side: fn(Shape) -> Size,
 ) -> (Size, Size) fails StackError {
-  spec length = blocks.sum(block => Int(stacked_side(block.shape())))
+  spec length = blocks.sum(block => Int(stacked_side(block.shape)))
   claim succeeds
     == (blocks.size > 0
       and length <= 1 << 56
-      and every block in blocks { shared_side(block.shape()) == shared_side(blocks[0].shape()) })
+      and every block in blocks { shared_side(block.shape) == shared_side(blocks[0].shape) })
   claim if succeeds {
-    result.0 == shared_side(blocks[0].shape()) and result.1 == length
+    result.0 == shared_side(blocks[0].shape) and result.1 == length
   }
 
   if blocks.is_empty() { fail :no_blocks }
 
-  first = blocks[0].shape()
+  first = blocks[0].shape
   var total: Size = 0
   for index, block in blocks {
-    invariant total == blocks[..index].sum(each => Int(stacked_side(each.shape())))
+    invariant total == blocks[..index].sum(each => Int(stacked_side(each.shape)))
 
-    shape = block.shape()
+    shape = block.shape
     if shared_side(shape) != shared_side(first) { fail :misfit(index, shape, first) }
     total = Size.of(total + stacked_side(shape)) else fail :too_large
   }
 
   (shared_side(first), total)
-}
-
-fn total_entries<T: Owned>(blocks: [Matrix<T>]) -> Size {
-  var total: Size = 0
-  for block in blocks {
-    total = Size.of(total + block.entry_count()) else panic("more entries than memory could hold")
-  }
-
-  total
 }
 
 pub spec fn total_rows<T: Owned>(blocks: [Matrix<T>]) -> Int {
