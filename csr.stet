@@ -15,11 +15,13 @@ part parts/splitting
 part parts/assembly
 part parts/routes
 part parts/stages
+part parts/shuffle
 part parts/transposition
 part parts/builder
 part parts/collage
 part parts/stacking
 part parts/extraction
+part parts/columns
 part parts/products
 part proofs/uniqueness
 part proofs/gaps
@@ -120,6 +122,10 @@ pub fn Matrix.triples<T: Owned + Copy>(self) -> List<Triple<T>> {
   List.filled_by(@slot_values.size, slot => {
     Triple { row: rows[slot], column: @pattern.columns[slot], value: @slot_values[slot] }
   })
+}
+
+inline fn Pattern.row_columns(self, row: Int) -> [Size] {
+  @columns[@offsets[row]..@offsets[row + 1]]
 }
 
 // Returns the slot of the entry at a position.

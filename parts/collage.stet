@@ -24,11 +24,16 @@ inline fn Part.add_row(edit self, source: Size, pattern: Pattern, row: Int) {
   @add(source, pattern.offsets[row], pattern.offsets[row + 1])
 }
 
+// How to turn a source's column into the result's.
+type Renumbering =
+  // Each source moves this far to the right.
+  | moved(List<Int>)
+  // Each column is looked up, in a table that counts from 1.
+  | looked_up(List<Int>)
+
 type Pieces {
   sources: List<Frozen<Pattern>>,
-
-  // How far each source moves to the right.
-  distances: List<Int>,
+  renumbering: Renumbering,
   parts: List<Part>,
 
   // The slot at which each part starts, and then the number of slots.
@@ -65,10 +70,10 @@ fn part_starts(parts: [Part]) -> List<Int> {
 
 fn Pieces.new(
   take sources: List<Frozen<Pattern>>,
-  take distances: List<Int>,
+  take renumbering: Renumbering,
   take parts: List<Part>,
 ) -> Pieces {
-  Pieces { sources, distances, starts: part_starts(parts), parts }
+  Pieces { sources, renumbering, starts: part_starts(parts), parts }
 }
 
 fn Pieces.size(self) -> Size { @starts[@parts.size] }
@@ -93,7 +98,10 @@ fn Pieces.columns(self) -> List<Size> {
     @each_span(first, chunk.size, span => {
       from = @sources[span.source].columns[span.start..span.end]
       edit to = chunk[span.at..span.at + from.size]
-      move_columns(from, @distances[span.source], edit to)
+      match @renumbering {
+        :moved(distances) => move_columns(from, distances[span.source], edit to)
+        :looked_up(places) => for at, column in from { to[at] = places[column] - 1 }
+      }
     })
   })
 

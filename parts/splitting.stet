@@ -17,3 +17,29 @@ fn even_bounds(rows: Size, steps_per_row: Size) -> List<Int> {
   count = part_count(rows.saturating_mul(steps_per_row))
   List.filled_by(count + 1, index => rows * index / count)
 }
+
+// Gives each of `count` parts about as many entries.
+fn balanced_bounds(offsets: [Size], count: Int) -> List<Int> {
+  rows = offsets.size - 1
+  List.filled_by(count + 1, index => {
+    if index == count { return rows }
+    offsets.partition_point(offset => offset < offsets[rows] * index / count)
+  })
+}
+
+fn Pattern.bounds(self) -> List<Int> { balanced_bounds(@offsets, part_count(@columns.size)) }
+
+// Returns a matrix's offsets. `count` gets a part's first row, and sets the size of each of its
+// rows.
+inline fn offsets_of(bounds: [Int], count: pure fn(Int, edit [Size])) -> List<Size> {
+  var offsets = List<Size>.filled(bounds[bounds.size - 1] + 1, 0)
+  parallel.parts(edit offsets[1..], bounds, (index, edit sizes) => count(bounds[index], edit sizes))
+
+  var total: Size = 0
+  for edit offset in offsets {
+    total += offset
+    offset = total
+  }
+
+  offsets
+}

@@ -47,7 +47,11 @@ fn vertical_collage(take blocks: List<Frozen<Pattern>>) -> Collage fails StackEr
   })
 
   distances = List.filled(blocks.size, 0)
-  Collage { shape: Shape { rows, columns }, offsets, pieces: Pieces.new(blocks, distances, parts) }
+  Collage {
+    shape: Shape { rows, columns },
+    offsets,
+    pieces: Pieces.new(blocks, :moved(distances), parts),
+  }
 }
 
 // Puts each block to the right of the one before. They must all have the same number of rows.
@@ -78,7 +82,11 @@ fn horizontal_collage(take blocks: List<Frozen<Pattern>>) -> Collage fails Stack
   })
 
   lefts = running_totals(blocks.size, index => blocks[index].shape.columns)
-  Collage { shape: Shape { rows, columns }, offsets, pieces: Pieces.new(blocks, lefts, parts) }
+  Collage {
+    shape: Shape { rows, columns },
+    offsets,
+    pieces: Pieces.new(blocks, :moved(lefts), parts),
+  }
 }
 
 fn patterns_of<T: Owned>(blocks: [Matrix<T>]) -> List<Frozen<Pattern>> {

@@ -10,20 +10,6 @@ pub fn Matrix.transposed<T: Owned + Copy>(self) -> Matrix<T> {
   @pattern.transposed().apply(@slot_values)
 }
 
-// A pattern, and for each of its slots, the slot of another matrix that has its value.
-type Shuffle { pattern: Pattern, sources: List<Int> } where sources.size == pattern.columns.size
-
-fn Shuffle.apply<T: Owned + Copy>(take self, values: [T]) -> Matrix<T> {
-  Shuffle { pattern, sources } = take self
-  slot_values = List.filled_by(sources.size, slot => fetch(values, sources, slot))
-  Matrix { pattern: Frozen.of(pattern), slot_values }
-}
-
-inline fn fetch<T: Copy, W: Word>(values: [T], sources: [W], slot: Int) -> T {
-  if sources.get(slot + 48) is some(later) { values.prefetch(later.unpack()) }
-  values[sources[slot].unpack()]
-}
-
 fn Pattern.transposed(self) -> Shuffle {
   if buckets.fits_i32(@shape.rows, @shape.columns, @columns.size) {
     @transposed_with<i32>()
@@ -32,15 +18,13 @@ fn Pattern.transposed(self) -> Shuffle {
   }
 }
 
-data Mirrored<W: Word> { column: W, source: W }
-
 fn Pattern.transposed_with<W: Word>(self) -> Shuffle {
   (offsets, entries) = group_by_row(Buckets.new(@shape.columns, @mirrored_positions<W>()))
-  columns = parallel.map(entries, entry => Size(entry.column.unpack()))
+  columns = Moved.columns(entries)
   shape = Shape { rows: @shape.columns, columns: @shape.rows }
   Shuffle {
     pattern: Pattern { shape, shifts: row_shifts(offsets, columns), offsets, columns },
-    sources: parallel.map(entries, entry => entry.source.unpack()),
+    sources: Moved.sources(entries),
   }
 }
 
@@ -59,10 +43,10 @@ fn Pattern.mirrored_positions<W: Word>(self) -> List<Position<W>> {
 
 // The positions were given in order of their new column, and grouping keeps that order, so the new
 // rows need no sorting.
-fn group_by_row<W: Word>(take sorted: Buckets<W>) -> (List<Size>, List<Mirrored<W>>) {
+fn group_by_row<W: Word>(take sorted: Buckets<W>) -> (List<Size>, List<Moved<W>>) {
   sizes = parallel.filled_by(sorted.count(), bucket => sorted.size_of(bucket))
   first_slots = running_totals(sizes.size, bucket => sizes[bucket])
-  var entries = List.filled(sorted.cells.size, Mirrored { column: W.pack(0), source: W.pack(0) })
+  var entries = List.filled(sorted.cells.size, Moved { column: W.pack(0), source: W.pack(0) })
   row_ends = parallel.map_parts(edit entries, first_slots, (bucket, edit part) => {
     top = sorted.first_row(bucket)
     var next = List.filled(sorted.first_row(bucket + 1) - top, W.pack(0))
@@ -72,7 +56,7 @@ fn group_by_row<W: Word>(take sorted: Buckets<W>) -> (List<Size>, List<Mirrored<
 
     count_to_starts(edit next)
     sorted.each_cell(bucket, (cell, position) => {
-      part[advance(edit next, position.row.unpack() - top)] = Mirrored {
+      part[advance(edit next, position.row.unpack() - top)] = Moved {
         column: position.column,
         source: W.pack(sorted.index_of(cell)),
       }

@@ -1,0 +1,148 @@
+// Choosing columns. Leaving a few out keeps long spans of slots, and any other choice shuffles
+// them.
+
+part of csr
+
+// Column i of the result is column columns[i] of this matrix. They can be in any order, and can
+// repeat.
+pub fn Matrix.select_columns<T: Owned + Copy>(self, columns: [Int]) -> Matrix<T>
+    fails ExtractError {
+  tested claim succeeds == every column in columns { 0 <= column < @shape().columns }
+  tested claim if succeeds {
+    result.shape() == Shape { rows: @shape().rows, columns: columns.size }
+  }
+
+  tested claim if succeeds {
+    every row in 0..@shape().rows {
+      every index, column in columns { identical(result.entry(row, index), @entry(row, column)) }
+    }
+  }
+
+  match column_selection(@pattern, columns) {
+    :spans(collage) => collage.apply([@values()])
+    :slots(shuffle) => shuffle.apply(@slot_values)
+  }
+}
+
+type Selection = spans(Collage) | slots(Shuffle)
+
+// Spans pay if the chosen columns have at most one gap in this many.
+const columns_per_gap = 16
+
+fn column_selection(source: Frozen<Pattern>, columns: [Int]) -> Selection fails ExtractError {
+  shape = source.shape
+  var is_increasing = true, gaps = 0, previous = -1
+  for column in columns {
+    if not (0 <= column < shape.columns) { fail :no_such_column(column, shape) }
+    is_increasing &= column > previous
+    gaps += Int(column != previous + 1)
+    previous = column
+  }
+
+  // A table with an item for each column is fastest, but a matrix may be too wide for one.
+  has_table = shape.columns <= 2 * (columns.size + source.columns.size)
+  if has_table and is_increasing and gaps <= columns.size / columns_per_gap + 1 {
+    return :spans(columns_collage(source, columns))
+  }
+
+  if buckets.fits_i32(0, columns.size, source.columns.size) {
+    :slots(columns_shuffle<i32>(source, columns, has_table))
+  } else {
+    :slots(columns_shuffle<Int>(source, columns, has_table))
+  }
+}
+
+fn columns_collage(source: Frozen<Pattern>, columns: [Int]) -> Collage {
+  proved require increases_strictly(columns)
+
+  var places = List.filled(source.shape.columns, 0)
+  for index, column in columns { places[column] = index + 1 }
+
+  (offsets, parts) = cut_rows(source.bounds(), (row, edit part) => {
+    first = source.offsets[row]
+    var start = first
+    for at, column in source.columns[first..source.offsets[row + 1]] {
+      if places[column] == 0 {
+        part.add(0, start, first + at)
+        start = first + at + 1
+      }
+    }
+
+    part.add(0, start, source.offsets[row + 1])
+  })
+
+  shape = Shape { ..source.shape, columns: columns.size }
+  Collage { shape, offsets, pieces: Pieces.new([source], :looked_up(places), parts) }
+}
+
+// A column's places in the result form a chain, from left to right. The links count from 1, and 0
+// ends a chain. `next` has the link after each place.
+fn columns_shuffle<W: Word>(source: Pattern, columns: [Int], has_table: Bool) -> Shuffle {
+  var next = List.filled(columns.size, W.pack(0))
+  if has_table {
+    var firsts = List.filled(source.shape.columns, W.pack(0))
+    for index, column in reverse columns {
+      next[index] = replace(edit firsts[column], W.pack(index + 1))
+    }
+
+    return shuffle_by_chains(source, next, column => firsts[column])
+  }
+
+  var firsts = Map<Int, W>()
+  for index, column in reverse columns {
+    next[index] = replace(edit firsts.get_or_insert(column, W.pack(0)), W.pack(index + 1))
+  }
+
+  shuffle_by_chains(source, next, column => firsts.get(column) else W.pack(0))
+}
+
+inline fn each_place<W: Word>(first: W, next: [W], visit: fn(Int)) {
+  var link = first.unpack()
+  while link != 0 {
+    visit(link - 1)
+    link = next[link - 1].unpack()
+  }
+}
+
+inline fn shuffle_by_chains<W: Word>(
+  source: Pattern,
+  next: [W],
+  first_link: pure fn(Int) -> W,
+) -> Shuffle {
+  bounds = source.bounds()
+  offsets = offsets_of(bounds, (top, edit sizes) => {
+    for at, edit size in sizes {
+      for column in source.row_columns(top + at) {
+        each_place(first_link(column), next, _ => { size += 1 })
+      }
+    }
+  })
+
+  var entries =
+    List.filled(offsets[source.shape.rows], Moved { column: W.pack(0), source: W.pack(0) })
+  parallel.parts(edit entries, bounds.map(row => Int(offsets[row])), (index, edit part) => {
+    var end = 0
+    for row in bounds[index]..bounds[index + 1] {
+      start = end
+      for slot in source.offsets[row]..source.offsets[row + 1] {
+        each_place(first_link(source.columns[slot]), next, place => {
+          part[end] = Moved { column: W.pack(place), source: W.pack(slot) }
+          end += 1
+        })
+      }
+
+      part[start..end].sort_by_int(entry => entry.column.unpack())
+    }
+  })
+
+  shape = Shape { ..source.shape, columns: next.size }
+  columns = Moved.columns(entries)
+  Shuffle {
+    pattern: Pattern { shape, shifts: row_shifts(offsets, columns), offsets, columns },
+    sources: Moved.sources(entries),
+  }
+}
+
+spec fn increases_strictly(columns: [Int]) -> Bool {
+  every at in 1..columns.size { columns[at - 1] < columns[at] }
+}
