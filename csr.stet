@@ -6,6 +6,7 @@
 
 pub module
 
+import hint
 import parallel
 import ./buckets { Buckets, Position, Word, advance, batch_size, count_to_starts, running_totals }
 import ./slots { Slots, is_repeat, slot_of }
@@ -17,14 +18,14 @@ part parts/routes
 part parts/stages
 part parts/shuffle
 part parts/transposition
-part parts/builder
 part parts/collage
 part parts/stacking
 part parts/extraction
 part parts/columns
+part parts/product_pattern
 part parts/products
+part parts/vector_products
 part proofs/uniqueness
-part proofs/gaps
 
 pub data Shape { rows: Size, columns: Size }
 

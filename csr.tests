@@ -36,6 +36,12 @@ test "the claims on transposing hold" (rows: Extent, columns: Extent, spots: Spo
   expect matrix.transposed().transposed() == matrix
 }
 
+test "the claims on a product hold" (rows: Extent, inner: Extent, a: Spots, b: Spots) {
+  (left, right) = (sample(rows, inner, a), sample(inner, 5, b))
+  expect left.multiply(right, plus, times).shape() == Shape { rows, columns: 5 }
+  _ = right.multiply(left, plus, times) catch _ {}
+}
+
 test "the claims on a product with a vector hold" (rows: Extent, columns: Extent, spots: Spots) {
   matrix = sample(rows, columns, spots)
   vector = List.filled_by(columns, column => column + 1)

@@ -138,8 +138,12 @@ fn Routes.fill<W: Word, T: Owned + Copy, E>(
   values
 }
 
-inline fn put<T: Owned + Copy, E>(edit sum: T, value: T, is_added: Bool, add: fn(T, T) -> T fails E)
-    fails E {
+inline fn put<T: Owned + Copy, E>(
+  edit sum: T,
+  take value: T,
+  is_added: Bool,
+  add: fn(T, T) -> T fails E,
+) fails E {
   if is_added { sum = add(sum, value) } else { sum = value }
 }
 

@@ -29,17 +29,14 @@ fn balanced_bounds(offsets: [Size], count: Int) -> List<Int> {
 
 fn Pattern.bounds(self) -> List<Int> { balanced_bounds(@offsets, part_count(@columns.size)) }
 
-// Returns a matrix's offsets. `count` gets a part's first row, and sets the size of each of its
-// rows.
-inline fn offsets_of(bounds: [Int], count: pure fn(Int, edit [Size])) -> List<Size> {
-  var offsets = List<Size>.filled(bounds[bounds.size - 1] + 1, 0)
-  parallel.parts(edit offsets[1..], bounds, (index, edit sizes) => count(bounds[index], edit sizes))
+// The slot at which each part starts, and then the number of slots.
+fn slot_bounds(offsets: [Size], bounds: [Int]) -> List<Int> { bounds.map(row => Int(offsets[row])) }
 
+// Turns a 0 and then the size of each row into a matrix's offsets.
+fn sizes_to_offsets(edit offsets: [Size]) {
   var total: Size = 0
   for edit offset in offsets {
     total += offset
     offset = total
   }
-
-  offsets
 }
