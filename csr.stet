@@ -25,6 +25,8 @@ part parts/columns
 part parts/product_pattern
 part parts/products
 part parts/vector_products
+part parts/parallel_assembly
+part parts/parallel_products
 part proofs/uniqueness
 
 pub data Shape { rows: Size, columns: Size }

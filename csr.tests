@@ -26,26 +26,30 @@ test "the claims on assembly hold" (rows: Extent, columns: Extent, spots: Spots,
   triples = triples_in(shape, spots)
   plan = Plan.new(shape, triples)
   expect plan.refill(triples, plus) == Matrix.assemble(shape, triples, plus)
+  expect Plan.new_in_parallel(shape, triples).refill_in_parallel(triples, plus)
+    == Matrix.assemble_in_parallel(shape, triples, plus)
 
+  _ = plan.refill_in_parallel(triples_in(shape, others), plus) catch _ {}
   _ = plan.refill(triples_in(shape, others), plus) catch _ {}
   _ = Matrix.assemble(Shape { rows: 3, columns: 3 }, triples, plus) catch _ {}
 }
 
 test "the claims on transposing hold" (rows: Extent, columns: Extent, spots: Spots) {
   matrix = sample(rows, columns, spots)
-  expect matrix.transposed().transposed() == matrix
+  expect matrix.transposed().transposed_in_parallel() == matrix
 }
 
 test "the claims on a product hold" (rows: Extent, inner: Extent, a: Spots, b: Spots) {
   (left, right) = (sample(rows, inner, a), sample(inner, 5, b))
-  expect left.multiply(right, plus, times).shape() == Shape { rows, columns: 5 }
+  expect left.multiply(right, plus, times) == left.multiply_in_parallel(right, plus, times)
   _ = right.multiply(left, plus, times) catch _ {}
 }
 
 test "the claims on a product with a vector hold" (rows: Extent, columns: Extent, spots: Spots) {
   matrix = sample(rows, columns, spots)
   vector = List.filled_by(columns, column => column + 1)
-  expect matrix.multiply_vector(vector, 9, plus, times).size == rows
+  expect matrix.multiply_vector(vector, 9, plus, times)
+    == matrix.multiply_vector_in_parallel(vector, 9, plus, times)
   expect matrix.multiply_vector(vector[1..], 9, plus, times) fails FactorMismatch { .. }
 }
 

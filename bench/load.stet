@@ -1,11 +1,45 @@
-// The two jobs that the package is tuned on. Run `load solver` or `load analyst`, with a number of
-// repeats if you like. It prints a fingerprint of each answer, and logs the time in each call.
+// The two jobs that the package is tuned on. Run `load solver` or `load analyst`, then optionally a
+// number of repeats, and then `parallel` to use the calls whose names end in `_in_parallel`. It
+// prints a fingerprint of each answer, and logs the time in each call.
 
 import csr { Matrix, Plan, Shape, Triple }
 import random
 
 fn plus(a: F64, b: F64) -> F64 { a + b }
 fn times(a: F64, b: F64) -> F64 { a * b }
+
+// A real caller would just use one or the other of each pair.
+type Calls { in_parallel: Bool }
+
+fn Calls.assemble(self, shape: Shape, triples: [Triple<F64>]) -> Matrix<F64> {
+  if @in_parallel { return Matrix.assemble_in_parallel(shape, triples, plus) }
+  Matrix.assemble(shape, triples, plus)
+}
+
+fn Calls.plan(self, shape: Shape, triples: [Triple<F64>]) -> Plan {
+  if @in_parallel { Plan.new_in_parallel(shape, triples) } else { Plan.new(shape, triples) }
+}
+
+fn Calls.refill(self, plan: Plan, triples: [Triple<F64>]) -> Matrix<F64> {
+  if @in_parallel { plan.refill_in_parallel(triples, plus) } else { plan.refill(triples, plus) }
+}
+
+fn Calls.transposed(self, matrix: Matrix<F64>) -> Matrix<F64> {
+  if @in_parallel { matrix.transposed_in_parallel() } else { matrix.transposed() }
+}
+
+fn Calls.multiply(self, left: Matrix<F64>, right: Matrix<F64>) -> Matrix<F64> {
+  if @in_parallel { return left.multiply_in_parallel(right, plus, times) }
+  left.multiply(right, plus, times)
+}
+
+fn Calls.multiply_vector(self, matrix: Matrix<F64>, vector: [F64]) -> List<F64> {
+  if @in_parallel {
+    return matrix.multiply_vector_in_parallel(vector, 0.0, plus, times)
+  }
+
+  matrix.multiply_vector(vector, 0.0, plus, times)
+}
 
 type Stopwatch { totals: Map<Text, Duration> = Map() }
 
@@ -77,23 +111,23 @@ fn change_values(edit triples: [Triple<F64>], round: Int) {
 }
 
 // Returns the last round's matrix.
-fn solve_rounds(edit watch: Stopwatch) -> Matrix<F64> {
+fn solve_rounds(calls: Calls, edit watch: Stopwatch) -> Matrix<F64> {
   shape = Shape { rows: nodes, columns: nodes }
   var triples = brick_triples()
-  var matrix = watch.time("assemble", () => Matrix.assemble(shape, triples, plus))
+  var matrix = watch.time("assemble", () => calls.assemble(shape, triples))
   print_fingerprint("assembled", matrix)
 
-  plan = watch.time("plan", () => Plan.new(shape, triples))
+  plan = watch.time("plan", () => calls.plan(shape, triples))
   free_nodes = List.filled_by(nodes, node => node).filter(node => node % side != 0)
   for round in 0..20 {
     change_values(edit triples, round)
-    matrix = watch.time("refill", () => plan.refill(triples, plus))
+    matrix = watch.time("refill", () => calls.refill(plan, triples))
     free_rows = watch.time("select_rows", () => matrix.select_rows(free_nodes))
     free = watch.time("select_columns", () => free_rows.select_columns(free_nodes))
 
     var vector = List.filled_by(free_nodes.size, i => F64(i % 10))
     for _ in 0..10 {
-      vector = watch.time("multiply_vector", () => free.multiply_vector(vector, 0.0, plus, times))
+      vector = watch.time("multiply_vector", () => calls.multiply_vector(free, vector))
     }
 
     Console.print("round {round}: {vector.sum()}")
@@ -102,13 +136,13 @@ fn solve_rounds(edit watch: Stopwatch) -> Matrix<F64> {
   matrix
 }
 
-fn solver(edit watch: Stopwatch) {
-  matrix = solve_rounds(edit watch)
-  print_fingerprint("squared", watch.time("square", () => matrix.multiply(matrix, plus, times)))
+fn solver(calls: Calls, edit watch: Stopwatch) {
+  matrix = solve_rounds(calls, edit watch)
+  print_fingerprint("squared", watch.time("square", () => calls.multiply(matrix, matrix)))
 
   p = coarsening()
   coarse = watch.time("coarsen", () => {
-    p.transposed().multiply(matrix, plus, times).multiply(p, plus, times)
+    calls.multiply(calls.multiply(calls.transposed(p), matrix), p)
   })
 
   print_fingerprint("coarse", coarse)
@@ -136,42 +170,43 @@ fn skewed(edit rng: random.Rng, count: Int) -> Int {
   (fraction * fraction * F64(count)).to_int_clamped(0, count - 1) * 7919 % count
 }
 
-fn analyst(edit watch: Stopwatch) {
+fn analyst(calls: Calls, edit watch: Stopwatch) {
   var rng = random.new(1)
   shape = Shape { rows: users, columns: items }
   var triples = List.filled_by(10_000_000, _ => {
     Triple { row: skewed(edit rng, users), column: skewed(edit rng, items), value: rng.float() }
   })
 
-  var ratings = watch.time("assemble", () => Matrix.assemble(shape, triples, plus))
+  var ratings = watch.time("assemble", () => calls.assemble(shape, triples))
   print_fingerprint("assembled", ratings)
 
-  plan = watch.time("plan", () => Plan.new(shape, triples))
+  plan = watch.time("plan", () => calls.plan(shape, triples))
   for round in 0..5 {
     change_values(edit triples, round)
-    ratings = watch.time("refill", () => plan.refill(triples, plus))
+    ratings = watch.time("refill", () => calls.refill(plan, triples))
     print_fingerprint("round {round}", ratings)
   }
 
-  by_item = watch.time("transposed", () => ratings.transposed())
+  by_item = watch.time("transposed", () => calls.transposed(ratings))
   print_fingerprint("transposed", by_item)
 
   wanted = List.filled_by(2000, _ => rng.below(items))
   chosen = watch.time("select_rows", () => by_item.select_rows(wanted))
-  print_fingerprint("related", watch.time("multiply", () => chosen.multiply(ratings, plus, times)))
+  print_fingerprint("related", watch.time("multiply", () => calls.multiply(chosen, ratings)))
 }
 
 fn main() -> u8 {
   args = Env.args()
   repeats = if args.get(1) is some(count) { count.to_int() else 0 } else { 1 }
   if args.is_empty() or repeats < 1 or (args[0] != "solver" and args[0] != "analyst") {
-    Log.line("usage: load solver|analyst [REPEATS]")
+    Log.line("usage: load solver|analyst [REPEATS [parallel]]")
     return 2
   }
 
+  calls = Calls { in_parallel: args.size > 2 and args[2] == "parallel" }
   var watch = Stopwatch {}
   for _ in 0..repeats {
-    if args[0] == "solver" { solver(edit watch) } else { analyst(edit watch) }
+    if args[0] == "solver" { solver(calls, edit watch) } else { analyst(calls, edit watch) }
   }
 
   watch.report(repeats)

@@ -17,7 +17,14 @@ const block_size = 64
 // The block's routes begin at `start` in its batch's list, and each is added to `base`.
 data Block<W: Word> { base: Route<W>, start: u16 }
 
-type BatchRoutes<W: Word> { blocks: List<Block<W>>, routes: List<Route<W>> }
+type BatchRoutes<W: Word> {
+  blocks: List<Block<W>>,
+  routes: List<Route<W>>,
+
+  // The batch's triples all go to these slots, or ones between them.
+  first_slot: Int,
+  last_slot: Int,
+}
 
 fn Routes.new(positions: Buckets<W>, sorted: Slots<W>) -> Routes<W> {
   batches = parallel.filled_by(positions.batch_count(), batch => {
@@ -50,6 +57,11 @@ fn routes_in_batch<W: Word>(positions: Buckets<W>, sorted: Slots<W>, batch: Int)
 const blocks_remembered = 16
 
 fn BatchRoutes.of(take routes: List<Route<W>>) -> BatchRoutes<W> {
+  var low = Int.max_value(), high = 0
+  for route in routes {
+    (low, high) = (min(low, route.target.unpack()), max(high, route.target.unpack()))
+  }
+
   var blocks = List<Block<W>>(), kept = List<Route<W>>(), start = 0
   blocks.reserve_exact(routes.size.ceil_div(block_size))
   for index in 0..routes.size.ceil_div(block_size) {
@@ -66,7 +78,7 @@ fn BatchRoutes.of(take routes: List<Route<W>>) -> BatchRoutes<W> {
   }
 
   kept.shrink_to_fit()
-  BatchRoutes { blocks, routes: kept }
+  BatchRoutes { blocks, routes: kept, first_slot: slot_of(low), last_slot: slot_of(high) }
 }
 
 inline fn Route.minus(self, base: Route<W>) -> Route<W> {
@@ -114,11 +126,15 @@ inline fn Routes.each_in_batch<W: Word, T, E>(
 }
 
 fn Routes.check<W: Word, T>(self, triples: [Triple<T>]) fails PlanMismatch {
-  for batch in 0..@batches.size {
-    @each_in_batch(batch, triples, (index, triple, route) => {
-      if triple.row != route.row or triple.column != route.column { fail PlanMismatch.moved(index) }
-    })
-  }
+  for batch in 0..@batches.size { @check_batch(batch, triples) }
+}
+
+fn Routes.check_batch<W: Word, T>(self, batch: Int, triples: [Triple<T>]) fails PlanMismatch {
+  @each_in_batch(batch, triples, check_position)
+}
+
+inline fn check_position<T>(index: Int, triple: Triple<T>, route: Route<Int>) fails PlanMismatch {
+  if triple.row != route.row or triple.column != route.column { fail :moved(index) }
 }
 
 // Starting each slot from its first triple means that T needs no zero.

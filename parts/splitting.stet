@@ -40,3 +40,8 @@ fn sizes_to_offsets(edit offsets: [Size]) {
     offset = total
   }
 }
+
+// Cores can only share out a list that's already full.
+fn placeholders<T: Owned + Copy>(count: Size, value: T) -> List<T> {
+  parallel.filled_by(count, _ => value)
+}

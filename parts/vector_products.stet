@@ -20,7 +20,12 @@ pub fn Matrix.multiply_vector<T: Owned, U, V: Owned + Copy, E>(
   @pattern.check_vector_size(vector.size)
   var sums = List<V>()
   sums.reserve_exact(@shape().rows)
-  @total_rows(0, @shape().rows, vector, zero, add, times, (_, take sum) => sums.push(sum))
+  var view = RowView.new(vector)
+  for row in 0..@shape().rows {
+    view.move_to(@pattern, row, vector)
+    sums.push(@add_row_terms(@pattern.offsets[row], view, zero, add, times))
+  }
+
   sums
 }
 
@@ -30,36 +35,39 @@ fn Pattern.check_vector_size(self, size: Size) fails FactorMismatch {
   }
 }
 
-// Passes each of the rows first..end to `emit`, with its sum. A row that's a shift of the one above
-// borrows that one's columns, which are in the cache, so only its values come from memory.
-inline fn Matrix.total_rows<T: Owned, U, V: Owned + Copy, E>(
+// A row's entry at each of `columns` is multiplied by that one of `items`. A row that's a shift of
+// the one above keeps that one's columns, which are in the cache, and moves along the vector
+// instead. So only its values come from memory.
+type RowView<U> { columns: [Size], items: [U] }
+
+inline fn RowView.new(vector: [U]) -> RowView<U> { RowView { columns: [], items: vector } }
+
+// The view has to be new, or at the row above.
+inline fn RowView.move_to(edit self, pattern: Pattern, row: Int, vector: [U]) {
+  from pattern, vector
+
+  if @columns.is_empty() or pattern.shifts[row] == unrelated {
+    @columns = pattern.row_columns(row)
+    @items = vector
+  } else {
+    @items = @items[pattern.shifts[row]..]
+  }
+}
+
+// The row's values are in the slots from `start` on.
+inline fn Matrix.add_row_terms<T: Owned, U, V: Owned + Copy, E>(
   self,
-  first: Int,
-  end: Int,
-  vector: [U],
+  start: Int,
+  view: RowView<U>,
   zero: V,
   add: fn(V, V) -> V fails E,
   times: fn(T, U) -> V fails E,
-  emit: fn(Int, take V),
-) fails E {
-  offsets = @pattern.offsets[..]
-  shifts = @pattern.shifts[..]
-  var columns = @pattern.columns[..0], items = vector[..]
-  for row in first..end {
-    start = offsets[row]
-    if row == first or shifts[row] == unrelated {
-      columns = @pattern.columns[start..offsets[row + 1]]
-      items = vector
-    } else {
-      items = items[shifts[row]..]
-    }
-
-    values = @slot_values[start..start + columns.size]
-    prefetch_after(@slot_values, start, columns.size)
-    var sum = copy zero
-    for at, column in columns { sum = add(sum, times(values[at], items[column])) }
-    emit(row, sum)
-  }
+) -> V fails E {
+  values = @slot_values[start..start + view.columns.size]
+  prefetch_after(@slot_values, start, values.size)
+  var sum = copy zero
+  for at, column in view.columns { sum = add(sum, times(values[at], view.items[column])) }
+  sum
 }
 
 // The processor doesn't look far enough ahead by itself, even for items that are read in order.

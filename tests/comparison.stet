@@ -1,6 +1,6 @@
 // Makes matrices of many kinds, and compares every operation on them with the plain version.
 
-import csr { Matrix, Plan, Shape, Triple }
+import csr { Matrix, Plan, PlanMismatch, Shape, Triple }
 import random
 import ./plain { Table }
 
@@ -68,6 +68,7 @@ pub fn Sample.compare_everything(self, edit rng: random.Rng) {
   // The transpose of a wide matrix wouldn't fit in memory, and nor would a vector for it.
   if @shape.columns < 1 << 30 {
     check_same("transposed", matrix.transposed(), Table.of(matrix).transposed())
+    check("transposed_in_parallel", matrix.transposed_in_parallel() == matrix.transposed())
     compare_vector_product(matrix)
   }
 
@@ -91,10 +92,13 @@ pub fn Sample.compare_assembly(self, edit rng: random.Rng) {
   plan = Plan.new(@shape, @triples.map(triple => Triple { ..triple, value: 0 }))
   calls = 0
   check("refill", plan.refill(@triples, (a, b) => counted(edit calls, plus(a, b))) == matrix)
+  @compare_parallel_assembly()
   if @triples.is_empty() { return }
 
-  // The first and the last of these are as they were in their low 32 bits.
   first = rng.below(@triples.size)
+  expected = "{PlanMismatch.moved(first)}"
+
+  // Two of these moves leave the low 32 bits as they were.
   for (down, right) in [(1 << 32, 0), (0, 1), (-1, 0), (0, -(1 << 32))] {
     var moved = copy @triples
     for index in [first, first + rng.below(moved.size - first)] {
@@ -102,13 +106,45 @@ pub fn Sample.compare_assembly(self, edit rng: random.Rng) {
       moved[index].column += right
     }
 
-    _ = plan.refill(moved, (_, _) => panic("a refused refill added")) catch e {
-      check("a refusal", e == :moved(first))
-      continue
-    }
-
-    panic("a plan accepted a triple that had moved")
+    check("a parallel refusal", refusal(() => plan.refill_in_parallel(moved, plus)) == expected)
+    refused = refusal(() => plan.refill(moved, (_, _) => panic("a refused refill added")))
+    check("a refusal", refused == expected)
   }
+}
+
+// Returns the message of a call's failure, or none if it succeeds.
+fn refusal<R, E: Shown>(call: fn() -> R fails E) -> Text? {
+  _ = call() catch e { return "{e}" }
+  none
+}
+
+data Unlucky { answer: u64 }
+
+// Fails on a few answers, with a failure that says which.
+fn picky(answer: u64) -> u64 fails Unlucky {
+  if answer % 101 == 0 { fail Unlucky { answer } }
+  answer
+}
+
+fn picky_plus(a: u64, b: u64) -> u64 fails Unlucky { picky(plus(a, b)) }
+fn picky_times(a: u64, b: u64) -> u64 fails Unlucky { picky(times(a, b)) }
+
+fn Sample.compare_parallel_assembly(self) {
+  matrix = Matrix.assemble(@shape, @triples, plus)
+  check("assemble_in_parallel", Matrix.assemble_in_parallel(@shape, @triples, plus) == matrix)
+  plan = Plan.new_in_parallel(@shape, @triples)
+  check("refill_in_parallel", plan.refill_in_parallel(@triples, plus) == matrix)
+  check(
+    "a parallel refill's failure",
+    refusal(() => plan.refill_in_parallel(@triples, picky_plus))
+      == refusal(() => plan.refill(@triples, picky_plus)),
+  )
+
+  half = Shape { ..@shape, rows: @shape.rows / 2 }
+  check(
+    "a parallel plan's failure",
+    refusal(() => Plan.new_in_parallel(half, @triples)) == refusal(() => Plan.new(half, @triples)),
+  )
 }
 
 fn compare_stacks(matrix: Matrix<u64>) {
@@ -155,6 +191,18 @@ fn compare_vector_product(matrix: Matrix<u64>) {
   calls = 0
   sums = matrix.multiply_vector(vector, u64(5), plus, (a, b) => counted(edit calls, times(a, b)))
   check("multiply_vector", sums == expected)
+
+  check(
+    "multiply_vector_in_parallel",
+    matrix.multiply_vector_in_parallel(vector, u64(5), plus, times)
+      == matrix.multiply_vector(vector, u64(5), plus, times),
+  )
+
+  check(
+    "a parallel vector product's failure",
+    refusal(() => matrix.multiply_vector_in_parallel(vector, u64(5), plus, picky_times))
+      == refusal(() => matrix.multiply_vector(vector, u64(5), plus, picky_times)),
+  )
 }
 
 fn compare_product(left: Matrix<u64>, right: Matrix<u64>) {
@@ -164,4 +212,15 @@ fn compare_product(left: Matrix<u64>, right: Matrix<u64>) {
   calls = 0
   product = left.multiply(right, plus, (x, y) => counted(edit calls, times(x, y)))
   check_same("multiply", product, expected)
+
+  check(
+    "multiply_in_parallel",
+    left.multiply_in_parallel(right, plus, times) == left.multiply(right, plus, times),
+  )
+
+  check(
+    "a parallel product's failure",
+    refusal(() => left.multiply_in_parallel(right, plus, picky_times))
+      == refusal(() => left.multiply(right, plus, picky_times)),
+  )
 }
