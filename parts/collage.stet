@@ -6,7 +6,7 @@ part of csr
 // The slots start..end of the source with that index. `at` is where they go in their part.
 data Span { source: Size, start: Size, end: Size, at: Size }
 
-// The spans of some rows in a row.
+// The spans of some consecutive rows.
 type Part { spans: List<Span> = [], size: Size = 0 }
 
 inline fn Part.add(edit self, source: Size, start: Size, end: Size) {
@@ -31,58 +31,76 @@ type Renumbering =
   // Each column is looked up, in a table that counts from 1.
   | looked_up(List<Int>)
 
-type Pieces {
-  sources: List<Frozen<Pattern>>,
-  renumbering: Renumbering,
-  parts: List<Part>,
+// The parts lie between `bounds`, and each starts at its first row's offset. `hints` has each row's
+// shift if it's known already, or else `unrelated`.
+type Cut { offsets: List<Size>, bounds: List<Int>, parts: List<Part>, hints: List<u8> }
 
-  // The slot at which each part starts, and then the number of slots.
-  starts: List<Int>,
-}
-
-type Collage { shape: Shape, offsets: List<Size>, pieces: Pieces }
-  tested claim is_pattern(@shape, @offsets, @pieces.columns())
-
-// Cuts each run of rows between two of `bounds` on a core of its own. `cut_row` adds a row's spans.
-inline fn cut_rows(bounds: [Int], cut_row: pure fn(Int, edit Part)) -> (List<Size>, List<Part>) {
+// Cuts each part on a core of its own. `cut_row` adds a row's spans, and returns its hint. It has a
+// number of its own to remember things by, which starts at -1 in each part.
+inline fn Cut.new(take bounds: List<Int>, cut_row: pure fn(Int, edit Part, edit Int) -> u8) -> Cut {
   var offsets = List<Size>.filled(bounds[bounds.size - 1] + 1, 0)
-  parts = parallel.map_parts(edit offsets[1..], bounds, (index, edit ends) => {
-    var part = Part {}
-    for at, edit end in ends {
-      cut_row(bounds[index] + at, edit part)
-      end = part.size
-    }
+  pieces = parallel.map_parts(edit offsets[1..], bounds, (index, edit ends) => {
+    var part = Part {}, memo = -1
+    shifts = List.filled_by(ends.size, at => {
+      shift = cut_row(bounds[index] + at, edit part, edit memo)
+      ends[at] = part.size
+      shift
+    })
 
-    part
+    (part, shifts)
   })
 
-  starts = part_starts(parts)
+  var parts = List<Part>(), hints = List<u8>()
+  for (part, shifts) in take pieces {
+    parts.push(part)
+    hints.extend(shifts)
+  }
+
+  starts = running_totals(parts.size, index => parts[index].size)
   parallel.parts(edit offsets[1..], bounds, (index, edit ends) => {
     for edit end in ends { end += starts[index] }
   })
 
-  (offsets, parts)
+  Cut { offsets, bounds, parts, hints }
 }
 
-fn part_starts(parts: [Part]) -> List<Int> {
-  running_totals(parts.size, index => parts[index].size)
+type Collage { shape: Shape, cut: Cut, sources: List<Frozen<Pattern>>, renumbering: Renumbering }
+  tested claim is_pattern(@shape, @cut.offsets, @cut.columns(@sources, @renumbering).0)
+
+// Returns the result's columns and its shifts.
+fn Cut.columns(
+  self,
+  sources: [Frozen<Pattern>],
+  renumbering: Renumbering,
+) -> (List<Size>, List<u8>) {
+  // A part's rows may be few and long, or many and short, so the work is shared out afresh.
+  bounds = balanced_bounds(@offsets, part_count(@size()))
+  var columns = List<Size>.filled(@size(), 0)
+  parallel.parts(edit columns, slot_bounds(@offsets, bounds), (index, edit chunk) => {
+    (top, end) = (bounds[index], bounds[index + 1])
+    write_rows(@offsets[top..end + 1], @hints[top..end], edit chunk, (first, edit run) => {
+      @each_span(first, run.size, span => {
+        from = sources[span.source].columns[span.start..span.end]
+        edit to = run[span.at..span.at + from.size]
+        match renumbering {
+          :moved(distances) => move_columns(from, distances[span.source], edit to)
+          :looked_up(places) => for at, column in from { to[at] = places[column] - 1 }
+        }
+      })
+    })
+  })
+
+  shifts = remaining_shifts(@offsets, columns, @hints)
+  (columns, shifts)
 }
 
-fn Pieces.new(
-  take sources: List<Frozen<Pattern>>,
-  take renumbering: Renumbering,
-  take parts: List<Part>,
-) -> Pieces {
-  Pieces { sources, renumbering, starts: part_starts(parts), parts }
-}
-
-fn Pieces.size(self) -> Size { @starts[@parts.size] }
+fn Cut.size(self) -> Size { @offsets[@offsets.size - 1] }
 
 // Visits what goes in the `count` slots from `first` on. Each span's `at` counts from `first`.
-inline fn Pieces.each_span(self, first: Int, count: Int, visit: fn(Span)) {
-  for index in @starts.partition_point(start => start <= first) - 1..@parts.size {
+inline fn Cut.each_span(self, first: Int, count: Int, visit: fn(Span)) {
+  for index in @bounds.partition_point(row => @offsets[row] <= first) - 1..@parts.size {
     spans = @parts[index].spans[..]
-    skipped = first - @starts[index]
+    skipped = first - @offsets[@bounds[index]]
     for span in spans[max(spans.partition_point(span => span.at <= skipped) - 1, 0)..] {
       at = span.at - skipped
       if at >= count { return }
@@ -92,52 +110,21 @@ inline fn Pieces.each_span(self, first: Int, count: Int, visit: fn(Span)) {
   }
 }
 
-fn Pieces.columns(self) -> List<Size> {
-  var columns = List<Size>.filled(@size(), 0)
-  columns.parallel_chunks(slots_per_chunk, (first, edit chunk) => {
-    @each_span(first, chunk.size, span => {
-      from = @sources[span.source].columns[span.start..span.end]
-      edit to = chunk[span.at..span.at + from.size]
-      match @renumbering {
-        :moved(distances) => move_columns(from, distances[span.source], edit to)
-        :looked_up(places) => for at, column in from { to[at] = places[column] - 1 }
-      }
-    })
-  })
-
-  columns
-}
-
-inline fn move_columns(from: [Size], distance: Int, edit to: [Size]) {
-  require from.size == to.size
-
-  if distance == 0 {
-    to.copy_from(from)
+// `values` has each source's. They're copied on this thread, while the other cores write the
+// columns.
+fn Collage.apply<T: Owned + Copy>(take self, values: [[T]]) -> Matrix<T> {
+  Collage { shape, cut, sources, renumbering } = take self
+  (slot_values, (columns, shifts)) = if cut.size() < slots_per_chunk {
+    (cut.values(values), cut.columns(sources, renumbering))
   } else {
-    for at, column in from { to[at] = column + distance }
-  }
-}
-
-// `sources` has each source's values. They're copied on this thread, while the other cores write
-// the columns.
-fn Collage.apply<T: Owned + Copy>(take self, sources: [[T]]) -> Matrix<T> {
-  Collage { shape, offsets, pieces } = take self
-  (slot_values, (columns, shifts)) = if pieces.size() < slots_per_chunk {
-    (pieces.values(sources), pieces.columns_and_shifts(offsets))
-  } else {
-    parallel.both_complete(() => pieces.values(sources), () => pieces.columns_and_shifts(offsets))
+    parallel.both_complete(() => cut.values(values), () => cut.columns(sources, renumbering))
   }
 
-  Matrix { pattern: Frozen.of(Pattern { shape, offsets, columns, shifts }), slot_values }
+  pattern = Pattern { shape, offsets: cut.offsets, columns, shifts }
+  Matrix { pattern: Frozen.of(pattern), slot_values }
 }
 
-fn Pieces.columns_and_shifts(self, offsets: [Size]) -> (List<Size>, List<u8>) {
-  columns = @columns()
-  shifts = row_shifts(offsets, columns)
-  (columns, shifts)
-}
-
-fn Pieces.values<T: Owned + Copy>(self, sources: [[T]]) -> List<T> {
+fn Cut.values<T: Owned + Copy>(self, sources: [[T]]) -> List<T> {
   var values = List<T>()
   values.reserve_exact(@size())
   for part in @parts {

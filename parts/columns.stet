@@ -55,24 +55,39 @@ fn column_selection(source: Frozen<Pattern>, columns: [Int]) -> Selection fails 
 fn columns_collage(source: Frozen<Pattern>, columns: [Int]) -> Collage {
   proved require increases_strictly(columns)
 
-  var places = List.filled(source.shape.columns, 0)
-  for index, column in columns { places[column] = index + 1 }
+  // A column's room is how many of those just after it are chosen too, as far as a byte can say.
+  var places = List.filled(source.shape.columns, 0), rooms = List<u8>.filled(places.size + 1, 0)
+  for index, column in reverse columns {
+    places[column] = index + 1
+    if columns.get(index + 1) == column + 1 { rooms[column] = min(rooms[column + 1], 253) + 1 }
+  }
 
-  (offsets, parts) = cut_rows(source.bounds(), (row, edit part) => {
+  // `room` is how far the row above could move and still keep all of its entries.
+  cut = Cut.new(source.bounds(), (row, edit part, edit room) => {
+    shift = source.shifts[row]
+    if shift <= room {
+      room -= shift
+      part.add_row(0, source, row)
+      return shift
+    }
+
     first = source.offsets[row]
     var start = first
-    for at, column in source.columns[first..source.offsets[row + 1]] {
+    room = unrelated - 1
+    for at, column in source.row_columns(row) {
+      room = min(room, rooms[column])
       if places[column] == 0 {
         part.add(0, start, first + at)
-        start = first + at + 1
+        (start, room) = (first + at + 1, -1)
       }
     }
 
     part.add(0, start, source.offsets[row + 1])
+    unrelated
   })
 
   shape = Shape { ..source.shape, columns: columns.size }
-  Collage { shape, offsets, pieces: Pieces.new([source], :looked_up(places), parts) }
+  Collage { shape, cut, sources: [source], renumbering: :looked_up(places) }
 }
 
 // A column's places in the result form a chain, from left to right. The links count from 1, and 0

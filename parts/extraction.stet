@@ -45,12 +45,25 @@ fn block_collage(source: Frozen<Pattern>, top: Int, left: Int, block: Shape) -> 
     fail :block_outside(top, left, block, shape)
   }
 
-  (offsets, parts) = cut_rows(even_bounds(block.rows, 16), (row, edit part) => {
-    start = source.first_slot_from(top + row, left)
-    part.add(0, start, source.first_slot_from(top + row, left + block.columns))
+  // `room` is how far the row above could move without an entry crossing an edge of the block.
+  cut = Cut.new(even_bounds(block.rows, 16), (index, edit part, edit room) => {
+    row = top + index
+    start = source.first_slot_from(row, left)
+    end = source.first_slot_from(row, left + block.columns)
+    part.add(0, start, end)
+
+    shift = if source.shifts[row] <= room { source.shifts[row] } else { unrelated }
+    room =
+      min(source.room_before(row, start, left), source.room_before(row, end, left + block.columns))
+    shift
   })
 
-  Collage { shape: block, offsets, pieces: Pieces.new([source], :moved([-left]), parts) }
+  Collage { shape: block, cut, sources: [source], renumbering: :moved([-left]) }
+}
+
+// How far a row's entries to the left of `slot` could move, and still be to the left of `edge`.
+inline fn Pattern.room_before(self, row: Int, slot: Int, edge: Int) -> Int {
+  if slot == @offsets[row] { Int.max_value() } else { edge - 1 - @columns[slot - 1] }
 }
 
 // Row i of the result is row rows[i] of this matrix. They can be in any order, and can repeat.
@@ -75,8 +88,16 @@ fn rows_collage(source: Frozen<Pattern>, rows: [Int]) -> Collage fails ExtractEr
     fail :no_such_row(row, shape)
   }
 
-  (offsets, parts) =
-    cut_rows(even_bounds(rows.size, 2), (index, edit part) => part.add_row(0, source, rows[index]))
-  pieces = Pieces.new([source], :moved([0]), parts)
-  Collage { shape: Shape { ..shape, rows: rows.size }, offsets, pieces }
+  cut = Cut.new(even_bounds(rows.size, 2), (index, edit part, _) => {
+    row = rows[index]
+    part.add_row(0, source, row)
+    if index > 0 and rows[index - 1] == row - 1 { source.shifts[row] } else { unrelated }
+  })
+
+  Collage {
+    shape: Shape { ..shape, rows: rows.size },
+    cut,
+    sources: [source],
+    renumbering: :moved([0]),
+  }
 }

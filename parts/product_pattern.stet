@@ -67,22 +67,16 @@ fn Layout.of(left: Pattern, take right: Frozen<Pattern>, take wide_columns: List
   sizes_to_offsets(edit offsets)
   var columns = List<Size>.filled(offsets[left.shape.rows], 0)
   parallel.parts(edit columns, slot_bounds(offsets, bounds), (index, edit part) => {
-    var unread = listed[index][..], start = 0
-    for row in bounds[index]..bounds[index + 1] {
-      size = offsets[row + 1] - offsets[row]
-      if row > bounds[index] and reuses[row] != unrelated {
-        move_columns(part[..start][start - size..], reuses[row], edit part[start..][..size])
-      } else {
-        part[start..start + size].copy_from(unread[..size])
-        unread = unread[size..]
-      }
-
-      start += size
-    }
+    (top, end) = (bounds[index], bounds[index + 1])
+    var unread = listed[index][..]
+    write_rows(offsets[top..end + 1], reuses[top..end], edit part, (_, edit run) => {
+      run.copy_from(unread[..run.size])
+      unread = unread[run.size..]
+    })
   })
 
   shape = Shape { rows: left.shape.rows, columns: right.shape.columns }
-  pattern = Pattern { shape, shifts: row_shifts(offsets, columns), offsets, columns }
+  pattern = Pattern { shape, shifts: remaining_shifts(offsets, columns, reuses), offsets, columns }
   Layout { pattern, reuses, right, wide_columns }
 }
 

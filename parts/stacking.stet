@@ -41,17 +41,14 @@ pub fn Matrix.stack_vertically<T: Owned + Copy>(blocks: [Matrix<T>]) -> Matrix<T
 fn vertical_collage(take blocks: List<Frozen<Pattern>>) -> Collage fails StackError {
   (columns, rows) = stack_extents(blocks, each => each.columns, each => each.rows)
   tops = running_totals(blocks.size, index => blocks[index].shape.rows)
-  (offsets, parts) = cut_rows(even_bounds(rows, 4), (row, edit part) => {
+  cut = Cut.new(even_bounds(rows, 4), (row, edit part, _) => {
     index = tops.partition_point(top => top <= row) - 1
     part.add_row(index, blocks[index], row - tops[index])
+    blocks[index].shifts[row - tops[index]]
   })
 
-  distances = List.filled(blocks.size, 0)
-  Collage {
-    shape: Shape { rows, columns },
-    offsets,
-    pieces: Pieces.new(blocks, :moved(distances), parts),
-  }
+  renumbering = Renumbering.moved(List.filled(blocks.size, 0))
+  Collage { shape: Shape { rows, columns }, cut, sources: blocks, renumbering }
 }
 
 // Puts each block to the right of the one before. They must all have the same number of rows.
@@ -77,16 +74,14 @@ pub fn Matrix.stack_horizontally<T: Owned + Copy>(blocks: [Matrix<T>]) -> Matrix
 
 fn horizontal_collage(take blocks: List<Frozen<Pattern>>) -> Collage fails StackError {
   (rows, columns) = stack_extents(blocks, each => each.rows, each => each.columns)
-  (offsets, parts) = cut_rows(even_bounds(rows, blocks.size), (row, edit part) => {
+  cut = Cut.new(even_bounds(rows, blocks.size), (row, edit part, _) => {
     for index, block in blocks { part.add_row(index, block, row) }
+    shift = blocks[0].shifts[row]
+    if blocks.all(block => block.shifts[row] == shift) { shift } else { unrelated }
   })
 
   lefts = running_totals(blocks.size, index => blocks[index].shape.columns)
-  Collage {
-    shape: Shape { rows, columns },
-    offsets,
-    pieces: Pieces.new(blocks, :moved(lefts), parts),
-  }
+  Collage { shape: Shape { rows, columns }, cut, sources: blocks, renumbering: :moved(lefts) }
 }
 
 fn patterns_of<T: Owned>(blocks: [Matrix<T>]) -> List<Frozen<Pattern>> {
