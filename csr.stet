@@ -26,6 +26,7 @@ part parts/product_pattern
 part parts/products
 part parts/vector_products
 part parts/parallel_assembly
+part parts/parallel_moves
 part parts/parallel_products
 part proofs/uniqueness
 

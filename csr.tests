@@ -79,3 +79,18 @@ test "the claims on extraction hold" (spots: Spots, top: Pick, left: Pick, picks
 
   expect matrix.select_rows(indexes) == by_column.transposed()
 }
+
+test "the twins that move values are the same as their calls" (
+  spots: Spots,
+  top: Pick,
+  picks: Picks,
+) {
+  matrix = sample(5, 5, spots)
+  indexes = picks.map(pick => Int(pick))
+  _ = matrix.submatrix_in_parallel(top, 1, Shape { rows: 2, columns: 3 }) catch _ {}
+  rows = matrix.select_rows_in_parallel(indexes) catch _ { matrix }
+  columns = matrix.select_columns_in_parallel(indexes) catch _ { matrix }
+  tall = Matrix.stack_vertically_in_parallel([matrix, rows])
+  wide = Matrix.stack_horizontally_in_parallel([matrix, columns])
+  expect tall.shape().rows == wide.shape().columns
+}

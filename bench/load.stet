@@ -28,6 +28,30 @@ fn Calls.transposed(self, matrix: Matrix<F64>) -> Matrix<F64> {
   if @in_parallel { matrix.transposed_in_parallel() } else { matrix.transposed() }
 }
 
+fn Calls.select_rows(self, matrix: Matrix<F64>, rows: [Int]) -> Matrix<F64> {
+  if @in_parallel { matrix.select_rows_in_parallel(rows) } else { matrix.select_rows(rows) }
+}
+
+fn Calls.select_columns(self, matrix: Matrix<F64>, columns: [Int]) -> Matrix<F64> {
+  if @in_parallel { return matrix.select_columns_in_parallel(columns) }
+  matrix.select_columns(columns)
+}
+
+fn Calls.submatrix(self, matrix: Matrix<F64>, top: Int, left: Int, block: Shape) -> Matrix<F64> {
+  if @in_parallel { return matrix.submatrix_in_parallel(top, left, block) }
+  matrix.submatrix(top, left, block)
+}
+
+fn Calls.stack_horizontally(self, blocks: [Matrix<F64>]) -> Matrix<F64> {
+  if @in_parallel { return Matrix.stack_horizontally_in_parallel(blocks) }
+  Matrix.stack_horizontally(blocks)
+}
+
+fn Calls.stack_vertically(self, blocks: [Matrix<F64>]) -> Matrix<F64> {
+  if @in_parallel { return Matrix.stack_vertically_in_parallel(blocks) }
+  Matrix.stack_vertically(blocks)
+}
+
 fn Calls.multiply(self, left: Matrix<F64>, right: Matrix<F64>) -> Matrix<F64> {
   if @in_parallel { return left.multiply_in_parallel(right, plus, times) }
   left.multiply(right, plus, times)
@@ -122,8 +146,8 @@ fn solve_rounds(calls: Calls, edit watch: Stopwatch) -> Matrix<F64> {
   for round in 0..20 {
     change_values(edit triples, round)
     matrix = watch.time("refill", () => calls.refill(plan, triples))
-    free_rows = watch.time("select_rows", () => matrix.select_rows(free_nodes))
-    free = watch.time("select_columns", () => free_rows.select_columns(free_nodes))
+    free_rows = watch.time("select_rows", () => calls.select_rows(matrix, free_nodes))
+    free = watch.time("select_columns", () => calls.select_columns(free_rows, free_nodes))
 
     var vector = List.filled_by(free_nodes.size, i => F64(i % 10))
     for _ in 0..10 {
@@ -148,14 +172,14 @@ fn solver(calls: Calls, edit watch: Stopwatch) {
   print_fingerprint("coarse", coarse)
 
   stacked = watch.time("stack", () => {
-    top = Matrix.stack_horizontally([matrix, matrix])
-    bottom = Matrix.stack_horizontally([matrix, matrix])
-    Matrix.stack_vertically([top, bottom])
+    top = calls.stack_horizontally([matrix, matrix])
+    bottom = calls.stack_horizontally([matrix, matrix])
+    calls.stack_vertically([top, bottom])
   })
 
   for top in [0, nodes] {
     for left in [0, nodes] {
-      block = watch.time("submatrix", () => stacked.submatrix(top, left, matrix.shape()))
+      block = watch.time("submatrix", () => calls.submatrix(stacked, top, left, matrix.shape()))
       print_fingerprint("block", block)
     }
   }
@@ -191,7 +215,7 @@ fn analyst(calls: Calls, edit watch: Stopwatch) {
   print_fingerprint("transposed", by_item)
 
   wanted = List.filled_by(2000, _ => rng.below(items))
-  chosen = watch.time("select_rows", () => by_item.select_rows(wanted))
+  chosen = watch.time("select_rows", () => calls.select_rows(by_item, wanted))
   print_fingerprint("related", watch.time("multiply", () => calls.multiply(chosen, ratings)))
 }
 

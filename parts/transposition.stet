@@ -10,15 +10,6 @@ pub fn Matrix.transposed<T: Owned + Copy>(self) -> Matrix<T> {
   @pattern.transposed().apply(@slot_values)
 }
 
-// As `transposed`, but the values are copied on all cores too.
-pub fn Matrix.transposed_in_parallel<T: Owned + Copy>(self) -> Matrix<T> {
-  tested claim same as Matrix.transposed
-
-  Shuffle { pattern, sources } = @pattern.transposed()
-  slot_values = parallel.filled_by(sources.size, slot => fetch(@slot_values, sources, slot))
-  Matrix { pattern: Frozen.of(pattern), slot_values }
-}
-
 fn Pattern.transposed(self) -> Shuffle {
   if buckets.fits_i32(@shape.rows, @shape.columns, @columns.size) {
     @transposed_with<i32>()

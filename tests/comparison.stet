@@ -152,6 +152,16 @@ fn compare_stacks(matrix: Matrix<u64>) {
   (a, b) = (Table.of(matrix), Table.of(other))
   check_same("stack_vertically", Matrix.stack_vertically([matrix, other]), a.above(b))
   check_same("stack_horizontally", Matrix.stack_horizontally([matrix, other]), a.beside(b))
+  check_same(
+    "a parallel vertical stack",
+    Matrix.stack_vertically_in_parallel([matrix, other]),
+    a.above(b),
+  )
+  check_same(
+    "a parallel horizontal stack",
+    Matrix.stack_horizontally_in_parallel([matrix, other]),
+    a.beside(b),
+  )
 }
 
 fn compare_extraction(matrix: Matrix<u64>, edit rng: random.Rng) {
@@ -159,16 +169,22 @@ fn compare_extraction(matrix: Matrix<u64>, edit rng: random.Rng) {
   shape = table.shape
   (top, left) = (rng.below(shape.rows / 2 + 1), rng.below(shape.columns / 2 + 1))
   block = Shape { rows: shape.rows - top, columns: shape.columns - left - rng.below(left + 1) }
-  check_same("submatrix", matrix.submatrix(top, left, block), table.submatrix(top, left, block))
+  cut = matrix.submatrix(top, left, block)
+  check_same("submatrix", cut, table.submatrix(top, left, block))
+  check("submatrix_in_parallel", matrix.submatrix_in_parallel(top, left, block) == cut)
 
   for rows in selections(List.filled_by(shape.rows, row => row), edit rng) {
-    check_same("select_rows", matrix.select_rows(rows), table.select_rows(rows))
+    chosen = matrix.select_rows(rows)
+    check_same("select_rows", chosen, table.select_rows(rows))
+    check("select_rows_in_parallel", matrix.select_rows_in_parallel(rows) == chosen)
   }
 
   var used = matrix.columns().map(column => Int(column)).sorted()
   used.dedup()
   for columns in selections(used, edit rng) {
-    check_same("select_columns", matrix.select_columns(columns), table.select_columns(columns))
+    chosen = matrix.select_columns(columns)
+    check_same("select_columns", chosen, table.select_columns(columns))
+    check("select_columns_in_parallel", matrix.select_columns_in_parallel(columns) == chosen)
   }
 }
 
