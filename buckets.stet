@@ -85,17 +85,40 @@ fn order_batch<W: Word>(
   require 0 <= row_bits <= 56, origins.size == cells.size <= batch_size
 
   given = copy cells
-  for position in given { starts[(position.row.unpack() >> row_bits) + 1] += 1 }
+  each_arrival(given, edit starts[1..], row_bits, (_, _) => {})
   for bucket in 1..starts.size { starts[bucket] += starts[bucket - 1] }
 
   var next = copy starts
-  for origin, position in given {
-    bucket = position.row.unpack() >> row_bits
-    at = next[bucket]
-    next[bucket] = at + 1
-    cells[at] = position
+  each_arrival(given, edit next, row_bits, (origin, at) => {
+    cells[at] = given[origin]
     origins[at] = u16(origin)
+  })
+}
+
+// Adds one to the count of each position's bucket, and passes `visit` the position's index and the
+// count before. A count stays in a register while its bucket repeats, or each would wait for the
+// last.
+inline fn each_arrival<W: Word>(
+  positions: [Position<W>],
+  edit counts: [u16],
+  row_bits: Int,
+  visit: fn(Int, Int),
+) {
+  require 0 <= row_bits <= 56
+
+  var current = 0, count = Int(counts[0])
+  for index, position in positions {
+    bucket = position.row.unpack() >> row_bits
+    if bucket != current {
+      counts[current] = u16(count)
+      (current, count) = (bucket, counts[bucket])
+    }
+
+    visit(index, count)
+    count += 1
   }
+
+  counts[current] = u16(count)
 }
 
 pub fn Buckets.count(self) -> Size { @row_count.ceil_div(1 << @row_bits) }

@@ -10,6 +10,7 @@ import hint
 import parallel
 import ./buckets { Buckets, Position, Word, advance, batch_size, count_to_starts, running_totals }
 import ./slots { Slots, is_repeat, slot_of }
+import ./spread
 
 part parts/shifts
 part parts/splitting

@@ -1,7 +1,7 @@
 // Gives each distinct position a slot, by sorting each bucket of positions on a core of its own.
 
-import parallel
 import ./buckets { Buckets, Position, Word, advance, count_to_starts, running_totals }
+import ./spread
 
 // A slot, doubled, plus 1 if an earlier triple has the same position.
 pub inline fn target(slot: Int, is_repeat: Bool) -> Int { 2 * slot + Int(is_repeat) }
@@ -30,7 +30,11 @@ pub data Slots<W: Word> {
 }
 
 pub fn Slots.new(positions: Buckets<W>) -> Slots<W> {
-  buckets = parallel.filled_by(positions.count(), bucket => sort_bucket(positions, bucket))
+  buckets = spread.filled_by(
+    positions.count(),
+    positions.cells.size,
+    bucket => sort_bucket(positions, bucket),
+  )
   starts = running_totals(buckets.size, bucket => buckets[bucket].columns.size)
   Slots { buckets, starts }
 }
@@ -40,7 +44,7 @@ pub fn Slots.count(self) -> Size { @starts[@buckets.size] }
 // The column of each slot.
 pub fn Slots.columns(self) -> List<Size> {
   var columns = List<Size>.filled(@count(), 0)
-  parallel.parts(edit columns, @starts, (bucket, edit part) => {
+  spread.parts(edit columns, @starts, (bucket, edit part) => {
     for at, column in @buckets[bucket].columns { part[at] = column.unpack() }
   })
 

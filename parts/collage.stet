@@ -39,7 +39,7 @@ type Cut { offsets: List<Size>, bounds: List<Int>, parts: List<Part>, hints: Lis
 // number of its own to remember things by, which starts at -1 in each part.
 inline fn Cut.new(take bounds: List<Int>, cut_row: pure fn(Int, edit Part, edit Int) -> u8) -> Cut {
   var offsets = List<Size>.filled(bounds[bounds.size - 1] + 1, 0)
-  pieces = parallel.map_parts(edit offsets[1..], bounds, (index, edit ends) => {
+  pieces = spread.map_parts(edit offsets[1..], bounds, (index, edit ends) => {
     var part = Part {}, memo = -1
     shifts = List.filled_by(ends.size, at => {
       shift = cut_row(bounds[index] + at, edit part, edit memo)
@@ -57,7 +57,7 @@ inline fn Cut.new(take bounds: List<Int>, cut_row: pure fn(Int, edit Part, edit 
   }
 
   starts = running_totals(parts.size, index => parts[index].size)
-  parallel.parts(edit offsets[1..], bounds, (index, edit ends) => {
+  spread.parts(edit offsets[1..], bounds, (index, edit ends) => {
     for edit end in ends { end += starts[index] }
   })
 
@@ -76,7 +76,7 @@ fn Cut.columns(
   // A part's rows may be few and long, or many and short, so the work is shared out afresh.
   bounds = balanced_bounds(@offsets, part_count(@size()))
   var columns = List<Size>.filled(@size(), 0)
-  parallel.parts(edit columns, slot_bounds(@offsets, bounds), (index, edit chunk) => {
+  spread.parts(edit columns, slot_bounds(@offsets, bounds), (index, edit chunk) => {
     (top, end) = (bounds[index], bounds[index + 1])
     write_rows(@offsets[top..end + 1], @hints[top..end], edit chunk, (first, edit run) => {
       @each_span(first, run.size, span => {

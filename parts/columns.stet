@@ -126,7 +126,7 @@ inline fn shuffle_by_chains<W: Word>(
 ) -> Shuffle {
   bounds = source.bounds()
   var offsets = List<Size>.filled(source.shape.rows + 1, 0)
-  parallel.parts(edit offsets[1..], bounds, (index, edit sizes) => {
+  spread.parts(edit offsets[1..], bounds, (index, edit sizes) => {
     for at, edit size in sizes {
       for column in source.row_columns(bounds[index] + at) {
         each_place(first_link(column), next, _ => { size += 1 })
@@ -137,7 +137,7 @@ inline fn shuffle_by_chains<W: Word>(
   sizes_to_offsets(edit offsets)
   var entries =
     List.filled(offsets[source.shape.rows], Moved { column: W.pack(0), source: W.pack(0) })
-  parallel.parts(edit entries, slot_bounds(offsets, bounds), (index, edit part) => {
+  spread.parts(edit entries, slot_bounds(offsets, bounds), (index, edit part) => {
     var end = 0
     for row in bounds[index]..bounds[index + 1] {
       start = end

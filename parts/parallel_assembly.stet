@@ -84,7 +84,7 @@ fn Routes.refill_in_parallel<W: Word, T: Owned + Copy, E>(
 
   var values = placeholders(@slot_count, triples[0].value)
   bounds = List.filled_by(count + 1, index => @slot_count * index / count)
-  parallel.parts(edit values, bounds, (range, edit part) => {
+  spread.parts(edit values, bounds, (range, edit part) => {
     first = bounds[range]
     for batch, routes in @batches {
       if routes.last_slot < first or routes.first_slot >= first + part.size { continue }

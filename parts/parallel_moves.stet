@@ -59,7 +59,7 @@ pub fn Matrix.select_columns_in_parallel<T: Owned + Copy>(self, columns: [Int]) 
 
 fn Shuffle.apply_in_parallel<T: Owned + Copy>(take self, values: [T]) -> Matrix<T> {
   Shuffle { pattern, sources } = take self
-  slot_values = parallel.filled_by(sources.size, slot => fetch(values, sources, slot))
+  slot_values = spread.filled_by(sources.size, sources.size, slot => fetch(values, sources, slot))
   Matrix { pattern: Frozen.of(pattern), slot_values }
 }
 

@@ -21,7 +21,7 @@ pub fn Matrix.multiply_in_parallel<T: Owned, U: Owned, V: Owned + Copy, E>(
   terms = max(estimated_terms(@pattern, right.pattern), size)
   bounds =
     balanced_bounds(offsets, min(part_count(terms), terms / (layout.right.shape.columns + 1) + 1))
-  parallel.parts(edit values, slot_bounds(offsets, bounds), (index, edit part) => {
+  spread.parts(edit values, slot_bounds(offsets, bounds), (index, edit part) => {
     var sums = RowSums.new(layout)
     first = offsets[bounds[index]]
     for row in bounds[index]..bounds[index + 1] {
@@ -53,7 +53,7 @@ pub fn Matrix.multiply_vector_in_parallel<T: Owned, U, V: Owned + Copy, E>(
   @pattern.check_vector_size(vector.size)
   var sums = placeholders(@shape().rows, zero)
   bounds = @pattern.bounds()
-  parallel.parts(edit sums, bounds, (index, edit part) => {
+  spread.parts(edit sums, bounds, (index, edit part) => {
     @total_rows_in_fours(bounds[index], edit part, vector, add, times)
   }) catch _ {
     // Rows were mixed together, so this may not be the first failure.

@@ -28,8 +28,7 @@ fn Layout.new(left: Pattern, right: Frozen<Pattern>) -> Layout fails FactorMisma
   var used = copy right.columns
   parallel.sort_by_int(edit used, column => column)
   used.dedup()
-  columns =
-    parallel.map(right.columns, column => Size(used.partition_point(other => other < column)))
+  columns = spread.map(right.columns, column => Size(used.partition_point(other => other < column)))
   shape = Shape { ..right.shape, columns: used.size }
   narrow = Pattern {
     shape,
@@ -44,12 +43,12 @@ fn Layout.new(left: Pattern, right: Frozen<Pattern>) -> Layout fails FactorMisma
 fn Layout.of(left: Pattern, take right: Frozen<Pattern>, take wide_columns: List<Size>?) -> Layout {
   require left.shape.columns == right.shape.rows
 
-  reuses = parallel.filled_by(left.shape.rows, row => reuse_of(left, right, row))
+  reuses = spread.filled_by(left.shape.rows, left.columns.size, row => reuse_of(left, right, row))
   bounds = balanced_bounds(left.offsets, part_count(estimated_terms(left, right)))
 
   // Each part lists the columns of the rows that it can't get from the row above.
   var offsets = List<Size>.filled(left.shape.rows + 1, 0)
-  listed = parallel.map_parts(edit offsets[1..], bounds, (index, edit sizes) => {
+  listed = spread.map_parts(edit offsets[1..], bounds, (index, edit sizes) => {
     var finder = ColumnFinder { bits: List.filled(right.shape.columns / 64 + 1, 0) }
     for at in 0..sizes.size {
       row = bounds[index] + at
@@ -66,7 +65,7 @@ fn Layout.of(left: Pattern, take right: Frozen<Pattern>, take wide_columns: List
 
   sizes_to_offsets(edit offsets)
   var columns = List<Size>.filled(offsets[left.shape.rows], 0)
-  parallel.parts(edit columns, slot_bounds(offsets, bounds), (index, edit part) => {
+  spread.parts(edit columns, slot_bounds(offsets, bounds), (index, edit part) => {
     (top, end) = (bounds[index], bounds[index + 1])
     var unread = listed[index][..]
     write_rows(offsets[top..end + 1], reuses[top..end], edit part, (_, edit run) => {
@@ -164,7 +163,7 @@ fn sort_distinct(edit columns: [Size]) -> Size {
 // Returns the product's pattern, with its real columns. `width` is the right factor's.
 fn Layout.into_pattern(take self, width: Size) -> Pattern {
   used = @wide_columns else return take @pattern
-  columns = parallel.map(@pattern.columns, number => used[number])
+  columns = spread.map(@pattern.columns, number => used[number])
   offsets = @pattern.offsets
   Pattern {
     shape: Shape { ..@pattern.shape, columns: width },

@@ -27,7 +27,7 @@ type BatchRoutes<W: Word> {
 }
 
 fn Routes.new(positions: Buckets<W>, sorted: Slots<W>) -> Routes<W> {
-  batches = parallel.filled_by(positions.batch_count(), batch => {
+  batches = spread.filled_by(positions.batch_count(), positions.cells.size, batch => {
     BatchRoutes.of(routes_in_batch(positions, sorted, batch))
   })
 

@@ -8,12 +8,16 @@ part of csr
 const unrelated: u8 = 255
 
 fn row_shifts(offsets: [Size], columns: [Size]) -> List<u8> {
-  parallel.filled_by(offsets.size - 1, row => shift_of(offsets, columns, row))
+  spread.filled_by(
+    offsets.size - 1,
+    offsets.size + columns.size,
+    row => shift_of(offsets, columns, row),
+  )
 }
 
 // As `row_shifts`, given `hints` that have some of them already. The others are `unrelated` there.
 fn remaining_shifts(offsets: [Size], columns: [Size], hints: [u8]) -> List<u8> {
-  parallel.filled_by(hints.size, row => {
+  spread.filled_by(hints.size, offsets.size + columns.size, row => {
     is_known = hints[row] != unrelated and offsets[row] < offsets[row + 1]
     if is_known { hints[row] } else { shift_of(offsets, columns, row) }
   })

@@ -7,11 +7,11 @@ type Shuffle { pattern: Pattern, sources: List<Int> } where sources.size == patt
 data Moved<W: Word> { column: W, source: W }
 
 fn Moved.columns(entries: [Moved<W>]) -> List<Size> {
-  parallel.map(entries, entry => Size(entry.column.unpack()))
+  spread.map(entries, entry => Size(entry.column.unpack()))
 }
 
 fn Moved.sources(entries: [Moved<W>]) -> List<Int> {
-  parallel.map(entries, entry => entry.source.unpack())
+  spread.map(entries, entry => entry.source.unpack())
 }
 
 fn Shuffle.apply<T: Owned + Copy>(take self, values: [T]) -> Matrix<T> {

@@ -6,11 +6,9 @@ part of csr
 // At 8 bytes a slot this is a huge page, so two cores seldom wait for the same one to be cleared.
 const slots_per_chunk = 1 << 18
 
-// A part should have enough steps of work to be worth waking a core for.
-const steps_per_part = 1 << 15
 const max_parts = 32
 
-fn part_count(steps: Int) -> Int { min(steps / steps_per_part + 1, max_parts) }
+fn part_count(steps: Int) -> Int { min(steps / spread.steps_per_part + 1, max_parts) }
 
 // Gives each part as many rows, if each row takes this many steps.
 fn even_bounds(rows: Size, steps_per_row: Size) -> List<Int> {
@@ -43,5 +41,5 @@ fn sizes_to_offsets(edit offsets: [Size]) {
 
 // Cores can only share out a list that's already full.
 fn placeholders<T: Owned + Copy>(count: Size, value: T) -> List<T> {
-  parallel.filled_by(count, _ => value)
+  spread.filled_by(count, count, _ => value)
 }

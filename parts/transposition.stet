@@ -10,11 +10,38 @@ pub fn Matrix.transposed<T: Owned + Copy>(self) -> Matrix<T> {
   @pattern.transposed().apply(@slot_values)
 }
 
+// Up to this size the result fits in the cache, and sorting by buckets would only add work.
+const max_direct_size = 1 << 18
+
 fn Pattern.transposed(self) -> Shuffle {
-  if buckets.fits_i32(@shape.rows, @shape.columns, @columns.size) {
+  if @columns.size + @shape.columns <= max_direct_size {
+    @transposed_directly()
+  } else if buckets.fits_i32(@shape.rows, @shape.columns, @columns.size) {
     @transposed_with<i32>()
   } else {
     @transposed_with<Int>()
+  }
+}
+
+fn Pattern.transposed_directly(self) -> Shuffle {
+  var offsets = List<Size>.filled(@shape.columns + 1, 0)
+  for column in @columns { offsets[column + 1] += 1 }
+  sizes_to_offsets(edit offsets)
+
+  var next = copy offsets
+  var columns = List<Size>.filled(@columns.size, 0), sources = List.filled(@columns.size, 0)
+  for row in 0..@shape.rows {
+    for slot in @offsets[row]..@offsets[row + 1] {
+      at = next[@columns[slot]]
+      next[@columns[slot]] = at + 1
+      (columns[at], sources[at]) = (row, slot)
+    }
+  }
+
+  shape = Shape { rows: @shape.columns, columns: @shape.rows }
+  Shuffle {
+    pattern: Pattern { shape, shifts: row_shifts(offsets, columns), offsets, columns },
+    sources,
   }
 }
 
@@ -47,7 +74,7 @@ fn group_by_row<W: Word>(take sorted: Buckets<W>) -> (List<Size>, List<Moved<W>>
   sizes = parallel.filled_by(sorted.count(), bucket => sorted.size_of(bucket))
   first_slots = running_totals(sizes.size, bucket => sizes[bucket])
   var entries = List.filled(sorted.cells.size, Moved { column: W.pack(0), source: W.pack(0) })
-  row_ends = parallel.map_parts(edit entries, first_slots, (bucket, edit part) => {
+  row_ends = spread.map_parts(edit entries, first_slots, (bucket, edit part) => {
     top = sorted.first_row(bucket)
     var next = List.filled(sorted.first_row(bucket + 1) - top, W.pack(0))
     sorted.each_cell(bucket, (_, position) => {

@@ -70,9 +70,10 @@ inline fn Matrix.add_row_terms<T: Owned, U, V: Owned + Copy, E>(
   sum
 }
 
-// The processor doesn't look far enough ahead by itself, even for items that are read in order.
+// The processor doesn't look far enough ahead by itself, even for items that are read in order. It
+// does catch up in a long run, so only the start of one is fetched.
 inline fn prefetch_after<T>(items: [T], start: Int, count: Int) {
-  for offset in 0..count by 8 { items.prefetch(start + offset + 1024) }
+  for offset in 0..min(count, 256) by 8 { items.prefetch(start + offset + 1024) }
 }
 
 // Adds matrix(row, k) times vector[k] to `zero`, for each k below `count` that the row stores.

@@ -17,4 +17,9 @@ fn main() {
   for kind in Kind.all {
     Sample.new(kind, 900_000, edit rng).compare_assembly(edit rng)
   }
+
+  // And this many for transposing to sort by buckets.
+  for kind in [Kind.skewed, :long_rows, :grid] {
+    Sample.new(kind, 400_000, edit rng).compare_transposition()
+  }
 }

@@ -67,8 +67,7 @@ pub fn Sample.compare_everything(self, edit rng: random.Rng) {
 
   // The transpose of a wide matrix wouldn't fit in memory, and nor would a vector for it.
   if @shape.columns < 1 << 30 {
-    check_same("transposed", matrix.transposed(), Table.of(matrix).transposed())
-    check("transposed_in_parallel", matrix.transposed_in_parallel() == matrix.transposed())
+    @compare_transposition()
     compare_vector_product(matrix)
   }
 
@@ -145,6 +144,12 @@ fn Sample.compare_parallel_assembly(self) {
     "a parallel plan's failure",
     refusal(() => Plan.new_in_parallel(half, @triples)) == refusal(() => Plan.new(half, @triples)),
   )
+}
+
+pub fn Sample.compare_transposition(self) {
+  matrix = Matrix.assemble(@shape, @triples, plus)
+  check_same("transposed", matrix.transposed(), Table.of(matrix).transposed())
+  check("transposed_in_parallel", matrix.transposed_in_parallel() == matrix.transposed())
 }
 
 fn compare_stacks(matrix: Matrix<u64>) {

@@ -1,0 +1,41 @@
+// Parallel loops that stay on this thread when there's too little work to be worth waking a core.
+
+import parallel
+
+// About how many steps of work, such as copying a slot, make up for waking a core.
+pub const steps_per_part = 1 << 15
+
+// `steps` is about how many the whole list takes.
+pub inline fn filled_by<U>(count: Size, steps: Int, make: pure fn(Int) -> U) -> List<U> {
+  if count < 2 or steps < steps_per_part {
+    List.filled_by(count, make)
+  } else {
+    parallel.filled_by(count, make)
+  }
+}
+
+pub inline fn map<T, U>(items: [T], convert: pure fn(T) -> U) -> List<U> {
+  filled_by(items.size, items.size, at => convert(items[at]))
+}
+
+// `bounds` has to start at 0, and end at the number of items.
+pub inline fn parts<T: Owned, E>(
+  edit items: [T],
+  bounds: [Int],
+  work: pure fn(Int, edit [T]) fails E,
+) fails E {
+  if bounds.size == 2 { work(0, edit items) } else { parallel.parts(edit items, bounds, work) }
+}
+
+// `bounds` has to start at 0, and end at the number of items.
+pub inline fn map_parts<T: Owned, U: Owned>(
+  edit items: [T],
+  bounds: [Int],
+  work: pure fn(Int, edit [T]) -> U,
+) -> List<U> {
+  if bounds.size == 2 {
+    [work(0, edit items)]
+  } else {
+    parallel.map_parts(edit items, bounds, work)
+  }
+}
