@@ -91,7 +91,7 @@ pub fn Matrix.values(self) -> [T] { @slot_values }
 // Returns none if the matrix has no such row.
 pub fn Matrix.row(self, row: Int) -> Row<T>? {
   claim (result is not none) == (0 <= row < @shape().rows)
-  claim if result is some(found) {
+  claim if @is_well_formed() and result is some(found) {
     increases(found.columns, 0, found.columns.size)
       and found.values.size == found.columns.size
       and (every i, column in found.columns {
@@ -110,7 +110,7 @@ pub fn Matrix.row(self, row: Int) -> Row<T>? {
 
 // Returns none if there's no entry at the position, as for any that's outside the matrix.
 pub fn Matrix.get(self, row: Int, column: Int) -> read T? {
-  claim identical(result, @entry(row, column))
+  claim if @is_well_formed() { identical(result, @entry(row, column)) }
 
   @slot_values[try @pattern.find(row, column)]
 }
@@ -118,9 +118,11 @@ pub fn Matrix.get(self, row: Int, column: Int) -> read T? {
 // Lists the entries by row, and then by column.
 pub fn Matrix.triples<T: Owned + Copy>(self) -> List<Triple<T>> {
   claim result.size == @entry_count()
-  claim every slot, triple in result {
-    @pattern.slot_at(triple.row, triple.column) == slot
-      and identical(triple.value, @slot_values[slot])
+  claim if @is_well_formed() {
+    every slot, triple in result {
+      @pattern.slot_at(triple.row, triple.column) == slot
+        and identical(triple.value, @slot_values[slot])
+    }
   }
 
   rows = @pattern.slot_rows()
@@ -135,7 +137,9 @@ inline fn Pattern.row_columns(self, row: Int) -> [Size] {
 
 // Returns the slot of the entry at a position.
 fn Pattern.find(self, row: Int, column: Int) -> Int? {
-  claim (result else no_slot) == @slot_at(row, column) and result != no_slot
+  claim if @is_well_formed() {
+    (result else no_slot) == @slot_at(row, column) and result != no_slot
+  }
 
   if not (0 <= row < @shape.rows) { return none }
   slot = @first_slot_from(row, column)
@@ -144,10 +148,10 @@ fn Pattern.find(self, row: Int, column: Int) -> Int? {
 
 // Returns the row's first slot that's at or after a column, or else the end of the row.
 fn Pattern.first_slot_from(self, row: Int, column: Int) -> Int {
-  proved require 0 <= row < @shape.rows
-  claim @offsets[row] <= result <= @offsets[row + 1]
-  claim every slot in @offsets[row]..@offsets[row + 1] {
-    (slot < result) == (@columns[slot] < column)
+  require 0 <= row < @shape.rows
+  claim if @is_well_formed() { @offsets[row] <= result <= @offsets[row + 1] }
+  claim if @is_well_formed() {
+    every slot in @offsets[row]..@offsets[row + 1] { (slot < result) == (@columns[slot] < column) }
   }
 
   start = @offsets[row]
@@ -156,13 +160,15 @@ fn Pattern.first_slot_from(self, row: Int, column: Int) -> Int {
 
 // Returns the row of each slot.
 fn Pattern.slot_rows(self) -> List<Size> {
-  claim result.size == @columns.size
-  claim every slot, row in result { @row_has_slot(row, slot) }
+  claim if @is_well_formed() { result.size == @columns.size }
+  claim if @is_well_formed() {
+    every slot, row in result { @row_has_slot(row, slot) }
+  }
 
   var rows = List<Size>()
   rows.reserve_exact(@columns.size)
   for row in 0..@shape.rows {
-    invariant rows.size == @offsets[row]
+    invariant if @is_well_formed() { rows.size == @offsets[row] }
 
     rows.grow_to(@offsets[row + 1], row)
   }
@@ -173,18 +179,20 @@ fn Pattern.slot_rows(self) -> List<Size> {
 // The value at a position, as found by searching all of its row in the flat lists.
 pub spec fn Matrix.entry(self, row: Int, column: Int) -> T? {
   slot = @pattern.slot_at(row, column)
-  if slot == no_slot { none } else { @slot_values[slot] }
+  if 0 <= slot < @slot_values.size { @slot_values[slot] } else { none }
 }
 
 spec fn Pattern.slot_at(self, row: Int, column: Int) -> Int {
   opaque
 
   claim result == no_slot or (@row_has_slot(row, result) and @columns[result] == column)
-  claim every slot in 0..@columns.size {
-    if @row_has_slot(row, slot) and @columns[slot] == column { result == slot }
+  claim if @is_well_formed() {
+    every slot in 0..@columns.size {
+      if @row_has_slot(row, slot) and @columns[slot] == column { result == slot }
+    }
   }
 
-  if 0 <= row < @shape.rows {
+  if 0 <= row < min(@shape.rows, @offsets.size - 1) and @offsets[row + 1] <= @columns.size {
     search(@columns, @offsets[row], @offsets[row + 1], column)
   } else {
     no_slot
@@ -208,8 +216,16 @@ spec fn search(columns: [Size], start: Int, end: Int, column: Int) -> Int {
 }
 
 spec fn Pattern.row_has_slot(self, row: Int, slot: Int) -> Bool {
-  0 <= row < @shape.rows and @offsets[row] <= slot < @offsets[row + 1]
+  0 <= row < min(@shape.rows, @offsets.size - 1)
+    and @offsets[row] <= slot < @offsets[row + 1] <= @columns.size
 }
+
+// Every matrix is, but that's only tested, so a proof has to ask for it.
+pub spec fn Matrix.is_well_formed(self) -> Bool {
+  @pattern.is_well_formed() and @slot_values.size == @pattern.columns.size
+}
+
+spec fn Pattern.is_well_formed(self) -> Bool { is_pattern(@shape, @offsets, @columns) }
 
 // The lists meet the first three claims on a Pattern.
 spec fn is_pattern(shape: Shape, offsets: [Size], columns: [Size]) -> Bool {

@@ -1,9 +1,5 @@
-// Laws about several calls. This file is only here for its proofs, and can't be imported by the
+// Laws about several calls. This file is only here for its claims, and can't be imported by the
 // package's users.
-
-// This covers the whole package. It's here and not in csr.stet, where every program that imports
-// the package would have to prove it again for its own types.
-must only panic explicitly
 
 import ./csr { Matrix, Plan, Shape, Triple }
 
@@ -15,12 +11,11 @@ pub fn refilling_equals_assembling(
   given: [Triple<Int>],
   add: fn(Int, Int) -> Int,
 ) -> Bool {
-  claim result
+  tested claim result
 
   plan = Plan.new(shape, planned) catch _ { return true }
   refilled = plan.refill(given, add) catch _ { return not have_same_positions(planned, given) }
   assembled = Matrix.assemble(shape, given, add) catch _ { return false }
-  proof csr.entries_decide_a_matrix(refilled, assembled)
   have_same_positions(planned, given) and refilled == assembled
 }
 

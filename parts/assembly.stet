@@ -43,7 +43,7 @@ pub fn Matrix.assemble<T: Owned + Copy, E>(
   triples: [Triple<T>],
   add: fn(T, T) -> T fails E,
 ) -> Matrix<T> fails TripleOutside | E {
-  tested claim if E is nothing {
+  claim if E is nothing {
     fails == any triple in triples { is_outside(triple, shape) }
   }
 
@@ -60,13 +60,23 @@ pub fn Matrix.assemble<T: Owned + Copy, E>(
 
 // Makes a plan for the triples' positions. Their values are ignored.
 pub fn Plan.new<T>(shape: Shape, triples: [Triple<T>]) -> Plan fails TripleOutside {
-  tested claim fails == any triple in triples { is_outside(triple, shape) }
+  claim fails == any triple in triples { is_outside(triple, shape) }
   tested claim if succeeds { result.pattern.shape == shape and result.is_for(triples) }
 
   if buckets.fits_i32(shape.rows, shape.columns, triples.size) {
-    Plan.of_positions(shape, positions_of<T, i32>(shape, triples), Routing.narrow)
+    Plan.sorting<i32>(
+      shape,
+      triples.size,
+      Routing.narrow,
+      (edit all) => copy_positions(shape, triples, 0, edit all),
+    )
   } else {
-    Plan.of_positions(shape, positions_of<T, Int>(shape, triples), Routing.wide)
+    Plan.sorting<Int>(
+      shape,
+      triples.size,
+      Routing.wide,
+      (edit all) => copy_positions(shape, triples, 0, edit all),
+    )
   }
 }
 
@@ -103,13 +113,6 @@ fn Plan.check_count(self, given: Size) fails PlanMismatch {
 // How many triples ahead to prefetch, as the processor doesn't look far enough by itself.
 const triples_ahead = 256
 
-fn positions_of<T, W: Word>(shape: Shape, triples: [Triple<T>]) -> List<Position<W>>
-    fails TripleOutside {
-  var positions = List.filled(triples.size, Position { row: W.pack(0), column: W.pack(0) })
-  copy_positions(shape, triples, 0, edit positions)
-  positions
-}
-
 // Fills `positions` from the triples at `first` and after.
 fn copy_positions<T, W: Word>(
   shape: Shape,
@@ -124,14 +127,15 @@ fn copy_positions<T, W: Word>(
   }
 }
 
-fn Plan.of_positions<W: Word>(
+// `copy_all` fills in the triples' positions, or fails if one is outside the shape.
+fn Plan.sorting<W: Word>(
   shape: Shape,
-  take given: List<Position<W>>,
+  triple_count: Size,
   routing_of: fn(take Router<W>) -> Routing,
-) -> Plan {
-  proved require every at in given { shape.has(at.row.unpack(), at.column.unpack()) }
-
-  triple_count = given.size
+  copy_all: fn(edit [Position<W>]) fails TripleOutside,
+) -> Plan fails TripleOutside {
+  var given = List.filled(triple_count, Position { row: W.pack(0), column: W.pack(0) })
+  copy_all(edit given)
   positions = Buckets.new(shape.rows, given)
   sorted = Slots.new(positions)
   offsets = positions.join_offsets(sorted.starts, bucket => sorted.buckets[bucket].row_ends)

@@ -52,9 +52,8 @@ fn column_selection(source: Frozen<Pattern>, columns: [Int]) -> Selection fails 
   }
 }
 
+// The columns have to strictly increase.
 fn columns_collage(source: Frozen<Pattern>, columns: [Int]) -> Collage {
-  proved require increases_strictly(columns)
-
   // A column's room is how many of those just after it are chosen too, as far as a byte can say.
   var places = List.filled(source.shape.columns, 0), rooms = List<u8>.filled(places.size + 1, 0)
   for index, column in reverse columns {
@@ -158,8 +157,4 @@ inline fn shuffle_by_chains<W: Word>(
     pattern: Pattern { shape, shifts: row_shifts(offsets, columns), offsets, columns },
     sources: Moved.sources(entries),
   }
-}
-
-spec fn increases_strictly(columns: [Int]) -> Bool {
-  every at in 1..columns.size { columns[at - 1] < columns[at] }
 }

@@ -8,20 +8,30 @@ pub fn Plan.new_in_parallel<T>(shape: Shape, triples: [Triple<T>]) -> Plan fails
   tested claim same as Plan.new
 
   if buckets.fits_i32(shape.rows, shape.columns, triples.size) {
-    Plan.of_positions(shape, positions_in_parallel<T, i32>(shape, triples), Routing.narrow)
+    Plan.sorting<i32>(
+      shape,
+      triples.size,
+      Routing.narrow,
+      (edit all) => copy_positions_in_parallel(shape, triples, edit all),
+    )
   } else {
-    Plan.of_positions(shape, positions_in_parallel<T, Int>(shape, triples), Routing.wide)
+    Plan.sorting<Int>(
+      shape,
+      triples.size,
+      Routing.wide,
+      (edit all) => copy_positions_in_parallel(shape, triples, edit all),
+    )
   }
 }
 
-fn positions_in_parallel<T, W: Word>(shape: Shape, triples: [Triple<T>]) -> List<Position<W>>
-    fails TripleOutside {
-  var positions = List.filled(triples.size, Position { row: W.pack(0), column: W.pack(0) })
+fn copy_positions_in_parallel<T, W: Word>(
+  shape: Shape,
+  triples: [Triple<T>],
+  edit positions: [Position<W>],
+) fails TripleOutside {
   positions.parallel_chunks(slots_per_chunk, (first, edit chunk) => {
     copy_positions(shape, triples, first, edit chunk)
   })
-
-  positions
 }
 
 // As `assemble`, on all cores.

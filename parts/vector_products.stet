@@ -9,8 +9,8 @@ pub fn Matrix.multiply_vector<T: Owned, U, V: Owned + Copy, E>(
   add: fn(V, V) -> V fails E,
   times: fn(T, U) -> V fails E,
 ) -> List<V> fails FactorMismatch | E {
-  tested claim if E is nothing { succeeds == (@shape().columns == vector.size) }
-  tested claim if succeeds { result.size == @shape().rows }
+  claim if E is nothing { succeeds == (@shape().columns == vector.size) }
+  claim if succeeds { result.size == @shape().rows }
   tested claim if E is nothing and succeeds {
     every row, sum in result {
       identical(sum, row_total(self, vector, row, vector.size, zero, add, times))

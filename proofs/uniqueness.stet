@@ -2,12 +2,13 @@
 
 part of csr
 
-// Matrices with the same shape and the same entries have the same flat lists, so `==` compares
-// just what they hold.
+// Matrices with the same shape and the same entries have the same flat lists.
 pub proof fn entries_decide_a_matrix<T: Owned>(a: Matrix<T>, b: Matrix<T>) {
-  require a.shape() == b.shape()
+  require a.is_well_formed(), b.is_well_formed(), a.shape() == b.shape()
   require every row: Int, column: Int { identical(a.entry(row, column), b.entry(row, column)) }
-  claim identical(a, b)
+  claim a.offsets() == b.offsets()
+    and a.columns() == b.columns()
+    and identical(a.values(), b.values())
 
   first_rows_agree(a.pattern, b.pattern, a.shape().rows)
   prove every slot in 0..a.slot_values.size {
@@ -19,7 +20,7 @@ pub proof fn entries_decide_a_matrix<T: Owned>(a: Matrix<T>, b: Matrix<T>) {
 }
 
 proof fn first_rows_agree(a: Pattern, b: Pattern, count: Int) {
-  require a.shape == b.shape, 0 <= count <= a.shape.rows
+  require a.is_well_formed(), b.is_well_formed(), a.shape == b.shape, 0 <= count <= a.shape.rows
   require every row: Int, column: Int {
     (a.slot_at(row, column) == no_slot) == (b.slot_at(row, column) == no_slot)
   }
