@@ -114,10 +114,17 @@ inline fn Cut.each_span(self, first: Int, count: Int, visit: fn(Span)) {
 // columns.
 fn Collage.apply<T: Owned + Copy>(take self, values: [[T]]) -> Matrix<T> {
   Collage { shape, cut, sources, renumbering } = take self
-  (slot_values, (columns, shifts)) = if cut.size() < slots_per_chunk {
-    (cut.values(values), cut.columns(sources, renumbering))
+
+  // The values aren't returned from their closure, since some types can't be a parallel result.
+  var slot_values = List<T>()
+  (columns, shifts) = if cut.size() < slots_per_chunk {
+    slot_values = cut.values(values)
+    cut.columns(sources, renumbering)
   } else {
-    parallel.both_complete(() => cut.values(values), () => cut.columns(sources, renumbering))
+    parallel.both_complete(
+      () => { slot_values = cut.values(values) },
+      () => cut.columns(sources, renumbering),
+    ).1
   }
 
   pattern = Pattern { shape, offsets: cut.offsets, columns, shifts }

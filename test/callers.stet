@@ -1,5 +1,6 @@
-// Code on another thread can't do any of this, so these calls have to keep the values and the
-// arithmetic on the caller's thread. If one didn't, this file wouldn't compile.
+// Code on another thread can't hold these values or call this arithmetic, so the ordinary calls
+// have to keep both on the caller's thread. If one didn't, this program wouldn't compile. A test
+// can't show that, as it's built without threads.
 
 import csr { Matrix, Plan, Shape, Triple }
 import tasks
@@ -11,7 +12,7 @@ fn slow_sum(a: Tally, b: Tally) -> Tally {
   Tally { count: a.count + b.count }
 }
 
-test "values may be tied to their thread, and arithmetic may wait" {
+fn main() {
   shape = Shape { rows: 1, columns: 1 }
   triples = List.filled_by(2, _ => Triple { row: 0, column: 0, value: Tally { count: 1 } })
   assembled = Matrix.assemble(shape, triples, slow_sum)
@@ -20,5 +21,5 @@ test "values may be tied to their thread, and arithmetic may wait" {
   tall = Matrix.stack_vertically([wide, wide]).select_columns([1]).select_rows([0, 1])
   product = wide.multiply(tall, slow_sum, slow_sum).submatrix(0, 0, shape)
   sums = product.multiply_vector([Tally { count: 10 }], Tally { count: 100 }, slow_sum, slow_sum)
-  expect sums[0].count == 118
+  if sums[0].count != 118 { panic("the sum is {sums[0].count}, and not 118") }
 }
