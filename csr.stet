@@ -6,7 +6,6 @@
 
 pub module
 
-import hint
 import parallel
 import ./buckets { Buckets, Position, Word, advance, batch_size, count_to_starts, running_totals }
 import ./slots { Slots, is_repeat, slot_of }

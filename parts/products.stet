@@ -67,7 +67,8 @@ type RowSums {
   // The target of the next term in each column that the current row has.
   by_column: List<Int>,
 
-  // The target of each term in `recorded_row`, which the row below may be able to use again.
+  // Where each term in `recorded_row` goes, which the row below may be able to use again. That's a
+  // place in the row, with its bits flipped if the term is the first to go there.
   by_term: List<Int> = [],
   recorded_row: Int? = none,
 }
@@ -121,21 +122,17 @@ inline fn RowSums.add_up<T: Owned, U: Owned, V: Owned + Copy, E>(
 
 inline fn add_recorded<T, U, V: Owned, E>(
   edit sums: [V],
-  targets: [Int],
+  places: [Int],
   value: T,
   factors: [U],
   add: fn(V, V) -> V fails E,
   times: fn(T, U) -> V fails E,
 ) fails E {
-  for at, target in targets {
+  for at, place in places {
     term = times(value, factors[at])
-    if is_repeat(target) {
-      sums[slot_of(target)] = add(sums[slot_of(target)], term)
-    } else {
-      // This keeps the test as a branch. It goes the same ways in each row, so it's well predicted.
-      hint.cold_path()
-      sums[slot_of(target)] = term
-    }
+
+    // One comparison both finds a repeat and guards its index.
+    if 0 <= place < sums.size { sums[place] = add(sums[place], term) } else { sums[~place] = term }
   }
 }
 
@@ -151,7 +148,8 @@ fn RowSums.record(edit self, layout: Layout, inners: [Size], row: Int) {
   @by_term.clear()
   for inner in inners {
     for column in layout.right.row_columns(inner) {
-      @by_term.push(next_target(edit @by_column[column]))
+      target = next_target(edit @by_column[column])
+      @by_term.push(if is_repeat(target) { slot_of(target) } else { ~slot_of(target) })
     }
   }
 }
