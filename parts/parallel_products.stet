@@ -88,6 +88,20 @@ simd fn Matrix.total_rows_in_fours<T: Owned, U, V: Owned + Copy, E>(
   }
 }
 
+inline fn RowView.new(vector: [U]) -> RowView<U> { RowView { columns: [], items: vector } }
+
+// The view has to be new, or at the row above.
+inline fn RowView.move_to(edit self, pattern: Pattern, row: Int, vector: [U]) {
+  from pattern, vector
+
+  if @columns.is_empty() or pattern.shifts[row] == unrelated {
+    @columns = pattern.row_columns(row)
+    @items = vector
+  } else {
+    @items = @items[pattern.shifts[row]..]
+  }
+}
+
 // The view is at the first row, and is left at the last. `shifts` has those of the other three.
 inline fn Matrix.add_four_rows<T: Owned, U, V: Owned + Copy, E>(
   self,

@@ -20,10 +20,18 @@ pub fn Matrix.multiply_vector<T: Owned, U, V: Owned + Copy, E>(
   @pattern.check_vector_size(vector.size)
   var sums = List<V>()
   sums.reserve_exact(@shape().rows)
-  var view = RowView.new(vector)
-  for row in 0..@shape().rows {
-    view.move_to(@pattern, row, vector)
-    sums.push(@add_row_terms(@pattern.offsets[row], view, zero, add, times))
+  shifts = @pattern.shifts[..]
+  var row = 0
+  while row < @shape().rows {
+    var view = RowView { columns: @pattern.row_columns(row), items: vector }
+    var start = @pattern.offsets[row]
+    loop {
+      sums.push(@add_row_terms(start, view, zero, add, times))
+      row += 1
+      if row == @shape().rows or shifts[row] == unrelated { break }
+      start += view.columns.size
+      view.items = view.items[shifts[row]..]
+    }
   }
 
   sums
@@ -39,20 +47,6 @@ fn Pattern.check_vector_size(self, size: Size) fails FactorMismatch {
 // the one above keeps that one's columns, which are in the cache, and moves along the vector
 // instead. So only its values come from memory.
 type RowView<U> { columns: [Size], items: [U] }
-
-inline fn RowView.new(vector: [U]) -> RowView<U> { RowView { columns: [], items: vector } }
-
-// The view has to be new, or at the row above.
-inline fn RowView.move_to(edit self, pattern: Pattern, row: Int, vector: [U]) {
-  from pattern, vector
-
-  if @columns.is_empty() or pattern.shifts[row] == unrelated {
-    @columns = pattern.row_columns(row)
-    @items = vector
-  } else {
-    @items = @items[pattern.shifts[row]..]
-  }
-}
 
 // The row's values are in the slots from `start` on.
 inline fn Matrix.add_row_terms<T: Owned, U, V: Owned + Copy, E>(
