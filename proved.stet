@@ -22,3 +22,18 @@ pub fn refilling_equals_assembling(
 fn have_same_positions(a: [Triple<Int>], b: [Triple<Int>]) -> Bool {
   a.size == b.size and every i in 0..a.size { a[i].row == b[i].row and a[i].column == b[i].column }
 }
+
+// This gives `multiply_vector` arithmetic that can't fail. Otherwise its claim about refusals would
+// only be checked for its twin's, about which it says nothing.
+pub fn only_a_vector_that_fits_is_multiplied(
+  matrix: Matrix<Int>,
+  vector: [Int],
+  add: fn(Int, Int) -> Int,
+  times: fn(Int, Int) -> Int,
+) -> Bool {
+  claim result
+
+  fits = vector.size == matrix.shape().columns
+  sums = matrix.multiply_vector(vector, 0, add, times) catch _ { return not fits }
+  fits and sums.size == matrix.shape().rows
+}
