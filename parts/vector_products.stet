@@ -20,6 +20,20 @@ pub fn Matrix.multiply_vector<T: Owned, U, V: Owned + Copy, E>(
   @pattern.check_vector_size(vector.size)
   var sums = List<V>()
   sums.reserve_exact(@shape().rows)
+  if not @pattern.is_worth_streaming() {
+    (columns, values) = (@columns(), @values())
+    for row in 0..@shape().rows {
+      var sum = copy zero
+      for slot in @pattern.offsets[row]..@pattern.offsets[row + 1] {
+        sum = add(sum, times(values[slot], vector[columns[slot]]))
+      }
+
+      sums.push(sum)
+    }
+
+    return sums
+  }
+
   shifts = @pattern.shifts[..]
   var row = 0
   while row < @shape().rows {
@@ -36,6 +50,10 @@ pub fn Matrix.multiply_vector<T: Owned, U, V: Owned + Copy, E>(
 
   sums
 }
+
+// Following shifts and prefetching add work to each row. That's wasted if the rows are very short,
+// or the whole matrix is in the cache.
+fn Pattern.is_worth_streaming(self) -> Bool { @columns.size >= max(3 * @shape.rows, 1 << 13) }
 
 fn Pattern.check_vector_size(self, size: Size) fails FactorMismatch {
   if @shape.columns != size {

@@ -204,7 +204,7 @@ fn selections(all: [Int], edit rng: random.Rng) -> List<List<Int>> {
   ]
 }
 
-fn compare_vector_product(matrix: Matrix<u64>) {
+pub fn compare_vector_product(matrix: Matrix<u64>) {
   vector = List.filled_by(matrix.shape().columns, column => u64(column))
   var calls: u64 = 0
   expected =

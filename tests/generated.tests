@@ -1,4 +1,4 @@
-import csr { Shape, Triple }
+import csr { Matrix, Shape, Triple }
 import random
 import ./comparison { Kind, Sample }
 
@@ -17,4 +17,10 @@ test "a few triples in a great many rows agree with the plain version" {
 
   triples.append(triples[..20].reversed() + triples[..10])
   Sample { shape, triples }.compare_assembly(edit rng)
+}
+
+test "a product with a vector agrees when it's large enough to follow shifts" {
+  var rng = random.new(each(1, 2))
+  sample = Sample.new(each(Kind.banded, Kind.grid, Kind.skewed), 10_000, edit rng)
+  comparison.compare_vector_product(Matrix.assemble(sample.shape, sample.triples, (a, b) => a +% b))
 }
