@@ -53,22 +53,42 @@ Rows and columns count from 0. No call changes a matrix.
 
 - **No value counts as zero.** Values that cancel still leave an entry, and a product has a term only where both factors have an entry. So `min` and `+` find shortest paths, and `or` and `and` find what's reachable.
 - **Your arithmetic may fail,** as on an overflow, and the call passes that failure on. It needn't be commutative or associative.
-- **Every row costs 8 bytes, even an empty one, and columns cost nothing.** A matrix can be 2^56 columns wide. But one with more rows than memory can hold, such as that one's transpose, ends the program, so check a row count that comes from outside.
+- **Every row costs 9 bytes, even an empty one, and columns cost nothing.** A matrix can be 2^56 columns wide. But one with more rows than memory can hold, such as that one's transpose, ends the program, so check a row count that comes from outside.
 
-test/large.stet times each call. In the best runs on one core of a test machine, the 16 million triples of a mesh took about 0.4 s to assemble and 0.15 s to refill.
+## Using all cores
+The calls above sort and work out the columns on all cores. But they keep your values and your arithmetic on your own thread, so the values can be tied to it, and the arithmetic can have effects.
+
+If you need neither, as with numbers, add `_in_parallel` to a call's name, as in `plan.refill_in_parallel(triples, plus)`. There's such a twin of `assemble`, `Plan.new`, `refill`, `transposed`, both stacks, `submatrix`, both selections and both products. It takes the same arguments, and gives the same answer or failure, to the last bit, on any number of cores. Its arithmetic has to be pure, and may be called more than once for a value, or before the call is refused.
+
+## Speed
+bench/load.stet has two jobs on F64 values. The solver's assembles the 21 million triples of a mesh, and then refills, selects and multiplies for 20 rounds. The analyst's assembles 10 million scattered triples, refills them 5 times, transposes and multiplies. Run it with `stet build bench/load.stet -o tmp/load && tmp/load solver`.
+
+These are the times in the package's calls, as medians of five runs on a busy machine with four cores. The memory includes the caller's triples.
+
+| | Solver | Analyst |
+|-|-|-|
+| Before tuning | 20.6 s, 1,577 MB | 2.8 s, 962 MB |
+| The ordinary calls | 10.6 s, 1,264 MB | 1.3 s, 776 MB |
+| The `_in_parallel` calls | 6.1 s, 1,265 MB | 0.7 s, 775 MB |
+
+The tuning is for large matrices. On a dozen triples, each call takes under a microsecond, but up to some tens of thousands of triples, a call can take up to four times as long as it did before.
 
 ## What's proved
-- In every matrix, each row's columns strictly increase and lie inside the shape.
-- After assembly, each position holds its triples' values, combined in the order given, and a position with no triple has no entry. Assembly is refused exactly when a triple is outside the shape.
-- A plan accepts exactly the triples that have its positions, in its order, and then returns the same matrix as assembling them from scratch (proved.stet).
-- A transpose, a stack, a submatrix or a selection has the right shape, and the right entry or none at every position. Both products equal their textbook definitions, with operands and terms in order. Each is refused exactly when its arguments don't fit.
-- `get` and `row` return what the flat lists hold, and `triples` lists each entry once.
-- The package's own indexes and sums stay in range.
+- `assemble` and `Plan.new` are refused exactly when a triple is outside the shape.
+- `multiply_vector` is refused exactly when the vector has the wrong size, and otherwise returns one sum for each row.
+- If a matrix is well formed, `get` and `row` return what its flat lists hold, and `triples` lists each entry once. That every matrix is well formed is only tested.
 
-The proofs are checked for matrices of Int. Those about what `add` and `times` compute, and about when a call that takes them is refused, cover any such functions that have no effects and can't fail.
+The proofs are checked for matrices of Int, and for arithmetic that has no effects and can't fail. They're about calls that return, and don't rule out a panic. Many of the package's indexes and sums are checked as it runs, and not proved to be in range.
 
 ## What's only tested
-- Other types of value. The tests compare each call with a dense table of texts, whose arithmetic records the order of its operands.
-- That a failure of your arithmetic is passed on, and that a refused refill never calls `add`.
+The first five are stated as `tested claim`s, which the tests check on small matrices. Your own proofs can't rely on them.
+- Every matrix is well formed: its offsets divide its flat lists into rows, and each row's columns strictly increase and lie inside the shape.
+- After assembly, each position holds its triples' values, combined in the order given, and a position with no triple has no entry.
+- A plan accepts exactly the triples that have its positions, in its order, and then returns the same matrix as assembling them from scratch.
+- A transpose, a stack, a submatrix or a selection has the right shape, and the right entry or none at every position. Both products equal their textbook definitions, with operands and terms in order. Stacking, extracting and `multiply` are refused exactly when their arguments don't fit.
+- Each `_in_parallel` call gives the answer or the failure that the ordinary one does.
+- Other types of value. The tests compare each ordinary call with a dense table of texts, whose arithmetic records the order of its operands.
+- Matrices that are large enough to be split among cores. test/compare.stet compares every call with a plain version on up to 200,000 triples, and assembly on 900,000. Nothing tests a billion triples or more.
+- That a failure of your arithmetic is passed on, and that a refused `refill` never calls `add`.
 - Which failure is reported, and its details and message.
 - Speed and memory, on matrices of a million rows and on ones that are 2^56 columns wide.
