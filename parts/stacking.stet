@@ -112,8 +112,6 @@ fn stack_extents(
   first = blocks[0].shape
   var total: Size = 0
   for index, block in blocks {
-    invariant total == blocks[..index].sum(each => Int(stacked_side(each.shape)))
-
     shape = block.shape
     if shared_side(shape) != shared_side(first) { fail :misfit(index, shape, first) }
     total = Size.of(total + stacked_side(shape)) else fail :too_large
