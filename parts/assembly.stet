@@ -68,14 +68,14 @@ pub fn Plan.new<T>(shape: Shape, triples: [Triple<T>]) -> Plan fails TripleOutsi
       shape,
       triples.size,
       Routing.narrow,
-      (edit all) => copy_positions(shape, triples, 0, edit all),
+      (inside, edit all) => copy_positions(inside, triples, 0, edit all),
     )
   } else {
     Plan.sorting<Int>(
       shape,
       triples.size,
       Routing.wide,
-      (edit all) => copy_positions(shape, triples, 0, edit all),
+      (inside, edit all) => copy_positions(inside, triples, 0, edit all),
     )
   }
 }
@@ -127,15 +127,15 @@ fn copy_positions<T, W: Word>(
   }
 }
 
-// `copy_all` fills in the triples' positions, or fails if one is outside the shape.
+// `copy_all` fills in the triples' positions, or fails if one is outside the shape that it gets.
 fn Plan.sorting<W: Word>(
   shape: Shape,
   triple_count: Size,
   routing_of: fn(take Router<W>) -> Routing,
-  copy_all: fn(edit [Position<W>]) fails TripleOutside,
+  copy_all: fn(Shape, edit [Position<W>]) fails TripleOutside,
 ) -> Plan fails TripleOutside {
   var given = List.filled(triple_count, Position { row: W.pack(0), column: W.pack(0) })
-  copy_all(edit given)
+  copy_all(shape, edit given)
   positions = Buckets.new(shape.rows, given)
   sorted = Slots.new(positions)
   offsets = positions.join_offsets(sorted.starts, bucket => sorted.buckets[bucket].row_ends)

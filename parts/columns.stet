@@ -52,8 +52,9 @@ fn column_selection(source: Frozen<Pattern>, columns: [Int]) -> Selection fails 
   }
 }
 
-// The columns have to strictly increase.
 fn columns_collage(source: Frozen<Pattern>, columns: [Int]) -> Collage {
+  require every at in 1..columns.size { columns[at - 1] < columns[at] }
+
   // A column's room is how many of those just after it are chosen too, as far as a byte can say.
   var places = List.filled(source.shape.columns, 0), rooms = List<u8>.filled(places.size + 1, 0)
   for index, column in reverse columns {

@@ -12,14 +12,14 @@ pub fn Plan.new_in_parallel<T>(shape: Shape, triples: [Triple<T>]) -> Plan fails
       shape,
       triples.size,
       Routing.narrow,
-      (edit all) => copy_positions_in_parallel(shape, triples, edit all),
+      (inside, edit all) => copy_positions_in_parallel(inside, triples, edit all),
     )
   } else {
     Plan.sorting<Int>(
       shape,
       triples.size,
       Routing.wide,
-      (edit all) => copy_positions_in_parallel(shape, triples, edit all),
+      (inside, edit all) => copy_positions_in_parallel(inside, triples, edit all),
     )
   }
 }
