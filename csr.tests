@@ -34,6 +34,12 @@ test "the claims on assembly hold" (rows: Extent, columns: Extent, spots: Spots,
   _ = Matrix.assemble(Shape { rows: 3, columns: 3 }, triples, plus) catch _ {}
 }
 
+test "a staged plan for no triples refills on all cores" {
+  positions = Buckets<Int>.new(0, [])
+  stages = Stages.new(positions, Slots.new(positions))
+  expect stages.refill_in_parallel(List<Triple<Int>>(), plus).is_empty()
+}
+
 test "the claims on transposing hold" (rows: Extent, columns: Extent, spots: Spots) {
   matrix = sample(rows, columns, spots)
   expect matrix.transposed().transposed_in_parallel() == matrix

@@ -30,6 +30,7 @@ PlanMismatch is Shown {
 // It holds no values, so one plan serves any value type and any addition.
 pub type Plan { pattern: Frozen<Pattern>, triple_count: Size, routing: Routing }
   tested claim are_routes(@routing.listed(), @triple_count, @pattern)
+  tested claim @routing.is_sized_for(@triple_count, @pattern.columns.size)
 
 type Routing = narrow(Router<i32>) | wide(Router<Int>)
 
@@ -203,6 +204,16 @@ spec fn Routing.listed(self) -> List<Route<Int>> {
     :narrow(:staged(stages)) => stages.listed()
     :wide(:direct(routes)) => routes.listed()
     :wide(:staged(stages)) => stages.listed()
+  }
+}
+
+// What a router keeps beside its routes agrees with them, and with these counts.
+spec fn Routing.is_sized_for(self, triple_count: Size, slot_count: Size) -> Bool {
+  match self {
+    :narrow(:direct(routes)) => routes.is_sized_for(triple_count, slot_count)
+    :narrow(:staged(stages)) => stages.is_sized_for(triple_count, slot_count)
+    :wide(:direct(routes)) => routes.is_sized_for(triple_count, slot_count)
+    :wide(:staged(stages)) => stages.is_sized_for(triple_count, slot_count)
   }
 }
 

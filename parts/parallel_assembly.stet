@@ -86,13 +86,14 @@ fn Routes.refill_in_parallel<W: Word, T: Owned + Copy, E>(
   triples: [Triple<T>],
   add: pure fn(T, T) -> T fails E,
 ) -> List<T> fails PlanMismatch | E {
+  placeholder = triples.first() else return []
   count = @range_count()
   if count == 1 {
     parallel.each_index(@batches.size, batch => @check_batch(batch, triples))
     return @fill(triples, add)
   }
 
-  var values = placeholders(@slot_count, triples[0].value)
+  var values = placeholders(@slot_count, placeholder.value)
   bounds = List.filled_by(count + 1, index => @slot_count * index / count)
   spread.parts(edit values, bounds, (range, edit part) => {
     first = bounds[range]
@@ -127,7 +128,8 @@ fn Stages.refill_in_parallel<W: Word, T: Owned + Copy, E>(
   triples: [Triple<T>],
   add: fn(T, T) -> T fails E,
 ) -> List<T> fails PlanMismatch | E {
-  var staged = placeholders(triples.size, triples[0].value)
+  placeholder = triples.first() else return []
+  var staged = placeholders(triples.size, placeholder.value)
   staged.parallel_chunks(batches_per_chunk * batch_size, (first, edit chunk) => {
     for start in 0..chunk.size by batch_size {
       edit cells = chunk[start..]

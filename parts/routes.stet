@@ -172,3 +172,20 @@ spec fn BatchRoutes.listed(self, block: Block<W>) -> List<Route<Int>> {
   routes = @routes.slice(block.start, @routes.size) else return []
   routes.first_items(block_size).map(route => route.plus(block.base))
 }
+
+spec fn Routes.is_sized_for(self, triple_count: Size, slot_count: Size) -> Bool {
+  @triple_count == triple_count
+    and @slot_count == slot_count
+    and @batches.size == triple_count.ceil_div(batch_size)
+    and every index, batch in @batches {
+      batch.is_sized_for(min(triple_count - index * batch_size, batch_size))
+    }
+}
+
+spec fn BatchRoutes.is_sized_for(self, triple_count: Int) -> Bool {
+  routes = @blocks.flat_map(block => @listed(block))
+  reached = routes.first_items(max(triple_count, 0)).map(route => slot_of(route.target))
+  @blocks.size == triple_count.ceil_div(block_size)
+    and reached.min() == @first_slot
+    and reached.max() == @last_slot
+}

@@ -127,3 +127,9 @@ spec fn Stages.route(self, index: Int) -> Route<Int>? {
 
   Route { row: row.unpack(), column: column.unpack(), target }
 }
+
+spec fn Stages.is_sized_for(self, triple_count: Size, slot_count: Size) -> Bool {
+  @positions.origins.size == triple_count
+    and @sources.size == slot_count
+    and @repeats.size == triple_count - slot_count
+}
