@@ -91,6 +91,14 @@ pub fn Sample.compare_assembly(self, edit rng: random.Rng) {
   plan = Plan.new(@shape, @triples.map(triple => Triple { ..triple, value: 0 }))
   calls = 0
   check("refill", plan.refill(@triples, (a, b) => counted(edit calls, plus(a, b))) == matrix)
+  check_failures("assemble", calls, (edit fuse) => {
+    _ = Matrix.assemble(@shape, @triples, (a, b) => fuse.burn(plus(a, b)))
+  })
+
+  check_failures("refill", calls, (edit fuse) => {
+    _ = plan.refill(@triples, (a, b) => fuse.burn(plus(a, b)))
+  })
+
   @compare_parallel_assembly()
   if @triples.is_empty() { return }
 
@@ -128,15 +136,44 @@ fn picky(answer: u64) -> u64 fails Unlucky {
 fn picky_plus(a: u64, b: u64) -> u64 fails Unlucky { picky(plus(a, b)) }
 fn picky_times(a: u64, b: u64) -> u64 fails Unlucky { picky(times(a, b)) }
 
+// Lets some calls of the arithmetic through, and fails just the next one.
+type Fuse { calls_left: Int }
+
+data Blown {}
+
+fn Fuse.burn(edit self, answer: u64) -> u64 fails Blown {
+  @calls_left -= 1
+  if @calls_left == -1 { fail Blown {} }
+  answer
+}
+
+// `run` burns its fuse `calls` times if nothing fails. Whether the first, a middle or the last of
+// those fails, it has to stop there and pass the failure on.
+fn check_failures<E: Shown>(label: Str, calls: u64, run: fn(edit Fuse) fails E) {
+  count = Int(calls)
+  for passed in [0, count / 3, count / 2, max(count - 1, 0), count] {
+    var fuse = Fuse { calls_left: passed }
+    failure = refusal(() => run(edit fuse))
+    check("{label}'s failure", failure == if passed < count { some("{Blown {}}") } else { none })
+    check("{label}'s number of calls", fuse.calls_left == if passed < count { -1 } else { 0 })
+  }
+}
+
 fn Sample.compare_parallel_assembly(self) {
   matrix = Matrix.assemble(@shape, @triples, plus)
   check("assemble_in_parallel", Matrix.assemble_in_parallel(@shape, @triples, plus) == matrix)
   plan = Plan.new_in_parallel(@shape, @triples)
   check("refill_in_parallel", plan.refill_in_parallel(@triples, plus) == matrix)
+
+  expected = refusal(() => plain.assemble(@shape, @triples, picky_plus))
+  check("a refill's failure", refusal(() => plan.refill(@triples, picky_plus)) == expected)
   check(
     "a parallel refill's failure",
-    refusal(() => plan.refill_in_parallel(@triples, picky_plus))
-      == refusal(() => plan.refill(@triples, picky_plus)),
+    refusal(() => plan.refill_in_parallel(@triples, picky_plus)) == expected,
+  )
+  check(
+    "a parallel assembly's failure",
+    refusal(() => Matrix.assemble_in_parallel(@shape, @triples, picky_plus)) == expected,
   )
 
   half = Shape { ..@shape, rows: @shape.rows / 2 }
@@ -224,6 +261,20 @@ pub fn compare_vector_product(matrix: Matrix<u64>) {
     refusal(() => matrix.multiply_vector_in_parallel(vector, u64(5), plus, picky_times))
       == refusal(() => matrix.multiply_vector(vector, u64(5), plus, picky_times)),
   )
+
+  check(
+    "a parallel vector product's failure to add",
+    refusal(() => matrix.multiply_vector_in_parallel(vector, u64(5), picky_plus, times))
+      == refusal(() => Table.of(matrix).multiply_vector(vector, 5, picky_plus, times)),
+  )
+
+  check_failures("a vector product's addition", calls, (edit fuse) => {
+    _ = matrix.multiply_vector(vector, u64(5), (a, b) => fuse.burn(plus(a, b)), times)
+  })
+
+  check_failures("a vector product's multiplication", calls, (edit fuse) => {
+    _ = matrix.multiply_vector(vector, u64(5), plus, (a, b) => fuse.burn(times(a, b)))
+  })
 }
 
 fn compare_product(left: Matrix<u64>, right: Matrix<u64>) {
@@ -244,4 +295,18 @@ fn compare_product(left: Matrix<u64>, right: Matrix<u64>) {
     refusal(() => left.multiply_in_parallel(right, plus, picky_times))
       == refusal(() => left.multiply(right, plus, picky_times)),
   )
+
+  check(
+    "a parallel product's failure to add",
+    refusal(() => left.multiply_in_parallel(right, picky_plus, times))
+      == refusal(() => a.multiply(b, picky_plus, times)),
+  )
+
+  check_failures("a product's addition", calls - u64(product.entry_count()), (edit fuse) => {
+    _ = left.multiply(right, (x, y) => fuse.burn(plus(x, y)), times)
+  })
+
+  check_failures("a product's multiplication", calls, (edit fuse) => {
+    _ = left.multiply(right, plus, (x, y) => fuse.burn(times(x, y)))
+  })
 }
