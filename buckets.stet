@@ -5,11 +5,15 @@
 // them. Both steps are stable, so equal positions stay in the order given.
 
 import parallel
+import ./counting { Keys, origin_of, place_of, seen, start_of }
+import ./spread { are_bounds }
 
 // How a row, a column or a slot is stored. An i32 halves the memory that's moved, and an Int is for
 // the matrices that are too large for that.
 pub trait Word: Plain + Equal {
   pack(number: Int) -> Self
+    claim result.unpack() == number
+
   unpack(self) -> Int
 }
 
@@ -41,10 +45,8 @@ const bucket_size = 24_000
 const max_buckets = 1024
 
 pub type Buckets<W: Word> {
-  row_count: Size,
-
-  // A row's bucket is `row >> row_bits`.
-  row_bits: Int where 0 <= it <= 56,
+  // The first row in each bucket, and then the number of rows.
+  pub readonly tops: List<Int>,
 
   // The positions, with each batch in order of bucket.
   pub readonly cells: List<Position<W>>,
@@ -53,93 +55,239 @@ pub type Buckets<W: Word> {
   pub readonly origins: List<u16>,
 
   // For each batch, where each bucket starts in it, and then its size.
-  starts: List<u16>,
+  starts: List<List<u16>>,
+
+  // The positions in the order given, and the bucket of each.
+  pub readonly given: ProofOnly<List<Position<W>>>,
+  pub readonly keys: Keys,
 }
+  claim @tops.size > 0 and are_bounds(@tops, @tops[@tops.size - 1])
+  claim @given.size == @cells.size and @keys.size == @cells.size and @origins.size == @cells.size
+  claim every index, key in @keys {
+    0 <= key < @tops.size - 1 and @tops[key] <= @given[index].row.unpack() < @tops[key + 1]
+  }
+  claim every position in @given { is_column(position.column) }
+  claim @starts.size == @cells.size.ceil_div(batch_size)
+  claim every batch, starts in @starts {
+    are_starts(starts, batch_keys(@keys, batch), @tops.size - 1)
+  }
+  claim every cell in 0..@cells.size {
+    is_ordered(@given, @keys, cell, @cells[cell], @origins[cell])
+  }
 
 pub fn Buckets.new(row_count: Size, take positions: List<Position<W>>) -> Buckets<W> {
+  proved require every position in positions {
+    0 <= position.row.unpack() < row_count and is_column(position.column)
+  }
+
+  claim result.given == old positions and result.row_count() == row_count
+
   wanted = min((positions.size + row_count) / bucket_size + 1, max_buckets)
   row_bits = (max(row_count - 1, 0) / wanted).bit_width()
-  stride = row_count.ceil_div(1 << row_bits) + 1
+  tops = bucket_tops(row_count, row_bits)
   batch_count = positions.size.ceil_div(batch_size)
+  given: ProofOnly<List<Position<W>>> = proof_only(positions)
+  keys: Keys = proof_only(positions.map(position => bucket_of(position.row.unpack(), row_bits)))
+  prove every index, key in keys {
+    0 <= key < tops.size - 1 and tops[key] <= given[index].row.unpack() < tops[key + 1]
+  }
 
   var cells = take positions
-  var origins = List<u16>.filled(cells.size, 0), starts = List<u16>.filled(batch_count * stride, 0)
+  var origins = List<u16>.filled(cells.size, 0), starts = List<List<u16>>.filled(batch_count, [])
   parallel.each_index(batch_count, batch => {
-    order_batch(
+    invariant every done in 0..batch {
+      are_starts(starts[done], batch_keys(keys, done), tops.size - 1)
+    }
+
+    invariant every cell in 0..min(batch * batch_size, cells.size) {
+      is_ordered(given, keys, cell, cells[cell], origins[cell])
+    }
+
+    invariant every cell in batch * batch_size..cells.size { cells[cell] == given[cell] }
+
+    prove keys[batch * batch_size] < tops.size - 1
+    prove are_keys(batch_keys(keys, batch), cells.chunk_up_to(batch, batch_size), row_bits)
+    starts[batch] = order_batch(
       edit cells.chunk_up_to(batch, batch_size),
       edit origins.chunk_up_to(batch, batch_size),
-      edit starts.chunk(batch, stride),
       row_bits,
+      tops.size - 1,
+      keys_in_batch(keys, batch),
     )
   })
 
-  Buckets { row_count, row_bits, cells, origins, starts }
+  Buckets { tops, cells, origins, starts, given, keys }
 }
 
+fn keys_in_batch(keys: Keys, batch: Int) -> Keys { proof_only(batch_keys(keys, batch)) }
+
+type RowBits = Int where 0 <= it <= 56
+
+spec fn bucket_of(row: Int, row_bits: RowBits) -> Int {
+  opaque
+
+  row >> row_bits
+}
+
+fn bucket_tops(row_count: Size, row_bits: RowBits) -> List<Int> {
+  claim are_bounds(result, row_count)
+  claim every row in 0..row_count {
+    bucket = bucket_of(row, row_bits)
+    0 <= bucket < result.size - 1 and result[bucket] <= row < result[bucket + 1]
+  }
+
+  count = row_count.ceil_div(1 << row_bits)
+  List.filled_by(count + 1, bucket => min(bucket << row_bits, row_count))
+}
+
+// Returns where each bucket starts, and then the number of cells. A parallel pass can't prove a
+// requirement about what its cells hold, so that's a condition of the claims.
 fn order_batch<W: Word>(
   edit cells: [Position<W>],
   edit origins: [u16],
-  edit starts: [u16],
-  row_bits: Int,
-) {
-  require 0 <= row_bits <= 56, origins.size == cells.size <= batch_size
-
-  given = copy cells
-  each_arrival(given, edit starts[1..], row_bits, (_, _) => {})
-  for bucket in 1..starts.size { starts[bucket] += starts[bucket - 1] }
-
-  var next = copy starts
-  each_arrival(given, edit next, row_bits, (origin, at) => {
-    cells[at] = given[origin]
-    origins[at] = u16(origin)
-  })
-}
-
-// Adds one to the count of each position's bucket, and passes `visit` the position's index and the
-// count before. A count stays in a register while its bucket repeats, or each would wait for the
-// last.
-inline fn each_arrival<W: Word>(
-  positions: [Position<W>],
-  edit counts: [u16],
-  row_bits: Int,
-  visit: fn(Int, Int),
-) {
-  require 0 <= row_bits <= 56
-
-  var current = 0, count = Int(counts[0])
-  for index, position in positions {
-    bucket = position.row.unpack() >> row_bits
-    if bucket != current {
-      counts[current] = u16(count)
-      (current, count) = (bucket, counts[bucket])
+  row_bits: RowBits,
+  bucket_count: Size,
+  expected: Keys,
+) -> List<u16> {
+  require origins.size == cells.size <= batch_size, bucket_count > 0
+  claim if are_keys(expected, old cells, row_bits) {
+    are_starts(result, expected, bucket_count) and every at, origin in origins {
+      origin == origin_of(expected, at) and origin < cells.size and cells[at] == (old cells)[origin]
     }
-
-    visit(index, count)
-    count += 1
   }
 
-  counts[current] = u16(count)
+  given = copy cells
+  keys: Keys = proof_only(given.map(position => bucket_of(position.row.unpack(), row_bits)))
+  prove if are_keys(expected, given, row_bits) { identical(keys, expected) }
+  starts = bucket_starts(given, row_bits, bucket_count, keys)
+  var next = copy starts
+  var tally = Tally { bucket: 0, count: next[0] }
+  for origin, position in given {
+    invariant 0 <= tally.bucket <= bucket_count
+    invariant every bucket in 0..=bucket_count {
+      tally.count_of(next, bucket) == start_of(keys, bucket) + seen(keys, bucket, origin)
+    }
+
+    invariant every at in 0..cells.size {
+      source = origin_of(keys, at)
+      if 0 <= source < origin { origins[at] == source and cells[at] == given[source] }
+    }
+
+    proof counting.is_placed(keys, origin)
+    proof counting.only_place_of(keys, bucket_count, origin)
+    at = tally.advance(edit next, position.row.unpack() >> row_bits)
+    cells[at] = position
+    origins[at] = u16(origin)
+  }
+
+  proof counting.places_are_filled(keys, bucket_count)
+  starts
 }
 
-pub fn Buckets.count(self) -> Size { @row_count.ceil_div(1 << @row_bits) }
+inline fn bucket_starts<W: Word>(
+  positions: [Position<W>],
+  row_bits: RowBits,
+  bucket_count: Size,
+  keys: Keys,
+) -> List<u16> {
+  proved require are_keys(keys, positions, row_bits), keys.size <= batch_size, bucket_count > 0
+  claim are_starts(result, keys, bucket_count) and every key in keys { 0 <= key < bucket_count }
 
-pub fn Buckets.batch_count(self) -> Size { @cells.size.ceil_div(batch_size) }
+  var starts = List<u16>.filled(bucket_count + 1, 0), tally = Tally { bucket: 0, count: 0 }
+  for at, position in positions {
+    invariant 0 <= tally.bucket < bucket_count
+      and every done in 0..at { 0 <= keys[done] < bucket_count }
+    invariant every bucket in 0..=bucket_count {
+      tally.count_of(starts, bucket) == seen(keys, bucket, at)
+    }
 
-// The first row in a bucket. For the bucket after the last, it's the number of rows.
-pub fn Buckets.first_row(self, bucket: Int) -> Int { min(bucket << @row_bits, @row_count) }
+    _ = tally.advance(edit starts[..bucket_count], position.row.unpack() >> row_bits)
+  }
+
+  starts[tally.bucket] = u16(tally.count)
+  proof counting.starts_cover(keys, bucket_count)
+  var total: u16 = 0
+  for bucket in 0..starts.size {
+    invariant total == start_of(keys, bucket)
+    invariant every other, start in starts {
+      start == if other < bucket { start_of(keys, other) } else { seen(keys, other, keys.size) }
+    }
+
+    proof counting.starts_add_up(keys, bucket)
+    total += replace(edit starts[bucket], total)
+  }
+
+  starts
+}
+
+// The count of the latest bucket, which is newer than the one in the list of counts. It stays in a
+// register while its bucket repeats, or each addition would wait for the last.
+type Tally { bucket: Int, count: Int }
+
+// Adds one to a bucket's count, and returns what it was before.
+inline fn Tally.advance(edit self, edit counts: [u16], bucket: Int) -> Int {
+  if bucket != @bucket {
+    counts[@bucket] = u16(@count)
+    (@bucket, @count) = (bucket, counts.get(bucket) else panic("each row has a bucket"))
+  }
+
+  @count += 1
+  @count - 1
+}
+
+spec fn Tally.count_of(self, counts: [u16], bucket: Int) -> Int {
+  require 0 <= bucket < counts.size
+
+  if bucket == @bucket { @count } else { counts[bucket] }
+}
+
+pub fn Buckets.count(self) -> Size { @tops.size - 1 }
+
+pub fn Buckets.row_count(self) -> Int { @tops[@tops.size - 1] }
+
+pub fn Buckets.batch_count(self) -> Size { @starts.size }
 
 // The cells start..end are those of a batch that are in a bucket.
 pub inline fn Buckets.segment(self, batch: Int, bucket: Int) -> (Int, Int) {
-  at = batch * (((@row_count - 1) >> @row_bits) + 2) + bucket
-  (batch * batch_size + @starts[at], batch * batch_size + @starts[at + 1])
+  proved require 0 <= batch < @batch_count(), 0 <= bucket < @count()
+  claim batch * batch_size <= result.0 <= result.1 <= min((batch + 1) * batch_size, @cells.size)
+  claim @arrived(bucket, batch) + result.1 - result.0 == @arrived(bucket, batch + 1)
+  claim every cell in result.0..result.1 {
+    @index_of(cell) == @member(bucket, @arrived(bucket, batch) + cell - result.0)
+  }
+
+  proof segment_has_members(self, batch, bucket)
+  starts = @starts[batch][..]
+  (batch * batch_size + starts[bucket], batch * batch_size + starts[bucket + 1])
+}
+
+// As `segment`, for a loop through the batches. It fetches a later one's cells meanwhile.
+pub inline fn Buckets.next_segment(self, batch: Int, bucket: Int) -> (Int, Int) {
+  proved require 0 <= batch < @batch_count(), 0 <= bucket < @count()
+
+  @prefetch_segment(batch + 4, bucket)
+  @segment(batch, bucket)
+}
+
+inline fn Buckets.prefetch_segment(self, batch: Size, bucket: Int) {
+  proved require 0 <= bucket < @count()
+
+  if batch >= @batch_count() { return }
+  (start, end) = @segment(batch, bucket)
+  for cell in start..min(end, start + 256) by 8 { @cells.prefetch(cell) }
 }
 
 // The index that a cell had in the list that was given.
 pub inline fn Buckets.index_of(self, cell: Int) -> Int { cell - cell % batch_size + @origins[cell] }
 
 pub fn Buckets.size_of(self, bucket: Int) -> Size {
+  proved require 0 <= bucket < @count()
+  claim result == @member_count(bucket)
+
   var size = 0
   for batch in 0..@batch_count() {
+    invariant size == @arrived(bucket, batch)
+
     (start, end) = @segment(batch, bucket)
     size += end - start
   }
@@ -150,49 +298,71 @@ pub fn Buckets.size_of(self, bucket: Int) -> Size {
 // Whether a typical batch has cells in more buckets than a cache could hold the values of.
 pub fn Buckets.are_scattered(self) -> Bool {
   var segments = 0
-  for at in 1..@starts.size { segments += Int(@starts[at] > @starts[at - 1]) }
+  for starts in @starts {
+    for at in 1..starts.size {
+      if starts[at] > starts[at - 1] { segments += 1 }
+    }
+  }
+
   segments > 16 * @batch_count()
 }
 
-// Visits a bucket's cells in the order that they were given, a batch at a time. `visit` gets the
-// index of the first, and the cells.
-pub inline fn Buckets.each_segment(self, bucket: Int, visit: fn(Int, [Position<W>])) {
-  batch_count = @batch_count()
-  for batch in 0..batch_count {
-    if batch + 4 < batch_count {
-      (start, end) = @segment(batch + 4, bucket)
-      for cell in start..min(end, start + 256) by 8 { @cells.prefetch(cell) }
+// Joins each bucket's offsets, which count from that bucket's first slot, into a matrix's.
+pub inline fn Buckets.join_offsets(
+  self,
+  first_slots: [Int],
+  row_ends: pure fn(Int) -> [W],
+) -> List<Size> {
+  proved require first_slots.size == @tops.size
+  proved require every bucket in 0..@count() {
+    row_ends(bucket).size == @tops[bucket + 1] - @tops[bucket]
+  }
+
+  claim result.size == @row_count() + 1 and result[0] == 0
+  claim every bucket in 0..@count() {
+    every end in @tops[bucket] + 1..=@tops[bucket + 1] {
+      result[end] == first_slots[bucket] + row_ends(bucket)[end - 1 - @tops[bucket]].unpack()
+    }
+  }
+
+  var offsets = List<Size>.filled(@row_count() + 1, 0)
+  spread.parts(edit offsets[1..], @tops, (bucket, edit ends) => {
+    invariant every done in 0..bucket {
+      every end in @tops[done] + 1..=@tops[done + 1] {
+        offsets[end] == first_slots[done] + row_ends(done)[end - 1 - @tops[done]].unpack()
+      }
     }
 
-    (start, end) = @segment(batch, bucket)
-    visit(start, @cells[start..end])
-  }
-}
-
-pub inline fn Buckets.each_cell(self, bucket: Int, visit: fn(Int, Position<W>)) {
-  @each_segment(bucket, (first, segment) => {
-    for at, position in segment { visit(first + at, position) }
-  })
-}
-
-// Joins each bucket's offsets, which count from that bucket's first slot, into a matrix's.
-pub fn Buckets.join_offsets(self, first_slots: [Int], row_ends: pure fn(Int) -> [W]) -> List<Size> {
-  var offsets = List<Size>.filled(@row_count + 1, 0)
-  offsets[1..].parallel_chunks(1 << @row_bits, (first_row, edit ends) => {
-    bucket = first_row >> @row_bits
-    for row, end in row_ends(bucket) { ends[row] = first_slots[bucket] + end.unpack() }
+    add_to_each(row_ends(bucket), first_slots[bucket], edit ends)
   })
 
   offsets
 }
 
-// Replaces each count by the total of those before it.
-pub fn count_to_starts<W: Word>(edit counts: [W]) {
+pub inline fn add_to_each<W: Word>(words: [W], amount: Int, edit sums: [Size]) {
+  require words.size == sums.size
+  claim every at, sum in sums { sum == amount + words[at].unpack() }
+
+  for at, word in words { sums[at] = amount + word.unpack() }
+}
+
+// Replaces the count of each key by the total of those before it.
+pub fn count_to_starts<W: Word>(edit counts: [W], keys: Keys) {
+  proved require every key in keys { 0 <= key < counts.size }
+  proved require every key, count in counts { count.unpack() == seen(keys, key, keys.size) }
+  claim every key, start in counts { start.unpack() == start_of(keys, key) }
+
+  proof counting.starts_cover(keys, counts.size)
   var total = 0
-  for edit count in counts {
-    size = count.unpack()
-    count = W.pack(total)
-    total += size
+  for key in 0..counts.size {
+    invariant total == start_of(keys, key)
+    invariant every other, count in counts {
+      count.unpack()
+        == if other < key { start_of(keys, other) } else { seen(keys, other, keys.size) }
+    }
+
+    proof counting.starts_add_up(keys, key)
+    total += replace(edit counts[key], W.pack(total)).unpack()
   }
 }
 
@@ -204,10 +374,157 @@ pub inline fn advance<W: Word>(edit counts: [W], at: Int) -> Int {
 }
 
 // Returns 0, and then the total after each size.
-pub fn running_totals(count: Size, size_of: fn(Int) -> Int) -> List<Int> {
-  var total = 0
-  List.filled_by(count + 1, at => {
-    if at > 0 { total += size_of(at - 1) }
-    total
-  })
+pub fn running_totals(sizes: [Size]) -> List<Int> {
+  claim result.size == sizes.size + 1 and are_bounds(result, sizes.sum())
+  claim every at, size in sizes { result[at + 1] == result[at] + size }
+
+  var totals = List.filled(sizes.size + 1, 0)
+  for at, size in sizes {
+    invariant are_bounds(totals[..at + 1], sizes[..at].sum())
+    invariant every done in 0..at { totals[done + 1] == totals[done] + sizes[done] }
+
+    totals[at + 1] = totals[at] + size
+  }
+
+  totals
+}
+
+pub spec fn is_column<W: Word>(column: W) -> Bool { 0 <= column.unpack() <= 1 << 56 }
+
+// How many of the positions are in a bucket.
+pub spec fn Buckets.member_count(self, bucket: Int) -> Int { seen(@keys, bucket, @keys.size) }
+
+// How many of them are in the batches before this one.
+pub spec fn Buckets.arrived(self, bucket: Int, batch: Int) -> Int {
+  opaque
+
+  claim 0 <= result <= @member_count(bucket)
+  claim if batch == 0 { result == 0 }
+  claim if batch == @starts.size { result == @member_count(bucket) }
+
+  proof counting.seen_rises(@keys, bucket, min(batch * batch_size, @keys.size), @keys.size)
+
+  seen(@keys, bucket, min(batch * batch_size, @keys.size))
+}
+
+// The index of the position that has `arrival` others before it in its bucket.
+pub spec fn Buckets.member(self, bucket: Int, arrival: Int) -> Int {
+  opaque
+
+  claim if 0 <= arrival < @member_count(bucket) {
+    0 <= result < @keys.size and @keys[result] == bucket and @arrival_of(result) == arrival
+  }
+
+  place = start_of(@keys, bucket) + arrival
+  proof if 0 <= arrival < @member_count(bucket) {
+    counting.starts_add_up(@keys, bucket)
+    counting.key_fills_its_places(@keys, bucket, place)
+    counting.is_placed(@keys, origin_of(@keys, place))
+  }
+
+  origin_of(@keys, place)
+}
+
+// How many positions came before this one in its bucket.
+pub spec fn Buckets.arrival_of(self, index: Int) -> Int {
+  opaque
+
+  seen(@keys, @keys.get(index) else 0, index)
+}
+
+// The cell that a position was moved to.
+pub spec fn Buckets.cell_of(self, index: Int) -> Int {
+  opaque
+
+  require 0 <= index < @cells.size
+  claim 0 <= result < @cells.size and result / batch_size == index / batch_size
+  claim @origins[result] == index % batch_size
+
+  keys = batch_keys(@keys, index / batch_size)
+  proof counting.place_leads_back(keys, index % batch_size)
+  index - index % batch_size + place_of(keys, index % batch_size)
+}
+
+spec fn batch_keys(keys: [Int], batch: Int) -> [Int] {
+  opaque
+
+  claim if 0 <= batch * batch_size <= keys.size {
+    result.size == min(batch_size, keys.size - batch * batch_size)
+      and every at, key in result { key == keys[batch * batch_size + at] }
+  }
+
+  first = (batch * batch_size).clamp(0, keys.size)
+  keys[first..min(first + batch_size, keys.size)]
+}
+
+spec fn are_keys<W: Word>(keys: [Int], positions: [Position<W>], row_bits: RowBits) -> Bool {
+  keys.size == positions.size
+    and every at, key in keys { key == bucket_of(positions[at].row.unpack(), row_bits) }
+}
+
+spec fn are_starts(starts: [u16], keys: [Int], bucket_count: Int) -> Bool {
+  starts.size == bucket_count + 1
+    and every bucket, start in starts { start == start_of(keys, bucket) }
+}
+
+// The cell has the position and the origin that sorting its batch by bucket puts there.
+spec fn is_ordered<W: Word>(
+  given: [Position<W>],
+  keys: [Int],
+  cell: Int,
+  position: Position<W>,
+  origin: Int,
+) -> Bool {
+  index = cell - cell % batch_size + origin
+  origin == origin_of(batch_keys(keys, cell / batch_size), cell % batch_size)
+    and origin < batch_size
+    and 0 <= index < given.size
+    and position == given[index]
+}
+
+pub proof fn is_a_member<W: Word>(buckets: Buckets<W>, index: Int) {
+  require 0 <= index < buckets.keys.size
+  claim 0 <= buckets.arrival_of(index) < buckets.member_count(buckets.keys[index])
+  claim buckets.member(buckets.keys[index], buckets.arrival_of(index)) == index
+
+  counting.is_placed(buckets.keys, index)
+  counting.place_leads_back(buckets.keys, index)
+  counting.starts_add_up(buckets.keys, buckets.keys[index])
+}
+
+pub proof fn arrivals_are_in_order<W: Word>(buckets: Buckets<W>, i: Int, j: Int) {
+  require 0 <= i < buckets.keys.size, 0 <= j < buckets.keys.size, buckets.keys[i] == buckets.keys[j]
+  claim (buckets.arrival_of(i) < buckets.arrival_of(j)) == (i < j)
+
+  counting.is_placed(buckets.keys, i)
+  counting.is_placed(buckets.keys, j)
+  counting.places_are_in_order(buckets.keys, i, j)
+}
+
+proof fn segment_has_members<W: Word>(buckets: Buckets<W>, batch: Int, bucket: Int) {
+  spec keys = batch_keys(buckets.keys, batch)
+  spec first = batch * batch_size
+  spec start = first + start_of(keys, bucket)
+  spec end = first + start_of(keys, bucket + 1)
+
+  require 0 <= batch < buckets.batch_count(), 0 <= bucket < buckets.count()
+
+  claim start <= end <= min(first + batch_size, buckets.cells.size)
+  claim buckets.arrived(bucket, batch) + end - start == buckets.arrived(bucket, batch + 1)
+  claim every cell in start..end {
+    buckets.index_of(cell) == buckets.member(bucket, buckets.arrived(bucket, batch) + cell - start)
+  }
+
+  counting.starts_add_up(keys, bucket)
+  counting.seen_in_part(buckets.keys, keys, first, bucket, keys.size)
+  prove every cell in start..end {
+    buckets.index_of(cell) == buckets.member(bucket, buckets.arrived(bucket, batch) + cell - start)
+  } by {
+    origin = origin_of(keys, cell - first)
+    prove cell / batch_size == batch and buckets.origins[cell] == origin
+    counting.key_fills_its_places(keys, bucket, cell - first)
+    counting.is_placed(keys, origin)
+    counting.seen_in_part(buckets.keys, keys, first, bucket, origin)
+    is_a_member(buckets, first + origin)
+  }
 }

@@ -8,6 +8,7 @@ pub module
 
 import parallel
 import ./buckets { Buckets, Position, Word, advance, batch_size, count_to_starts, running_totals }
+import ./counting { Keys }
 import ./slots { Slots, is_repeat, slot_of }
 import ./spread
 

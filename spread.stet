@@ -39,3 +39,24 @@ pub inline fn map_parts<T: Owned, U: Owned>(
     parallel.map_parts(edit items, bounds, work)
   }
 }
+
+// They cut `total` items into parts, with no gap or overlap.
+pub spec fn are_bounds(bounds: [Int], total: Int) -> Bool {
+  bounds.size > 0
+    and bounds[0] == 0
+    and bounds[bounds.size - 1] == total
+    and every j in 0..bounds.size {
+      every i in 0..j { bounds[i] <= bounds[j] }
+    }
+}
+
+// The part that an item is in.
+pub spec fn part_of(bounds: [Int], item: Int) -> Int {
+  opaque
+
+  claim if bounds.size > 0 and bounds[0] <= item < bounds[bounds.size - 1] {
+    0 <= result < bounds.size - 1 and bounds[result] <= item < bounds[result + 1]
+  }
+
+  (bounds.find_where(bound => bound > item) else 0) - 1
+}

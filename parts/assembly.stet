@@ -139,7 +139,7 @@ fn Plan.sorting<W: Word>(
   copy_all(shape, edit given)
   positions = Buckets.new(shape.rows, given)
   sorted = Slots.new(positions)
-  offsets = positions.join_offsets(sorted.starts, bucket => sorted.buckets[bucket].row_ends)
+  offsets = sorted.offsets(positions)
   routing = routing_of(Router.new(positions, sorted))
   columns = sorted.columns()
   pattern = Pattern { shape, shifts: row_shifts(offsets, columns), offsets, columns }

@@ -56,7 +56,7 @@ inline fn Cut.new(take bounds: List<Int>, cut_row: pure fn(Int, edit Part, edit 
     hints.extend(shifts)
   }
 
-  starts = running_totals(parts.size, index => parts[index].size)
+  starts = running_totals(parts.map(part => part.size))
   spread.parts(edit offsets[1..], bounds, (index, edit ends) => {
     for edit end in ends { end += starts[index] }
   })

@@ -40,7 +40,7 @@ pub fn Matrix.stack_vertically<T: Owned + Copy>(blocks: [Matrix<T>]) -> Matrix<T
 
 fn vertical_collage(take blocks: List<Frozen<Pattern>>) -> Collage fails StackError {
   (columns, rows) = stack_extents(blocks, each => each.columns, each => each.rows)
-  tops = running_totals(blocks.size, index => blocks[index].shape.rows)
+  tops = running_totals(blocks.map(block => block.shape.rows))
   cut = Cut.new(even_bounds(rows, 4), (row, edit part, _) => {
     index = tops.partition_point(top => top <= row) - 1
     part.add_row(index, blocks[index], row - tops[index])
@@ -80,7 +80,7 @@ fn horizontal_collage(take blocks: List<Frozen<Pattern>>) -> Collage fails Stack
     if blocks.all(block => block.shifts[row] == shift) { shift } else { unrelated }
   })
 
-  lefts = running_totals(blocks.size, index => blocks[index].shape.columns)
+  lefts = running_totals(blocks.map(block => block.shape.columns))
   Collage { shape: Shape { rows, columns }, cut, sources: blocks, renumbering: :moved(lefts) }
 }
 

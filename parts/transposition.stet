@@ -72,25 +72,40 @@ fn Pattern.mirrored_positions<W: Word>(self) -> List<Position<W>> {
 // rows need no sorting.
 fn group_by_row<W: Word>(take sorted: Buckets<W>) -> (List<Size>, List<Moved<W>>) {
   sizes = parallel.filled_by(sorted.count(), bucket => sorted.size_of(bucket))
-  first_slots = running_totals(sizes.size, bucket => sizes[bucket])
+  first_slots = running_totals(sizes)
   var entries = List.filled(sorted.cells.size, Moved { column: W.pack(0), source: W.pack(0) })
   row_ends = spread.map_parts(edit entries, first_slots, (bucket, edit part) => {
-    top = sorted.first_row(bucket)
-    var next = List.filled(sorted.first_row(bucket + 1) - top, W.pack(0))
-    sorted.each_cell(bucket, (_, position) => {
-      _ = advance(edit next, position.row.unpack() - top)
-    })
-
-    count_to_starts(edit next)
-    sorted.each_cell(bucket, (cell, position) => {
-      part[advance(edit next, position.row.unpack() - top)] = Moved {
-        column: position.column,
-        source: W.pack(sorted.index_of(cell)),
-      }
-    })
-
-    next
+    group_bucket(sorted, bucket, edit part)
   })
 
   (sorted.join_offsets(first_slots, bucket => row_ends[bucket]), entries)
+}
+
+// Returns where each of the bucket's rows ends in `entries`.
+fn group_bucket<W: Word>(sorted: Buckets<W>, bucket: Int, edit entries: [Moved<W>]) -> List<W> {
+  top = sorted.tops[bucket]
+  rows: Keys = proof_only(
+    range_list(0, sorted.member_count(bucket)).map(arrival => {
+      sorted.given[sorted.member(bucket, arrival)].row.unpack() - top
+    })
+  )
+
+  var next = List.filled(sorted.tops[bucket + 1] - top, W.pack(0))
+  for batch in 0..sorted.batch_count() {
+    (start, end) = sorted.next_segment(batch, bucket)
+    for position in sorted.cells[start..end] { _ = advance(edit next, position.row.unpack() - top) }
+  }
+
+  count_to_starts(edit next, rows)
+  for batch in 0..sorted.batch_count() {
+    (start, end) = sorted.next_segment(batch, bucket)
+    for at, position in sorted.cells[start..end] {
+      entries[advance(edit next, position.row.unpack() - top)] = Moved {
+        column: position.column,
+        source: W.pack(sorted.index_of(start + at)),
+      }
+    }
+  }
+
+  next
 }
