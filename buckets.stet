@@ -252,6 +252,12 @@ pub inline fn Buckets.segment(self, batch: Int, bucket: Int) -> (Int, Int) {
   proved require 0 <= batch < @batch_count(), 0 <= bucket < @count()
   claim batch * batch_size <= result.0 <= result.1 <= min((batch + 1) * batch_size, @cells.size)
   claim @arrived(bucket, batch) + result.1 - result.0 == @arrived(bucket, batch + 1)
+  claim every index in batch * batch_size..min((batch + 1) * batch_size, @cells.size) {
+    @keys[index] != bucket or result.0 <= @cell_of(index) < result.1
+  } by {
+    cell_is_in_segment(self, index)
+  }
+
   claim every cell in result.0..result.1 {
     @index_of(cell) == @member(bucket, @arrived(bucket, batch) + cell - result.0)
   }
@@ -432,6 +438,17 @@ pub spec fn Buckets.arrival_of(self, index: Int) -> Int {
   seen(@keys, @keys.get(index) else 0, index)
 }
 
+// The index of the position that's in a cell.
+pub spec fn Buckets.source_of(self, cell: Int) -> Int {
+  opaque
+
+  require 0 <= cell < @cells.size
+  claim 0 <= result < @cells.size and @cells[cell] == @given[result]
+  claim result == @index_of(cell) and @origins[cell] < batch_size
+
+  @index_of(cell)
+}
+
 // The cell that a position was moved to.
 pub spec fn Buckets.cell_of(self, index: Int) -> Int {
   opaque
@@ -499,6 +516,17 @@ pub proof fn arrivals_are_in_order<W: Word>(buckets: Buckets<W>, i: Int, j: Int)
   counting.is_placed(buckets.keys, i)
   counting.is_placed(buckets.keys, j)
   counting.places_are_in_order(buckets.keys, i, j)
+}
+
+proof fn cell_is_in_segment<W: Word>(buckets: Buckets<W>, index: Int) {
+  require 0 <= index < buckets.cells.size
+
+  spec starts = buckets.starts[index / batch_size]
+  claim starts[buckets.keys[index]]
+    <= buckets.cell_of(index) % batch_size
+    < starts[buckets.keys[index] + 1]
+
+  counting.is_placed(batch_keys(buckets.keys, index / batch_size), index % batch_size)
 }
 
 proof fn segment_has_members<W: Word>(buckets: Buckets<W>, batch: Int, bucket: Int) {

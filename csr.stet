@@ -10,7 +10,8 @@ import parallel
 import ./buckets { Buckets, Position, Word, advance, batch_size, count_to_starts, running_totals }
 import ./counting { Keys }
 import ./slots { Slots, is_repeat, slot_of }
-import ./spread
+import ./slotting { Slotting }
+import ./spread { are_bounds, part_of }
 
 part parts/shifts
 part parts/splitting
@@ -29,6 +30,7 @@ part parts/vector_products
 part parts/parallel_assembly
 part parts/parallel_moves
 part parts/parallel_products
+part proofs/assembly
 part proofs/uniqueness
 
 pub data Shape { rows: Size, columns: Size }
@@ -59,16 +61,14 @@ type Pattern {
   // How far each row is to the right of the one above, or `unrelated`. See parts/shifts.stet.
   shifts: List<u8>,
 }
-  tested claim are_offsets(@offsets, @shape.rows, @columns.size)
-  tested claim every column in @columns { column < @shape.columns }
-  tested claim every row in 0..@shape.rows { increases(@columns, @offsets[row], @offsets[row + 1]) }
-  tested claim are_shifts(@shifts, @offsets, @columns)
+  claim is_pattern(@shape, @offsets, @columns)
+  claim are_shifts(@shifts, @offsets, @columns)
 
 Pattern is Equal
 
 // The pattern is frozen so that a plan can share it with every matrix that it fills.
 pub type Matrix<T: Owned> { pattern: Frozen<Pattern>, slot_values: List<T> }
-  tested claim @slot_values.size == @pattern.columns.size
+  claim @slot_values.size == @pattern.columns.size
 
 Matrix is Equal
 
@@ -91,7 +91,7 @@ pub fn Matrix.values(self) -> [T] { @slot_values }
 // Returns none if the matrix has no such row.
 pub fn Matrix.row(self, row: Int) -> Row<T>? {
   claim (result is not none) == (0 <= row < @shape().rows)
-  claim if @is_well_formed() and result is some(found) {
+  claim if result is some(found) {
     increases(found.columns, 0, found.columns.size)
       and found.values.size == found.columns.size
       and (every i, column in found.columns {
@@ -110,7 +110,7 @@ pub fn Matrix.row(self, row: Int) -> Row<T>? {
 
 // Returns none if there's no entry at the position, as for any that's outside the matrix.
 pub fn Matrix.get(self, row: Int, column: Int) -> read T? {
-  claim if @is_well_formed() { identical(result, @entry(row, column)) }
+  claim identical(result, @entry(row, column))
 
   @slot_values[try @pattern.find(row, column)]
 }
@@ -118,11 +118,9 @@ pub fn Matrix.get(self, row: Int, column: Int) -> read T? {
 // Lists the entries by row, and then by column.
 pub fn Matrix.triples<T: Owned + Copy>(self) -> List<Triple<T>> {
   claim result.size == @entry_count()
-  claim if @is_well_formed() {
-    every slot, triple in result {
-      @pattern.slot_at(triple.row, triple.column) == slot
-        and identical(triple.value, @slot_values[slot])
-    }
+  claim every slot, triple in result {
+    @pattern.slot_at(triple.row, triple.column) == slot
+      and identical(triple.value, @slot_values[slot])
   }
 
   rows = @pattern.slot_rows()
@@ -137,9 +135,7 @@ inline fn Pattern.row_columns(self, row: Int) -> [Size] {
 
 // Returns the slot of the entry at a position.
 fn Pattern.find(self, row: Int, column: Int) -> Int? {
-  claim if @is_well_formed() {
-    (result else no_slot) == @slot_at(row, column) and result != no_slot
-  }
+  claim (result else no_slot) == @slot_at(row, column) and result != no_slot
 
   if not (0 <= row < @shape.rows) { return none }
   slot = @first_slot_from(row, column)
@@ -149,9 +145,9 @@ fn Pattern.find(self, row: Int, column: Int) -> Int? {
 // Returns the row's first slot that's at or after a column, or else the end of the row.
 fn Pattern.first_slot_from(self, row: Int, column: Int) -> Int {
   require 0 <= row < @shape.rows
-  claim if @is_well_formed() { @offsets[row] <= result <= @offsets[row + 1] }
-  claim if @is_well_formed() {
-    every slot in @offsets[row]..@offsets[row + 1] { (slot < result) == (@columns[slot] < column) }
+  claim @offsets[row] <= result <= @offsets[row + 1]
+  claim every slot in @offsets[row]..@offsets[row + 1] {
+    (slot < result) == (@columns[slot] < column)
   }
 
   start = @offsets[row]
@@ -160,15 +156,12 @@ fn Pattern.first_slot_from(self, row: Int, column: Int) -> Int {
 
 // Returns the row of each slot.
 fn Pattern.slot_rows(self) -> List<Size> {
-  claim if @is_well_formed() { result.size == @columns.size }
-  claim if @is_well_formed() {
-    every slot, row in result { @row_has_slot(row, slot) }
-  }
+  claim result.size == @columns.size and every slot, row in result { @row_has_slot(row, slot) }
 
   var rows = List<Size>()
   rows.reserve_exact(@columns.size)
   for row in 0..@shape.rows {
-    invariant if @is_well_formed() { rows.size == @offsets[row] }
+    invariant rows.size == @offsets[row]
 
     rows.grow_to(@offsets[row + 1], row)
   }
@@ -179,20 +172,18 @@ fn Pattern.slot_rows(self) -> List<Size> {
 // The value at a position, as found by searching all of its row in the flat lists.
 pub spec fn Matrix.entry(self, row: Int, column: Int) -> T? {
   slot = @pattern.slot_at(row, column)
-  if 0 <= slot < @slot_values.size { @slot_values[slot] } else { none }
+  if slot == no_slot { none } else { @slot_values[slot] }
 }
 
 spec fn Pattern.slot_at(self, row: Int, column: Int) -> Int {
   opaque
 
   claim result == no_slot or (@row_has_slot(row, result) and @columns[result] == column)
-  claim if @is_well_formed() {
-    every slot in 0..@columns.size {
-      if @row_has_slot(row, slot) and @columns[slot] == column { result == slot }
-    }
+  claim every slot in 0..@columns.size {
+    if @row_has_slot(row, slot) and @columns[slot] == column { result == slot }
   }
 
-  if 0 <= row < min(@shape.rows, @offsets.size - 1) and @offsets[row + 1] <= @columns.size {
+  if 0 <= row < @shape.rows {
     search(@columns, @offsets[row], @offsets[row + 1], column)
   } else {
     no_slot
@@ -216,18 +207,28 @@ spec fn search(columns: [Size], start: Int, end: Int, column: Int) -> Int {
 }
 
 spec fn Pattern.row_has_slot(self, row: Int, slot: Int) -> Bool {
-  0 <= row < min(@shape.rows, @offsets.size - 1)
-    and @offsets[row] <= slot < @offsets[row + 1] <= @columns.size
+  0 <= row < @shape.rows and @offsets[row] <= slot < @offsets[row + 1]
 }
 
-// Every matrix is, but that's only tested, so a proof has to ask for it.
+// The row that a slot is in.
+spec fn row_of(offsets: [Size], slot: Int) -> Int {
+  opaque
+
+  claim if offsets.size > 0 and offsets[0] <= slot < offsets[offsets.size - 1] {
+    0 <= result < offsets.size - 1 and offsets[result] <= slot < offsets[result + 1]
+  }
+
+  (offsets.find_where(offset => offset > slot) else 0) - 1
+}
+
+// Every matrix is, so a proof needn't ask for it.
 pub spec fn Matrix.is_well_formed(self) -> Bool {
-  @pattern.is_well_formed() and @slot_values.size == @pattern.columns.size
+  claim result
+
+  is_pattern(@shape(), @offsets(), @columns()) and @values().size == @columns().size
 }
 
-spec fn Pattern.is_well_formed(self) -> Bool { is_pattern(@shape, @offsets, @columns) }
-
-// The lists meet the first three claims on a Pattern.
+// The offsets divide the columns into rows, whose columns strictly increase inside the shape.
 spec fn is_pattern(shape: Shape, offsets: [Size], columns: [Size]) -> Bool {
   are_offsets(offsets, shape.rows, columns.size)
     and (every column in columns { column < shape.columns })

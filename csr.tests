@@ -37,7 +37,7 @@ test "the claims on assembly hold" (rows: Extent, columns: Extent, spots: Spots,
 test "a staged plan for no triples refills on all cores" {
   positions = Buckets<Int>.new(0, [])
   stages = Stages.new(positions, Slots.new(positions))
-  expect stages.refill_in_parallel(List<Triple<Int>>(), plus).is_empty()
+  expect stages.refill_in_parallel(List<Triple<Int>>(), plus) is some(values) and values.is_empty()
 }
 
 test "the claims on transposing hold" (rows: Extent, columns: Extent, spots: Spots) {

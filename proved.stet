@@ -11,11 +11,12 @@ pub fn refilling_equals_assembling(
   given: [Triple<Int>],
   add: fn(Int, Int) -> Int,
 ) -> Bool {
-  tested claim result
+  claim result
 
   plan = Plan.new(shape, planned) catch _ { return true }
   refilled = plan.refill(given, add) catch _ { return not have_same_positions(planned, given) }
   assembled = Matrix.assemble(shape, given, add) catch _ { return false }
+  proof csr.entries_decide_a_matrix(refilled, assembled)
   have_same_positions(planned, given) and refilled == assembled
 }
 

@@ -368,6 +368,7 @@ pub spec fn SortedBucket.is_for(self, positions: Buckets<W>, bucket: Int) -> Boo
       and @model.columns.size == @columns.size
       and @model.firsts.size == @columns.size
       and @model.slots.size == @targets.size
+      and every batch, start in @batch_starts { start.unpack() == positions.arrived(bucket, batch) }
   }
 
   top = positions.tops[bucket]

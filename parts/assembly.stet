@@ -29,8 +29,7 @@ PlanMismatch is Shown {
 // Remembers where each triple in a list goes, so that new values can be assembled without sorting.
 // It holds no values, so one plan serves any value type and any addition.
 pub type Plan { pattern: Frozen<Pattern>, triple_count: Size, routing: Routing }
-  tested claim are_routes(@routing.listed(), @triple_count, @pattern)
-  tested claim @routing.is_sized_for(@triple_count, @pattern.columns.size)
+  claim @routing.model().slots.size == @triple_count and @pattern.has_slots_of(@routing.model())
 
 type Routing = narrow(Router<i32>) | wide(Router<Int>)
 
@@ -48,36 +47,31 @@ pub fn Matrix.assemble<T: Owned + Copy, E>(
     fails == any triple in triples { is_outside(triple, shape) }
   }
 
-  tested claim if E is nothing and succeeds {
+  claim if E is nothing and succeeds {
     result.shape() == shape and is_assembled(result, triples, add)
   }
 
   plan = Plan.new(shape, triples)
-  plan.with_values(match plan.routing {
+  matrix = plan.with_values(match plan.routing {
     :narrow(router) => router.fill(triples, add)
     :wide(router) => router.fill(triples, add)
   })
+
+  proof if E is nothing { sums_are_entries(matrix, plan.routing.model(), triples, add) }
+  matrix
 }
 
 // Makes a plan for the triples' positions. Their values are ignored.
 pub fn Plan.new<T>(shape: Shape, triples: [Triple<T>]) -> Plan fails TripleOutside {
   claim fails == any triple in triples { is_outside(triple, shape) }
-  tested claim if succeeds { result.pattern.shape == shape and result.is_for(triples) }
+  claim if succeeds { result.pattern.shape == shape and result.is_for(triples) }
 
   if buckets.fits_i32(shape.rows, shape.columns, triples.size) {
-    Plan.sorting<i32>(
-      shape,
-      triples.size,
-      Routing.narrow,
-      (inside, edit all) => copy_positions(inside, triples, 0, edit all),
-    )
+    (pattern, router) = sort_positions(shape, positions_of<T, i32>(shape, triples))
+    Plan { pattern, triple_count: triples.size, routing: :narrow(router) }
   } else {
-    Plan.sorting<Int>(
-      shape,
-      triples.size,
-      Routing.wide,
-      (inside, edit all) => copy_positions(inside, triples, 0, edit all),
-    )
+    (pattern, router) = sort_positions(shape, positions_of<T, Int>(shape, triples))
+    Plan { pattern, triple_count: triples.size, routing: :wide(router) }
   }
 }
 
@@ -89,16 +83,19 @@ pub fn Plan.refill<T: Owned + Copy, E>(
   triples: [Triple<T>],
   add: fn(T, T) -> T fails E,
 ) -> Matrix<T> fails PlanMismatch | E {
-  tested claim if E is nothing { succeeds == @is_for(triples) }
-  tested claim if E is nothing and succeeds {
+  claim if E is nothing { succeeds == @is_for(triples) }
+  claim if E is nothing and succeeds {
     result.shape() == @pattern.shape and is_assembled(result, triples, add)
   }
 
   @check_count(triples.size)
-  @with_values(match @routing {
+  matrix = @with_values(match @routing {
     :narrow(router) => router.refill(triples, add)
     :wide(router) => router.refill(triples, add)
   })
+
+  proof if E is nothing { sums_are_entries(matrix, @routing.model(), triples, add) }
+  matrix
 }
 
 fn Plan.with_values<T: Owned>(self, take slot_values: List<T>) -> Matrix<T> {
@@ -114,6 +111,16 @@ fn Plan.check_count(self, given: Size) fails PlanMismatch {
 // How many triples ahead to prefetch, as the processor doesn't look far enough by itself.
 const triples_ahead = 256
 
+fn positions_of<T, W: Word>(shape: Shape, triples: [Triple<T>]) -> List<Position<W>>
+    fails TripleOutside {
+  claim fails == any triple in triples { is_outside(triple, shape) }
+  claim if succeeds { are_positions(result, triples) }
+
+  var positions = List.filled(triples.size, Position { row: W.pack(0), column: W.pack(0) })
+  copy_positions(shape, triples, 0, edit positions)
+  positions
+}
+
 // Fills `positions` from the triples at `first` and after.
 fn copy_positions<T, W: Word>(
   shape: Shape,
@@ -121,32 +128,53 @@ fn copy_positions<T, W: Word>(
   first: Int,
   edit positions: [Position<W>],
 ) fails TripleOutside {
+  require 0 <= first <= triples.size - positions.size
+  claim succeeds
+    == every index in first..first + positions.size { not is_outside(triples[index], shape) }
+  claim if succeeds {
+    every at, position in positions { is_at(triples[first + at], position) }
+  }
+
   for at, Triple { row, column, .. } in triples[first..first + positions.size] {
+    invariant every index in first..first + at { not is_outside(triples[index], shape) }
+    invariant every done in 0..at { is_at(triples[first + done], positions[done]) }
+
     triples.prefetch(first + at + triples_ahead)
     if not shape.has(row, column) { fail TripleOutside { index: first + at, row, column, shape } }
     positions[at] = Position { row: W.pack(row), column: W.pack(column) }
   }
 }
 
-// `copy_all` fills in the triples' positions, or fails if one is outside the shape that it gets.
-fn Plan.sorting<W: Word>(
+fn sort_positions<W: Word>(
   shape: Shape,
-  triple_count: Size,
-  routing_of: fn(take Router<W>) -> Routing,
-  copy_all: fn(Shape, edit [Position<W>]) fails TripleOutside,
-) -> Plan fails TripleOutside {
-  var given = List.filled(triple_count, Position { row: W.pack(0), column: W.pack(0) })
-  copy_all(shape, edit given)
+  take given: List<Position<W>>,
+) -> (Frozen<Pattern>, Router<W>) {
+  proved require every position in given {
+    shape.has(position.row.unpack(), position.column.unpack())
+  }
+
+  claim result.0.shape == shape and result.0.has_slots_of(result.1.model())
+  claim result.1.model().is_valid() and slots.has_positions(result.1.model(), old given)
+
   positions = Buckets.new(shape.rows, given)
   sorted = Slots.new(positions)
   offsets = sorted.offsets(positions)
-  routing = routing_of(Router.new(positions, sorted))
+  router = Router.new(positions, sorted)
   columns = sorted.columns()
-  pattern = Pattern { shape, shifts: row_shifts(offsets, columns), offsets, columns }
-  Plan { pattern: Frozen.of(pattern), triple_count, routing }
+  prove every slot, first in sorted.model.firsts {
+    0 <= sorted.model.rows[slot] < shape.rows and sorted.model.columns[slot] < shape.columns
+  } by {
+    prove sorted.model.rows[slot] == (old given)[first].row.unpack()
+  }
+
+  proof slots_make_a_pattern(sorted.model, shape, offsets, columns)
+  (Frozen.of(Pattern { shape, shifts: row_shifts(offsets, columns), offsets, columns }), router)
 }
 
 fn Router.new(take positions: Buckets<W>, sorted: Slots<W>) -> Router<W> {
+  proved require is_sorted(positions, sorted)
+  claim identical(result.model(), sorted.model)
+
   has_few_repeats = sorted.count() > positions.cells.size / 4 * 3
   if has_few_repeats and positions.are_scattered() {
     :staged(Stages.new(positions, sorted))
@@ -161,6 +189,10 @@ fn Router.fill<W: Word, T: Owned + Copy, E>(
   triples: [Triple<T>],
   add: fn(T, T) -> T fails E,
 ) -> List<T> fails E {
+  proved require has_triples(@model(), triples)
+  claim if succeeds { result.size == @model().rows.size }
+  claim if E is nothing and succeeds { are_sums(result, @model(), triples, add) }
+
   match self {
     :direct(routes) => routes.fill(triples, add)
     :staged(stages) => {
@@ -175,6 +207,15 @@ fn Router.refill<W: Word, T: Owned + Copy, E>(
   triples: [Triple<T>],
   add: fn(T, T) -> T fails E,
 ) -> List<T> fails PlanMismatch | E {
+  proved require triples.size == @model().slots.size
+  claim if succeeds {
+    has_triples(@model(), triples) and result.size == @model().rows.size
+  }
+
+  claim if E is nothing and has_triples(@model(), triples) {
+    succeeds and are_sums(result, @model(), triples, add)
+  }
+
   match self {
     :direct(routes) => {
       routes.check(triples)
@@ -191,43 +232,21 @@ pub spec fn is_outside<T>(triple: Triple<T>, shape: Shape) -> Bool {
 
 // The triples have exactly the positions that the plan was made for, in the same order.
 pub spec fn Plan.is_for<T>(self, triples: [Triple<T>]) -> Bool {
-  routes = @routing.listed()
-  triples.size == routes.size and every i, triple in triples {
-    triple.row == routes[i].row and triple.column == routes[i].column
-  }
+  has_triples(@routing.model(), triples)
 }
 
-// The route of each triple, in the order given.
-spec fn Routing.listed(self) -> List<Route<Int>> {
+spec fn Routing.model(self) -> Slotting {
   match self {
-    :narrow(:direct(routes)) => routes.listed()
-    :narrow(:staged(stages)) => stages.listed()
-    :wide(:direct(routes)) => routes.listed()
-    :wide(:staged(stages)) => stages.listed()
+    :narrow(router) => router.model()
+    :wide(router) => router.model()
   }
 }
 
-// What a router keeps beside its routes agrees with them, and with these counts.
-spec fn Routing.is_sized_for(self, triple_count: Size, slot_count: Size) -> Bool {
+spec fn Router.model(self) -> Slotting {
   match self {
-    :narrow(:direct(routes)) => routes.is_sized_for(triple_count, slot_count)
-    :narrow(:staged(stages)) => stages.is_sized_for(triple_count, slot_count)
-    :wide(:direct(routes)) => routes.is_sized_for(triple_count, slot_count)
-    :wide(:staged(stages)) => stages.is_sized_for(triple_count, slot_count)
+    :direct(routes) => routes.model
+    :staged(stages) => stages.model
   }
-}
-
-// Each triple goes to the slot at its position. The first to get there starts it, and none is left
-// empty.
-spec fn are_routes(routes: [Route<Int>], count: Int, pattern: Pattern) -> Bool {
-  routes.size == count
-    and routes.count(route => not is_repeat(route.target)) == pattern.columns.size
-    and every index, route in routes {
-      slot = slot_of(route.target)
-      slot >= 0
-        and pattern.slot_at(route.row, route.column) == slot
-        and is_repeat(route.target) == routes[..index].any(other => slot_of(other.target) == slot)
-    }
 }
 
 // At every position, the matrix has just what the triples there combine to.

@@ -7,7 +7,10 @@
 
 part of csr
 
-type Routes<W: Word> { batches: List<BatchRoutes<W>>, triple_count: Size, slot_count: Size }
+type Routes<W: Word> { batches: List<BatchRoutes<W>>, slot_count: Size, model: ProofOnly<Slotting> }
+  claim @model.is_valid() and @slot_count == @model.rows.size
+  claim @batches.size == @model.slots.size.ceil_div(batch_size)
+  claim every batch, routes in @batches { routes.is_batch_of(@model, batch) }
 
 // A triple's position, and its `slots.target`.
 data Route<W: Word> { row: W, column: W, target: W }
@@ -27,58 +30,135 @@ type BatchRoutes<W: Word> {
 }
 
 fn Routes.new(positions: Buckets<W>, sorted: Slots<W>) -> Routes<W> {
-  batches = spread.filled_by(positions.batch_count(), positions.cells.size, batch => {
-    BatchRoutes.of(routes_in_batch(positions, sorted, batch))
-  })
+  proved require is_sorted(positions, sorted)
+  claim identical(result.model, sorted.model)
 
-  Routes { batches, triple_count: positions.cells.size, slot_count: sorted.count() }
+  batches = spread.filled_by(
+    positions.batch_count(),
+    positions.cells.size,
+    batch => BatchRoutes.new(positions, sorted, batch),
+  )
+  Routes { batches, slot_count: sorted.count(), model: sorted.model }
+}
+
+fn BatchRoutes.new(positions: Buckets<W>, sorted: Slots<W>, batch: Int) -> BatchRoutes<W> {
+  proved require is_sorted(positions, sorted), 0 <= batch < positions.batch_count()
+  claim result.is_batch_of(sorted.model, batch)
+
+  all = routes_in_batch(positions, sorted, batch)
+  (first_slot, last_slot) = slot_range(all)
+  spec first = batch * batch_size
+  prove every index in first..first + all.size {
+    slot_of(all[index - first].target.unpack()) == sorted.model.slots[index]
+  }
+
+  (blocks, routes) = compress(all)
+  BatchRoutes { blocks, routes, first_slot, last_slot }
 }
 
 fn routes_in_batch<W: Word>(positions: Buckets<W>, sorted: Slots<W>, batch: Int) -> List<Route<W>> {
+  spec top = batch * batch_size
+  proved require is_sorted(positions, sorted), 0 <= batch < positions.batch_count()
+  claim result.size == min(batch_size, positions.cells.size - top)
+  claim every at, route in result { route.is_for(sorted.model, top + at) }
+
   zero = W.pack(0)
   size = positions.cells.chunk_up_to(batch, batch_size).size
   var routes = List.filled(size, Route { row: zero, column: zero, target: zero })
   for index, bucket in sorted.buckets {
+    invariant every origin, route in routes {
+      positions.keys[top + origin] >= index or route.is_for(sorted.model, top + origin)
+    }
+
     (start, end) = positions.segment(batch, index)
+
     if start == end { continue }
 
     first = slots.target(sorted.starts[index], false)
     targets = bucket.targets[bucket.batch_starts[batch].unpack()..][..end - start]
     origins = positions.origins[start..end]
     for at, Position { row, column } in positions.cells[start..end] {
-      routes[origins[at]] = Route { row, column, target: W.pack(first + targets[at].unpack()) }
+      invariant every origin, route in routes {
+        if positions.keys[top + origin] < index
+            or start <= positions.cell_of(top + origin) < start + at {
+          route.is_for(sorted.model, top + origin)
+        }
+      }
+
+      route = Route { row, column, target: W.pack(first + targets[at].unpack()) }
+      prove route.is_for(sorted.model, top + origins[at]) by {
+        prove positions.index_of(start + at) == top + origins[at]
+        cell_is_routed(positions, sorted, index, positions.arrived(index, batch) + at, start + at)
+      }
+
+      routes[origins[at]] = route
     }
   }
 
   routes
 }
 
-// How many of the latest distinct blocks a new one is compared with.
-const blocks_remembered = 16
+fn slot_range<W: Word>(routes: [Route<W>]) -> (Int, Int) {
+  claim every route in routes { result.0 <= slot_of(route.target.unpack()) <= result.1 }
 
-fn BatchRoutes.of(take routes: List<Route<W>>) -> BatchRoutes<W> {
   var low = Int.max_value(), high = 0
-  for route in routes {
+  for at, route in routes {
+    invariant every done in 0..at { low <= routes[done].target.unpack() <= high }
+
     (low, high) = (min(low, route.target.unpack()), max(high, route.target.unpack()))
   }
 
+  (slot_of(low), slot_of(high))
+}
+
+// How many of the latest distinct blocks a new one is compared with.
+const blocks_remembered = 16
+
+// Returns the blocks, and the routes that they share.
+fn compress<W: Word>(routes: [Route<W>]) -> (List<Block<W>>, List<Route<W>>) {
+  claim result.0.size == routes.size.ceil_div(block_size)
+  claim every at, route in routes {
+    result.0[at / block_size].gives(result.1, at % block_size, route)
+  }
+
   var blocks = List<Block<W>>(), kept = List<Route<W>>(), start = 0
+  var spare = [Route { row: W.pack(0), column: W.pack(0), target: W.pack(0) }; block_size]
   blocks.reserve_exact(routes.size.ceil_div(block_size))
   for index in 0..routes.size.ceil_div(block_size) {
-    edit block = routes.chunk_up_to(index, block_size)
-    base = Route { ..block[0], target: W.pack(block[0].target.unpack() & ~1) }
-    for edit route in block { route = route.minus(base) }
-
-    if not kept[start..].starts_with(block) {
-      start = find_block(kept, block) else kept.size
-      if start == kept.size { kept.extend(block) }
+    invariant blocks.size == index and 0 <= start <= kept.size <= index * block_size
+    invariant every at in 0..min(index * block_size, routes.size) {
+      blocks[at / block_size].gives(kept, at % block_size, routes[at])
     }
 
+    whole = routes.chunk_up_to(index, block_size)
+    base = Route { ..whole[0], target: W.pack(whole[0].target.unpack() & ~1) }
+    subtract(whole, base, edit spare[..whole.size])
+    start = keep_block(edit kept, spare[..whole.size], start)
     blocks.push(Block { base, start: u16(start) })
   }
 
   kept.shrink_to_fit()
-  BatchRoutes { blocks, routes: kept, first_slot: slot_of(low), last_slot: slot_of(high) }
+  (blocks, kept)
+}
+
+inline fn subtract<W: Word>(routes: [Route<W>], base: Route<W>, edit block: [Route<W>]) {
+  require block.size == routes.size
+  claim every at, route in routes { block[at].leads_to(base, route) }
+
+  for at, route in routes { block[at] = route.minus(base) }
+}
+
+// Returns where the block starts in `kept`, adding it if it's new. It's likeliest to be at `guess`.
+inline fn keep_block<W: Word>(edit kept: List<Route<W>>, block: [Route<W>], guess: Int) -> Int {
+  require 0 <= guess <= kept.size
+  claim (old kept).is_prefix_of(kept) and kept.size <= old kept.size + block.size
+  claim 0 <= result <= kept.size - block.size
+    and every at, route in block { kept[result + at] == route }
+
+  if kept[guess..].starts_with(block) { return guess }
+  if find_block(kept, block) is some(start) { return start }
+  kept.extend(block)
+  kept.size - block.size
 }
 
 inline fn Route.minus(self, base: Route<W>) -> Route<W> {
@@ -98,6 +178,8 @@ inline fn Route.plus(self, base: Route<W>) -> Route<Int> {
 }
 
 fn find_block<W: Word>(kept: [Route<W>], block: [Route<W>]) -> Int? {
+  claim if result is some(start) { 0 <= start <= kept.size and kept[start..].starts_with(block) }
+
   for start in max(kept.size - blocks_remembered * block_size, 0)..kept.size by block_size {
     if kept[start..].starts_with(block) { return start }
   }
@@ -105,36 +187,57 @@ fn find_block<W: Word>(kept: [Route<W>], block: [Route<W>]) -> Int? {
   none
 }
 
-// Calls `visit` with the index of each of a batch's triples, the triple, and the row, the column
-// and the target that were planned for it.
-inline fn Routes.each_in_batch<W: Word, T, E>(
-  self,
-  batch: Int,
-  triples: [Triple<T>],
-  visit: fn(Int, Triple<T>, Route<Int>) fails E,
-) fails E {
-  all_routes = @batches[batch].routes[..]
-  for number, Block { base, start } in @batches[batch].blocks {
-    first = batch * batch_size + number * block_size
-    given = triples[first..min(first + block_size, triples.size)]
-    routes = all_routes[start..start + given.size]
-    for at, triple in given {
+// The routes of a block's triples, from the one at `first` on. Each is added to `base`.
+type Leg<W: Word> { first: Size, base: Route<W>, routes: [Route<W>] }
+
+inline fn Routes.leg(self, batch: Int, block: Int, triple_count: Size) -> Leg<W> {
+  proved require 0 <= batch < @batches.size, 0 <= block < @batches[batch].blocks.size
+  proved require triple_count == @model.slots.size
+  claim result.first == batch * batch_size + block * block_size
+  claim result.routes.size == min(block_size, triple_count - result.first) and result.is_for(@model)
+
+  Block { base, start } = @batches[batch].blocks[block]
+  first = batch * batch_size + block * block_size
+  size = min(block_size, triple_count - first)
+  proof block_is_routed(@batches[batch], @model, batch, block)
+  Leg { first, base, routes: @batches[batch].routes[start..start + size] }
+}
+
+fn Routes.check<W: Word, T>(self, triples: [Triple<T>]) fails PlanMismatch {
+  proved require triples.size == @model.slots.size
+  claim succeeds == has_triples(@model, triples)
+
+  for batch in 0..@batches.size {
+    invariant are_in_place(@model, triples, 0, batch * batch_size)
+
+    @check_batch(batch, triples)
+  }
+}
+
+fn Routes.check_batch<W: Word, T>(self, batch: Int, triples: [Triple<T>]) fails PlanMismatch {
+  proved require triples.size == @model.slots.size, 0 <= batch < @batches.size
+  claim succeeds == are_in_place(@model, triples, batch * batch_size, (batch + 1) * batch_size)
+
+  for block in 0..@batches[batch].blocks.size {
+    invariant are_in_place(
+      @model,
+      triples,
+      batch * batch_size,
+      batch * batch_size + block * block_size,
+    )
+
+    Leg { first, base, routes } = @leg(batch, block, triples.size)
+    for at, triple in triples[first..first + routes.size] {
+      invariant are_in_place(@model, triples, batch * batch_size, first + at)
+
       triples.prefetch(first + at + triples_ahead)
-      visit(first + at, triple, routes[at].plus(base))
+      if has_moved(triple, routes[at].plus(base)) { fail :moved(first + at) }
     }
   }
 }
 
-fn Routes.check<W: Word, T>(self, triples: [Triple<T>]) fails PlanMismatch {
-  for batch in 0..@batches.size { @check_batch(batch, triples) }
-}
-
-fn Routes.check_batch<W: Word, T>(self, batch: Int, triples: [Triple<T>]) fails PlanMismatch {
-  @each_in_batch(batch, triples, check_position)
-}
-
-inline fn check_position<T>(index: Int, triple: Triple<T>, route: Route<Int>) fails PlanMismatch {
-  if triple.row != route.row or triple.column != route.column { fail :moved(index) }
+inline fn has_moved<T>(triple: Triple<T>, route: Route<Int>) -> Bool {
+  triple.row != route.row or triple.column != route.column
 }
 
 // Starting each slot from its first triple means that T needs no zero.
@@ -143,12 +246,42 @@ fn Routes.fill<W: Word, T: Owned + Copy, E>(
   triples: [Triple<T>],
   add: fn(T, T) -> T fails E,
 ) -> List<T> fails E {
+  proved require triples.size == @model.slots.size
+  claim if succeeds { result.size == @slot_count }
+  claim if E is nothing and succeeds { are_sums(result, @model, triples, add) }
+
+  prove @slot_count == 0 or @model.firsts[0] < triples.size
   placeholder = triples.first() else return []
   var values = List.filled(@slot_count, placeholder.value)
   for batch in 0..@batches.size {
-    @each_in_batch(batch, triples, (_, triple, route) => {
-      put(edit values[slot_of(route.target)], triple.value, is_repeat(route.target), add)
-    })
+    invariant if E is nothing {
+      are_partial_sums(values, 0, @model, triples, min(batch * batch_size, triples.size), add)
+    }
+
+    for block in 0..@batches[batch].blocks.size {
+      invariant if E is nothing {
+        are_partial_sums(
+          values,
+          0,
+          @model,
+          triples,
+          min(batch * batch_size + block * block_size, triples.size),
+          add,
+        )
+      }
+
+      Leg { first, base, routes } = @leg(batch, block, triples.size)
+      for at, triple in triples[first..first + routes.size] {
+        invariant if E is nothing {
+          are_partial_sums(values, 0, @model, triples, first + at, add)
+        }
+
+        triples.prefetch(first + at + triples_ahead)
+        target = base.target.unpack() + routes[at].target.unpack()
+        proof target_has_both(@model, first + at, target)
+        put(edit values[slot_of(target)], triple.value, is_repeat(target), add)
+      }
+    }
   }
 
   values
@@ -163,29 +296,48 @@ inline fn put<T: Owned + Copy, E>(
   if is_added { sum = add(sum, value) } else { sum = value }
 }
 
-spec fn Routes.listed(self) -> List<Route<Int>> {
-  routes = @batches.flat_map(batch => batch.blocks.flat_map(block => batch.listed(block)))
-  routes.first_items(@triple_count).list()
+spec fn Route.is_for(self, model: Slotting, index: Int) -> Bool {
+  @row.unpack() == model.row_of(index)
+    and @column.unpack() == model.column_of(index)
+    and @target.unpack() == model.target_of(index)
 }
 
-spec fn BatchRoutes.listed(self, block: Block<W>) -> List<Route<Int>> {
-  routes = @routes.slice(block.start, @routes.size) else return []
-  routes.first_items(block_size).map(route => route.plus(block.base))
+// Added to `base`, this is the route of the triple at `index`.
+spec fn Route.is_from(self, base: Route<W>, model: Slotting, index: Int) -> Bool {
+  base.row.unpack() + @row.unpack() == model.row_of(index)
+    and base.column.unpack() + @column.unpack() == model.column_of(index)
+    and base.target.unpack() + @target.unpack() == model.target_of(index)
 }
 
-spec fn Routes.is_sized_for(self, triple_count: Size, slot_count: Size) -> Bool {
-  @triple_count == triple_count
-    and @slot_count == slot_count
-    and @batches.size == triple_count.ceil_div(batch_size)
-    and every index, batch in @batches {
-      batch.is_sized_for(min(triple_count - index * batch_size, batch_size))
-    }
+spec fn Route.leads_to(self, base: Route<W>, whole: Route<W>) -> Bool {
+  base.row.unpack() + @row.unpack() == whole.row.unpack()
+    and base.column.unpack() + @column.unpack() == whole.column.unpack()
+    and base.target.unpack() + @target.unpack() == whole.target.unpack()
 }
 
-spec fn BatchRoutes.is_sized_for(self, triple_count: Int) -> Bool {
-  routes = @blocks.flat_map(block => @listed(block))
-  reached = routes.first_items(max(triple_count, 0)).map(route => slot_of(route.target))
-  @blocks.size == triple_count.ceil_div(block_size)
-    and reached.min() == @first_slot
-    and reached.max() == @last_slot
+spec fn Block.gives(self, kept: [Route<W>], at: Int, route: Route<W>) -> Bool {
+  0 <= @start + at < kept.size and kept[@start + at].leads_to(@base, route)
+}
+
+spec fn Leg.is_for(self, model: Slotting) -> Bool {
+  every at, route in @routes { route.is_from(@base, model, @first + at) }
+}
+
+spec fn BatchRoutes.is_batch_of(self, model: Slotting, batch: Int) -> Bool {
+  opaque
+
+  require batch >= 0
+  claim if result {
+    @blocks.size == min(batch_size, model.slots.size - batch * batch_size).ceil_div(block_size)
+  }
+
+  first = batch * batch_size
+  size = min(batch_size, model.slots.size - first)
+  @blocks.size == size.ceil_div(block_size) and every index in first..first + size {
+    block = @blocks[(index - first) / block_size]
+    at = block.start + (index - first) % block_size
+    @first_slot <= model.slots[index] <= @last_slot
+      and at < @routes.size
+      and @routes[at].is_from(block.base, model, index)
+  }
 }

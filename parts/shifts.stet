@@ -8,6 +8,9 @@ part of csr
 const unrelated: u8 = 255
 
 fn row_shifts(offsets: [Size], columns: [Size]) -> List<u8> {
+  proved require are_offsets(offsets, offsets.size - 1, columns.size)
+  claim are_shifts(result, offsets, columns)
+
   spread.filled_by(
     offsets.size - 1,
     offsets.size + columns.size,
@@ -17,24 +20,47 @@ fn row_shifts(offsets: [Size], columns: [Size]) -> List<u8> {
 
 // As `row_shifts`, given `hints` that have some of them already. The others are `unrelated` there.
 fn remaining_shifts(offsets: [Size], columns: [Size], hints: [u8]) -> List<u8> {
-  spread.filled_by(hints.size, offsets.size + columns.size, row => {
-    is_known = hints[row] != unrelated and offsets[row] < offsets[row + 1]
-    if is_known { hints[row] } else { shift_of(offsets, columns, row) }
-  })
+  proved require are_offsets(offsets, hints.size, columns.size), are_hints(hints, offsets, columns)
+  claim are_shifts(result, offsets, columns)
+
+  spread.filled_by(
+    hints.size,
+    offsets.size + columns.size,
+    row => hinted_shift(offsets, columns, row, hints[row]),
+  )
+}
+
+inline fn hinted_shift(offsets: [Size], columns: [Size], row: Int, hint: u8) -> u8 {
+  proved require are_offsets(offsets, offsets.size - 1, columns.size), 0 <= row < offsets.size - 1
+  proved require hint == unrelated or is_shifted(offsets, columns, row, hint)
+  claim result == row_shift(offsets, columns, row)
+
+  is_known = hint != unrelated and offsets[row] < offsets[row + 1]
+  if is_known { hint } else { shift_of(offsets, columns, row) }
 }
 
 inline fn shift_of(offsets: [Size], columns: [Size], row: Int) -> u8 {
+  proved require are_offsets(offsets, offsets.size - 1, columns.size), 0 <= row < offsets.size - 1
+  claim result == row_shift(offsets, columns, row)
+
   if row == 0 { return unrelated }
   shift_between(columns[offsets[row - 1]..offsets[row]], columns[offsets[row]..offsets[row + 1]])
 }
 
 inline fn shift_between(above: [Size], below: [Size]) -> u8 {
+  claim result == distance_between(above, below)
+
   if below.is_empty() or below.size != above.size { return unrelated }
   shift = below[0] - above[0]
   if not (0 <= shift < unrelated) { return unrelated }
 
   var differences = 0
-  for at, column in below { differences |= (column - above[at]) ^ shift }
+  for at, column in below {
+    invariant (differences == 0) == every done in 0..at { below[done] == above[done] + shift }
+
+    differences |= (column - above[at]) ^ shift
+  }
+
   if differences == 0 { u8(shift) } else { unrelated }
 }
 
@@ -91,19 +117,44 @@ inline fn move_columns(from: [Size], distance: Int, edit to: [Size]) {
 
 // Each row's shift says just how it relates to the row above.
 spec fn are_shifts(shifts: [u8], offsets: [Size], columns: [Size]) -> Bool {
-  shifts.size == offsets.size - 1 and every row, shift in shifts {
-    if shift == unrelated {
-      not any other in 0..unrelated { is_shifted(offsets, columns, row, other) }
-    } else {
-      is_shifted(offsets, columns, row, shift)
-    }
-  }
+  shifts.size == offsets.size - 1
+    and every row, shift in shifts { shift == row_shift(offsets, columns, row) }
+}
+
+// A hint may be missing, or be for an empty row, but it's never wrong.
+spec fn are_hints(hints: [u8], offsets: [Size], columns: [Size]) -> Bool {
+  every row, hint in hints { hint == unrelated or is_shifted(offsets, columns, row, hint) }
+}
+
+spec fn row_shift(offsets: [Size], columns: [Size], row: Int) -> Int {
+  opaque
+
+  claim result == unrelated or is_shifted(offsets, columns, row, result)
+
+  distance_between(row_in(offsets, columns, row - 1), row_in(offsets, columns, row))
+}
+
+spec fn distance_between(above: [Size], below: [Size]) -> Int {
+  if above.is_empty() or below.is_empty() { return unrelated }
+  distance = below[0] - above[0]
+  if 0 <= distance < unrelated and is_moved(above, below, distance) { distance } else { unrelated }
 }
 
 spec fn is_shifted(offsets: [Size], columns: [Size], row: Int, shift: Int) -> Bool {
-  if not (0 < row < offsets.size - 1) { return false }
-  (above, start, end) = (offsets[row - 1], offsets[row], offsets[row + 1])
-  above < start < end <= columns.size
-    and end - start == start - above
-    and every slot in start..end { columns[slot] == columns[slot - start + above] + shift }
+  opaque
+
+  row > 0 and is_moved(row_in(offsets, columns, row - 1), row_in(offsets, columns, row), shift)
+}
+
+spec fn is_moved(above: [Size], below: [Size], distance: Int) -> Bool {
+  below.size == above.size and every at in 0..below.size { below[at] == above[at] + distance }
+}
+
+// A row's part of a flat list, which is empty if there's no such row.
+spec fn row_in(offsets: [Size], columns: [Size], row: Int) -> [Size] {
+  if 0 <= row < offsets.size - 1 and offsets[row] <= offsets[row + 1] <= columns.size {
+    columns[offsets[row]..offsets[row + 1]]
+  } else {
+    []
+  }
 }

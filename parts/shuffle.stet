@@ -21,6 +21,9 @@ fn Shuffle.apply<T: Owned + Copy>(take self, values: [T]) -> Matrix<T> {
 }
 
 inline fn fetch<T: Copy, W: Word>(values: [T], sources: [W], slot: Int) -> T {
+  proved require 0 <= slot < sources.size, 0 <= sources[slot].unpack() < values.size
+  claim identical(result, values[sources[slot].unpack()])
+
   if sources.get(slot + 48) is some(later) { values.prefetch(later.unpack()) }
   values[sources[slot].unpack()]
 }

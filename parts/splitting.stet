@@ -8,38 +8,76 @@ const slots_per_chunk = 1 << 18
 
 const max_parts = 32
 
-fn part_count(steps: Int) -> Int { min(steps / spread.steps_per_part + 1, max_parts) }
+type PartCount = Int where 1 <= it <= max_parts
+
+fn part_count(steps: Int) -> PartCount {
+  require steps >= 0
+
+  min(steps / spread.steps_per_part + 1, max_parts)
+}
 
 // Gives each part as many rows, if each row takes this many steps.
 fn even_bounds(rows: Size, steps_per_row: Size) -> List<Int> {
-  count = part_count(rows.saturating_mul(steps_per_row))
-  List.filled_by(count + 1, index => rows * index / count)
+  claim are_bounds(result, rows)
+
+  equal_parts(rows, part_count(rows.saturating_mul(steps_per_row)))
+}
+
+fn equal_parts(total: Size, count: PartCount) -> List<Int> {
+  claim are_bounds(result, total) and result.size == count + 1
+
+  List.filled_by(count + 1, index => total * index / count)
 }
 
 // Gives each of `count` parts about as many entries.
-fn balanced_bounds(offsets: [Size], count: Int) -> List<Int> {
+fn balanced_bounds(offsets: [Size], count: PartCount) -> List<Int> {
+  require offsets.size > 0
+  claim are_bounds(result, offsets.size - 1)
+
   rows = offsets.size - 1
-  List.filled_by(count + 1, index => {
-    if index == count { return rows }
-    offsets.partition_point(offset => offset < offsets[rows] * index / count)
-  })
+  var bounds = equal_parts(offsets[rows], count)
+  for index in 1..count {
+    invariant bounds[index - 1] <= rows and are_bounds(bounds[..index], bounds[index - 1])
+
+    (top, slot) = (bounds[index - 1], bounds[index])
+    bounds[index] = top + offsets[top..rows].partition_point(offset => offset < slot)
+  }
+
+  bounds[count] = rows
+  bounds
 }
 
 fn Pattern.bounds(self) -> List<Int> { balanced_bounds(@offsets, part_count(@columns.size)) }
 
 // The slot at which each part starts, and then the number of slots.
-fn slot_bounds(offsets: [Size], bounds: [Int]) -> List<Int> { bounds.map(row => Int(offsets[row])) }
+fn slot_bounds(offsets: [Size], bounds: [Int]) -> List<Int> {
+  proved require are_bounds(bounds, offsets.size - 1)
+  claim result.size == bounds.size
+    and every index, slot in result { slot == offsets[bounds[index]] }
+
+  bounds.map(row => Int(offsets[row]))
+}
 
 // Turns a 0 and then the size of each row into a matrix's offsets.
 fn sizes_to_offsets(edit offsets: [Size]) {
+  proved require offsets.size > 0, offsets[0] == 0
+  claim are_offsets(offsets, offsets.size - 1, offsets[offsets.size - 1])
+  claim every row in 1..offsets.size { (old offsets)[row] == offsets[row] - offsets[row - 1] }
+
   var total: Size = 0
-  for edit offset in offsets {
-    total += offset
-    offset = total
+  for row in 1..offsets.size {
+    invariant are_offsets(offsets[..row], row - 1, total)
+    invariant every done in 1..row { (old offsets)[done] == offsets[done] - offsets[done - 1] }
+    invariant every later in row..offsets.size { offsets[later] == (old offsets)[later] }
+
+    total += offsets[row]
+    offsets[row] = total
   }
 }
 
 // Cores can only share out a list that's already full.
 fn placeholders<T: Owned + Copy>(count: Size, value: T) -> List<T> {
+  claim result.size == count and every item in result { identical(item, value) }
+
   spread.filled_by(count, count, _ => value)
 }

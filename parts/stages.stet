@@ -12,45 +12,150 @@ type Stages<W: Word> {
 
   // The other triples, in the order given.
   repeats: List<Repeat<W>>,
+  model: ProofOnly<Slotting>,
 }
+  claim @model.is_valid() and slots.has_positions(@model, @positions.given)
+  claim @sources.size == @model.rows.size
+  claim every slot, source in @sources { is_source(@positions, @model, slot, source.unpack()) }
+  claim are_repeats(@repeats, @model)
 
 data Repeat<W: Word> { index: W, slot: W }
 
 fn Stages.new(take positions: Buckets<W>, sorted: Slots<W>) -> Stages<W> {
+  proved require is_sorted(positions, sorted)
+  claim identical(result.model, sorted.model)
+
   var sources = List.filled(sorted.count(), W.pack(0))
-  var repeats = parallel
-    .map_parts(edit sources, sorted.starts, (bucket, edit part) => {
-      targets = sorted.buckets[bucket].targets[..]
-      var found = List<Repeat<W>>(), arrival = 0
-      for batch in 0..positions.batch_count() {
-        (start, end) = positions.segment(batch, bucket)
-        for cell in start..end {
-          target = targets[arrival].unpack()
-          arrival += 1
-          if is_repeat(target) {
-            slot = W.pack(sorted.starts[bucket] + slot_of(target))
-            found.push(Repeat { index: W.pack(positions.index_of(cell)), slot })
-          } else {
-            part[slot_of(target)] = W.pack(cell)
-          }
+  found = parallel.map_parts(edit sources, sorted.starts, (bucket, edit part) => {
+    invariant every slot in 0..sorted.starts[bucket] {
+      is_source(positions, sorted.model, slot, sources[slot].unpack())
+    }
+
+    stage_bucket(positions, sorted, bucket, edit part)
+  })
+
+  repeats = merge_by_index(found, positions.keys, sorted.model)
+  Stages { positions, sources, repeats, model: sorted.model }
+}
+
+// Fills in the sources of a bucket's slots, and returns its repeats.
+fn stage_bucket<W: Word>(
+  positions: Buckets<W>,
+  sorted: Slots<W>,
+  bucket: Int,
+  edit sources: [W],
+) -> List<Repeat<W>> {
+  proved require is_sorted(positions, sorted), 0 <= bucket < positions.count()
+  proved require sources.size == sorted.starts[bucket + 1] - sorted.starts[bucket]
+  claim every at, source in sources {
+    is_source(positions, sorted.model, sorted.starts[bucket] + at, source.unpack())
+  }
+
+  claim are_repeats_in(result, positions.keys, bucket, sorted.model)
+
+  (targets, first_slot) = (sorted.buckets[bucket].targets[..], sorted.starts[bucket])
+  var found = List<Repeat<W>>(), arrival = 0
+  proof staging_starts(positions, sorted, bucket, sources)
+  for batch in 0..positions.batch_count() {
+    invariant arrival == positions.arrived(bucket, batch)
+    invariant is_staged(positions, sorted.model, bucket, first_slot, sources, found, arrival)
+
+    (start, end) = positions.segment(batch, bucket)
+    for cell in start..end {
+      invariant arrival == positions.arrived(bucket, batch) + cell - start
+      invariant is_staged(positions, sorted.model, bucket, first_slot, sources, found, arrival)
+
+      target = targets[arrival].unpack()
+      proof cell_is_routed(positions, sorted, bucket, arrival, cell)
+      if is_repeat(target) {
+        repeat = Repeat {
+          index: W.pack(positions.index_of(cell)),
+          slot: W.pack(first_slot + slot_of(target)),
         }
+
+        proof repeat_is_staged(
+          positions, sorted.model, bucket, first_slot, sources, found, arrival, repeat,
+        )
+        found.push(repeat)
+      } else {
+        source = W.pack(cell)
+        proof source_is_staged(
+          positions,
+          sorted.model,
+          bucket,
+          first_slot,
+          sources,
+          found,
+          arrival,
+          slot_of(target),
+          source,
+        )
+        sources[slot_of(target)] = source
       }
 
-      found
-    })
-    .flatten()
+      arrival += 1
+    }
+  }
 
-  parallel.sort_by_int(edit repeats, repeat => repeat.index.unpack())
-  Stages { positions, sources, repeats }
+  proof staging_ends(positions, sorted, bucket, sources, found)
+  found
+}
+
+// Puts all the buckets' repeats in the order given.
+fn merge_by_index<W: Word>(
+  found: [List<Repeat<W>>],
+  keys: Keys,
+  model: ProofOnly<Slotting>,
+) -> List<Repeat<W>> {
+  proved require keys.size == model.slots.size, every key in keys { 0 <= key < found.size }
+  proved require every bucket, repeats in found { are_repeats_in(repeats, keys, bucket, model) }
+  claim are_repeats(result, model)
+
+  var all = List<Repeat<W>>()
+  for bucket, repeats in found {
+    invariant every repeat in all {
+      repeat.is_for(model) and keys[repeat.index.unpack()] < bucket
+    }
+
+    invariant all.all_distinct(repeat => repeat.index.unpack())
+    invariant every index, key in keys {
+      if key < bucket and model.is_repeat(index) { has_index(all, index) }
+    }
+
+    prove every index, key in keys {
+      if key <= bucket and model.is_repeat(index) { has_index(all + repeats, index) }
+    } by {
+      indexes_are_joined(all, repeats, index)
+    }
+
+    all.extend(repeats)
+  }
+
+  spec unsorted = all
+  parallel.sort_by_int(edit all, repeat => repeat.index.unpack())
+  proof sorting_keeps_repeats(unsorted, all, model)
+  all
 }
 
 // Checks the triples' positions, and returns the value for each cell.
 fn Stages.stage<W: Word, T: Owned + Copy>(self, triples: [Triple<T>]) -> List<T>
     fails PlanMismatch {
+  proved require triples.size == @model.slots.size
+  claim succeeds == has_triples(@model, triples)
+  claim if succeeds {
+    result.size == triples.size and @has_staged(result, 0, triples)
+  }
+
   var staged = List<T>()
   staged.reserve_exact(triples.size)
   for batch in 0..@positions.batch_count() {
-    @stage_batch(batch, triples, (_, take value) => staged.push(value))
+    invariant staged.size == min(batch * batch_size, triples.size)
+      and @has_staged(staged, 0, triples)
+    invariant are_in_place(@model, triples, 0, batch * batch_size)
+
+    first = staged.size
+    staged.grow_to(min(first + batch_size, triples.size), triples[first].value)
+    @stage_batch(batch, triples, edit staged[first..])
   }
 
   staged
@@ -62,32 +167,53 @@ fn Stages.fill<W: Word, T: Owned + Copy, E>(
   triples: [Triple<T>],
   add: fn(T, T) -> T fails E,
 ) -> List<T> fails E {
+  proved require staged.size == triples.size == @model.slots.size, @has_staged(staged, 0, triples)
+  claim if succeeds { result.size == @model.rows.size }
+  claim if E is nothing and succeeds { are_sums(result, @model, triples, add) }
+
   var values = List.filled_by(@sources.size, slot => fetch(staged, @sources, slot))
   @add_repeats(edit values, triples, add)
   values
 }
 
-// Checks a batch's positions, and passes its values to `emit` in the order of its cells.
+// Checks a batch's positions, and writes its values in the order of its cells.
 inline fn Stages.stage_batch<W: Word, T: Owned + Copy>(
   self,
   batch: Int,
   triples: [Triple<T>],
-  emit: fn(Int, take T),
+  edit staged: [T],
 ) fails PlanMismatch {
+  proved require triples.size == @model.slots.size, 0 <= batch < @positions.batch_count()
+  proved require staged.size == min(batch_size, triples.size - batch * batch_size)
+  claim succeeds == are_in_place(@model, triples, batch * batch_size, (batch + 1) * batch_size)
+  claim @has_staged(staged, batch * batch_size, triples)
+
   first = batch * batch_size
-  given = triples.chunk_up_to(batch, batch_size)
+  given = triples[first..first + staged.size]
   cells = @positions.cells[first..first + given.size]
   origins = @positions.origins[first..first + given.size]
   var moved = given.size
   for at, Position { row, column } in cells {
+    invariant @has_staged(staged[..at], first, triples)
+    invariant moved <= given.size
+    invariant if moved < given.size {
+      not is_in_place(@model, triples[first + moved], first + moved)
+    } else {
+      every index in first..first + given.size {
+        @positions.cell_of(index) >= first + at or is_in_place(@model, triples[index], index)
+      }
+    }
+
     // A batch is read out of order, so the next one is fetched meanwhile.
     triples.prefetch(first + batch_size + at)
     origin = origins[at]
+    prove @positions.index_of(first + at) == first + origin
+      and cells[at] == @positions.given[first + origin]
     if given[origin].row != row.unpack() or given[origin].column != column.unpack() {
       moved = min(moved, origin)
     }
 
-    emit(at, given[origin].value)
+    staged[at] = given[origin].value
   }
 
   if moved < given.size { fail :moved(first + moved) }
@@ -99,37 +225,42 @@ fn Stages.add_repeats<W: Word, T: Owned + Copy, E>(
   triples: [Triple<T>],
   add: fn(T, T) -> T fails E,
 ) fails E {
+  proved require triples.size == @model.slots.size, values.size == @model.rows.size
+  proved require every slot, value in values {
+    identical(value, triples[@model.firsts[slot]].value)
+  }
+
+  claim if E is nothing { are_sums(values, @model, triples, add) }
+
   for at, Repeat { index, slot } in @repeats {
+    invariant if E is nothing {
+      every other, value in values {
+        identical(value, slot_sum(@model, triples, other, after_repeats(@repeats, at), add))
+      }
+    }
+
     if @repeats.get(at + 16) is some(later) {
       values.prefetch(later.slot.unpack())
       triples.prefetch(later.index.unpack())
     }
 
+    proof if E is nothing {
+      only_repeats_add(@repeats, @model, triples, at, index.unpack(), add)
+    }
+
     values[slot.unpack()] = add(values[slot.unpack()], triples[index.unpack()].value)
   }
-}
 
-spec fn Stages.listed(self) -> List<Route<Int>> {
-  List.filled_by(@positions.cells.size, index => @route(index)
-    else Route { row: 0, column: 0, target: -1 })
-}
-
-spec fn Stages.route(self, index: Int) -> Route<Int>? {
-  first = index - index % batch_size
-  origins = try @positions.origins.slice(first, @positions.origins.size)
-  cell = first + (try origins.find_where(origin => origin == index - first))
-  Position { row, column } = try @positions.cells.get(cell)
-  target = match @sources.find_where(source => source.unpack() == cell) {
-    some(slot) => 2 * slot
-    none =>
-      2 * (try @repeats.first_where(repeat => repeat.index.unpack() == index)).slot.unpack() + 1
+  proof if E is nothing {
+    only_repeats_add(@repeats, @model, triples, @repeats.size, triples.size, add)
   }
-
-  Route { row: row.unpack(), column: column.unpack(), target }
 }
 
-spec fn Stages.is_sized_for(self, triple_count: Size, slot_count: Size) -> Bool {
-  @positions.origins.size == triple_count
-    and @sources.size == slot_count
-    and @repeats.size == triple_count - slot_count
+// The values are those of the cells from `first` on.
+spec fn Stages.has_staged<W: Word, T>(self, staged: [T], first: Int, triples: [Triple<T>]) -> Bool {
+  0 <= first <= triples.size - staged.size
+    and triples.size == @positions.cells.size
+    and every at, value in staged {
+      identical(value, triples[@positions.source_of(first + at)].value)
+    }
 }

@@ -4,23 +4,24 @@ part of csr
 
 // Matrices with the same shape and the same entries have the same flat lists.
 pub proof fn entries_decide_a_matrix<T: Owned>(a: Matrix<T>, b: Matrix<T>) {
-  require a.is_well_formed(), b.is_well_formed(), a.shape() == b.shape()
+  require a.shape() == b.shape()
   require every row: Int, column: Int { identical(a.entry(row, column), b.entry(row, column)) }
   claim a.offsets() == b.offsets()
     and a.columns() == b.columns()
     and identical(a.values(), b.values())
+  claim identical(a, b)
 
   first_rows_agree(a.pattern, b.pattern, a.shape().rows)
   prove every slot in 0..a.slot_values.size {
     identical(a.slot_values[slot], b.slot_values[slot])
   } by {
-    row = row_of(a.pattern.offsets, a.shape().rows, slot)
+    row = row_of(a.pattern.offsets, slot)
     prove identical(a.entry(row, a.pattern.columns[slot]), b.entry(row, a.pattern.columns[slot]))
   }
 }
 
 proof fn first_rows_agree(a: Pattern, b: Pattern, count: Int) {
-  require a.is_well_formed(), b.is_well_formed(), a.shape == b.shape, 0 <= count <= a.shape.rows
+  require a.shape == b.shape, 0 <= count <= a.shape.rows
   require every row: Int, column: Int {
     (a.slot_at(row, column) == no_slot) == (b.slot_at(row, column) == no_slot)
   }
@@ -43,13 +44,4 @@ proof fn first_rows_agree(a: Pattern, b: Pattern, count: Int) {
   }
 
   same_members_sorted(in_a, in_b, (x, y) => x < y)
-}
-
-// The run that an item is in, among the first `row_count`.
-spec fn row_of(offsets: [Size], row_count: Int, at: Int) -> Int {
-  require 0 <= row_count < offsets.size, offsets[0] <= at < offsets[row_count]
-  decreases row_count
-  claim 0 <= result < row_count and offsets[result] <= at < offsets[result + 1]
-
-  if offsets[row_count - 1] <= at { row_count - 1 } else { row_of(offsets, row_count - 1, at) }
 }
