@@ -462,6 +462,96 @@ pub spec fn Buckets.cell_of(self, index: Int) -> Int {
   index - index % batch_size + place_of(keys, index % batch_size)
 }
 
+// The row of each position, in the order given.
+pub spec fn Buckets.rows(self) -> [Int] {
+  opaque
+
+  claim result.size == @given.size and every index, row in result {
+    row == @given[index].row.unpack() and 0 <= row < @row_count()
+  } by {
+    prove every index, position in @given {
+      @tops[@keys[index]] <= position.row.unpack() < @tops[@keys[index] + 1]
+    }
+  }
+
+  @given.map(position => position.row.unpack())
+}
+
+// The rows of a bucket's positions, counting from its top.
+pub spec fn Buckets.rows_in(self, bucket: Int) -> [Int] {
+  opaque
+
+  require 0 <= bucket < @count()
+  claim result.size == @member_count(bucket) and every arrival, row in result {
+    row == @given[@member(bucket, arrival)].row.unpack() - @tops[bucket]
+      and 0 <= row < @tops[bucket + 1] - @tops[bucket]
+  }
+
+  range_list(0, @member_count(bucket))
+    .map(arrival => @given[@member(bucket, arrival)].row.unpack() - @tops[bucket])
+}
+
+// Sorting a bucket by row puts its positions where sorting them all would.
+pub proof fn bucket_sorts_alone<W: Word>(buckets: Buckets<W>, bucket: Int) {
+  require 0 <= bucket < buckets.count()
+
+  spec rows = buckets.rows()
+  spec local = buckets.rows_in(bucket)
+  spec first = start_of(buckets.keys, bucket)
+  spec top = buckets.tops[bucket]
+  spec end = buckets.tops[bucket + 1]
+  claim every row in 0..end - top {
+    first + start_of(local, row) + seen(local, row, local.size) == start_of(rows, top + row + 1)
+  } by {
+    counting.starts_add_up(local, row)
+    counting.bucket_counts_alone(
+      rows,
+      buckets.keys,
+      bucket,
+      local,
+      top,
+      end,
+      top + row + 1,
+      rows.size,
+    )
+  }
+
+  claim every place in first..first + local.size {
+    arrival = origin_of(local, place - first)
+    0 <= arrival < local.size and origin_of(rows, place) == buckets.member(bucket, arrival)
+  } by {
+    counting.places_are_filled(local, end - top)
+    index = buckets.member(bucket, origin_of(local, place - first))
+    prove seen(buckets.keys, bucket, index) == origin_of(local, place - first) by {
+      unfold buckets.arrival_of(index)
+    }
+
+    counting.bucket_counts_alone(
+      rows,
+      buckets.keys,
+      bucket,
+      local,
+      top,
+      end,
+      rows[index],
+      rows.size,
+    )
+    counting.bucket_counts_alone(rows, buckets.keys, bucket, local, top, end, rows[index], index)
+    counting.is_placed(local, origin_of(local, place - first))
+    counting.is_placed(rows, index)
+    counting.place_leads_back(rows, index)
+  }
+
+  prove every index, row in rows {
+    buckets.keys[index] != bucket or local.get(seen(buckets.keys, bucket, index)) == row - top
+  } by {
+    is_a_member(buckets, index)
+    unfold buckets.arrival_of(index)
+  }
+
+  prove counting.is_bucket(rows, buckets.keys, bucket, local, top, end)
+}
+
 spec fn batch_keys(keys: [Int], batch: Int) -> [Int] {
   opaque
 

@@ -174,6 +174,53 @@ spec fn key_at(keys: [Int], key_count: Int, place: Int) -> Int {
   }
 }
 
+// A bucket has the keys in top..end. `local` lists those in order, counting from `top`.
+pub spec fn is_bucket(
+  keys: [Int],
+  buckets: [Int],
+  bucket: Int,
+  local: [Int],
+  top: Int,
+  end: Int,
+) -> Bool {
+  buckets.size == keys.size
+    and local.size == seen(buckets, bucket, keys.size)
+    and every index, key in keys {
+      (buckets[index] < bucket) == (key < top)
+        and (buckets[index] == bucket) == (top <= key < end)
+        and (buckets[index] != bucket or local.get(seen(buckets, bucket, index)) == key - top)
+    }
+}
+
+// Sorting by bucket, and then sorting each bucket, counts what one sort of all the keys would.
+pub proof fn bucket_counts_alone(
+  keys: [Int],
+  buckets: [Int],
+  bucket: Int,
+  local: [Int],
+  top: Int,
+  end: Int,
+  key: Int,
+  count: Int,
+) {
+  require is_bucket(keys, buckets, bucket, local, top, end),
+    top <= key <= end,
+    0 <= count <= keys.size
+
+  spec arrived = seen(buckets, bucket, count)
+
+  decreases count
+
+  claim below(keys, key, count) == below(buckets, bucket, count) + below(local, key - top, arrived)
+  claim key == end or seen(keys, key, count) == seen(local, key - top, arrived)
+  claim count < keys.size
+    or start_of(keys, key) == start_of(buckets, bucket) + start_of(local, key - top)
+
+  if count > 0 {
+    bucket_counts_alone(keys, buckets, bucket, local, top, end, key, count - 1)
+  }
+}
+
 // `part` has the keys from `first` on.
 pub proof fn seen_in_part(keys: [Int], part: [Int], first: Int, key: Int, count: Int) {
   require 0 <= first, first + part.size <= keys.size, 0 <= count <= part.size

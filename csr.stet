@@ -8,7 +8,7 @@ pub module
 
 import parallel
 import ./buckets { Buckets, Position, Word, advance, batch_size, count_to_starts, running_totals }
-import ./counting { Keys }
+import ./counting { Keys, origin_of, place_of, seen, start_of }
 import ./slots { Slots, is_repeat, slot_of }
 import ./slotting { Slotting }
 import ./spread { are_bounds, part_of }
@@ -31,6 +31,7 @@ part parts/parallel_assembly
 part parts/parallel_moves
 part parts/parallel_products
 part proofs/assembly
+part proofs/transposition
 part proofs/uniqueness
 
 pub data Shape { rows: Size, columns: Size }

@@ -5,6 +5,7 @@ part of csr
 
 // As `transposed`, on all cores.
 pub fn Matrix.transposed_in_parallel<T: Owned + Copy>(self) -> Matrix<T> {
+  claim is_transpose(result, self)
   tested claim same as Matrix.transposed
 
   @pattern.transposed().apply_in_parallel(@slot_values)
@@ -58,6 +59,9 @@ pub fn Matrix.select_columns_in_parallel<T: Owned + Copy>(self, columns: [Int]) 
 }
 
 fn Shuffle.apply_in_parallel<T: Owned + Copy>(take self, values: [T]) -> Matrix<T> {
+  proved require @is_from(values.size)
+  claim (old self).gives(result, values)
+
   Shuffle { pattern, sources } = take self
   slot_values = spread.filled_by(sources.size, sources.size, slot => fetch(values, sources, slot))
   Matrix { pattern: Frozen.of(pattern), slot_values }

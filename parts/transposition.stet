@@ -2,10 +2,7 @@ part of csr
 
 // Swaps rows and columns. The result needs an offset for each of this matrix's columns.
 pub fn Matrix.transposed<T: Owned + Copy>(self) -> Matrix<T> {
-  tested claim result.shape() == Shape { rows: @shape().columns, columns: @shape().rows }
-  tested claim every row: Int, column: Int {
-    identical(result.entry(column, row), @entry(row, column))
-  }
+  claim is_transpose(result, self)
 
   @pattern.transposed().apply(@slot_values)
 }
@@ -14,6 +11,8 @@ pub fn Matrix.transposed<T: Owned + Copy>(self) -> Matrix<T> {
 const max_direct_size = 1 << 18
 
 fn Pattern.transposed(self) -> Shuffle {
+  claim result.transposes(self)
+
   if @columns.size + @shape.columns <= max_direct_size {
     @transposed_directly()
   } else if buckets.fits_i32(@shape.rows, @shape.columns, @columns.size) {
@@ -24,82 +23,161 @@ fn Pattern.transposed(self) -> Shuffle {
 }
 
 fn Pattern.transposed_directly(self) -> Shuffle {
-  var offsets = List<Size>.filled(@shape.columns + 1, 0)
-  for column in @columns { offsets[column + 1] += 1 }
-  sizes_to_offsets(edit offsets)
+  claim result.transposes(self)
 
-  var next = copy offsets
+  spec keys = @column_keys()
+  var next = List.filled(@shape.columns + 1, 0)
+  for slot, column in @columns {
+    invariant every key, count in next { count == seen(keys, key, slot) }
+
+    next[column] += 1
+  }
+
+  count_to_starts(edit next, proof_only(keys))
+  offsets = next.map(start => Size(start))
   var columns = List<Size>.filled(@columns.size, 0), sources = List.filled(@columns.size, 0)
   for row in 0..@shape.rows {
+    invariant @is_partly_transposed(next, columns, sources, @offsets[row])
+
     for slot in @offsets[row]..@offsets[row + 1] {
-      at = next[@columns[slot]]
-      next[@columns[slot]] = at + 1
+      invariant @is_partly_transposed(next, columns, sources, slot)
+
+      proof counting.is_placed(keys, slot)
+      proof counting.only_place_of(keys, @shape.columns, slot)
+      prove row_of(@offsets, slot) == row
+      at = advance(edit next, @columns[slot])
       (columns[at], sources[at]) = (row, slot)
     }
   }
 
-  shape = Shape { rows: @shape.columns, columns: @shape.rows }
-  Shuffle {
-    pattern: Pattern { shape, shifts: row_shifts(offsets, columns), offsets, columns },
-    sources,
-  }
+  proof counting.places_are_filled(keys, @shape.columns)
+  @transpose_of(offsets, columns, sources)
 }
 
 fn Pattern.transposed_with<W: Word>(self) -> Shuffle {
-  (offsets, entries) = group_by_row(Buckets.new(@shape.columns, @mirrored_positions<W>()))
-  columns = Moved.columns(entries)
+  claim result.transposes(self)
+
+  sorted = Buckets.new(@shape.columns, @mirrored_positions<W>())
+  prove identical(sorted.rows(), @column_keys())
+  (offsets, entries) = group_by_row(sorted)
+  @transpose_of(offsets, Moved.columns(entries), Moved.sources(entries))
+}
+
+fn Pattern.transpose_of(
+  self,
+  take offsets: List<Size>,
+  take columns: List<Size>,
+  take sources: List<Int>,
+) -> Shuffle {
+  proved require @is_sorted_by_column(offsets, columns, sources)
+  claim result.transposes(self)
+
   shape = Shape { rows: @shape.columns, columns: @shape.rows }
-  Shuffle {
-    pattern: Pattern { shape, shifts: row_shifts(offsets, columns), offsets, columns },
-    sources: Moved.sources(entries),
-  }
+  proof sorting_makes_a_pattern(self, offsets, columns, sources)
+  pattern = Pattern { shape, shifts: row_shifts(offsets, columns), offsets, columns }
+  shuffle = Shuffle { pattern, sources }
+  proof sorting_transposes(self, shuffle)
+  shuffle
 }
 
 fn Pattern.mirrored_positions<W: Word>(self) -> List<Position<W>> {
+  claim result.size == @columns.size and @are_mirrored(result, 0)
+
   var positions = List.filled(@columns.size, Position { row: W.pack(0), column: W.pack(0) })
-  positions.parallel_chunks(1 << 18, (first, edit part) => {
-    var row = @offsets.partition_point(offset => offset <= first) - 1
-    for at, edit position in part {
-      while @offsets[row + 1] <= first + at { row += 1 }
-      position = Position { row: W.pack(@columns[first + at]), column: W.pack(row) }
-    }
+  positions.parallel_chunks(slots_per_chunk, (first, edit part) => {
+    invariant @are_mirrored(positions[..min(first, positions.size)], 0)
+
+    @mirror(first, edit part)
   })
 
   positions
 }
 
+// Writes the mirror image of each slot's position, from the slot `first` on.
+fn Pattern.mirror<W: Word>(self, first: Size, edit positions: [Position<W>]) {
+  require first + positions.size <= @columns.size
+  claim @are_mirrored(positions, first)
+
+  var row = @offsets.partition_point(offset => offset <= first) - 1
+  for at in 0..positions.size {
+    invariant 0 <= row <= @shape.rows
+      and @offsets[row] <= first + at
+      and @are_mirrored(positions[..at], first)
+
+    while @offsets[row + 1] <= first + at {
+      invariant 0 <= row < @shape.rows and @offsets[row] <= first + at
+
+      row += 1
+    }
+
+    prove row_of(@offsets, first + at) == row
+    positions[at] = Position { row: W.pack(@columns[first + at]), column: W.pack(row) }
+  }
+}
+
 // The positions were given in order of their new column, and grouping keeps that order, so the new
 // rows need no sorting.
 fn group_by_row<W: Word>(take sorted: Buckets<W>) -> (List<Size>, List<Moved<W>>) {
-  sizes = parallel.filled_by(sorted.count(), bucket => sorted.size_of(bucket))
-  first_slots = running_totals(sizes)
+  claim result.0.size == (old sorted).row_count() + 1 and result.1.size == (old sorted).cells.size
+  claim every row, offset in result.0 { offset == start_of((old sorted).rows(), row) }
+  claim every slot, entry in result.1 {
+    entry.is_from(old sorted, origin_of((old sorted).rows(), slot))
+  }
+
+  first_slots = running_totals(parallel.filled_by(sorted.count(), bucket => sorted.size_of(bucket)))
+  proof counting.starts_cover(sorted.keys, sorted.count())
+  prove every bucket in 0..first_slots.size {
+    first_slots[bucket] == start_of(sorted.keys, bucket)
+  } by {
+    counting.starts_add_up(sorted.keys, bucket - 1)
+  }
+
   var entries = List.filled(sorted.cells.size, Moved { column: W.pack(0), source: W.pack(0) })
   row_ends = spread.map_parts(edit entries, first_slots, (bucket, edit part) => {
+    invariant every slot in 0..first_slots[bucket] {
+      entries[slot].is_from(sorted, origin_of(sorted.rows(), slot))
+    }
+
     group_bucket(sorted, bucket, edit part)
   })
 
-  (sorted.join_offsets(first_slots, bucket => row_ends[bucket]), entries)
+  offsets = sorted.join_offsets(first_slots, bucket => row_ends[bucket])
+  proof counting.starts_cover(sorted.rows(), sorted.row_count())
+  prove every row in 1..offsets.size { offsets[row] == start_of(sorted.rows(), row) } by {
+    bucket = part_of(sorted.tops, row - 1)
+    prove offsets[row]
+      == first_slots[bucket] + row_ends[bucket][row - 1 - sorted.tops[bucket]].unpack()
+  }
+
+  (offsets, entries)
 }
 
 // Returns where each of the bucket's rows ends in `entries`.
 fn group_bucket<W: Word>(sorted: Buckets<W>, bucket: Int, edit entries: [Moved<W>]) -> List<W> {
-  top = sorted.tops[bucket]
-  rows: Keys = proof_only(
-    range_list(0, sorted.member_count(bucket)).map(arrival => {
-      sorted.given[sorted.member(bucket, arrival)].row.unpack() - top
-    })
-  )
-
-  var next = List.filled(sorted.tops[bucket + 1] - top, W.pack(0))
-  for batch in 0..sorted.batch_count() {
-    (start, end) = sorted.next_segment(batch, bucket)
-    for position in sorted.cells[start..end] { _ = advance(edit next, position.row.unpack() - top) }
+  proved require 0 <= bucket < sorted.count(), entries.size == sorted.member_count(bucket)
+  spec first = start_of(sorted.keys, bucket)
+  claim result.size == sorted.tops[bucket + 1] - sorted.tops[bucket]
+  claim every row, end in result {
+    first + end.unpack() == start_of(sorted.rows(), sorted.tops[bucket] + row + 1)
   }
 
-  count_to_starts(edit next, rows)
+  claim every at, entry in entries { entry.is_from(sorted, origin_of(sorted.rows(), first + at)) }
+
+  top = sorted.tops[bucket]
+  spec rows = sorted.rows_in(bucket)
+  var next = row_starts(sorted, bucket)
   for batch in 0..sorted.batch_count() {
+    invariant is_partly_grouped(sorted, bucket, next, entries, sorted.arrived(bucket, batch))
+
     (start, end) = sorted.next_segment(batch, bucket)
     for at, position in sorted.cells[start..end] {
+      invariant is_partly_grouped(sorted, bucket, next, entries, sorted.arrived(bucket, batch) + at)
+
+      spec arrival = sorted.arrived(bucket, batch) + at
+      prove sorted.source_of(start + at) == sorted.member(bucket, arrival)
+      prove rows[arrival] == position.row.unpack() - top
+      proof counting.is_placed(rows, arrival)
+      proof counting.only_place_of(rows, next.size, arrival)
       entries[advance(edit next, position.row.unpack() - top)] = Moved {
         column: position.column,
         source: W.pack(sorted.index_of(start + at)),
@@ -107,5 +185,44 @@ fn group_bucket<W: Word>(sorted: Buckets<W>, bucket: Int, edit entries: [Moved<W
     }
   }
 
+  proof buckets.bucket_sorts_alone(sorted, bucket)
   next
+}
+
+// Returns where each of a bucket's rows starts, among that bucket's entries.
+fn row_starts<W: Word>(sorted: Buckets<W>, bucket: Int) -> List<W> {
+  proved require 0 <= bucket < sorted.count()
+  claim result.size == sorted.tops[bucket + 1] - sorted.tops[bucket]
+  claim every row, start in result { start.unpack() == start_of(sorted.rows_in(bucket), row) }
+
+  top = sorted.tops[bucket]
+  spec rows = sorted.rows_in(bucket)
+  var counts = List.filled(sorted.tops[bucket + 1] - top, W.pack(0))
+  for batch in 0..sorted.batch_count() {
+    invariant every row, count in counts {
+      count.unpack() == seen(rows, row, sorted.arrived(bucket, batch))
+    }
+
+    (start, end) = sorted.next_segment(batch, bucket)
+    for at, position in sorted.cells[start..end] {
+      invariant every row, count in counts {
+        count.unpack() == seen(rows, row, sorted.arrived(bucket, batch) + at)
+      }
+
+      prove sorted.source_of(start + at)
+        == sorted.member(bucket, sorted.arrived(bucket, batch) + at)
+      prove rows[sorted.arrived(bucket, batch) + at] == position.row.unpack() - top
+      _ = advance(edit counts, position.row.unpack() - top)
+    }
+  }
+
+  count_to_starts(edit counts, proof_only(rows))
+  counts
+}
+
+pub spec fn is_transpose<T: Owned>(transpose: Matrix<T>, matrix: Matrix<T>) -> Bool {
+  transpose.shape() == Shape { rows: matrix.shape().columns, columns: matrix.shape().rows }
+    and every row: Int, column: Int {
+      identical(transpose.entry(column, row), matrix.entry(row, column))
+    }
 }
