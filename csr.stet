@@ -32,6 +32,9 @@ part parts/parallel_moves
 part parts/parallel_products
 part proofs/assembly
 part proofs/transposition
+part proofs/collage
+part proofs/cutters
+part proofs/columns
 part proofs/uniqueness
 
 pub data Shape { rows: Size, columns: Size }
@@ -146,6 +149,7 @@ fn Pattern.find(self, row: Int, column: Int) -> Int? {
 // Returns the row's first slot that's at or after a column, or else the end of the row.
 fn Pattern.first_slot_from(self, row: Int, column: Int) -> Int {
   require 0 <= row < @shape.rows
+  claim result == @slot_from(row, column)
   claim @offsets[row] <= result <= @offsets[row + 1]
   claim every slot in @offsets[row]..@offsets[row + 1] {
     (slot < result) == (@columns[slot] < column)

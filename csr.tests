@@ -70,10 +70,10 @@ test "the claims on stacks hold" (rows: Extent, columns: Extent, other: Extent, 
   _ = Matrix.stack_vertically(turned) catch _ {}
 }
 
-type Pick = Int where -1 <= it <= 5
-type Picks = List<Pick> where it.size <= 6
+type Choice = Int where -1 <= it <= 5
+type Choices = List<Choice> where it.size <= 6
 
-test "the claims on extraction hold" (spots: Spots, top: Pick, left: Pick, picks: Picks) {
+test "the claims on extraction hold" (spots: Spots, top: Choice, left: Choice, picks: Choices) {
   matrix = sample(5, 5, spots)
   _ = matrix.submatrix(top, left, Shape { rows: 2, columns: 3 }) catch _ {}
 
@@ -88,8 +88,8 @@ test "the claims on extraction hold" (spots: Spots, top: Pick, left: Pick, picks
 
 test "the twins that move values are the same as their calls" (
   spots: Spots,
-  top: Pick,
-  picks: Picks,
+  top: Choice,
+  picks: Choices,
 ) {
   matrix = sample(5, 5, spots)
   indexes = picks.map(pick => Int(pick))

@@ -7,9 +7,14 @@ part of csr
 data Span { source: Size, start: Size, end: Size, at: Size }
 
 // The spans of some consecutive rows.
-type Part { spans: List<Span> = [], size: Size = 0 }
+type Part { spans: List<Span> = [], size: Size = 0, picks: ProofOnly<List<Pick>> = proof_only([]) }
+  claim @picks.size == @size and start_of_span(@spans, 0, @size) == 0
+  claim every index, span in @spans { span.covers(@picks, start_of_span(@spans, index + 1, @size)) }
 
 inline fn Part.add(edit self, source: Size, start: Size, end: Size) {
+  proved require start <= end
+  claim identical(@picks, old @picks + picks_in(source, start, end))
+
   if start == end { return }
   if edit @spans.last() is some(last) and last.end == start and last.source == source {
     last.end = end
@@ -18,11 +23,17 @@ inline fn Part.add(edit self, source: Size, start: Size, end: Size) {
   }
 
   @size += end - start
+  @picks = proof_only(@picks + picks_in(source, start, end))
 }
 
 inline fn Part.add_row(edit self, source: Size, pattern: Pattern, row: Int) {
+  proved require 0 <= row < pattern.shape.rows
+
   @add(source, pattern.offsets[row], pattern.offsets[row + 1])
 }
+
+// What a collage is made from, and the shape that it has.
+type Frame { shape: Shape, sources: List<Frozen<Pattern>>, renumbering: Renumbering }
 
 // How to turn a source's column into the result's.
 type Renumbering =
@@ -31,111 +42,318 @@ type Renumbering =
   // Each column is looked up, in a table that counts from 1.
   | looked_up(List<Int>)
 
-// The parts lie between `bounds`, and each starts at its first row's offset. `hints` has each row's
+// Says which slots make up each row of a collage.
+trait Cutter {
+  // Adds a row's spans. Returns its shift if that's known already, or else `unrelated`. `room` is a
+  // number for it to remember things by, which starts at -1 in each part.
+  cut_row(self, frame: Frame, row: Size, edit part: Part, edit room: Int) -> u8
+    proved require row < frame.shape.rows, @is_for(frame), room == -1 or @is_room(frame, row, room)
+    claim identical(part.picks, old part.picks + @picks(frame, row))
+    claim frame.is_row(@picks(frame, row))
+    claim result == unrelated
+      or (row > 0 and frame.are_moved(@picks(frame, row - 1), @picks(frame, row), result))
+    claim room == -1 or @is_room(frame, row + 1, room)
+
+  spec is_for(self, frame: Frame) -> Bool
+  spec is_room(self, frame: Frame, row: Int, room: Int) -> Bool
+  spec picks(self, frame: Frame, row: Int) -> [Pick]
+}
+
+// `starts` has the first slot of each part, and then the number of slots. `hints` has each row's
 // shift if it's known already, or else `unrelated`.
-type Cut { offsets: List<Size>, bounds: List<Int>, parts: List<Part>, hints: List<u8> }
+type Cut { offsets: List<Size>, starts: List<Int>, parts: List<Part>, hints: List<u8> }
+  claim are_parts(@parts, @starts) and are_offsets(@offsets, @hints.size, @starts[@parts.size])
 
-// Cuts each part on a core of its own. `cut_row` adds a row's spans, and returns its hint. It has a
-// number of its own to remember things by, which starts at -1 in each part.
-inline fn Cut.new(take bounds: List<Int>, cut_row: pure fn(Int, edit Part, edit Int) -> u8) -> Cut {
-  var offsets = List<Size>.filled(bounds[bounds.size - 1] + 1, 0)
+// Cuts each part on a core of its own.
+fn Cut.new<C: Cutter>(cutter: C, frame: Frame, bounds: [Int]) -> Cut {
+  proved require cutter.is_for(frame), are_bounds(bounds, frame.shape.rows)
+  claim result.hints.size == frame.shape.rows and result.fits(frame)
+  claim every row in 0..frame.shape.rows {
+    identical(result.row_picks(row), cutter.picks(frame, row))
+  }
+
+  var offsets = List<Size>.filled(frame.shape.rows + 1, 0)
   pieces = spread.map_parts(edit offsets[1..], bounds, (index, edit ends) => {
-    var part = Part {}, memo = -1
-    shifts = List.filled_by(ends.size, at => {
-      shift = cut_row(bounds[index] + at, edit part, edit memo)
-      ends[at] = part.size
-      shift
-    })
+    invariant every end in 1..=bounds[index] {
+      offsets[end] == size_in_part(cutter, frame, bounds, end)
+    }
 
-    (part, shifts)
+    cut_part(cutter, frame, bounds[index], edit ends)
   })
 
+  (parts, hints) = join_pieces(pieces, bounds)
+  starts = running_totals(parts.map(part => part.size))
+  add_starts(edit offsets, bounds, starts)
+  prove every row, hint in hints { is_cut_well(cutter, frame, row, hint) }
+  proof parts_have_offsets(cutter, frame, bounds, parts, starts, offsets)
+  cut = Cut { offsets, starts, parts, hints }
+  prove every row in 0..frame.shape.rows {
+    identical(cut.row_picks(row), cutter.picks(frame, row))
+  } by {
+    row_is_cut(cutter, frame, bounds, cut, row)
+  }
+
+  proof good_rows_fit(cut, frame)
+  cut
+}
+
+// Cuts the rows from `top` on, and notes where each ends in the part. Returns it, and their hints.
+fn cut_part<C: Cutter>(cutter: C, frame: Frame, top: Size, edit ends: [Size]) -> (Part, List<u8>) {
+  proved require cutter.is_for(frame), top + ends.size <= frame.shape.rows
+  claim identical(result.0.picks, picks_between(cutter, frame, top, top + ends.size))
+  claim every at, end in ends { end == picks_between(cutter, frame, top, top + at + 1).size }
+  claim result.1.size == ends.size
+    and every at, hint in result.1 { is_cut_well(cutter, frame, top + at, hint) }
+
+  var part = Part {}, room = -1, hints = List.filled(ends.size, unrelated)
+  for at in 0..ends.size {
+    invariant room == -1 or cutter.is_room(frame, top + at, room)
+    invariant identical(part.picks, picks_between(cutter, frame, top, top + at))
+    invariant every done in 0..at {
+      ends[done] == picks_between(cutter, frame, top, top + done + 1).size
+    }
+
+    invariant every done in 0..at { is_cut_well(cutter, frame, top + done, hints[done]) }
+
+    hints[at] = cutter.cut_row(frame, top + at, edit part, edit room)
+    ends[at] = part.size
+  }
+
+  (part, hints)
+}
+
+fn join_pieces(take pieces: List<(Part, List<u8>)>, bounds: [Int]) -> (List<Part>, List<u8>) {
+  proved require bounds.size == pieces.size + 1, are_bounds(bounds, bounds[pieces.size])
+  proved require every index, piece in pieces { piece.1.size == bounds[index + 1] - bounds[index] }
+  claim result.0.size == bounds.size - 1
+    and every index, part in result.0 { identical(part, (old pieces)[index].0) }
+  claim result.1.size == bounds[bounds.size - 1] and every row, hint in result.1 {
+    index = part_of(bounds, row)
+    hint == (old pieces)[index].1[row - bounds[index]]
+  }
+
   var parts = List<Part>(), hints = List<u8>()
-  for (part, shifts) in take pieces {
+  hints.reserve_exact(bounds[pieces.size])
+  for at, (part, shifts) in take pieces {
+    invariant parts.size == at
+      and every index, done in parts { identical(done, (old pieces)[index].0) }
+    invariant hints.size == bounds[at] and every row, hint in hints {
+      index = part_of(bounds, row)
+      hint == (old pieces)[index].1[row - bounds[index]]
+    }
+
     parts.push(part)
     hints.extend(shifts)
   }
 
-  starts = running_totals(parts.map(part => part.size))
-  spread.parts(edit offsets[1..], bounds, (index, edit ends) => {
-    for edit end in ends { end += starts[index] }
-  })
-
-  Cut { offsets, bounds, parts, hints }
+  (parts, hints)
 }
 
-type Collage { shape: Shape, cut: Cut, sources: List<Frozen<Pattern>>, renumbering: Renumbering }
-  tested claim is_pattern(@shape, @cut.offsets, @cut.columns(@sources, @renumbering).0)
+// Turns where each row ends in its part into where it ends in the whole.
+fn add_starts(edit offsets: [Size], bounds: [Int], starts: [Int]) {
+  proved require are_bounds(bounds, offsets.size - 1), starts.size == bounds.size
+  claim offsets[0] == (old offsets)[0]
+  claim every row in 1..offsets.size {
+    offsets[row] == (old offsets)[row] + starts[part_of(bounds, row - 1)]
+  }
 
-// Returns the result's columns and its shifts.
-fn Cut.columns(
-  self,
-  sources: [Frozen<Pattern>],
-  renumbering: Renumbering,
-) -> (List<Size>, List<u8>) {
-  // A part's rows may be few and long, or many and short, so the work is shared out afresh.
-  bounds = balanced_bounds(@offsets, part_count(@size()))
-  var columns = List<Size>.filled(@size(), 0)
-  spread.parts(edit columns, slot_bounds(@offsets, bounds), (index, edit chunk) => {
-    (top, end) = (bounds[index], bounds[index + 1])
-    write_rows(@offsets[top..end + 1], @hints[top..end], edit chunk, (first, edit run) => {
-      @each_span(first, run.size, span => {
-        from = sources[span.source].columns[span.start..span.end]
-        edit to = run[span.at..span.at + from.size]
-        match renumbering {
-          :moved(distances) => move_columns(from, distances[span.source], edit to)
-          :looked_up(places) => for at, column in from { to[at] = places[column] - 1 }
-        }
-      })
-    })
+  spec before = offsets
+  spread.parts(edit offsets[1..], bounds, (index, edit ends) => {
+    invariant every row, offset in offsets {
+      offset
+        == before[row] + if 0 < row <= bounds[index] { starts[part_of(bounds, row - 1)] } else { 0 }
+    }
+
+    add_to_all(edit ends, starts[index])
   })
+}
 
-  shifts = remaining_shifts(@offsets, columns, @hints)
-  (columns, shifts)
+inline fn add_to_all(edit ends: [Size], amount: Int) {
+  claim every at, end in ends { end == (old ends)[at] + amount }
+
+  for edit end in ends { end += amount }
 }
 
 fn Cut.size(self) -> Size { @offsets[@offsets.size - 1] }
 
-// Visits what goes in the `count` slots from `first` on. Each span's `at` counts from `first`.
-inline fn Cut.each_span(self, first: Int, count: Int, visit: fn(Span)) {
-  for index in @bounds.partition_point(row => @offsets[row] <= first) - 1..@parts.size {
-    spans = @parts[index].spans[..]
-    skipped = first - @offsets[@bounds[index]]
-    for span in spans[max(spans.partition_point(span => span.at <= skipped) - 1, 0)..] {
-      at = span.at - skipped
-      if at >= count { return }
-      start = span.start + max(-at, 0)
-      visit(Span { ..span, start, end: min(span.end, span.start + count - at), at: max(at, 0) })
-    }
+// Fills `run` for the slots from `first` on. `convert` gets a source's index, and one of its items.
+inline fn Cut.paste<T: Owned>(
+  self,
+  first: Size,
+  edit run: [T],
+  sources: [[T]],
+  convert: fn(Int, T) -> T,
+) {
+  proved require first + run.size <= @size(), @picks_from(sources)
+  claim every at, item in run { is_pasted(item, @pick(first + at), sources, convert) }
+
+  var done = 0, index = @starts.partition_point(start => start <= first) - 1
+  while done < run.size {
+    invariant 0 <= done <= run.size and 0 <= index <= @parts.size
+    invariant done == run.size
+      or (index < @parts.size and @starts[index] <= first + done <= @starts[index + 1])
+    invariant every at in 0..done { is_pasted(run[at], @pick(first + at), sources, convert) }
+
+    end = min(@starts[index + 1] - first, run.size)
+    proof part_has_picks(self, index)
+    @parts[index].paste(first + done - @starts[index], edit run[done..end], sources, convert)
+    (done, index) = (end, index + 1)
+  }
+}
+
+inline fn Part.paste<T: Owned>(
+  self,
+  first: Size,
+  edit run: [T],
+  sources: [[T]],
+  convert: fn(Int, T) -> T,
+) {
+  proved require first + run.size <= @size, every pick in @picks { pick.is_in(sources) }
+  claim every at, item in run { is_pasted(item, @picks[first + at], sources, convert) }
+
+  var done = 0, index = @spans.partition_point(span => span.at <= first) - 1
+  while done < run.size {
+    invariant 0 <= done <= run.size and index <= @spans.size
+    invariant done == run.size
+      or (0 <= index < @spans.size
+        and @spans[index].at <= first + done < start_of_span(@spans, index + 1, @size))
+    invariant every at in 0..done { is_pasted(run[at], @picks[first + at], sources, convert) }
+
+    span = @spans[index]
+    start = span.start + (first + done - span.at)
+    count = min(span.end - start, run.size - done)
+    prove @picks[first + done + count - 1].is_in(sources)
+    convert_each(
+      sources[span.source][start..start + count],
+      span.source,
+      edit run[done..done + count],
+      convert,
+    )
+    (done, index) = (done + count, index + 1)
+  }
+}
+
+inline fn convert_each<T: Owned>(from: [T], source: Int, edit to: [T], convert: fn(Int, T) -> T) {
+  require from.size == to.size
+  claim every at, item in to { identical(item, convert(source, from[at])) }
+
+  for at, item in from { to[at] = convert(source, item) }
+}
+
+type Collage { frame: Frame, cut: Cut }
+  claim @cut.hints.size == @frame.shape.rows and @cut.fits(@frame)
+
+// Returns the result's columns and its shifts.
+fn Collage.columns(self) -> (List<Size>, List<u8>) {
+  claim identical(result.0, @cut.new_columns(@frame))
+    and are_shifts(result.1, @cut.offsets, result.0)
+
+  // A part's rows may be few and long, or many and short, so the work is shared out afresh.
+  bounds = balanced_bounds(@cut.offsets, part_count(@cut.size()))
+  first_slots = slot_bounds(@cut.offsets, bounds)
+  var columns = List<Size>.filled(@cut.size(), 0)
+  spread.parts(edit columns, first_slots, (index, edit chunk) => {
+    invariant is_written(columns, @cut.new_columns(@frame), 0, first_slots[index])
+
+    @write_rows(bounds[index], bounds[index + 1], edit chunk)
+  })
+
+  prove identical(columns, @cut.new_columns(@frame))
+  shifts = remaining_shifts(@cut.offsets, columns, @cut.hints)
+  (columns, shifts)
+}
+
+fn Collage.write_rows(self, top: Size, end: Size, edit columns: [Size]) {
+  proved require top <= end <= @frame.shape.rows,
+    columns.size == @cut.offsets[end] - @cut.offsets[top]
+  claim is_written(columns, @cut.new_columns(@frame), @cut.offsets[top], @cut.offsets[end])
+
+  wanted: ProofOnly<List<Size>> = proof_only(@cut.new_columns(@frame))
+  sources = List.filled_by(@frame.sources.size, index => @frame.sources[index].columns[..])
+  (offsets, hints) = (@cut.offsets[..], @cut.hints[..])
+  var row = top
+  while row < end {
+    invariant top <= row <= end and is_written(columns, wanted, offsets[top], offsets[row])
+
+    next = run_end(hints, unrelated, row, end)
+    @paste_columns(
+      offsets[row],
+      edit columns[offsets[row] - offsets[top]..offsets[next] - offsets[top]],
+      sources,
+    )
+    row = write_shifted_rows(offsets, hints, top, next, end, edit columns, wanted)
+  }
+}
+
+inline fn Collage.paste_columns(self, first: Size, edit run: [Size], sources: [[Size]]) {
+  proved require first + run.size <= @cut.size(), sources.size == @frame.sources.size
+  proved require every index, columns in sources {
+    identical(columns, @frame.sources[index].columns)
+  }
+
+  claim every at, column in run { column == @cut.new_columns(@frame)[first + at] }
+
+  match @frame.renumbering {
+    :moved(distances) =>
+      @cut.paste(first, edit run, sources, (source, column) => column + distances[source])
+    :looked_up(places) => @cut.paste(first, edit run, sources, (_, column) => places[column] - 1)
   }
 }
 
 // `values` has each source's. They're copied on this thread, while the other cores write the
 // columns.
 fn Collage.apply<T: Owned + Copy>(take self, values: [[T]]) -> Matrix<T> {
-  Collage { shape, cut, sources, renumbering } = take self
+  proved require @frame.has_values(values)
+  claim (old self).gives(result, values)
 
   // The values aren't returned from their closure, since some types can't be a parallel result.
   var slot_values = List<T>()
-  (columns, shifts) = if cut.size() < slots_per_chunk {
-    slot_values = cut.values(values)
-    cut.columns(sources, renumbering)
+  (columns, shifts) = if @cut.size() < slots_per_chunk {
+    slot_values = @cut.values(values)
+    @columns()
   } else {
-    parallel.both_complete(
-      () => { slot_values = cut.values(values) },
-      () => cut.columns(sources, renumbering),
-    ).1
+    parallel.both_complete(() => { slot_values = @cut.values(values) }, () => @columns()).1
   }
 
-  pattern = Pattern { shape, offsets: cut.offsets, columns, shifts }
-  Matrix { pattern: Frozen.of(pattern), slot_values }
+  @into_matrix(columns, shifts, slot_values, values)
+}
+
+fn Collage.into_matrix<T: Owned>(
+  take self,
+  take columns: List<Size>,
+  take shifts: List<u8>,
+  take slot_values: List<T>,
+  _values: [[T]],
+) -> Matrix<T> {
+  proved require identical(columns, @cut.new_columns(@frame)),
+    are_shifts(shifts, @cut.offsets, columns)
+  proved require slot_values.size == @cut.size(), @cut.has_picked(slot_values, _values)
+  claim (old self).gives(result, _values)
+
+  Collage { frame, cut } = take self
+  pattern = Pattern { shape: frame.shape, offsets: cut.offsets, columns, shifts }
+  matrix = Matrix { pattern: Frozen.of(pattern), slot_values }
+  proof picks_are_entries(old self, matrix, _values)
+  matrix
 }
 
 fn Cut.values<T: Owned + Copy>(self, sources: [[T]]) -> List<T> {
+  proved require @picks_from(sources)
+  claim result.size == @size() and @has_picked(result, sources)
+
   var values = List<T>()
   values.reserve_exact(@size())
-  for part in @parts {
-    for span in part.spans { values.extend(sources[span.source][span.start..span.end]) }
+  for index, part in @parts {
+    invariant values.size == @starts[index] and @has_picked(values, sources)
+
+    proof part_has_picks(self, index)
+    for at, span in part.spans {
+      invariant values.size == @starts[index] + start_of_span(part.spans, at, part.size)
+      invariant @has_picked(values, sources)
+
+      prove part.picks[span.at + span.end - span.start - 1].is_in(sources)
+      values.extend(sources[span.source][span.start..span.end])
+    }
   }
 
   values

@@ -53,41 +53,107 @@ fn column_selection(source: Frozen<Pattern>, columns: [Int]) -> Selection fails 
 }
 
 fn columns_collage(source: Frozen<Pattern>, columns: [Int]) -> Collage {
-  require every at in 1..columns.size { columns[at - 1] < columns[at] }
+  proved require are_rising(columns), every column in columns { 0 <= column < source.shape.columns }
+  claim result.has_columns(source, columns)
 
-  // A column's room is how many of those just after it are chosen too, as far as a byte can say.
-  var places = List.filled(source.shape.columns, 0), rooms = List<u8>.filled(places.size + 1, 0)
-  for index, column in reverse columns {
-    places[column] = index + 1
-    if columns.get(index + 1) == column + 1 { rooms[column] = min(rooms[column + 1], 253) + 1 }
+  (places, rooms) = places_of(columns, source.shape.columns)
+  shape = Shape { ..source.shape, columns: columns.size }
+  frame = Frame { shape, sources: [source], renumbering: :looked_up(places) }
+  cut = Cut.new(ColumnCutter { columns, rooms }, frame, source.bounds())
+  prove every row in 0..shape.rows {
+    every index, column in columns {
+      identical(frame.pick_at(cut.row_picks(row), index), pick_of(0, source, row, column))
+    }
+  } by {
+    kept_slots_have_entries(frame, columns, row, source.offsets[row + 1], index)
   }
 
+  Collage { frame, cut }
+}
+
+// Returns each column's place among those chosen, counting from 1, and its room. That's how many of
+// the columns just after it are chosen too, as far as a byte can say.
+fn places_of(columns: [Int], width: Size) -> (List<Int>, List<u8>) {
+  proved require are_rising(columns), every column in columns { 0 <= column < width }
+  claim result.0.size == width
+    and are_places(result.0, columns, 0)
+    and are_rooms(result.1, result.0, columns)
+
+  var places = List.filled(width, 0), rooms = List<u8>.filled(width, 0)
+  for index, column in reverse columns {
+    invariant are_places(places, columns, index) and are_rooms(rooms, places, columns)
+
+    rooms[column] = if columns.get(index + 1) == column + 1 {
+      min(rooms[column + 1], 253) + 1
+    } else {
+      0
+    }
+
+    places[column] = index + 1
+  }
+
+  (places, rooms)
+}
+
+data ColumnCutter { columns: [Int], rooms: [u8] }
+
+ColumnCutter is Cutter {
   // `room` is how far the row above could move and still keep all of its entries.
-  cut = Cut.new(source.bounds(), (row, edit part, edit room) => {
+  inline fn cut_row(self, frame: Frame, row: Size, edit part: Part, edit room: Int) -> u8 {
+    source = frame.sources[0]
+    proof kept_slots_are_a_row(frame, @columns, row, source.offsets[row + 1])
     shift = source.shifts[row]
-    if shift <= room {
-      room -= shift
-      part.add_row(0, source, row)
-      return shift
+    if shift > room {
+      room = @cut_gaps(frame, row, edit part)
+      return unrelated
     }
 
-    first = source.offsets[row]
-    var start = first
-    room = unrelated - 1
-    for at, column in source.row_columns(row) {
-      room = min(room, rooms[column])
-      if places[column] == 0 {
-        part.add(0, start, first + at)
-        (start, room) = (first + at + 1, -1)
-      }
+    proof shifted_row_is_kept(frame, @columns, row, room)
+    room -= shift
+    part.add_row(0, source, row)
+    shift
+  }
+
+  spec fn is_for(self, frame: Frame) -> Bool {
+    frame.chooses(@columns) and are_rooms(@rooms, frame.places(), @columns)
+  }
+
+  spec fn is_room(self, frame: Frame, row: Int, room: Int) -> Bool {
+    frame.row_has_room(@columns, row - 1, room)
+  }
+
+  spec fn picks(self, frame: Frame, row: Int) -> [Pick] { frame.kept_in_row(row) }
+}
+
+// Adds the spans between a row's gaps. Returns its room, which is -1 if it has any gap.
+inline fn ColumnCutter.cut_gaps(self, frame: Frame, row: Size, edit part: Part) -> Int {
+  proved require @is_for(frame), row < frame.shape.rows
+  claim identical(part.picks, old part.picks + frame.kept_in_row(row))
+  claim result == -1 or frame.row_has_room(@columns, row, result)
+
+  :looked_up(places) = frame.renumbering else never
+  source = frame.sources[0]
+  first = source.offsets[row]
+  var start = first, room = Int(unrelated) - 1
+  for at, column in source.row_columns(row) {
+    invariant first <= start <= first + at and -1 <= room < unrelated
+    invariant identical(
+      part.picks + picks_in(0, start, first + at),
+      old part.picks + frame.kept(first, first + at),
+    )
+    invariant room == -1
+      or every slot in first..first + at { has_room(places, @columns, source.columns[slot], room) }
+
+    proof one_more_pick(0, start, first + at)
+    room = min(room, @rooms[column])
+    if places[column] == 0 {
+      part.add(0, start, first + at)
+      (start, room) = (first + at + 1, -1)
     }
+  }
 
-    part.add(0, start, source.offsets[row + 1])
-    unrelated
-  })
-
-  shape = Shape { ..source.shape, columns: columns.size }
-  Collage { shape, cut, sources: [source], renumbering: :looked_up(places) }
+  part.add(0, start, source.offsets[row + 1])
+  room
 }
 
 // A column's places in the result form a chain, from left to right. The links count from 1, and 0

@@ -14,16 +14,22 @@ pub fn Matrix.transposed_in_parallel<T: Owned + Copy>(self) -> Matrix<T> {
 // As `stack_vertically`, on all cores.
 pub fn Matrix.stack_vertically_in_parallel<T: Owned + Copy>(blocks: [Matrix<T>]) -> Matrix<T>
     fails StackError {
+  claim succeeds == can_stack_vertically(blocks)
+  claim if succeeds { is_vertical_stack(result, blocks) }
   tested claim same as Matrix.stack_vertically
 
+  proof vertical_picks_are_entries(blocks, patterns_of(blocks), values_of(blocks), blocks.size)
   vertical_collage(patterns_of(blocks)).apply_in_parallel(values_of(blocks))
 }
 
 // As `stack_horizontally`, on all cores.
 pub fn Matrix.stack_horizontally_in_parallel<T: Owned + Copy>(blocks: [Matrix<T>]) -> Matrix<T>
     fails StackError {
+  claim succeeds == can_stack_horizontally(blocks)
+  claim if succeeds { is_horizontal_stack(result, blocks) }
   tested claim same as Matrix.stack_horizontally
 
+  proof horizontal_picks_are_entries(blocks, patterns_of(blocks), values_of(blocks), blocks.size)
   horizontal_collage(patterns_of(blocks)).apply_in_parallel(values_of(blocks))
 }
 
@@ -34,6 +40,8 @@ pub fn Matrix.submatrix_in_parallel<T: Owned + Copy>(
   left: Int,
   block: Shape,
 ) -> Matrix<T> fails ExtractError {
+  claim succeeds == has_block(@shape(), top, left, block)
+  claim if succeeds { is_submatrix(result, self, top, left, block) }
   tested claim same as Matrix.submatrix
 
   block_collage(@pattern, top, left, block).apply_in_parallel([@values()])
@@ -42,6 +50,8 @@ pub fn Matrix.submatrix_in_parallel<T: Owned + Copy>(
 // As `select_rows`, on all cores.
 pub fn Matrix.select_rows_in_parallel<T: Owned + Copy>(self, rows: [Int]) -> Matrix<T>
     fails ExtractError {
+  claim succeeds == every row in rows { 0 <= row < @shape().rows }
+  claim if succeeds { has_rows(result, self, rows) }
   tested claim same as Matrix.select_rows
 
   rows_collage(@pattern, rows).apply_in_parallel([@values()])
@@ -68,21 +78,25 @@ fn Shuffle.apply_in_parallel<T: Owned + Copy>(take self, values: [T]) -> Matrix<
 }
 
 fn Collage.apply_in_parallel<T: Owned + Copy>(take self, values: [[T]]) -> Matrix<T> {
-  Collage { shape, cut, sources, renumbering } = take self
-  (columns, shifts) = cut.columns(sources, renumbering)
-  slot_values = cut.values_in_parallel(values)
-  pattern = Pattern { shape, offsets: cut.offsets, columns, shifts }
-  Matrix { pattern: Frozen.of(pattern), slot_values }
+  proved require @frame.has_values(values)
+  claim (old self).gives(result, values)
+
+  (columns, shifts) = @columns()
+  slot_values = @cut.values_in_parallel(values)
+  @into_matrix(columns, shifts, slot_values, values)
 }
 
 fn Cut.values_in_parallel<T: Owned + Copy>(self, sources: [[T]]) -> List<T> {
+  proved require @picks_from(sources)
+  claim result.size == @size() and @has_picked(result, sources)
+
+  prove @size() == 0 or @pick(0).is_in(sources)
   source = sources.first_where(values => not values.is_empty()) else return []
   var values = placeholders(@size(), source[0])
   values.parallel_chunks(slots_per_chunk, (first, edit chunk) => {
-    @each_span(first, chunk.size, span => {
-      from = sources[span.source][span.start..span.end]
-      for at, edit value in chunk[span.at..span.at + from.size] { value = from[at] }
-    })
+    invariant @has_picked(values[..min(first, values.size)], sources)
+
+    @paste(first, edit chunk, sources, (_, value) => value)
   })
 
   values

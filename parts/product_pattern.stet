@@ -65,13 +65,18 @@ fn Layout.of(left: Pattern, take right: Frozen<Pattern>, take wide_columns: List
 
   sizes_to_offsets(edit offsets)
   var columns = List<Size>.filled(offsets[left.shape.rows], 0)
+  wanted: ProofOnly<List<Size>> = proof_only([])
   spread.parts(edit columns, slot_bounds(offsets, bounds), (index, edit part) => {
     (top, end) = (bounds[index], bounds[index + 1])
     var unread = listed[index][..]
-    write_rows(offsets[top..end + 1], reuses[top..end], edit part, (_, edit run) => {
+    var row = top
+    while row < end {
+      next = run_end(reuses, unrelated, row, end)
+      edit run = part[offsets[row] - offsets[top]..offsets[next] - offsets[top]]
       run.copy_from(unread[..run.size])
       unread = unread[run.size..]
-    })
+      row = write_shifted_rows(offsets, reuses, top, next, end, edit part, wanted)
+    }
   })
 
   shape = Shape { rows: left.shape.rows, columns: right.shape.columns }

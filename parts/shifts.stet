@@ -64,55 +64,178 @@ inline fn shift_between(above: [Size], below: [Size]) -> u8 {
   if differences == 0 { u8(shift) } else { unrelated }
 }
 
-// Writes the columns of some rows, given their hints and their offsets, with one more for their
-// end. A row with a hint is made from those above it, which are in the cache. `write` is called for
-// each run of the others, and for the first row. It gets the slot at which they start.
-inline fn write_rows(
+// Returns the first row after `row` whose hint isn't this one, or else `end`.
+inline fn run_end(hints: [u8], hint: u8, row: Size, end: Size) -> Size {
+  require row < end <= hints.size
+  claim row < result <= end and every other in row + 1..result { hints[other] == hint }
+  claim result == end or hints[result] != hint
+
+  var next = row + 1
+  while next < end and hints[next] == hint {
+    invariant row < next <= end and every other in row + 1..next { hints[other] == hint }
+
+    next += 1
+  }
+
+  next
+}
+
+// `columns` is for the rows top..end, and has those above `first` already. This writes the next
+// rows for as long as they have hints, and returns the one that it stops at. They're made from the
+// rows above them, which are in the cache.
+inline fn write_shifted_rows(
   offsets: [Size],
   hints: [u8],
+  top: Size,
+  first: Size,
+  end: Size,
   edit columns: [Size],
-  write: fn(Int, edit [Size]),
-) {
-  var row = 0
-  while row < hints.size {
-    shift = if row == 0 { unrelated } else { hints[row] }
-    var next = row + 1
-    while next < hints.size and hints[next] == shift { next += 1 }
+  wanted: ProofOnly<List<Size>>,
+) -> Size {
+  proved require are_offsets(offsets, hints.size, wanted.size), are_hints(hints, offsets, wanted)
+  proved require top < first <= end <= hints.size, columns.size == offsets[end] - offsets[top]
+  proved require is_written(columns, wanted, offsets[top], offsets[first])
+  claim first <= result <= end and is_written(columns, wanted, offsets[top], offsets[result])
+  claim (result == end or hints[result] == unrelated)
+    and every row in first..result { hints[row] != unrelated }
 
-    (start, end) = (offsets[row] - offsets[0], offsets[next] - offsets[0])
-    if shift == unrelated {
-      write(offsets[row], edit columns[start..end])
-    } else {
-      size = offsets[row + 1] - offsets[row]
-      repeat_row(edit columns[start - size..end], size, shift)
-    }
+  var row = first
+  while row < end and hints[row] != unrelated {
+    invariant first <= row <= end and is_written(columns, wanted, offsets[top], offsets[row])
+    invariant every done in first..row { hints[done] != unrelated }
 
+    next = run_end(hints, hints[row], row, end)
+    proof shifted_rows_repeat(offsets, wanted, row, next, hints[row])
+    repeat_row(
+      edit columns,
+      offsets[top],
+      offsets[row - 1],
+      offsets[row],
+      offsets[next],
+      hints[row],
+      wanted,
+    )
     row = next
   }
+
+  row
 }
 
 const slots_in_cache = 1024
 
-// `columns` starts with a row of this size, and is filled with rows that each move `shift` further.
-// Each pass copies twice as many rows as the last, up to a limit, since short loops are slow.
-fn repeat_row(edit columns: [Size], size: Size, shift: u8) {
-  var done = size, rows = 1
-  while done < columns.size {
-    count = min(rows * size, columns.size - done)
-    move_columns(
-      columns[..done][done - rows * size..][..count],
-      rows * shift,
-      edit columns[done..][..count],
-    )
+// `columns` is for the slots from `base` on. There's a row in above..start, and start..end is
+// filled with rows that each move `shift` further. Each pass copies twice as many rows as the last,
+// up to a limit, since short loops are slow.
+fn repeat_row(
+  edit columns: [Size],
+  base: Size,
+  above: Size,
+  start: Size,
+  end: Size,
+  shift: u8,
+  wanted: ProofOnly<List<Size>>,
+) {
+  proved require base <= above <= start <= end <= min(base + columns.size, wanted.size),
+    above < start or start == end
+  proved require is_written(columns, wanted, base, start),
+    is_periodic(wanted, above, end, start - above, shift)
+  claim is_written(columns, wanted, base, end)
+
+  var done = start - base, period = start - above, distance = Int(shift)
+  while done < end - base {
+    invariant 0 <= period <= base + done - above
+      and done <= end - base
+      and 0 <= distance <= 255 * max(period, 1)
+    invariant period > 0 or done == end - base
+    invariant is_written(columns, wanted, base, base + done)
+      and is_periodic(wanted, above, end, period, distance)
+
+    count = min(period, end - base - done)
+    prove every slot in base + done..base + done + count {
+      wanted[slot] == columns[slot - base - period] + distance
+    } by {
+      period_holds_at(wanted, above, end, period, distance, slot)
+    }
+
+    move_columns(columns[..done][done - period..][..count], distance, edit columns[done..][..count])
     done += count
-    if count < slots_in_cache { rows *= 2 }
+    if count < slots_in_cache and done < end - base {
+      proof periods_double(wanted, above, end, period, distance)
+      (period, distance) = (2 * period, 2 * distance)
+    }
   }
 }
 
 inline fn move_columns(from: [Size], distance: Int, edit to: [Size]) {
   require from.size == to.size
+  claim every at, column in to { column == from[at] + distance }
 
   for at, column in from { to[at] = column + distance }
+}
+
+// `columns` is for the slots from `base` on, and has the wanted ones up to the slot `end`.
+spec fn is_written(columns: [Size], wanted: [Size], base: Int, end: Int) -> Bool {
+  0 <= base <= end <= min(base + columns.size, wanted.size)
+    and every at in 0..end - base { columns[at] == wanted[base + at] }
+}
+
+// In start..end, each column is `distance` more than the one that's `period` slots before it.
+spec fn is_periodic(columns: [Size], start: Int, end: Int, period: Int, distance: Int) -> Bool {
+  opaque
+
+  0 <= start
+    and end <= columns.size
+    and period >= 0
+    and every slot in start + period..end { columns[slot] == columns[slot - period] + distance }
+}
+
+proof fn period_holds_at(
+  columns: [Size],
+  start: Int,
+  end: Int,
+  period: Int,
+  distance: Int,
+  slot: Int,
+) {
+  require is_periodic(columns, start, end, period, distance), start + period <= slot < end
+  claim 0 <= slot - period <= slot < columns.size
+    and columns[slot] == columns[slot - period] + distance
+}
+
+proof fn periods_double(columns: [Size], start: Int, end: Int, period: Int, distance: Int) {
+  require is_periodic(columns, start, end, period, distance)
+  claim is_periodic(columns, start, end, 2 * period, 2 * distance)
+}
+
+proof fn shifted_rows_repeat(offsets: [Size], columns: [Size], first: Int, end: Int, shift: Int) {
+  require are_offsets(offsets, offsets.size - 1, columns.size), 0 < first <= end < offsets.size
+  require every row in first..end { is_shifted(offsets, columns, row, shift) }
+
+  spec size = offsets[first] - offsets[first - 1]
+
+  decreases end
+
+  claim offsets[end] - offsets[end - 1] == size and (size > 0 or offsets[end] == offsets[first])
+  claim is_periodic(columns, offsets[first - 1], offsets[end], size, shift)
+
+  if first == end { return }
+  shifted_rows_repeat(offsets, columns, first, end - 1, shift)
+  shift_moves_each_slot(offsets, columns, end - 1, shift)
+}
+
+proof fn shift_moves_each_slot(offsets: [Size], columns: [Size], row: Int, shift: Int) {
+  require are_offsets(offsets, offsets.size - 1, columns.size),
+    row < offsets.size - 1,
+    is_shifted(offsets, columns, row, shift)
+  claim row > 0 and offsets[row + 1] - offsets[row] == offsets[row] - offsets[row - 1]
+  claim every slot in offsets[row]..offsets[row + 1] {
+    columns[slot] == columns[slot - offsets[row] + offsets[row - 1]] + shift
+  } by {
+    at = slot - offsets[row]
+    prove row_in(offsets, columns, row)[at] == row_in(offsets, columns, row - 1)[at] + shift
+  }
+
+  unfold is_shifted(offsets, columns, row, shift)
 }
 
 // Each row's shift says just how it relates to the row above.

@@ -20,75 +20,163 @@ StackError is Shown {
 
 // Puts each block below the one before. They must all have the same number of columns.
 pub fn Matrix.stack_vertically<T: Owned + Copy>(blocks: [Matrix<T>]) -> Matrix<T> fails StackError {
-  tested claim succeeds
-    == (blocks.size > 0
-      and total_rows(blocks) <= 1 << 56
-      and every block in blocks { block.shape().columns == blocks[0].shape().columns })
-  tested claim if succeeds {
-    result.shape().rows == total_rows(blocks)
-      and result.shape().columns == blocks[0].shape().columns
-  }
+  claim succeeds == can_stack_vertically(blocks)
+  claim if succeeds { is_vertical_stack(result, blocks) }
 
-  tested claim if succeeds {
-    every row: Int, column: Int {
-      identical(result.entry(row, column), vertical_entry(blocks, row, column))
-    }
-  }
-
+  proof vertical_picks_are_entries(blocks, patterns_of(blocks), values_of(blocks), blocks.size)
   vertical_collage(patterns_of(blocks)).apply(values_of(blocks))
 }
 
-fn vertical_collage(take blocks: List<Frozen<Pattern>>) -> Collage fails StackError {
+fn vertical_collage(blocks: [Frozen<Pattern>]) -> Collage fails StackError {
+  claim succeeds
+    == (blocks.size > 0
+      and top_of(blocks, blocks.size) <= 1 << 56
+      and every block in blocks { block.shape.columns == blocks[0].shape.columns })
+  claim if succeeds {
+    identical(result.frame.sources, blocks)
+      and result.frame.shape.rows == top_of(blocks, blocks.size)
+      and result.frame.shape.columns == blocks[0].shape.columns
+      and every row: Int, column: Int {
+        identical(result.pick_at(row, column), vertical_pick(blocks, blocks.size, row, column))
+      }
+  }
+
+  proof sides_are_sums(blocks, blocks.size)
   (columns, rows) = stack_extents(blocks, each => each.columns, each => each.rows)
   tops = running_totals(blocks.map(block => block.shape.rows))
-  cut = Cut.new(even_bounds(rows, 4), (row, edit part, _) => {
-    index = tops.partition_point(top => top <= row) - 1
-    part.add_row(index, blocks[index], row - tops[index])
-    blocks[index].shifts[row - tops[index]]
-  })
+  prove every index in 0..tops.size { tops[index] == top_of(blocks, index) }
 
   renumbering = Renumbering.moved(List.filled(blocks.size, 0))
-  Collage { shape: Shape { rows, columns }, cut, sources: blocks, renumbering }
+  frame = Frame { shape: Shape { rows, columns }, sources: blocks, renumbering }
+  cut = Cut.new(VerticalCutter { tops }, frame, even_bounds(rows, 4))
+  prove every row: Int, column: Int {
+    identical(
+      frame.pick_at(cut.row_picks(row), column),
+      vertical_pick(blocks, blocks.size, row, column),
+    )
+  } by {
+    vertical_pick_is_in_its_block(blocks, tops, blocks.size, row, column)
+    if 0 <= row < rows {
+      whole_row_has_entries(frame, part_of(tops, row), row - tops[part_of(tops, row)], column)
+    }
+  }
+
+  Collage { frame, cut }
+}
+
+// `tops` has the first row of each block, and then the number of rows.
+data VerticalCutter { tops: [Int] }
+
+VerticalCutter is Cutter {
+  inline fn cut_row(self, frame: Frame, row: Size, edit part: Part, edit _room: Int) -> u8 {
+    index = @tops.partition_point(top => top <= row) - 1
+    prove index == part_of(@tops, row) and (row == @tops[index] or index == part_of(@tops, row - 1))
+    proof whole_row_is_cut(frame, index, row - @tops[index])
+    part.add_row(index, frame.sources[index], row - @tops[index])
+    frame.sources[index].shifts[row - @tops[index]]
+  }
+
+  spec fn is_for(self, frame: Frame) -> Bool {
+    are_bounds(@tops, frame.shape.rows)
+      and @tops.size == frame.sources.size + 1
+      and every index, block in frame.sources {
+        frame.holds(index) and @tops[index + 1] == @tops[index] + block.shape.rows
+      }
+  }
+
+  spec fn is_room(self, _frame: Frame, _row: Int, _room: Int) -> Bool { true }
+
+  spec fn picks(self, frame: Frame, row: Int) -> [Pick] {
+    index = part_of(@tops, row)
+    frame.whole_row(index, row - (@tops.get(index) else 0))
+  }
 }
 
 // Puts each block to the right of the one before. They must all have the same number of rows.
 pub fn Matrix.stack_horizontally<T: Owned + Copy>(blocks: [Matrix<T>]) -> Matrix<T>
     fails StackError {
-  tested claim succeeds
-    == (blocks.size > 0
-      and total_columns(blocks) <= 1 << 56
-      and every block in blocks { block.shape().rows == blocks[0].shape().rows })
-  tested claim if succeeds {
-    result.shape().rows == blocks[0].shape().rows
-      and result.shape().columns == total_columns(blocks)
-  }
+  claim succeeds == can_stack_horizontally(blocks)
+  claim if succeeds { is_horizontal_stack(result, blocks) }
 
-  tested claim if succeeds {
-    every row: Int, column: Int {
-      identical(result.entry(row, column), horizontal_entry(blocks, row, column))
-    }
-  }
-
+  proof horizontal_picks_are_entries(blocks, patterns_of(blocks), values_of(blocks), blocks.size)
   horizontal_collage(patterns_of(blocks)).apply(values_of(blocks))
 }
 
-fn horizontal_collage(take blocks: List<Frozen<Pattern>>) -> Collage fails StackError {
-  (rows, columns) = stack_extents(blocks, each => each.rows, each => each.columns)
-  cut = Cut.new(even_bounds(rows, blocks.size), (row, edit part, _) => {
-    for index, block in blocks { part.add_row(index, block, row) }
-    shift = blocks[0].shifts[row]
-    if blocks.all(block => block.shifts[row] == shift) { shift } else { unrelated }
-  })
+fn horizontal_collage(blocks: [Frozen<Pattern>]) -> Collage fails StackError {
+  claim succeeds
+    == (blocks.size > 0
+      and left_of(blocks, blocks.size) <= 1 << 56
+      and every block in blocks { block.shape.rows == blocks[0].shape.rows })
+  claim if succeeds {
+    identical(result.frame.sources, blocks)
+      and result.frame.shape.rows == blocks[0].shape.rows
+      and result.frame.shape.columns == left_of(blocks, blocks.size)
+      and every row: Int, column: Int {
+        identical(result.pick_at(row, column), horizontal_pick(blocks, blocks.size, row, column))
+      }
+  }
 
+  proof sides_are_sums(blocks, blocks.size)
+  (rows, columns) = stack_extents(blocks, each => each.rows, each => each.columns)
   lefts = running_totals(blocks.map(block => block.shape.columns))
-  Collage { shape: Shape { rows, columns }, cut, sources: blocks, renumbering: :moved(lefts) }
+  prove every index in 0..lefts.size { lefts[index] == left_of(blocks, index) }
+
+  frame = Frame { shape: Shape { rows, columns }, sources: blocks, renumbering: :moved(lefts) }
+  prove frame.is_side_by_side()
+  cut = Cut.new(HorizontalCutter {}, frame, even_bounds(rows, blocks.size))
+  prove every row: Int, column: Int {
+    identical(
+      frame.pick_at(cut.row_picks(row), column),
+      horizontal_pick(blocks, blocks.size, row, column),
+    )
+  } by {
+    joined_rows_have_entries(frame, blocks.size, row, column)
+  }
+
+  Collage { frame, cut }
+}
+
+data HorizontalCutter {}
+
+HorizontalCutter is Cutter {
+  inline fn cut_row(self, frame: Frame, row: Size, edit part: Part, edit _room: Int) -> u8 {
+    blocks = frame.sources[..]
+    for index, block in blocks {
+      invariant identical(part.picks, old part.picks + frame.joined_rows(row, index))
+
+      part.add_row(index, block, row)
+    }
+
+    proof joined_rows_are_a_row(frame, blocks.size, row)
+    shift = blocks[0].shifts[row]
+    if shift == unrelated or not blocks.all(block => block.shifts[row] == shift) {
+      return unrelated
+    }
+
+    proof joined_rows_are_moved(frame, blocks.size, row, shift)
+    shift
+  }
+
+  spec fn is_for(self, frame: Frame) -> Bool { frame.sources.size > 0 and frame.is_side_by_side() }
+
+  spec fn is_room(self, _frame: Frame, _row: Int, _room: Int) -> Bool { true }
+
+  spec fn picks(self, frame: Frame, row: Int) -> [Pick] {
+    frame.joined_rows(row, frame.sources.size)
+  }
 }
 
 fn patterns_of<T: Owned>(blocks: [Matrix<T>]) -> List<Frozen<Pattern>> {
+  claim result.size == blocks.size
+    and every index in 0..blocks.size { identical(result[index], blocks[index].pattern) }
+
   blocks.map(block => block.pattern)
 }
 
 fn values_of<T: Owned>(blocks: [Matrix<T>]) -> List<[T]> {
+  claim result.size == blocks.size
+    and every index in 0..blocks.size { identical(result[index], blocks[index].values()) }
+
   List.filled_by(blocks.size, index => blocks[index].values())
 }
 
@@ -118,6 +206,36 @@ fn stack_extents(
   }
 
   (shared_side(first), total)
+}
+
+pub spec fn can_stack_vertically<T: Owned>(blocks: [Matrix<T>]) -> Bool {
+  blocks.size > 0
+    and total_rows(blocks) <= 1 << 56
+    and every block in blocks { block.shape().columns == blocks[0].shape().columns }
+}
+
+pub spec fn can_stack_horizontally<T: Owned>(blocks: [Matrix<T>]) -> Bool {
+  blocks.size > 0
+    and total_columns(blocks) <= 1 << 56
+    and every block in blocks { block.shape().rows == blocks[0].shape().rows }
+}
+
+pub spec fn is_vertical_stack<T: Owned>(stack: Matrix<T>, blocks: [Matrix<T>]) -> Bool {
+  blocks.size > 0
+    and stack.shape().rows == total_rows(blocks)
+    and stack.shape().columns == blocks[0].shape().columns
+    and every row: Int, column: Int {
+      identical(stack.entry(row, column), vertical_entry(blocks, row, column))
+    }
+}
+
+pub spec fn is_horizontal_stack<T: Owned>(stack: Matrix<T>, blocks: [Matrix<T>]) -> Bool {
+  blocks.size > 0
+    and stack.shape().rows == blocks[0].shape().rows
+    and stack.shape().columns == total_columns(blocks)
+    and every row: Int, column: Int {
+      identical(stack.entry(row, column), horizontal_entry(blocks, row, column))
+    }
 }
 
 pub spec fn total_rows<T: Owned>(blocks: [Matrix<T>]) -> Int {
