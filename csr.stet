@@ -25,6 +25,7 @@ part parts/stacking
 part parts/extraction
 part parts/columns
 part parts/product_pattern
+part parts/column_finder
 part parts/products
 part parts/vector_products
 part parts/parallel_assembly
@@ -35,6 +36,11 @@ part proofs/transposition
 part proofs/collage
 part proofs/cutters
 part proofs/columns
+part proofs/chains
+part proofs/rows
+part proofs/vector_products
+part proofs/product_pattern
+part proofs/products
 part proofs/uniqueness
 
 pub data Shape { rows: Size, columns: Size }

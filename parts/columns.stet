@@ -7,16 +7,8 @@ part of csr
 // repeat.
 pub fn Matrix.select_columns<T: Owned + Copy>(self, columns: [Int]) -> Matrix<T>
     fails ExtractError {
-  tested claim succeeds == every column in columns { 0 <= column < @shape().columns }
-  tested claim if succeeds {
-    result.shape() == Shape { rows: @shape().rows, columns: columns.size }
-  }
-
-  tested claim if succeeds {
-    every row in 0..@shape().rows {
-      every index, column in columns { identical(result.entry(row, index), @entry(row, column)) }
-    }
-  }
+  claim succeeds == every column in columns { 0 <= column < @shape().columns }
+  claim if succeeds { has_columns(result, self, columns) }
 
   match column_selection(@pattern, columns) {
     :spans(collage) => collage.apply([@values()])
@@ -30,9 +22,21 @@ type Selection = spans(Collage) | slots(Shuffle)
 const columns_per_gap = 16
 
 fn column_selection(source: Frozen<Pattern>, columns: [Int]) -> Selection fails ExtractError {
+  claim succeeds == every column in columns { 0 <= column < source.shape.columns }
+  claim if succeeds {
+    match result {
+      :spans(collage) => collage.has_columns(source, columns)
+      :slots(shuffle) => shuffle.has_columns(source, columns)
+    }
+  }
+
   shape = source.shape
   var is_increasing = true, gaps = 0, previous = -1
-  for column in columns {
+  for index, column in columns {
+    invariant every done in 0..index { 0 <= columns[done] < shape.columns }
+    invariant previous == if index == 0 { -1 } else { columns[index - 1] }
+    invariant if is_increasing { are_rising(columns[..index]) }
+
     if not (0 <= column < shape.columns) { fail :no_such_column(column, shape) }
     is_increasing &= column > previous
     gaps += Int(column != previous + 1)
@@ -159,69 +163,207 @@ inline fn ColumnCutter.cut_gaps(self, frame: Frame, row: Size, edit part: Part) 
 // A column's places in the result form a chain, from left to right. The links count from 1, and 0
 // ends a chain. `next` has the link after each place.
 fn columns_shuffle<W: Word>(source: Pattern, columns: [Int], has_table: Bool) -> Shuffle {
+  proved require every column in columns { 0 <= column < source.shape.columns }
+  claim result.has_columns(source, columns)
+
   var next = List.filled(columns.size, W.pack(0))
   if has_table {
     var firsts = List.filled(source.shape.columns, W.pack(0))
     for index, column in reverse columns {
+      invariant are_links(next, columns, index)
+      invariant every other, first in firsts { first.unpack() == link_from(columns, other, index) }
+
       next[index] = replace(edit firsts[column], W.pack(index + 1))
     }
 
-    return shuffle_by_chains(source, next, column => firsts[column])
+    return shuffle_by_chains(source, columns, next, column => firsts[column])
   }
 
   var firsts = Map<Int, W>()
   for index, column in reverse columns {
+    invariant are_links(next, columns, index)
+    invariant every other: Int {
+      (firsts.get(other) else W.pack(0)).unpack() == link_from(columns, other, index)
+    }
+
     next[index] = replace(edit firsts.get_or_insert(column, W.pack(0)), W.pack(index + 1))
   }
 
-  shuffle_by_chains(source, next, column => firsts.get(column) else W.pack(0))
-}
-
-inline fn each_place<W: Word>(first: W, next: [W], visit: fn(Int)) {
-  var link = first.unpack()
-  while link != 0 {
-    visit(link - 1)
-    link = next[link - 1].unpack()
-  }
+  shuffle_by_chains(source, columns, next, column => firsts.get(column) else W.pack(0))
 }
 
 inline fn shuffle_by_chains<W: Word>(
   source: Pattern,
+  columns: [Int],
   next: [W],
   first_link: pure fn(Int) -> W,
 ) -> Shuffle {
+  proved require are_chains(source, columns, next, first_link)
+  claim result.has_columns(source, columns)
+
+  shape = Shape { ..source.shape, columns: columns.size }
   bounds = source.bounds()
-  var offsets = List<Size>.filled(source.shape.rows + 1, 0)
+  var offsets = List<Size>.filled(shape.rows + 1, 0)
   spread.parts(edit offsets[1..], bounds, (index, edit sizes) => {
-    for at, edit size in sizes {
-      for column in source.row_columns(bounds[index] + at) {
-        each_place(first_link(column), next, _ => { size += 1 })
-      }
+    invariant every end in 1..=bounds[index] {
+      offsets[end] == chosen_in_row(source, columns, end - 1).size
     }
+
+    count_places(source, columns, bounds[index], edit sizes, next, first_link)
   })
 
   sizes_to_offsets(edit offsets)
-  var entries =
-    List.filled(offsets[source.shape.rows], Moved { column: W.pack(0), source: W.pack(0) })
-  spread.parts(edit entries, slot_bounds(offsets, bounds), (index, edit part) => {
-    var end = 0
-    for row in bounds[index]..bounds[index + 1] {
-      start = end
-      for slot in source.offsets[row]..source.offsets[row + 1] {
-        each_place(first_link(source.columns[slot]), next, place => {
-          part[end] = Moved { column: W.pack(place), source: W.pack(slot) }
-          end += 1
-        })
-      }
-
-      part[start..end].sort_by_int(entry => entry.column.unpack())
+  first_slots = slot_bounds(offsets, bounds)
+  var entries = List.filled(offsets[shape.rows], Moved { column: W.pack(0), source: W.pack(0) })
+  spread.parts(edit entries, first_slots, (index, edit part) => {
+    invariant every slot in 0..first_slots[index] {
+      entries[slot].is_chosen(source, columns, offsets, slot)
     }
+
+    shuffle_rows(
+      source,
+      columns,
+      offsets,
+      bounds[index],
+      bounds[index + 1],
+      edit part,
+      next,
+      first_link,
+    )
   })
 
-  shape = Shape { ..source.shape, columns: next.size }
-  columns = Moved.columns(entries)
-  Shuffle {
-    pattern: Pattern { shape, shifts: row_shifts(offsets, columns), offsets, columns },
-    sources: Moved.sources(entries),
+  places = Moved.columns(entries)
+  proof chosen_rows_make_a_pattern(source, columns, offsets, entries, places)
+  pattern = Pattern { shape, shifts: row_shifts(offsets, places), offsets, columns: places }
+  shuffle = Shuffle { pattern, sources: Moved.sources(entries) }
+  proof chosen_rows_have_entries(source, columns, entries, shuffle)
+  shuffle
+}
+
+// Finds the size of each row from `top` on.
+inline fn count_places<W: Word>(
+  source: Pattern,
+  columns: [Int],
+  top: Size,
+  edit sizes: [Size],
+  next: [W],
+  first_link: fn(Int) -> W,
+) {
+  proved require are_chains(source, columns, next, first_link),
+    top + sizes.size <= source.shape.rows
+  claim every at, size in sizes { size == chosen_in_row(source, columns, top + at).size }
+
+  for at in 0..sizes.size {
+    invariant every done in 0..at {
+      sizes[done] == chosen_in_row(source, columns, top + done).size
+    }
+
+    var size: Size = 0
+    for slot in source.offsets[top + at]..source.offsets[top + at + 1] {
+      invariant size == taken_before(source, columns, top + at, slot, 0, columns.size).size
+
+      var link = first_link(source.columns[slot]).unpack()
+      proof chain_skips_nothing(source, columns, top + at, slot, 0, columns.size)
+      while link != 0 {
+        invariant is_link(columns, source.columns[slot], link)
+        invariant size == taken_so_far(source, columns, top + at, slot, link).size
+
+        proof link_is_taken(source, columns, top + at, slot, link)
+        size += 1
+        link = next[link - 1].unpack()
+      }
+    }
+
+    sizes[at] = size
   }
+}
+
+inline fn shuffle_rows<W: Word>(
+  source: Pattern,
+  columns: [Int],
+  offsets: [Size],
+  top: Size,
+  end: Size,
+  edit entries: [Moved<W>],
+  next: [W],
+  first_link: fn(Int) -> W,
+) {
+  proved require are_chains(source, columns, next, first_link),
+    are_chosen_offsets(source, columns, offsets)
+  proved require top <= end <= source.shape.rows, entries.size == offsets[end] - offsets[top]
+  claim every at, entry in entries { entry.is_chosen(source, columns, offsets, offsets[top] + at) }
+
+  first = offsets[top]
+  for row in top..end {
+    invariant every at in 0..offsets[row] - first {
+      entries[at].is_chosen(source, columns, offsets, first + at)
+    }
+
+    prove every slot in offsets[row]..offsets[row + 1] { row_of(offsets, slot) == row }
+    shuffle_row(
+      source,
+      columns,
+      row,
+      edit entries[offsets[row] - first..offsets[row + 1] - first],
+      next,
+      first_link,
+    )
+  }
+}
+
+inline fn shuffle_row<W: Word>(
+  source: Pattern,
+  columns: [Int],
+  row: Size,
+  edit entries: [Moved<W>],
+  next: [W],
+  first_link: fn(Int) -> W,
+) {
+  proved require are_chains(source, columns, next, first_link), row < source.shape.rows
+  proved require entries.size == chosen_in_row(source, columns, row).size
+  claim every at, entry in entries {
+    entry.column.unpack() == chosen_in_row(source, columns, row)[at]
+  }
+
+  claim every entry in entries { entry.has_source(source, columns, row) }
+
+  var end = 0
+  for slot in source.offsets[row]..source.offsets[row + 1] {
+    invariant end == taken_before(source, columns, row, slot, 0, columns.size).size
+      and end <= entries.size
+    invariant are_taken(entries, end, source, columns, row, slot, 0)
+
+    var link = first_link(source.columns[slot]).unpack()
+    proof chain_skips_nothing(source, columns, row, slot, 0, columns.size)
+    while link != 0 {
+      invariant is_link(columns, source.columns[slot], link)
+      invariant end == taken_so_far(source, columns, row, slot, link).size and end <= entries.size
+      invariant are_taken(
+        entries,
+        end,
+        source,
+        columns,
+        row,
+        slot,
+        if link == 0 { columns.size } else { link - 1 },
+      )
+
+      proof link_is_taken(source, columns, row, slot, link)
+      entries[end] = Moved { column: W.pack(link - 1), source: W.pack(slot) }
+      end += 1
+      link = next[link - 1].unpack()
+    }
+  }
+
+  spec unsorted = entries
+  entries.sort_by_int(entry => entry.column.unpack())
+  proof sorted_entries_are_the_row(source, columns, row, unsorted, entries)
+}
+
+pub spec fn has_columns<T: Owned>(part: Matrix<T>, whole: Matrix<T>, columns: [Int]) -> Bool {
+  part.shape().rows == whole.shape().rows
+    and part.shape().columns == columns.size
+    and every row in 0..whole.shape().rows {
+      every index, column in columns { identical(part.entry(row, index), whole.entry(row, column)) }
+    }
 }

@@ -60,6 +60,8 @@ pub fn Matrix.select_rows_in_parallel<T: Owned + Copy>(self, rows: [Int]) -> Mat
 // As `select_columns`, on all cores.
 pub fn Matrix.select_columns_in_parallel<T: Owned + Copy>(self, columns: [Int]) -> Matrix<T>
     fails ExtractError {
+  claim succeeds == every column in columns { 0 <= column < @shape().columns }
+  claim if succeeds { has_columns(result, self, columns) }
   tested claim same as Matrix.select_columns
 
   match column_selection(@pattern, columns) {

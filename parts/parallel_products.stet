@@ -10,34 +10,99 @@ pub fn Matrix.multiply_in_parallel<T: Owned, U: Owned, V: Owned + Copy, E>(
   add: pure fn(V, V) -> V fails E,
   times: pure fn(T, U) -> V fails E,
 ) -> Matrix<V> fails FactorMismatch | E {
+  claim if E is nothing { succeeds == (@shape().columns == right.shape().rows) }
+  claim if E is nothing and succeeds { is_product(result, self, right, add, times) }
   tested claim same as Matrix.multiply
 
   layout = Layout.new(@pattern, right.pattern)
-  offsets = layout.pattern.offsets[..]
-  size = layout.pattern.columns.size
-  var values = if @first_term(right, times) is some(term) { placeholders(size, term) } else { [] }
+  values = layout.add_up_in_parallel(self, right, add, times)
+  spec planned = layout
+  product = Matrix { pattern: Frozen.of(layout.into_pattern(right.pattern)), slot_values: values }
+  proof if E is nothing {
+    sums_make_the_product(planned, product, self, right, add, times)
+  }
 
-  // Each part has a table as wide as the product, so it should have at least that much to do.
-  terms = max(estimated_terms(@pattern, right.pattern), size)
-  bounds =
-    balanced_bounds(offsets, min(part_count(terms), terms / (layout.right.shape.columns + 1) + 1))
-  spread.parts(edit values, slot_bounds(offsets, bounds), (index, edit part) => {
-    var sums = RowSums.new(layout)
-    first = offsets[bounds[index]]
-    for row in bounds[index]..bounds[index + 1] {
-      sums.add_up(
-        layout,
-        self,
-        right,
-        row,
-        edit part[offsets[row] - first..offsets[row + 1] - first],
-        add,
-        times,
-      )
+  product
+}
+
+fn Layout.add_up_in_parallel<T: Owned, U: Owned, V: Owned + Copy, E>(
+  self,
+  left: Matrix<T>,
+  right: Matrix<U>,
+  add: pure fn(V, V) -> V fails E,
+  times: pure fn(T, U) -> V fails E,
+) -> List<V> fails E {
+  proved require @has_factors(left, right)
+  claim if succeeds { result.size == @pattern.columns.size }
+  claim if E is nothing and succeeds { @has_sums(result, 0, left, right, add, times) }
+
+  (top, first) = @first_term(left.pattern) else return []
+  var values = placeholders(@pattern.columns.size, first_term_of(left, right, top, first, times))
+
+  bounds = @bounds_for(estimated_terms(left.pattern, right.pattern))
+  first_slots = slot_bounds(@pattern.offsets, bounds)
+  are_summed = spread.map_parts(edit values, first_slots, (index, edit part) => {
+    invariant if E is nothing {
+      @has_sums(values[..first_slots[index]], 0, left, right, add, times)
     }
+
+    @add_up_rows(left, right, bounds[index], bounds[index + 1], edit part, add, times) catch _ {
+      return false
+    }
+
+    true
   })
 
-  Matrix { pattern: Frozen.of(layout.into_pattern(right.shape().columns)), slot_values: values }
+  // The ordinary code finds the failure to report.
+  if are_summed.has(false) { @add_up_all(left, right, add, times) } else { values }
+}
+
+// Each part has a table as wide as the product, so it should have at least that much to do.
+fn Layout.bounds_for(self, terms: Int) -> List<Int> {
+  claim are_bounds(result, @pattern.shape.rows)
+
+  steps = max(terms, @pattern.columns.size)
+  balanced_bounds(
+    @pattern.offsets,
+    min(part_count(steps) - 1, steps / (@right.shape.columns + 1)) + 1,
+  )
+}
+
+fn Layout.add_up_rows<T: Owned, U: Owned, V: Owned + Copy, E>(
+  self,
+  left: Matrix<T>,
+  right: Matrix<U>,
+  top: Size,
+  end: Size,
+  edit values: [V],
+  add: fn(V, V) -> V fails E,
+  times: fn(T, U) -> V fails E,
+) fails E {
+  proved require @has_factors(left, right), top <= end <= @pattern.shape.rows
+  proved require values.size == @pattern.offsets[end] - @pattern.offsets[top]
+  claim if E is nothing {
+    @has_sums(values, @pattern.offsets[top], left, right, add, times)
+  }
+
+  offsets = @pattern.offsets[..]
+  var sums = RowSums.new(self)
+  first = offsets[top]
+  for row in top..end {
+    invariant sums.is_for(self, left.pattern)
+    invariant if E is nothing {
+      @has_sums(values[..offsets[row] - first], first, left, right, add, times)
+    }
+
+    sums.add_up(
+      self,
+      left,
+      right,
+      row,
+      edit values[offsets[row] - first..offsets[row + 1] - first],
+      add,
+      times,
+    )
+  }
 }
 
 // As `multiply_vector`, on all cores.
@@ -48,41 +113,64 @@ pub fn Matrix.multiply_vector_in_parallel<T: Owned, U, V: Owned + Copy, E>(
   add: pure fn(V, V) -> V fails E,
   times: pure fn(T, U) -> V fails E,
 ) -> List<V> fails FactorMismatch | E {
+  claim if E is nothing { succeeds == (@shape().columns == vector.size) }
+  claim if succeeds { result.size == @shape().rows }
+  claim if E is nothing and succeeds { are_row_totals(result, 0, self, vector, zero, add, times) }
   tested claim same as Matrix.multiply_vector
 
   @pattern.check_vector_size(vector.size)
   var sums = placeholders(@shape().rows, zero)
   bounds = @pattern.bounds()
-  spread.parts(edit sums, bounds, (index, edit part) => {
-    @total_rows_in_fours(bounds[index], edit part, vector, add, times)
-  }) catch _ {
-    // Rows were mixed together, so this may not be the first failure.
-    return @multiply_vector(vector, zero, add, times)
-  }
+  are_summed = spread.map_parts(edit sums, bounds, (index, edit part) => {
+    invariant if E is nothing {
+      are_row_totals(sums[..bounds[index]], 0, self, vector, zero, add, times)
+    }
 
-  sums
+    @total_rows_in_fours(bounds[index], edit part, vector, zero, add, times) catch _ {
+      return false
+    }
+
+    true
+  })
+
+  // Rows were mixed together, so a part's failure may not be the first.
+  if are_summed.has(false) { @multiply_vector(vector, zero, add, times) } else { sums }
 }
 
-// Adds each row's terms to its item of `sums`, which starts at the row `first`. An addition has to
-// wait for the one before, so four rows that are shifts of each other are added up side by side.
+// Fills `sums` for the rows from `first` on. An addition has to wait for the one before, so four
+// rows that are shifts of each other are added up side by side.
 simd fn Matrix.total_rows_in_fours<T: Owned, U, V: Owned + Copy, E>(
   self,
-  first: Int,
+  first: Size,
   edit sums: [V],
   vector: [U],
+  zero: V,
   add: fn(V, V) -> V fails E,
   times: fn(T, U) -> V fails E,
 ) fails E {
+  proved require vector.size == @shape().columns, first + sums.size <= @shape().rows
+  claim if E is nothing { are_row_totals(sums, first, self, vector, zero, add, times) }
+
   shifts = @pattern.shifts[first..first + sums.size]
   var view = RowView.new(vector), at = 0
   while at < sums.size {
+    invariant 0 <= at <= sums.size
+      and (view.columns.is_empty() or view.is_at(@pattern, first + at - 1, vector))
+    invariant if E is nothing {
+      are_row_totals(sums[..at], first, self, vector, zero, add, times)
+    }
+
     view.move_to(@pattern, first + at, vector)
-    start = @pattern.offsets[first + at]
     if shifts.slice(at + 1, at + 4) is some(below) and below.all(shift => shift != unrelated) {
-      @add_four_rows(start, edit view, below, edit sums[at..at + 4], add, times)
+      prove below[0] != unrelated and below[1] != unrelated and below[2] != unrelated
+      @add_four_rows(first + at, edit view, edit sums[at..at + 4], vector, zero, add, times)
       at += 4
     } else {
-      sums[at] = @add_row_terms(start, view, sums[at], add, times)
+      proof if E is nothing {
+        view_makes_the_total(self, vector, first + at, view, zero, add, times)
+      }
+
+      sums[at] = @add_row_terms(@pattern.offsets[first + at], view, zero, add, times)
       at += 1
     }
   }
@@ -93,25 +181,43 @@ inline fn RowView.new(vector: [U]) -> RowView<U> { RowView { columns: [], items:
 // The view has to be new, or at the row above.
 inline fn RowView.move_to(edit self, pattern: Pattern, row: Int, vector: [U]) {
   from pattern, vector
+  proved require 0 <= row < pattern.shape.rows, vector.size == pattern.shape.columns
+  proved require @columns.is_empty() or @is_at(pattern, row - 1, vector)
+  claim @is_at(pattern, row, vector)
 
   if @columns.is_empty() or pattern.shifts[row] == unrelated {
     @columns = pattern.row_columns(row)
     @items = vector
   } else {
+    proof view_follows_shift(pattern, vector, row, self)
     @items = @items[pattern.shifts[row]..]
   }
 }
 
-// The view is at the first row, and is left at the last. `shifts` has those of the other three.
+// The view is at the row `top`, and is left at the last of the four.
 inline fn Matrix.add_four_rows<T: Owned, U, V: Owned + Copy, E>(
   self,
-  start: Int,
+  top: Size,
   edit view: RowView<U>,
-  shifts: [u8],
   edit sums: [V],
+  _vector: [U],
+  zero: V,
   add: fn(V, V) -> V fails E,
   times: fn(T, U) -> V fails E,
 ) fails E {
+  proved require sums.size == 4, top + 4 <= @shape().rows, view.is_at(@pattern, top, _vector)
+  proved require every row in top + 1..top + 4 { @pattern.shifts[row] != unrelated }
+  claim if succeeds { view.is_at(@pattern, top + 3, _vector) }
+  claim if E is nothing { are_row_totals(sums, top, self, _vector, zero, add, times) }
+
+  (start, shifts) = (@pattern.offsets[top], @pattern.shifts[top + 1..top + 4])
+  proof view_follows_shift(@pattern, _vector, top + 1, view)
+  spec view_b = view.moved(shifts[0])
+  proof view_follows_shift(@pattern, _vector, top + 2, view_b)
+  spec view_c = view_b.moved(shifts[1])
+  proof view_follows_shift(@pattern, _vector, top + 3, view_c)
+  spec view_d = view_c.moved(shifts[2])
+
   size = view.columns.size
   values = @slot_values[start..start + 4 * size]
   prefetch_after(@slot_values, start, values.size)
@@ -124,12 +230,26 @@ inline fn Matrix.add_four_rows<T: Owned, U, V: Owned + Copy, E>(
   items_b = view.items[shifts[0]..][..items_d.size]
   items_a = view.items[..items_d.size]
 
-  var a = copy sums[0], b = copy sums[1], c = copy sums[2], d = copy sums[3]
+  var a = copy zero, b = copy zero, c = copy zero, d = copy zero
   for at, column in view.columns {
+    invariant if E is nothing {
+      identical(a, view.total(@slot_values, start, at, zero, add, times))
+        and identical(b, view_b.total(@slot_values, start + size, at, zero, add, times))
+        and identical(c, view_c.total(@slot_values, start + 2 * size, at, zero, add, times))
+        and identical(d, view_d.total(@slot_values, start + 3 * size, at, zero, add, times))
+    }
+
     a = add(a, times(values_a[at], items_a[column]))
     b = add(b, times(values_b[at], items_b[column]))
     c = add(c, times(values_c[at], items_c[column]))
     d = add(d, times(values_d[at], items_d[column]))
+  }
+
+  proof if E is nothing {
+    view_makes_the_total(self, _vector, top, view, zero, add, times)
+    view_makes_the_total(self, _vector, top + 1, view_b, zero, add, times)
+    view_makes_the_total(self, _vector, top + 2, view_c, zero, add, times)
+    view_makes_the_total(self, _vector, top + 3, view_d, zero, add, times)
   }
 
   (sums[0], sums[1], sums[2], sums[3]) = (a, b, c, d)

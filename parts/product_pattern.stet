@@ -16,6 +16,11 @@ type Layout {
 }
 
 fn Layout.new(left: Pattern, right: Frozen<Pattern>) -> Layout fails FactorMismatch {
+  claim succeeds == (left.shape.columns == right.shape.rows)
+  claim if succeeds {
+    result.is_for(left) and renumbers(result.right, result.wide_columns, right)
+  }
+
   if left.shape.columns != right.shape.rows {
     fail FactorMismatch { left: left.shape, right: right.shape }
   }
@@ -25,63 +30,158 @@ fn Layout.new(left: Pattern, right: Frozen<Pattern>) -> Layout fails FactorMisma
     return Layout.of(left, right, none)
   }
 
-  var used = copy right.columns
+  used = distinct_columns(right.columns)
+  Layout.of(left, Frozen.of(right.narrowed(used)), used)
+}
+
+fn distinct_columns(columns: [Size]) -> List<Size> {
+  claim is_rising(result) and have_same_members(result, columns)
+
+  var used = copy columns
   parallel.sort_by_int(edit used, column => column)
   used.dedup()
-  columns = spread.map(right.columns, column => Size(used.partition_point(other => other < column)))
-  shape = Shape { ..right.shape, columns: used.size }
-  narrow = Pattern {
-    shape,
-    offsets: right.offsets,
-    shifts: row_shifts(right.offsets, columns),
-    columns,
+  used
+}
+
+// Replaces each column by its index in `used`.
+fn Pattern.narrowed(self, used: [Size]) -> Pattern {
+  proved require is_rising(used), every column in @columns { used.has(column) }
+  claim result.is_narrowed(self, used)
+
+  columns = spread.map(@columns, column => Size(used.partition_point(other => other < column)))
+  prove every slot, number in columns { number < used.size and used[number] == @columns[slot] } by {
+    prove number == index_in(used, @columns[slot])
   }
 
-  Layout.of(left, Frozen.of(narrow), used)
+  shape = Shape { ..@shape, columns: used.size }
+  Pattern { shape, offsets: @offsets, shifts: row_shifts(@offsets, columns), columns }
 }
 
 fn Layout.of(left: Pattern, take right: Frozen<Pattern>, take wide_columns: List<Size>?) -> Layout {
   require left.shape.columns == right.shape.rows
+  claim result.is_for(left)
+    and identical(result.right, old right)
+    and identical(result.wide_columns, old wide_columns)
 
   reuses = spread.filled_by(left.shape.rows, left.columns.size, row => reuse_of(left, right, row))
-  bounds = balanced_bounds(left.offsets, part_count(estimated_terms(left, right)))
+  Layout { pattern: product_pattern(left, right, reuses), reuses, right, wide_columns }
+}
 
-  // Each part lists the columns of the rows that it can't get from the row above.
-  var offsets = List<Size>.filled(left.shape.rows + 1, 0)
+fn product_pattern(left: Pattern, right: Pattern, reuses: [u8]) -> Pattern {
+  proved require are_reuses(reuses, left, right)
+  claim result.is_product_of(left, right)
+
+  shape = Shape { rows: left.shape.rows, columns: right.shape.columns }
+  bounds = balanced_bounds(left.offsets, part_count(estimated_terms(left, right)))
+  var offsets = List<Size>.filled(shape.rows + 1, 0)
   listed = spread.map_parts(edit offsets[1..], bounds, (index, edit sizes) => {
-    var finder = ColumnFinder { bits: List.filled(right.shape.columns / 64 + 1, 0) }
-    for at in 0..sizes.size {
-      row = bounds[index] + at
-      is_reused = at > 0 and reuses[row] != unrelated
-      sizes[at] = if is_reused {
-        sizes[at - 1]
-      } else {
-        finder.add_row(left.row_columns(row), right)
-      }
+    invariant every end in 1..=bounds[index] {
+      offsets[end] == product_row(left, right, end - 1).size
     }
 
-    finder.found
+    list_rows(left, right, reuses, bounds[index], edit sizes)
   })
 
   sizes_to_offsets(edit offsets)
-  var columns = List<Size>.filled(offsets[left.shape.rows], 0)
-  wanted: ProofOnly<List<Size>> = proof_only([])
-  spread.parts(edit columns, slot_bounds(offsets, bounds), (index, edit part) => {
-    (top, end) = (bounds[index], bounds[index + 1])
-    var unread = listed[index][..]
-    var row = top
-    while row < end {
-      next = run_end(reuses, unrelated, row, end)
-      edit run = part[offsets[row] - offsets[top]..offsets[next] - offsets[top]]
-      run.copy_from(unread[..run.size])
-      unread = unread[run.size..]
-      row = write_shifted_rows(offsets, reuses, top, next, end, edit part, wanted)
-    }
+  proof product_rows_make_a_pattern(left, right, reuses, offsets)
+  first_slots = slot_bounds(offsets, bounds)
+  wanted: ProofOnly<List<Size>> = proof_only(product_columns(left, right, offsets))
+  var columns = List<Size>.filled(offsets[shape.rows], 0)
+  spread.parts(edit columns, first_slots, (index, edit part) => {
+    invariant is_written(columns, wanted, 0, first_slots[index])
+
+    write_listed_rows(
+      left,
+      right,
+      offsets,
+      reuses,
+      bounds[index],
+      bounds[index + 1],
+      listed[index],
+      edit part,
+      wanted,
+    )
   })
 
-  shape = Shape { rows: left.shape.rows, columns: right.shape.columns }
+  prove identical(columns, wanted)
   pattern = Pattern { shape, shifts: remaining_shifts(offsets, columns, reuses), offsets, columns }
-  Layout { pattern, reuses, right, wide_columns }
+  prove every row in 0..shape.rows {
+    identical(pattern.row(row), product_row(left, right, row))
+  } by {
+    unfold pattern.row(row)
+  }
+
+  pattern
+}
+
+// Finds the size of each row from `top` on. Returns the columns of those that can't be made from
+// the row above.
+fn list_rows(
+  left: Pattern,
+  right: Pattern,
+  reuses: [u8],
+  top: Size,
+  edit sizes: [Size],
+) -> List<Size> {
+  proved require are_reuses(reuses, left, right), top + sizes.size <= left.shape.rows
+  claim every at, size in sizes { size == product_row(left, right, top + at).size }
+  claim identical(result, listed_rows(left, right, reuses, top, top, top + sizes.size))
+
+  var finder = ColumnFinder { bits: List.filled(right.shape.columns / 64 + 1, 0) }
+  for at in 0..sizes.size {
+    invariant finder.is_ready_for(right)
+      and every done in 0..at { sizes[done] == product_row(left, right, top + done).size }
+    invariant identical(
+      finder.found + listed_rows(left, right, reuses, top, top + at, top + sizes.size),
+      listed_rows(left, right, reuses, top, top, top + sizes.size),
+    )
+
+    row = top + at
+    if at > 0 and reuses[row] != unrelated {
+      proof reached_columns_move(right, left.row(row - 1), left.row(row), reuses[row])
+      sizes[at] = sizes[at - 1]
+    } else {
+      prove identical(left.row_columns(row), left.row(row))
+      sizes[at] = finder.add_row(left.row_columns(row), right)
+    }
+  }
+
+  finder.found
+}
+
+// Writes the columns of the rows top..end, given what `list_rows` returned for them.
+fn write_listed_rows(
+  _left: Pattern,
+  _right: Pattern,
+  offsets: [Size],
+  reuses: [u8],
+  top: Size,
+  end: Size,
+  listed: [Size],
+  edit columns: [Size],
+  wanted: ProofOnly<List<Size>>,
+) {
+  proved require are_offsets(offsets, reuses.size, wanted.size),
+    are_hints(reuses, offsets, wanted),
+    has_product_rows(_left, _right, offsets, wanted)
+  proved require top <= end <= reuses.size, columns.size == offsets[end] - offsets[top]
+  proved require identical(listed, listed_rows(_left, _right, reuses, top, top, end))
+  claim is_written(columns, wanted, offsets[top], offsets[end])
+
+  var unread = listed[..], row = top
+  while row < end {
+    invariant top <= row <= end and is_written(columns, wanted, offsets[top], offsets[row])
+    invariant row == top or row == end or reuses[row] == unrelated
+    invariant identical(unread, listed_rows(_left, _right, reuses, top, row, end))
+
+    next = run_end(reuses, unrelated, row, end)
+    proof run_is_listed(_left, _right, reuses, offsets, wanted, top, row, next, end)
+    size = offsets[next] - offsets[row]
+    columns[offsets[row] - offsets[top]..offsets[next] - offsets[top]].copy_from(unread[..size])
+    unread = unread[size..]
+    row = write_shifted_rows(offsets, reuses, top, next, end, edit columns, wanted)
+    proof reused_rows_are_not_listed(_left, _right, reuses, top, next, row, end)
+  }
 }
 
 fn estimated_terms(left: Pattern, right: Pattern) -> Int {
@@ -94,84 +194,61 @@ const max_reused_shift = 8
 // A row's terms fall as those of the row above do if the left row is a shift of the one above, and
 // each right row that it picks is the same distance from the one that was picked before.
 inline fn reuse_of(left: Pattern, right: Pattern, row: Int) -> u8 {
+  proved require 0 <= row < left.shape.rows, left.shape.columns == right.shape.rows
+  claim is_reuse(left, right, row, result)
+
   shift = left.shifts[row]
   if shift > max_reused_shift { return unrelated }
 
-  var shared_distance: Int? = none
-  for inner in left.row_columns(row) {
-    var distance = 0
-    for step in right.shifts[inner + 1 - shift..inner + 1] { distance += step }
-    if distance >= unrelated or distance != (shared_distance else distance) { return unrelated }
+  proof shifted_row_is_moved(left, row)
+  var shared_distance: u8? = none
+  for at, inner in left.row_columns(row) {
+    invariant if shared_distance is some(shared) {
+      every done in 0..at {
+        right.has_moved_row(left.row(row - 1)[done], left.row(row)[done], shared)
+      }
+    } else {
+      at == 0
+    }
+
+    prove left.row(row)[at] == inner and left.row(row - 1)[at] == inner - shift
+    distance = right.distance_down(inner - shift, inner)
+    if distance == unrelated or distance != (shared_distance else distance) { return unrelated }
     shared_distance = distance
   }
 
-  u8(shared_distance else unrelated)
+  shared_distance else unrelated
 }
 
-// `bits` has one for each column, and they're all clear between rows.
-type ColumnFinder { bits: List<u64>, found: List<Size> = [] }
+// How far a row is to the right of one above it, or `unrelated` if their shifts don't say.
+inline fn Pattern.distance_down(self, above: Size, below: Size) -> u8 {
+  proved require above <= below < @shape.rows
+  claim result == unrelated or @has_moved_row(above, below, result)
 
-// Going through this many words of bits costs about as much as sorting one term does.
-const words_per_term = 16
+  var distance = 0
+  for at, step in @shifts[above + 1..below + 1] {
+    invariant 0 <= distance <= 255 * at
+    invariant distance >= unrelated or is_moved(@row(above), @row(above + at), distance)
 
-// Adds each column that any of these rows of `right` has, in order. Returns how many there are.
-fn ColumnFinder.add_row(edit self, inners: [Size], right: Pattern) -> Size {
-  var low = Int.max_value(), high = 0, terms = 0
-  for inner in inners { right.offsets.prefetch(inner) }
-  for inner in inners {
-    columns = right.row_columns(inner)
-    if columns.is_empty() { continue }
-    (low, high) = (min(low, columns[0]), max(high, columns[columns.size - 1]))
-    terms += columns.size
+    proof if step != unrelated { shifted_row_is_moved(self, above + at + 1) }
+    distance += step
   }
 
-  if terms == 0 { return 0 }
-
-  before = @found.size
-  (first_word, last_word) = (low >> 6, high >> 6)
-  if (last_word - first_word) / words_per_term > terms {
-    for inner in inners { @found.extend(right.row_columns(inner)) }
-    @found.truncate(before + sort_distinct(edit @found[before..]))
-    return @found.size - before
-  }
-
-  edit bits = @bits[..]
-  for inner in inners {
-    for column in right.row_columns(inner) { bits[column >> 6] |= u64(1) << (column & 63) }
-  }
-
-  for index in first_word..=last_word {
-    var word = replace(edit bits[index], 0)
-    while word != 0 {
-      @found.push(index * 64 + word.trailing_zeros())
-      word &= word - 1
-    }
-  }
-
-  @found.size - before
+  u8(min(distance, unrelated))
 }
 
-// Sorts the columns, moves one of each to the front, and returns how many those are.
-fn sort_distinct(edit columns: [Size]) -> Size {
-  columns.sort()
-  var count = min(columns.size, 1)
-  for at in 1..columns.size {
-    column = columns[at]
-    is_new = column != columns[count - 1]
-    columns[count] = column
-    count += Int(is_new)
-  }
+// Returns the product's pattern, with the real columns of the right factor.
+fn Layout.into_pattern(take self, right: Pattern) -> Pattern {
+  proved require renumbers(@right, @wide_columns, right),
+    @pattern.shape.columns == @right.shape.columns
+  claim renumbers((old self).pattern, (old self).wide_columns, result)
+    and result.shape.columns == right.shape.columns
 
-  count
-}
-
-// Returns the product's pattern, with its real columns. `width` is the right factor's.
-fn Layout.into_pattern(take self, width: Size) -> Pattern {
   used = @wide_columns else return take @pattern
   columns = spread.map(@pattern.columns, number => used[number])
   offsets = @pattern.offsets
   Pattern {
-    shape: Shape { ..@pattern.shape, columns: width },
+    shape: Shape { ..@pattern.shape, columns: right.shape.columns },
     shifts: row_shifts(offsets, columns),
     offsets,
     columns,

@@ -1,0 +1,45 @@
+// Facts about rows of columns that several proofs use.
+
+part of csr
+
+spec fn Pattern.row(self, row: Int) -> [Size] {
+  opaque
+
+  claim result.size == if 0 <= row < @shape.rows { @offsets[row + 1] - @offsets[row] } else { 0 }
+  claim every at, column in result { column == @columns[@offsets[row] + at] }
+  claim is_rising(result)
+
+  row_in(@offsets, @columns, row)
+}
+
+spec fn is_rising(columns: [Size]) -> Bool { increases(columns, 0, columns.size) }
+
+// Where a column is in a list, or -1.
+spec fn index_in(columns: [Size], column: Int) -> Int {
+  opaque
+
+  claim if result == -1 {
+    every other in columns { other != column }
+  } else {
+    0 <= result < columns.size and columns[result] == column
+  }
+
+  columns.find_where(other => other == column) else -1
+}
+
+proof fn rising_lists_agree(a: [Size], b: [Size]) {
+  require is_rising(a), every column in a { b.has(column) }
+  require is_rising(b), every column in b { a.has(column) }
+  claim identical(a, b)
+
+  same_members_sorted(a, b, (x, y) => x < y)
+}
+
+// Passing a column passes its entry, if it has one.
+proof fn slot_from_steps(pattern: Pattern, row: Int, column: Int) {
+  require 0 <= row < pattern.shape.rows
+
+  spec slot = pattern.slot_at(row, column)
+  claim slot == no_slot or slot == pattern.slot_from(row, column)
+  claim pattern.slot_from(row, column + 1) == pattern.slot_from(row, column) + Int(slot != no_slot)
+}
