@@ -1,7 +1,7 @@
 #!/bin/sh
 # Float results have the same bits on any number of cores.
 set -e
-stet build tests/floats.stet -o tmp/floats
+test/programs/build.sh floats
 for cores in 1 2 3 8; do
   STET_CORES=$cores tmp/floats
 done

@@ -4,8 +4,8 @@
 
 import csr { Matrix, Plan, Shape, Triple }
 import random
-import ./comparison { Kind, Sample }
-import ./plain { Table }
+import /tests/comparison { Kind, Sample }
+import /tests/plain { Table }
 
 fn plus(a: F64, b: F64) -> F64 { a + b }
 fn times(a: F64, b: F64) -> F64 { a * b }

@@ -1,0 +1,4 @@
+#!/bin/sh
+set -e
+test/programs/build.sh callers
+tmp/callers
