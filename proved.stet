@@ -38,3 +38,142 @@ pub fn only_a_vector_that_fits_is_multiplied(
   sums = matrix.multiply_vector(vector, 0, add, times) catch _ { return not fits }
   fits and sums.size == matrix.shape().rows
 }
+
+// A call and its twin were both refused, or returned the same matrix.
+fn agree(ordinary: Matrix<Int>?, twin: Matrix<Int>?) -> Bool {
+  claim if ordinary is some(a) and twin is some(b) {
+    if have_same_entries(a, b) { result }
+  } else {
+    result == (ordinary is none and twin is none)
+  }
+
+  proof if ordinary is some(a) and twin is some(b) and have_same_entries(a, b) {
+    csr.entries_decide_a_matrix(a, b)
+  }
+
+  ordinary == twin
+}
+
+spec fn have_same_entries(a: Matrix<Int>, b: Matrix<Int>) -> Bool {
+  a.shape() == b.shape() and every row in 0..a.shape().rows {
+    every column in 0..a.shape().columns { a.entry(row, column) == b.entry(row, column) }
+  }
+}
+
+inline fn answer_of<R, E>(call: fn() -> R fails E) -> R? {
+  call() catch _ { return none }
+}
+
+pub fn assemblies_agree(
+  shape: Shape,
+  triples: [Triple<Int>],
+  add: pure fn(Int, Int) -> Int,
+) -> Bool {
+  claim result
+
+  agree(
+    answer_of(() => Matrix.assemble(shape, triples, add)),
+    answer_of(() => Matrix.assemble_in_parallel(shape, triples, add)),
+  )
+}
+
+pub fn plans_agree(
+  shape: Shape,
+  planned: [Triple<Int>],
+  given: [Triple<Int>],
+  add: fn(Int, Int) -> Int,
+) -> Bool {
+  claim result
+
+  twin = answer_of(() => Plan.new_in_parallel(shape, planned))
+  plan = Plan.new(shape, planned) catch _ { return twin is none }
+  other = twin else return false
+  agree(answer_of(() => plan.refill(given, add)), answer_of(() => other.refill(given, add)))
+}
+
+pub fn refills_agree(plan: Plan, triples: [Triple<Int>], add: pure fn(Int, Int) -> Int) -> Bool {
+  claim result
+
+  agree(
+    answer_of(() => plan.refill(triples, add)),
+    answer_of(() => plan.refill_in_parallel(triples, add)),
+  )
+}
+
+pub fn transposes_agree(matrix: Matrix<Int>) -> Bool {
+  claim result
+
+  agree(matrix.transposed(), matrix.transposed_in_parallel())
+}
+
+pub fn vertical_stacks_agree(blocks: [Matrix<Int>]) -> Bool {
+  claim result
+
+  agree(
+    answer_of(() => Matrix.stack_vertically(blocks)),
+    answer_of(() => Matrix.stack_vertically_in_parallel(blocks)),
+  )
+}
+
+pub fn horizontal_stacks_agree(blocks: [Matrix<Int>]) -> Bool {
+  claim result
+
+  agree(
+    answer_of(() => Matrix.stack_horizontally(blocks)),
+    answer_of(() => Matrix.stack_horizontally_in_parallel(blocks)),
+  )
+}
+
+pub fn submatrices_agree(matrix: Matrix<Int>, top: Int, left: Int, block: Shape) -> Bool {
+  claim result
+
+  agree(
+    answer_of(() => matrix.submatrix(top, left, block)),
+    answer_of(() => matrix.submatrix_in_parallel(top, left, block)),
+  )
+}
+
+pub fn row_selections_agree(matrix: Matrix<Int>, rows: [Int]) -> Bool {
+  claim result
+
+  agree(
+    answer_of(() => matrix.select_rows(rows)),
+    answer_of(() => matrix.select_rows_in_parallel(rows)),
+  )
+}
+
+pub fn column_selections_agree(matrix: Matrix<Int>, columns: [Int]) -> Bool {
+  claim result
+
+  agree(
+    answer_of(() => matrix.select_columns(columns)),
+    answer_of(() => matrix.select_columns_in_parallel(columns)),
+  )
+}
+
+pub fn products_agree(
+  left: Matrix<Int>,
+  right: Matrix<Int>,
+  add: pure fn(Int, Int) -> Int,
+  times: pure fn(Int, Int) -> Int,
+) -> Bool {
+  claim result
+
+  agree(
+    answer_of(() => left.multiply(right, add, times)),
+    answer_of(() => left.multiply_in_parallel(right, add, times)),
+  )
+}
+
+pub fn vector_products_agree(
+  matrix: Matrix<Int>,
+  vector: [Int],
+  zero: Int,
+  add: pure fn(Int, Int) -> Int,
+  times: pure fn(Int, Int) -> Int,
+) -> Bool {
+  claim result
+
+  answer_of(() => matrix.multiply_vector(vector, zero, add, times))
+    == answer_of(() => matrix.multiply_vector_in_parallel(vector, zero, add, times))
+}
