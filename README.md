@@ -71,24 +71,31 @@ These are the times in the package's calls, as medians of five runs on a busy ma
 | The ordinary calls | 10.6 s, 1,264 MB | 1.3 s, 776 MB |
 | The `_in_parallel` calls | 6.1 s, 1,265 MB | 0.7 s, 775 MB |
 
+Those times are from before the proofs were restored. Since then, the solver's ordinary calls have measured the same, and the other three totals 3 to 8% slower, mostly in refills.
+
 The tuning is for large matrices. On a dozen triples, each call takes under a microsecond, but up to some tens of thousands of triples, a call can take up to four times as long as it did before.
 
 ## What's proved
-- `assemble` and `Plan.new` are refused exactly when a triple is outside the shape.
-- `multiply_vector` is refused exactly when the vector has the wrong size, and otherwise returns one sum for each row.
-- If a matrix is well formed, `get` and `row` return what its flat lists hold, and `triples` lists each entry once. That every matrix is well formed is only tested.
+These hold for the ordinary calls and for their `_in_parallel` twins, at any size.
+- Every matrix is well formed: its offsets divide its flat lists into rows, and each row's columns strictly increase and lie inside the shape. What it notes about rows that are shifts of the one above is right.
+- `get` and `row` return what the flat lists hold, and `triples` lists each entry once.
+- `assemble` and `Plan.new` are refused exactly when a triple is outside the shape. After assembly, each position holds its triples' values, combined in the order given, and a position with no triple has no entry.
+- A plan accepts exactly the triples that have its positions, in its order, and then returns the same matrix as assembling them from scratch.
+- A transpose, a stack, a submatrix or a selection has the right shape, and the right entry or none at every position.
+- Both products equal their textbook definitions, with operands and terms in order.
+- Stacking, extracting and multiplying are refused exactly when their arguments don't fit.
+- Each twin is refused exactly when its ordinary call is, and otherwise gives the same answer.
 
-The proofs are checked for matrices of Int, and for arithmetic that has no effects and can't fail. They're about calls that return, and don't rule out a panic. Many of the package's indexes and sums are checked as it runs, and not proved to be in range.
+### Where the proofs stop
+- They're checked for matrices of Int, and for the calls that the demo and the benchmark make.
+- What they say about sums and products, and about when those calls are refused, is for arithmetic that has no effects and can't fail.
+- They're about calls that return, and don't rule out a panic or an endless loop. Many of the package's indexes and sums are checked as it runs, and not proved to be in range.
 
 ## What's only tested
-The first five are stated as `tested claim`s, which the tests check on small matrices. Your own proofs can't rely on them.
-- Every matrix is well formed: its offsets divide its flat lists into rows, and each row's columns strictly increase and lie inside the shape.
-- After assembly, each position holds its triples' values, combined in the order given, and a position with no triple has no entry.
-- A plan accepts exactly the triples that have its positions, in its order, and then returns the same matrix as assembling them from scratch.
-- A transpose, a stack, a submatrix or a selection has the right shape, and the right entry or none at every position. Both products equal their textbook definitions, with operands and terms in order. Stacking, extracting and `multiply` are refused exactly when their arguments don't fit.
-- Each `_in_parallel` call gives the answer or the failure that the ordinary one does.
+- That no call panics.
 - Other types of value. The tests compare each ordinary call with a dense table of texts, whose arithmetic records the order of its operands.
-- Matrices that are large enough to be split among cores. test/compare.stet compares every call with a plain version on up to 200,000 triples, and assembly on 900,000. Nothing tests a billion triples or more.
-- That a failure of your arithmetic is passed on, and that a refused `refill` never calls `add`.
-- Which failure is reported, and its details and message.
+- The bits of float results. test/floats.sh compares every call and its twin with a plain version, on 1, 2, 3 and 8 cores. It uses sums that depend on their order, signed zeros, infinities and NaNs. Stet gives every NaN the same bits.
+- Arithmetic that has effects, and the order in which it's called. test/compare.sh compares every call with a plain version on up to 200,000 triples, and assembly on 900,000. Nothing tests a billion triples or more.
+- That a failure of your `add` or `times` is passed on, whether it's the first call, a middle one or the last, and that an ordinary call stops there. Also that a refused `refill` never calls `add`.
+- Which failure is reported, with its details and message, and that a twin reports the same one.
 - Speed and memory, on matrices of a million rows and on ones that are 2^56 columns wide.
