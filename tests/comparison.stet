@@ -114,8 +114,10 @@ pub fn Sample.compare_assembly(self, edit rng: random.Rng) {
     }
 
     check("a parallel refusal", refusal(() => plan.refill_in_parallel(moved, plus)) == expected)
-    refused = refusal(() => plan.refill(moved, (_, _) => panic("a refused refill added")))
+    var fuse = Fuse { calls_left: 0 }
+    refused = refusal(() => plan.refill(moved, (a, b) => fuse.burn(plus(a, b))))
     check("a refusal", refused == expected)
+    check("a refused refill's number of calls", fuse.calls_left == 0)
   }
 }
 
