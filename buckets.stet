@@ -12,19 +12,26 @@ import ./spread { are_bounds }
 // the matrices that are too large for that.
 pub trait Word: Plain + Equal {
   pack(number: Int) -> Self
+    proved require -Self.largest() - 1 <= number <= Self.largest()
     claim result.unpack() == number
 
   unpack(self) -> Int
+    claim -Self.largest() - 1 <= result <= Self.largest()
+
+  spec largest() -> Int
+    claim 0 <= result < 1 << 63
 }
 
 pub i32 is Word {
   fn pack(number: Int) -> i32 { i32(number) }
   fn unpack(self) -> Int { self }
+  spec fn largest() -> Int { (1 << 31) - 1 }
 }
 
 pub Int is Word {
   fn pack(number: Int) -> Int { number }
   fn unpack(self) -> Int { self }
+  spec fn largest() -> Int { (1 << 63) - 1 }
 }
 
 // Whether an i32 can hold every row and column, and every slot with a flag beside it.
@@ -62,7 +69,9 @@ pub type Buckets<W: Word> {
   pub readonly keys: Keys,
 }
   claim @tops.size > 0 and are_bounds(@tops, @tops[@tops.size - 1])
+  claim @tops[@tops.size - 1] <= 1 << 56
   claim @given.size == @cells.size and @keys.size == @cells.size and @origins.size == @cells.size
+  claim 2 * @cells.size <= W.largest()
   claim every index, key in @keys {
     0 <= key < @tops.size - 1 and @tops[key] <= @given[index].row.unpack() < @tops[key + 1]
   }
@@ -80,6 +89,7 @@ pub fn Buckets.new(row_count: Size, take positions: List<Position<W>>) -> Bucket
     0 <= position.row.unpack() < row_count and is_column(position.column)
   }
 
+  proved require 2 * positions.size <= W.largest()
   claim result.given == old positions and result.row_count() == row_count
 
   wanted = min((positions.size + row_count) / bucket_size + 1, max_buckets)
@@ -354,7 +364,7 @@ pub inline fn add_to_each<W: Word>(words: [W], amount: Int, edit sums: [Size]) {
 
 // Replaces the count of each key by the total of those before it.
 pub fn count_to_starts<W: Word>(edit counts: [W], keys: Keys) {
-  proved require every key in keys { 0 <= key < counts.size }
+  proved require keys.size <= W.largest(), every key in keys { 0 <= key < counts.size }
   proved require every key, count in counts { count.unpack() == seen(keys, key, keys.size) }
   claim every key, start in counts { start.unpack() == start_of(keys, key) }
 
@@ -374,6 +384,8 @@ pub fn count_to_starts<W: Word>(edit counts: [W], keys: Keys) {
 
 // Adds one to a count, and returns what it was before.
 pub inline fn advance<W: Word>(edit counts: [W], at: Int) -> Int {
+  proved require 0 <= at < counts.size, counts[at].unpack() < W.largest()
+
   count = counts[at].unpack()
   counts[at] = W.pack(count + 1)
   count

@@ -14,6 +14,7 @@ type DigitBits = Int where 0 <= it <= max_digit_bits
 // Sorts keys that are already in order of their `lowest` bits, by the `bits` above those.
 pub simd fn sort<W: Word>(edit keys: List<Packed>, lowest: Shift, bits: Shift) {
   require lowest + bits <= 62
+  proved require keys.size <= W.largest()
   proved require rise_in(keys, lowest), every key in keys { key < 1 << (lowest + bits) }
   claim keys.size == old keys.size and every key in keys { (old keys).has(key) }
   claim every j in 0..keys.size {
@@ -58,7 +59,7 @@ inline fn sort_by_digit<W: Word>(
   shift: Shift,
   bits: DigitBits,
 ) {
-  proved require sorted.size == keys.size, rise_in(keys, shift)
+  proved require sorted.size == keys.size, keys.size <= W.largest(), rise_in(keys, shift)
   claim every key in sorted { keys.has(key) }
   claim rise_in(sorted, shift + bits)
 

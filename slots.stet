@@ -36,7 +36,7 @@ pub data Slots<W: Word> {
 }
 
 pub fn Slots.new(positions: Buckets<W>) -> Slots<W> {
-  claim result.is_for(positions)
+  claim result.is_for(positions) and result.model.is_bounded()
   claim result.model.is_valid() and has_positions(result.model, positions.given)
 
   sorted = spread.filled_by(
@@ -46,6 +46,7 @@ pub fn Slots.new(positions: Buckets<W>) -> Slots<W> {
   )
   starts = running_totals(sorted.map(bucket => Size(bucket.columns.size)))
   proof joining_is_right(positions, sorted, starts)
+  proof positions_bound_the_model(positions, joined(positions, sorted, starts))
   Slots { buckets: sorted, starts, model: proof_only(joined(positions, sorted, starts)) }
 }
 
@@ -137,6 +138,7 @@ fn sort_cells<W: Word>(
     top <= cell.row.unpack() < top + row_count and is_column(cell.column)
   }
 
+  proved require 2 * cells.size <= W.largest()
   claim result.has_model(top, row_count) and has_positions(result.model, cells)
   claim result.batch_starts == old batch_starts
 
@@ -233,7 +235,7 @@ inline fn Packing.unpack(self, key: Packed) -> Item {
 }
 
 simd fn sorted_keys<W: Word>(cells: [Position<W>], top: Size, packing: Packing) -> List<Packed> {
-  proved require cells.size < 1 << packing.arrival_bits
+  proved require cells.size < 1 << packing.arrival_bits, cells.size <= W.largest()
   proved require every cell in cells {
     0 <= cell.row.unpack() - top < 1 << packing.row_bits
       and 0 <= cell.column.unpack() - packing.left < 1 << packing.column_bits
@@ -265,6 +267,7 @@ inline fn merge_repeats<W: Word>(
   proved require are_sorted_items(items, cells, top),
     every at, item in items { item_at(at) == item }
   proved require every cell in cells { top <= cell.row.unpack() < top + row_count }
+  proved require 2 * cells.size <= W.largest()
   claim result.has_model(top, row_count) and has_positions(result.model, cells)
   claim result.batch_starts == old batch_starts
 
@@ -326,7 +329,7 @@ inline fn end_empty_rows<W: Word>(edit row_ends: [W], top: Size, model: ProofOnl
 
   var end = 0
   for row in 0..row_ends.size {
-    invariant model.is_row_end(top + row - 1, end)
+    invariant model.is_row_end(top + row - 1, end) and end <= W.largest()
     invariant every done in 0..row { model.is_row_end(top + done, row_ends[done].unpack()) }
     invariant every later in row..row_ends.size { row_ends[later] == (old row_ends)[later] }
 

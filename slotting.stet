@@ -21,6 +21,13 @@ pub spec fn Slotting.is_valid(self) -> Bool {
     and every slot, first in @firsts { 0 <= first < @slots.size and @slots[first] == slot }
 }
 
+// Its rows, its columns and its counts are all sizes.
+pub spec fn Slotting.is_bounded(self) -> Bool {
+  @rows.size <= @slots.size <= 1 << 56
+    and (every row in @rows { 0 <= row <= 1 << 56 })
+    and every column in @columns { 0 <= column <= 1 << 56 }
+}
+
 pub spec fn Slotting.is_before(self, i: Int, j: Int) -> Bool {
   require 0 <= i < j < @rows.size, @columns.size == @rows.size
 

@@ -113,6 +113,7 @@ const triples_ahead = 256
 
 fn positions_of<T, W: Word>(shape: Shape, triples: [Triple<T>]) -> List<Position<W>>
     fails TripleOutside {
+  proved require max(shape.rows, shape.columns) <= W.largest()
   claim fails == any triple in triples { is_outside(triple, shape) }
   claim if succeeds { are_positions(result, triples) }
 
@@ -129,6 +130,7 @@ fn copy_positions<T, W: Word>(
   edit positions: [Position<W>],
 ) fails TripleOutside {
   require 0 <= first <= triples.size - positions.size
+  proved require max(shape.rows, shape.columns) <= W.largest()
   claim succeeds
     == every index in first..first + positions.size { not is_outside(triples[index], shape) }
   claim if succeeds {
@@ -153,6 +155,7 @@ fn sort_positions<W: Word>(
     shape.has(position.row.unpack(), position.column.unpack())
   }
 
+  proved require 2 * given.size <= W.largest()
   claim result.0.shape == shape and result.0.has_slots_of(result.1.model())
   claim result.1.model().is_valid() and slots.has_positions(result.1.model(), old given)
 

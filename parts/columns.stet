@@ -164,6 +164,7 @@ inline fn ColumnCutter.cut_gaps(self, frame: Frame, row: Size, edit part: Part) 
 // ends a chain. `next` has the link after each place.
 fn columns_shuffle<W: Word>(source: Pattern, columns: [Int], has_table: Bool) -> Shuffle {
   proved require every column in columns { 0 <= column < source.shape.columns }
+  proved require max(columns.size, source.columns.size) <= W.largest()
   claim result.has_columns(source, columns)
 
   var next = List.filled(columns.size, W.pack(0))

@@ -22,6 +22,7 @@ pub fn Plan.new_in_parallel<T>(shape: Shape, triples: [Triple<T>]) -> Plan fails
 // if one didn't, the ordinary code finds the failure.
 fn positions_in_parallel<T, W: Word>(shape: Shape, triples: [Triple<T>]) -> List<Position<W>>
     fails TripleOutside {
+  proved require max(shape.rows, shape.columns) <= W.largest()
   claim fails == any triple in triples { is_outside(triple, shape) }
   claim if succeeds { are_positions(result, triples) }
 

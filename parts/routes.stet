@@ -52,6 +52,7 @@ fn BatchRoutes.new(positions: Buckets<W>, sorted: Slots<W>, batch: Int) -> Batch
     slot_of(all[index - first].target.unpack()) == sorted.model.slots[index]
   }
 
+  prove every route in all { route.is_natural() }
   (blocks, routes) = compress(all)
   BatchRoutes { blocks, routes, first_slot, last_slot }
 }
@@ -116,6 +117,7 @@ const blocks_remembered = 16
 
 // Returns the blocks, and the routes that they share.
 fn compress<W: Word>(routes: [Route<W>]) -> (List<Block<W>>, List<Route<W>>) {
+  proved require routes.size <= batch_size, every route in routes { route.is_natural() }
   claim result.0.size == routes.size.ceil_div(block_size)
   claim every at, route in routes {
     result.0[at / block_size].gives(result.1, at % block_size, route)
@@ -143,6 +145,7 @@ fn compress<W: Word>(routes: [Route<W>]) -> (List<Block<W>>, List<Route<W>>) {
 
 inline fn subtract<W: Word>(routes: [Route<W>], base: Route<W>, edit block: [Route<W>]) {
   require block.size == routes.size
+  proved require base.is_natural(), every route in routes { route.is_natural() }
   claim every at, route in routes { block[at].leads_to(base, route) }
 
   for at, route in routes { block[at] = route.minus(base) }
@@ -162,6 +165,8 @@ inline fn keep_block<W: Word>(edit kept: List<Route<W>>, block: [Route<W>], gues
 }
 
 inline fn Route.minus(self, base: Route<W>) -> Route<W> {
+  proved require @is_natural(), base.is_natural()
+
   Route {
     row: W.pack(@row.unpack() - base.row.unpack()),
     column: W.pack(@column.unpack() - base.column.unpack()),
@@ -300,6 +305,11 @@ spec fn Route.is_for(self, model: Slotting, index: Int) -> Bool {
   @row.unpack() == model.row_of(index)
     and @column.unpack() == model.column_of(index)
     and @target.unpack() == model.target_of(index)
+}
+
+// Nothing in it is negative, so a word can hold the difference between two such routes.
+spec fn Route.is_natural(self) -> Bool {
+  @row.unpack() >= 0 and @column.unpack() >= 0 and @target.unpack() >= 0
 }
 
 // Added to `base`, this is the route of the triple at `index`.

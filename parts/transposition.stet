@@ -55,6 +55,7 @@ fn Pattern.transposed_directly(self) -> Shuffle {
 }
 
 fn Pattern.transposed_with<W: Word>(self) -> Shuffle {
+  proved require max(@shape.rows, @shape.columns) <= W.largest(), 2 * @columns.size <= W.largest()
   claim result.transposes(self)
 
   sorted = Buckets.new(@shape.columns, @mirrored_positions<W>())
@@ -81,6 +82,7 @@ fn Pattern.transpose_of(
 }
 
 fn Pattern.mirrored_positions<W: Word>(self) -> List<Position<W>> {
+  proved require max(@shape.rows, @shape.columns) <= W.largest()
   claim result.size == @columns.size and @are_mirrored(result, 0)
 
   var positions = List.filled(@columns.size, Position { row: W.pack(0), column: W.pack(0) })
@@ -96,6 +98,7 @@ fn Pattern.mirrored_positions<W: Word>(self) -> List<Position<W>> {
 // Writes the mirror image of each slot's position, from the slot `first` on.
 fn Pattern.mirror<W: Word>(self, first: Size, edit positions: [Position<W>]) {
   require first + positions.size <= @columns.size
+  proved require max(@shape.rows, @shape.columns) <= W.largest()
   claim @are_mirrored(positions, first)
 
   var row = @offsets.partition_point(offset => offset <= first) - 1

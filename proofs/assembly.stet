@@ -5,6 +5,7 @@ part of csr
 spec fn is_sorted<W: Word>(positions: Buckets<W>, sorted: Slots<W>) -> Bool {
   sorted.is_for(positions)
     and sorted.model.is_valid()
+    and sorted.model.is_bounded()
     and slots.has_positions(sorted.model, positions.given)
 }
 

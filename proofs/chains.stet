@@ -31,9 +31,11 @@ spec fn are_chains<W: Word>(
   next: [W],
   first_link: fn(Int) -> W,
 ) -> Bool {
-  are_links(next, columns, 0) and every column in source.columns {
-    first_link(column).unpack() == link_from(columns, column, 0)
-  }
+  max(columns.size, source.columns.size) <= W.largest()
+    and are_links(next, columns, 0)
+    and every column in source.columns {
+      first_link(column).unpack() == link_from(columns, column, 0)
+    }
 }
 
 // The row has an entry for this index, and it's met before the one for `slot` and `place`.

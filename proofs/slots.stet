@@ -492,3 +492,20 @@ proof fn row_ends_are_joined<W: Word>(
     }
   }
 }
+
+// Each slot has a triple of its own, and gets its position from that.
+proof fn positions_bound_the_model<W: Word>(positions: Buckets<W>, model: Slotting) {
+  require model.is_valid(), has_positions(model, positions.given)
+  claim model.is_bounded()
+
+  prove model.firsts.all_distinct(first => first)
+
+  pigeonhole_in_range(model.firsts, first => first, 0, model.slots.size)
+  prove every slot, row in model.rows { 0 <= row <= 1 << 56 } by {
+    prove row == positions.rows()[model.firsts[slot]]
+  }
+
+  prove every slot, column in model.columns { 0 <= column <= 1 << 56 } by {
+    prove column == positions.given[model.firsts[slot]].column.unpack()
+  }
+}
