@@ -391,17 +391,23 @@ pub inline fn advance<W: Word>(edit counts: [W], at: Int) -> Int {
   count
 }
 
+// Adds up entries. Only a result that's far too large for any memory could have this many.
+pub inline fn add_sizes(a: Size, b: Size) -> Size {
+  Size.of(a + b) else panic("a matrix can't have more than 2^56 entries")
+}
+
 // Returns 0, and then the total after each size.
 pub fn running_totals(sizes: [Size]) -> List<Int> {
-  claim result.size == sizes.size + 1 and are_bounds(result, sizes.sum())
+  claim result.size == sizes.size + 1 and are_bounds(result, sizes.sum()) and sizes.sum() <= 1 << 56
   claim every at, size in sizes { result[at + 1] == result[at] + size }
 
-  var totals = List.filled(sizes.size + 1, 0)
+  var totals = List.filled(sizes.size + 1, 0), total: Size = 0
   for at, size in sizes {
-    invariant are_bounds(totals[..at + 1], sizes[..at].sum())
+    invariant total == sizes[..at].sum() and are_bounds(totals[..at + 1], total)
     invariant every done in 0..at { totals[done + 1] == totals[done] + sizes[done] }
 
-    totals[at + 1] = totals[at] + size
+    total = add_sizes(total, size)
+    totals[at + 1] = total
   }
 
   totals

@@ -7,7 +7,9 @@
 pub module
 
 import parallel
-import ./buckets { Buckets, Position, Word, advance, batch_size, count_to_starts, running_totals }
+import ./buckets {
+  Buckets, Position, Word, add_sizes, advance, batch_size, count_to_starts, running_totals,
+}
 import ./counting { Keys, origin_of, place_of, seen, start_of }
 import ./slots { Slots, is_repeat, slot_of }
 import ./slotting { Slotting }

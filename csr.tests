@@ -100,3 +100,7 @@ test "the twins that move values are the same as their calls" (
   wide = Matrix.stack_horizontally_in_parallel([matrix, columns])
   expect tall.shape().rows == wide.shape().columns
 }
+
+test "sizes add up to the largest that there is" {
+  expect running_totals([1 << 55, 0, 1 << 55]) == [0, 1 << 55, 1 << 55, 1 << 56]
+}

@@ -22,7 +22,7 @@ inline fn Part.add(edit self, source: Size, start: Size, end: Size) {
     @spans.push(Span { source, start, end, at: @size })
   }
 
-  @size += end - start
+  @size = add_sizes(@size, end - start)
   @picks = proof_only(@picks + picks_in(source, start, end))
 }
 
@@ -152,6 +152,7 @@ fn join_pieces(take pieces: List<(Part, List<u8>)>, bounds: [Int]) -> (List<Part
 // Turns where each row ends in its part into where it ends in the whole.
 fn add_starts(edit offsets: [Size], bounds: [Int], starts: [Int]) {
   proved require are_bounds(bounds, offsets.size - 1), starts.size == bounds.size
+  proved require every start in starts { 0 <= start <= 1 << 56 }
   claim offsets[0] == (old offsets)[0]
   claim every row in 1..offsets.size {
     offsets[row] == (old offsets)[row] + starts[part_of(bounds, row - 1)]
@@ -168,10 +169,10 @@ fn add_starts(edit offsets: [Size], bounds: [Int], starts: [Int]) {
   })
 }
 
-inline fn add_to_all(edit ends: [Size], amount: Int) {
+inline fn add_to_all(edit ends: [Size], amount: Size) {
   claim every at, end in ends { end == (old ends)[at] + amount }
 
-  for edit end in ends { end += amount }
+  for edit end in ends { end = add_sizes(end, amount) }
 }
 
 fn Cut.size(self) -> Size { @offsets[@offsets.size - 1] }

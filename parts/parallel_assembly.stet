@@ -255,8 +255,9 @@ fn Routes.refill_range<W: Word, T: Owned + Copy, E>(
 // A batch is read once for each range that it reaches. So there are only as many ranges as keep
 // that extra reading small, and just one if a typical batch reaches most of the slots.
 fn Routes.range_count(self) -> PartCount {
-  reach = @batches.sum(batch => batch.last_slot - batch.first_slot + 1) / max(@batches.size, 1)
-  reaches = @slot_count / max(reach, 1)
+  total = @batches.sum(batch => i128(batch.last_slot) - batch.first_slot + 1)
+  reach = total / max(@batches.size, 1)
+  reaches = Int(@slot_count / max(reach, 1))
   if reaches < 4 { 1 } else { 4 * (reaches / 32).clamp(1, max_parts / 4) }
 }
 

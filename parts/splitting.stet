@@ -70,7 +70,7 @@ fn sizes_to_offsets(edit offsets: [Size]) {
     invariant every done in 1..row { (old offsets)[done] == offsets[done] - offsets[done - 1] }
     invariant every later in row..offsets.size { offsets[later] == (old offsets)[later] }
 
-    total += offsets[row]
+    total = add_sizes(total, offsets[row])
     offsets[row] = total
   }
 }
