@@ -332,6 +332,7 @@ pub inline fn Buckets.join_offsets(
   proved require first_slots.size == @tops.size
   proved require every bucket in 0..@count() {
     row_ends(bucket).size == @tops[bucket + 1] - @tops[bucket]
+      and make_sizes(row_ends(bucket), first_slots[bucket])
   }
 
   claim result.size == @row_count() + 1 and result[0] == 0
@@ -357,9 +358,15 @@ pub inline fn Buckets.join_offsets(
 
 pub inline fn add_to_each<W: Word>(words: [W], amount: Int, edit sums: [Size]) {
   require words.size == sums.size
+  proved require make_sizes(words, amount)
   claim every at, sum in sums { sum == amount + words[at].unpack() }
 
   for at, word in words { sums[at] = amount + word.unpack() }
+}
+
+// Each word is a size, once `amount` is added to it.
+pub spec fn make_sizes<W: Word>(words: [W], amount: Int) -> Bool {
+  every word in words { 0 <= amount + word.unpack() <= 1 << 56 }
 }
 
 // Replaces the count of each key by the total of those before it.

@@ -58,7 +58,7 @@ pub fn Slots.count(self) -> Int {
 
 // The column of each slot.
 pub fn Slots.columns(self) -> List<Size> {
-  proved require @has_model()
+  proved require @has_model(), @model.is_bounded()
   claim result.size == @model.columns.size
     and every slot, column in result { column == @model.columns[slot] }
 
@@ -74,7 +74,7 @@ pub fn Slots.columns(self) -> List<Size> {
 
 // The slot at which each row starts, and then the number of slots.
 pub fn Slots.offsets(self, positions: Buckets<W>) -> List<Size> {
-  proved require @is_for(positions)
+  proved require @is_for(positions), @model.is_bounded()
   claim result.size == positions.row_count() + 1 and result[0] == 0
   claim every row in 1..result.size { @model.is_row_end(row - 1, result[row]) }
 
@@ -371,6 +371,7 @@ pub spec fn SortedBucket.is_for(self, positions: Buckets<W>, bucket: Int) -> Boo
       and @model.columns.size == @columns.size
       and @model.firsts.size == @columns.size
       and @model.slots.size == @targets.size
+      and (every end in @row_ends { 0 <= end.unpack() <= @columns.size })
       and every batch, start in @batch_starts { start.unpack() == positions.arrived(bucket, batch) }
   }
 

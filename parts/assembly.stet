@@ -199,7 +199,7 @@ fn Router.fill<W: Word, T: Owned + Copy, E>(
   match self {
     :direct(routes) => routes.fill(triples, add)
     :staged(stages) => {
-      staged = stages.stage(triples) catch _ { panic("a plan refused its own triples") }
+      staged = stages.stage(triples) catch _ { never }
       stages.fill(staged, triples, add)
     }
   }

@@ -178,14 +178,17 @@ inline fn add_to_all(edit ends: [Size], amount: Size) {
 fn Cut.size(self) -> Size { @offsets[@offsets.size - 1] }
 
 // Fills `run` for the slots from `first` on. `convert` gets a source's index, and one of its items.
+// `is_safe` is only for the proofs, and says which items it can take without a panic.
 inline fn Cut.paste<T: Owned>(
   self,
   first: Size,
   edit run: [T],
   sources: [[T]],
   convert: fn(Int, T) -> T,
+  is_safe: fn(Int, T) -> Bool,
 ) {
   proved require first + run.size <= @size(), @picks_from(sources)
+  proved require every slot in 0..@size() { @pick(slot).meets(is_safe, sources) }
   claim every at, item in run { is_pasted(item, @pick(first + at), sources, convert) }
 
   var done = 0, index = @starts.partition_point(start => start <= first) - 1
@@ -197,7 +200,13 @@ inline fn Cut.paste<T: Owned>(
 
     end = min(@starts[index + 1] - first, run.size)
     proof part_has_picks(self, index)
-    @parts[index].paste(first + done - @starts[index], edit run[done..end], sources, convert)
+    @parts[index].paste(
+      first + done - @starts[index],
+      edit run[done..end],
+      sources,
+      convert,
+      is_safe,
+    )
     (done, index) = (end, index + 1)
   }
 }
@@ -208,8 +217,9 @@ inline fn Part.paste<T: Owned>(
   edit run: [T],
   sources: [[T]],
   convert: fn(Int, T) -> T,
+  is_safe: fn(Int, T) -> Bool,
 ) {
-  proved require first + run.size <= @size, every pick in @picks { pick.is_in(sources) }
+  proved require first + run.size <= @size, every pick in @picks { pick.meets(is_safe, sources) }
   claim every at, item in run { is_pasted(item, @picks[first + at], sources, convert) }
 
   var done = 0, index = @spans.partition_point(span => span.at <= first) - 1
@@ -224,18 +234,32 @@ inline fn Part.paste<T: Owned>(
     start = span.start + (first + done - span.at)
     count = min(span.end - start, run.size - done)
     prove @picks[first + done + count - 1].is_in(sources)
+    prove every slot in start..start + count {
+      is_safe(span.source, sources[span.source][slot])
+    } by {
+      prove @picks[first + done + slot - start].meets(is_safe, sources)
+    }
+
     convert_each(
       sources[span.source][start..start + count],
       span.source,
       edit run[done..done + count],
       convert,
+      is_safe,
     )
     (done, index) = (done + count, index + 1)
   }
 }
 
-inline fn convert_each<T: Owned>(from: [T], source: Int, edit to: [T], convert: fn(Int, T) -> T) {
+inline fn convert_each<T: Owned>(
+  from: [T],
+  source: Int,
+  edit to: [T],
+  convert: fn(Int, T) -> T,
+  is_safe: fn(Int, T) -> Bool,
+) {
   require from.size == to.size
+  proved require every item in from { is_safe(source, item) }
   claim every at, item in to { identical(item, convert(source, from[at])) }
 
   for at, item in from { to[at] = convert(source, item) }
@@ -295,9 +319,21 @@ inline fn Collage.paste_columns(self, first: Size, edit run: [Size], sources: [[
   claim every at, column in run { column == @cut.new_columns(@frame)[first + at] }
 
   match @frame.renumbering {
-    :moved(distances) =>
-      @cut.paste(first, edit run, sources, (source, column) => column + distances[source])
-    :looked_up(places) => @cut.paste(first, edit run, sources, (_, column) => places[column] - 1)
+    :moved(distances) => @cut.paste(
+      first,
+      edit run,
+      sources,
+      (source, column) => column + distances[source],
+      (source, column) => distances.get(source) is some(distance)
+        and -column <= distance <= (1 << 56) - column,
+    )
+    :looked_up(places) => @cut.paste(
+      first,
+      edit run,
+      sources,
+      (_, column) => places[column] - 1,
+      (_, column) => places.get(column) is some(place) and 1 <= place <= 1 << 56,
+    )
   }
 }
 

@@ -177,7 +177,8 @@ fn columns_shuffle<W: Word>(source: Pattern, columns: [Int], has_table: Bool) ->
       next[index] = replace(edit firsts[column], W.pack(index + 1))
     }
 
-    return shuffle_by_chains(source, columns, next, column => firsts[column])
+    // No column past the table was chosen, so 0 is the right link for one.
+    return shuffle_by_chains(source, columns, next, column => firsts.get(column) else W.pack(0))
   }
 
   var firsts = Map<Int, W>()

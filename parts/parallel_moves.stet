@@ -98,7 +98,7 @@ fn Cut.values_in_parallel<T: Owned + Copy>(self, sources: [[T]]) -> List<T> {
   values.parallel_chunks(slots_per_chunk, (first, edit chunk) => {
     invariant @has_picked(values[..min(first, values.size)], sources)
 
-    @paste(first, edit chunk, sources, (_, value) => value)
+    @paste(first, edit chunk, sources, (_, value) => value, (_, _) => true)
   })
 
   values

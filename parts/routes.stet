@@ -8,7 +8,7 @@
 part of csr
 
 type Routes<W: Word> { batches: List<BatchRoutes<W>>, slot_count: Size, model: ProofOnly<Slotting> }
-  claim @model.is_valid() and @slot_count == @model.rows.size
+  claim @model.is_valid() and @model.is_bounded() and @slot_count == @model.rows.size
   claim @batches.size == @model.slots.size.ceil_div(batch_size)
   claim every batch, routes in @batches { routes.is_batch_of(@model, batch) }
 

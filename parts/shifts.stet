@@ -168,6 +168,7 @@ fn repeat_row(
 
 inline fn move_columns(from: [Size], distance: Int, edit to: [Size]) {
   require from.size == to.size
+  proved require every column in from { 0 <= column + distance <= 1 << 56 }
   claim every at, column in to { column == from[at] + distance }
 
   for at, column in from { to[at] = column + distance }

@@ -32,6 +32,10 @@ spec fn Pick.is_in<T>(self, sources: [[T]]) -> Bool {
   0 <= @source < sources.size and 0 <= @slot < sources[@source].size
 }
 
+spec fn Pick.meets<T>(self, condition: fn(Int, T) -> Bool, sources: [[T]]) -> Bool {
+  @is_in(sources) and condition(@source, sources[@source][@slot])
+}
+
 spec fn picked<T>(pick: Pick?, sources: [[T]]) -> T? {
   if pick is some(found) and found.is_in(sources) {
     sources[found.source][found.slot]
