@@ -324,21 +324,20 @@ pub fn Buckets.are_scattered(self) -> Bool {
 }
 
 // Joins each bucket's offsets, which count from that bucket's first slot, into a matrix's.
-pub inline fn Buckets.join_offsets(
-  self,
-  first_slots: [Int],
-  row_ends: pure fn(Int) -> [W],
-) -> List<Size> {
-  proved require first_slots.size == @tops.size
+pub fn Buckets.join_offsets(self, first_slots: [Int], row_ends: [[W]]) -> List<Size> {
+  proved require first_slots.size == @tops.size, row_ends.size == @count()
   proved require every bucket in 0..@count() {
-    row_ends(bucket).size == @tops[bucket + 1] - @tops[bucket]
-      and make_sizes(row_ends(bucket), first_slots[bucket])
+    row_ends[bucket].size == @tops[bucket + 1] - @tops[bucket]
+  }
+
+  proved require every bucket in 0..@count() {
+    every end in row_ends[bucket] { 0 <= first_slots[bucket] + end.unpack() <= 1 << 56 }
   }
 
   claim result.size == @row_count() + 1 and result[0] == 0
   claim every bucket in 0..@count() {
     every end in @tops[bucket] + 1..=@tops[bucket + 1] {
-      result[end] == first_slots[bucket] + row_ends(bucket)[end - 1 - @tops[bucket]].unpack()
+      result[end] == first_slots[bucket] + row_ends[bucket][end - 1 - @tops[bucket]].unpack()
     }
   }
 
@@ -346,11 +345,11 @@ pub inline fn Buckets.join_offsets(
   spread.parts(edit offsets[1..], @tops, (bucket, edit ends) => {
     invariant every done in 0..bucket {
       every end in @tops[done] + 1..=@tops[done + 1] {
-        offsets[end] == first_slots[done] + row_ends(done)[end - 1 - @tops[done]].unpack()
+        offsets[end] == first_slots[done] + row_ends[done][end - 1 - @tops[done]].unpack()
       }
     }
 
-    add_to_each(row_ends(bucket), first_slots[bucket], edit ends)
+    add_to_each(row_ends[bucket], first_slots[bucket], edit ends)
   })
 
   offsets
@@ -358,15 +357,10 @@ pub inline fn Buckets.join_offsets(
 
 pub inline fn add_to_each<W: Word>(words: [W], amount: Int, edit sums: [Size]) {
   require words.size == sums.size
-  proved require make_sizes(words, amount)
+  proved require every word in words { 0 <= amount + word.unpack() <= 1 << 56 }
   claim every at, sum in sums { sum == amount + words[at].unpack() }
 
   for at, word in words { sums[at] = amount + word.unpack() }
-}
-
-// Each word is a size, once `amount` is added to it.
-pub spec fn make_sizes<W: Word>(words: [W], amount: Int) -> Bool {
-  every word in words { 0 <= amount + word.unpack() <= 1 << 56 }
 }
 
 // Replaces the count of each key by the total of those before it.

@@ -78,7 +78,8 @@ pub fn Slots.offsets(self, positions: Buckets<W>) -> List<Size> {
   claim result.size == positions.row_count() + 1 and result[0] == 0
   claim every row in 1..result.size { @model.is_row_end(row - 1, result[row]) }
 
-  offsets = positions.join_offsets(@starts, bucket => @buckets[bucket].row_ends)
+  row_ends = List.filled_by(@buckets.size, bucket => @buckets[bucket].row_ends[..])
+  offsets = positions.join_offsets(@starts, row_ends)
   prove every row in 1..offsets.size { @model.is_row_end(row - 1, offsets[row]) } by {
     row_ends_are_joined(self, positions, part_of(positions.tops, row - 1), row - 1)
   }

@@ -144,7 +144,8 @@ fn group_by_row<W: Word>(take sorted: Buckets<W>) -> (List<Size>, List<Moved<W>>
     group_bucket(sorted, bucket, edit part)
   })
 
-  offsets = sorted.join_offsets(first_slots, bucket => row_ends[bucket])
+  ends = List.filled_by(row_ends.size, bucket => row_ends[bucket][..])
+  offsets = sorted.join_offsets(first_slots, ends)
   proof counting.starts_cover(sorted.rows(), sorted.row_count())
   prove every row in 1..offsets.size { offsets[row] == start_of(sorted.rows(), row) } by {
     bucket = part_of(sorted.tops, row - 1)
