@@ -71,7 +71,7 @@ These are the times in the package's calls, as medians of five runs on a busy ma
 | The ordinary calls | 10.6 s, 1,264 MB | 1.3 s, 776 MB |
 | The `_in_parallel` calls | 6.1 s, 1,265 MB | 0.7 s, 775 MB |
 
-Those times are from before the proofs were restored. Since then, the solver's ordinary calls have measured the same, and the other three totals 3 to 8% slower, mostly in refills.
+Those times are from before the proofs were restored. Since then, the four totals have measured between 7% faster and 6% slower, and most often a few percent slower.
 
 The tuning is for large matrices. On a dozen triples, each call takes under a microsecond, but up to some tens of thousands of triples, a call can take up to four times as long as it did before.
 
@@ -85,14 +85,20 @@ These hold for the ordinary calls and for their `_in_parallel` twins, at any siz
 - Both products equal their textbook definitions, with operands and terms in order.
 - Stacking, extracting and multiplying are refused exactly when their arguments don't fit.
 - Each twin is refused exactly when its ordinary call is, and otherwise gives the same answer.
+- The package's own indexes, sums and conversions stay in range, apart from the checks that are listed below. That includes the choice between 32-bit and 64-bit indexes, at sizes that no test reaches.
 
 ### Where the proofs stop
-- They're checked for matrices of Int, and for the calls that the demo and the benchmark make.
-- What they say about sums and products, and about when those calls are refused, is for arithmetic that has no effects and can't fail.
-- They're about calls that return, and don't rule out a panic or an endless loop. Many of the package's indexes and sums are checked as it runs, and not proved to be in range.
+- They're checked for matrices of Int, and for the calls that the demo and the benchmark make. Staying in range is checked for matrices of Int, with one arithmetic that can fail and one that can't (proofs/in_range.stet).
+- What they say about sums and products, and about when those calls are refused, is for arithmetic that has no effects, and can't fail or panic.
+- They don't rule out an endless loop, running out of memory, or a panic in your arithmetic or in Stet's own library.
+
+### What's checked as it runs
+Either of these panics if it fails.
+- That a result has at most 2^56 entries, which is far more than any memory holds.
+- That each row falls in one of the sort's buckets. Only a bug in the package could break that.
 
 ## What's only tested
-- That no call panics.
+- That each call ends.
 - Other types of value. The tests compare each ordinary call with a dense table of texts, whose arithmetic records the order of its operands.
 - The bits of float results. test/floats.sh compares every call and its twin with a plain version, on 1, 2, 3 and 8 cores. It uses sums that depend on their order, signed zeros, infinities and NaNs. Stet gives every NaN the same bits.
 - Arithmetic that has effects, and the order in which it's called. test/compare.sh compares every call with a plain version on up to 200,000 triples, and assembly on 900,000. Nothing tests a billion triples or more.
