@@ -10,7 +10,7 @@ import ./spread { are_bounds }
 
 // How a row, a column or a slot is stored. An i32 halves the memory that's moved, and an Int is for
 // the matrices that are too large for that.
-pub trait Word: Plain + Equal {
+internal trait Word: Plain + Equal {
   pack(number: Int) -> Self
     proved require -Self.largest() - 1 <= number <= Self.largest()
     claim result.unpack() == number
@@ -35,38 +35,38 @@ pub Int is Word {
 }
 
 // Whether an i32 can hold every row and column, and every slot with a flag beside it.
-pub fn fits_i32(rows: Size, columns: Size, count: Size) -> Bool {
+internal fn fits_i32(rows: Size, columns: Size, count: Size) -> Bool {
   max(max(rows, columns), 2 * count) <= i32.max_value()
 }
 
-pub data Position<W: Word> { row: W, column: W }
+internal data Position<W: Word> { row: W, column: W }
 
 // A batch of triples fits in a core's cache with room to spare. Its size isn't a power of two,
 // since then a bucket's cells in different batches would compete for the same few places in the
 // cache.
-pub const batch_size = 64 * 243
+internal const batch_size = 64 * 243
 
 // A bucket is meant to hold about this many positions. But each batch has a count for each bucket,
 // so past a limit the buckets grow instead.
 const bucket_size = 24_000
 const max_buckets = 1024
 
-pub type Buckets<W: Word> {
+internal type Buckets<W: Word> {
   // The first row in each bucket, and then the number of rows.
-  pub readonly tops: List<Int>,
+  internal readonly tops: List<Int>,
 
   // The positions, with each batch in order of bucket.
-  pub readonly cells: List<Position<W>>,
+  internal readonly cells: List<Position<W>>,
 
   // Where each cell was in its batch at first.
-  pub readonly origins: List<u16>,
+  internal readonly origins: List<u16>,
 
   // For each batch, where each bucket starts in it, and then its size.
   starts: List<List<u16>>,
 
   // The positions in the order given, and the bucket of each.
-  pub readonly given: ProofOnly<List<Position<W>>>,
-  pub readonly keys: Keys,
+  internal readonly given: ProofOnly<List<Position<W>>>,
+  internal readonly keys: Keys,
 }
   claim @tops.size > 0 and are_bounds(@tops, @tops[@tops.size - 1])
   claim @tops[@tops.size - 1] <= 1 << 56
@@ -84,7 +84,7 @@ pub type Buckets<W: Word> {
     is_ordered(@given, @keys, cell, @cells[cell], @origins[cell])
   }
 
-pub fn Buckets.new(row_count: Size, take positions: List<Position<W>>) -> Buckets<W> {
+internal fn Buckets.new(row_count: Size, take positions: List<Position<W>>) -> Buckets<W> {
   proved require every position in positions {
     0 <= position.row.unpack() < row_count and is_column(position.column)
   }
@@ -251,14 +251,14 @@ spec fn Tally.count_of(self, counts: [u16], bucket: Int) -> Int {
   if bucket == @bucket { @count } else { counts[bucket] }
 }
 
-pub fn Buckets.count(self) -> Size { @tops.size - 1 }
+internal fn Buckets.count(self) -> Size { @tops.size - 1 }
 
-pub fn Buckets.row_count(self) -> Int { @tops[@tops.size - 1] }
+internal fn Buckets.row_count(self) -> Int { @tops[@tops.size - 1] }
 
-pub fn Buckets.batch_count(self) -> Size { @starts.size }
+internal fn Buckets.batch_count(self) -> Size { @starts.size }
 
 // The cells start..end are those of a batch that are in a bucket.
-pub inline fn Buckets.segment(self, batch: Int, bucket: Int) -> (Int, Int) {
+internal inline fn Buckets.segment(self, batch: Int, bucket: Int) -> (Int, Int) {
   proved require 0 <= batch < @batch_count(), 0 <= bucket < @count()
   claim batch * batch_size <= result.0 <= result.1 <= min((batch + 1) * batch_size, @cells.size)
   claim @arrived(bucket, batch) + result.1 - result.0 == @arrived(bucket, batch + 1)
@@ -278,7 +278,7 @@ pub inline fn Buckets.segment(self, batch: Int, bucket: Int) -> (Int, Int) {
 }
 
 // As `segment`, for a loop through the batches. It fetches a later one's cells meanwhile.
-pub inline fn Buckets.next_segment(self, batch: Int, bucket: Int) -> (Int, Int) {
+internal inline fn Buckets.next_segment(self, batch: Int, bucket: Int) -> (Int, Int) {
   proved require 0 <= batch < @batch_count(), 0 <= bucket < @count()
 
   @prefetch_segment(batch + 4, bucket)
@@ -294,9 +294,11 @@ inline fn Buckets.prefetch_segment(self, batch: Size, bucket: Int) {
 }
 
 // The index that a cell had in the list that was given.
-pub inline fn Buckets.index_of(self, cell: Int) -> Int { cell - cell % batch_size + @origins[cell] }
+internal inline fn Buckets.index_of(self, cell: Int) -> Int {
+  cell - cell % batch_size + @origins[cell]
+}
 
-pub fn Buckets.size_of(self, bucket: Int) -> Size {
+internal fn Buckets.size_of(self, bucket: Int) -> Size {
   proved require 0 <= bucket < @count()
   claim result == @member_count(bucket)
 
@@ -312,7 +314,7 @@ pub fn Buckets.size_of(self, bucket: Int) -> Size {
 }
 
 // Whether a typical batch has cells in more buckets than a cache could hold the values of.
-pub fn Buckets.are_scattered(self) -> Bool {
+internal fn Buckets.are_scattered(self) -> Bool {
   var segments = 0
   for starts in @starts {
     for at in 1..starts.size {
@@ -324,7 +326,7 @@ pub fn Buckets.are_scattered(self) -> Bool {
 }
 
 // Joins each bucket's offsets, which count from that bucket's first slot, into a matrix's.
-pub fn Buckets.join_offsets(self, first_slots: [Int], row_ends: [[W]]) -> List<Size> {
+internal fn Buckets.join_offsets(self, first_slots: [Int], row_ends: [[W]]) -> List<Size> {
   proved require first_slots.size == @tops.size, row_ends.size == @count()
   proved require every bucket in 0..@count() {
     row_ends[bucket].size == @tops[bucket + 1] - @tops[bucket]
@@ -355,7 +357,7 @@ pub fn Buckets.join_offsets(self, first_slots: [Int], row_ends: [[W]]) -> List<S
   offsets
 }
 
-pub inline fn add_to_each<W: Word>(words: [W], amount: Int, edit sums: [Size]) {
+internal inline fn add_to_each<W: Word>(words: [W], amount: Int, edit sums: [Size]) {
   require words.size == sums.size
   proved require every word in words { 0 <= amount + word.unpack() <= 1 << 56 }
   claim every at, sum in sums { sum == amount + words[at].unpack() }
@@ -364,7 +366,7 @@ pub inline fn add_to_each<W: Word>(words: [W], amount: Int, edit sums: [Size]) {
 }
 
 // Replaces the count of each key by the total of those before it.
-pub fn count_to_starts<W: Word>(edit counts: [W], keys: Keys) {
+internal fn count_to_starts<W: Word>(edit counts: [W], keys: Keys) {
   proved require keys.size <= W.largest(), every key in keys { 0 <= key < counts.size }
   proved require every key, count in counts { count.unpack() == seen(keys, key, keys.size) }
   claim every key, start in counts { start.unpack() == start_of(keys, key) }
@@ -384,7 +386,7 @@ pub fn count_to_starts<W: Word>(edit counts: [W], keys: Keys) {
 }
 
 // Adds one to a count, and returns what it was before.
-pub inline fn advance<W: Word>(edit counts: [W], at: Int) -> Int {
+internal inline fn advance<W: Word>(edit counts: [W], at: Int) -> Int {
   proved require 0 <= at < counts.size, counts[at].unpack() < W.largest()
 
   count = counts[at].unpack()
@@ -393,12 +395,12 @@ pub inline fn advance<W: Word>(edit counts: [W], at: Int) -> Int {
 }
 
 // Adds up entries. Only a result that's far too large for any memory could have this many.
-pub inline fn add_sizes(a: Size, b: Size) -> Size {
+internal inline fn add_sizes(a: Size, b: Size) -> Size {
   Size.of(a + b) else panic("a matrix can't have more than 2^56 entries")
 }
 
 // Returns 0, and then the total after each size.
-pub fn running_totals(sizes: [Size]) -> List<Int> {
+internal fn running_totals(sizes: [Size]) -> List<Int> {
   claim result.size == sizes.size + 1 and are_bounds(result, sizes.sum()) and sizes.sum() <= 1 << 56
   claim every at, size in sizes { result[at + 1] == result[at] + size }
 
@@ -414,13 +416,13 @@ pub fn running_totals(sizes: [Size]) -> List<Int> {
   totals
 }
 
-pub spec fn is_column<W: Word>(column: W) -> Bool { 0 <= column.unpack() <= 1 << 56 }
+internal spec fn is_column<W: Word>(column: W) -> Bool { 0 <= column.unpack() <= 1 << 56 }
 
 // How many of the positions are in a bucket.
-pub spec fn Buckets.member_count(self, bucket: Int) -> Int { seen(@keys, bucket, @keys.size) }
+internal spec fn Buckets.member_count(self, bucket: Int) -> Int { seen(@keys, bucket, @keys.size) }
 
 // How many of them are in the batches before this one.
-pub spec fn Buckets.arrived(self, bucket: Int, batch: Int) -> Int {
+internal spec fn Buckets.arrived(self, bucket: Int, batch: Int) -> Int {
   opaque
 
   claim 0 <= result <= @member_count(bucket)
@@ -433,7 +435,7 @@ pub spec fn Buckets.arrived(self, bucket: Int, batch: Int) -> Int {
 }
 
 // The index of the position that has `arrival` others before it in its bucket.
-pub spec fn Buckets.member(self, bucket: Int, arrival: Int) -> Int {
+internal spec fn Buckets.member(self, bucket: Int, arrival: Int) -> Int {
   opaque
 
   claim if 0 <= arrival < @member_count(bucket) {
@@ -451,14 +453,14 @@ pub spec fn Buckets.member(self, bucket: Int, arrival: Int) -> Int {
 }
 
 // How many positions came before this one in its bucket.
-pub spec fn Buckets.arrival_of(self, index: Int) -> Int {
+internal spec fn Buckets.arrival_of(self, index: Int) -> Int {
   opaque
 
   seen(@keys, @keys.get(index) else 0, index)
 }
 
 // The index of the position that's in a cell.
-pub spec fn Buckets.source_of(self, cell: Int) -> Int {
+internal spec fn Buckets.source_of(self, cell: Int) -> Int {
   opaque
 
   require 0 <= cell < @cells.size
@@ -469,7 +471,7 @@ pub spec fn Buckets.source_of(self, cell: Int) -> Int {
 }
 
 // The cell that a position was moved to.
-pub spec fn Buckets.cell_of(self, index: Int) -> Int {
+internal spec fn Buckets.cell_of(self, index: Int) -> Int {
   opaque
 
   require 0 <= index < @cells.size
@@ -482,7 +484,7 @@ pub spec fn Buckets.cell_of(self, index: Int) -> Int {
 }
 
 // The row of each position, in the order given.
-pub spec fn Buckets.rows(self) -> [Int] {
+internal spec fn Buckets.rows(self) -> [Int] {
   opaque
 
   claim result.size == @given.size and every index, row in result {
@@ -497,7 +499,7 @@ pub spec fn Buckets.rows(self) -> [Int] {
 }
 
 // The rows of a bucket's positions, counting from its top.
-pub spec fn Buckets.rows_in(self, bucket: Int) -> [Int] {
+internal spec fn Buckets.rows_in(self, bucket: Int) -> [Int] {
   opaque
 
   require 0 <= bucket < @count()
@@ -511,7 +513,7 @@ pub spec fn Buckets.rows_in(self, bucket: Int) -> [Int] {
 }
 
 // Sorting a bucket by row puts its positions where sorting them all would.
-pub proof fn bucket_sorts_alone<W: Word>(buckets: Buckets<W>, bucket: Int) {
+internal proof fn bucket_sorts_alone<W: Word>(buckets: Buckets<W>, bucket: Int) {
   require 0 <= bucket < buckets.count()
 
   spec rows = buckets.rows()
@@ -608,7 +610,7 @@ spec fn is_ordered<W: Word>(
     and position == given[index]
 }
 
-pub proof fn is_a_member<W: Word>(buckets: Buckets<W>, index: Int) {
+internal proof fn is_a_member<W: Word>(buckets: Buckets<W>, index: Int) {
   require 0 <= index < buckets.keys.size
   claim 0 <= buckets.arrival_of(index) < buckets.member_count(buckets.keys[index])
   claim buckets.member(buckets.keys[index], buckets.arrival_of(index)) == index
@@ -618,7 +620,7 @@ pub proof fn is_a_member<W: Word>(buckets: Buckets<W>, index: Int) {
   counting.starts_add_up(buckets.keys, buckets.keys[index])
 }
 
-pub proof fn arrivals_are_in_order<W: Word>(buckets: Buckets<W>, i: Int, j: Int) {
+internal proof fn arrivals_are_in_order<W: Word>(buckets: Buckets<W>, i: Int, j: Int) {
   require 0 <= i < buckets.keys.size, 0 <= j < buckets.keys.size, buckets.keys[i] == buckets.keys[j]
   claim (buckets.arrival_of(i) < buckets.arrival_of(j)) == (i < j)
 

@@ -2,10 +2,10 @@
 // keys[i]. The items are put in order of key, and those with the same key stay in the order given.
 
 // The code works out each key when it needs it, so only proofs have a list of them.
-pub type Keys = ProofOnly<List<Int>>
+internal type Keys = ProofOnly<List<Int>>
 
 // How many of the first `count` items have this key.
-pub spec fn seen(keys: [Int], key: Int, count: Int) -> Int {
+internal spec fn seen(keys: [Int], key: Int, count: Int) -> Int {
   decreases count
   claim 0 <= result <= max(count, 0)
 
@@ -14,7 +14,7 @@ pub spec fn seen(keys: [Int], key: Int, count: Int) -> Int {
 }
 
 // How many of the first `count` items have a smaller key.
-pub spec fn below(keys: [Int], key: Int, count: Int) -> Int {
+internal spec fn below(keys: [Int], key: Int, count: Int) -> Int {
   decreases count
   claim 0 <= result <= max(count, 0)
 
@@ -23,7 +23,7 @@ pub spec fn below(keys: [Int], key: Int, count: Int) -> Int {
 }
 
 // Where the items with this key start, once they're sorted.
-pub spec fn start_of(keys: [Int], key: Int) -> Int {
+internal spec fn start_of(keys: [Int], key: Int) -> Int {
   opaque
 
   claim 0 <= result <= keys.size
@@ -32,7 +32,7 @@ pub spec fn start_of(keys: [Int], key: Int) -> Int {
 }
 
 // Where the item at `index` goes.
-pub spec fn place_of(keys: [Int], index: Int) -> Int {
+internal spec fn place_of(keys: [Int], index: Int) -> Int {
   opaque
 
   key = keys.get(index) else return -1
@@ -40,14 +40,14 @@ pub spec fn place_of(keys: [Int], index: Int) -> Int {
 }
 
 // The index of the item that goes to `place`.
-pub spec fn origin_of(keys: [Int], place: Int) -> Int {
+internal spec fn origin_of(keys: [Int], place: Int) -> Int {
   opaque
 
   range_list(0, keys.size).find_where(index => place_of(keys, index) == place) else -1
 }
 
 // The items with one key end where those with the next start.
-pub proof fn starts_add_up(keys: [Int], key: Int) {
+internal proof fn starts_add_up(keys: [Int], key: Int) {
   claim start_of(keys, key + 1) == start_of(keys, key) + seen(keys, key, keys.size)
 
   prove every count in 0..=keys.size {
@@ -55,14 +55,14 @@ pub proof fn starts_add_up(keys: [Int], key: Int) {
   }
 }
 
-pub proof fn starts_rise(keys: [Int], low: Int, high: Int) {
+internal proof fn starts_rise(keys: [Int], low: Int, high: Int) {
   require low <= high
   claim start_of(keys, low) <= start_of(keys, high)
 
   prove every count in 0..=keys.size { below(keys, low, count) <= below(keys, high, count) }
 }
 
-pub proof fn starts_cover(keys: [Int], key_count: Int) {
+internal proof fn starts_cover(keys: [Int], key_count: Int) {
   require every key in keys { 0 <= key < key_count }
   claim start_of(keys, 0) == 0 and start_of(keys, key_count) == keys.size
 
@@ -71,7 +71,7 @@ pub proof fn starts_cover(keys: [Int], key_count: Int) {
   }
 }
 
-pub proof fn seen_rises(keys: [Int], key: Int, fewer: Int, more: Int) {
+internal proof fn seen_rises(keys: [Int], key: Int, fewer: Int, more: Int) {
   require fewer <= more
   decreases more - fewer
   claim seen(keys, key, fewer) <= seen(keys, key, more)
@@ -80,7 +80,7 @@ pub proof fn seen_rises(keys: [Int], key: Int, fewer: Int, more: Int) {
 }
 
 // An item goes among those with its key, after the ones that came before it.
-pub proof fn is_placed(keys: [Int], index: Int) {
+internal proof fn is_placed(keys: [Int], index: Int) {
   require 0 <= index < keys.size
   claim place_of(keys, index) == start_of(keys, keys[index]) + seen(keys, keys[index], index)
   claim place_of(keys, index) < start_of(keys, keys[index] + 1)
@@ -89,7 +89,7 @@ pub proof fn is_placed(keys: [Int], index: Int) {
   seen_rises(keys, keys[index], index + 1, keys.size)
 }
 
-pub proof fn places_are_in_order(keys: [Int], i: Int, j: Int) {
+internal proof fn places_are_in_order(keys: [Int], i: Int, j: Int) {
   require 0 <= i < keys.size, 0 <= j < keys.size
   claim (place_of(keys, i) < place_of(keys, j))
     == (keys[i] < keys[j] or (keys[i] == keys[j] and i < j))
@@ -102,7 +102,7 @@ pub proof fn places_are_in_order(keys: [Int], i: Int, j: Int) {
 }
 
 // No two items go to the same place.
-pub proof fn place_leads_back(keys: [Int], index: Int) {
+internal proof fn place_leads_back(keys: [Int], index: Int) {
   require 0 <= index < keys.size
   claim 0 <= place_of(keys, index) < keys.size and origin_of(keys, place_of(keys, index)) == index
 
@@ -119,7 +119,7 @@ pub proof fn place_leads_back(keys: [Int], index: Int) {
 }
 
 // Each place among those of a key gets an item with that key.
-pub proof fn key_fills_its_places(keys: [Int], key: Int, place: Int) {
+internal proof fn key_fills_its_places(keys: [Int], key: Int, place: Int) {
   require start_of(keys, key) <= place < start_of(keys, key + 1)
   claim 0 <= origin_of(keys, place) < keys.size
     and keys[origin_of(keys, place)] == key
@@ -140,7 +140,7 @@ spec fn nth_with_key(keys: [Int], key: Int, n: Int, count: Int) -> Int {
 }
 
 // No place is left empty.
-pub proof fn places_are_filled(keys: [Int], key_count: Int) {
+internal proof fn places_are_filled(keys: [Int], key_count: Int) {
   require every key in keys { 0 <= key < key_count }
   claim every place in 0..keys.size {
     0 <= origin_of(keys, place) < keys.size and place_of(keys, origin_of(keys, place)) == place
@@ -152,7 +152,7 @@ pub proof fn places_are_filled(keys: [Int], key_count: Int) {
 }
 
 // An item goes to its own place, and to no other.
-pub proof fn only_place_of(keys: [Int], key_count: Int, index: Int) {
+internal proof fn only_place_of(keys: [Int], key_count: Int, index: Int) {
   require 0 <= index < keys.size, every key in keys { 0 <= key < key_count }
   claim every place in 0..keys.size {
     (origin_of(keys, place) == index) == (place == place_of(keys, index))
@@ -175,7 +175,7 @@ spec fn key_at(keys: [Int], key_count: Int, place: Int) -> Int {
 }
 
 // A bucket has the keys in top..end. `local` lists those in order, counting from `top`.
-pub spec fn is_bucket(
+internal spec fn is_bucket(
   keys: [Int],
   buckets: [Int],
   bucket: Int,
@@ -193,7 +193,7 @@ pub spec fn is_bucket(
 }
 
 // Sorting by bucket, and then sorting each bucket, counts what one sort of all the keys would.
-pub proof fn bucket_counts_alone(
+internal proof fn bucket_counts_alone(
   keys: [Int],
   buckets: [Int],
   bucket: Int,
@@ -222,7 +222,7 @@ pub proof fn bucket_counts_alone(
 }
 
 // `part` has the keys from `first` on.
-pub proof fn seen_in_part(keys: [Int], part: [Int], first: Int, key: Int, count: Int) {
+internal proof fn seen_in_part(keys: [Int], part: [Int], first: Int, key: Int, count: Int) {
   require 0 <= first, first + part.size <= keys.size, 0 <= count <= part.size
   require every at, other in part { other == keys[first + at] }
   decreases count

@@ -3,8 +3,8 @@
 import ./buckets { Word, advance, count_to_starts }
 import ./counting { Keys, origin_of, seen, start_of }
 
-pub type Shift = Int where 0 <= it <= 62
-pub type Packed = Int where 0 <= it < 1 << 62
+internal type Shift = Int where 0 <= it <= 62
+internal type Packed = Int where 0 <= it < 1 << 62
 
 const few_keys = 24
 const max_digit_bits = 12
@@ -12,7 +12,7 @@ const max_digit_bits = 12
 type DigitBits = Int where 0 <= it <= max_digit_bits
 
 // Sorts keys that are already in order of their `lowest` bits, by the `bits` above those.
-pub simd fn sort<W: Word>(edit keys: List<Packed>, lowest: Shift, bits: Shift) {
+internal simd fn sort<W: Word>(edit keys: List<Packed>, lowest: Shift, bits: Shift) {
   require lowest + bits <= 62
   proved require keys.size <= W.largest()
   proved require rise_in(keys, lowest), every key in keys { key < 1 << (lowest + bits) }
@@ -105,13 +105,13 @@ inline fn digit_of(key: Packed, shift: Shift, bits: DigitBits) -> Int {
 }
 
 // The keys strictly increase, going by this many of their lowest bits.
-pub spec fn rise_in(keys: [Packed], bits: Int) -> Bool {
+internal spec fn rise_in(keys: [Packed], bits: Int) -> Bool {
   every j in 0..keys.size {
     every i in 0..j { low_bits(keys[i], bits) < low_bits(keys[j], bits) }
   }
 }
 
-pub spec fn low_bits(key: Packed, count: Int) -> Int {
+internal spec fn low_bits(key: Packed, count: Int) -> Int {
   opaque
 
   key & ((1 << count.clamp(0, 62)) - 1)

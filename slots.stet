@@ -8,14 +8,14 @@ import ./spread { are_bounds, part_of }
 part proofs/slots
 
 // A slot, doubled, plus 1 if an earlier triple has the same position.
-pub inline fn target(slot: Int, is_repeat: Bool) -> Int { 2 * slot + Int(is_repeat) }
+internal inline fn target(slot: Int, is_repeat: Bool) -> Int { 2 * slot + Int(is_repeat) }
 
-pub inline fn slot_of(target: Int) -> Int { target >> 1 }
+internal inline fn slot_of(target: Int) -> Int { target >> 1 }
 
-pub inline fn is_repeat(target: Int) -> Bool { target & 1 != 0 }
+internal inline fn is_repeat(target: Int) -> Bool { target & 1 != 0 }
 
 // What one bucket sorted to. Its slots count from 0.
-pub data SortedBucket<W: Word> {
+internal data SortedBucket<W: Word> {
   columns: List<W>,
   row_ends: List<W>,
 
@@ -27,7 +27,7 @@ pub data SortedBucket<W: Word> {
   model: ProofOnly<Slotting>,
 }
 
-pub data Slots<W: Word> {
+internal data Slots<W: Word> {
   buckets: List<SortedBucket<W>>,
 
   // The first slot of each bucket, and then the number of slots.
@@ -35,7 +35,7 @@ pub data Slots<W: Word> {
   model: ProofOnly<Slotting>,
 }
 
-pub fn Slots.new(positions: Buckets<W>) -> Slots<W> {
+internal fn Slots.new(positions: Buckets<W>) -> Slots<W> {
   claim result.is_for(positions) and result.model.is_bounded()
   claim result.model.is_valid() and has_positions(result.model, positions.given)
 
@@ -50,14 +50,14 @@ pub fn Slots.new(positions: Buckets<W>) -> Slots<W> {
   Slots { buckets: sorted, starts, model: proof_only(joined(positions, sorted, starts)) }
 }
 
-pub fn Slots.count(self) -> Int {
+internal fn Slots.count(self) -> Int {
   proved require @starts.size > @buckets.size
 
   @starts[@buckets.size]
 }
 
 // The column of each slot.
-pub fn Slots.columns(self) -> List<Size> {
+internal fn Slots.columns(self) -> List<Size> {
   proved require @has_model(), @model.is_bounded()
   claim result.size == @model.columns.size
     and every slot, column in result { column == @model.columns[slot] }
@@ -73,7 +73,7 @@ pub fn Slots.columns(self) -> List<Size> {
 }
 
 // The slot at which each row starts, and then the number of slots.
-pub fn Slots.offsets(self, positions: Buckets<W>) -> List<Size> {
+internal fn Slots.offsets(self, positions: Buckets<W>) -> List<Size> {
   proved require @is_for(positions), @model.is_bounded()
   claim result.size == positions.row_count() + 1 and result[0] == 0
   claim every row in 1..result.size { @model.is_row_end(row - 1, result[row]) }
@@ -341,7 +341,7 @@ inline fn end_empty_rows<W: Word>(edit row_ends: [W], top: Size, model: ProofOnl
 }
 
 // The model's triples have these positions.
-pub spec fn has_positions<W: Word>(model: Slotting, positions: [Position<W>]) -> Bool {
+internal spec fn has_positions<W: Word>(model: Slotting, positions: [Position<W>]) -> Bool {
   model.slots.size == positions.size and every index, position in positions {
     model.row_of(index) == position.row.unpack()
       and model.column_of(index) == position.column.unpack()
@@ -349,7 +349,7 @@ pub spec fn has_positions<W: Word>(model: Slotting, positions: [Position<W>]) ->
 }
 
 // The lists say what the model does.
-pub spec fn SortedBucket.has_model(self, top: Int, row_count: Int) -> Bool {
+internal spec fn SortedBucket.has_model(self, top: Int, row_count: Int) -> Bool {
   @model.is_valid()
     and @columns.size == @model.rows.size
     and @row_ends.size == row_count
@@ -360,7 +360,7 @@ pub spec fn SortedBucket.has_model(self, top: Int, row_count: Int) -> Bool {
     and every arrival, found in @targets { found.unpack() == @model.target_of(arrival) }
 }
 
-pub spec fn SortedBucket.is_for(self, positions: Buckets<W>, bucket: Int) -> Bool {
+internal spec fn SortedBucket.is_for(self, positions: Buckets<W>, bucket: Int) -> Bool {
   opaque
 
   require 0 <= bucket < positions.count()
@@ -389,7 +389,7 @@ pub spec fn SortedBucket.is_for(self, positions: Buckets<W>, bucket: Int) -> Boo
 }
 
 // The model has each bucket's slots, one bucket after another.
-pub spec fn Slots.has_model(self) -> Bool {
+internal spec fn Slots.has_model(self) -> Bool {
   @starts.size == @buckets.size + 1
     and are_bounds(@starts, @model.rows.size)
     and @model.columns.size == @model.rows.size
@@ -403,7 +403,7 @@ pub spec fn Slots.has_model(self) -> Bool {
     }
 }
 
-pub spec fn Slots.is_for(self, positions: Buckets<W>) -> Bool {
+internal spec fn Slots.is_for(self, positions: Buckets<W>) -> Bool {
   @has_model()
     and @buckets.size == positions.count()
     and (every index, bucket in @buckets { bucket.is_for(positions, index) })

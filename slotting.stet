@@ -1,6 +1,6 @@
 // The model that the sort and both kinds of plan are proved against. It's never built.
 
-pub spec data Slotting {
+internal spec data Slotting {
   // The position of each slot, and the index of the first triple that's there.
   rows: List<Int>,
   columns: List<Int>,
@@ -11,7 +11,7 @@ pub spec data Slotting {
 }
 
 // The slots are in order of position, no two share one, and each gets a triple.
-pub spec fn Slotting.is_valid(self) -> Bool {
+internal spec fn Slotting.is_valid(self) -> Bool {
   @columns.size == @rows.size
     and @firsts.size == @rows.size
     and (every j in 0..@rows.size {
@@ -22,36 +22,36 @@ pub spec fn Slotting.is_valid(self) -> Bool {
 }
 
 // Its rows, its columns and its counts are all sizes.
-pub spec fn Slotting.is_bounded(self) -> Bool {
+internal spec fn Slotting.is_bounded(self) -> Bool {
   @rows.size <= @slots.size <= 1 << 56
     and (every row in @rows { 0 <= row <= 1 << 56 })
     and every column in @columns { 0 <= column <= 1 << 56 }
 }
 
-pub spec fn Slotting.is_before(self, i: Int, j: Int) -> Bool {
+internal spec fn Slotting.is_before(self, i: Int, j: Int) -> Bool {
   require 0 <= i < j < @rows.size, @columns.size == @rows.size
 
   @rows[i] < @rows[j] or (@rows[i] == @rows[j] and @columns[i] < @columns[j])
 }
 
-pub spec fn Slotting.row_of(self, index: Int) -> Int { item_at(@rows, item_at(@slots, index)) }
+internal spec fn Slotting.row_of(self, index: Int) -> Int { item_at(@rows, item_at(@slots, index)) }
 
-pub spec fn Slotting.column_of(self, index: Int) -> Int {
+internal spec fn Slotting.column_of(self, index: Int) -> Int {
   item_at(@columns, item_at(@slots, index))
 }
 
 // Whether an earlier triple has the same position.
-pub spec fn Slotting.is_repeat(self, index: Int) -> Bool {
+internal spec fn Slotting.is_repeat(self, index: Int) -> Bool {
   item_at(@firsts, item_at(@slots, index)) != index
 }
 
 // A triple's `slots.target`.
-pub spec fn Slotting.target_of(self, index: Int) -> Int {
+internal spec fn Slotting.target_of(self, index: Int) -> Int {
   2 * item_at(@slots, index) + Int(@is_repeat(index))
 }
 
 // `end` is the number of slots in this row and those above it.
-pub spec fn Slotting.is_row_end(self, row: Int, end: Int) -> Bool {
+internal spec fn Slotting.is_row_end(self, row: Int, end: Int) -> Bool {
   0 <= end <= @rows.size and every slot, other in @rows { (slot < end) == (other <= row) }
 }
 

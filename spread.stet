@@ -3,10 +3,10 @@
 import parallel
 
 // About how many steps of work, such as copying a slot, make up for waking a core.
-pub const steps_per_part = 1 << 15
+internal const steps_per_part = 1 << 15
 
 // `steps` is about how many the whole list takes.
-pub inline fn filled_by<U>(count: Size, steps: Int, make: pure fn(Int) -> U) -> List<U> {
+internal inline fn filled_by<U>(count: Size, steps: Int, make: pure fn(Int) -> U) -> List<U> {
   if count < 2 or steps < steps_per_part {
     List.filled_by(count, make)
   } else {
@@ -14,12 +14,12 @@ pub inline fn filled_by<U>(count: Size, steps: Int, make: pure fn(Int) -> U) -> 
   }
 }
 
-pub inline fn map<T, U>(items: [T], convert: pure fn(T) -> U) -> List<U> {
+internal inline fn map<T, U>(items: [T], convert: pure fn(T) -> U) -> List<U> {
   filled_by(items.size, items.size, at => convert(items[at]))
 }
 
 // `bounds` has to start at 0, and end at the number of items.
-pub inline fn parts<T: Owned, E>(
+internal inline fn parts<T: Owned, E>(
   edit items: [T],
   bounds: [Int],
   work: pure fn(Int, edit [T]) fails E,
@@ -28,7 +28,7 @@ pub inline fn parts<T: Owned, E>(
 }
 
 // `bounds` has to start at 0, and end at the number of items.
-pub inline fn map_parts<T: Owned, U: Owned>(
+internal inline fn map_parts<T: Owned, U: Owned>(
   edit items: [T],
   bounds: [Int],
   work: pure fn(Int, edit [T]) -> U,
@@ -41,7 +41,7 @@ pub inline fn map_parts<T: Owned, U: Owned>(
 }
 
 // They cut `total` items into parts, with no gap or overlap.
-pub spec fn are_bounds(bounds: [Int], total: Int) -> Bool {
+internal spec fn are_bounds(bounds: [Int], total: Int) -> Bool {
   bounds.size > 0
     and bounds[0] == 0
     and bounds[bounds.size - 1] == total
@@ -51,7 +51,7 @@ pub spec fn are_bounds(bounds: [Int], total: Int) -> Bool {
 }
 
 // The part that an item is in.
-pub spec fn part_of(bounds: [Int], item: Int) -> Int {
+internal spec fn part_of(bounds: [Int], item: Int) -> Int {
   opaque
 
   claim if bounds.size > 0 and bounds[0] <= item < bounds[bounds.size - 1] {

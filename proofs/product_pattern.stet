@@ -62,6 +62,8 @@ spec fn Pattern.is_product_of(self, left: Pattern, right: Pattern) -> Bool {
 }
 
 proof fn reached_are_listed(right: Pattern, inners: [Size], limit: Int) {
+  require 0 <= limit <= 1 << 56
+
   spec columns = reached_below(right, inners, limit)
 
   decreases limit
