@@ -1,8 +1,10 @@
 // A call's work should follow the size of what it reads and returns. These tests measure it by the
 // memory that the call asks for, which unlike its time is the same on every machine.
 
-import csr { Matrix, Shape, Triple }
+import csr { Matrix, Plan, Shape, Triple }
+import random
 import sim
+import ./comparison { Kind, Sample }
 
 const large_size = 10_000
 
@@ -16,4 +18,136 @@ test "a long text in the first triple isn't copied for every entry" {
   triples = List.filled_by(2000, row => Triple { row, column: 0, value: text_of(row == 0) })
   shape = Shape { rows: triples.size, columns: 1 }
   expect sim.bytes_allocated(() => { _ = Matrix.assemble(shape, triples, keep_first) }) < 1_000_000
+}
+
+// `cost` measures a call, with or without one large value among small ones. That value may be
+// copied a few dozen times, but not once for each of a matrix's hundreds or thousands of entries.
+fn copies<E>(cost: fn(Bool) -> Int fails E) -> Int fails E {
+  (cost(true) - cost(false)) / large_size
+}
+
+const max_copies = 50
+
+// The triple at `chosen` may have the large value.
+fn texts_of(sample: Sample, chosen: Int, is_large: Bool) -> List<Triple<Text>> {
+  List.filled_by(sample.triples.size, at => Triple {
+    row: sample.triples[at].row,
+    column: sample.triples[at].column,
+    value: text_of(is_large and at == chosen),
+  })
+}
+
+type Filling = assemble | assemble_in_parallel | refill | refill_in_parallel
+
+fn filling_cost(call: Filling, shape: Shape, triples: [Triple<Text>]) -> Int {
+  plan = Plan.new(shape, triples)
+  sim.bytes_allocated(() => {
+    _ = match call {
+      :assemble => Matrix.assemble(shape, triples, keep_first)
+      :assemble_in_parallel => Matrix.assemble_in_parallel(shape, triples, keep_first)
+      :refill => plan.refill(triples, keep_first)
+      :refill_in_parallel => plan.refill_in_parallel(triples, keep_first)
+    }
+  })
+}
+
+fn filling_copies(call: Filling, sample: Sample, chosen: Int) -> Int {
+  copies(is_large => filling_cost(call, sample.shape, texts_of(sample, chosen, is_large)))
+}
+
+test "assembling and refilling copy a large value only a few times" (kind: Kind, seed: u8) {
+  var rng = random.new(seed)
+  sample = Sample.new(kind, 300, edit rng)
+  expect filling_copies(each(Filling.all), sample, each(0, rng.below(300))) <= max_copies
+}
+
+// With so many rows, a plan treats a few triples as scattered.
+test "a staged plan copies a large value only a few times" {
+  var rng = random.new(1)
+  triples = List.filled_by(300, _ => Triple { row: rng.below(800_000), column: 0, value: u64(0) })
+  sample = Sample { shape: Shape { rows: 800_000, columns: 1 }, triples }
+  expect filling_copies(each(Filling.refill, Filling.refill_in_parallel), sample, each(0, 299))
+    <= max_copies
+}
+
+test "a refill on several cores copies a large value only a few times" {
+  triples = List.filled_by(70_000, row => Triple { row, column: 0, value: u64(0) })
+  sample = Sample { shape: Shape { rows: triples.size, columns: 1 }, triples }
+  expect filling_copies(:refill_in_parallel, sample, 0) <= max_copies
+}
+
+// Makes each entry's value from its slot.
+fn by_slot<T: Owned + Copy>(sample: Sample, value_at: fn(Int) -> T) -> Matrix<T> {
+  entries = Matrix.assemble(sample.shape, sample.triples, (a, _) => a).triples()
+  triples = List.filled_by(entries.size, slot => {
+    Triple { row: entries[slot].row, column: entries[slot].column, value: value_at(slot) }
+  })
+
+  Matrix.assemble(sample.shape, triples, (a, _) => a)
+}
+
+type Move = transpose | stack_down | stack_across | block | rows | columns
+
+fn move(how: Move, matrix: Matrix<Text>, is_twin: Bool) -> Matrix<Text> {
+  shape = matrix.shape()
+  block = Shape { ..shape, rows: shape.rows - 1 }
+  rows = List.filled_by(shape.rows, row => shape.rows - 1 - row)
+  columns = List.filled_by(shape.columns, column => column)
+  match (how, is_twin) {
+    (:transpose, false) => matrix.transposed()
+    (:transpose, true) => matrix.transposed_in_parallel()
+    (:stack_down, false) => Matrix.stack_vertically([matrix])
+    (:stack_down, true) => Matrix.stack_vertically_in_parallel([matrix])
+    (:stack_across, false) => Matrix.stack_horizontally([matrix])
+    (:stack_across, true) => Matrix.stack_horizontally_in_parallel([matrix])
+    (:block, false) => matrix.submatrix(1, 0, block)
+    (:block, true) => matrix.submatrix_in_parallel(1, 0, block)
+    (:rows, false) => matrix.select_rows(rows)
+    (:rows, true) => matrix.select_rows_in_parallel(rows)
+    (:columns, false) => matrix.select_columns(columns)
+    (:columns, true) => matrix.select_columns_in_parallel(columns)
+  }
+}
+
+fn moving_cost(how: Move, matrix: Matrix<Text>, is_twin: Bool) -> Int {
+  sim.bytes_allocated(() => { _ = move(how, matrix, is_twin) })
+}
+
+// A wide matrix has too many columns to list, or to turn into rows.
+test "moving values copies a large one only a few times" (kind: Kind, how: Move, seed: u8) {
+  var rng = random.new(seed)
+  sample = Sample.new(if kind is :wide { :scattered } else { kind }, 300, edit rng)
+  is_twin = each(false, true)
+  chosen = each(0, rng.below(100))
+  small = by_slot(sample, _ => text_of(false))
+  large = by_slot(sample, slot => text_of(slot == chosen))
+  expect copies(is_large => moving_cost(how, if is_large { large } else { small }, is_twin))
+    <= max_copies
+}
+
+// The term is large if it comes from the right factor's value `large`.
+fn product_cost(left: Matrix<Int>, right: Matrix<Int>, large: Int?, is_twin: Bool) -> Int {
+  sim.bytes_allocated(() => {
+    _ = if is_twin {
+      left.multiply_in_parallel(right, keep_first, (_, value) => text_of(value == large))
+    } else {
+      left.multiply(right, keep_first, (_, value) => text_of(value == large))
+    }
+  })
+}
+
+test "a product copies a large term only a few times" (kind: Kind, seed: u8) {
+  var rng = random.new(seed)
+  right = by_slot(Sample.new(kind, 300, edit rng), slot => slot)
+  inners = right.shape().rows
+
+  // The left factor is a diagonal, or one full row.
+  height = each(inners, 1)
+  triples = List.filled_by(inners, at => Triple { row: at % height, column: at, value: 0 })
+  left = Matrix.assemble(Shape { rows: height, columns: inners }, triples, (a, _) => a)
+  is_twin = each(false, true)
+  chosen = each(0, rng.below(100))
+  expect copies(
+    is_large => product_cost(left, right, if is_large { chosen } else { none }, is_twin)
+  ) <= max_copies
 }
