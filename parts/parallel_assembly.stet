@@ -124,12 +124,12 @@ fn Routes.refill_in_parallel<W: Word, T: Owned + Copy, E>(
   claim if E is nothing and result is some(values) { are_sums(values, @model, triples, add) }
 
   count = @range_count()
-  if count == 1 or triples.is_empty() {
+  if count == 1 {
     if not @accepts_in_parallel(triples) { return none }
     return @fill(triples, add) catch _ { return none }
   }
 
-  var values = placeholders(@slot_count, triples[0].value)
+  var values = placeholders(@slot_count, slot => triples[slot].value)
   bounds = equal_parts(@slot_count, count)
   are_filled = parallel.map_parts(edit values, bounds, (range, edit part) => {
     invariant if E is nothing and has_triples(@model, triples) {
@@ -290,8 +290,7 @@ fn Stages.stage_in_parallel<W: Word, T: Owned + Copy>(self, triples: [Triple<T>]
     has_triples(@model, triples) and staged.size == triples.size and @has_staged(staged, 0, triples)
   }
 
-  placeholder = triples.first() else return List<T>()
-  var staged = placeholders(triples.size, placeholder.value)
+  var staged = placeholders(triples.size, cell => triples[cell].value)
   var are_staged = List.filled(triples.size.ceil_div(cells_per_chunk), false)
   parallel.each_index(are_staged.size, chunk => {
     invariant every index in 0..min(chunk * cells_per_chunk, triples.size) {

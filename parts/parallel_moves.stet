@@ -92,9 +92,7 @@ fn Cut.values_in_parallel<T: Owned + Copy>(self, sources: [[T]]) -> List<T> {
   proved require @picks_from(sources)
   claim result.size == @size() and @has_picked(result, sources)
 
-  prove @size() == 0 or @pick(0).is_in(sources)
-  source = sources.first_where(values => not values.is_empty()) else return []
-  var values = placeholders(@size(), source[0])
+  var values = placeholders(@size(), slot => @value_at(slot, sources))
   values.parallel_chunks(slots_per_chunk, (first, edit chunk) => {
     invariant @has_picked(values[..min(first, values.size)], sources)
 
@@ -102,4 +100,15 @@ fn Cut.values_in_parallel<T: Owned + Copy>(self, sources: [[T]]) -> List<T> {
   })
 
   values
+}
+
+inline fn Cut.value_at<T: Owned + Copy>(self, slot: Int, sources: [[T]]) -> T {
+  proved require 0 <= slot < @size(), @picks_from(sources)
+
+  index = @starts.partition_point(start => start <= slot) - 1
+  (spans, at) = (@parts[index].spans[..], slot - @starts[index])
+  span = spans[spans.partition_point(other => other.at <= at) - 1]
+  proof part_has_picks(self, index)
+  prove @parts[index].picks[at].is_in(sources)
+  sources[span.source][span.start + at - span.at]
 }

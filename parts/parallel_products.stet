@@ -37,7 +37,8 @@ fn Layout.add_up_in_parallel<T: Owned, U: Owned, V: Owned + Copy, E>(
   claim if E is nothing and succeeds { @has_sums(result, 0, left, right, add, times) }
 
   (top, first) = @first_term(left.pattern) else return []
-  var values = placeholders(@pattern.columns.size, first_term_of(left, right, top, first, times))
+  term = first_term_of(left, right, top, first, times)
+  var values = placeholders(@pattern.columns.size, _ => term)
 
   bounds = @bounds_for(estimated_terms(left.pattern, right.pattern))
   first_slots = slot_bounds(@pattern.offsets, bounds)
@@ -119,7 +120,7 @@ pub fn Matrix.multiply_vector_in_parallel<T: Owned, U, V: Owned + Copy, E>(
   tested claim same as Matrix.multiply_vector
 
   @pattern.check_vector_size(vector.size)
-  var sums = placeholders(@shape().rows, zero)
+  var sums = spread.filled_by(@shape().rows, @shape().rows, _ => zero)
   bounds = @pattern.bounds()
   are_summed = spread.map_parts(edit sums, bounds, (index, edit part) => {
     invariant if E is nothing {

@@ -255,9 +255,9 @@ fn Routes.fill<W: Word, T: Owned + Copy, E>(
   claim if succeeds { result.size == @slot_count }
   claim if E is nothing and succeeds { are_sums(result, @model, triples, add) }
 
-  prove @slot_count == 0 or @model.firsts[0] < triples.size
-  placeholder = triples.first() else return []
-  var values = List.filled(@slot_count, placeholder.value)
+  var values = List<T>()
+  values.reserve_exact(@slot_count)
+  add_placeholders(edit values, @slot_count, slot => triples[slot].value)
   for batch in 0..@batches.size {
     invariant if E is nothing {
       are_partial_sums(values, 0, @model, triples, min(batch * batch_size, triples.size), add)

@@ -74,10 +74,3 @@ fn sizes_to_offsets(edit offsets: [Size]) {
     offsets[row] = total
   }
 }
-
-// Cores can only share out a list that's already full.
-fn placeholders<T: Owned + Copy>(count: Size, value: T) -> List<T> {
-  claim result.size == count and every item in result { identical(item, value) }
-
-  spread.filled_by(count, count, _ => value)
-}

@@ -154,7 +154,11 @@ fn Stages.stage<W: Word, T: Owned + Copy>(self, triples: [Triple<T>]) -> List<T>
     invariant are_in_place(@model, triples, 0, batch * batch_size)
 
     first = staged.size
-    staged.grow_to(min(first + batch_size, triples.size), triples[first].value)
+    add_placeholders(
+      edit staged,
+      min(first + batch_size, triples.size),
+      cell => triples[cell].value,
+    )
     @stage_batch(batch, triples, edit staged[first..])
   }
 
