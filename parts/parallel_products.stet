@@ -36,26 +36,45 @@ fn Layout.add_up_in_parallel<T: Owned, U: Owned, V: Owned + Copy, E>(
   claim if succeeds { result.size == @pattern.columns.size }
   claim if E is nothing and succeeds { @has_sums(result, 0, left, right, add, times) }
 
-  (top, first) = @first_term(left.pattern) else return []
-  term = first_term_of(left, right, top, first, times)
-  var values = placeholders(@pattern.columns.size, _ => term)
-
   bounds = @bounds_for(estimated_terms(left.pattern, right.pattern))
-  first_slots = slot_bounds(@pattern.offsets, bounds)
-  are_summed = spread.map_parts(edit values, first_slots, (index, edit part) => {
-    invariant if E is nothing {
-      @has_sums(values[..first_slots[index]], 0, left, right, add, times)
-    }
+  if bounds.size == 2 {
+    return @add_up_rows(left, right, 0, @pattern.shape.rows, add, times)
+  }
 
-    @add_up_rows(left, right, bounds[index], bounds[index + 1], edit part, add, times) catch _ {
-      return false
-    }
-
-    true
+  // Each part makes a list of its own, since one list would have to be full before they began.
+  parts = parallel.filled_by(bounds.size - 1, index => {
+    @try_rows(left, right, bounds[index], bounds[index + 1], add, times)
   })
 
-  // The ordinary code finds the failure to report.
-  if are_summed.has(false) { @add_up_all(left, right, add, times) } else { values }
+  var values = List<V>()
+  values.reserve_exact(@pattern.columns.size)
+  for index, part in take parts {
+    invariant values.size == @pattern.offsets[bounds[index]]
+    invariant if E is nothing { @has_sums(values, 0, left, right, add, times) }
+
+    // If a part failed, the ordinary code finds the failure to report.
+    values.append(part else return @add_up_rows(left, right, 0, @pattern.shape.rows, add, times))
+  }
+
+  values
+}
+
+fn Layout.try_rows<T: Owned, U: Owned, V: Owned + Copy, E>(
+  self,
+  left: Matrix<T>,
+  right: Matrix<U>,
+  top: Size,
+  end: Size,
+  add: fn(V, V) -> V fails E,
+  times: fn(T, U) -> V fails E,
+) -> List<V>? {
+  proved require @has_factors(left, right), top <= end <= @pattern.shape.rows
+  claim if result is some(values) { values.size == @pattern.offsets[end] - @pattern.offsets[top] }
+  claim if E is nothing and result is some(values) {
+    @has_sums(values, @pattern.offsets[top], left, right, add, times)
+  }
+
+  @add_up_rows(left, right, top, end, add, times) catch _ { return none }
 }
 
 // Each part has a table as wide as the product, so it should have at least that much to do.
@@ -67,43 +86,6 @@ fn Layout.bounds_for(self, terms: Int) -> List<Int> {
     @pattern.offsets,
     min(part_count(steps) - 1, steps / (@right.shape.columns + 1)) + 1,
   )
-}
-
-fn Layout.add_up_rows<T: Owned, U: Owned, V: Owned + Copy, E>(
-  self,
-  left: Matrix<T>,
-  right: Matrix<U>,
-  top: Size,
-  end: Size,
-  edit values: [V],
-  add: fn(V, V) -> V fails E,
-  times: fn(T, U) -> V fails E,
-) fails E {
-  proved require @has_factors(left, right), top <= end <= @pattern.shape.rows
-  proved require values.size == @pattern.offsets[end] - @pattern.offsets[top]
-  claim if E is nothing {
-    @has_sums(values, @pattern.offsets[top], left, right, add, times)
-  }
-
-  offsets = @pattern.offsets[..]
-  var sums = RowSums.new(self)
-  first = offsets[top]
-  for row in top..end {
-    invariant sums.is_for(self, left.pattern)
-    invariant if E is nothing {
-      @has_sums(values[..offsets[row] - first], first, left, right, add, times)
-    }
-
-    sums.add_up(
-      self,
-      left,
-      right,
-      row,
-      edit values[offsets[row] - first..offsets[row + 1] - first],
-      add,
-      times,
-    )
-  }
 }
 
 // As `multiply_vector`, on all cores.

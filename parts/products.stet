@@ -20,7 +20,7 @@ pub fn Matrix.multiply<T: Owned, U: Owned, V: Owned + Copy, E>(
   claim if E is nothing and succeeds { is_product(result, self, right, add, times) }
 
   layout = Layout.new(@pattern, right.pattern)
-  values = layout.add_up_all(self, right, add, times)
+  values = layout.add_up_rows(self, right, 0, @shape().rows, add, times)
   spec planned = layout
   product = Matrix { pattern: Frozen.of(layout.into_pattern(right.pattern)), slot_values: values }
   proof if E is nothing {
@@ -30,79 +30,43 @@ pub fn Matrix.multiply<T: Owned, U: Owned, V: Owned + Copy, E>(
   product
 }
 
-fn Layout.add_up_all<T: Owned, U: Owned, V: Owned + Copy, E>(
+// Returns the values of the rows top..end.
+fn Layout.add_up_rows<T: Owned, U: Owned, V: Owned + Copy, E>(
   self,
   left: Matrix<T>,
   right: Matrix<U>,
+  top: Size,
+  end: Size,
   add: fn(V, V) -> V fails E,
   times: fn(T, U) -> V fails E,
 ) -> List<V> fails E {
-  proved require @has_factors(left, right)
-  claim if succeeds { result.size == @pattern.columns.size }
-  claim if E is nothing and succeeds { @has_sums(result, 0, left, right, add, times) }
+  proved require @has_factors(left, right), top <= end <= @pattern.shape.rows
+  claim if succeeds { result.size == @pattern.offsets[end] - @pattern.offsets[top] }
+  claim if E is nothing and succeeds {
+    @has_sums(result, @pattern.offsets[top], left, right, add, times)
+  }
 
-  (top, index) = @first_term(left.pattern) else return []
-  placeholder = first_term_of(left, right, top, index, times)
   offsets = @pattern.offsets[..]
-  var values = List<V>(), sums = RowSums.new(self)
-  values.reserve_exact(@pattern.columns.size)
-  values.grow_to(offsets[top + 1], placeholder)
-  sums.add_up_first(self, left, right, top, index, edit values, add, times)
-  for row in top + 1..@pattern.shape.rows {
-    invariant values.size == offsets[row] and sums.is_for(self, left.pattern)
-    invariant if E is nothing { @has_sums(values, 0, left, right, add, times) }
+  var values = List<V>(), sums = RowSums<V>.new(self)
+  values.reserve_exact(offsets[end] - offsets[top])
+  for row in top..end {
+    invariant values.size == offsets[row] - offsets[top] and sums.is_for(self, left.pattern)
+    invariant if E is nothing { @has_sums(values, offsets[top], left, right, add, times) }
 
-    values.grow_to(offsets[row + 1], placeholder)
-    sums.add_up(self, left, right, row, edit values[offsets[row]..], add, times)
+    sums.add_up(self, left, right, row, edit values, add, times)
   }
 
   values
 }
 
-// V has no zero, so a product's first term stands in for the values that aren't known yet. This
-// returns its row, and the index of its entry in that row of the left factor.
-fn Layout.first_term(self, left: Pattern) -> (Size, Size)? {
-  proved require @is_for(left)
-  claim if result is some((row, index)) {
-    row < @pattern.shape.rows and @pattern.offsets[row] == 0 and @terms(left, row).start_at(index)
-  } else {
-    @pattern.columns.is_empty()
-  }
-
-  if @pattern.columns.is_empty() { return none }
-  row = @pattern.offsets.partition_point(offset => offset == 0) - 1
-  spec terms = @terms(left, row)
-  proof terms_are_valid(self, left, row)
-  prove is_reached(@right, terms.inners, terms.inners.size, terms.columns[0])
-  for index, inner in left.row_columns(row) {
-    invariant every column: Int { not is_reached(@right, terms.inners, index, column) }
-
-    prove terms.inners[index] == inner
-    if @right.offsets[inner] < @right.offsets[inner + 1] { return (row, index) }
-  }
-
-  never
-}
-
-inline fn first_term_of<T: Owned, U: Owned, V, E>(
-  left: Matrix<T>,
-  right: Matrix<U>,
-  row: Size,
-  index: Size,
-  times: fn(T, U) -> V fails E,
-) -> V fails E {
-  slot = left.pattern.offsets[row] + index
-  times(
-    left.slot_values[slot],
-    right.slot_values[right.pattern.offsets[left.pattern.columns[slot]]],
-  )
-}
-
 // This is Gustavson's method, which adds up one row of the result at a time. Its targets are as
 // `slots.target` makes them, and count from the start of the row.
-type RowSums {
+type RowSums<V: Owned> {
   // The target of the next term in each column that the current row has.
   by_column: List<Int>,
+
+  // The current row's sums. V has no zero, so each is none until it gets a term.
+  partial: List<V?> = [],
 
   // Where each term in `recorded_row` goes, which the row below may be able to use again. That's a
   // place in the row, with its bits flipped if the term is the first to go there.
@@ -110,82 +74,79 @@ type RowSums {
   recorded_row: Int? = none,
 }
 
-fn RowSums.new(layout: Layout) -> RowSums {
+fn RowSums.new(layout: Layout) -> RowSums<V> {
   RowSums { by_column: List.filled(layout.right.shape.columns, 0) }
 }
 
-inline fn RowSums.add_up<T: Owned, U: Owned, V: Owned + Copy, E>(
+// Adds a row's values to the end of `values`.
+inline fn RowSums.add_up<V: Owned + Copy, T: Owned, U: Owned, E>(
   edit self,
   layout: Layout,
   left: Matrix<T>,
   right: Matrix<U>,
   row: Int,
-  edit sums: [V],
+  edit values: List<V>,
   add: fn(V, V) -> V fails E,
   times: fn(T, U) -> V fails E,
 ) fails E {
   proved require layout.has_factors(left, right), @is_for(layout, left.pattern)
-  proved require 0 <= row < left.shape().rows, sums.size == layout.pattern.row(row).size
+  proved require 0 <= row < left.shape().rows
   claim @is_for(layout, left.pattern)
-  claim if E is nothing {
-    layout.has_sums(sums, layout.pattern.offsets[row], left, right, add, times)
+  claim if succeeds {
+    values.size == old values.size + layout.pattern.row(row).size
+      and (old values).is_prefix_of(values)
   }
 
-  if sums.is_empty() { return }
+  claim if E is nothing {
+    layout.has_sums(values[old values.size..], layout.pattern.offsets[row], left, right, add, times)
+  }
+
+  (columns, start) = (layout.pattern.row_columns(row), values.size)
+  if columns.is_empty() { return }
 
   terms: ProofOnly<Terms> = proof_only(layout.terms(left.pattern, row))
   proof terms_are_valid(layout, left.pattern, row)
   factors = Factors.new(layout, left, right, row)
-  is_recorded = layout.reuses[row] != unrelated and @recorded_row == row - 1
-  if is_recorded or (layout.reuses.get(row + 1) else unrelated) != unrelated {
-    proof if is_recorded { places_are_reused(layout, left.pattern, row, 0) }
-    if not is_recorded {
-      start_row(edit @by_column, layout.pattern.row_columns(row), terms)
+  if layout.reuses[row] != unrelated and columns.size <= start {
+    if @recorded_row == row - 1 {
+      proof places_are_reused(layout, left.pattern, row, 0)
+    } else {
+      start_row(edit @by_column, columns, terms)
       record(edit @by_term, edit @by_column, layout.right, factors.inners, terms)
     }
 
     @recorded_row = row
-    factors.add_all_recorded(edit sums, @by_term, terms, add, times)
+
+    // The row above is as long as this one, and its values are the placeholders.
+    values.append(copy values[start - columns.size..])
+    factors.add_all_recorded(edit values[start..], @by_term, terms, add, times)
   } else {
-    start_row(edit @by_column, layout.pattern.row_columns(row), terms)
-    factors.add_from(0, edit sums, edit @by_column, terms, add, times)
+    start_row(edit @by_column, columns, terms)
+    @partial.clear()
+    @partial.grow_to(columns.size, none)
+    factors.add_all_scattered(edit @partial, @by_column, terms, add, times)
+    move_sums(edit @partial, edit values)
   }
 
-  proof if E is nothing { totals_are_sums(layout, left, right, row, sums, add, times) }
+  proof if E is nothing {
+    totals_are_sums(layout, left, right, row, values[start..], add, times)
+  }
 }
 
-// As `add_up`, for the row with the product's first term, which is at `index`. Each sum has that
-// term already, and `times` mustn't be called for it twice.
-fn RowSums.add_up_first<T: Owned, U: Owned, V: Owned + Copy, E>(
-  edit self,
-  layout: Layout,
-  left: Matrix<T>,
-  right: Matrix<U>,
-  row: Size,
-  index: Size,
-  edit sums: [V],
-  add: fn(V, V) -> V fails E,
-  times: fn(T, U) -> V fails E,
-) fails E {
-  proved require layout.has_factors(left, right), @is_for(layout, left.pattern)
-  proved require row < left.shape().rows,
-    sums.size == layout.pattern.row(row).size,
-    layout.terms(left.pattern, row).start_at(index)
-  claim @is_for(layout, left.pattern)
-  claim if E is nothing and are_first_terms(old sums, left, right, row, index, times) {
-    layout.has_sums(sums, layout.pattern.offsets[row], left, right, add, times)
-  }
+inline fn move_sums<V: Owned>(edit sums: [V?], edit values: List<V>) {
+  proved require every sum in sums { sum is not none }
+  claim values.size == old values.size + sums.size and (old values).is_prefix_of(values)
+  claim every at, sum in old sums { identical(sum, some(values[old values.size + at])) }
 
-  terms: ProofOnly<Terms> = proof_only(layout.terms(left.pattern, row))
-  proof terms_are_valid(layout, left.pattern, row)
-  factors = Factors.new(layout, left, right, row)
-  start_row(edit @by_column, layout.pattern.row_columns(row), terms)
-  proof term_has_a_place(terms, index, 0)
-  _ = next_target(edit @by_column[factors.columns[factors.offsets[factors.inners[index]]]])
-  factors.add_scattered(index, 1, edit sums, edit @by_column, terms, add, times)
-  factors.add_from(index + 1, edit sums, edit @by_column, terms, add, times)
-  proof if E is nothing and are_first_terms(old sums, left, right, row, index, times) {
-    totals_are_sums(layout, left, right, row, sums, add, times)
+  for at in 0..sums.size {
+    invariant values.size == old values.size + at and (old values).is_prefix_of(values)
+    invariant every done in 0..at {
+      identical((old sums)[done], some(values[old values.size + done]))
+    }
+
+    invariant every later in at..sums.size { identical(sums[later], (old sums)[later]) }
+
+    values.push(sums[at].take() else never)
   }
 }
 
@@ -215,69 +176,65 @@ inline fn Factors.new<T: Owned, U: Owned>(
   }
 }
 
-// Adds the terms of the left row's entries, from the one at `first` on.
-inline fn Factors.add_from<T, U, V: Owned + Copy, E>(
+inline fn Factors.add_all_scattered<T, U, V: Owned, E>(
   self,
-  first: Size,
-  edit sums: [V],
-  edit targets: [Int],
+  edit sums: [V?],
+  targets: [Int],
   terms: ProofOnly<Terms>,
   add: fn(V, V) -> V fails E,
   times: fn(T, U) -> V fails E,
 ) fails E {
-  proved require @are_for(terms),
-    first <= @inners.size,
-    sums.size == terms.columns.size,
-    terms.has_targets(targets, first, 0)
-  claim if E is nothing and terms.has_totals(old sums, @lefts, @rights, first, 0, add, times) {
-    terms.has_totals(sums, @lefts, @rights, @inners.size, 0, add, times)
+  proved require @are_for(terms), sums.size == terms.columns.size, terms.has_targets(targets, 0, 0)
+  proved require every sum in sums { sum is none }
+  claim if succeeds { terms.are_started(sums, @inners.size, 0) }
+  claim if E is nothing {
+    terms.has_partial_totals(sums, @lefts, @rights, @inners.size, 0, add, times)
   }
 
-  for index in first..@inners.size {
-    invariant terms.has_targets(targets, index, 0)
-    invariant if E is nothing
-        and terms.has_totals(old sums, @lefts, @rights, first, 0, add, times) {
-      terms.has_totals(sums, @lefts, @rights, index, 0, add, times)
+  for index in 0..@inners.size {
+    invariant terms.are_started(sums, index, 0)
+    invariant if E is nothing {
+      terms.has_partial_totals(sums, @lefts, @rights, index, 0, add, times)
     }
 
     @prefetch_after(index)
-    @add_scattered(index, 0, edit sums, edit targets, terms, add, times)
+    @add_scattered(index, edit sums, targets, terms, add, times)
   }
 }
 
-// Adds the terms of the left row's entry at `index`, apart from the first `done`.
-inline fn Factors.add_scattered<T, U, V: Owned + Copy, E>(
+// Adds the terms of the left row's entry at `index`.
+inline fn Factors.add_scattered<T, U, V: Owned, E>(
   self,
   index: Size,
-  done: Size,
-  edit sums: [V],
-  edit targets: [Int],
+  edit sums: [V?],
+  targets: [Int],
   terms: ProofOnly<Terms>,
   add: fn(V, V) -> V fails E,
   times: fn(T, U) -> V fails E,
 ) fails E {
-  proved require @are_for(terms), index < @inners.size, done <= terms.right.row(@inners[index]).size
-  proved require sums.size == terms.columns.size, terms.has_targets(targets, index, done)
-  claim if succeeds { terms.has_targets(targets, index + 1, 0) }
-  claim if E is nothing and terms.has_totals(old sums, @lefts, @rights, index, done, add, times) {
-    terms.has_totals(sums, @lefts, @rights, index + 1, 0, add, times)
+  proved require @are_for(terms), index < @inners.size
+  proved require terms.has_targets(targets, 0, 0), terms.are_started(sums, index, 0)
+  claim if succeeds { terms.are_started(sums, index + 1, 0) }
+  claim if E is nothing
+      and terms.has_partial_totals(old sums, @lefts, @rights, index, 0, add, times) {
+    terms.has_partial_totals(sums, @lefts, @rights, index + 1, 0, add, times)
   }
 
-  (first, last) = (@offsets[@inners[index]] + done, @offsets[@inners[index] + 1])
+  (first, last) = (@offsets[@inners[index]], @offsets[@inners[index] + 1])
   value = @lefts[index]
   rights = @rights[first..last]
   for at, column in @columns[first..last] {
-    invariant terms.has_targets(targets, index, done + at)
+    invariant terms.are_started(sums, index, at)
     invariant if E is nothing
-        and terms.has_totals(old sums, @lefts, @rights, index, done, add, times) {
-      terms.has_totals(sums, @lefts, @rights, index, done + at, add, times)
+        and terms.has_partial_totals(old sums, @lefts, @rights, index, 0, add, times) {
+      terms.has_partial_totals(sums, @lefts, @rights, index, at, add, times)
     }
 
-    proof term_has_a_place(terms, index, done + at)
-    target = next_target(edit targets[column])
-    prove slot_of(target) == index_in(terms.columns, column)
-      and is_repeat(target) == is_reached(terms.right, terms.inners, index, column)
-    put(edit sums[slot_of(target)], times(value, rights[at]), is_repeat(target), add)
+    proof term_has_a_place(terms, index, at)
+    place = slot_of(targets[column])
+    prove place == index_in(terms.columns, column)
+    term = times(value, rights[at])
+    sums[place] = some(if sums[place] is some(sum) { add(sum, term) } else { term })
   }
 }
 

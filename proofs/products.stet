@@ -30,13 +30,6 @@ proof fn terms_are_valid(layout: Layout, left: Pattern, row: Int) {
   reached_are_listed(layout.right, left.row(row), layout.right.shape.columns)
 }
 
-// The inner at `index` is the first to have any entry.
-spec fn Terms.start_at(self, index: Int) -> Bool {
-  0 <= index < @inners.size
-    and @right.row(@inners[index]).size > 0
-    and every column: Int { not is_reached(@right, @inners, index, column) }
-}
-
 spec fn Factors.are_for(self, terms: Terms) -> Bool {
   terms.are_valid()
     and identical(@inners, terms.inners)
@@ -96,6 +89,30 @@ spec fn Terms.has_totals<T, U, V>(
   sums.size == @columns.size and every at in 0..sums.size {
     total = @total(lefts, rights, @passed(count, done, @columns[at]), @columns[at], add, times)
     total is none or identical(total, some(sums[at]))
+  }
+}
+
+// A sum is none until its column has been reached.
+spec fn Terms.are_started<V>(self, sums: [V?], count: Int, done: Int) -> Bool {
+  count <= @inners.size and sums.size == @columns.size and every at, column in @columns {
+    (sums[at] is not none) == is_reached(@right, @inners, @passed(count, done, column), column)
+  }
+}
+
+spec fn Terms.has_partial_totals<T, U, V>(
+  self,
+  sums: [V?],
+  lefts: [T],
+  rights: [U],
+  count: Int,
+  done: Int,
+  add: fn(V, V) -> V,
+  times: fn(T, U) -> V,
+) -> Bool {
+  require count <= @inners.size == lefts.size, rights.size == @right.columns.size
+
+  sums.size == @columns.size and every at, column in @columns {
+    identical(sums[at], @total(lefts, rights, @passed(count, done, column), column, add, times))
   }
 }
 
@@ -191,22 +208,6 @@ spec fn Matrix.row_values(self, row: Int) -> [T] {
   require 0 <= row < @shape().rows
 
   @slot_values[@pattern.offsets[row]..@pattern.offsets[row + 1]]
-}
-
-// Each sum is the first term that a row's entry at `index` gives.
-spec fn are_first_terms<T: Owned, U: Owned, V>(
-  sums: [V],
-  left: Matrix<T>,
-  right: Matrix<U>,
-  row: Int,
-  index: Int,
-  times: fn(T, U) -> V,
-) -> Bool {
-  inner = left.pattern.row(row).get(index) else return false
-  slot = right.pattern.offsets.get(inner) else return false
-  slot < right.slot_values.size and every sum in sums {
-    identical(sum, times(left.row_values(row)[index], right.slot_values[slot]))
-  }
 }
 
 // What a slot of the product should hold.

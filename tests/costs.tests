@@ -125,13 +125,16 @@ test "moving values copies a large one only a few times" (kind: Kind, how: Move,
     <= max_copies
 }
 
+// With `keep_first`, a long sum would itself copy its large term again and again.
+fn keep_last(_a: Text, b: Text) -> Text { b }
+
 // The term is large if it comes from the right factor's value `large`.
 fn product_cost(left: Matrix<Int>, right: Matrix<Int>, large: Int?, is_twin: Bool) -> Int {
   sim.bytes_allocated(() => {
     _ = if is_twin {
-      left.multiply_in_parallel(right, keep_first, (_, value) => text_of(value == large))
+      left.multiply_in_parallel(right, keep_last, (_, value) => text_of(value == large))
     } else {
-      left.multiply(right, keep_first, (_, value) => text_of(value == large))
+      left.multiply(right, keep_last, (_, value) => text_of(value == large))
     }
   })
 }
