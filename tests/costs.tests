@@ -5,6 +5,7 @@ import csr { Matrix, Plan, Shape, Triple }
 import random
 import sim
 import ./comparison { Kind, Sample }
+import ./model { sum }
 
 const large_size = 10_000
 
@@ -153,4 +154,19 @@ test "a product copies a large term only a few times" (kind: Kind, seed: u8) {
   expect copies(
     is_large => product_cost(left, right, if is_large { chosen } else { none }, is_twin)
   ) <= max_copies
+}
+
+fn ones(shape: Shape, count: Size, position_of: fn(Int) -> (Int, Int)) -> Matrix<Int> {
+  triples = List.filled_by(count, at => {
+    (row, column) = position_of(at)
+    Triple { row, column, value: 1 }
+  })
+
+  Matrix.assemble(shape, triples, sum)
+}
+
+test "one row times a wide matrix doesn't go through all of that matrix" {
+  wide = ones(Shape { rows: 1000, columns: 1 << 32 }, 10_000, at => (at / 10, at * 7919))
+  query = ones(Shape { rows: 1, columns: 1000 }, 1, _ => (0, 5))
+  expect sim.bytes_allocated(() => { _ = query.multiply(wide, sum, sum) }) < 5000
 }
