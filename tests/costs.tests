@@ -170,3 +170,25 @@ test "one row times a wide matrix doesn't go through all of that matrix" {
   query = ones(Shape { rows: 1, columns: 1000 }, 1, _ => (0, 5))
   expect sim.bytes_allocated(() => { _ = query.multiply(wide, sum, sum) }) < 5000
 }
+
+type Query = multiply | multiply_in_parallel | select_rows | submatrix
+
+// Whatever else the matrix holds, and however wide it is.
+test "a call that reads one row costs in proportion to that row" (kind: Kind, seed: u8) {
+  var rng = random.new(seed)
+  sample = Sample.new(kind, 10_000, edit rng)
+  matrix = by_slot(sample, _ => 1)
+  row = rng.below(sample.shape.rows)
+  picker = ones(Shape { rows: 1, columns: sample.shape.rows }, 1, _ => (0, row))
+  query = each(Query.all)
+  cost = sim.bytes_allocated(() => {
+    _ = match query {
+      :multiply => picker.multiply(matrix, sum, sum)
+      :multiply_in_parallel => picker.multiply_in_parallel(matrix, sum, sum)
+      :select_rows => matrix.select_rows([row])
+      :submatrix => matrix.submatrix(row, 0, Shape { ..sample.shape, rows: 1 })
+    }
+  })
+
+  expect cost <= 2000 + 2500 * matrix.select_rows([row]).entry_count()
+}
