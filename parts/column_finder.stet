@@ -2,7 +2,8 @@
 
 part of csr
 
-// `bits` has one for each column, and they're all clear between rows.
+// `bits` has one for each column, and they're all clear between rows. If it's empty, every row is
+// sorted.
 type ColumnFinder { bits: List<u64>, found: List<Size> = [] }
 
 // Going through this many words of bits costs about as much as sorting one term does.
@@ -23,7 +24,7 @@ fn ColumnFinder.add_row(edit self, inners: [Size], right: Pattern) -> Size {
   }
 
   (first_word, end_word) = (low / 64, high / 64 + 1)
-  if (end_word - 1 - first_word) / words_per_term > terms {
+  if @bits.is_empty() or (end_word - 1 - first_word) / words_per_term > terms {
     add_by_sorting(edit @found, inners, right)
   } else {
     mark_rows(edit @bits, inners, right)

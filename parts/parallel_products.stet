@@ -77,15 +77,12 @@ fn Layout.try_rows<T: Owned, U: Owned, V: Owned + Copy, E>(
   @add_up_rows(left, right, top, end, add, times) catch _ { return none }
 }
 
-// Each part has a table as wide as the product, so it should have at least that much to do.
+// Each part has a table of its own, so it should have at least that much to do.
 fn Layout.bounds_for(self, terms: Int) -> List<Int> {
   claim are_bounds(result, @pattern.shape.rows)
 
   steps = max(terms, @pattern.columns.size)
-  balanced_bounds(
-    @pattern.offsets,
-    min(part_count(steps) - 1, steps / (@right.shape.columns + 1)) + 1,
-  )
+  balanced_bounds(@pattern.offsets, min(part_count(steps) - 1, steps / (@table_size() + 1)) + 1)
 }
 
 // As `multiply_vector`, on all cores.

@@ -13,7 +13,14 @@ type Layout {
   // `pattern` has those numbers too. `wide_columns` then has the column for each.
   right: Frozen<Pattern>,
   wide_columns: List<Size>?,
+
+  // Whether there are enough terms to pay for tables with an item for each of `right`'s columns.
+  // Otherwise a row's columns are found by sorting its terms, and their places by searching.
+  has_tables: Bool,
 }
+
+// Clearing this many items of a table costs about as much as sorting and placing one term does.
+const columns_per_term = 256
 
 fn Layout.new(left: Pattern, right: Frozen<Pattern>) -> Layout fails FactorMismatch {
   claim succeeds == (left.shape.columns == right.shape.rows)
@@ -27,11 +34,35 @@ fn Layout.new(left: Pattern, right: Frozen<Pattern>) -> Layout fails FactorMisma
 
   // A table with an item for each column has to be in proportion to the factor's size.
   if right.shape.columns <= right.shape.rows + right.columns.size {
-    return Layout.of(left, right, none)
+    has_tables = has_more_terms(left, right, right.shape.columns / columns_per_term)
+    return Layout.of(left, right, none, has_tables)
+  }
+
+  // Renumbering sorts all of the factor's entries, which only pays if there are more terms to sort.
+  if not has_more_terms(left, right, right.columns.size) {
+    return Layout.of(left, right, none, false)
   }
 
   used = distinct_columns(right.columns)
-  Layout.of(left, Frozen.of(right.narrowed(used)), used)
+  Layout.of(left, Frozen.of(right.narrowed(used)), used, true)
+}
+
+fn has_more_terms(left: Pattern, right: Pattern, limit: Size) -> Bool {
+  require left.shape.columns == right.shape.rows
+
+  var terms = 0
+  for inner in left.columns {
+    invariant 0 <= terms <= limit
+
+    terms += right.row_columns(inner).size
+    if terms > limit { return true }
+  }
+
+  false
+}
+
+fn Layout.table_size(self) -> Size {
+  if @has_tables { @right.shape.columns } else { 0 }
 }
 
 fn distinct_columns(columns: [Size]) -> List<Size> {
@@ -57,17 +88,23 @@ fn Pattern.narrowed(self, used: [Size]) -> Pattern {
   Pattern { shape, offsets: @offsets, shifts: row_shifts(@offsets, columns), columns }
 }
 
-fn Layout.of(left: Pattern, take right: Frozen<Pattern>, take wide_columns: List<Size>?) -> Layout {
+fn Layout.of(
+  left: Pattern,
+  take right: Frozen<Pattern>,
+  take wide_columns: List<Size>?,
+  has_tables: Bool,
+) -> Layout {
   require left.shape.columns == right.shape.rows
   claim result.is_for(left)
     and identical(result.right, old right)
     and identical(result.wide_columns, old wide_columns)
 
   reuses = spread.filled_by(left.shape.rows, left.columns.size, row => reuse_of(left, right, row))
-  Layout { pattern: product_pattern(left, right, reuses), reuses, right, wide_columns }
+  pattern = product_pattern(left, right, reuses, has_tables)
+  Layout { pattern, reuses, right, wide_columns, has_tables }
 }
 
-fn product_pattern(left: Pattern, right: Pattern, reuses: [u8]) -> Pattern {
+fn product_pattern(left: Pattern, right: Pattern, reuses: [u8], has_tables: Bool) -> Pattern {
   proved require are_reuses(reuses, left, right)
   claim result.is_product_of(left, right)
 
@@ -79,7 +116,7 @@ fn product_pattern(left: Pattern, right: Pattern, reuses: [u8]) -> Pattern {
       offsets[end] == product_row(left, right, end - 1).size
     }
 
-    list_rows(left, right, reuses, bounds[index], edit sizes)
+    list_rows(left, right, reuses, has_tables, bounds[index], edit sizes)
   })
 
   sizes_to_offsets(edit offsets)
@@ -120,6 +157,7 @@ fn list_rows(
   left: Pattern,
   right: Pattern,
   reuses: [u8],
+  has_tables: Bool,
   top: Size,
   edit sizes: [Size],
 ) -> List<Size> {
@@ -127,7 +165,8 @@ fn list_rows(
   claim every at, size in sizes { size == product_row(left, right, top + at).size }
   claim identical(result, listed_rows(left, right, reuses, top, top, top + sizes.size))
 
-  var finder = ColumnFinder { bits: List.filled(right.shape.columns / 64 + 1, 0) }
+  words = if has_tables { right.shape.columns / 64 + 1 } else { 0 }
+  var finder = ColumnFinder { bits: List.filled(words, 0) }
   for at in 0..sizes.size {
     invariant finder.is_ready_for(right)
       and every done in 0..at { sizes[done] == product_row(left, right, top + done).size }

@@ -62,7 +62,8 @@ fn Layout.add_up_rows<T: Owned, U: Owned, V: Owned + Copy, E>(
 // This is Gustavson's method, which adds up one row of the result at a time. Its targets are as
 // `slots.target` makes them, and count from the start of the row.
 type RowSums<V: Owned> {
-  // The target of the next term in each column that the current row has.
+  // The target of the next term in each column that the current row has. It's empty if the layout
+  // has no tables.
   by_column: List<Int>,
 
   // The current row's sums. V has no zero, so each is none until it gets a term.
@@ -75,7 +76,7 @@ type RowSums<V: Owned> {
 }
 
 fn RowSums.new(layout: Layout) -> RowSums<V> {
-  RowSums { by_column: List.filled(layout.right.shape.columns, 0) }
+  RowSums { by_column: List.filled(layout.table_size(), 0) }
 }
 
 // Adds a row's values to the end of `values`.
@@ -107,7 +108,7 @@ inline fn RowSums.add_up<V: Owned + Copy, T: Owned, U: Owned, E>(
   terms: ProofOnly<Terms> = proof_only(layout.terms(left.pattern, row))
   proof terms_are_valid(layout, left.pattern, row)
   factors = Factors.new(layout, left, right, row)
-  if layout.reuses[row] != unrelated and columns.size <= start {
+  if layout.has_tables and layout.reuses[row] != unrelated and columns.size <= start {
     if @recorded_row == row - 1 {
       proof places_are_reused(layout, left.pattern, row, 0)
     } else {
@@ -121,10 +122,16 @@ inline fn RowSums.add_up<V: Owned + Copy, T: Owned, U: Owned, E>(
     values.append(copy values[start - columns.size..])
     factors.add_all_recorded(edit values[start..], @by_term, terms, add, times)
   } else {
-    start_row(edit @by_column, columns, terms)
+    if layout.has_tables { start_row(edit @by_column, columns, terms) }
     @partial.clear()
     @partial.grow_to(columns.size, none)
-    factors.add_all_scattered(edit @partial, @by_column, terms, add, times)
+    factors.add_all_scattered(
+      edit @partial,
+      Places { columns, targets: @by_column },
+      terms,
+      add,
+      times,
+    )
     move_sums(edit @partial, edit values)
   }
 
@@ -176,15 +183,30 @@ inline fn Factors.new<T: Owned, U: Owned>(
   }
 }
 
+// A row's columns, and the target for each of them if there's a table.
+type Places { columns: [Size], targets: [Int] }
+
+// Where a column is in the row.
+inline fn Places.of(self, column: Size, terms: ProofOnly<Terms>) -> Int {
+  proved require terms.are_valid(), @are_for(terms), index_in(terms.columns, column) != -1
+  claim result == index_in(terms.columns, column)
+
+  if @targets.is_empty() {
+    @columns.partition_point(other => other < column)
+  } else {
+    slot_of(@targets[column])
+  }
+}
+
 inline fn Factors.add_all_scattered<T, U, V: Owned, E>(
   self,
   edit sums: [V?],
-  targets: [Int],
+  places: Places,
   terms: ProofOnly<Terms>,
   add: fn(V, V) -> V fails E,
   times: fn(T, U) -> V fails E,
 ) fails E {
-  proved require @are_for(terms), sums.size == terms.columns.size, terms.has_targets(targets, 0, 0)
+  proved require @are_for(terms), sums.size == terms.columns.size, places.are_for(terms)
   proved require every sum in sums { sum is none }
   claim if succeeds { terms.are_started(sums, @inners.size, 0) }
   claim if E is nothing {
@@ -198,7 +220,7 @@ inline fn Factors.add_all_scattered<T, U, V: Owned, E>(
     }
 
     @prefetch_after(index)
-    @add_scattered(index, edit sums, targets, terms, add, times)
+    @add_scattered(index, edit sums, places, terms, add, times)
   }
 }
 
@@ -207,13 +229,13 @@ inline fn Factors.add_scattered<T, U, V: Owned, E>(
   self,
   index: Size,
   edit sums: [V?],
-  targets: [Int],
+  places: Places,
   terms: ProofOnly<Terms>,
   add: fn(V, V) -> V fails E,
   times: fn(T, U) -> V fails E,
 ) fails E {
   proved require @are_for(terms), index < @inners.size
-  proved require terms.has_targets(targets, 0, 0), terms.are_started(sums, index, 0)
+  proved require places.are_for(terms), terms.are_started(sums, index, 0)
   claim if succeeds { terms.are_started(sums, index + 1, 0) }
   claim if E is nothing
       and terms.has_partial_totals(old sums, @lefts, @rights, index, 0, add, times) {
@@ -231,8 +253,7 @@ inline fn Factors.add_scattered<T, U, V: Owned, E>(
     }
 
     proof term_has_a_place(terms, index, at)
-    place = slot_of(targets[column])
-    prove place == index_in(terms.columns, column)
+    place = places.of(column, terms)
     term = times(value, rights[at])
     sums[place] = some(if sums[place] is some(sum) { add(sum, term) } else { term })
   }

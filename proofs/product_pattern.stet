@@ -151,7 +151,7 @@ proof fn distinct_terms_are_reached(right: Pattern, inners: [Size], columns: [Si
 }
 
 spec fn ColumnFinder.is_ready_for(self, right: Pattern) -> Bool {
-  right.shape.columns <= 64 * @bits.size and every word in @bits { word == 0 }
+  (@bits.is_empty() or right.shape.columns <= 64 * @bits.size) and every word in @bits { word == 0 }
 }
 
 spec fn has_bit(word: u64, place: Int) -> Bool {

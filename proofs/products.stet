@@ -53,6 +53,10 @@ spec fn Terms.has_targets(self, targets: [Int], count: Int, done: Int) -> Bool {
   }
 }
 
+spec fn Places.are_for(self, terms: Terms) -> Bool {
+  identical(@columns, terms.columns) and (@targets.is_empty() or terms.has_targets(@targets, 0, 0))
+}
+
 // Adds up the terms that the first `count` inners have in a column.
 spec fn Terms.total<T, U, V>(
   self,
@@ -167,7 +171,7 @@ spec fn Terms.places_from(self, index: Int) -> [Int] {
 }
 
 spec fn RowSums.is_for(self, layout: Layout, left: Pattern) -> Bool {
-  @by_column.size == layout.right.shape.columns
+  @by_column.size == layout.table_size()
     and if @recorded_row is some(row) {
       identical(@by_term, layout.terms(left, row).places_from(0))
     } else {

@@ -74,7 +74,12 @@ pub fn Sample.compare_everything(self, edit rng: random.Rng) {
   if @shape.rows <= @shape.columns {
     square = Shape { rows: @shape.rows, columns: @shape.rows }
     folded = @triples.map(triple => Triple { ..triple, column: triple.column % square.columns })
-    compare_product(Matrix.assemble(square, folded, plus), matrix)
+    left = Matrix.assemble(square, folded, plus)
+    compare_product(left, matrix)
+
+    // With few terms, a product does without its tables.
+    compare_product(left.submatrix(0, 0, Shape { ..square, rows: square.rows / 8 }), matrix)
+    compare_product(left.select_rows([rng.below(square.rows)]), matrix)
   } else {
     top = matrix.submatrix(0, 0, Shape { ..@shape, rows: 2 })
     compare_product(top, matrix.transposed())
