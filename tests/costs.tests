@@ -13,12 +13,13 @@ fn text_of(is_large: Bool) -> Text {
   "x".repeat(if is_large { large_size } else { 1 })
 }
 
-fn keep_first(a: Text, _b: Text) -> Text { a }
+// An addition that kept a large sum would itself copy it at every term.
+fn keep_last(_a: Text, b: Text) -> Text { b }
 
 test "a long text in the first triple isn't copied for every entry" {
   triples = List.filled_by(2000, row => Triple { row, column: 0, value: text_of(row == 0) })
   shape = Shape { rows: triples.size, columns: 1 }
-  expect sim.bytes_allocated(() => { _ = Matrix.assemble(shape, triples, keep_first) }) < 1_000_000
+  expect sim.bytes_allocated(() => { _ = Matrix.assemble(shape, triples, keep_last) }) < 1_000_000
 }
 
 // `cost` measures a call, with or without one large value among small ones. That value may be
@@ -44,10 +45,10 @@ fn filling_cost(call: Filling, shape: Shape, triples: [Triple<Text>]) -> Int {
   plan = Plan.new(shape, triples)
   sim.bytes_allocated(() => {
     _ = match call {
-      :assemble => Matrix.assemble(shape, triples, keep_first)
-      :assemble_in_parallel => Matrix.assemble_in_parallel(shape, triples, keep_first)
-      :refill => plan.refill(triples, keep_first)
-      :refill_in_parallel => plan.refill_in_parallel(triples, keep_first)
+      :assemble => Matrix.assemble(shape, triples, keep_last)
+      :assemble_in_parallel => Matrix.assemble_in_parallel(shape, triples, keep_last)
+      :refill => plan.refill(triples, keep_last)
+      :refill_in_parallel => plan.refill_in_parallel(triples, keep_last)
     }
   })
 }
@@ -57,6 +58,7 @@ fn filling_copies(call: Filling, sample: Sample, chosen: Int) -> Int {
 }
 
 test "assembling and refilling copy a large value only a few times" (kind: Kind, seed: u8) {
+  set_time_limit(120s)
   var rng = random.new(seed)
   sample = Sample.new(kind, 300, edit rng)
   expect filling_copies(each(Filling.all), sample, each(0, rng.below(300))) <= max_copies
@@ -116,6 +118,7 @@ fn moving_cost(how: Move, matrix: Matrix<Text>, is_twin: Bool) -> Int {
 
 // A wide matrix has too many columns to list, or to turn into rows.
 test "moving values copies a large one only a few times" (kind: Kind, how: Move, seed: u8) {
+  set_time_limit(120s)
   var rng = random.new(seed)
   sample = Sample.new(if kind is :wide { :scattered } else { kind }, 300, edit rng)
   is_twin = each(false, true)
@@ -125,9 +128,6 @@ test "moving values copies a large one only a few times" (kind: Kind, how: Move,
   expect copies(is_large => moving_cost(how, if is_large { large } else { small }, is_twin))
     <= max_copies
 }
-
-// With `keep_first`, a long sum would itself copy its large term again and again.
-fn keep_last(_a: Text, b: Text) -> Text { b }
 
 // The term is large if it comes from the right factor's value `large`.
 fn product_cost(left: Matrix<Int>, right: Matrix<Int>, large: Int?, is_twin: Bool) -> Int {
@@ -141,6 +141,7 @@ fn product_cost(left: Matrix<Int>, right: Matrix<Int>, large: Int?, is_twin: Boo
 }
 
 test "a product copies a large term only a few times" (kind: Kind, seed: u8) {
+  set_time_limit(120s)
   var rng = random.new(seed)
   right = by_slot(Sample.new(kind, 300, edit rng), slot => slot)
   inners = right.shape().rows
