@@ -3,6 +3,8 @@
 ## Open questions about the spec
 - **Do the same positions in another order "differ"?** We say yes, and the plan is refused. A plan sends the nth value to the nth slot that it noted, so accepting another order would mean searching or sorting again.
 - **Is a "saved" plan written to disk?** We take it to be a value that a program keeps between rounds. It has no file format.
+- **Should a shape with more rows than memory can hold be refused?** Today it ends the program, as does transposing a matrix with that many columns. Refusing it would take a limit that the caller chooses, and a failure that `transposed` doesn't have.
+- **May a twin panic where its ordinary call is refused?** Today it may. `refill_in_parallel` adds as it checks, so a sum that overflows can panic before it finds a triple that has moved. Checking first would read the triples twice.
 
 ## Rules that must always hold
 1. The columns in each row of any matrix strictly increase, and lie inside its shape.
