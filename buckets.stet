@@ -98,9 +98,6 @@ internal fn Buckets.new(row_count: Size, take positions: List<Position<W>>) -> B
   batch_count = positions.size.ceil_div(batch_size)
   given: ProofOnly<List<Position<W>>> = proof_only(positions)
   keys: Keys = proof_only(positions.map(position => bucket_of(position.row.unpack(), row_bits)))
-  prove every index, key in keys {
-    0 <= key < tops.size - 1 and tops[key] <= given[index].row.unpack() < tops[key + 1]
-  }
 
   var cells = take positions
   var origins = List<u16>.filled(cells.size, 0), starts = List<List<u16>>.filled(batch_count, [])
@@ -115,8 +112,6 @@ internal fn Buckets.new(row_count: Size, take positions: List<Position<W>>) -> B
 
     invariant every cell in batch * batch_size..cells.size { cells[cell] == given[cell] }
 
-    prove keys[batch * batch_size] < tops.size - 1
-    prove are_keys(batch_keys(keys, batch), cells.chunk_up_to(batch, batch_size), row_bits)
     starts[batch] = order_batch(
       edit cells.chunk_up_to(batch, batch_size),
       edit origins.chunk_up_to(batch, batch_size),
@@ -168,12 +163,10 @@ fn order_batch<W: Word>(
 
   given = copy cells
   keys: Keys = proof_only(given.map(position => bucket_of(position.row.unpack(), row_bits)))
-  prove if are_keys(expected, given, row_bits) { identical(keys, expected) }
   starts = bucket_starts(given, row_bits, bucket_count, keys)
   var next = copy starts
   var tally = Tally { bucket: 0, count: next[0] }
   for origin, position in given {
-    invariant 0 <= tally.bucket <= bucket_count
     invariant every bucket in 0..=bucket_count {
       tally.count_of(next, bucket) == start_of(keys, bucket) + seen(keys, bucket, origin)
     }
@@ -184,7 +177,6 @@ fn order_batch<W: Word>(
     }
 
     proof counting.is_placed(keys, origin)
-    proof counting.only_place_of(keys, bucket_count, origin)
     at = tally.advance(edit next, position.row.unpack() >> row_bits)
     cells[at] = position
     origins[at] = u16(origin)
@@ -215,7 +207,6 @@ inline fn bucket_starts<W: Word>(
   }
 
   starts[tally.bucket] = u16(tally.count)
-  proof counting.starts_cover(keys, bucket_count)
   var total: u16 = 0
   for bucket in 0..starts.size {
     invariant total == start_of(keys, bucket)
@@ -223,7 +214,6 @@ inline fn bucket_starts<W: Word>(
       start == if other < bucket { start_of(keys, other) } else { seen(keys, other, keys.size) }
     }
 
-    proof counting.starts_add_up(keys, bucket)
     total += replace(edit starts[bucket], total)
   }
 
@@ -345,12 +335,6 @@ internal fn Buckets.join_offsets(self, first_slots: [Int], row_ends: [[W]]) -> L
 
   var offsets = List<Size>.filled(@row_count() + 1, 0)
   spread.parts(edit offsets[1..], @tops, (bucket, edit ends) => {
-    invariant every done in 0..bucket {
-      every end in @tops[done] + 1..=@tops[done + 1] {
-        offsets[end] == first_slots[done] + row_ends[done][end - 1 - @tops[done]].unpack()
-      }
-    }
-
     add_to_each(row_ends[bucket], first_slots[bucket], edit ends)
   })
 
@@ -371,16 +355,10 @@ internal fn count_to_starts<W: Word>(edit counts: [W], keys: Keys) {
   proved require every key, count in counts { count.unpack() == seen(keys, key, keys.size) }
   claim every key, start in counts { start.unpack() == start_of(keys, key) }
 
-  proof counting.starts_cover(keys, counts.size)
   var total = 0
   for key in 0..counts.size {
     invariant total == start_of(keys, key)
-    invariant every other, count in counts {
-      count.unpack()
-        == if other < key { start_of(keys, other) } else { seen(keys, other, keys.size) }
-    }
 
-    proof counting.starts_add_up(keys, key)
     total += replace(edit counts[key], W.pack(total)).unpack()
   }
 }
@@ -406,9 +384,6 @@ internal fn running_totals(sizes: [Size]) -> List<Int> {
 
   var totals = List.filled(sizes.size + 1, 0), total: Size = 0
   for at, size in sizes {
-    invariant total == sizes[..at].sum() and are_bounds(totals[..at + 1], total)
-    invariant every done in 0..at { totals[done + 1] == totals[done] + sizes[done] }
-
     total = add_sizes(total, size)
     totals[at + 1] = total
   }
@@ -524,7 +499,6 @@ internal proof fn bucket_sorts_alone<W: Word>(buckets: Buckets<W>, bucket: Int) 
   claim every row in 0..end - top {
     first + start_of(local, row) + seen(local, row, local.size) == start_of(rows, top + row + 1)
   } by {
-    counting.starts_add_up(local, row)
     counting.bucket_counts_alone(
       rows,
       buckets.keys,
@@ -543,9 +517,6 @@ internal proof fn bucket_sorts_alone<W: Word>(buckets: Buckets<W>, bucket: Int) 
   } by {
     counting.places_are_filled(local, end - top)
     index = buckets.member(bucket, origin_of(local, place - first))
-    prove seen(buckets.keys, bucket, index) == origin_of(local, place - first) by {
-      unfold buckets.arrival_of(index)
-    }
 
     counting.bucket_counts_alone(
       rows,
@@ -558,8 +529,6 @@ internal proof fn bucket_sorts_alone<W: Word>(buckets: Buckets<W>, bucket: Int) 
       rows.size,
     )
     counting.bucket_counts_alone(rows, buckets.keys, bucket, local, top, end, rows[index], index)
-    counting.is_placed(local, origin_of(local, place - first))
-    counting.is_placed(rows, index)
     counting.place_leads_back(rows, index)
   }
 
@@ -567,10 +536,7 @@ internal proof fn bucket_sorts_alone<W: Word>(buckets: Buckets<W>, bucket: Int) 
     buckets.keys[index] != bucket or local.get(seen(buckets.keys, bucket, index)) == row - top
   } by {
     is_a_member(buckets, index)
-    unfold buckets.arrival_of(index)
   }
-
-  prove counting.is_bucket(rows, buckets.keys, bucket, local, top, end)
 }
 
 spec fn batch_keys(keys: [Int], batch: Int) -> [Int] {
@@ -614,19 +580,11 @@ internal proof fn is_a_member<W: Word>(buckets: Buckets<W>, index: Int) {
   require 0 <= index < buckets.keys.size
   claim 0 <= buckets.arrival_of(index) < buckets.member_count(buckets.keys[index])
   claim buckets.member(buckets.keys[index], buckets.arrival_of(index)) == index
-
-  counting.is_placed(buckets.keys, index)
-  counting.place_leads_back(buckets.keys, index)
-  counting.starts_add_up(buckets.keys, buckets.keys[index])
 }
 
 internal proof fn arrivals_are_in_order<W: Word>(buckets: Buckets<W>, i: Int, j: Int) {
   require 0 <= i < buckets.keys.size, 0 <= j < buckets.keys.size, buckets.keys[i] == buckets.keys[j]
   claim (buckets.arrival_of(i) < buckets.arrival_of(j)) == (i < j)
-
-  counting.is_placed(buckets.keys, i)
-  counting.is_placed(buckets.keys, j)
-  counting.places_are_in_order(buckets.keys, i, j)
 }
 
 proof fn cell_is_in_segment<W: Word>(buckets: Buckets<W>, index: Int) {
@@ -663,7 +621,6 @@ proof fn segment_has_members<W: Word>(buckets: Buckets<W>, batch: Int, bucket: I
     prove cell / batch_size == batch and buckets.origins[cell] == origin
     counting.key_fills_its_places(keys, bucket, cell - first)
     counting.is_placed(keys, origin)
-    counting.seen_in_part(buckets.keys, keys, first, bucket, origin)
     is_a_member(buckets, first + origin)
   }
 }

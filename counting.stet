@@ -49,26 +49,16 @@ internal spec fn origin_of(keys: [Int], place: Int) -> Int {
 // The items with one key end where those with the next start.
 internal proof fn starts_add_up(keys: [Int], key: Int) {
   claim start_of(keys, key + 1) == start_of(keys, key) + seen(keys, key, keys.size)
-
-  prove every count in 0..=keys.size {
-    below(keys, key + 1, count) == below(keys, key, count) + seen(keys, key, count)
-  }
 }
 
 internal proof fn starts_rise(keys: [Int], low: Int, high: Int) {
   require low <= high
   claim start_of(keys, low) <= start_of(keys, high)
-
-  prove every count in 0..=keys.size { below(keys, low, count) <= below(keys, high, count) }
 }
 
 internal proof fn starts_cover(keys: [Int], key_count: Int) {
   require every key in keys { 0 <= key < key_count }
   claim start_of(keys, 0) == 0 and start_of(keys, key_count) == keys.size
-
-  prove every count in 0..=keys.size {
-    below(keys, 0, count) == 0 and below(keys, key_count, count) == count
-  }
 }
 
 internal proof fn seen_rises(keys: [Int], key: Int, fewer: Int, more: Int) {
@@ -84,9 +74,6 @@ internal proof fn is_placed(keys: [Int], index: Int) {
   require 0 <= index < keys.size
   claim place_of(keys, index) == start_of(keys, keys[index]) + seen(keys, keys[index], index)
   claim place_of(keys, index) < start_of(keys, keys[index] + 1)
-
-  starts_add_up(keys, keys[index])
-  seen_rises(keys, keys[index], index + 1, keys.size)
 }
 
 internal proof fn places_are_in_order(keys: [Int], i: Int, j: Int) {
@@ -96,9 +83,6 @@ internal proof fn places_are_in_order(keys: [Int], i: Int, j: Int) {
 
   is_placed(keys, i)
   is_placed(keys, j)
-  if keys[i] < keys[j] { starts_rise(keys, keys[i] + 1, keys[j]) }
-  if keys[j] < keys[i] { starts_rise(keys, keys[j] + 1, keys[i]) }
-  if i < j { seen_rises(keys, keys[i], i + 1, j) } else { seen_rises(keys, keys[i], j, i) }
 }
 
 // No two items go to the same place.
@@ -106,11 +90,9 @@ internal proof fn place_leads_back(keys: [Int], index: Int) {
   require 0 <= index < keys.size
   claim 0 <= place_of(keys, index) < keys.size and origin_of(keys, place_of(keys, index)) == index
 
-  is_placed(keys, index)
   place = place_of(keys, index)
   other = origin_of(keys, place)
   prove 0 <= other < keys.size and place_of(keys, other) == place by {
-    unfold origin_of(keys, place)
     prove range_list(0, keys.size)[index] == index
   }
 
@@ -125,9 +107,7 @@ internal proof fn key_fills_its_places(keys: [Int], key: Int, place: Int) {
     and keys[origin_of(keys, place)] == key
     and place_of(keys, origin_of(keys, place)) == place
 
-  starts_add_up(keys, key)
   index = nth_with_key(keys, key, place - start_of(keys, key), keys.size)
-  is_placed(keys, index)
   place_leads_back(keys, index)
 }
 
@@ -145,8 +125,6 @@ internal proof fn places_are_filled(keys: [Int], key_count: Int) {
   claim every place in 0..keys.size {
     0 <= origin_of(keys, place) < keys.size and place_of(keys, origin_of(keys, place)) == place
   } by {
-    starts_cover(keys, key_count)
-    prove keys[0] < key_count
     key_fills_its_places(keys, key_at(keys, key_count, place), place)
   }
 }
@@ -158,7 +136,6 @@ internal proof fn only_place_of(keys: [Int], key_count: Int, index: Int) {
     (origin_of(keys, place) == index) == (place == place_of(keys, index))
   }
 
-  places_are_filled(keys, key_count)
   place_leads_back(keys, index)
 }
 

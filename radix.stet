@@ -22,9 +22,7 @@ internal simd fn sort<W: Word>(edit keys: List<Packed>, lowest: Shift, bits: Shi
   }
 
   if keys.size <= few_keys {
-    prove keys.all_distinct(key => key)
     keys.sort()
-    prove keys.all_distinct(key => key)
     return
   }
 
@@ -32,8 +30,7 @@ internal simd fn sort<W: Word>(edit keys: List<Packed>, lowest: Shift, bits: Shi
   digit_bits = even_digit_bits(bits, min(keys.size.bit_width() - 1, max_digit_bits))
   var shift = Int(lowest)
   while shift < lowest + bits {
-    invariant shift >= 0 and keys.size == old keys.size and spare.size == keys.size
-    invariant every key in keys { (old keys).has(key) }
+    // The keys are in order of their bits below `shift`.
     invariant rise_in(keys, shift)
 
     sort_by_digit<W>(keys, edit spare, shift, digit_bits)
@@ -65,7 +62,6 @@ inline fn sort_by_digit<W: Word>(
 
   var counts = List.filled(1 << bits, W.pack(0))
   digits: Keys = proof_only(keys.map(key => digit_of(key, shift, bits)))
-  prove every digit in digits { 0 <= digit < counts.size }
   for at, key in keys {
     invariant every digit, count in counts { count.unpack() == seen(digits, digit, at) }
 
@@ -82,7 +78,6 @@ inline fn sort_by_digit<W: Word>(
       if 0 <= origin_of(digits, place) < at { sorted[place] == keys[origin_of(digits, place)] }
     }
 
-    proof counting.is_placed(digits, at)
     proof counting.only_place_of(digits, counts.size, at)
     sorted[advance(edit counts, digit_of(key, shift, bits))] = key
   }

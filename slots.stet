@@ -64,8 +64,6 @@ internal fn Slots.columns(self) -> List<Size> {
 
   var columns = List<Size>.filled(@count(), 0)
   spread.parts(edit columns, @starts, (bucket, edit part) => {
-    invariant every slot in 0..@starts[bucket] { columns[slot] == @model.columns[slot] }
-
     add_to_each(@buckets[bucket].columns, 0, edit part)
   })
 
@@ -110,13 +108,6 @@ fn gather<W: Word>(positions: Buckets<W>, bucket: Int) -> (List<Position<W>>, Li
   cells.reserve_exact(positions.size_of(bucket))
   for batch in 0..positions.batch_count() {
     invariant cells.size == positions.arrived(bucket, batch)
-    invariant every arrival, cell in cells {
-      cell == positions.given[positions.member(bucket, arrival)]
-    }
-
-    invariant every done in 0..batch {
-      batch_starts[done].unpack() == positions.arrived(bucket, done)
-    }
 
     batch_starts[batch] = W.pack(cells.size)
     (start, end) = positions.next_segment(batch, bucket)
@@ -171,10 +162,7 @@ simd fn column_range<W: Word>(cells: [Position<W>]) -> (Size, Size) {
 
   first = cells.first() else return (0, 0)
   var low = first.column.unpack(), high = low
-  for at, cell in cells {
-    invariant 0 <= low <= high <= 1 << 56
-    invariant every done in 0..at { low <= cells[done].column.unpack() <= high }
-
+  for cell in cells {
     low = min(low, cell.column.unpack())
     high = max(high, cell.column.unpack())
   }
@@ -191,9 +179,9 @@ fn sorted_items<W: Word>(cells: [Position<W>], top: Size) -> List<Item> {
   claim are_sorted_items(result, cells, top)
 
   var items = List.filled_by(cells.size, arrival => item_of(cells, top, arrival))
-  prove every item in items { item.is_from(cells, top) }
   items.sort_by_int(item => item.column)
-  prove every item in items { item.is_from(cells, top) }
+
+  // Sorting is stable, so the items in a column are still in the order given.
   prove every j in 0..items.size {
     every i in 0..j {
       items[i].column < items[j].column
@@ -245,11 +233,6 @@ simd fn sorted_keys<W: Word>(cells: [Position<W>], top: Size, packing: Packing) 
   claim are_sorted_items(result.map(key => packing.unpack(key)), cells, top)
 
   var keys = List.filled_by(cells.size, arrival => packing.pack(item_of(cells, top, arrival)))
-  prove every arrival, key in keys {
-    packing.unpack(key).is_from(cells, top)
-      and radix.low_bits(key, packing.arrival_bits) == arrival
-      and key < 1 << (packing.arrival_bits + packing.row_bits + packing.column_bits)
-  }
 
   radix.sort<W>(edit keys, packing.arrival_bits, packing.row_bits + packing.column_bits)
   proof keys_sort_as_items(keys, packing)

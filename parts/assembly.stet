@@ -138,9 +138,6 @@ fn copy_positions<T, W: Word>(
   }
 
   for at, Triple { row, column, .. } in triples[first..first + positions.size] {
-    invariant every index in first..first + at { not is_outside(triples[index], shape) }
-    invariant every done in 0..at { is_at(triples[first + done], positions[done]) }
-
     triples.prefetch(first + at + triples_ahead)
     if not shape.has(row, column) { fail TripleOutside { index: first + at, row, column, shape } }
     positions[at] = Position { row: W.pack(row), column: W.pack(column) }

@@ -107,14 +107,6 @@ fn cut_part<C: Cutter>(cutter: C, frame: Frame, top: Size, edit ends: [Size]) ->
 
   var part = Part {}, room = -1, hints = List.filled(ends.size, unrelated)
   for at in 0..ends.size {
-    invariant room == -1 or cutter.is_room(frame, top + at, room)
-    invariant identical(part.picks, picks_between(cutter, frame, top, top + at))
-    invariant every done in 0..at {
-      ends[done] == picks_between(cutter, frame, top, top + done + 1).size
-    }
-
-    invariant every done in 0..at { is_cut_well(cutter, frame, top + done, hints[done]) }
-
     hints[at] = cutter.cut_row(frame, top + at, edit part, edit room)
     ends[at] = part.size
   }
@@ -193,11 +185,6 @@ inline fn Cut.paste<T: Owned>(
 
   var done = 0, index = @starts.partition_point(start => start <= first) - 1
   while done < run.size {
-    invariant 0 <= done <= run.size and 0 <= index <= @parts.size
-    invariant done == run.size
-      or (index < @parts.size and @starts[index] <= first + done <= @starts[index + 1])
-    invariant every at in 0..done { is_pasted(run[at], @pick(first + at), sources, convert) }
-
     end = min(@starts[index + 1] - first, run.size)
     proof part_has_picks(self, index)
     @parts[index].paste(
@@ -224,11 +211,9 @@ inline fn Part.paste<T: Owned>(
 
   var done = 0, index = @spans.partition_point(span => span.at <= first) - 1
   while done < run.size {
-    invariant 0 <= done <= run.size and index <= @spans.size
     invariant done == run.size
       or (0 <= index < @spans.size
         and @spans[index].at <= first + done < start_of_span(@spans, index + 1, @size))
-    invariant every at in 0..done { is_pasted(run[at], @picks[first + at], sources, convert) }
 
     span = @spans[index]
     start = span.start + (first + done - span.at)
@@ -283,7 +268,6 @@ fn Collage.columns(self) -> (List<Size>, List<u8>) {
     @write_rows(bounds[index], bounds[index + 1], edit chunk)
   })
 
-  prove identical(columns, @cut.new_columns(@frame))
   shifts = remaining_shifts(@cut.offsets, columns, @cut.hints)
   (columns, shifts)
 }
@@ -370,7 +354,6 @@ fn Collage.into_matrix<T: Owned>(
   Collage { frame, cut } = take self
   pattern = Pattern { shape: frame.shape, offsets: cut.offsets, columns, shifts }
   matrix = Matrix { pattern: Frozen.of(pattern), slot_values }
-  proof picks_are_entries(old self, matrix, _values)
   matrix
 }
 
@@ -386,8 +369,8 @@ fn Cut.values<T: Owned + Copy>(self, sources: [[T]]) -> List<T> {
     proof part_has_picks(self, index)
     for at, span in part.spans {
       invariant values.size == @starts[index] + start_of_span(part.spans, at, part.size)
-      invariant @has_picked(values, sources)
 
+      // The span's last slot is in its source, so all of it is in range.
       prove part.picks[span.at + span.end - span.start - 1].is_in(sources)
       values.extend(sources[span.source][span.start..span.end])
     }

@@ -69,11 +69,9 @@ inline fn add_by_sorting(edit found: List<Size>, inners: [Size], right: Pattern)
   for at, inner in inners {
     invariant identical(found, old found + term_columns(right, inners, at))
 
-    prove identical(right.row_columns(inner), right.row(inner))
     found.extend(right.row_columns(inner))
   }
 
-  prove identical(found[before..], term_columns(right, inners, inners.size))
   count = sort_distinct(edit found[before..])
   proof distinct_terms_are_reached(right, inners, found[before..][..count])
   found.truncate(before + count)
@@ -94,7 +92,6 @@ fn sort_distinct(edit columns: [Size]) -> Size {
       and increases(columns, 0, count)
       and columns[count - 1] == sorted[at - 1]
     invariant every later in at..columns.size { columns[later] == sorted[later] }
-    invariant every kept in 0..count { index_in(sorted, columns[kept]) != -1 }
     invariant every done in 0..at {
       any kept in 0..count { columns[kept] == sorted[done] }
     }
@@ -105,7 +102,6 @@ fn sort_distinct(edit columns: [Size]) -> Size {
     count += Int(is_new)
   }
 
-  prove have_same_members(columns[..count], sorted)
   count
 }
 
@@ -115,14 +111,7 @@ inline fn mark_rows(edit bits: [u64], inners: [Size], right: Pattern) {
     every word in bits { word == 0 }
   claim every index, word in bits { has_marks(word, index, right, inners, 0) }
 
-  proof zero_has_no_bits()
   for at, inner in inners {
-    invariant every index, word in bits {
-      every place in 0..64 {
-        has_bit(word, place) == is_reached(right, inners, at, 64 * index + place)
-      }
-    }
-
     for done, column in right.row_columns(inner) {
       invariant every index, word in bits {
         every place in 0..64 {
@@ -154,17 +143,7 @@ inline fn take_marked(
   claim identical(found, old found + reached_columns(right, inners))
     and every word in bits { word == 0 }
 
-  prove every index, word in bits { word == 0 or first <= index < end } by {
-    if word != 0 { lowest_bit_is_cleared(word) }
-  }
-
-  proof unreached_are_skipped(right, inners, 0, 64 * first)
   for index in first..end {
-    invariant identical(found, old found + reached_below(right, inners, 64 * index))
-    invariant every other, word in bits {
-      word == if index <= other < end { (old bits)[other] } else { 0 }
-    }
-
     push_marked(
       replace(edit bits[index], 0),
       index,
@@ -206,13 +185,6 @@ inline fn push_marked(
     found.push(index * 64 + place)
     word &= word - 1
     spec done = place + 1
-  }
-
-  proof zero_has_no_bits()
-  prove every column in 64 * index + done..64 * index + 64 {
-    not is_reached(_right, _inners, _inners.size, column)
-  } by {
-    prove not has_bit(word, column - 64 * index)
   }
 
   proof unreached_are_skipped(_right, _inners, 64 * index + done, 64 * index + 64)

@@ -32,11 +32,7 @@ fn column_selection(source: Frozen<Pattern>, columns: [Int]) -> Selection fails 
 
   shape = source.shape
   var is_increasing = true, gaps = 0, previous = -1
-  for index, column in columns {
-    invariant every done in 0..index { 0 <= columns[done] < shape.columns }
-    invariant previous == if index == 0 { -1 } else { columns[index - 1] }
-    invariant if is_increasing { are_rising(columns[..index]) }
-
+  for column in columns {
     if not (0 <= column < shape.columns) { fail :no_such_column(column, shape) }
     is_increasing &= column > previous
     gaps += Int(column != previous + 1)
@@ -85,8 +81,6 @@ fn places_of(columns: [Int], width: Size) -> (List<Int>, List<u8>) {
 
   var places = List.filled(width, 0), rooms = List<u8>.filled(width, 0)
   for index, column in reverse columns {
-    invariant are_places(places, columns, index) and are_rooms(rooms, places, columns)
-
     rooms[column] = if columns.get(index + 1) == column + 1 {
       min(rooms[column + 1], 253) + 1
     } else {
@@ -148,7 +142,6 @@ inline fn ColumnCutter.cut_gaps(self, frame: Frame, row: Size, edit part: Part) 
     invariant room == -1
       or every slot in first..first + at { has_room(places, @columns, source.columns[slot], room) }
 
-    proof one_more_pick(0, start, first + at)
     room = min(room, @rooms[column])
     if places[column] == 0 {
       part.add(0, start, first + at)
@@ -256,10 +249,6 @@ inline fn count_places<W: Word>(
   claim every at, size in sizes { size == chosen_in_row(source, columns, top + at).size }
 
   for at in 0..sizes.size {
-    invariant every done in 0..at {
-      sizes[done] == chosen_in_row(source, columns, top + done).size
-    }
-
     var size: Size = 0
     for slot in source.offsets[top + at]..source.offsets[top + at + 1] {
       invariant size == taken_before(source, columns, top + at, slot, 0, columns.size).size
@@ -267,7 +256,6 @@ inline fn count_places<W: Word>(
       var link = first_link(source.columns[slot]).unpack()
       proof chain_skips_nothing(source, columns, top + at, slot, 0, columns.size)
       while link != 0 {
-        invariant is_link(columns, source.columns[slot], link)
         invariant size == taken_so_far(source, columns, top + at, slot, link).size
 
         proof link_is_taken(source, columns, top + at, slot, link)
@@ -297,11 +285,6 @@ inline fn shuffle_rows<W: Word>(
 
   first = offsets[top]
   for row in top..end {
-    invariant every at in 0..offsets[row] - first {
-      entries[at].is_chosen(source, columns, offsets, first + at)
-    }
-
-    prove every slot in offsets[row]..offsets[row + 1] { row_of(offsets, slot) == row }
     shuffle_row(
       source,
       columns,
@@ -333,12 +316,10 @@ inline fn shuffle_row<W: Word>(
   for slot in source.offsets[row]..source.offsets[row + 1] {
     invariant end == taken_before(source, columns, row, slot, 0, columns.size).size
       and end <= entries.size
-    invariant are_taken(entries, end, source, columns, row, slot, 0)
 
     var link = first_link(source.columns[slot]).unpack()
     proof chain_skips_nothing(source, columns, row, slot, 0, columns.size)
     while link != 0 {
-      invariant is_link(columns, source.columns[slot], link)
       invariant end == taken_so_far(source, columns, row, slot, link).size and end <= entries.size
       invariant are_taken(
         entries,

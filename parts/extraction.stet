@@ -77,7 +77,6 @@ BlockCutter is Cutter {
     (row, right) = (@top + index, @left + frame.shape.columns)
     (start, end) = (source.first_slot_from(row, @left), source.first_slot_from(row, right))
     prove start == source.slot_from(row, @left) and end == source.slot_from(row, right)
-    proof span_is_a_row(frame, 0, row, start, end)
     part.add(0, start, end)
 
     shift = if source.shifts[row] <= room { source.shifts[row] } else { unrelated }

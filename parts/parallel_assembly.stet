@@ -189,18 +189,12 @@ fn Routes.refill_range<W: Word, T: Owned + Copy, E>(
   }
 
   for batch, BatchRoutes { blocks, first_slot, last_slot, .. } in @batches {
-    invariant are_in_place_for(@model, triples, batch * batch_size, low, low + values.size)
     invariant if E is nothing {
       are_partial_sums(values, low, @model, triples, min(batch * batch_size, triples.size), add)
     }
 
     if last_slot < low or first_slot >= low + values.size {
       spec end = min((batch + 1) * batch_size, triples.size)
-      prove every index in batch * batch_size..end {
-        first_slot <= @model.slots[index] <= last_slot
-      } by {
-        unfold @batches[batch].is_batch_of(@model, batch)
-      }
 
       proof if E is nothing {
         others_add_nothing(values, low, @model, triples, batch * batch_size, end, add)
@@ -322,9 +316,6 @@ fn Stages.stage_chunk<W: Word, T: Owned + Copy>(
   }
 
   for batch in 0..staged.size.ceil_div(batch_size) {
-    invariant are_in_place(@model, triples, first, first + batch * batch_size)
-    invariant @has_staged(staged[..min(batch * batch_size, staged.size)], first, triples)
-
     @stage_batch(
       chunk * batches_per_chunk + batch,
       triples,

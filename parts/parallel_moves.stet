@@ -108,6 +108,8 @@ inline fn Cut.value_at<T: Owned + Copy>(self, slot: Int, sources: [[T]]) -> T {
   index = @starts.partition_point(start => start <= slot) - 1
   (spans, at) = (@parts[index].spans[..], slot - @starts[index])
   span = spans[spans.partition_point(other => other.at <= at) - 1]
+
+  // These show that the span's slot is in range.
   proof part_has_picks(self, index)
   prove @parts[index].picks[at].is_in(sources)
   sources[span.source][span.start + at - span.at]

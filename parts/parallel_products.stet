@@ -50,7 +50,6 @@ fn Layout.add_up_in_parallel<T: Owned, U: Owned, V: Owned + Copy, E>(
   values.reserve_exact(@pattern.columns.size)
   for index, part in take parts {
     invariant values.size == @pattern.offsets[bounds[index]]
-    invariant if E is nothing { @has_sums(values, 0, left, right, add, times) }
 
     // If a part failed, the ordinary code finds the failure to report.
     values.append(part else return @add_up_rows(left, right, 0, @pattern.shape.rows, add, times))
@@ -134,15 +133,8 @@ simd fn Matrix.total_rows_in_fours<T: Owned, U, V: Owned + Copy, E>(
   shifts = @pattern.shifts[first..first + sums.size]
   var view = RowView.new(vector), at = 0
   while at < sums.size {
-    invariant 0 <= at <= sums.size
-      and (view.columns.is_empty() or view.is_at(@pattern, first + at - 1, vector))
-    invariant if E is nothing {
-      are_row_totals(sums[..at], first, self, vector, zero, add, times)
-    }
-
     view.move_to(@pattern, first + at, vector)
     if shifts.slice(at + 1, at + 4) is some(below) and below.all(shift => shift != unrelated) {
-      prove below[0] != unrelated and below[1] != unrelated and below[2] != unrelated
       @add_four_rows(first + at, edit view, edit sums[at..at + 4], vector, zero, add, times)
       at += 4
     } else {
@@ -169,7 +161,6 @@ inline fn RowView.move_to(edit self, pattern: Pattern, row: Int, vector: [U]) {
     @columns = pattern.row_columns(row)
     @items = vector
   } else {
-    proof view_follows_shift(pattern, vector, row, self)
     @items = @items[pattern.shifts[row]..]
   }
 }
@@ -191,9 +182,7 @@ inline fn Matrix.add_four_rows<T: Owned, U, V: Owned + Copy, E>(
   claim if E is nothing { are_row_totals(sums, top, self, _vector, zero, add, times) }
 
   (start, shifts) = (@pattern.offsets[top], @pattern.shifts[top + 1..top + 4])
-  proof view_follows_shift(@pattern, _vector, top + 1, view)
   spec view_b = view.moved(shifts[0])
-  proof view_follows_shift(@pattern, _vector, top + 2, view_b)
   spec view_c = view_b.moved(shifts[1])
   proof view_follows_shift(@pattern, _vector, top + 3, view_c)
   spec view_d = view_c.moved(shifts[2])

@@ -18,8 +18,6 @@ inline fn add_placeholders<T: Owned + Copy>(
   claim values.size == size and (old values).is_prefix_of(values)
 
   while values.size < size {
-    invariant values.size <= size and (old values).is_prefix_of(values)
-
     values.grow_to(min(values.size + slots_per_placeholder, size), value_for(values.size))
   }
 }

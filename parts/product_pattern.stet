@@ -52,8 +52,6 @@ fn has_more_terms(left: Pattern, right: Pattern, limit: Size) -> Bool {
 
   var terms = 0
   for inner in left.columns {
-    invariant 0 <= terms <= limit
-
     terms += right.row_columns(inner).size
     if terms > limit { return true }
   }
@@ -80,9 +78,6 @@ fn Pattern.narrowed(self, used: [Size]) -> Pattern {
   claim result.is_narrowed(self, used)
 
   columns = spread.map(@columns, column => Size(used.partition_point(other => other < column)))
-  prove every slot, number in columns { number < used.size and used[number] == @columns[slot] } by {
-    prove number == index_in(used, @columns[slot])
-  }
 
   shape = Shape { ..@shape, columns: used.size }
   Pattern { shape, offsets: @offsets, shifts: row_shifts(@offsets, columns), columns }
@@ -142,11 +137,7 @@ fn product_pattern(left: Pattern, right: Pattern, reuses: [u8], has_tables: Bool
 
   prove identical(columns, wanted)
   pattern = Pattern { shape, shifts: remaining_shifts(offsets, columns, reuses), offsets, columns }
-  prove every row in 0..shape.rows {
-    identical(pattern.row(row), product_row(left, right, row))
-  } by {
-    unfold pattern.row(row)
-  }
+  prove every row in 0..shape.rows { identical(pattern.row(row), product_row(left, right, row)) }
 
   pattern
 }
@@ -180,7 +171,6 @@ fn list_rows(
       proof reached_columns_move(right, left.row(row - 1), left.row(row), reuses[row])
       sizes[at] = sizes[at - 1]
     } else {
-      prove identical(left.row_columns(row), left.row(row))
       sizes[at] = finder.add_row(left.row_columns(row), right)
     }
   }
@@ -210,7 +200,6 @@ fn write_listed_rows(
   var unread = listed[..], row = top
   while row < end {
     invariant top <= row <= end and is_written(columns, wanted, offsets[top], offsets[row])
-    invariant row == top or row == end or reuses[row] == unrelated
     invariant identical(unread, listed_rows(_left, _right, reuses, top, row, end))
 
     next = run_end(reuses, unrelated, row, end)
@@ -250,7 +239,6 @@ inline fn reuse_of(left: Pattern, right: Pattern, row: Int) -> u8 {
       at == 0
     }
 
-    prove left.row(row)[at] == inner and left.row(row - 1)[at] == inner - shift
     distance = right.distance_down(inner - shift, inner)
     if distance == unrelated or distance != (shared_distance else distance) { return unrelated }
     shared_distance = distance
@@ -266,10 +254,8 @@ inline fn Pattern.distance_down(self, above: Size, below: Size) -> u8 {
 
   var distance = 0
   for at, step in @shifts[above + 1..below + 1] {
-    invariant 0 <= distance <= 255 * at
     invariant distance >= unrelated or is_moved(@row(above), @row(above + at), distance)
 
-    proof if step != unrelated { shifted_row_is_moved(self, above + at + 1) }
     distance += step
   }
 

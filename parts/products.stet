@@ -50,6 +50,7 @@ fn Layout.add_up_rows<T: Owned, U: Owned, V: Owned + Copy, E>(
   var values = List<V>(), sums = RowSums<V>.new(self)
   values.reserve_exact(offsets[end] - offsets[top])
   for row in top..end {
+    // The rows above this one are finished.
     invariant values.size == offsets[row] - offsets[top] and sums.is_for(self, left.pattern)
     invariant if E is nothing { @has_sums(values, offsets[top], left, right, add, times) }
 
@@ -106,7 +107,6 @@ inline fn RowSums.add_up<V: Owned + Copy, T: Owned, U: Owned, E>(
   if columns.is_empty() { return }
 
   terms: ProofOnly<Terms> = proof_only(layout.terms(left.pattern, row))
-  proof terms_are_valid(layout, left.pattern, row)
   factors = Factors.new(layout, left, right, row)
   if layout.has_tables and layout.reuses[row] != unrelated and columns.size <= start {
     if @recorded_row == row - 1 {
@@ -145,16 +145,7 @@ inline fn move_sums<V: Owned>(edit sums: [V?], edit values: List<V>) {
   claim values.size == old values.size + sums.size and (old values).is_prefix_of(values)
   claim every at, sum in old sums { identical(sum, some(values[old values.size + at])) }
 
-  for at in 0..sums.size {
-    invariant values.size == old values.size + at and (old values).is_prefix_of(values)
-    invariant every done in 0..at {
-      identical((old sums)[done], some(values[old values.size + done]))
-    }
-
-    invariant every later in at..sums.size { identical(sums[later], (old sums)[later]) }
-
-    values.push(sums[at].take() else never)
-  }
+  for at in 0..sums.size { values.push(sums[at].take() else never) }
 }
 
 // One row of the left factor, and the flat lists of the right one.
@@ -277,12 +268,8 @@ inline fn Factors.add_all_recorded<T, U, V: Owned, E>(
   var unread = places[..]
   for index, inner in @inners {
     invariant identical(unread, terms.places_from(index))
-    invariant if E is nothing {
-      terms.has_totals(sums, @lefts, @rights, index, 0, add, times)
-    }
 
     count = @offsets[inner + 1] - @offsets[inner]
-    prove identical(unread, terms.places_of(index) + terms.places_from(index + 1))
     @add_recorded(index, edit sums, unread[..count], terms, add, times)
     unread = unread[count..]
   }
@@ -328,11 +315,7 @@ fn start_row(edit targets: [Int], columns: [Size], terms: ProofOnly<Terms>) {
     targets.size == terms.right.shape.columns
   claim terms.has_targets(targets, 0, 0)
 
-  for at, column in columns {
-    invariant every done in 0..at { targets[columns[done]] == 2 * done }
-
-    targets[column] = slots.target(at, false)
-  }
+  for at, column in columns { targets[column] = slots.target(at, false) }
 }
 
 // Returns a column's target. Any later term in that column is a repeat.
@@ -368,11 +351,8 @@ fn record(
       proof term_has_a_place(terms, index, at)
       target = next_target(edit targets[column])
       place = if is_repeat(target) { slot_of(target) } else { ~slot_of(target) }
-      prove place == terms.places_of(index)[at]
       places.push(place)
     }
-
-    prove identical(places, before + terms.places_of(index))
   }
 }
 

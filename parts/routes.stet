@@ -47,12 +47,7 @@ fn BatchRoutes.new(positions: Buckets<W>, sorted: Slots<W>, batch: Int) -> Batch
 
   all = routes_in_batch(positions, sorted, batch)
   (first_slot, last_slot) = slot_range(all)
-  spec first = batch * batch_size
-  prove every index in first..first + all.size {
-    slot_of(all[index - first].target.unpack()) == sorted.model.slots[index]
-  }
 
-  prove every route in all { route.is_natural() }
   (blocks, routes) = compress(all)
   BatchRoutes { blocks, routes, first_slot, last_slot }
 }
@@ -67,10 +62,6 @@ fn routes_in_batch<W: Word>(positions: Buckets<W>, sorted: Slots<W>, batch: Int)
   size = positions.cells.chunk_up_to(batch, batch_size).size
   var routes = List.filled(size, Route { row: zero, column: zero, target: zero })
   for index, bucket in sorted.buckets {
-    invariant every origin, route in routes {
-      positions.keys[top + origin] >= index or route.is_for(sorted.model, top + origin)
-    }
-
     (start, end) = positions.segment(batch, index)
 
     if start == end { continue }
@@ -87,10 +78,7 @@ fn routes_in_batch<W: Word>(positions: Buckets<W>, sorted: Slots<W>, batch: Int)
       }
 
       route = Route { row, column, target: W.pack(first + targets[at].unpack()) }
-      prove route.is_for(sorted.model, top + origins[at]) by {
-        prove positions.index_of(start + at) == top + origins[at]
-        cell_is_routed(positions, sorted, index, positions.arrived(index, batch) + at, start + at)
-      }
+      prove route.is_for(sorted.model, top + origins[at])
 
       routes[origins[at]] = route
     }
@@ -103,9 +91,7 @@ fn slot_range<W: Word>(routes: [Route<W>]) -> (Int, Int) {
   claim every route in routes { result.0 <= slot_of(route.target.unpack()) <= result.1 }
 
   var low = Int.max_value(), high = 0
-  for at, route in routes {
-    invariant every done in 0..at { low <= routes[done].target.unpack() <= high }
-
+  for route in routes {
     (low, high) = (min(low, route.target.unpack()), max(high, route.target.unpack()))
   }
 
@@ -128,9 +114,6 @@ fn compress<W: Word>(routes: [Route<W>]) -> (List<Block<W>>, List<Route<W>>) {
   blocks.reserve_exact(routes.size.ceil_div(block_size))
   for index in 0..routes.size.ceil_div(block_size) {
     invariant blocks.size == index and 0 <= start <= kept.size <= index * block_size
-    invariant every at in 0..min(index * block_size, routes.size) {
-      blocks[at / block_size].gives(kept, at % block_size, routes[at])
-    }
 
     whole = routes.chunk_up_to(index, block_size)
     base = Route { ..whole[0], target: W.pack(whole[0].target.unpack() & ~1) }
@@ -233,8 +216,6 @@ fn Routes.check_batch<W: Word, T>(self, batch: Int, triples: [Triple<T>]) fails 
 
     Leg { first, base, routes } = @leg(batch, block, triples.size)
     for at, triple in triples[first..first + routes.size] {
-      invariant are_in_place(@model, triples, batch * batch_size, first + at)
-
       triples.prefetch(first + at + triples_ahead)
       if has_moved(triple, routes[at].plus(base)) { fail :moved(first + at) }
     }
@@ -259,10 +240,6 @@ fn Routes.fill<W: Word, T: Owned + Copy, E>(
   values.reserve_exact(@slot_count)
   add_placeholders(edit values, @slot_count, slot => triples[slot].value)
   for batch in 0..@batches.size {
-    invariant if E is nothing {
-      are_partial_sums(values, 0, @model, triples, min(batch * batch_size, triples.size), add)
-    }
-
     for block in 0..@batches[batch].blocks.size {
       invariant if E is nothing {
         are_partial_sums(

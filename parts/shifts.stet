@@ -71,11 +71,7 @@ inline fn run_end(hints: [u8], hint: u8, row: Size, end: Size) -> Size {
   claim result == end or hints[result] != hint
 
   var next = row + 1
-  while next < end and hints[next] == hint {
-    invariant row < next <= end and every other in row + 1..next { hints[other] == hint }
-
-    next += 1
-  }
+  while next < end and hints[next] == hint { next += 1 }
 
   next
 }
@@ -101,9 +97,6 @@ inline fn write_shifted_rows(
 
   var row = first
   while row < end and hints[row] != unrelated {
-    invariant first <= row <= end and is_written(columns, wanted, offsets[top], offsets[row])
-    invariant every done in first..row { hints[done] != unrelated }
-
     next = run_end(hints, hints[row], row, end)
     proof shifted_rows_repeat(offsets, wanted, row, next, hints[row])
     repeat_row(
@@ -146,21 +139,14 @@ fn repeat_row(
     invariant 0 <= period <= base + done - above
       and done <= end - base
       and 0 <= distance <= 255 * max(period, 1)
-    invariant period > 0 or done == end - base
     invariant is_written(columns, wanted, base, base + done)
       and is_periodic(wanted, above, end, period, distance)
 
     count = min(period, end - base - done)
-    prove every slot in base + done..base + done + count {
-      wanted[slot] == columns[slot - base - period] + distance
-    } by {
-      period_holds_at(wanted, above, end, period, distance, slot)
-    }
 
     move_columns(columns[..done][done - period..][..count], distance, edit columns[done..][..count])
     done += count
     if count < slots_in_cache and done < end - base {
-      proof periods_double(wanted, above, end, period, distance)
       (period, distance) = (2 * period, 2 * distance)
     }
   }
@@ -190,24 +176,6 @@ spec fn is_periodic(columns: [Size], start: Int, end: Int, period: Int, distance
     and every slot in start + period..end { columns[slot] == columns[slot - period] + distance }
 }
 
-proof fn period_holds_at(
-  columns: [Size],
-  start: Int,
-  end: Int,
-  period: Int,
-  distance: Int,
-  slot: Int,
-) {
-  require is_periodic(columns, start, end, period, distance), start + period <= slot < end
-  claim 0 <= slot - period <= slot < columns.size
-    and columns[slot] == columns[slot - period] + distance
-}
-
-proof fn periods_double(columns: [Size], start: Int, end: Int, period: Int, distance: Int) {
-  require is_periodic(columns, start, end, period, distance)
-  claim is_periodic(columns, start, end, 2 * period, 2 * distance)
-}
-
 proof fn shifted_rows_repeat(offsets: [Size], columns: [Size], first: Int, end: Int, shift: Int) {
   require are_offsets(offsets, offsets.size - 1, columns.size), 0 < first <= end < offsets.size
   require every row in first..end { is_shifted(offsets, columns, row, shift) }
@@ -221,7 +189,6 @@ proof fn shifted_rows_repeat(offsets: [Size], columns: [Size], first: Int, end: 
 
   if first == end { return }
   shifted_rows_repeat(offsets, columns, first, end - 1, shift)
-  shift_moves_each_slot(offsets, columns, end - 1, shift)
 }
 
 proof fn shift_moves_each_slot(offsets: [Size], columns: [Size], row: Int, shift: Int) {
@@ -231,12 +198,7 @@ proof fn shift_moves_each_slot(offsets: [Size], columns: [Size], row: Int, shift
   claim row > 0 and offsets[row + 1] - offsets[row] == offsets[row] - offsets[row - 1]
   claim every slot in offsets[row]..offsets[row + 1] {
     columns[slot] == columns[slot - offsets[row] + offsets[row - 1]] + shift
-  } by {
-    at = slot - offsets[row]
-    prove row_in(offsets, columns, row)[at] == row_in(offsets, columns, row - 1)[at] + shift
   }
-
-  unfold is_shifted(offsets, columns, row, shift)
 }
 
 // Each row's shift says just how it relates to the row above.

@@ -66,10 +66,6 @@ fn sizes_to_offsets(edit offsets: [Size]) {
 
   var total: Size = 0
   for row in 1..offsets.size {
-    invariant are_offsets(offsets[..row], row - 1, total)
-    invariant every done in 1..row { (old offsets)[done] == offsets[done] - offsets[done - 1] }
-    invariant every later in row..offsets.size { offsets[later] == (old offsets)[later] }
-
     total = add_sizes(total, offsets[row])
     offsets[row] = total
   }

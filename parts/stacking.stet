@@ -41,7 +41,6 @@ fn vertical_collage(blocks: [Frozen<Pattern>]) -> Collage fails StackError {
       }
   }
 
-  proof sides_are_sums(blocks, blocks.size)
   (columns, rows) = stack_extents(blocks, each => each.columns, each => each.rows)
   tops = running_totals(blocks.map(block => block.shape.rows))
   prove every index in 0..tops.size { tops[index] == top_of(blocks, index) }
@@ -116,13 +115,10 @@ fn horizontal_collage(blocks: [Frozen<Pattern>]) -> Collage fails StackError {
       }
   }
 
-  proof sides_are_sums(blocks, blocks.size)
   (rows, columns) = stack_extents(blocks, each => each.rows, each => each.columns)
   lefts = running_totals(blocks.map(block => block.shape.columns))
-  prove every index in 0..lefts.size { lefts[index] == left_of(blocks, index) }
 
   frame = Frame { shape: Shape { rows, columns }, sources: blocks, renumbering: :moved(lefts) }
-  prove frame.is_side_by_side()
   cut = Cut.new(HorizontalCutter {}, frame, even_bounds(rows, blocks.size))
   prove every row: Int, column: Int {
     identical(

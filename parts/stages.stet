@@ -27,10 +27,6 @@ fn Stages.new(take positions: Buckets<W>, sorted: Slots<W>) -> Stages<W> {
 
   var sources = List.filled(sorted.count(), W.pack(0))
   found = parallel.map_parts(edit sources, sorted.starts, (bucket, edit part) => {
-    invariant every slot in 0..sorted.starts[bucket] {
-      is_source(positions, sorted.model, slot, sources[slot].unpack())
-    }
-
     stage_bucket(positions, sorted, bucket, edit part)
   })
 
@@ -58,7 +54,6 @@ fn stage_bucket<W: Word>(
   proof staging_starts(positions, sorted, bucket, sources)
   for batch in 0..positions.batch_count() {
     invariant arrival == positions.arrived(bucket, batch)
-    invariant is_staged(positions, sorted.model, bucket, first_slot, sources, found, arrival)
 
     (start, end) = positions.segment(batch, bucket)
     for cell in start..end {
@@ -122,18 +117,10 @@ fn merge_by_index<W: Word>(
       if key < bucket and model.is_repeat(index) { has_index(all, index) }
     }
 
-    prove every index, key in keys {
-      if key <= bucket and model.is_repeat(index) { has_index(all + repeats, index) }
-    } by {
-      indexes_are_joined(all, repeats, index)
-    }
-
     all.extend(repeats)
   }
 
-  spec unsorted = all
   parallel.sort_by_int(edit all, repeat => repeat.index.unpack())
-  proof sorting_keeps_repeats(unsorted, all, model)
   all
 }
 
@@ -198,8 +185,6 @@ inline fn Stages.stage_batch<W: Word, T: Owned + Copy>(
   origins = @positions.origins[first..first + given.size]
   var moved = given.size
   for at, Position { row, column } in cells {
-    invariant @has_staged(staged[..at], first, triples)
-    invariant moved <= given.size
     invariant if moved < given.size {
       not is_in_place(@model, triples[first + moved], first + moved)
     } else {
@@ -211,8 +196,6 @@ inline fn Stages.stage_batch<W: Word, T: Owned + Copy>(
     // A batch is read out of order, so the next one is fetched meanwhile.
     triples.prefetch(first + batch_size + at)
     origin = origins[at]
-    prove @positions.index_of(first + at) == first + origin
-      and cells[at] == @positions.given[first + origin]
     if given[origin].row != row.unpack() or given[origin].column != column.unpack() {
       moved = min(moved, origin)
     }

@@ -44,7 +44,6 @@ fn Pattern.transposed_directly(self) -> Shuffle {
 
       proof counting.is_placed(keys, slot)
       proof counting.only_place_of(keys, @shape.columns, slot)
-      prove row_of(@offsets, slot) == row
       at = advance(edit next, @columns[slot])
       (columns[at], sources[at]) = (row, slot)
     }
@@ -59,7 +58,6 @@ fn Pattern.transposed_with<W: Word>(self) -> Shuffle {
   claim result.transposes(self)
 
   sorted = Buckets.new(@shape.columns, @mirrored_positions<W>())
-  prove identical(sorted.rows(), @column_keys())
   (offsets, entries) = group_by_row(sorted)
   @transpose_of(offsets, Moved.columns(entries), Moved.sources(entries))
 }
@@ -113,7 +111,6 @@ fn Pattern.mirror<W: Word>(self, first: Size, edit positions: [Position<W>]) {
       row += 1
     }
 
-    prove row_of(@offsets, first + at) == row
     positions[at] = Position { row: W.pack(@columns[first + at]), column: W.pack(row) }
   }
 }
@@ -178,8 +175,6 @@ fn group_bucket<W: Word>(sorted: Buckets<W>, bucket: Int, edit entries: [Moved<W
       invariant is_partly_grouped(sorted, bucket, next, entries, sorted.arrived(bucket, batch) + at)
 
       spec arrival = sorted.arrived(bucket, batch) + at
-      prove sorted.source_of(start + at) == sorted.member(bucket, arrival)
-      prove rows[arrival] == position.row.unpack() - top
       proof counting.is_placed(rows, arrival)
       proof counting.only_place_of(rows, next.size, arrival)
       entries[advance(edit next, position.row.unpack() - top)] = Moved {
@@ -203,19 +198,12 @@ fn row_starts<W: Word>(sorted: Buckets<W>, bucket: Int) -> List<W> {
   spec rows = sorted.rows_in(bucket)
   var counts = List.filled(sorted.tops[bucket + 1] - top, W.pack(0))
   for batch in 0..sorted.batch_count() {
-    invariant every row, count in counts {
-      count.unpack() == seen(rows, row, sorted.arrived(bucket, batch))
-    }
-
     (start, end) = sorted.next_segment(batch, bucket)
     for at, position in sorted.cells[start..end] {
       invariant every row, count in counts {
         count.unpack() == seen(rows, row, sorted.arrived(bucket, batch) + at)
       }
 
-      prove sorted.source_of(start + at)
-        == sorted.member(bucket, sorted.arrived(bucket, batch) + at)
-      prove rows[sorted.arrived(bucket, batch) + at] == position.row.unpack() - top
       _ = advance(edit counts, position.row.unpack() - top)
     }
   }

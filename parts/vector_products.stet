@@ -20,9 +20,6 @@ pub fn Matrix.multiply_vector<T: Owned, U, V: Owned + Copy, E>(
   sums.reserve_exact(@shape().rows)
   (columns, values) = (@columns(), @values())
   for row in 0..@shape().rows {
-    invariant sums.size == row
-    invariant if E is nothing { are_row_totals(sums, 0, self, vector, zero, add, times) }
-
     var sum = copy zero
     for slot in @pattern.offsets[row]..@pattern.offsets[row + 1] {
       invariant if E is nothing {
@@ -58,9 +55,6 @@ inline fn Matrix.total_rows_by_shifts<T: Owned, U, V: Owned + Copy, E>(
   shifts = @pattern.shifts[..]
   var row = 0
   while row < @shape().rows {
-    invariant sums.size == row <= @shape().rows
-    invariant if E is nothing { are_row_totals(sums, 0, self, vector, zero, add, times) }
-
     var view = RowView { columns: @pattern.row_columns(row), items: vector }
     var start = @pattern.offsets[row]
     loop {

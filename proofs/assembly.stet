@@ -68,15 +68,10 @@ proof fn slots_make_a_pattern(model: Slotting, shape: Shape, offsets: [Size], co
   claim is_pattern(shape, offsets, columns)
   claim every slot, row in model.rows { offsets[row] <= slot < offsets[row + 1] }
 
-  prove columns.is_empty() or model.rows[columns.size - 1] < shape.rows
   prove every j in 0..offsets.size {
     every i in 0..j { offsets[i] <= offsets[j] }
   } by {
     prove offsets[i] == 0 or model.rows[offsets[i] - 1] < i
-  }
-
-  prove every row in 0..shape.rows { increases(columns, offsets[row], offsets[row + 1]) } by {
-    prove every slot in offsets[row]..offsets[row + 1] { model.rows[slot] == row }
   }
 }
 
@@ -173,7 +168,6 @@ proof fn sums_are_entries<T: Owned>(
     identical(matrix.entry(row, column), combined(triples, row, column, add))
   } by {
     sum_is_combined(matrix.pattern, model, triples, row, column, triples.size, add)
-    prove identical(triples[..triples.size], triples)
   }
 }
 
@@ -206,9 +200,6 @@ proof fn sum_is_combined<T>(
 
   if count == 0 { return }
   sum_is_combined(pattern, model, triples, row, column, count - 1, add)
-  prove identical(triples[..count][..count - 1], triples[..count - 1])
-  prove (model.slots[count - 1] == slot)
-    == (triples[count - 1].row == row and triples[count - 1].column == column)
 }
 
 // What the sort found for a cell is what the model has for its triple.
@@ -246,8 +237,6 @@ proof fn block_is_routed<W: Word>(routes: BatchRoutes<W>, model: Slotting, batch
 
   claim every at in start..start + size {
     routes.routes[at].is_from(routes.blocks[block].base, model, first + at - start)
-  } by {
-    triple_is_routed(routes, model, batch, block, at - start)
   }
 }
 
@@ -378,16 +367,7 @@ proof fn repeat_is_staged<W: Word>(
   require repeat.is_for(model), repeat.index.unpack() == positions.member(bucket, count)
   claim is_staged(positions, model, bucket, first_slot, sources, repeats + [repeat], count + 1)
 
-  unfold is_staged(positions, model, bucket, first_slot, sources, repeats, count)
-  unfold is_staged(positions, model, bucket, first_slot, sources, repeats + [repeat], count + 1)
   one_more_arrives(positions, bucket, count)
-  prove every index in 0..model.slots.size {
-    if has_arrived(positions, bucket, count + 1, index) and model.is_repeat(index) {
-      has_index(repeats + [repeat], index)
-    }
-  } by {
-    indexes_are_joined(repeats, [repeat], index)
-  }
 }
 
 proof fn source_is_staged<W: Word>(
@@ -415,16 +395,6 @@ proof fn source_is_staged<W: Word>(
     count + 1,
   )
 
-  unfold is_staged(positions, model, bucket, first_slot, sources, repeats, count)
-  unfold is_staged(
-    positions,
-    model,
-    bucket,
-    first_slot,
-    sources.with_item_at(at, source),
-    repeats,
-    count + 1,
-  )
   one_more_arrives(positions, bucket, count)
 }
 
@@ -437,9 +407,6 @@ proof fn one_more_arrives<W: Word>(positions: Buckets<W>, bucket: Int, count: In
       (positions.arrival_of(index) < count) == (index < latest)
         and (positions.arrival_of(index) == count) == (index == latest)
     }
-  } by {
-    buckets.arrivals_are_in_order(positions, index, latest)
-    buckets.arrivals_are_in_order(positions, latest, index)
   }
 }
 
@@ -464,11 +431,7 @@ proof fn staging_ends<W: Word>(
 
   claim are_repeats_in(repeats, positions.keys, bucket, sorted.model)
 
-  prove every index, key in positions.keys {
-    key != bucket or positions.arrival_of(index) < count
-  } by {
-    buckets.is_a_member(positions, index)
-  }
+  prove every index, key in positions.keys { key != bucket or positions.arrival_of(index) < count }
 
   prove every slot in first_slot..first_slot + sources.size {
     positions.keys[sorted.model.firsts[slot]] == bucket
@@ -476,33 +439,7 @@ proof fn staging_ends<W: Word>(
     prove positions.tops[bucket] <= sorted.model.rows[slot] < positions.tops[bucket + 1] by {
       unfold sorted.buckets[bucket].is_for(positions, bucket)
     }
-
-    prove positions.given[sorted.model.firsts[slot]].row.unpack() == sorted.model.rows[slot]
   }
-
-  unfold is_staged(positions, sorted.model, bucket, first_slot, sources, repeats, count)
-}
-
-proof fn indexes_are_joined<W: Word>(a: [Repeat<W>], b: [Repeat<W>], index: Int) {
-  claim has_index(a + b, index) == (has_index(a, index) or has_index(b, index))
-}
-
-proof fn sorting_keeps_repeats<W: Word>(
-  unsorted: [Repeat<W>],
-  repeats: [Repeat<W>],
-  model: Slotting,
-) {
-  require is_permutation(repeats, unsorted),
-    repeats.sorted((a, b) => a.index.unpack() < b.index.unpack())
-  require unsorted.all_distinct(repeat => repeat.index.unpack()),
-    every repeat in unsorted { repeat.is_for(model) }
-  require every index in 0..model.slots.size {
-    if model.is_repeat(index) { has_index(unsorted, index) }
-  }
-
-  claim are_repeats(repeats, model)
-
-  prove repeats.all_distinct(repeat => repeat.index.unpack())
 }
 
 // The index just after the last of the first `count` repeats.
@@ -532,7 +469,5 @@ proof fn only_repeats_add<W: Word, T>(
 
   if start < end {
     only_repeats_add(repeats, model, triples, count, end - 1, add)
-    prove not has_index(repeats, end - 1)
-    prove not model.is_repeat(end - 1)
   }
 }

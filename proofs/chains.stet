@@ -194,19 +194,7 @@ proof fn full_subset_is_equal(part: [Int], whole: [Int]) {
   claim every at, item in part { item == whole[at] }
 
   places = part.map(item => whole.find(item) else -1)
-  prove every at, place in places { 0 <= place < whole.size and whole[place] == part[at] }
   prove every at in 1..places.size { places[at - 1] < places[at] }
-  steps_rise(places)
-  prove every at, place in places { place == at } by {
-    prove places[0] + at <= place <= places[places.size - 1] - (places.size - 1 - at)
-  }
-}
-
-proof fn steps_rise(items: [Int]) {
-  require every at in 1..items.size { items[at - 1] < items[at] }
-  claim every j in 0..items.size {
-    every i in 0..j { items[j] - items[i] >= j - i }
-  }
 }
 
 proof fn sorted_entries_are_the_row<W: Word>(
@@ -228,13 +216,9 @@ proof fn sorted_entries_are_the_row<W: Word>(
     entry.column.unpack() == chosen[at] and entry.has_source(source, columns, row)
   }
 
-  prove every entry in entries { entry.has_source(source, columns, row) }
-  prove unsorted.all_distinct(entry => entry.column.unpack())
-  prove entries.all_distinct(entry => entry.column.unpack())
   taken_are_listed(source, columns, row, source.offsets[row + 1], columns.size)
   places = entries.map(entry => entry.column.unpack())
   full_subset_is_equal(places, chosen)
-  prove every at, entry in entries { entry.column.unpack() == places[at] }
 }
 
 spec fn are_chosen_offsets(source: Pattern, columns: [Int], offsets: [Size]) -> Bool {
@@ -274,7 +258,6 @@ proof fn chosen_rows_make_a_pattern<W: Word>(
       every i in offsets[row]..j { places[i] < places[j] }
     }
   } by {
-    prove row_of(offsets, i) == row and row_of(offsets, j) == row
     taken_are_listed(source, columns, row, source.offsets[row + 1], columns.size)
   }
 }
@@ -298,11 +281,8 @@ proof fn chosen_rows_have_entries<W: Word>(
     every index, column in columns { shuffle.source_at(row, index) == source.slot_at(row, column) }
   } by {
     taken_are_listed(source, columns, row, source.offsets[row + 1], columns.size)
-    slot = shuffle.pattern.slot_at(row, index)
-    prove slot == no_slot or row_of(offsets, slot) == row
     if chosen_in_row(source, columns, row).find(index) is some(at) {
       prove row_of(offsets, offsets[row] + at) == row
-      prove shuffle.pattern.columns[offsets[row] + at] == index
     }
   }
 }

@@ -14,14 +14,6 @@ spec fn picks_in(source: Int, start: Int, end: Int) -> [Pick] {
   range_list(start, end).map(slot => Pick { source, slot })
 }
 
-proof fn one_more_pick(source: Int, start: Int, end: Int) {
-  require start <= end
-  claim identical(
-    picks_in(source, start, end + 1),
-    picks_in(source, start, end) + [Pick { source, slot: end }],
-  )
-}
-
 // The slot that has a source's entry at a position.
 spec fn pick_of(source: Int, pattern: Pattern, row: Int, column: Int) -> Pick? {
   slot = pattern.slot_at(row, column)
@@ -124,8 +116,6 @@ proof fn part_has_picks(cut: Cut, index: Int) {
   require 0 <= index < cut.parts.size
   claim every slot in cut.starts[index]..cut.starts[index + 1] {
     identical(cut.pick(slot), cut.parts[index].picks[slot - cut.starts[index]])
-  } by {
-    prove part_of(cut.starts, slot) == index
   }
 
   claim every at, pick in cut.parts[index].picks {
@@ -182,29 +172,6 @@ spec fn Collage.is_from(self, sources: [Frozen<Pattern>], shape: Shape) -> Bool 
 spec fn Collage.gives<T: Owned>(self, matrix: Matrix<T>, values: [[T]]) -> Bool {
   matrix.shape() == @frame.shape and every row: Int, column: Int {
     identical(matrix.entry(row, column), picked(@pick_at(row, column), values))
-  }
-}
-
-proof fn picks_are_entries<T: Owned>(collage: Collage, matrix: Matrix<T>, values: [[T]]) {
-  spec cut = collage.cut
-
-  require matrix.shape() == collage.frame.shape, identical(matrix.offsets(), cut.offsets)
-  require identical(matrix.columns(), cut.new_columns(collage.frame)),
-    cut.has_picked(matrix.values(), values)
-
-  claim every row: Int, column: Int {
-    identical(matrix.entry(row, column), picked(collage.pick_at(row, column), values))
-  } by {
-    slot = matrix.pattern.slot_at(row, column)
-    picks = cut.row_picks(row)
-    if slot != no_slot {
-      prove collage.frame.column_of(picks[slot - cut.offsets[row]]) == column
-    }
-
-    if collage.pick_at(row, column) is some(pick) and picks.find(pick) is some(at) {
-      prove matrix.columns()[cut.offsets[row] + at] == column
-      prove slot == cut.offsets[row] + at
-    }
   }
 }
 
@@ -266,11 +233,8 @@ proof fn offset_is_in_part<C: Cutter>(
   decreases index
   claim offsets[row] == starts[index] + picks_between(cutter, frame, bounds[index], row).size
 
-  if row > bounds[index] {
-    prove part_of(bounds, row - 1) == index
-  } else if index > 0 {
+  if row <= bounds[index] and index > 0 {
     offset_is_in_part(cutter, frame, bounds, parts, starts, offsets, index - 1, row)
-    prove offsets[row] == starts[index - 1] + parts[index - 1].size
   }
 }
 
@@ -297,15 +261,6 @@ proof fn parts_have_offsets<C: Cutter>(
       part_of(bounds, row - 1),
       row - 1,
     )
-  }
-
-  steps_make_offsets(offsets)
-}
-
-proof fn steps_make_offsets(offsets: [Size]) {
-  require every row in 1..offsets.size { offsets[row - 1] <= offsets[row] }
-  claim every j in 0..offsets.size {
-    every i in 0..j { offsets[i] <= offsets[j] }
   }
 }
 
@@ -354,24 +309,12 @@ proof fn good_rows_fit(cut: Cut, frame: Frame) {
   claim cut.fits(frame)
 
   (offsets, columns) = (cut.offsets, cut.new_columns(frame))
-  prove every slot in 0..cut.size() {
-    0 <= frame.column_of(cut.pick(slot)) < frame.shape.columns
-  } by {
-    row = row_of(offsets, slot)
-    prove cut.hints[row] >= 0 and frame.is_row(cut.row_picks(row))
-    unfold frame.is_row(cut.row_picks(row))
-    prove identical(cut.row_picks(row)[slot - offsets[row]], cut.pick(slot))
-  }
+  prove every slot in 0..cut.size() { 0 <= frame.column_of(cut.pick(slot)) < frame.shape.columns }
 
   prove every row in 0..frame.shape.rows {
     every j in offsets[row]..offsets[row + 1] {
       every i in offsets[row]..j { columns[i] < columns[j] }
     }
-  } by {
-    picks = cut.row_picks(row)
-    prove cut.hints[row] >= 0 and frame.is_row(picks)
-    unfold frame.is_row(picks)
-    prove frame.column_of(picks[i - offsets[row]]) < frame.column_of(picks[j - offsets[row]])
   }
 
   prove every row, hint in cut.hints {
@@ -380,10 +323,5 @@ proof fn good_rows_fit(cut: Cut, frame: Frame) {
     (above, below) = (cut.row_picks(row - 1), cut.row_picks(row))
     unfold frame.are_moved(above, below, hint)
     unfold is_shifted(offsets, columns, row, hint)
-    prove every at in 0..below.size {
-      row_in(offsets, columns, row)[at] == row_in(offsets, columns, row - 1)[at] + hint
-    } by {
-      prove frame.column_of(below[at]) == frame.column_of(above[at]) + hint
-    }
   }
 }

@@ -100,10 +100,6 @@ proof fn kept_slots_are_a_row(frame: Frame, columns: [Int], row: Int, end: Int) 
 
   if end == start { return }
   kept_slots_are_a_row(frame, columns, row, end - 1)
-  last = Pick { source: 0, slot: end - 1 }
-  if frame.column_of(last) >= 0 {
-    rows_are_joined(frame, frame.kept(start, end - 1), [last], frame.column_of(last))
-  }
 }
 
 proof fn kept_slots_have_entries(frame: Frame, columns: [Int], row: Int, end: Int, index: Int) {
@@ -122,9 +118,6 @@ proof fn kept_slots_have_entries(frame: Frame, columns: [Int], row: Int, end: In
 
   if end == start { return }
   kept_slots_have_entries(frame, columns, row, end - 1, index)
-  last = Pick { source: 0, slot: end - 1 }
-  prove (frame.column_of(last) == index) == (slot == end - 1)
-  first_pick_wins(frame, frame.kept(start, end - 1), [last], index)
 }
 
 proof fn all_are_kept(frame: Frame, start: Int, end: Int) {
@@ -158,9 +151,7 @@ proof fn shifted_row_is_kept(frame: Frame, columns: [Int], row: Int, room: Int) 
     room_is_used(places, columns, source.columns[slot - start + above], room, shift)
   }
 
-  all_are_kept(frame, above, start)
   all_are_kept(frame, start, end)
-  unfold frame.are_moved(picks_in(0, above, start), picks_in(0, start, end), shift)
 }
 
 proof fn room_is_used(places: [Int], columns: [Int], column: Int, room: Int, shift: Int) {

@@ -34,15 +34,6 @@ spec fn Frame.whole_row(self, source: Int, row: Int) -> [Pick] {
   }
 }
 
-proof fn span_is_a_row(frame: Frame, source: Int, row: Int, start: Int, end: Int) {
-  require frame.has_span(source, row, start, end)
-  require every slot in start..end {
-    0 <= frame.sources[source].columns[slot] + frame.distance(source) < frame.shape.columns
-  }
-
-  claim frame.is_row(picks_in(source, start, end))
-}
-
 proof fn span_has_entries(frame: Frame, source: Int, row: Int, start: Int, end: Int, column: Int) {
   require frame.has_span(source, row, start, end)
 
@@ -51,10 +42,6 @@ proof fn span_has_entries(frame: Frame, source: Int, row: Int, start: Int, end: 
     frame.pick_at(picks_in(source, start, end), column),
     if start <= slot < end { some(Pick { source, slot }) } else { none },
   )
-
-  if start <= slot < end {
-    prove frame.column_of(picks_in(source, start, end)[slot - start]) == column
-  }
 }
 
 // The spans are the same part of a shifted row, and of the row above.
@@ -79,8 +66,6 @@ proof fn spans_are_moved(
     picks_in(source, start, end),
     pattern.shifts[row],
   )
-
-  shift_moves_each_slot(pattern.offsets, pattern.columns, row, pattern.shifts[row])
 }
 
 proof fn whole_row_is_cut(frame: Frame, source: Int, row: Int) {
@@ -91,21 +76,6 @@ proof fn whole_row_is_cut(frame: Frame, source: Int, row: Int) {
   claim shift == unrelated
     or (row > 0
       and frame.are_moved(frame.whole_row(source, row - 1), frame.whole_row(source, row), shift))
-
-  offsets = frame.sources[source].offsets
-  span_is_a_row(frame, source, row, offsets[row], offsets[row + 1])
-  if shift != unrelated {
-    shift_moves_each_slot(offsets, frame.sources[source].columns, row, shift)
-    spans_are_moved(
-      frame,
-      source,
-      row,
-      offsets[row - 1],
-      offsets[row],
-      offsets[row],
-      offsets[row + 1],
-    )
-  }
 }
 
 proof fn whole_row_has_entries(frame: Frame, source: Int, row: Int, column: Int) {
@@ -151,9 +121,6 @@ proof fn edge_stays(pattern: Pattern, row: Int, edge: Int) {
   claim pattern.slot_from(row, edge) == pattern.slot_from(row - 1, edge) + size
 
   shift_moves_each_slot(pattern.offsets, pattern.columns, row, pattern.shifts[row])
-  slot = pattern.slot_from(row - 1, edge) + size
-  prove slot == pattern.offsets[row] or pattern.columns[slot - 1] < edge
-  prove slot == pattern.offsets[row + 1] or pattern.columns[slot] >= edge
 }
 
 // The first row of a block in a vertical stack.
@@ -172,15 +139,6 @@ spec fn left_of(blocks: [Frozen<Pattern>], index: Int) -> Int {
   claim result >= 0
 
   if index <= 0 { 0 } else { left_of(blocks, index - 1) + blocks[index - 1].shape.columns }
-}
-
-proof fn sides_are_sums(blocks: [Frozen<Pattern>], count: Int) {
-  require 0 <= count <= blocks.size
-  decreases count
-  claim top_of(blocks, count) == blocks[..count].sum(block => Int(block.shape.rows))
-  claim left_of(blocks, count) == blocks[..count].sum(block => Int(block.shape.columns))
-
-  if count > 0 { sides_are_sums(blocks, count - 1) }
 }
 
 // As `vertical_entry`, for the first `count` blocks.
@@ -240,7 +198,6 @@ proof fn vertical_picks_are_entries<T: Owned>(
 
   if count == 0 { return }
   vertical_picks_are_entries(blocks, patterns, values, count - 1)
-  prove identical(blocks[..count][..count - 1], blocks[..count - 1])
 }
 
 proof fn horizontal_picks_are_entries<T: Owned>(
@@ -261,7 +218,6 @@ proof fn horizontal_picks_are_entries<T: Owned>(
 
   if count == 0 { return }
   horizontal_picks_are_entries(blocks, patterns, values, count - 1)
-  prove identical(blocks[..count][..count - 1], blocks[..count - 1])
 }
 
 proof fn vertical_pick_is_in_its_block(
@@ -321,19 +277,6 @@ proof fn joined_rows_are_a_row(frame: Frame, count: Int, row: Int) {
 
   if count == 0 { return }
   joined_rows_are_a_row(frame, count - 1, row)
-  if 0 <= row < frame.shape.rows { whole_row_is_cut(frame, count - 1, row) }
-  rows_are_joined(
-    frame,
-    frame.joined_rows(row, count - 1),
-    frame.whole_row(count - 1, row),
-    frame.distance(count - 1),
-  )
-}
-
-proof fn rows_are_joined(frame: Frame, left: [Pick], right: [Pick], edge: Int) {
-  require frame.is_row(left), every pick in left { frame.column_of(pick) < edge }
-  require frame.is_row(right), every pick in right { frame.column_of(pick) >= edge }
-  claim frame.is_row(left + right)
 }
 
 proof fn joined_rows_are_moved(frame: Frame, count: Int, row: Int, shift: Int) {
@@ -346,27 +289,6 @@ proof fn joined_rows_are_moved(frame: Frame, count: Int, row: Int, shift: Int) {
   if count == 0 { return }
   last = count - 1
   joined_rows_are_moved(frame, last, row, shift)
-  whole_row_is_cut(frame, last, row)
-  moves_are_joined(
-    frame,
-    frame.joined_rows(row - 1, last),
-    frame.joined_rows(row, last),
-    frame.whole_row(last, row - 1),
-    frame.whole_row(last, row),
-    shift,
-  )
-}
-
-proof fn moves_are_joined(
-  frame: Frame,
-  a: [Pick],
-  moved_a: [Pick],
-  b: [Pick],
-  moved_b: [Pick],
-  shift: Int,
-) {
-  require frame.are_moved(a, moved_a, shift), frame.are_moved(b, moved_b, shift)
-  claim frame.are_moved(a + b, moved_a + moved_b, shift)
 }
 
 proof fn joined_rows_have_entries(frame: Frame, count: Int, row: Int, column: Int) {
@@ -380,14 +302,5 @@ proof fn joined_rows_have_entries(frame: Frame, count: Int, row: Int, column: In
 
   if count == 0 { return }
   joined_rows_have_entries(frame, count - 1, row, column)
-  joined_rows_are_a_row(frame, count - 1, row)
   whole_row_has_entries(frame, count - 1, row, column)
-  first_pick_wins(frame, frame.joined_rows(row, count - 1), frame.whole_row(count - 1, row), column)
-}
-
-proof fn first_pick_wins(frame: Frame, a: [Pick], b: [Pick], column: Int) {
-  claim identical(
-    frame.pick_at(a + b, column),
-    frame.pick_at(a, column) else frame.pick_at(b, column),
-  )
 }

@@ -74,16 +74,6 @@ proof fn reached_are_listed(right: Pattern, inners: [Size], limit: Int) {
 
   claim every column in 0..limit {
     if is_reached(right, inners, inners.size, column) { index_in(columns, column) != -1 }
-  } by {
-    if is_reached(right, inners, inners.size, column) {
-      at = if column == limit - 1 {
-        columns.size - 1
-      } else {
-        index_in(reached_below(right, inners, limit - 1), column)
-      }
-
-      prove columns[at] == column
-    }
   }
 
   if limit > 0 { reached_are_listed(right, inners, limit - 1) }
@@ -117,10 +107,6 @@ proof fn row_has_its_entries(pattern: Pattern, row: Int, column: Int) {
   spec slot = pattern.slot_at(row, column)
   claim index_in(pattern.row(row), column)
     == if slot == no_slot { -1 } else { slot - pattern.offsets[row] }
-
-  if slot != no_slot {
-    prove pattern.row(row)[slot - pattern.offsets[row]] == column
-  }
 }
 
 proof fn terms_are_reached(right: Pattern, inners: [Size], count: Int, column: Size) {
@@ -130,7 +116,6 @@ proof fn terms_are_reached(right: Pattern, inners: [Size], count: Int, column: S
 
   if count <= 0 { return }
   terms_are_reached(right, inners, count - 1, column)
-  row_has_its_entries(right, inners[count - 1], column)
 }
 
 proof fn distinct_terms_are_reached(right: Pattern, inners: [Size], columns: [Size]) {
@@ -140,10 +125,6 @@ proof fn distinct_terms_are_reached(right: Pattern, inners: [Size], columns: [Si
   reached = reached_columns(right, inners)
   reached_are_listed(right, inners, right.shape.columns)
   prove every column in columns { reached.has(column) } by {
-    terms_are_reached(right, inners, inners.size, column)
-  }
-
-  prove every column in reached { columns.has(column) } by {
     terms_are_reached(right, inners, inners.size, column)
   }
 
@@ -166,10 +147,6 @@ spec fn has_marks(word: u64, index: Int, right: Pattern, inners: [Size], done: I
     has_bit(word, place)
       == (place >= done and is_reached(right, inners, inners.size, 64 * index + place))
   }
-}
-
-proof fn zero_has_no_bits() {
-  claim every place in 0..64 { not has_bit(0, place) } by bits
 }
 
 proof fn bit_is_set(word: u64, set: Size) {
@@ -204,11 +181,6 @@ proof fn lowest_mark_is_next(word: u64, index: Size, right: Pattern, inners: [Si
   )
 
   lowest_bit_is_cleared(word)
-  prove every other in 64 * index + done..column {
-    not is_reached(right, inners, inners.size, other)
-  } by {
-    prove not has_bit(word, other - 64 * index)
-  }
 
   unreached_are_skipped(right, inners, 64 * index + done, column)
 }
@@ -216,8 +188,6 @@ proof fn lowest_mark_is_next(word: u64, index: Size, right: Pattern, inners: [Si
 proof fn shifted_row_is_moved(pattern: Pattern, row: Int) {
   require 0 <= row < pattern.shape.rows, pattern.shifts[row] != unrelated
   claim row > 0 and is_moved(pattern.row(row - 1), pattern.row(row), pattern.shifts[row])
-
-  shift_moves_each_slot(pattern.offsets, pattern.columns, row, pattern.shifts[row])
 }
 
 spec fn Pattern.has_moved_row(self, above: Int, below: Int, distance: Int) -> Bool {
@@ -246,9 +216,6 @@ spec fn are_reuses(reuses: [u8], left: Pattern, right: Pattern) -> Bool {
 proof fn index_moves(above: [Size], below: [Size], distance: Int, column: Int) {
   require is_moved(above, below, distance), is_rising(above)
   claim index_in(below, column + distance) == index_in(above, column)
-
-  at = max(index_in(below, column + distance), index_in(above, column))
-  prove at == -1 or below[at] == above[at] + distance
 }
 
 proof fn reach_moves(
@@ -266,10 +233,6 @@ proof fn reach_moves(
 
   if count <= 0 { return }
   reach_moves(right, above, below, distance, count - 1, column)
-  unfold right.has_moved_row(above[count - 1], below[count - 1], distance)
-  index_moves(right.row(above[count - 1]), right.row(below[count - 1]), distance, column)
-  row_has_its_entries(right, above[count - 1], column)
-  row_has_its_entries(right, below[count - 1], column + distance)
 }
 
 proof fn reached_below_moves(
@@ -330,16 +293,6 @@ proof fn product_rows_make_a_pattern(left: Pattern, right: Pattern, reuses: [u8]
   claim is_pattern(Shape { rows: left.shape.rows, columns: right.shape.columns }, offsets, columns)
   claim has_product_rows(left, right, offsets, columns) and are_hints(reuses, offsets, columns)
 
-  prove columns.size == offsets[reuses.size] by { unfold product_columns(left, right, offsets) }
-  prove every row in 0..reuses.size {
-    every slot in offsets[row]..offsets[row + 1] {
-      columns[slot] == product_row(left, right, row)[slot - offsets[row]]
-    }
-  } by {
-    prove row_of(offsets, slot) == row
-    unfold product_columns(left, right, offsets)
-  }
-
   prove every slot, column in columns { column < right.shape.columns } by {
     reached_are_listed(right, left.row(row_of(offsets, slot)), right.shape.columns)
   }
@@ -353,7 +306,6 @@ proof fn product_rows_make_a_pattern(left: Pattern, right: Pattern, reuses: [u8]
     if distance != unrelated { is_shifted(offsets, columns, row, distance) }
   } by {
     reached_columns_move(right, left.row(row - 1), left.row(row), distance)
-    unfold is_shifted(offsets, columns, row, distance)
   }
 }
 

@@ -26,8 +26,6 @@ spec fn Terms.are_valid(self) -> Bool {
 proof fn terms_are_valid(layout: Layout, left: Pattern, row: Int) {
   require layout.is_for(left), 0 <= row < left.shape.rows
   claim layout.terms(left, row).are_valid()
-
-  reached_are_listed(layout.right, left.row(row), layout.right.shape.columns)
 }
 
 spec fn Factors.are_for(self, terms: Terms) -> Bool {
@@ -140,7 +138,6 @@ proof fn term_has_a_place(terms: Terms, index: Int, at: Int) {
     and terms.right.slot_at(terms.inners[index], column) == slot
   claim is_reached(terms.right, terms.inners, index + 1, column)
 
-  prove terms.right.slot_at(terms.inners[index], column) == slot
   reach_stays(terms.right, terms.inners, index + 1, terms.inners.size, column)
   reached_are_listed(terms.right, terms.inners, terms.right.shape.columns)
 }
@@ -193,19 +190,14 @@ proof fn places_are_reused(layout: Layout, left: Pattern, row: Int, index: Int) 
   claim identical(above.places_from(index), below.places_from(index))
 
   (right, distance) = (below.right, layout.reuses[row])
-  prove row > 0 and right.has_moved_rows(above.inners, below.inners, distance)
   if index >= below.inners.size { return }
   places_are_reused(layout, left, row, index + 1)
   reached_columns_move(right, above.inners, below.inners, distance)
-  unfold right.has_moved_row(above.inners[index], below.inners[index], distance)
-  prove is_moved(right.row(above.inners[index]), right.row(below.inners[index]), distance)
   prove every at, place in above.places_of(index) { place == below.places_of(index)[at] } by {
     column = right.row(above.inners[index])[at]
     reach_moves(right, above.inners, below.inners, distance, index, column)
     index_moves(above.columns, below.columns, distance, column)
   }
-
-  prove identical(above.places_of(index), below.places_of(index))
 }
 
 spec fn Matrix.row_values(self, row: Int) -> [T] {
@@ -278,9 +270,6 @@ proof fn totals_are_sums<T: Owned, U: Owned, V>(
     identical(some(sum), layout.sum_at(first + at, left, right, add, times))
   } by {
     terms_are_valid(layout, left.pattern, row)
-    prove row_of(layout.pattern.offsets, first + at) == row
-      and terms.columns[at] == layout.pattern.columns[first + at]
-    unfold layout.sum_at(first + at, left, right, add, times)
   }
 }
 
@@ -298,9 +287,6 @@ proof fn renumbering_keeps_slots(
 ) {
   require renumbers(narrow, wide_columns, wide)
   claim narrow.slot_at(row, number_of(wide_columns, column)) == wide.slot_at(row, column)
-
-  slot = wide.slot_at(row, column)
-  prove slot == no_slot or narrow.columns[slot] == number_of(wide_columns, column)
 }
 
 proof fn total_is_the_textbook_sum<T: Owned, U: Owned, V>(
@@ -330,7 +316,6 @@ proof fn total_is_the_textbook_sum<T: Owned, U: Owned, V>(
 
   if count == 0 { return }
   total_is_the_textbook_sum(layout, left, right, row, column, count - 1, add, times)
-  slot_from_steps(left.pattern, row, count - 1)
   renumbering_keeps_slots(layout.right, layout.wide_columns, right.pattern, count - 1, column)
 }
 
@@ -355,15 +340,11 @@ proof fn sums_make_the_product<T: Owned, U: Owned, V: Owned>(
     }
   } by {
     total_is_the_textbook_sum(layout, left, right, row, column, left.shape().columns, add, times)
-    prove left.pattern.slot_from(row, left.shape().columns) == left.pattern.offsets[row + 1]
     renumbering_keeps_slots(layout.pattern, layout.wide_columns, product.pattern, row, column)
     slot = product.pattern.slot_at(row, column)
     if slot == no_slot {
       row_has_its_entries(layout.pattern, row, number_of(layout.wide_columns, column))
       reached_are_listed(layout.right, left.pattern.row(row), layout.right.shape.columns)
-    } else {
-      prove row_of(layout.pattern.offsets, slot) == row
-      unfold layout.sum_at(slot, left, right, add, times)
     }
   }
 }

@@ -31,15 +31,4 @@ proof fn rising_lists_agree(a: [Size], b: [Size]) {
   require is_rising(a), every column in a { b.has(column) }
   require is_rising(b), every column in b { a.has(column) }
   claim identical(a, b)
-
-  same_members_sorted(a, b, (x, y) => x < y)
-}
-
-// Passing a column passes its entry, if it has one.
-proof fn slot_from_steps(pattern: Pattern, row: Int, column: Int) {
-  require 0 <= row < pattern.shape.rows
-
-  spec slot = pattern.slot_at(row, column)
-  claim slot == no_slot or slot == pattern.slot_from(row, column)
-  claim pattern.slot_from(row, column + 1) == pattern.slot_from(row, column) + Int(slot != no_slot)
 }

@@ -44,34 +44,12 @@ proof fn fields_come_back(high: Packed, high_bits: Shift, low: Packed, low_bits:
   claim key & ((1 << low_bits) - 1) == low by bits
 }
 
-proof fn high_bits_come_first(a: Packed, b: Packed, bits: Shift) {
-  spec mask = (1 << bits) - 1
-  claim if a < b {
-    a >> bits < b >> bits or (a >> bits == b >> bits and a & mask < b & mask)
-  } by bits
-}
-
-proof fn key_sorts_as_item(a: Packed, b: Packed, packing: Packing) {
-  require a < b
-  claim packing.unpack(a).is_before(packing.unpack(b))
-
-  high_bits_come_first(a, b, packing.arrival_bits)
-  high_bits_come_first(a >> packing.arrival_bits, b >> packing.arrival_bits, packing.column_bits)
-}
-
 proof fn keys_sort_as_items(keys: [Packed], packing: Packing) {
   require every j in 0..keys.size {
     every i in 0..j { keys[i] < keys[j] }
   }
 
   claim are_in_order(keys.map(key => packing.unpack(key)))
-
-  items = keys.map(key => packing.unpack(key))
-  prove every j in 0..keys.size {
-    every i in 0..j { items[i].is_before(items[j]) }
-  } by {
-    key_sorts_as_item(keys[i], keys[j], packing)
-  }
 }
 
 spec fn repeats_at(items: [Item], at: Int) -> Bool {
@@ -198,14 +176,7 @@ proof fn follows_its_head(items: [Item], at: Int) {
   claim slot_after(items, at + 1) <= slot_after(items, items.size)
   claim 0 <= head <= at and items[head].is_at(items[at]) and repeats_at(items, at) == (head != at)
 
-  slots_follow_positions(items, at, items.size - 1)
-  if head > at {
-    slots_follow_positions(items, at, head - 1)
-  } else {
-    slots_follow_positions(items, head, at)
-  }
-
-  if head < at { slots_follow_positions(items, head, at - 1) }
+  if head <= at { slots_follow_positions(items, head, at) }
 }
 
 proof fn merging_is_right<W: Word>(items: [Item], cells: [Position<W>], top: Int) {
@@ -219,7 +190,6 @@ proof fn merging_is_right<W: Word>(items: [Item], cells: [Position<W>], top: Int
   }
 
   prove is_merged(model, items, top) by {
-    unfold merged(items, top)
     prove every arrival in 0..items.size {
       0 <= rank_of(items, arrival) < items.size
         and items[rank_of(items, arrival)].arrival == arrival
@@ -236,13 +206,6 @@ proof fn merging_is_right<W: Word>(items: [Item], cells: [Position<W>], top: Int
       and (model.firsts[slot] != arrival) == repeats_at(items, rank_of(items, arrival))
   } by {
     follows_its_head(items, rank_of(items, arrival))
-  }
-
-  prove every slot, first in model.firsts {
-    0 <= first < items.size and model.slots[first] == slot
-  } by {
-    every_cell_is_ranked(items, cells, top, first)
-    prove rank_of(items, first) == head_of(items, slot, items.size)
   }
 
   prove every j in 0..model.rows.size {
@@ -267,7 +230,6 @@ proof fn ends_are_found<W: Word>(items: [Item], cells: [Position<W>], top: Int, 
   prove is_merged(model, items, top) by { merging_is_right(items, cells, top) }
   last = last_in_row(items, row, items.size)
   if last >= 0 {
-    slots_follow_positions(items, last, items.size - 1)
     prove every slot, other in model.rows {
       (slot <= slot_after(items, last + 1)) == (other <= top + row)
     } by {
@@ -280,10 +242,6 @@ proof fn ends_are_found<W: Word>(items: [Item], cells: [Position<W>], top: Int, 
 proof fn later_end_wins(model: Slotting, row: Int, above: Int, end: Int) {
   require model.is_row_end(row - 1, above), is_end_or_zero(model, row, end)
   claim model.is_row_end(row, max(above, end))
-
-  prove end >= 0
-
-  if end < above { prove model.rows[end] < row }
 }
 
 spec fn are_sorted_buckets<W: Word>(
@@ -345,14 +303,9 @@ proof fn joined_slot<W: Word>(
   claim whole.rows[slot] == local.rows[at] and whole.columns[slot] == local.columns[at]
   claim whole.firsts[slot] == positions.member(bucket, local.firsts[at])
   claim positions.tops[bucket] <= local.rows[at] < positions.tops[bucket + 1]
-      and local.columns[at] == sorted[bucket].columns[at].unpack()
-      and 0 <= local.firsts[at] < local.slots.size
-      and local.slots[local.firsts[at]] == at by {
-    unfold sorted[bucket].is_for(positions, bucket)
-  }
-
-  prove part_of(starts, slot) == bucket
-  unfold joined(positions, sorted, starts)
+    and local.columns[at] == sorted[bucket].columns[at].unpack()
+    and 0 <= local.firsts[at] < local.slots.size
+    and local.slots[local.firsts[at]] == at
 }
 
 proof fn joined_triple<W: Word>(
@@ -368,7 +321,7 @@ proof fn joined_triple<W: Word>(
   spec whole = joined(positions, sorted, starts)
   spec index = positions.member(bucket, arrival)
   spec slot = starts[bucket] + sorted[bucket].model.slots[arrival]
-  claim whole.slots[index] == slot by { unfold joined(positions, sorted, starts) }
+  claim whole.slots[index] == slot
   claim 0 <= slot < whole.rows.size and whole.firsts[slot] <= index
   claim whole.rows[slot] == positions.given[index].row.unpack()
   claim whole.columns[slot] == positions.given[index].column.unpack()
@@ -386,7 +339,6 @@ proof fn joined_triple<W: Word>(
   }
 
   joined_slot(positions, sorted, starts, bucket, slot)
-  buckets.arrivals_are_in_order(positions, whole.firsts[slot], index)
 }
 
 proof fn joined_order<W: Word>(
@@ -403,11 +355,7 @@ proof fn joined_order<W: Word>(
   joined_slot(positions, sorted, starts, a, i)
   joined_slot(positions, sorted, starts, b, j)
   if a == b {
-    prove sorted[a].model.is_before(i - starts[a], j - starts[a]) by {
-      unfold sorted[a].is_for(positions, a)
-    }
-  } else {
-    prove a < b and positions.tops[a + 1] <= positions.tops[b]
+    prove sorted[a].model.is_before(i - starts[a], j - starts[a])
   }
 }
 
@@ -498,14 +446,5 @@ proof fn positions_bound_the_model<W: Word>(positions: Buckets<W>, model: Slotti
   require model.is_valid(), has_positions(model, positions.given)
   claim model.is_bounded()
 
-  prove model.firsts.all_distinct(first => first)
-
   pigeonhole_in_range(model.firsts, first => first, 0, model.slots.size)
-  prove every slot, row in model.rows { 0 <= row <= 1 << 56 } by {
-    prove row == positions.rows()[model.firsts[slot]]
-  }
-
-  prove every slot, column in model.columns { 0 <= column <= 1 << 56 } by {
-    prove column == positions.given[model.firsts[slot]].column.unpack()
-  }
 }

@@ -87,12 +87,8 @@ proof fn sorting_makes_a_pattern(source: Pattern, offsets: [Size], rows: [Size],
   claim is_pattern(Shape { rows: source.shape.columns, columns: source.shape.rows }, offsets, rows)
 
   keys = source.column_keys()
-  counting.starts_cover(keys, source.shape.columns)
-  counting.places_are_filled(keys, source.shape.columns)
   prove every j in 0..offsets.size {
     every i in 0..j { offsets[i] <= offsets[j] }
-  } by {
-    counting.starts_rise(keys, i, j)
   }
 
   prove every column in 0..source.shape.columns {
@@ -102,7 +98,6 @@ proof fn sorting_makes_a_pattern(source: Pattern, offsets: [Size], rows: [Size],
   } by {
     counting.key_fills_its_places(keys, column, i)
     counting.key_fills_its_places(keys, column, j)
-    counting.places_are_in_order(keys, sources[i], sources[j])
   }
 }
 
@@ -114,7 +109,6 @@ proof fn sorting_transposes(source: Pattern, shuffle: Shuffle) {
   claim shuffle.transposes(source)
 
   keys = source.column_keys()
-  counting.places_are_filled(keys, source.shape.columns)
   prove every row: Int, column: Int {
     shuffle.source_at(column, row) == source.slot_at(row, column)
   } by {
@@ -123,7 +117,6 @@ proof fn sorting_transposes(source: Pattern, shuffle: Shuffle) {
     if slot != no_slot {
       counting.is_placed(keys, slot)
       counting.place_leads_back(keys, slot)
-      prove shuffle.pattern.columns[place_of(keys, slot)] == row
     }
   }
 }

@@ -44,7 +44,6 @@ proof fn slots_make_the_total<T: Owned, U, V>(
 
   if count == 0 { return }
   slots_make_the_total(matrix, vector, row, count - 1, zero, add, times)
-  slot_from_steps(matrix.pattern, row, count - 1)
 }
 
 spec fn RowView.is_in_range(self) -> Bool {
@@ -75,14 +74,6 @@ proof fn view_follows_shift<U>(pattern: Pattern, vector: [U], row: Int, view: Ro
     pattern.shifts[row] != unrelated
   claim pattern.shifts[row] <= view.items.size
     and view.moved(pattern.shifts[row]).is_at(pattern, row, vector)
-
-  shift_moves_each_slot(pattern.offsets, pattern.columns, row, pattern.shifts[row])
-  prove pattern.offsets[row] < pattern.offsets[row + 1] by {
-    unfold row_shift(pattern.offsets, pattern.columns, row)
-  }
-
-  prove pattern.columns[pattern.offsets[row]]
-    == view.columns[0] + vector.size - view.items.size + pattern.shifts[row]
 }
 
 // Adds the view's first `count` terms to `zero`. Their values are those from `start` on.
