@@ -1,10 +1,7 @@
 # Notes
 
 ## Open questions about the spec
-- **Do the same positions in another order "differ"?** We say yes, and the plan is refused. A plan sends the nth value to the nth slot that it noted, so accepting another order would mean searching or sorting again.
-- **Is a "saved" plan written to disk?** We take it to be a value that a program keeps between rounds. It has no file format.
-- **Should a shape with more rows than memory can hold be refused?** Today it ends the program, as does transposing a matrix with that many columns. Refusing it would take a limit that the caller chooses, and a failure that `transposed` doesn't have.
-- **May a twin panic where its ordinary call is refused?** Today it may. `refill_in_parallel` adds as it checks, so a sum that overflows can panic before it finds a triple that has moved. Checking first would read the triples twice.
+None.
 
 ## Rules that must always hold
 1. The columns in each row of any matrix strictly increase, and lie inside its shape.
@@ -13,6 +10,8 @@
 4. A plan is refused exactly when my triples' positions differ from those it was made for.
 5. Transposing, stacking and extracting move my values to the right places, and never change, drop or invent one.
 6. A product uses only my addition and multiplication, with the operands in order, so it's right even if they don't commute.
+7. The sum of two matrices equals assembling the left's triples followed by the right's, with the same addition.
+8. An entrywise product has an entry exactly where both matrices do, a map exactly where its matrix does, and a filter exactly where my test passes. None is lost, moved or invented, and no value counts as zero.
 
 ## Other rules
 - When several triples, blocks, rows or columns are at fault, the failure names the first. A plan reports a wrong number of triples before any that moved.
@@ -21,3 +20,10 @@
 - A negative index is outside the matrix. It doesn't count from the end.
 - Two matrices are equal when they have the same shape and the same entries. A stored zero differs from no entry.
 - A triple prints as `(row, column, value)`, and a shape as `2 by 3`.
+- A plan refuses the same positions in another order.
+- A plan is a value that a program keeps between rounds. It has no file format.
+- A shape with more rows than memory can hold isn't refused. It ends the program.
+- A twin may panic in my arithmetic where the ordinary call would have been refused first.
+- A sum or an entrywise product of different shapes is refused before any arithmetic, even by a twin, and even if both are empty. The failure gives both shapes, left first.
+- A sum, an entrywise product, a map or a filter calls my function once for each position that needs it, by row and then by column, and stops at its first failure. Its twin reports that same failure.
+- Those four take time in proportion to the rows and the entries given, and don't sort. A map, or a sum or entrywise product of two matrices filled from one plan, takes no memory for positions.
