@@ -31,6 +31,7 @@ part parts/product_pattern
 part parts/column_finder
 part parts/products
 part parts/vector_products
+part parts/mapping
 part parts/parallel_assembly
 part parts/parallel_moves
 part parts/parallel_products

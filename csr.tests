@@ -104,3 +104,9 @@ test "the twins that move values are the same as their calls" (
 test "sizes add up to the largest that there is" {
   expect running_totals([1 << 55, 0, 1 << 55]) == [0, 1 << 55, 1 << 55, 1 << 56]
 }
+
+test "the claims on a map hold" (rows: Extent, columns: Extent, spots: Spots) {
+  matrix = sample(rows, columns, spots)
+  expect matrix.map((row, column, value) => plus(plus(row, column), value))
+    == matrix.map_in_parallel((row, column, value) => plus(plus(row, column), value))
+}

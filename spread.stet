@@ -5,8 +5,13 @@ import parallel
 // About how many steps of work, such as copying a slot, make up for waking a core.
 internal const steps_per_part = 1 << 15
 
-// `steps` is about how many the whole list takes.
-internal inline fn filled_by<U>(count: Size, steps: Int, make: pure fn(Int) -> U) -> List<U> {
+// `steps` is about how many the whole list takes. If several items fail, it fails as the first
+// does.
+internal inline fn filled_by<U, E>(
+  count: Size,
+  steps: Int,
+  make: pure fn(Int) -> U fails E,
+) -> List<U> fails E {
   if count < 2 or steps < steps_per_part {
     List.filled_by(count, make)
   } else {

@@ -64,6 +64,7 @@ pub fn Sample.compare_everything(self, edit rng: random.Rng) {
   matrix = Matrix.assemble(@shape, @triples, plus)
   compare_stacks(matrix)
   compare_extraction(matrix, edit rng)
+  compare_map(matrix)
 
   // The transpose of a wide matrix wouldn't fit in memory, and nor would a vector for it.
   if @shape.columns < 1 << 30 {
@@ -315,5 +316,30 @@ fn compare_product(left: Matrix<u64>, right: Matrix<u64>) {
 
   check_failures("a product's multiplication", calls, (edit fuse) => {
     _ = left.multiply(right, plus, (x, y) => fuse.burn(times(x, y)))
+  })
+}
+
+// Depends on each of its arguments, and on their order.
+fn mixed(row: Int, column: Int, value: u64) -> u64 { plus(plus(u64(row), u64(column)), value) }
+
+fn picky_mixed(row: Int, column: Int, value: u64) -> u64 fails Unlucky {
+  picky(mixed(row, column, value))
+}
+
+fn compare_map(matrix: Matrix<u64>) {
+  table = Table.of(matrix)
+  var calls: u64 = 0
+  expected = table.map((row, column, value) => counted(edit calls, mixed(row, column, value)))
+  calls = 0
+  mapped = matrix.map((row, column, value) => counted(edit calls, mixed(row, column, value)))
+  check_same("map", mapped, expected)
+  check_same("map_in_parallel", matrix.map_in_parallel(mixed), table.map(mixed))
+  check(
+    "a parallel map's failure",
+    refusal(() => matrix.map_in_parallel(picky_mixed)) == refusal(() => table.map(picky_mixed)),
+  )
+
+  check_failures("a map", u64(matrix.entry_count()), (edit fuse) => {
+    _ = matrix.map((_, _, value) => fuse.burn(value))
   })
 }

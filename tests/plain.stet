@@ -119,3 +119,13 @@ pub fn Table.multiply_vector<T: Owned + Copy, E>(
 
   sums
 }
+
+pub fn Table.map<T, U, E>(self, convert: fn(Int, Int, T) -> U fails E) -> Table<U> fails E {
+  entries = @entries.map(entry => Triple {
+    row: entry.row,
+    column: entry.column,
+    value: convert(entry.row, entry.column, entry.value),
+  })
+
+  Table { shape: @shape, entries }
+}
