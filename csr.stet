@@ -32,6 +32,8 @@ part parts/column_finder
 part parts/products
 part parts/vector_products
 part parts/mapping
+part parts/pairing
+part parts/entrywise
 part parts/parallel_assembly
 part parts/parallel_moves
 part parts/parallel_products

@@ -110,3 +110,9 @@ test "the claims on a map hold" (rows: Extent, columns: Extent, spots: Spots) {
   expect matrix.map((row, column, value) => plus(plus(row, column), value))
     == matrix.map_in_parallel((row, column, value) => plus(plus(row, column), value))
 }
+
+test "the claims on a sum hold" (rows: Extent, columns: Extent, a: Spots, b: Spots) {
+  (left, right) = (sample(rows, columns, a), sample(rows, columns, each(a, b)))
+  expect left.add(right, plus) == left.add_in_parallel(right, plus)
+  _ = left.add_in_parallel(right.transposed(), plus) catch _ {}
+}

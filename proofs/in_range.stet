@@ -34,6 +34,8 @@ fn use_arithmetic<E>(
   _ = left.multiply_vector_in_parallel(vector, 0, combine, combine) catch _ {}
   _ = left.map((row, _, value) => combine(row, value)) catch _ {}
   _ = left.map_in_parallel((row, _, value) => combine(row, value)) catch _ {}
+  _ = left.add(right, combine) catch _ {}
+  _ = left.add_in_parallel(right, combine) catch _ {}
 }
 
 pub fn use_both_kinds(

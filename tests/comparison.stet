@@ -65,6 +65,7 @@ pub fn Sample.compare_everything(self, edit rng: random.Rng) {
   compare_stacks(matrix)
   compare_extraction(matrix, edit rng)
   compare_map(matrix)
+  for other in @partners(matrix, edit rng) { compare_sum(matrix, other) }
 
   // The transpose of a wide matrix wouldn't fit in memory, and nor would a vector for it.
   if @shape.columns < 1 << 30 {
@@ -341,5 +342,36 @@ fn compare_map(matrix: Matrix<u64>) {
 
   check_failures("a map", u64(matrix.entry_count()), (edit fuse) => {
     _ = matrix.map((_, _, value) => fuse.burn(value))
+  })
+}
+
+// Returns matrices of the same shape, with all, some and none of the positions of `matrix`.
+fn Sample.partners(self, matrix: Matrix<u64>, edit rng: random.Rng) -> List<Matrix<u64>> {
+  moved = @triples.map(triple => Triple {
+    ..triple,
+    column: (triple.column + rng.below(2)) % @shape.columns,
+  })
+
+  [
+    matrix.map(mixed),
+    Matrix.assemble(@shape, moved[moved.size / 4..] + moved[..moved.size / 8], times),
+    Matrix.assemble(@shape, List<Triple<u64>>(), plus),
+  ]
+}
+
+fn compare_sum(left: Matrix<u64>, right: Matrix<u64>) {
+  (a, b) = (Table.of(left), Table.of(right))
+  var calls: u64 = 0
+  expected = a.add(b, (x, y) => counted(edit calls, plus(x, y)))
+  calls = 0
+  check_same("add", left.add(right, (x, y) => counted(edit calls, plus(x, y))), expected)
+  check_same("add_in_parallel", right.add_in_parallel(left, plus), b.add(a, plus))
+  check(
+    "a parallel sum's failure",
+    refusal(() => left.add_in_parallel(right, picky_plus)) == refusal(() => a.add(b, picky_plus)),
+  )
+
+  check_failures("a sum", calls, (edit fuse) => {
+    _ = left.add(right, (x, y) => fuse.burn(plus(x, y)))
   })
 }

@@ -1,9 +1,13 @@
 // The examples hold for the ordinary calls and for their twins.
 
-import csr { Matrix, Shape, Triple }
-import ./model { Dense, Extent, Spots, at, expect_same, sample, sum }
+import csr { Matrix, Plan, Shape, ShapeMismatch, Triple }
+import ./model { Dense, Extent, Spots, at, expect_same, plus, sample, sum }
 
 const two_by_three = Shape { rows: 2, columns: 3 }
+
+fn matrix_a() -> Matrix<Int> {
+  Matrix.assemble(two_by_three, [at(0, 0, 1), at(0, 2, 2), at(1, 1, 3)], sum)
+}
 
 fn matrix_b() -> Matrix<Int> {
   Matrix.assemble(two_by_three, [at(0, 1, 10), at(0, 2, -2), at(1, 1, 5), at(1, 2, 7)], sum)
@@ -17,6 +21,15 @@ fn Call.map<T: Owned, U: Owned, E>(
   convert: pure fn(Int, Int, T) -> U fails E,
 ) -> Matrix<U> fails E {
   if self is :twin { matrix.map_in_parallel(convert) } else { matrix.map(convert) }
+}
+
+fn Call.add<T: Owned + Copy, E>(
+  self,
+  left: Matrix<T>,
+  right: Matrix<T>,
+  add: pure fn(T, T) -> T fails E,
+) -> Matrix<T> fails ShapeMismatch | E {
+  if self is :twin { left.add_in_parallel(right, add) } else { left.add(right, add) }
 }
 
 fn labeled<T: Shown>(row: Int, column: Int, value: T) -> Text { "{row}:{column}:{value}" }
@@ -54,4 +67,103 @@ test "a map stops at its first failure" {
   }) fails TooSmall { row: 0, column: 2 }
 
   expect calls == 2
+}
+
+data Operands { rows: Extent, columns: Extent, left: Spots, right: Spots }
+
+test "a sum equals assembling the left's triples and then the right's" (
+  call: Call,
+  given: Operands,
+) {
+  (left, _) = sample(given.rows, given.columns, given.left, "a")
+  (right, _) = sample(given.rows, given.columns, each(given.left, given.right), "b")
+  triples = left.triples() + right.triples()
+  expect_same(call.add(left, right, plus), Dense.assemble(left.shape(), triples))
+  expect call.add(left, right, plus) == Matrix.assemble(left.shape(), triples, plus)
+}
+
+test "a sum has an entry wherever either matrix does, even if the values cancel" {
+  total = each(Call.all).add(matrix_a(), matrix_b(), sum)
+  expect total.offsets() == [0, 3, 5] and total.columns() == [0, 1, 2, 1, 2]
+  expect total.values() == [1, 10, 0, 8, 7]
+}
+
+test "adding the negatives subtracts" {
+  call = each(Call.all)
+  negatives = call.map(matrix_b(), (_, _, value) => -value)
+  expect call.add(matrix_a(), negatives, sum).values() == [1, -10, 4, -2, -7]
+}
+
+// A 1 by 3 matrix with two texts side by side.
+fn two_texts(column: Int, first: Str, second: Str) -> Matrix<Text> {
+  triples = [
+    Triple<Text> { row: 0, column, value: first },
+    Triple<Text> { row: 0, column: column + 1, value: second },
+  ]
+  Matrix.assemble(Shape { rows: 1, columns: 3 }, triples, plus)
+}
+
+test "a sum adds left to right, and only where both have an entry" {
+  (left, right) = (two_texts(0, "a", "b"), two_texts(1, "c", "d"))
+  call = each(Call.all)
+  expect call.add(left, right, plus).values() == ["a", "(b+c)", "d"]
+  expect call.add(right, left, plus).values() == ["a", "(c+b)", "d"]
+
+  var calls = 0
+  _ = left.add(right, (a, b) => {
+    calls += 1
+    plus(a, b)
+  })
+
+  expect calls == 1
+}
+
+data Called {}
+
+fn refuse(_a: Int, _b: Int) -> Int fails Called { fail Called {} }
+
+fn empty(rows: Size, columns: Size) -> Matrix<Int> {
+  Matrix.assemble(Shape { rows, columns }, [], sum)
+}
+
+test "a sum of different shapes is refused before any arithmetic" {
+  call = each(Call.all)
+  expect call.add(matrix_a(), matrix_a().transposed(), refuse) fails ShapeMismatch {
+    left: two_by_three,
+    right: Shape { rows: 3, columns: 2 },
+  }
+
+  expect call.add(empty(0, 3), empty(0, 4), refuse) fails ShapeMismatch {
+    left: Shape { rows: 0, columns: 3 },
+    right: Shape { rows: 0, columns: 4 },
+  }
+
+  expect call.add(empty(0, 3), empty(0, 3), refuse) == empty(0, 3)
+}
+
+expect "{ShapeMismatch { left: two_by_three, right: Shape { rows: 3, columns: 2 } }}"
+  == "can't combine a 2 by 3 matrix with a 3 by 2 one, entry by entry"
+
+test "K + 2M leaves K, M and their plan as they were" {
+  call = each(Call.all)
+  for_k = [at(1, 1, 1), at(0, 0, 2), at(1, 1, 3)]
+  plan = Plan.new(Shape { rows: 2, columns: 2 }, for_k)
+  k = plan.refill(for_k, sum)
+  m = plan.refill([at(1, 1, 10), at(0, 0, 20), at(1, 1, 30)], sum)
+  total = call.add(k, call.map(m, (_, _, value) => 2 * value), sum)
+  expect total.triples() == [at(0, 0, 42), at(1, 1, 84)]
+  expect k.triples() == [at(0, 0, 2), at(1, 1, 4)] and m.triples() == [at(0, 0, 20), at(1, 1, 40)]
+  expect plan.refill(for_k, sum) == k
+}
+
+const last_column = (1 << 56) - 1
+
+fn widest(column: Int, value: Int, last_value: Int) -> Matrix<Int> {
+  triples = [at(0, column, value), at(0, last_column, last_value)]
+  Matrix.assemble(Shape { rows: 1, columns: 1 << 56 }, triples, sum)
+}
+
+test "a sum can be 2^56 columns wide" {
+  expect each(Call.all).add(widest(0, 1, 2), widest(5, 3, 4), sum).triples()
+    == [at(0, 0, 1), at(0, 5, 3), at(0, last_column, 6)]
 }

@@ -129,3 +129,9 @@ pub fn Table.map<T, U, E>(self, convert: fn(Int, Int, T) -> U fails E) -> Table<
 
   Table { shape: @shape, entries }
 }
+
+// The right's entries are in order, so the additions are too.
+pub fn Table.add<T: Owned + Copy, E>(self, right: Table<T>, add: fn(T, T) -> T fails E) -> Table<T>
+    fails E {
+  assemble(@shape, @entries + right.entries, add)
+}

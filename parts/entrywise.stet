@@ -1,0 +1,94 @@
+// Combines two matrices position by position. If they have the same positions, as two that one plan
+// filled do, their slots line up already, and the result shares the left one's pattern.
+
+part of csr
+
+// Two matrices can only be combined entry by entry if they have the same shape.
+pub data ShapeMismatch { left: Shape, right: Shape }
+
+ShapeMismatch is Shown {
+  fn text(self) -> Text {
+    "can't combine a {@left} matrix with a {@right} one, entry by entry"
+  }
+}
+
+fn check_same_shape(left: Shape, right: Shape) fails ShapeMismatch {
+  if left != right { fail ShapeMismatch { left, right } }
+}
+
+// The result has an entry wherever either matrix has one. Where both do, it's add(left value, right
+// value), which is called by row and then by column. Any other value is kept as it is, so to
+// subtract, negate `right` with `map` and add that.
+pub fn Matrix.add<T: Owned + Copy, E>(
+  self,
+  right: Matrix<T>,
+  add: fn(T, T) -> T fails E,
+) -> Matrix<T> fails ShapeMismatch | E {
+  claim if E is nothing { succeeds == (@shape() == right.shape()) }
+  claim if E is nothing and succeeds { is_sum(result, self, right, add) }
+
+  check_same_shape(@shape(), right.shape())
+  (lefts, rights) = (@values(), right.values())
+  if @pattern == right.pattern {
+    slot_values = List.filled_by(lefts.size, slot => add(lefts[slot], rights[slot]))
+    return Matrix { pattern: @pattern, slot_values }
+  }
+
+  Pairing { pattern, pairs } = Pairing.new(@pattern, right.pattern, :all)
+  slot_values = List.filled_by(pairs.size, slot => pairs[slot].sum(lefts, rights, add))
+  Matrix { pattern, slot_values }
+}
+
+// As `add`, on all cores.
+pub fn Matrix.add_in_parallel<T: Owned + Copy, E>(
+  self,
+  right: Matrix<T>,
+  add: pure fn(T, T) -> T fails E,
+) -> Matrix<T> fails ShapeMismatch | E {
+  claim if E is nothing { succeeds == (@shape() == right.shape()) }
+  claim if E is nothing and succeeds { is_sum(result, self, right, add) }
+  tested claim same as Matrix.add
+
+  check_same_shape(@shape(), right.shape())
+  (lefts, rights) = (@values(), right.values())
+  if @pattern == right.pattern {
+    slot_values = spread.filled_by(lefts.size, lefts.size, slot => add(lefts[slot], rights[slot]))
+    return Matrix { pattern: @pattern, slot_values }
+  }
+
+  Pairing { pattern, pairs } = Pairing.new(@pattern, right.pattern, :all)
+  slot_values =
+    spread.filled_by(pairs.size, pairs.size, slot => pairs[slot].sum(lefts, rights, add))
+  Matrix { pattern, slot_values }
+}
+
+inline fn Pair.sum<T: Owned + Copy, E>(
+  self,
+  lefts: [T],
+  rights: [T],
+  add: fn(T, T) -> T fails E,
+) -> T fails E {
+  if @right == no_slot { return lefts[@left] }
+  if @left == no_slot { return rights[@right] }
+  add(lefts[@left], rights[@right])
+}
+
+pub spec fn is_sum<T: Owned>(
+  sum: Matrix<T>,
+  left: Matrix<T>,
+  right: Matrix<T>,
+  add: fn(T, T) -> T,
+) -> Bool {
+  sum.shape() == left.shape() and every row: Int, column: Int {
+    identical(
+      sum.entry(row, column),
+      sum_of(left.entry(row, column), right.entry(row, column), add),
+    )
+  }
+}
+
+pub spec fn sum_of<T>(left: T?, right: T?, add: fn(T, T) -> T) -> T? {
+  a = left else return right
+  b = right else return left
+  add(a, b)
+}
