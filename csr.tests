@@ -116,3 +116,9 @@ test "the claims on a sum hold" (rows: Extent, columns: Extent, a: Spots, b: Spo
   expect left.add(right, plus) == left.add_in_parallel(right, plus)
   _ = left.add_in_parallel(right.transposed(), plus) catch _ {}
 }
+
+test "the claims on an entrywise product hold" (rows: Extent, columns: Extent, a: Spots, b: Spots) {
+  (left, right) = (sample(rows, columns, a), sample(rows, columns, each(a, b)))
+  expect left.multiply_entrywise(right, times) == left.multiply_entrywise_in_parallel(right, times)
+  _ = left.multiply_entrywise_in_parallel(right.transposed(), times) catch _ {}
+}

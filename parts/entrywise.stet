@@ -73,6 +73,56 @@ inline fn Pair.sum<T: Owned + Copy, E>(
   add(lefts[@left], rights[@right])
 }
 
+// The result has an entry exactly where both matrices have one. It's times(left value, right
+// value), which is called by row and then by column.
+pub fn Matrix.multiply_entrywise<T: Owned, U: Owned, V: Owned, E>(
+  self,
+  right: Matrix<U>,
+  times: fn(T, U) -> V fails E,
+) -> Matrix<V> fails ShapeMismatch | E {
+  claim if E is nothing { succeeds == (@shape() == right.shape()) }
+  claim if E is nothing and succeeds { is_entrywise_product(result, self, right, times) }
+
+  check_same_shape(@shape(), right.shape())
+  (lefts, rights) = (@values(), right.values())
+  if @pattern == right.pattern {
+    slot_values = List.filled_by(lefts.size, slot => times(lefts[slot], rights[slot]))
+    return Matrix { pattern: @pattern, slot_values }
+  }
+
+  Pairing { pattern, pairs } = Pairing.new(@pattern, right.pattern, :shared)
+  slot_values = List.filled_by(pairs.size, slot => {
+    times(lefts[pairs[slot].left], rights[pairs[slot].right])
+  })
+
+  Matrix { pattern, slot_values }
+}
+
+// As `multiply_entrywise`, on all cores.
+pub fn Matrix.multiply_entrywise_in_parallel<T: Owned, U: Owned, V: Owned, E>(
+  self,
+  right: Matrix<U>,
+  times: pure fn(T, U) -> V fails E,
+) -> Matrix<V> fails ShapeMismatch | E {
+  claim if E is nothing { succeeds == (@shape() == right.shape()) }
+  claim if E is nothing and succeeds { is_entrywise_product(result, self, right, times) }
+  tested claim same as Matrix.multiply_entrywise
+
+  check_same_shape(@shape(), right.shape())
+  (lefts, rights) = (@values(), right.values())
+  if @pattern == right.pattern {
+    slot_values = spread.filled_by(lefts.size, lefts.size, slot => times(lefts[slot], rights[slot]))
+    return Matrix { pattern: @pattern, slot_values }
+  }
+
+  Pairing { pattern, pairs } = Pairing.new(@pattern, right.pattern, :shared)
+  slot_values = spread.filled_by(pairs.size, pairs.size, slot => {
+    times(lefts[pairs[slot].left], rights[pairs[slot].right])
+  })
+
+  Matrix { pattern, slot_values }
+}
+
 pub spec fn is_sum<T: Owned>(
   sum: Matrix<T>,
   left: Matrix<T>,
@@ -91,4 +141,19 @@ pub spec fn sum_of<T>(left: T?, right: T?, add: fn(T, T) -> T) -> T? {
   a = left else return right
   b = right else return left
   add(a, b)
+}
+
+pub spec fn is_entrywise_product<T: Owned, U: Owned, V: Owned>(
+  product: Matrix<V>,
+  left: Matrix<T>,
+  right: Matrix<U>,
+  times: fn(T, U) -> V,
+) -> Bool {
+  product.shape() == left.shape() and every row: Int, column: Int {
+    if left.entry(row, column) is some(a) and right.entry(row, column) is some(b) {
+      identical(product.entry(row, column), some(times(a, b)))
+    } else {
+      product.entry(row, column) is none
+    }
+  }
 }

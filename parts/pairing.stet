@@ -7,11 +7,12 @@ part of csr
 data Pair { left: Int, right: Int }
 
 // Which of the positions that either matrix has are kept.
-type Keep = all
+type Keep = all | shared
 
-inline fn Keep.has(self, _pair: Pair) -> Bool {
+inline fn Keep.has(self, pair: Pair) -> Bool {
   match self {
     :all => true
+    :shared => pair.left != no_slot and pair.right != no_slot
   }
 }
 

@@ -36,6 +36,8 @@ fn use_arithmetic<E>(
   _ = left.map_in_parallel((row, _, value) => combine(row, value)) catch _ {}
   _ = left.add(right, combine) catch _ {}
   _ = left.add_in_parallel(right, combine) catch _ {}
+  _ = left.multiply_entrywise(right, combine) catch _ {}
+  _ = left.multiply_entrywise_in_parallel(right, combine) catch _ {}
 }
 
 pub fn use_both_kinds(

@@ -65,7 +65,10 @@ pub fn Sample.compare_everything(self, edit rng: random.Rng) {
   compare_stacks(matrix)
   compare_extraction(matrix, edit rng)
   compare_map(matrix)
-  for other in @partners(matrix, edit rng) { compare_sum(matrix, other) }
+  for other in @partners(matrix, edit rng) {
+    compare_sum(matrix, other)
+    compare_entrywise_product(matrix, other)
+  }
 
   // The transpose of a wide matrix wouldn't fit in memory, and nor would a vector for it.
   if @shape.columns < 1 << 30 {
@@ -373,5 +376,29 @@ fn compare_sum(left: Matrix<u64>, right: Matrix<u64>) {
 
   check_failures("a sum", calls, (edit fuse) => {
     _ = left.add(right, (x, y) => fuse.burn(plus(x, y)))
+  })
+}
+
+fn compare_entrywise_product(left: Matrix<u64>, right: Matrix<u64>) {
+  (a, b) = (Table.of(left), Table.of(right))
+  var calls: u64 = 0
+  expected = a.multiply_entrywise(b, (x, y) => counted(edit calls, times(x, y)))
+  calls = 0
+  product = left.multiply_entrywise(right, (x, y) => counted(edit calls, times(x, y)))
+  check_same("multiply_entrywise", product, expected)
+  check_same(
+    "multiply_entrywise_in_parallel",
+    right.multiply_entrywise_in_parallel(left, times),
+    b.multiply_entrywise(a, times),
+  )
+
+  check(
+    "a parallel entrywise product's failure",
+    refusal(() => left.multiply_entrywise_in_parallel(right, picky_times))
+      == refusal(() => a.multiply_entrywise(b, picky_times)),
+  )
+
+  check_failures("an entrywise product", u64(expected.entries.size), (edit fuse) => {
+    _ = left.multiply_entrywise(right, (x, y) => fuse.burn(times(x, y)))
   })
 }

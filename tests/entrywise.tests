@@ -1,7 +1,7 @@
 // The examples hold for the ordinary calls and for their twins.
 
 import csr { Matrix, Plan, Shape, ShapeMismatch, Triple }
-import ./model { Dense, Extent, Spots, at, expect_same, plus, sample, sum }
+import ./model { Dense, Extent, Spots, at, expect_same, plus, sample, sum, times }
 
 const two_by_three = Shape { rows: 2, columns: 3 }
 
@@ -30,6 +30,16 @@ fn Call.add<T: Owned + Copy, E>(
   add: pure fn(T, T) -> T fails E,
 ) -> Matrix<T> fails ShapeMismatch | E {
   if self is :twin { left.add_in_parallel(right, add) } else { left.add(right, add) }
+}
+
+fn Call.multiply<T: Owned, U: Owned, V: Owned, E>(
+  self,
+  left: Matrix<T>,
+  right: Matrix<U>,
+  multiply: pure fn(T, U) -> V fails E,
+) -> Matrix<V> fails ShapeMismatch | E {
+  if self is :twin { return left.multiply_entrywise_in_parallel(right, multiply) }
+  left.multiply_entrywise(right, multiply)
 }
 
 fn labeled<T: Shown>(row: Int, column: Int, value: T) -> Text { "{row}:{column}:{value}" }
@@ -166,4 +176,43 @@ fn widest(column: Int, value: Int, last_value: Int) -> Matrix<Int> {
 test "a sum can be 2^56 columns wide" {
   expect each(Call.all).add(widest(0, 1, 2), widest(5, 3, 4), sum).triples()
     == [at(0, 0, 1), at(0, 5, 3), at(0, last_column, 6)]
+}
+
+test "an entrywise product agrees with a dense table" (call: Call, given: Operands) {
+  (left, a) = sample(given.rows, given.columns, given.left, "a")
+  (right, b) = sample(given.rows, given.columns, each(given.left, given.right), "b")
+  expect_same(
+    call.multiply(left, right, times),
+    Dense.of(a.shape, (row, column) => times(try a.cells[row][column], try b.cells[row][column])),
+  )
+}
+
+test "an entrywise product has an entry only where both matrices do" {
+  call = each(Call.all)
+  product = call.multiply(matrix_a(), matrix_b(), (a, b) => a * b)
+  expect product.offsets() == [0, 1, 2] and product.columns() == [2, 1]
+  expect product.values() == [-4, 15]
+
+  texts = call.multiply(two_texts(0, "a", "b"), two_texts(1, "c", "d"), (a, b) => "({a}*{b})")
+  expect texts.triples() == [Triple<Text> { row: 0, column: 1, value: "(b*c)" }]
+  expect call.multiply(widest(0, 1, 2), widest(5, 3, 4), (a, b) => a * b).triples()
+    == [at(0, last_column, 8)]
+}
+
+test "a mask's false is an entry like any other, and all three types may differ" {
+  call = each(Call.all)
+  flags = [Triple { row: 0, column: 2, value: false }, Triple { row: 1, column: 0, value: true }]
+  mask = Matrix.assemble(two_by_three, flags, (a, b) => a or b)
+  expect call.multiply(matrix_a(), mask, (value, _) => value).triples() == [at(0, 2, 2)]
+  expect call.multiply(matrix_a(), mask, (value, flag) => "{value} {flag}").values() == ["2 false"]
+}
+
+test "an entrywise product of different shapes is refused before any arithmetic" {
+  call = each(Call.all)
+  expect call.multiply(matrix_a(), matrix_a().transposed(), refuse) fails ShapeMismatch {
+    left: two_by_three,
+    right: Shape { rows: 3, columns: 2 },
+  }
+
+  expect call.multiply(empty(0, 3), empty(0, 4), refuse) fails ShapeMismatch { .. }
 }

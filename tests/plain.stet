@@ -135,3 +135,18 @@ pub fn Table.add<T: Owned + Copy, E>(self, right: Table<T>, add: fn(T, T) -> T f
     fails E {
   assemble(@shape, @entries + right.entries, add)
 }
+
+pub fn Table.multiply_entrywise<T: Owned + Copy, E>(
+  self,
+  right: Table<T>,
+  times: fn(T, T) -> T fails E,
+) -> Table<T> fails E {
+  rights = Map.of(right.entries, entry => ((entry.row, entry.column), entry.value))
+  var entries = List<Triple<T>>()
+  for entry in @entries {
+    value = rights.get((entry.row, entry.column)) else continue
+    entries.push(Triple { ..entry, value: times(entry.value, value) })
+  }
+
+  Table { shape: @shape, entries }
+}
