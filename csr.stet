@@ -34,6 +34,7 @@ part parts/vector_products
 part parts/mapping
 part parts/pairing
 part parts/entrywise
+part parts/filtering
 part parts/parallel_assembly
 part parts/parallel_moves
 part parts/parallel_products

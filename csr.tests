@@ -122,3 +122,9 @@ test "the claims on an entrywise product hold" (rows: Extent, columns: Extent, a
   expect left.multiply_entrywise(right, times) == left.multiply_entrywise_in_parallel(right, times)
   _ = left.multiply_entrywise_in_parallel(right.transposed(), times) catch _ {}
 }
+
+test "the claims on a filter hold" (rows: Extent, columns: Extent, spots: Spots) {
+  matrix = sample(rows, columns, spots)
+  expect matrix.filter((row, column, value) => plus(plus(row, column), value) % 2 == 0)
+    == matrix.filter_in_parallel((row, column, value) => plus(plus(row, column), value) % 2 == 0)
+}

@@ -7,12 +7,17 @@ part of csr
 data Pair { left: Int, right: Int }
 
 // Which of the positions that either matrix has are kept.
-type Keep = all | shared
+type Keep =
+  | all
+  | shared
+  // Those whose slot in the left matrix is true in the list.
+  | flagged(List<Bool>)
 
 inline fn Keep.has(self, pair: Pair) -> Bool {
   match self {
     :all => true
     :shared => pair.left != no_slot and pair.right != no_slot
+    :flagged(flags) => flags.get(pair.left) == true
   }
 }
 

@@ -38,6 +38,8 @@ fn use_arithmetic<E>(
   _ = left.add_in_parallel(right, combine) catch _ {}
   _ = left.multiply_entrywise(right, combine) catch _ {}
   _ = left.multiply_entrywise_in_parallel(right, combine) catch _ {}
+  _ = left.filter((row, _, value) => combine(row, value) > 0) catch _ {}
+  _ = left.filter_in_parallel((row, _, value) => combine(row, value) > 0) catch _ {}
 }
 
 pub fn use_both_kinds(

@@ -65,6 +65,7 @@ pub fn Sample.compare_everything(self, edit rng: random.Rng) {
   compare_stacks(matrix)
   compare_extraction(matrix, edit rng)
   compare_map(matrix)
+  for odds in [2, 200] { compare_filter(matrix, u64(odds)) }
   for other in @partners(matrix, edit rng) {
     compare_sum(matrix, other)
     compare_entrywise_product(matrix, other)
@@ -401,4 +402,35 @@ fn compare_entrywise_product(left: Matrix<u64>, right: Matrix<u64>) {
   check_failures("an entrywise product", u64(expected.entries.size), (edit fuse) => {
     _ = left.multiply_entrywise(right, (x, y) => fuse.burn(times(x, y)))
   })
+}
+
+// About one entry in `odds` is dropped.
+fn compare_filter(matrix: Matrix<u64>, odds: u64) {
+  table = Table.of(matrix)
+  var calls: u64 = 0
+  expected = table.filter((_, _, value) => counted(edit calls, value) % odds != 0)
+  calls = 0
+  check_same(
+    "filter",
+    matrix.filter((_, _, value) => counted(edit calls, value) % odds != 0),
+    expected,
+  )
+  check_same(
+    "filter_in_parallel",
+    matrix.filter_in_parallel((row, column, value) => mixed(row, column, value) % odds != 0),
+    table.filter((row, column, value) => mixed(row, column, value) % odds != 0),
+  )
+
+  check(
+    "a parallel filter's failure",
+    refusal(() => matrix.filter_in_parallel(is_picked)) == refusal(() => table.filter(is_picked)),
+  )
+
+  check_failures("a filter", u64(matrix.entry_count()), (edit fuse) => {
+    _ = matrix.filter((_, _, value) => fuse.burn(value) % odds != 0)
+  })
+}
+
+fn is_picked(row: Int, column: Int, value: u64) -> Bool fails Unlucky {
+  picky_mixed(row, column, value) % 2 == 0
 }

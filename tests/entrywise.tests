@@ -42,6 +42,14 @@ fn Call.multiply<T: Owned, U: Owned, V: Owned, E>(
   left.multiply_entrywise(right, multiply)
 }
 
+fn Call.filter<T: Owned + Copy, E>(
+  self,
+  matrix: Matrix<T>,
+  passes: pure fn(Int, Int, T) -> Bool fails E,
+) -> Matrix<T> fails E {
+  if self is :twin { matrix.filter_in_parallel(passes) } else { matrix.filter(passes) }
+}
+
 fn labeled<T: Shown>(row: Int, column: Int, value: T) -> Text { "{row}:{column}:{value}" }
 
 test "a map agrees with a dense table" (call: Call, rows: Extent, columns: Extent, spots: Spots) {
@@ -215,4 +223,66 @@ test "an entrywise product of different shapes is refused before any arithmetic"
   }
 
   expect call.multiply(empty(0, 3), empty(0, 4), refuse) fails ShapeMismatch { .. }
+}
+
+// Each position of a 5 by 5 matrix has a bit of its own.
+fn is_chosen(bits: u32, row: Int, column: Int) -> Bool {
+  (Int(bits) >> (5 * row + column)) % 2 == 1
+}
+
+test "a filter agrees with a dense table" (call: Call, given: Operands, bits: u32) {
+  (matrix, dense) = sample(given.rows, given.columns, given.left, "a")
+  expect_same(
+    call.filter(matrix, (row, column, _) => is_chosen(bits, row, column)),
+    Dense.of(dense.shape, (row, column) => {
+      if is_chosen(bits, row, column) { dense.cells[row][column] } else { none }
+    }),
+  )
+}
+
+test "a filter drops the zeros of a sum, or everything" {
+  call = each(Call.all)
+  total = call.add(matrix_a(), matrix_b(), sum)
+  kept = call.filter(total, (_, _, value) => value != 0)
+  expect kept.offsets() == [0, 2, 4] and kept.columns() == [0, 1, 1, 2]
+  expect kept.values() == [1, 10, 8, 7]
+
+  emptied = call.filter(total, (_, _, _) => false)
+  expect emptied.shape() == two_by_three and emptied.offsets() == [0, 0, 0]
+}
+
+test "a filter stops at its first failure" {
+  expect each(Call.all).filter(matrix_b(), at_least_six) fails TooSmall { row: 0, column: 2 }
+
+  var calls = 0
+  expect matrix_b().filter((row, column, value) => {
+    calls += 1
+    at_least_six(row, column, value)
+  }) fails TooSmall { row: 0, column: 2 }
+
+  expect calls == 2
+}
+
+// A 5 by 5 matrix with -1 on either side of its diagonal.
+fn tridiagonal(diagonal: Int) -> Matrix<Int> {
+  var triples = List.filled_by(5, row => at(row, row, diagonal))
+  for row in 1..5 { triples.extend([at(row, row - 1, -1), at(row - 1, row, -1)]) }
+  Matrix.assemble(Shape { rows: 5, columns: 5 }, triples, sum)
+}
+
+// Row 2 was a shift of row 1, and row 3 of row 2. A product mustn't still take them for that.
+test "a band with one entry filtered out gives the right product" {
+  kept = each(Call.all).filter(tridiagonal(2), (row, column, _) => (row, column) != (2, 1))
+  expect kept.entry_count() == 12
+
+  (vector, expected) = ([1, 2, 4, 8, 16], [0, -1, 0, -4, 24])
+  expect kept.multiply_vector(vector, 0, sum, (a, b) => a * b) == expected
+  expect kept.multiply_vector_in_parallel(vector, 0, sum, (a, b) => a * b) == expected
+}
+
+test "a lower triangle and its transpose add up to the whole, with its diagonal doubled" {
+  call = each(Call.all)
+  lower = call.filter(tridiagonal(2), (row, column, _) => column <= row)
+  expect lower.offsets() == [0, 1, 3, 5, 7, 9]
+  expect call.add(lower, lower.transposed(), sum) == tridiagonal(4)
 }

@@ -150,3 +150,8 @@ pub fn Table.multiply_entrywise<T: Owned + Copy, E>(
 
   Table { shape: @shape, entries }
 }
+
+pub fn Table.filter<T: Copy, E>(self, passes: fn(Int, Int, T) -> Bool fails E) -> Table<T> fails E {
+  entries = @entries.filter(entry => passes(entry.row, entry.column, entry.value))
+  Table { shape: @shape, entries }
+}
