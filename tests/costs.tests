@@ -193,3 +193,51 @@ test "a call that reads one row costs in proportion to that row" (kind: Kind, se
 
   expect cost <= 2000 + 2500 * matrix.select_rows([row]).entry_count()
 }
+
+type Entrywise = add | multiply | map | filter
+
+// Each keeps the values of `left`, so that only the package makes any further copies.
+fn entrywise_cost<T: Owned + Copy>(
+  how: Entrywise,
+  left: Matrix<T>,
+  right: Matrix<T>,
+  is_twin: Bool,
+) -> Int {
+  sim.bytes_allocated(() => {
+    _ = match (how, is_twin) {
+      (:add, false) => left.add(right, (a, _) => a)
+      (:add, true) => left.add_in_parallel(right, (a, _) => a)
+      (:multiply, false) => left.multiply_entrywise(right, (a, _) => a)
+      (:multiply, true) => left.multiply_entrywise_in_parallel(right, (a, _) => a)
+      (:map, false) => left.map((_, _, value) => value)
+      (:map, true) => left.map_in_parallel((_, _, value) => value)
+      (:filter, false) => left.filter((row, _, _) => row % 3 != 1)
+      (:filter, true) => left.filter_in_parallel((row, _, _) => row % 3 != 1)
+    }
+  })
+}
+
+test "entrywise calls copy a large value only once" (kind: Kind, how: Entrywise, seed: u8) {
+  set_time_limit(120s)
+  var rng = random.new(seed)
+  sample = Sample.new(kind, 100, edit rng)
+  other = Sample { ..sample, triples: sample.triples[..each(50, 100)].list() }
+  is_twin = each(false, true)
+  chosen = each(0, rng.below(30))
+  right = by_slot(other, _ => text_of(false))
+  small = by_slot(sample, _ => text_of(false))
+  large = by_slot(sample, slot => text_of(slot == chosen))
+  expect copies(
+    is_large => entrywise_cost(how, if is_large { large } else { small }, right, is_twin)
+  ) <= 1
+}
+
+// The values take 8 bytes an entry. The columns would take 8 more, and so would the offsets here.
+test "a map, or a sum or entrywise product from one plan, doesn't copy the positions" {
+  triples = List.filled_by(each(2000, 40_000), row => Triple { row, column: row % 7, value: 1 })
+  plan = Plan.new(Shape { rows: triples.size, columns: 1 << 56 }, triples)
+  (k, m) = (plan.refill(triples, sum), plan.refill(triples, sum))
+  how = each(Entrywise.add, :multiply, :map)
+  expect entrywise_cost(how, k, m.map((_, _, value) => 2 * value), each(false, true))
+    < 9 * triples.size
+}

@@ -22,4 +22,9 @@ fn main() {
   product = wide.multiply(tall, slow_sum, slow_sum).submatrix(0, 0, shape)
   sums = product.multiply_vector([Tally { count: 10 }], Tally { count: 100 }, slow_sum, slow_sum)
   if sums[0].count != 118 { panic("the sum is {sums[0].count}, and not 118") }
+
+  doubled = wide.map((_, _, tally) => slow_sum(tally, tally))
+  first = wide.filter((_, column, tally) => slow_sum(tally, tally).count > 4 * column)
+  count = doubled.add(first, slow_sum).multiply_entrywise(first, slow_sum).values()[0].count
+  if count != 8 { panic("the entrywise answer is {count}, and not 8") }
 }

@@ -113,6 +113,21 @@ fn compare_products(matrix: Matrix<F64>, vector: [F64]) {
   }
 }
 
+fn compare_entrywise(left: Matrix<F64>, right: Matrix<F64>) {
+  (a, b) = (Table.of(left), Table.of(right))
+  check("a sum", a.add(b, plus), [left.add(right, plus), left.add_in_parallel(right, plus)])
+  check("an entrywise product", a.multiply_entrywise(b, times), [
+    left.multiply_entrywise(right, times),
+    left.multiply_entrywise_in_parallel(right, times),
+  ])
+
+  check("a map", b.map(scaled), [right.map(scaled), right.map_in_parallel(scaled)])
+  check("a filter", b.filter(is_kept), [right.filter(is_kept), right.filter_in_parallel(is_kept)])
+}
+
+fn scaled(row: Int, column: Int, value: F64) -> F64 { value * F64(row - column) }
+fn is_kept(_row: Int, column: Int, value: F64) -> Bool { column % 3 == 0 or value > 0.0 }
+
 fn Values.triples_for(self, sample: Sample, edit rng: random.Rng) -> List<Triple<F64>> {
   sample.triples.map(at => Triple { row: at.row, column: at.column, value: @draw(edit rng) })
 }
@@ -129,6 +144,9 @@ fn main() {
 
         matrix = Matrix.assemble(sample.shape, triples, plus)
         compare_moves(matrix)
+        compare_entrywise(matrix, matrix.map((_, _, _) => values.draw(edit rng)))
+        even_rows = List.filled_by(sample.shape.rows, row => row / 2 * 2)
+        compare_entrywise(matrix, matrix.select_rows(even_rows))
         compare_products(matrix, List.filled_by(sample.shape.columns, _ => values.draw(edit rng)))
       }
     }

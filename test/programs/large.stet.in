@@ -46,6 +46,24 @@ fn scattered_triples(edit rng: random.Rng, count: Int, rows: Int) -> List<Triple
   })
 }
 
+fn try_entrywise(k: Matrix<Int>, m: Matrix<Int>, vector: [Int]) {
+  (from_k, from_m) = (apply(k, vector), apply(m, vector))
+  scaled = timed("map", () => m.map((row, _, value) => row * value))
+  check("map_in_parallel", m.map_in_parallel((row, _, value) => row * value) == scaled)
+
+  total = timed("add", () => k.add(scaled, plus))
+  check("add", apply(total, vector) == List.filled_by(side, row => from_k[row] + row * from_m[row]))
+  check("add_in_parallel", k.add_in_parallel(scaled, plus) == total)
+
+  masked = timed("multiply_entrywise", () => k.multiply_entrywise(m, (value, _) => value))
+  check("its twin", k.multiply_entrywise_in_parallel(m, (value, _) => value) == masked)
+  check("a mask", masked == k.filter((row, column, _) => m.get(row, column) is not none))
+
+  large = timed("filter", () => k.filter((_, _, value) => value >= 50))
+  small = k.filter_in_parallel((_, _, value) => value < 50)
+  check("filter", large.values().all(value => value >= 50) and large.add(small, plus) == k)
+}
+
 // Answers are checked by their products with a random vector, which a misplaced value would change.
 fn try_everything(name: Str, triples: [Triple<Int>], vector: [Int]) {
   Console.print("{name}: {triples.size.with_commas()} triples")
@@ -64,6 +82,9 @@ fn try_everything(name: Str, triples: [Triple<Int>], vector: [Int]) {
 
   transposed = timed("transposed", () => matrix.transposed())
   check("transposed", apply(transposed, vector) == expected_transposed)
+
+  try_entrywise(matrix, plan.refill(triples, plus), vector)
+  try_entrywise(matrix, transposed, vector)
 
   blocks = [matrix, transposed]
   tall = timed("stack_vertically", () => Matrix.stack_vertically(blocks))
