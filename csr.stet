@@ -48,6 +48,7 @@ part proofs/rows
 part proofs/vector_products
 part proofs/product_pattern
 part proofs/products
+part proofs/pairing
 part proofs/uniqueness
 
 pub data Shape { rows: Size, columns: Size }

@@ -177,3 +177,34 @@ pub fn vector_products_agree(
   answer_of(() => matrix.multiply_vector(vector, zero, add, times))
     == answer_of(() => matrix.multiply_vector_in_parallel(vector, zero, add, times))
 }
+
+pub fn sums_agree(left: Matrix<Int>, right: Matrix<Int>, add: pure fn(Int, Int) -> Int) -> Bool {
+  claim result
+
+  agree(answer_of(() => left.add(right, add)), answer_of(() => left.add_in_parallel(right, add)))
+}
+
+pub fn entrywise_products_agree(
+  left: Matrix<Int>,
+  right: Matrix<Int>,
+  times: pure fn(Int, Int) -> Int,
+) -> Bool {
+  claim result
+
+  agree(
+    answer_of(() => left.multiply_entrywise(right, times)),
+    answer_of(() => left.multiply_entrywise_in_parallel(right, times)),
+  )
+}
+
+pub fn maps_agree(matrix: Matrix<Int>, convert: pure fn(Int, Int, Int) -> Int) -> Bool {
+  claim result
+
+  agree(matrix.map(convert), matrix.map_in_parallel(convert))
+}
+
+pub fn filters_agree(matrix: Matrix<Int>, passes: pure fn(Int, Int, Int) -> Bool) -> Bool {
+  claim result
+
+  agree(matrix.filter(passes), matrix.filter_in_parallel(passes))
+}

@@ -68,6 +68,10 @@ inline fn Pair.sum<T: Owned + Copy, E>(
   rights: [T],
   add: fn(T, T) -> T fails E,
 ) -> T fails E {
+  proved require no_slot <= @left < lefts.size,
+    no_slot <= @right < rights.size,
+    max(@left, @right) >= 0
+
   if @right == no_slot { return lefts[@left] }
   if @left == no_slot { return rights[@right] }
   add(lefts[@left], rights[@right])

@@ -13,7 +13,13 @@ pub fn Matrix.map<T: Owned, U: Owned, E>(self, convert: fn(Int, Int, T) -> U fai
   slot_values.reserve_exact(@entry_count())
   (columns, values) = (@columns(), @values())
   for row in 0..@shape().rows {
+    invariant slot_values.size == @pattern.offsets[row]
+    invariant if E is nothing { are_mapped(slot_values, self, convert) }
+
     for slot in @pattern.offsets[row]..@pattern.offsets[row + 1] {
+      invariant slot_values.size == slot
+      invariant if E is nothing { are_mapped(slot_values, self, convert) }
+
       slot_values.push(convert(row, columns[slot], values[slot]))
     }
   }
@@ -45,9 +51,14 @@ const slots_per_mark = 32
 
 // Returns the row of each marked slot, and then the number of rows.
 fn Pattern.row_marks(self) -> List<Size> {
+  claim are_marks(result, @offsets)
+
   var marks = List<Size>()
   marks.reserve_exact(@columns.size.ceil_div(slots_per_mark) + 1)
   for row in 0..@shape.rows {
+    invariant marks.size == @offsets[row].ceil_div(slots_per_mark)
+    invariant every at, mark in marks { @row_has_slot(mark, at * slots_per_mark) }
+
     marks.grow_to(@offsets[row + 1].ceil_div(slots_per_mark), row)
   }
 
@@ -57,8 +68,34 @@ fn Pattern.row_marks(self) -> List<Size> {
 
 // Searches only the rows between the marks on either side of the slot.
 inline fn find_row(offsets: [Size], marks: [Size], slot: Int) -> Int {
+  proved require are_marks(marks, offsets), 0 <= slot < offsets[offsets.size - 1]
+  claim result == row_of(offsets, slot)
+
   (first, last) = (marks[slot / slots_per_mark], marks[slot / slots_per_mark + 1])
   first + offsets[first + 1..last + 1].partition_point(end => end <= slot)
+}
+
+spec fn are_marks(marks: [Size], offsets: [Size]) -> Bool {
+  rows = offsets.size - 1
+  rows >= 0
+    and are_offsets(offsets, rows, offsets[rows])
+    and marks.size == offsets[rows].ceil_div(slots_per_mark) + 1
+    and marks[marks.size - 1] == rows
+    and every at in 0..marks.size - 1 {
+      marks[at] < rows and offsets[marks[at]] <= at * slots_per_mark < offsets[marks[at] + 1]
+    }
+}
+
+// They're the new values of the matrix's first slots.
+spec fn are_mapped<T: Owned, U>(
+  values: [U],
+  matrix: Matrix<T>,
+  convert: fn(Int, Int, T) -> U,
+) -> Bool {
+  values.size <= matrix.slot_values.size and every slot, value in values {
+    row = row_of(matrix.pattern.offsets, slot)
+    identical(value, convert(row, matrix.pattern.columns[slot], matrix.slot_values[slot]))
+  }
 }
 
 pub spec fn is_map<T: Owned, U: Owned>(
