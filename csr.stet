@@ -49,6 +49,7 @@ part proofs/vector_products
 part proofs/product_pattern
 part proofs/products
 part proofs/pairing
+part proofs/sums
 part proofs/uniqueness
 
 pub data Shape { rows: Size, columns: Size }

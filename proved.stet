@@ -24,6 +24,23 @@ fn have_same_positions(a: [Triple<Int>], b: [Triple<Int>]) -> Bool {
   a.size == b.size and every i in 0..a.size { a[i].row == b[i].row and a[i].column == b[i].column }
 }
 
+// Matrices of one shape can always be added, and their sum is the matrix that assembling the left's
+// triples and then the right's gives.
+pub fn adding_equals_assembling(
+  left: Matrix<Int>,
+  right: Matrix<Int>,
+  add: fn(Int, Int) -> Int,
+) -> Bool {
+  claim result
+
+  sum = left.add(right, add) catch _ { return left.shape() != right.shape() }
+  triples = left.triples() + right.triples()
+  assembled = Matrix.assemble(left.shape(), triples, add) catch _ { return false }
+  proof csr.both_triples_combine_to_the_sum(left, right, triples, add)
+  proof csr.entries_decide_a_matrix(sum, assembled)
+  sum == assembled
+}
+
 // This gives `multiply_vector` arithmetic that can't fail. Otherwise its claim about refusals would
 // only be checked for its twin's, about which it says nothing.
 pub fn only_a_vector_that_fits_is_multiplied(
