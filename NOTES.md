@@ -25,5 +25,3 @@ None.
 - A shape with more rows than memory can hold isn't refused. It ends the program.
 - A twin may panic in my arithmetic where the ordinary call would have been refused first.
 - A sum or an entrywise product of different shapes is refused before any arithmetic, even by a twin, and even if both are empty. The failure gives both shapes, left first.
-- A sum, an entrywise product, a map or a filter calls my function once for each position that needs it, by row and then by column, and stops at its first failure. Its twin reports that same failure.
-- Those four take time in proportion to the rows and the entries given, and don't sort. A map, or a sum or entrywise product of two matrices filled from one plan, takes no memory for positions.

@@ -1,5 +1,5 @@
 # csr
-Sparse matrices in compressed sparse row form, for Stet programs. You give it (row, column, value) triples in any order, and it sorts them into flat lists of columns and values, with an offset for where each row starts. It transposes, stacks, extracts and multiplies them. The values can be of any type that can be copied, since you supply the addition and the multiplication.
+Sparse matrices in compressed sparse row form, for Stet programs. You give it (row, column, value) triples in any order, and it sorts them into flat lists of columns and values, with an offset for where each row starts. It transposes, stacks, extracts and multiplies them, and adds, masks, maps and filters them entry by entry. The values can be of any type that can be copied, since you supply the addition and the multiplication.
 
 Add it to your project with `stet add PATH/TO/THIS/FOLDER sparse/csr`.
 
@@ -32,6 +32,44 @@ fn main() {
 
 demo/main.stet is a longer example, which refills the stiffness matrix of some springs.
 
+## Entry by entry
+Sums, entrywise products, maps and filters don't sort. Each returns a new matrix of the same shape.
+
+```stet
+import sparse/csr { Matrix, Shape, Triple }
+
+fn plus(a: F64, b: F64) -> F64 { a + b }
+fn at(row: Int, column: Int, value: F64) -> Triple<F64> { Triple { row, column, value } }
+
+fn main() {
+  shape = Shape { rows: 2, columns: 2 }
+  k = Matrix.assemble(shape, [at(0, 0, 2.0), at(0, 1, -1.0)], plus)
+  m = Matrix.assemble(shape, [at(0, 0, 2.0), at(1, 1, 6.0)], plus)
+
+  // K + cM
+  c = 0.5
+  step = k.add(m.map((_, _, value) => c * value), plus)
+  Console.print("{step.triples()}")  // [(0, 0, 3), (0, 1, -1), (1, 1, 3)]
+
+  // K - M. Negate M and add it. If subtraction were given as the addition, it wouldn't be called
+  // for (1, 1), which only M has, so that would be 6 and not -6.
+  difference = k.add(m.map((_, _, value) => -value), plus)
+  Console.print("{difference.triples()}")  // [(0, 0, 0), (0, 1, -1), (1, 1, -6)]
+
+  // Values that cancel leave an entry, until you drop it.
+  nonzero = difference.filter((_, _, value) => value != 0.0)
+  Console.print("{nonzero.triples()}")  // [(0, 1, -1), (1, 1, -6)]
+
+  // A mask keeps the positions at which it has an entry, whatever its value there.
+  masked = step.multiply_entrywise(m, (value, _) => value)
+  Console.print("{masked.triples()}")  // [(0, 0, 3), (1, 1, 3)]
+}
+```
+
+- **Your function is called once for each position that needs it,** by row and then by column. If it fails, the call stops there.
+- **Time is in proportion to the rows and entries that you give.**
+- **A map shares its positions with the matrix that it came from,** and takes memory for little but its values. So does a sum or an entrywise product of two matrices with the same positions, such as two that one plan filled.
+
 ## Calls
 Rows and columns count from 0. No call changes a matrix.
 
@@ -50,6 +88,10 @@ Rows and columns count from 0. No call changes a matrix.
 | `m.select_rows(rows)`, `m.select_columns(columns)` | Those rows or columns, in any order and with any repeats | `ExtractError` |
 | `m.multiply(right, add, times)` | The product. Terms are `times(left, right)`, added in order of the inner index | `FactorMismatch` |
 | `m.multiply_vector(vector, zero, add, times)` | A list with a sum for each row, starting from `zero` | `FactorMismatch` |
+| `m.add(right, add)` | An entry wherever either has one: `add(left, right)` where both do, and otherwise the one value, unchanged | `ShapeMismatch` |
+| `m.multiply_entrywise(right, times)` | `times(left, right)`, just where both have an entry. All three types of value may differ | `ShapeMismatch` |
+| `m.map(convert)` | `convert(row, column, value)` at each entry's position. It may be of another type | |
+| `m.filter(passes)` | The entries for which `passes(row, column, value)` is true | |
 
 - **No value counts as zero.** Values that cancel still leave an entry, and a product has a term only where both factors have an entry. So `min` and `+` find shortest paths, and `or` and `and` find what's reachable.
 - **Your arithmetic may fail,** as on an overflow, and the call passes that failure on. It needn't be commutative or associative.
@@ -60,7 +102,7 @@ Rows and columns count from 0. No call changes a matrix.
 ## Using all cores
 The calls above sort and work out the columns on all cores. But they keep your values and your arithmetic on your own thread, so the values can be tied to it, and the arithmetic can have effects.
 
-If you need neither, as with numbers, add `_in_parallel` to a call's name, as in `plan.refill_in_parallel(triples, plus)`. There's such a twin of `assemble`, `Plan.new`, `refill`, `transposed`, both stacks, `submatrix`, both selections and both products. It takes the same arguments, and gives the same answer or failure, to the last bit, on any number of cores. Its arithmetic has to be pure, and may be called more than once for a value, or before the call is refused. So if your arithmetic panics, as `+` does on an overflow, a twin may panic where the ordinary call would have been refused first.
+If you need neither, as with numbers, add `_in_parallel` to a call's name, as in `plan.refill_in_parallel(triples, plus)`. There's such a twin of `assemble`, `Plan.new`, `refill`, `transposed`, both stacks, `submatrix`, both selections, all three products, `add`, `map` and `filter`. It takes the same arguments, and gives the same answer or failure, to the last bit, on any number of cores. Its arithmetic has to be pure, and may be called more than once for a value, or before the call is refused. So if your arithmetic panics, as `+` does on an overflow, a twin may panic where the ordinary call would have been refused first, or would have stopped at an earlier failure of yours.
 
 ## Speed
 bench/load.stet has two jobs on F64 values. The solver's assembles the 21 million triples of a mesh, and then refills, selects and multiplies for 20 rounds. The analyst's assembles 10 million scattered triples, refills them 5 times, transposes and multiplies. Run it with `stet build bench/load.stet -o tmp/load && tmp/load solver`.
@@ -77,6 +119,8 @@ Those times are from an earlier version. Today's are within a few percent of the
 
 The tuning is for large matrices. On a dozen triples, each call takes under a microsecond, but up to some tens of thousands of triples, a call can take up to four times as long as it did before.
 
+On a mesh of 9 million entries, K + cM takes about 30 ms if one plan filled both, or 15 ms by the twins. Assembling it from their triples takes 350 ms, and a refill 90. Adding a diagonal to that mesh, or filtering it, takes 60 to 70 ms, or 40 to 50 by the twins. Those two merge rows, which takes 16 more bytes for each entry of the result while the call works.
+
 ## What's proved
 These hold for the ordinary calls and for their `_in_parallel` twins, at any size.
 - Every matrix is well formed: its offsets divide its flat lists into rows, and each row's columns strictly increase and lie inside the shape. What it notes about rows that are shifts of the one above is right.
@@ -84,14 +128,16 @@ These hold for the ordinary calls and for their `_in_parallel` twins, at any siz
 - `assemble` and `Plan.new` are refused exactly when a triple is outside the shape. After assembly, each position holds its triples' values, combined in the order given, and a position with no triple has no entry.
 - A plan accepts exactly the triples that have its positions, in its order, and then returns the same matrix as assembling them from scratch.
 - A transpose, a stack, a submatrix or a selection has the right shape, and the right entry or none at every position.
-- Both products equal their textbook definitions, with operands and terms in order.
-- Stacking, extracting and multiplying are refused exactly when their arguments don't fit.
+- The products with a matrix and with a vector equal their textbook definitions, with operands and terms in order.
+- A sum, an entrywise product, a map or a filter has the same shape as what it's given, and the right entry or none at every position.
+- A sum equals the matrix that's assembled from the left's triples followed by the right's.
+- Stacking, extracting, adding and multiplying are refused exactly when their arguments don't fit.
 - Each twin is refused exactly when its ordinary call is, and otherwise gives the same answer.
 - The package's own indexes, sums and conversions stay in range, apart from the checks that are listed below. That includes the choice between 32-bit and 64-bit indexes, at sizes that no test reaches.
 
 ### Where the proofs stop
 - They're checked for matrices of Int, and for the calls that the demo and the benchmark make. Staying in range is checked for matrices of Int, with one arithmetic that can fail and one that can't (proofs/in_range.stet).
-- What they say about sums and products, and about when those calls are refused, is for arithmetic that has no effects, and can't fail or panic.
+- What they say about sums, products, maps and filters, and about when those calls are refused, is for functions of yours that have no effects, and can't fail or panic.
 - They don't rule out an endless loop, running out of memory, or a panic in your arithmetic or in Stet's own library.
 
 ### What's checked as it runs
@@ -103,7 +149,7 @@ Either of these panics if it fails.
 - That each call ends.
 - Other types of value. The tests compare each ordinary call with a dense table of texts, whose arithmetic records the order of its operands.
 - The bits of float results. test/floats.sh compares every call and its twin with a plain version, on 1, 2, 3 and 8 cores. It uses sums that depend on their order, signed zeros, infinities and NaNs. Stet gives every NaN the same bits.
-- Arithmetic that has effects, and the order in which it's called. test/compare.sh compares every call with a plain version on up to 200,000 triples, and assembly on 900,000. Nothing tests a billion triples or more.
-- That a failure of your `add` or `times` is passed on, whether it's the first call, a middle one or the last, and that an ordinary call stops there. Also that a refused `refill` never calls `add`.
+- Functions of yours that have effects, and how often and in what order they're called. test/compare.sh compares every call with a plain version on up to 200,000 triples, and assembly on 900,000. Nothing tests a billion triples or more.
+- That a failure of your function is passed on, whether it's the first call, a middle one or the last, and that an ordinary call stops there. Also that a refused `refill`, sum or entrywise product never calls your arithmetic.
 - Which failure is reported, with its details and message, and that a twin reports the same one.
-- Speed and memory, on matrices of a million rows and on ones that are 2^56 columns wide. tests/costs.tests measures how often a large value is copied, and what a call that reads one row costs.
+- Speed and memory, on matrices of a million rows and on ones that are 2^56 columns wide. tests/costs.tests measures how often a large value is copied, that positions are shared, and what a call that reads one row costs.
