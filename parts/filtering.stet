@@ -7,7 +7,7 @@ part of csr
 // called once for each entry, by row and then by column.
 pub fn Matrix.filter<T: Owned + Copy, E>(self, passes: fn(Int, Int, T) -> Bool fails E) -> Matrix<T>
     fails E {
-  claim if E is nothing and succeeds { is_filtered(result, self, passes) }
+  claim if cannot_fail(passes) and succeeds { is_filtered(result, self, passes) }
 
   Pairing { pattern, pairs } = true_entries(@map(passes))
   values = @values()
@@ -28,8 +28,24 @@ pub fn Matrix.filter_in_parallel<T: Owned + Copy, E>(
 }
 
 fn true_entries(take flags: Matrix<Bool>) -> Pairing {
+  claim result.has_true_entries(old flags)
+
   Matrix { pattern, slot_values } = take flags
   Pairing.new(pattern, pattern, :flagged(slot_values))
+}
+
+spec fn Pairing.has_true_entries(self, flags: Matrix<Bool>) -> Bool {
+  @pattern.shape == flags.shape()
+    and @pairs.size == @pattern.columns.size
+    and (every pair in @pairs { 0 <= pair.left < flags.entry_count() })
+    and every row: Int, column: Int {
+      slot = @pattern.slot_at(row, column)
+      if flags.entry(row, column) == true {
+        slot != no_slot and @pairs[slot].left == flags.pattern.slot_at(row, column)
+      } else {
+        slot == no_slot
+      }
+    }
 }
 
 pub spec fn is_filtered<T: Owned>(

@@ -7,7 +7,7 @@ part of csr
 pub fn Matrix.map<T: Owned, U: Owned, E>(self, convert: fn(Int, Int, T) -> U fails E) -> Matrix<U>
     fails E {
   claim if succeeds { identical(result.pattern, @pattern) }
-  claim if E is nothing and succeeds { is_map(result, self, convert) }
+  claim if cannot_fail(convert) and succeeds { is_map(result, self, convert) }
 
   var slot_values = List<U>()
   slot_values.reserve_exact(@entry_count())
@@ -97,6 +97,10 @@ spec fn are_mapped<T: Owned, U>(
     identical(value, convert(row, matrix.pattern.columns[slot], matrix.slot_values[slot]))
   }
 }
+
+// For the claims of `map` and `filter`. If they say `E is nothing` themselves, the prover declines
+// them in a program that passes a closure which both edits something and can fail.
+pub spec fn cannot_fail<T, U, E>(_given: fn(Int, Int, T) -> U fails E) -> Bool { E is nothing }
 
 pub spec fn is_map<T: Owned, U: Owned>(
   mapped: Matrix<U>,

@@ -370,6 +370,7 @@ fn compare_sum(left: Matrix<u64>, right: Matrix<u64>) {
   calls = 0
   check_same("add", left.add(right, (x, y) => counted(edit calls, plus(x, y))), expected)
   check_same("add_in_parallel", right.add_in_parallel(left, plus), b.add(a, plus))
+  check("a sum's twin", left.add_in_parallel(right, plus) == left.add(right, plus))
   check(
     "a parallel sum's failure",
     refusal(() => left.add_in_parallel(right, picky_plus)) == refusal(() => a.add(b, picky_plus)),
@@ -391,6 +392,11 @@ fn compare_entrywise_product(left: Matrix<u64>, right: Matrix<u64>) {
     "multiply_entrywise_in_parallel",
     right.multiply_entrywise_in_parallel(left, times),
     b.multiply_entrywise(a, times),
+  )
+
+  check(
+    "an entrywise product's twin",
+    left.multiply_entrywise_in_parallel(right, times) == left.multiply_entrywise(right, times),
   )
 
   check(
@@ -421,6 +427,7 @@ fn compare_filter(matrix: Matrix<u64>, odds: u64) {
     table.filter((row, column, value) => mixed(row, column, value) % odds != 0),
   )
 
+  check("a filter's twin", matrix.filter_in_parallel(is_even) == matrix.filter(is_even))
   check(
     "a parallel filter's failure",
     refusal(() => matrix.filter_in_parallel(is_picked)) == refusal(() => table.filter(is_picked)),
@@ -430,6 +437,8 @@ fn compare_filter(matrix: Matrix<u64>, odds: u64) {
     _ = matrix.filter((_, _, value) => fuse.burn(value) % odds != 0)
   })
 }
+
+fn is_even(row: Int, column: Int, value: u64) -> Bool { mixed(row, column, value) % 2 == 0 }
 
 fn is_picked(row: Int, column: Int, value: u64) -> Bool fails Unlucky {
   picky_mixed(row, column, value) % 2 == 0
