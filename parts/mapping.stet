@@ -57,7 +57,6 @@ fn Pattern.row_marks(self) -> List<Size> {
   marks.reserve_exact(@columns.size.ceil_div(slots_per_mark) + 1)
   for row in 0..@shape.rows {
     invariant marks.size == @offsets[row].ceil_div(slots_per_mark)
-    invariant every at, mark in marks { @row_has_slot(mark, at * slots_per_mark) }
 
     marks.grow_to(@offsets[row + 1].ceil_div(slots_per_mark), row)
   }

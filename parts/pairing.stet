@@ -79,7 +79,6 @@ fn count_pairs(left: Pattern, right: Pattern, keep: Keep, top: Size, edit sizes:
   for at in 0..sizes.size {
     var merge = Merge.new(left, right, top + at), size: Size = 0
     while not merge.is_done() {
-      invariant merge.is_in(left, right)
       invariant size + merge.pairs(left, right, keep).size
         == row_pairs(left, right, keep, top + at).size
 
@@ -121,7 +120,6 @@ inline fn write_row(left: Pattern, right: Pattern, keep: Keep, row: Size, edit p
 
   var merge = Merge.new(left, right, row), at = 0
   while not merge.is_done() {
-    invariant merge.is_in(left, right) and 0 <= at <= pairs.size
     invariant identical(
       pairs[..at] + merge.pairs(left, right, keep),
       row_pairs(left, right, keep, row),

@@ -77,7 +77,11 @@ proof fn merging_finds_the_pairs(
   if merge.is_done() { return }
   pair = merge.first(left, right)
   lowest = pair.column(left, right)
+
+  // The first pair is the right one for its column,
   prove lowest >= start and pair == pair_at(left, right, row, lowest)
+
+  // and nothing was skipped on the way there.
   prove every column in start..lowest { not pair_at(left, right, row, column).is_kept(keep) }
   merging_finds_the_pairs(merge.after(pair), left, right, keep, row, lowest + 1)
 }
@@ -167,7 +171,6 @@ proof fn pairs_are_at_their_positions(left: Pattern, right: Pattern, keep: Keep,
   require are_pair_columns(left, right, pairing.pairs, pairing.pattern.columns)
   claim pairing.is_for(left, right, keep)
 
-  pairs_are_in_rows(left, right, keep, pairing.pattern.offsets, pairing.pairs)
   prove every row: Int, column: Int {
     pair = pair_at(left, right, row, column)
     slot = pairing.pattern.slot_at(row, column)
@@ -206,7 +209,4 @@ proof fn pair_is_at_its_position(
   (start, in_row) = (pairing.pattern.offsets[row], row_pairs(left, right, keep, row))
   prove every at, other in in_row { pairing.pairs[start + at] == other }
   if slot != no_slot { prove in_row[slot - start] == pair }
-  if in_row.find(pair) is some(at) and pair.is_kept(keep) {
-    prove pairing.pattern.columns[start + at] == column
-  }
 }
