@@ -1,7 +1,7 @@
 # Notes
 
 ## Open questions about the spec
-None.
+- What should renumbering do when two columns get the same new number, and one row has an entry in both? The ticket doesn't refuse it, but keeping both entries would break rule 1, and there's no arithmetic to combine them. For now that's refused. Columns that share a number but no row are accepted, as the ticket says. Should there be a way to add such entries up?
 
 ## Rules that must always hold
 1. The columns in each row of any matrix strictly increase, and lie inside its shape.
@@ -12,6 +12,7 @@ None.
 6. A product uses only my addition and multiplication, with the operands in order, so it's right even if they don't commute.
 7. The sum of two matrices equals assembling the left's triples followed by the right's, with the same addition.
 8. An entrywise product has an entry exactly where both matrices do, a map exactly where its matrix does, and a filter exactly where my test passes. None is lost, moved or invented, and no value counts as zero.
+9. Renumbering puts every entry in its own row, at its column's new number, with its value unchanged. None is lost or invented.
 
 ## Other rules
 - When several triples, blocks, rows or columns are at fault, the failure names the first. A plan reports a wrong number of triples before any that moved.
@@ -25,3 +26,5 @@ None.
 - A shape with more rows than memory can hold isn't refused. It ends the program.
 - A twin may panic in my arithmetic where the ordinary call would have been refused first.
 - A sum or an entrywise product of different shapes is refused before any arithmetic, even by a twin, and even if both are empty. The failure gives both shapes, left first.
+- Renumbering reports a list of the wrong length first, then a new number outside the result, even for an empty column, and only then two entries that would land on one position.
+- That last failure names the first row in which it happens, that row's first column at fault, the next one there with the same new number, and the number.
