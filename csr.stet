@@ -27,6 +27,7 @@ part parts/collage
 part parts/stacking
 part parts/extraction
 part parts/columns
+part parts/renumbering
 part parts/product_pattern
 part parts/column_finder
 part parts/products

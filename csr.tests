@@ -128,3 +128,10 @@ test "the claims on a filter hold" (rows: Extent, columns: Extent, spots: Spots)
   expect matrix.filter((row, column, value) => plus(plus(row, column), value) % 2 == 0)
     == matrix.filter_in_parallel((row, column, value) => plus(plus(row, column), value) % 2 == 0)
 }
+
+test "the claims on renumbering hold" (spots: Spots, columns: Extent, picks: [Choice; 5]) {
+  matrix = sample(5, columns, spots)
+  numbers = picks[..each(columns, 3)].map(pick => Int(pick))
+  renumbered = matrix.renumber_columns_in_parallel(numbers, each(5, 6)) catch _ { return }
+  expect renumbered.offsets() == matrix.offsets()
+}

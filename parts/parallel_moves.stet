@@ -70,6 +70,17 @@ pub fn Matrix.select_columns_in_parallel<T: Owned + Copy>(self, columns: [Int]) 
   }
 }
 
+// As `renumber_columns`, on all cores.
+pub fn Matrix.renumber_columns_in_parallel<T: Owned + Copy>(
+  self,
+  numbers: [Int],
+  width: Size,
+) -> Matrix<T> fails RenumberError {
+  tested claim same as Matrix.renumber_columns
+
+  @pattern.renumbered(numbers, width).apply_in_parallel(@slot_values)
+}
+
 fn Shuffle.apply_in_parallel<T: Owned + Copy>(take self, values: [T]) -> Matrix<T> {
   proved require @is_from(values.size)
   claim (old self).gives(result, values)

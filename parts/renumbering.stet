@@ -1,0 +1,98 @@
+// Renumbering keeps each entry in its row, so the offsets stay as they are. But the new numbers can
+// be in any order, so each row has to be sorted again.
+
+part of csr
+
+pub type RenumberError =
+  // The matrix has this many columns, and the list has another length.
+  | wrong_length(columns: Size, length: Size)
+  // The column's new number isn't in 0..width.
+  | number_outside(column: Int, number: Int, width: Size)
+  // The row has an entry in both columns, and they have the same new number. A position holds only
+  // one value, so one of the two would be lost.
+  | collision(row: Int, first: Int, second: Int, number: Int)
+
+RenumberError is Shown {
+  fn text(self) -> Text {
+    match self {
+      :wrong_length(columns, length) => {
+        "the matrix has {columns.with_noun("column", "columns")}, but the list's length is {length}"
+      }
+      :number_outside(column, number, width) => {
+        "column {column} can't become column {number} of a matrix that's {width} wide"
+      }
+      :collision(row, first, second, number) => {
+        "row {row} has entries in columns {first} and {second}, which can't both become {number}"
+      }
+    }
+  }
+}
+
+// Moves each entry in column c to column numbers[c] of a matrix that has `width` columns. The
+// numbers can be in any order. Columns can share one, unless a row has an entry in two of them.
+pub fn Matrix.renumber_columns<T: Owned + Copy>(self, numbers: [Int], width: Size) -> Matrix<T>
+    fails RenumberError {
+  @pattern.renumbered(numbers, width).apply(@slot_values)
+}
+
+fn Pattern.renumbered(self, numbers: [Int], width: Size) -> Shuffle fails RenumberError {
+  if numbers.size != @shape.columns { fail :wrong_length(@shape.columns, numbers.size) }
+  if numbers.find_where(number => not (0 <= number < width)) is some(column) {
+    fail :number_outside(column, numbers[column], width)
+  }
+
+  unsorted = spread.map(@columns, column => Size(numbers[column]))
+  sources = @slots_sorted_by(unsorted)
+  columns = spread.map(sources, source => unsorted[source])
+  @check_collisions(columns, sources)
+  pattern = Pattern {
+    shape: Shape { ..@shape, columns: width },
+    shifts: row_shifts(@offsets, columns),
+    offsets: @offsets,
+    columns,
+  }
+
+  Shuffle { pattern, sources }
+}
+
+// Lists the slots row by row, with each row in order of its slots' keys. Ties keep their order.
+fn Pattern.slots_sorted_by(self, keys: [Size]) -> List<Int> {
+  bounds = @bounds()
+  var slots = List.filled(@columns.size, 0)
+  spread.parts(edit slots, slot_bounds(@offsets, bounds), (index, edit part) => {
+    @sort_rows(keys, bounds[index], bounds[index + 1], edit part)
+  })
+
+  slots
+}
+
+// Fills `slots` for the rows top..end.
+fn Pattern.sort_rows(self, keys: [Size], top: Size, end: Size, edit slots: [Int]) {
+  first = @offsets[top]
+  for row in top..end {
+    sort_slots(keys, @offsets[row], edit slots[@offsets[row] - first..@offsets[row + 1] - first])
+  }
+}
+
+// Fills `slots` with those from `start` on, in order of their keys.
+inline fn sort_slots(keys: [Size], start: Size, edit slots: [Int]) {
+  for at in 0..slots.size { slots[at] = start + at }
+  slots.sort_by_int(slot => keys[slot])
+}
+
+// The rows are sorted, so entries with the same new column are side by side. Of a row's pairs, it
+// names the one that had the first column before.
+fn Pattern.check_collisions(self, columns: [Size], sources: [Int]) fails RenumberError {
+  for row in 0..@shape.rows {
+    var found: Int? = none
+    for slot in @offsets[row]..@offsets[row + 1] - 1 {
+      if columns[slot] != columns[slot + 1] { continue }
+      if found is some(earlier) and sources[earlier] < sources[slot] { continue }
+      found = slot
+    }
+
+    if found is some(slot) {
+      fail :collision(row, @columns[sources[slot]], @columns[sources[slot + 1]], columns[slot])
+    }
+  }
+}
