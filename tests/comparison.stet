@@ -71,10 +71,11 @@ pub fn Sample.compare_everything(self, edit rng: random.Rng) {
     compare_entrywise_product(matrix, other)
   }
 
-  // The transpose of a wide matrix wouldn't fit in memory, and nor would a vector for it.
+  // The transpose of a wide matrix wouldn't fit in memory, and nor would a list for its columns.
   if @shape.columns < 1 << 30 {
     @compare_transposition()
     compare_vector_product(matrix)
+    compare_renumbering(matrix, edit rng)
   }
 
   if @shape.rows <= @shape.columns {
@@ -251,6 +252,37 @@ fn selections(all: [Int], edit rng: random.Rng) -> List<List<Int>> {
     with_repeats.sorted(),
     with_repeats,
     with_repeats.first_items(3).list(),
+  ]
+}
+
+fn compare_renumbering(matrix: Matrix<u64>, edit rng: random.Rng) {
+  table = Table.of(matrix)
+  width = 1 << 56
+  for numbers in numberings(table.shape.columns, edit rng) {
+    if table.first_collision(numbers) is some(collision) {
+      expected = "{collision}"
+      check("a collision", refusal(() => matrix.renumber_columns(numbers, width)) == expected)
+      check(
+        "a parallel collision",
+        refusal(() => matrix.renumber_columns_in_parallel(numbers, width)) == expected,
+      )
+    } else {
+      moved = matrix.renumber_columns(numbers, width)
+      check_same("renumber_columns", moved, table.renumber_columns(numbers, width))
+      check("a renumbering's twin", matrix.renumber_columns_in_parallel(numbers, width) == moved)
+    }
+  }
+}
+
+// The first keeps the columns' order, and most rows' shifts. The last two may repeat a number.
+fn numberings(count: Size, edit rng: random.Rng) -> List<List<Int>> {
+  var shuffled = List.filled_by(count, column => column * ((1 << 56) / count))
+  rng.shuffle(edit shuffled)
+  [
+    List.filled_by(count, column => column + column / 50),
+    shuffled,
+    shuffled.map(number => if rng.below(50) == 0 { shuffled[rng.below(count)] } else { number }),
+    List.filled_by(count, _ => rng.below(count / 8 + 1)),
   ]
 }
 

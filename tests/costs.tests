@@ -89,7 +89,7 @@ fn by_slot<T: Owned + Copy>(sample: Sample, value_at: fn(Int) -> T) -> Matrix<T>
   Matrix.assemble(sample.shape, triples, (a, _) => a)
 }
 
-type Move = transpose | stack_down | stack_across | block | rows | columns
+type Move = transpose | stack_down | stack_across | block | rows | columns | renumber
 
 fn move(how: Move, matrix: Matrix<Text>, is_twin: Bool) -> Matrix<Text> {
   shape = matrix.shape()
@@ -109,6 +109,8 @@ fn move(how: Move, matrix: Matrix<Text>, is_twin: Bool) -> Matrix<Text> {
     (:rows, true) => matrix.select_rows_in_parallel(rows)
     (:columns, false) => matrix.select_columns(columns)
     (:columns, true) => matrix.select_columns_in_parallel(columns)
+    (:renumber, false) => matrix.renumber_columns(columns.reversed(), shape.columns)
+    (:renumber, true) => matrix.renumber_columns_in_parallel(columns.reversed(), shape.columns)
   }
 }
 
@@ -170,6 +172,23 @@ test "one row times a wide matrix doesn't go through all of that matrix" {
   wide = ones(Shape { rows: 1000, columns: 1 << 32 }, 10_000, at => (at / 10, at * 7919))
   query = ones(Shape { rows: 1, columns: 1000 }, 1, _ => (0, 5))
   expect sim.bytes_allocated(() => { _ = query.multiply(wide, sum, sum) }) < 5000
+}
+
+test "the width that a matrix is renumbered into costs no memory" {
+  matrix = ones(Shape { rows: 100, columns: 1000 }, 1000, at => (at % 100, at))
+  width = each(1000, 1 << 24, 1 << 56)
+  numbers = List.filled_by(1000, column => width - 1 - column * (width / 1000))
+  is_twin = each(false, true)
+  cost = sim.bytes_allocated(() => {
+    _ = if is_twin {
+      matrix.renumber_columns_in_parallel(numbers, width)
+    } else {
+      matrix.renumber_columns(numbers, width)
+    }
+  })
+
+  // An entry takes 16 bytes in the result, and 16 more while the call works.
+  expect cost < 35 * matrix.entry_count()
 }
 
 type Query = multiply | multiply_in_parallel | select_rows | submatrix

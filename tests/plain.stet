@@ -2,7 +2,7 @@
 // Unlike the dense model it can cope with large and wide matrices, and it also fixes the order in
 // which the caller's arithmetic is called. Its arguments have to fit.
 
-import csr { Matrix, Shape, Triple }
+import csr { Matrix, RenumberError, Shape, Triple }
 
 // The entries are in order of row, and then of column.
 pub data Table<T> { shape: Shape, entries: List<Triple<T>> }
@@ -86,6 +86,25 @@ pub fn Table.select_rows<T: Copy>(self, rows: [Int]) -> Table<T> {
 
 pub fn Table.select_columns<T: Copy>(self, columns: [Int]) -> Table<T> {
   @transposed().select_rows(columns).transposed()
+}
+
+pub fn Table.renumber_columns<T: Copy>(self, numbers: [Int], width: Size) -> Table<T> {
+  entries = @entries.map(entry => Triple { ..entry, column: numbers[entry.column] })
+  sorted_table(Shape { ..@shape, columns: width }, entries)
+}
+
+// The first entry that renumbering would put at the same position as another, and the next such.
+pub fn Table.first_collision(self, numbers: [Int]) -> RenumberError? {
+  var arrivals = Map<(Int, Int), List<Int>>()
+  for entry in @entries {
+    arrivals.get_or_insert((entry.row, numbers[entry.column]), []).push(entry.column)
+  }
+
+  for (row, number), columns in arrivals {
+    if columns is [first, second, ..] { return :collision(row, first, second, number) }
+  }
+
+  none
 }
 
 pub fn Table.multiply<T: Owned + Copy, E>(

@@ -27,4 +27,7 @@ fn main() {
   first = wide.filter((_, column, tally) => slow_sum(tally, tally).count > 4 * column)
   count = doubled.add(first, slow_sum).multiply_entrywise(first, slow_sum).values()[0].count
   if count != 8 { panic("the entrywise answer is {count}, and not 8") }
+
+  moved = first.renumber_columns([2, 0], 3).get(0, 2)?.count else 0
+  if moved != 2 { panic("the renumbered value is {moved}, and not 2") }
 }

@@ -90,6 +90,13 @@ fn compare_moves(matrix: Matrix<F64>) {
       matrix.select_columns_in_parallel(chosen),
     ])
   }
+
+  width = table.shape.columns
+  backward = List.filled_by(width, column => width - 1 - column)
+  check("a renumbering", table.renumber_columns(backward, width), [
+    matrix.renumber_columns(backward, width),
+    matrix.renumber_columns_in_parallel(backward, width),
+  ])
 }
 
 fn compare_products(matrix: Matrix<F64>, vector: [F64]) {

@@ -64,6 +64,19 @@ fn try_entrywise(k: Matrix<Int>, m: Matrix<Int>, vector: [Int]) {
   check("filter", large.values().all(value => value >= 50) and large.add(small, plus) == k)
 }
 
+// `mirrored` is the matrix with its columns in the opposite order.
+fn try_renumbering(matrix: Matrix<Int>, mirrored: Matrix<Int>) {
+  backward = List.filled_by(side, i => side - 1 - i)
+  renumbered = timed("renumber_columns", () => matrix.renumber_columns(backward, side))
+  check("renumber_columns", renumbered == mirrored)
+
+  var numbers = List.filled_by(side, column => column << 36), rng = random.new(2)
+  rng.shuffle(edit numbers)
+  wide = timed("its twin, shuffled", () => matrix.renumber_columns_in_parallel(numbers, 1 << 56))
+  check("renumber_columns_in_parallel", wide.entry_count() == matrix.entry_count())
+  check("renumber_columns_in_parallel", wide.select_columns(numbers) == matrix)
+}
+
 // Answers are checked by their products with a random vector, which a misplaced value would change.
 fn try_everything(name: Str, triples: [Triple<Int>], vector: [Int]) {
   Console.print("{name}: {triples.size.with_commas()} triples")
@@ -97,6 +110,7 @@ fn try_everything(name: Str, triples: [Triple<Int>], vector: [Int]) {
   check("select_rows", apply(flipped, vector) == expected.reversed())
   mirrored = timed("select_columns", () => matrix.select_columns(backward))
   check("select_columns", apply(mirrored, vector.reversed()) == expected)
+  try_renumbering(matrix, mirrored)
 
   product = timed("multiply", () => matrix.multiply(matrix, plus, times))
   check("multiply", apply(product, vector) == apply(matrix, expected))
