@@ -45,6 +45,7 @@ part proofs/collage
 part proofs/cutters
 part proofs/columns
 part proofs/chains
+part proofs/renumbering
 part proofs/rows
 part proofs/vector_products
 part proofs/product_pattern

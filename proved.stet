@@ -168,6 +168,15 @@ pub fn column_selections_agree(matrix: Matrix<Int>, columns: [Int]) -> Bool {
   )
 }
 
+pub fn renumberings_agree(matrix: Matrix<Int>, numbers: [Int], width: Size) -> Bool {
+  claim result
+
+  agree(
+    answer_of(() => matrix.renumber_columns(numbers, width)),
+    answer_of(() => matrix.renumber_columns_in_parallel(numbers, width)),
+  )
+}
+
 pub fn products_agree(
   left: Matrix<Int>,
   right: Matrix<Int>,

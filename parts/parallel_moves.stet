@@ -76,6 +76,8 @@ pub fn Matrix.renumber_columns_in_parallel<T: Owned + Copy>(
   numbers: [Int],
   width: Size,
 ) -> Matrix<T> fails RenumberError {
+  claim succeeds == can_renumber(self, numbers, width)
+  claim if succeeds { is_renumbered(result, self, numbers, width) }
   tested claim same as Matrix.renumber_columns
 
   @pattern.renumbered(numbers, width).apply_in_parallel(@slot_values)
