@@ -26,5 +26,5 @@
 - A shape with more rows than memory can hold isn't refused. It ends the program.
 - A twin may panic in my arithmetic where the ordinary call would have been refused first.
 - A sum or an entrywise product of different shapes is refused before any arithmetic, even by a twin, and even if both are empty. The failure gives both shapes, left first.
-- Renumbering reports a list of the wrong length first, then a new number outside the result, even for an empty column, and only then two entries that would land on one position.
+- Renumbering reports a list of the wrong length first, then a new number outside the result, and only then two entries that would land on one position.
 - That last failure names the first row in which it happens, that row's first column at fault, the next one there with the same new number, and the number.

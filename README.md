@@ -1,5 +1,5 @@
 # csr
-Sparse matrices in compressed sparse row form, for Stet programs. You give it (row, column, value) triples in any order, and it sorts them into flat lists of columns and values, with an offset for where each row starts. It transposes, stacks, extracts and multiplies them, and adds, masks, maps and filters them entry by entry. The values can be of any type that can be copied, since you supply the addition and the multiplication.
+Sparse matrices in compressed sparse row form, for Stet programs. You give it (row, column, value) triples in any order, and it sorts them into flat lists of columns and values, with an offset for where each row starts. It transposes, stacks, extracts, renumbers and multiplies them, and adds, masks, maps and filters them entry by entry. The values can be of any type that can be copied, since you supply the addition and the multiplication.
 
 Add it to your project with `stet add PATH/TO/THIS/FOLDER sparse/csr`.
 
@@ -70,6 +70,31 @@ fn main() {
 - **Time is in proportion to the rows and entries that you give.**
 - **A map shares its positions with the matrix that it came from,** and takes memory for little but its values. So does a sum or an entrywise product of two matrices with the same positions, such as two that one plan filled.
 
+## Renumbering columns
+Two tables can only be added or stacked if they number their columns alike. `renumber_columns` takes a new number for each of a matrix's columns, and the number of columns that the result is to have.
+
+```stet
+import sparse/csr { Matrix, Shape, Triple }
+
+fn plus(a: Int, b: Int) -> Int { a + b }
+fn at(row: Int, column: Int, value: Int) -> Triple<Int> { Triple { row, column, value } }
+
+fn main() {
+  // Each month numbers its own items from 0.
+  ratings = [at(0, 0, 1), at(0, 2, 2), at(1, 1, 3)]
+  january = Matrix.assemble(Shape { rows: 2, columns: 3 }, ratings, plus)
+  february = Matrix.assemble(Shape { rows: 2, columns: 2 }, [at(0, 0, 10), at(0, 1, 20)], plus)
+
+  // The catalogue has 8 items. January's are its 1, 4 and 6, and February's are its 6 and 4.
+  total = january.renumber_columns([1, 4, 6], 8).add(february.renumber_columns([6, 4], 8), plus)
+  Console.print("{total.triples()}")  // [(0, 1, 1), (0, 4, 20), (0, 6, 12), (1, 4, 3)]
+}
+```
+
+- **The new numbers can be in any order,** and the result's width costs no time or memory.
+- **Two columns can get the same number, unless some row has an entry in both.** That's refused as a `collision`, since a position holds one value, and renumbering has no addition to combine two. To add them up, change the triples and assemble them again.
+- **A list of the wrong length is refused,** as `wrong_length`. So is a new number outside the result, as `number_outside`, even if its column has no entries.
+
 ## Calls
 Rows and columns count from 0. No call changes a matrix.
 
@@ -86,6 +111,7 @@ Rows and columns count from 0. No call changes a matrix.
 | `Matrix.stack_vertically(blocks)`, `Matrix.stack_horizontally(blocks)` | The blocks from top to bottom, or from left to right | `StackError` |
 | `m.submatrix(top, left, shape)` | The block with that corner and shape | `ExtractError` |
 | `m.select_rows(rows)`, `m.select_columns(columns)` | Those rows or columns, in any order and with any repeats | `ExtractError` |
+| `m.renumber_columns(numbers, width)` | The same entries in a matrix of `width` columns, with column c moved to `numbers[c]` | `RenumberError` |
 | `m.multiply(right, add, times)` | The product. Terms are `times(left, right)`, added in order of the inner index | `FactorMismatch` |
 | `m.multiply_vector(vector, zero, add, times)` | A list with a sum for each row, starting from `zero` | `FactorMismatch` |
 | `m.add(right, add)` | An entry wherever either has one: `add(left, right)` where both do, and otherwise the one value, unchanged | `ShapeMismatch` |
@@ -102,7 +128,7 @@ Rows and columns count from 0. No call changes a matrix.
 ## Using all cores
 The calls above sort and work out the columns on all cores. But they keep your values and your arithmetic on your own thread, so the values can be tied to it, and the arithmetic can have effects.
 
-If you need neither, as with numbers, add `_in_parallel` to a call's name, as in `plan.refill_in_parallel(triples, plus)`. There's such a twin of `assemble`, `Plan.new`, `refill`, `transposed`, both stacks, `submatrix`, both selections, all three products, `add`, `map` and `filter`. It takes the same arguments, and gives the same answer or failure, to the last bit, on any number of cores. Its arithmetic has to be pure, and may be called more than once for a value, or before the call is refused. So if your arithmetic panics, as `+` does on an overflow, a twin may panic where the ordinary call would have been refused first, or would have stopped at an earlier failure of yours.
+If you need neither, as with numbers, add `_in_parallel` to a call's name, as in `plan.refill_in_parallel(triples, plus)`. There's such a twin of `assemble`, `Plan.new`, `refill`, `transposed`, both stacks, `submatrix`, both selections, `renumber_columns`, all three products, `add`, `map` and `filter`. It takes the same arguments, and gives the same answer or failure, to the last bit, on any number of cores. Its arithmetic has to be pure, and may be called more than once for a value, or before the call is refused. So if your arithmetic panics, as `+` does on an overflow, a twin may panic where the ordinary call would have been refused first, or would have stopped at an earlier failure of yours.
 
 ## Speed
 bench/load.stet has two jobs on F64 values. The solver's assembles the 21 million triples of a mesh, and then refills, selects and multiplies for 20 rounds. The analyst's assembles 10 million scattered triples, refills them 5 times, transposes and multiplies. Run it with `stet build bench/load.stet -o tmp/load && tmp/load solver`.
@@ -121,6 +147,8 @@ The tuning is for large matrices. On a dozen triples, each call takes under a mi
 
 On a mesh of 9 million entries, K + cM takes about 30 ms if one plan filled both, or 15 ms by the twins. Assembling it from their triples takes 350 ms, and a refill 90. Adding a diagonal to that mesh, or filtering it, takes 60 to 70 ms, or 40 to 50 by the twins. Those two merge rows, which takes 16 more bytes for each entry of the result while the call works.
 
+Renumbering that mesh's columns takes 110 to 160 ms, or 80 to 110 by the twin, and 16 more bytes for each entry while it works. Each row is sorted on one core, so a single shuffled row of 30 million entries takes about 5 s.
+
 ## What's proved
 These hold for the ordinary calls and for their `_in_parallel` twins, at any size.
 - Every matrix is well formed: its offsets divide its flat lists into rows, and each row's columns strictly increase and lie inside the shape. What it notes about rows that are shifts of the one above is right.
@@ -128,6 +156,8 @@ These hold for the ordinary calls and for their `_in_parallel` twins, at any siz
 - `assemble` and `Plan.new` are refused exactly when a triple is outside the shape. After assembly, each position holds its triples' values, combined in the order given, and a position with no triple has no entry.
 - A plan accepts exactly the triples that have its positions, in its order, and then returns the same matrix as assembling them from scratch.
 - A transpose, a stack, a submatrix or a selection has the right shape, and the right entry or none at every position.
+- A renumbered matrix has the same rows and as many entries, in the width that you asked for. Every entry is in its own row, at its column's new number, with its value unchanged, and there are no others.
+- Renumbering is refused exactly when the list has the wrong length, a new number is outside the result, or two entries of one row would get the same number.
 - The products with a matrix and with a vector equal their textbook definitions, with operands and terms in order.
 - A sum, an entrywise product, a map or a filter has the same shape as what it's given, and the right entry or none at every position.
 - A sum equals the matrix that's assembled from the left's triples followed by the right's.
@@ -152,4 +182,4 @@ Either of these panics if it fails.
 - Functions of yours that have effects, and how often and in what order they're called. test/compare.sh compares every call with a plain version on up to 200,000 triples, and assembly on 900,000. Nothing tests a billion triples or more.
 - That a failure of your function is passed on, whether it's the first call, a middle one or the last, and that an ordinary call stops there. Also that a refused `refill`, sum or entrywise product never calls your arithmetic.
 - Which failure is reported, with its details and message, and that a twin reports the same one.
-- Speed and memory, on matrices of a million rows and on ones that are 2^56 columns wide. tests/costs.tests measures how often a large value is copied, that positions are shared, and what a call that reads one row costs.
+- Speed and memory, on matrices of a million rows and on ones that are 2^56 columns wide. tests/costs.tests measures how often a large value is copied, that positions are shared, that a renumbering's width takes no memory, and what a call that reads one row costs.

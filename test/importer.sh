@@ -26,3 +26,4 @@ try_example 2 \
   '[(0, 0, 0), (0, 1, -1), (1, 1, -6)]' \
   '[(0, 1, -1), (1, 1, -6)]' \
   '[(0, 0, 3), (1, 1, 3)]'
+try_example 3 '[(0, 1, 1), (0, 4, 20), (0, 6, 12), (1, 4, 3)]'
