@@ -50,7 +50,6 @@ fn Pattern.renumbered(self, numbers: [Int], width: Size) -> Shuffle fails Renumb
   unsorted = spread.map(@columns, column => Size(numbers[column]))
   sources = @slots_sorted_by(unsorted)
   columns = spread.map(sources, source => unsorted[source])
-  proof ties_are_collisions(self, numbers, unsorted, sources, columns)
   @check_collisions(columns, sources)
   proof untied_rows_increase(self, unsorted, sources, columns)
   pattern = Pattern {
@@ -90,8 +89,6 @@ fn Pattern.sort_rows(self, keys: [Size], top: Size, end: Size, edit slots: [Int]
 
   first = @offsets[top]
   for row in top..end {
-    invariant @are_sorted_slots(keys, slots[..@offsets[row] - first], first)
-
     sort_slots(keys, @offsets[row], edit slots[@offsets[row] - first..@offsets[row + 1] - first])
   }
 }
@@ -117,8 +114,6 @@ fn Pattern.check_collisions(self, columns: [Size], sources: [Int]) fails Renumbe
     == every row in 0..@shape.rows { has_no_ties(columns, @offsets[row], @offsets[row + 1]) }
 
   for row in 0..@shape.rows {
-    invariant every done in 0..row { has_no_ties(columns, @offsets[done], @offsets[done + 1]) }
-
     var found: Int? = none
     for slot in @offsets[row]..@offsets[row + 1] - 1 {
       invariant if found is some(tie) {

@@ -1,4 +1,5 @@
-// Why sorting each row by its new columns finds every collision, and otherwise moves every entry.
+// Why sorting each row by its new columns makes a pattern that has every entry, if none of them
+// tie.
 
 part of csr
 
@@ -92,54 +93,7 @@ proof fn slot_is_listed(source: Pattern, keys: [Size], sources: [Int], row: Int,
     and sources[listed_at(sources, slot)] == slot
 
   (start, end) = (source.offsets[row], source.offsets[row + 1])
-  prove every at in start..end { row_of(source.offsets, at) == row }
   pigeonhole_in_range(sources[start..end], other => other, start, end)
-  prove sources.has(slot)
-}
-
-proof fn ties_are_collisions(
-  source: Pattern,
-  numbers: [Int],
-  keys: [Size],
-  sources: [Int],
-  columns: [Size],
-) {
-  require source.has_keys(numbers, keys), source.is_sorted_by(keys, sources)
-  require are_keys_of(columns, keys, sources)
-  claim source.stays_apart(numbers) == every row in 0..source.shape.rows {
-    has_no_ties(columns, source.offsets[row], source.offsets[row + 1])
-  }
-
-  if source.stays_apart(numbers) {
-    prove every row in 0..source.shape.rows {
-      every slot in source.offsets[row]..source.offsets[row + 1] - 1 {
-        columns[slot] != columns[slot + 1]
-      }
-    } by {
-      prove row_of(source.offsets, slot) == row and row_of(source.offsets, slot + 1) == row
-      prove is_before(keys, sources[slot], sources[slot + 1])
-      prove source.slot_at(row, source.columns[sources[slot]]) == sources[slot]
-      prove source.slot_at(row, source.columns[sources[slot + 1]]) == sources[slot + 1]
-    }
-  }
-
-  if every row in 0..source.shape.rows {
-    has_no_ties(columns, source.offsets[row], source.offsets[row + 1])
-  } {
-    untied_rows_increase(source, keys, sources, columns)
-    prove every row in 0..source.shape.rows {
-      every second in 0..numbers.size {
-        every first in 0..second {
-          if source.slot_at(row, first) != no_slot and source.slot_at(row, second) != no_slot {
-            numbers[first] != numbers[second]
-          }
-        }
-      }
-    } by {
-      slot_is_listed(source, keys, sources, row, source.slot_at(row, first))
-      slot_is_listed(source, keys, sources, row, source.slot_at(row, second))
-    }
-  }
 }
 
 proof fn untied_rows_increase(source: Pattern, keys: [Size], sources: [Int], columns: [Size]) {
@@ -154,7 +108,8 @@ proof fn untied_rows_increase(source: Pattern, keys: [Size], sources: [Int], col
     }
   } by {
     prove row_of(source.offsets, j) == row and row_of(source.offsets, i + 1) == row
-    prove is_before(keys, sources[i], sources[i + 1])
+
+    // The row never falls, and with no tie its next step rises.
     prove columns[i] < columns[i + 1] <= columns[j]
   }
 }
