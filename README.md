@@ -150,24 +150,25 @@ On a mesh of 9 million entries, K + cM takes about 30 ms if one plan filled both
 Renumbering that mesh's columns takes 110 to 160 ms, or 80 to 110 by the twin, and 16 more bytes for each entry while it works. Each row is sorted on one core, so a single shuffled row of 30 million entries takes about 5 s.
 
 ## What's proved
-These hold for the ordinary calls and for their `_in_parallel` twins, at any size.
-- Every matrix is well formed: its offsets divide its flat lists into rows, and each row's columns strictly increase and lie inside the shape. What it notes about rows that are shifts of the one above is right.
+These hold for the ordinary calls and for their `_in_parallel` twins, at any size, within the limits under "Where the proofs stop".
+- Every matrix is well formed: its offsets divide its flat lists into rows, and each row's columns strictly increase and lie inside the shape.
 - `get` and `row` return what the flat lists hold, and `triples` lists each entry once.
 - `assemble` and `Plan.new` are refused exactly when a triple is outside the shape. After assembly, each position holds its triples' values, combined in the order given, and a position with no triple has no entry.
 - A plan accepts exactly the triples that have its positions, in its order, and then returns the same matrix as assembling them from scratch.
-- A transpose, a stack, a submatrix or a selection has the right shape, and the right entry or none at every position.
+- A transpose, a stack, a submatrix or a selection has the right shape, and just the entries that it should, each in its place and unchanged.
 - A renumbered matrix has the same rows and as many entries, in the width that you asked for. Every entry is in its own row, at its column's new number, with its value unchanged, and there are no others.
 - Renumbering is refused exactly when the list has the wrong length, a new number is outside the result, or two entries of one row would get the same number.
 - The products with a matrix and with a vector equal their textbook definitions, with operands and terms in order.
-- A sum, an entrywise product, a map or a filter has the same shape as what it's given, and the right entry or none at every position.
+- A sum, an entrywise product, a map or a filter has the same shape as what it's given, and just the entries and values that the table of calls describes.
 - A sum equals the matrix that's assembled from the left's triples followed by the right's.
 - Stacking, extracting, adding and multiplying are refused exactly when their arguments don't fit.
 - Each twin is refused exactly when its ordinary call is, and otherwise gives the same answer.
 - The package's own indexes, sums and conversions stay in range, apart from the checks that are listed below. That includes the choice between 32-bit and 64-bit indexes, at sizes that no test reaches.
 
 ### Where the proofs stop
-- They're checked for matrices of Int, and for the calls that the demo and the benchmark make. Staying in range is checked for matrices of Int, with one arithmetic that can fail and one that can't (proofs/in_range.stet).
-- What they say about sums, products, maps and filters, and about when those calls are refused, is for functions of yours that have no effects, and can't fail or panic.
+- They're for matrices of Int. For other types of value, they cover only the calls that the demo and the benchmark make.
+- Where a call takes a function of yours, its answer and when it's refused are proved only if that function has no effects, and can't fail or panic. That goes for `assemble` and `refill`, as well as sums, products, maps and filters. So with an addition that can fail, as on an overflow, those rules are only tested.
+- Staying in range is proved for matrices of Int, with one sample arithmetic that can fail and one that can't (proofs/in_range.stet).
 - They don't rule out an endless loop, running out of memory, or a panic in your arithmetic or in Stet's own library.
 
 ### What's checked as it runs
