@@ -28,3 +28,28 @@ All of it was from a separate program that imports the package, built with threa
 - Matrices as values, with twins called inside a twin's arithmetic.
 - Which failure is reported: collisions among many ties, moved triples, the smallest and largest Int as an index, too wide a stack, and arithmetic that fails at many places, by the ordinary calls and by their twins.
 - Times, with one argument changed: renumbering rows of 1 to 4 million entries into narrow and 2^56 widths, selecting columns at strides of a power of two, 20 million triples at one position, 200 million rows, and stacks of 500,000 blocks. None was out of proportion.
+
+## 2027-01-07, a second look, at 7fd74f3
+I found two more bugs, both in what a call costs, and no wrong answer. The code hasn't changed since the review above, so its two bugs are still open.
+
+### Bugs
+**1. `multiply` takes quadratic time when the addition collects its terms, as by joining lists or texts.**
+- Input: the left factor is 1 by 500,000, with the value k at (0, k), and the right is its transpose. The multiplication is `(a, _) => [a]`, and the addition is `(a, b) => a + b` on `List<Int>`. That's how a user would list the items that two rows share.
+- Right answer: one entry, which holds the list 0 to 499,999, in some milliseconds. README.md says "A product's time follows its left factor and its terms." The addition isn't slow in itself. With the same two functions, `multiply_vector` builds that list in 4 ms, and `assemble` builds it from the 500,000 terms in 20 ms.
+- What it did: the list was right, but a release build took 172 s, or 170 s by the twin. With 100,000 terms it took 2.5 s, and with 200,000 it took 12 s. Joining texts took 0.8 s and 5.2 s at those two sizes.
+
+**2. `select_rows_in_parallel` can hold a copy of one value for every entry of its result.**
+- Input: a 1 by 41 matrix of texts, with `"x".repeat(100_000)` at (0, 0) and `"x"` in each other column. Select row 0 a thousand times.
+- Right answer: 41,000 entries, of which 1,000 are large, in about 100 MB. `select_rows` takes 103 MB, and the twin takes 108 MB if the row has 40 entries. README.md says that a call "may hold some forty copies of any one value, but never a copy for each entry".
+- What it did: the entry count was right, but it took 4,181 MB.
+
+### For the owner to decide
+- **The forty copies that README.md allows can be made of every large value at once.** Take a full table of 1,000 rows, given row by row, whose first column holds 100 KB texts and whose others hold one letter. That's 100 MB. `assemble` takes 208 MB if it has 40 columns, but 4.2 GB if it has 41 or 82. No value is copied more than README.md says, but a table of 600 MB would need about 25 GB, and nothing warns a user that its width matters.
+
+### What I tried
+All of it was from a separate program that imports the package.
+- Values that the review above didn't try: `Text?`, optional lists of optionals, u8, i128, tuples, Frozen, Box, Map, a recursive variant, a ranged Int, and arrays of 3 bytes, 4 KB and 512 KB. Each operation was compared with the same one on Int, on up to 400,000 banded or scattered triples, or on fewer for the large arrays. `get` tells a stored none from no entry.
+- Where the calls run: in a constant, in several tasks, in `cores.compute`, and in a task that's past its deadline. Also after an isolated call was stopped partway by a CPU limit, a memory limit or a panic in a twin's arithmetic, and with four tasks that share one plan and wait in their additions.
+- The same program as JavaScript and as native code, at widths up to 2^56. Their answers agreed.
+- `stet release` of a program that makes every call on F64, and additions that fail with the package's own types of failure.
+- Costs: whether a result keeps memory that the call had finished with, 50 MB factors with small terms, three rows times a matrix of 20 million as the terms and the width grow, 2,000 tall blocks side by side, and additions that join lists in `assemble`, `refill` and `multiply_vector`. None was out of proportion.
