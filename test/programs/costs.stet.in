@@ -1,7 +1,8 @@
 // Checks the costs that tests/costs.tests can't see: time, peak memory, and copies that only an
 // optimized build leaves out. It runs the case that it's given, or else lists them.
 
-import csr { Matrix, Shape, Triple }
+import csr { Matrix, Plan, Shape, Triple }
+import random
 import unix { Process }
 
 // An optimized build's panic doesn't print values, so they're logged first.
@@ -83,12 +84,119 @@ fn collect_wide_sums(is_twin: Bool) {
   check("joining lists", lists.values() == List.filled(6, List.filled_by(200_000, k => k)))
 }
 
-type Case = one_collected_sum | wide_collected_sums
+// In each of these, one sum has this many terms. Copying it for each takes half a minute, and
+// no call takes a second otherwise.
+const term_count = 300_000
+const time_limit = 5s
+
+// Each takes another path through a plan.
+type Spread = one_position | in_order | scattered
+
+fn Spread.rows(self) -> List<Int> {
+  var rng = random.new(1)
+  match self {
+    :one_position => List.filled(term_count, 0)
+    :in_order => List.filled_by(2 * term_count, at => max(at + 1 - term_count, 0))
+    :scattered => List.filled_by(5 * term_count, at => {
+      if at % 5 == 0 { 0 } else { 1 + rng.below(40 * term_count) }
+    })
+  }
+}
+
+// Each takes another path through a product. The rows after the first reuse its work, a wide factor
+// has no tables, and a tall one has too few entries in a row for following shifts to pay.
+type Factors = one_row | many_rows | wide | tall
+
+fn Factors.left(self) -> Matrix<Int> {
+  match self {
+    :one_row | :wide => full(1, term_count)
+    :many_rows => full(5, term_count)
+    :tall => matrix_of(Shape { rows: term_count, columns: term_count }, term_count, column => {
+      Triple { row: 0, column, value: column }
+    })
+  }
+}
+
+fn Factors.right(self) -> Matrix<Int> {
+  full(term_count, 1).renumber_columns([0], if self is :wide { 1 << 56 } else { 1 })
+}
+
+// `term` makes a value whose size is 1, and `add` joins two values.
+fn collect_everywhere<V: Owned + Copy, E>(
+  name: Str,
+  is_twin: Bool,
+  zero: V,
+  add: pure fn(V, V) -> V fails E,
+  term: pure fn(Int) -> V,
+  size_of: fn(V) -> Int,
+) {
+  for spread in Spread.all {
+    label = "{name}, {spread.name}"
+    triples = spread.rows().map(row => Triple { row, column: 0, value: term(row) })
+    shape = Shape { rows: 1 + (triples.max_by(triple => triple.row)?.row else 0), columns: 1 }
+    plan = Plan.new(shape, triples)
+    assembled = in_under(time_limit, "assembling {label}", () => {
+      if is_twin { return Matrix.assemble_in_parallel(shape, triples, add) }
+      Matrix.assemble(shape, triples, add)
+    })
+
+    refilled = in_under(time_limit, "refilling {label}", () => {
+      if is_twin { plan.refill_in_parallel(triples, add) } else { plan.refill(triples, add) }
+    })
+
+    check(label, size_of(assembled.values()[0]) == term_count)
+    check(label, size_of(refilled.values()[0]) == term_count)
+  }
+
+  vector = List.filled(term_count, 0)
+  for factors in Factors.all {
+    label = "{name}, {factors.name}"
+    (left, right) = (factors.left(), factors.right())
+    matrix =
+      in_under(time_limit, "multiplying {label}", () => product(left, right, is_twin, add, term))
+    check(label, matrix.values().all(sum => size_of(sum) == term_count))
+
+    sums = in_under(time_limit, "multiplying a vector by {label}", () => {
+      if is_twin {
+        return left.multiply_vector_in_parallel(vector, zero, add, (a, _) => term(a))
+      }
+
+      left.multiply_vector(vector, zero, add, (a, _) => term(a))
+    })
+
+    check(label, size_of(sums[0]) == term_count)
+  }
+}
+
+data TooLong {}
+
+fn try_joining(take a: List<Int>, b: List<Int>) -> List<Int> fails TooLong {
+  a += b
+  if a.size > 2 * term_count { fail TooLong {} }
+  a
+}
+
+fn collect_by_every_call(is_twin: Bool) {
+  none_yet = List<Int>()
+  collect_everywhere("lists", is_twin, none_yet, (a, b) => a + b, alone, list => list.size)
+  collect_everywhere(
+    "lists that may fail",
+    is_twin,
+    none_yet,
+    try_joining,
+    alone,
+    list => list.size,
+  )
+  collect_everywhere("texts", is_twin, Text(""), join_texts, _ => "abcdefgh", text => text.size / 8)
+}
+
+type Case = one_collected_sum | wide_collected_sums | any_collected_sum
 
 fn Case.run(self, is_twin: Bool) {
   match self {
     :one_collected_sum => collect_one_sum(is_twin)
     :wide_collected_sums => collect_wide_sums(is_twin)
+    :any_collected_sum => collect_by_every_call(is_twin)
   }
 }
 
