@@ -18,6 +18,7 @@ import ./spread { are_bounds, part_of }
 part parts/shifts
 part parts/splitting
 part parts/placeholders
+part parts/running_sums
 part parts/assembly
 part parts/routes
 part parts/stages

@@ -246,7 +246,11 @@ inline fn Factors.add_scattered<T, U, V: Owned, E>(
     proof term_has_a_place(terms, index, at)
     place = places.of(column, terms)
     term = times(value, rights[at])
-    sums[place] = some(if sums[place] is some(sum) { add(sum, term) } else { term })
+    if edit sums[place] is some(sum) {
+      add_to(edit sum, term, add)
+    } else {
+      sums[place] = some(term)
+    }
   }
 }
 
@@ -305,7 +309,7 @@ inline fn Factors.add_recorded<T, U, V: Owned, E>(
     term = times(value, rights[at])
 
     // One comparison both finds a repeat and guards its index.
-    if 0 <= place < sums.size { sums[place] = add(sums[place], term) } else { sums[~place] = term }
+    if 0 <= place < sums.size { add_to(edit sums[place], term, add) } else { sums[~place] = term }
   }
 }
 
