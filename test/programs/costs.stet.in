@@ -29,6 +29,11 @@ fn in_under<R, E>(limit: Duration, label: Str, work: fn() -> R fails E) -> R fai
   answer
 }
 
+fn check_peak(label: Str, megabytes: Int) {
+  :ok(_, _, peak) = Process.resource_usage() else panic("can't read the peak memory")
+  if peak >= megabytes * 1_000_000 { complain("{label} peaked at {peak / 1_000_000} MB") }
+}
+
 fn matrix_of<T: Owned + Copy>(shape: Shape, count: Size, entry: fn(Int) -> Triple<T>) -> Matrix<T> {
   Matrix.assemble(shape, List.filled_by(count, entry), (a, _) => a)
 }
@@ -190,13 +195,87 @@ fn collect_by_every_call(is_twin: Bool) {
   collect_everywhere("texts", is_twin, Text(""), join_texts, _ => "abcdefgh", text => text.size / 8)
 }
 
-type Case = one_collected_sum | wide_collected_sums | any_collected_sum
+const large_size = 100_000
+
+// A full table, row by row, whose first column is large.
+fn table_triples(shape: Shape) -> List<Triple<Text>> {
+  List.filled_by(shape.rows * shape.columns, at => {
+    (row, column) = (at / shape.columns, at % shape.columns)
+    Triple { row, column, value: "x".repeat(if column == 0 { large_size } else { 1 }) }
+  })
+}
+
+fn check_table(label: Str, table: Matrix<Text>, shape: Shape) {
+  check(label, table.shape() == shape and table.entry_count() == shape.rows * shape.columns)
+  for slot, value in table.values() {
+    check(label, value.size == if table.columns()[slot] == 0 { large_size } else { 1 })
+  }
+}
+
+fn keep_first(a: Text, _b: Text) -> Text { a }
+
+type TableCall = assemble | refill | submatrix | select_columns | stack_down | stack_across
+
+fn TableCall.make(
+  self,
+  triples: [Triple<Text>],
+  tables: [Matrix<Text>],
+  is_twin: Bool,
+) -> Matrix<Text> {
+  shape = tables[0].shape()
+  columns = List.filled_by(shape.columns, column => column)
+  match (self, is_twin) {
+    (:assemble, false) => Matrix.assemble(shape, triples, keep_first)
+    (:assemble, true) => Matrix.assemble_in_parallel(shape, triples, keep_first)
+    (:refill, false) => Plan.new(shape, triples).refill(triples, keep_first)
+    (:refill, true) => Plan.new(shape, triples).refill_in_parallel(triples, keep_first)
+    (:submatrix, false) => tables[0].submatrix(0, 0, shape)
+    (:submatrix, true) => tables[0].submatrix_in_parallel(0, 0, shape)
+    (:select_columns, false) => tables[0].select_columns(columns)
+    (:select_columns, true) => tables[0].select_columns_in_parallel(columns)
+    (:stack_down, false) => Matrix.stack_vertically(tables)
+    (:stack_down, true) => Matrix.stack_vertically_in_parallel(tables)
+    (:stack_across, false) => Matrix.stack_horizontally(tables)
+    (:stack_across, true) => Matrix.stack_horizontally_in_parallel(tables)
+  }
+}
+
+fn make_tables_of_each_width(is_twin: Bool) {
+  for columns in 2..=130 {
+    shape = Shape { rows: 300, columns }
+    triples = table_triples(shape)
+    tables = [Matrix.assemble(shape, triples, keep_first)]
+    for call in TableCall.all {
+      label = "{call.name} of {shape}"
+      check_table(label, call.make(triples, tables, is_twin), shape)
+      check_peak(label, 200)
+    }
+  }
+}
+
+fn repeat_a_row(is_twin: Bool) {
+  shape = Shape { rows: 1, columns: 41 }
+  table = Matrix.assemble(shape, table_triples(shape), keep_first)
+  rows = List.filled(1000, 0)
+  repeated = if is_twin { table.select_rows_in_parallel(rows) } else { table.select_rows(rows) }
+  check_table("select_rows", repeated, Shape { ..shape, rows: 1000 })
+  check_peak("select_rows", 400)
+}
+
+type Case =
+  | one_collected_sum
+  | wide_collected_sums
+  | any_collected_sum
+  | tables_of_each_width
+  | repeated_row
 
 fn Case.run(self, is_twin: Bool) {
   match self {
     :one_collected_sum => collect_one_sum(is_twin)
     :wide_collected_sums => collect_wide_sums(is_twin)
     :any_collected_sum => collect_by_every_call(is_twin)
+    :tables_of_each_width => make_tables_of_each_width(is_twin)
+    :repeated_row => repeat_a_row(is_twin)
   }
 }
 
