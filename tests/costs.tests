@@ -23,12 +23,12 @@ test "a long text in the first triple isn't copied for every entry" {
 }
 
 // `cost` measures a call, with or without one large value among small ones. That value may be
-// copied a few dozen times, but not once for each of a matrix's hundreds or thousands of entries.
+// copied only a few times, since a table could have as many such values as it has entries.
 fn copies<E>(cost: fn(Bool) -> Int fails E) -> Int fails E {
   (cost(true) - cost(false)) / large_size
 }
 
-const max_copies = 50
+const max_copies = 6
 
 // The triple at `chosen` may have the large value.
 fn texts_of(sample: Sample, chosen: Int, is_large: Bool) -> List<Triple<Text>> {
@@ -129,6 +129,59 @@ test "moving values copies a large one only a few times" (kind: Kind, how: Move,
   large = by_slot(sample, slot => text_of(slot == chosen))
   expect copies(is_large => moving_cost(how, if is_large { large } else { small }, is_twin))
     <= max_copies
+}
+
+type Width = Int where 1 <= it <= 130
+type Spacing = Int where 1 <= it <= 130
+
+// Every position has a triple, and they're given row by row. One in every `spacing` may be large.
+fn spaced_triples(
+  shape: Shape,
+  spacing: Spacing,
+  first: Int,
+  is_large: Bool,
+) -> List<Triple<Text>> {
+  List.filled_by(shape.rows * shape.columns, at => Triple {
+    row: at / shape.columns,
+    column: at % shape.columns,
+    value: text_of(is_large and at % spacing == first % spacing),
+  })
+}
+
+test "large values are copied only a few times, however they're spaced" (
+  width: Width,
+  spacing: Spacing,
+  call: Filling,
+  how: Move,
+  seed: u8,
+) {
+  set_time_limit(120s)
+  shape = Shape { rows: 300 / width + 1, columns: width }
+  first = each(0, Int(seed))
+  small = spaced_triples(shape, spacing, first, false)
+  large = spaced_triples(shape, spacing, first, true)
+  allowed = max_copies * large.count(triple => triple.value.size == large_size)
+  expect copies(is_large => filling_cost(call, shape, if is_large { large } else { small }))
+    <= allowed
+
+  matrices = [Matrix.assemble(shape, small, keep_last), Matrix.assemble(shape, large, keep_last)]
+  expect copies(is_large => moving_cost(how, matrices[Int(is_large)], true)) <= allowed
+}
+
+test "a row's large value is copied once for each time that the row is selected" (
+  width: Width,
+  column: u8,
+) {
+  shape = Shape { rows: 1, columns: width }
+  rows = List.filled(10, 0)
+  first = each(0, Int(column))
+  is_twin = each(false, true)
+  expect copies(is_large => {
+    matrix = Matrix.assemble(shape, spaced_triples(shape, width, first, is_large), keep_last)
+    sim.bytes_allocated(() => {
+      _ = if is_twin { matrix.select_rows_in_parallel(rows) } else { matrix.select_rows(rows) }
+    })
+  }) <= rows.size
 }
 
 // The term is large if it comes from the right factor's value `large`.
