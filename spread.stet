@@ -23,6 +23,19 @@ internal inline fn map<T, U>(items: [T], convert: pure fn(T) -> U) -> List<U> {
   filled_by(items.size, items.size, at => convert(items[at]))
 }
 
+// Looking up an item is slow, so `joined` only does that for one in this many.
+const lookup_bits = 7
+
+// Copies some long runs of items into one list. `run_from` is given an index in that list, and
+// returns the item for it, followed by the rest of its run.
+internal inline fn joined<T: Owned + Copy>(count: Size, run_from: pure fn(Int) -> [T]) -> List<T> {
+  runs = filled_by(count.ceil_div(1 << lookup_bits), count, at => run_from(at << lookup_bits))
+  filled_by(count, count, at => {
+    (run, step) = (runs[at >> lookup_bits], at & ((1 << lookup_bits) - 1))
+    if step < run.size { run[step] } else { run_from(at)[0] }
+  })
+}
+
 // `bounds` has to start at 0, and end at the number of items.
 internal inline fn parts<T: Owned, E>(
   edit items: [T],

@@ -129,7 +129,7 @@ fn Routes.refill_in_parallel<W: Word, T: Owned + Copy, E>(
     return @fill(triples, add) catch _ { return none }
   }
 
-  var values = placeholders(@slot_count, slot => triples[slot].value)
+  var values = placeholders_in_parallel(triples, @slot_count)
   bounds = equal_parts(@slot_count, count)
   are_filled = parallel.map_parts(edit values, bounds, (range, edit part) => {
     invariant if E is nothing and has_triples(@model, triples) {
@@ -284,7 +284,7 @@ fn Stages.stage_in_parallel<W: Word, T: Owned + Copy>(self, triples: [Triple<T>]
     has_triples(@model, triples) and staged.size == triples.size and @has_staged(staged, 0, triples)
   }
 
-  var staged = placeholders(triples.size, cell => triples[cell].value)
+  var staged = placeholders_in_parallel(triples, triples.size)
   var are_staged = List.filled(triples.size.ceil_div(cells_per_chunk), false)
   parallel.each_index(are_staged.size, chunk => {
     invariant every index in 0..min(chunk * cells_per_chunk, triples.size) {

@@ -1,5 +1,5 @@
 // Twins of the calls that only move values. The ordinary calls copy the values on the caller's
-// thread, since a value of some types can't leave it. These copy them on all cores.
+// thread, since a value of some types can't leave it. These may copy them on all cores.
 
 part of csr
 
@@ -92,9 +92,15 @@ fn Shuffle.apply_in_parallel<T: Owned + Copy>(take self, values: [T]) -> Matrix<
   Matrix { pattern: Frozen.of(pattern), slot_values }
 }
 
+// Finding a slot's span takes a search, which only pays if spans are this long on average. Shorter
+// ones are copied on this thread, while the other cores write the columns.
+const long_span = 1 << 13
+
 fn Collage.apply_in_parallel<T: Owned + Copy>(take self, values: [[T]]) -> Matrix<T> {
   proved require @frame.has_values(values)
   claim (old self).gives(result, values)
+
+  if @cut.parts.any(part => part.spans.size > part.size / long_span + 1) { return @apply(values) }
 
   (columns, shifts) = @columns()
   slot_values = @cut.values_in_parallel(values)
@@ -105,25 +111,25 @@ fn Cut.values_in_parallel<T: Owned + Copy>(self, sources: [[T]]) -> List<T> {
   proved require @picks_from(sources)
   claim result.size == @size() and @has_picked(result, sources)
 
-  var values = placeholders(@size(), slot => @value_at(slot, sources))
-  values.parallel_chunks(slots_per_chunk, (first, edit chunk) => {
-    invariant @has_picked(values[..min(first, values.size)], sources)
-
-    @paste(first, edit chunk, sources, (_, value) => value, (_, _) => true)
-  })
-
-  values
+  spread.joined(@size(), slot => @span_from(slot, sources))
 }
 
-inline fn Cut.value_at<T: Owned + Copy>(self, slot: Int, sources: [[T]]) -> T {
+// Returns the values of a slot, and of the later ones in its span.
+fn Cut.span_from<T>(self, slot: Int, sources: [[T]]) -> [T] {
+  from sources
   proved require 0 <= slot < @size(), @picks_from(sources)
+  claim 0 < result.size <= @size() - slot
+  claim every step, value in result {
+    pick = @pick(slot + step)
+    pick.is_in(sources) and identical(value, sources[pick.source][pick.slot])
+  }
 
   index = @starts.partition_point(start => start <= slot) - 1
   (spans, at) = (@parts[index].spans[..], slot - @starts[index])
   span = spans[spans.partition_point(other => other.at <= at) - 1]
 
-  // These show that the span's slot is in range.
+  // The span's last slot is in its source, so all of it is in range.
   proof part_has_picks(self, index)
-  prove @parts[index].picks[at].is_in(sources)
-  sources[span.source][span.start + at - span.at]
+  prove @parts[index].picks[span.at + span.end - span.start - 1].is_in(sources)
+  sources[span.source][span.start + at - span.at..span.end]
 }

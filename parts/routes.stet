@@ -236,9 +236,7 @@ fn Routes.fill<W: Word, T: Owned + Copy, E>(
   claim if succeeds { result.size == @slot_count }
   claim if E is nothing and succeeds { are_sums(result, @model, triples, add) }
 
-  var values = List<T>()
-  values.reserve_exact(@slot_count)
-  add_placeholders(edit values, @slot_count, slot => triples[slot].value)
+  var values = placeholders(triples, @slot_count)
   for batch in 0..@batches.size {
     for block in 0..@batches[batch].blocks.size {
       invariant if E is nothing {

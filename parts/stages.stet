@@ -141,11 +141,9 @@ fn Stages.stage<W: Word, T: Owned + Copy>(self, triples: [Triple<T>]) -> List<T>
     invariant are_in_place(@model, triples, 0, batch * batch_size)
 
     first = staged.size
-    add_placeholders(
-      edit staged,
-      min(first + batch_size, triples.size),
-      cell => triples[cell].value,
-    )
+
+    // The batch is about to be read anyway, so each of its values is a placeholder just once.
+    for triple in triples.chunk_up_to(batch, batch_size) { staged.push(triple.value) }
     @stage_batch(batch, triples, edit staged[first..])
   }
 
