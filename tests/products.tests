@@ -53,6 +53,15 @@ test "a product with a vector agrees with a dense table" (
   expect matrix.multiply_vector(vector, Text("0"), plus, times) == expected
 }
 
+test "each row starts from zero, and an empty one keeps it" {
+  matrix = Matrix.assemble(Shape { rows: 3, columns: 1 }, [at(1, 0, 1)], sum)
+  vector: List<Text> = ["a"]
+  expected: List<Text> = ["z", "za", "z"]
+  expect matrix.multiply_vector(vector, Text("z"), (a, b) => a + b, (_, item) => item) == expected
+  expect matrix.multiply_vector_in_parallel(vector, Text("z"), (a, b) => a + b, (_, item) => item)
+    == expected
+}
+
 const square = Shape { rows: 4, columns: 4 }
 
 test "min and + find the shortest trips of two legs" {

@@ -262,12 +262,29 @@ fn repeat_a_row(is_twin: Bool) {
   check_peak("select_rows", 400)
 }
 
+// Every term is "a", and the addition keeps only its second operand.
+fn last_terms(matrix: Matrix<Int>, zero: Text, is_twin: Bool) -> List<Text> {
+  vector = List<Text>.filled(matrix.shape().columns, "a")
+  if is_twin {
+    return matrix.multiply_vector_in_parallel(vector, zero, (_, b) => b, (_, item) => item)
+  }
+
+  matrix.multiply_vector(vector, zero, (_, b) => b, (_, item) => item)
+}
+
+fn start_from_a_large_value(is_twin: Bool) {
+  sums = last_terms(full(5000, 1), "x".repeat(1_000_000), is_twin)
+  check("a product with a vector", sums == List<Text>.filled(5000, "a"))
+  check_peak("a product with a vector", 100)
+}
+
 type Case =
   | one_collected_sum
   | wide_collected_sums
   | any_collected_sum
   | tables_of_each_width
   | repeated_row
+  | large_zero
 
 fn Case.run(self, is_twin: Bool) {
   match self {
@@ -276,6 +293,7 @@ fn Case.run(self, is_twin: Bool) {
     :any_collected_sum => collect_by_every_call(is_twin)
     :tables_of_each_width => make_tables_of_each_width(is_twin)
     :repeated_row => repeat_a_row(is_twin)
+    :large_zero => start_from_a_large_value(is_twin)
   }
 }
 
