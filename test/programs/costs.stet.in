@@ -278,6 +278,31 @@ fn start_from_a_large_value(is_twin: Bool) {
   check_peak("a product with a vector", 100)
 }
 
+// Only an empty row's sum is large, and there are at most 20 of those.
+fn start_any_rows_from_a_large_value(is_twin: Bool) {
+  var rng = random.new(1)
+  zero = "x".repeat(1_000_000)
+  shape = Shape { rows: 2000, columns: 4000 }
+  for length in [1, 2, 3, 5, 9, 27, 64] {
+    spacing = 100 + rng.below(300)
+    for is_banded in [false, true] {
+      triples = List.filled_by(shape.rows * length, at => {
+        row = at / length
+        column = if is_banded { row + at % length } else { rng.below(shape.columns) }
+        Triple { row, column, value: 1 }
+      })
+
+      matrix = Matrix.assemble(shape, triples.filter(t => t.row % spacing != 0), (a, _) => a)
+      label = "rows of {length} entries, with one in {spacing} empty"
+      for row, sum in last_terms(matrix, zero, is_twin) {
+        check(label, sum.size == if row % spacing == 0 { zero.size } else { 1 })
+      }
+
+      check_peak(label, 150)
+    }
+  }
+}
+
 type Case =
   | one_collected_sum
   | wide_collected_sums
@@ -285,6 +310,7 @@ type Case =
   | tables_of_each_width
   | repeated_row
   | large_zero
+  | any_large_zero
 
 fn Case.run(self, is_twin: Bool) {
   match self {
@@ -294,6 +320,7 @@ fn Case.run(self, is_twin: Bool) {
     :tables_of_each_width => make_tables_of_each_width(is_twin)
     :repeated_row => repeat_a_row(is_twin)
     :large_zero => start_from_a_large_value(is_twin)
+    :any_large_zero => start_any_rows_from_a_large_value(is_twin)
   }
 }
 
