@@ -98,54 +98,84 @@ pub fn Matrix.multiply_vector_in_parallel<T: Owned, U, V: Owned + Copy, E>(
   tested claim same as Matrix.multiply_vector
 
   @pattern.check_vector_size(vector.size)
-  var sums = spread.filled_by(@shape().rows, @shape().rows, _ => zero)
-  bounds = @pattern.bounds()
-  are_summed = spread.map_parts(edit sums, bounds, (index, edit part) => {
-    invariant if E is nothing {
-      are_row_totals(sums[..bounds[index]], 0, self, vector, zero, add, times)
-    }
+  if @pattern.is_worth_streaming() and @pattern.is_mostly_shifted() {
+    // Rows were mixed together, so a part's failure may not be the first.
+    return @try_total_parts(vector, zero, add, times)
+      else @multiply_vector(vector, zero, add, times)
+  }
 
-    @total_rows_in_fours(bounds[index], edit part, vector, zero, add, times) catch _ {
-      return false
-    }
-
-    true
+  // Taking these rows in fours wouldn't make up for joining the parts' lists.
+  spread.filled_by(@shape().rows, @shape().rows + @entry_count(), row => {
+    @total_row(row, vector, zero, add, times)
   })
-
-  // Rows were mixed together, so a part's failure may not be the first.
-  if are_summed.has(false) { @multiply_vector(vector, zero, add, times) } else { sums }
 }
 
-// Fills `sums` for the rows from `first` on. An addition has to wait for the one before, so four
-// rows that are shifts of each other are added up side by side.
+simd fn Pattern.is_mostly_shifted(self) -> Bool {
+  @shifts.count(shift => shift != unrelated) > @shape.rows / 2
+}
+
+// Each part makes a list of its own. One list would have to be full before they began, and all that
+// there is to fill it with is `zero`, which may be large. Returns none if any part fails.
+fn Matrix.try_total_parts<T: Owned, U, V: Owned + Copy, E>(
+  self,
+  vector: [U],
+  zero: V,
+  add: pure fn(V, V) -> V fails E,
+  times: pure fn(T, U) -> V fails E,
+) -> List<V>? {
+  proved require vector.size == @shape().columns
+  claim if result is some(sums) { sums.size == @shape().rows }
+  claim if E is nothing and result is some(sums) {
+    are_row_totals(sums, 0, self, vector, zero, add, times)
+  }
+
+  bounds = @pattern.bounds()
+  parts = spread.filled_by(bounds.size - 1, @entry_count(), index => {
+    @total_rows_in_fours(bounds[index], bounds[index + 1], vector, zero, add, times)
+  }) catch _ {
+    return none
+  }
+
+  spread.joined(@shape().rows, row => {
+    index = bounds.partition_point(top => top <= row) - 1
+    parts[index][row - bounds[index]..]
+  })
+}
+
+// Returns the sums of the rows top..end. An addition has to wait for the one before, so four rows
+// that are shifts of each other are added up side by side.
 simd fn Matrix.total_rows_in_fours<T: Owned, U, V: Owned + Copy, E>(
   self,
-  first: Size,
-  edit sums: [V],
+  top: Size,
+  end: Size,
   vector: [U],
   zero: V,
   add: fn(V, V) -> V fails E,
   times: fn(T, U) -> V fails E,
-) fails E {
-  proved require vector.size == @shape().columns, first + sums.size <= @shape().rows
-  claim if E is nothing { are_row_totals(sums, first, self, vector, zero, add, times) }
+) -> List<V> fails E {
+  proved require vector.size == @shape().columns, top <= end <= @shape().rows
+  claim if succeeds { result.size == end - top }
+  claim if E is nothing and succeeds { are_row_totals(result, top, self, vector, zero, add, times) }
 
-  shifts = @pattern.shifts[first..first + sums.size]
-  var view = RowView.new(vector), at = 0
-  while at < sums.size {
-    view.move_to(@pattern, first + at, vector)
+  shifts = @pattern.shifts[top..end]
+  var sums = List<V>(), view = RowView.new(vector), at = 0
+  sums.reserve_exact(shifts.size)
+  while at < shifts.size {
+    view.move_to(@pattern, top + at, vector)
     if shifts.slice(at + 1, at + 4) is some(below) and below.all(shift => shift != unrelated) {
-      @add_four_rows(first + at, edit view, edit sums[at..at + 4], vector, zero, add, times)
+      sums.extend(@add_four_rows(top + at, edit view, vector, zero, add, times))
       at += 4
     } else {
       proof if E is nothing {
-        view_makes_the_total(self, vector, first + at, view, zero, add, times)
+        view_makes_the_total(self, vector, top + at, view, zero, add, times)
       }
 
-      sums[at] = @add_row_terms(@pattern.offsets[first + at], view, zero, add, times)
+      sums.push(@add_row_terms(@pattern.offsets[top + at], view, zero, add, times))
       at += 1
     }
   }
+
+  sums
 }
 
 inline fn RowView.new(vector: [U]) -> RowView<U> { RowView { columns: [], items: vector } }
@@ -170,16 +200,17 @@ inline fn Matrix.add_four_rows<T: Owned, U, V: Owned + Copy, E>(
   self,
   top: Size,
   edit view: RowView<U>,
-  edit sums: [V],
   _vector: [U],
   zero: V,
   add: fn(V, V) -> V fails E,
   times: fn(T, U) -> V fails E,
-) fails E {
-  proved require sums.size == 4, top + 4 <= @shape().rows, view.is_at(@pattern, top, _vector)
+) -> [V; 4] fails E {
+  proved require top + 4 <= @shape().rows, view.is_at(@pattern, top, _vector)
   proved require every row in top + 1..top + 4 { @pattern.shifts[row] != unrelated }
   claim if succeeds { view.is_at(@pattern, top + 3, _vector) }
-  claim if E is nothing { are_row_totals(sums, top, self, _vector, zero, add, times) }
+  claim if E is nothing and succeeds {
+    are_row_totals(result, top, self, _vector, zero, add, times)
+  }
 
   (start, shifts) = (@pattern.offsets[top], @pattern.shifts[top + 1..top + 4])
   spec view_b = view.moved(shifts[0])
@@ -221,6 +252,6 @@ inline fn Matrix.add_four_rows<T: Owned, U, V: Owned + Copy, E>(
     view_makes_the_total(self, _vector, top + 3, view_d, zero, add, times)
   }
 
-  (sums[0], sums[1], sums[2], sums[3]) = (a, b, c, d)
   view.items = items_d
+  [a, b, c, d]
 }

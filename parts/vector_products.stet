@@ -16,27 +16,37 @@ pub fn Matrix.multiply_vector<T: Owned, U, V: Owned + Copy, E>(
   @pattern.check_vector_size(vector.size)
   if @pattern.is_worth_streaming() { return @total_rows_by_shifts(vector, zero, add, times) }
 
-  var sums = List<V>()
-  sums.reserve_exact(@shape().rows)
-  (columns, values) = (@columns(), @values())
-  for row in 0..@shape().rows {
-    var sum = copy zero
-    for slot in @pattern.offsets[row]..@pattern.offsets[row + 1] {
-      invariant if E is nothing {
-        identical(sum, slots_total(self, vector, @pattern.offsets[row], slot, zero, add, times))
-      }
+  List.filled_by(@shape().rows, row => @total_row(row, vector, zero, add, times))
+}
 
-      sum = add(sum, times(values[slot], vector[columns[slot]]))
-    }
-
-    proof if E is nothing {
-      slots_make_the_total(self, vector, row, vector.size, zero, add, times)
-    }
-
-    sums.push(sum)
+inline fn Matrix.total_row<T: Owned, U, V: Owned + Copy, E>(
+  self,
+  row: Int,
+  vector: [U],
+  zero: V,
+  add: fn(V, V) -> V fails E,
+  times: fn(T, U) -> V fails E,
+) -> V fails E {
+  proved require 0 <= row < @shape().rows, vector.size == @shape().columns
+  claim if E is nothing and succeeds {
+    identical(result, row_total(self, vector, row, vector.size, zero, add, times))
   }
 
-  sums
+  (columns, values) = (@columns(), @values())
+  var sum = copy zero
+  for slot in @pattern.offsets[row]..@pattern.offsets[row + 1] {
+    invariant if E is nothing {
+      identical(sum, slots_total(self, vector, @pattern.offsets[row], slot, zero, add, times))
+    }
+
+    sum = add(sum, times(values[slot], vector[columns[slot]]))
+  }
+
+  proof if E is nothing {
+    slots_make_the_total(self, vector, row, vector.size, zero, add, times)
+  }
+
+  sum
 }
 
 inline fn Matrix.total_rows_by_shifts<T: Owned, U, V: Owned + Copy, E>(
