@@ -303,6 +303,27 @@ fn start_any_rows_from_a_large_value(is_twin: Bool) {
   }
 }
 
+fn multiply_by_a_tall_factor(is_twin: Bool) {
+  height = 50_000_000
+  left =
+    matrix_of(Shape { rows: 2, columns: height }, 2, row => Triple { row, column: 0, value: 1 })
+  for width in [1 << 32, 1 << 56] {
+    right = matrix_of(Shape { rows: height, columns: width }, 10, column => {
+      Triple { row: 0, column, value: 1 }
+    })
+
+    products = in_under(1s, "multiplying by {right.shape()}", () => List.filled_by(1000, _ => {
+      product(left, right, is_twin, (a, b) => a + b, value => value)
+    }))
+
+    for ones in products {
+      check("a tall product", ones.shape() == Shape { rows: 2, columns: width })
+      check("a tall product", ones.offsets() == [0, 10, 20] and ones.values() == List.filled(20, 1))
+      check("a tall product", ones.columns() == List.filled_by(20, slot => Size(slot % 10)))
+    }
+  }
+}
+
 type Case =
   | one_collected_sum
   | wide_collected_sums
@@ -311,6 +332,7 @@ type Case =
   | repeated_row
   | large_zero
   | any_large_zero
+  | tall_factor
 
 fn Case.run(self, is_twin: Bool) {
   match self {
@@ -321,6 +343,7 @@ fn Case.run(self, is_twin: Bool) {
     :repeated_row => repeat_a_row(is_twin)
     :large_zero => start_from_a_large_value(is_twin)
     :any_large_zero => start_any_rows_from_a_large_value(is_twin)
+    :tall_factor => multiply_by_a_tall_factor(is_twin)
   }
 }
 
