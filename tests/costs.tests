@@ -227,6 +227,39 @@ test "one row times a wide matrix doesn't go through all of that matrix" {
   expect sim.bytes_allocated(() => { _ = query.multiply(wide, sum, sum) }) < 5000
 }
 
+type HeightBits = Int where 0 <= it <= 17
+type WidthBits = Int where 0 <= it <= 56
+
+test "a product's cost follows its terms, at any height and width of its right factor" (
+  height_bits: HeightBits,
+  width_bits: WidthBits,
+  seed: u8,
+) {
+  set_time_limit(120s)
+  var rng = random.new(seed)
+  shape = Shape { rows: 1 << height_bits, columns: 1 << width_bits }
+
+  // The right factor has entries in a few rows, and each left row picks some of those.
+  inners = List.filled_by(1 + rng.below(3), _ => rng.below(shape.rows))
+  right = ones(shape, rng.below(12), at => (inners[at % inners.size], rng.below(shape.columns)))
+  rows = 1 + rng.below(4)
+  left = ones(Shape { rows, columns: shape.rows }, 2 * rows, at => {
+    (at / 2, inners[rng.below(inners.size)])
+  })
+
+  terms = left.columns().sum(inner => right.offsets()[inner + 1] - right.offsets()[inner])
+  is_twin = each(false, true)
+  cost = sim.bytes_allocated(() => {
+    _ = if is_twin {
+      left.multiply_in_parallel(right, sum, sum)
+    } else {
+      left.multiply(right, sum, sum)
+    }
+  })
+
+  expect cost <= 5000 + 2500 * terms
+}
+
 test "the width that a matrix is renumbered into costs no memory" {
   matrix = ones(Shape { rows: 100, columns: 1000 }, 1000, at => (at % 100, at))
   width = each(1000, 1 << 24, 1 << 56)
