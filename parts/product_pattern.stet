@@ -22,6 +22,9 @@ type Layout {
 // Clearing this many items of a table costs about as much as sorting and placing one term does.
 const columns_per_term = 256
 
+// So does renumbering this many of a factor's rows, even if they're empty.
+const rows_per_term = 32
+
 fn Layout.new(left: Pattern, right: Frozen<Pattern>) -> Layout fails FactorMismatch {
   claim succeeds == (left.shape.columns == right.shape.rows)
   claim if succeeds {
@@ -38,8 +41,9 @@ fn Layout.new(left: Pattern, right: Frozen<Pattern>) -> Layout fails FactorMisma
     return Layout.of(left, right, none, has_tables)
   }
 
-  // Renumbering sorts all of the factor's entries, which only pays if there are more terms to sort.
-  if not has_more_terms(left, right, right.columns.size) {
+  // Renumbering sorts all of the factor's entries and copies all of its rows, which only pays if
+  // there are more terms to sort.
+  if not has_more_terms(left, right, max(right.columns.size, right.shape.rows / rows_per_term)) {
     return Layout.of(left, right, none, false)
   }
 
