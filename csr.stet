@@ -72,6 +72,11 @@ Triple<T: Shown> is Shown {
   fn text(self) -> Text { "({@row}, {@column}, {@value})" }
 }
 
+// Messages write their numbers in plain digits, so they can't use `with_noun`, which adds commas.
+fn count_of(count: Size, noun: Str) -> Text {
+  if count == 1 { "1 {noun}" } else { "{count} {noun}s" }
+}
+
 const no_slot = -1
 
 // Where a matrix has entries. Row r has the slots offsets[r]..offsets[r + 1].

@@ -19,7 +19,7 @@ PlanMismatch is Shown {
   fn text(self) -> Text {
     match self {
       :triple_count(planned, given) => {
-        "the plan is for {planned.with_noun("triple", "triples")}, but was given {given}"
+        "the plan is for {count_of(planned, "triple")}, but was given {given}"
       }
       :moved(index) => "triple {index} isn't at the position that the plan was made for"
     }

@@ -16,7 +16,7 @@ RenumberError is Shown {
   fn text(self) -> Text {
     match self {
       :wrong_length(columns, length) => {
-        "the matrix has {columns.with_noun("column", "columns")}, but the list's length is {length}"
+        "the matrix has {count_of(columns, "column")}, but the list's length is {length}"
       }
       :number_outside(column, number, width) => {
         "column {column} can't become column {number} of a matrix that's {width} wide"
