@@ -131,14 +131,14 @@ fn Matrix.try_total_parts<T: Owned, U, V: Owned + Copy, E>(
 
   bounds = @pattern.bounds()
   parts = spread.filled_by(bounds.size - 1, @entry_count(), index => {
-    @total_rows_in_fours(bounds[index], bounds[index + 1], vector, zero, add, times)
-  }) catch _ {
-    return none
-  }
+    (top, end) = (bounds[index], bounds[index + 1])
+    some(@total_rows_in_fours(top, end, vector, zero, add, times)) catch _ { none }
+  })
 
+  if parts.any(part => part is none) { return none }
   spread.joined(@shape().rows, row => {
     index = bounds.partition_point(top => top <= row) - 1
-    parts[index][row - bounds[index]..]
+    (parts[index] else never)[row - bounds[index]..]
   })
 }
 
