@@ -98,16 +98,23 @@ pub fn Matrix.multiply_vector_in_parallel<T: Owned, U, V: Owned + Copy, E>(
   tested claim same as Matrix.multiply_vector
 
   @pattern.check_vector_size(vector.size)
-  if @pattern.is_worth_streaming() and @pattern.is_mostly_shifted() {
-    // Rows were mixed together, so a part's failure may not be the first.
-    return @try_total_parts(vector, zero, add, times)
-      else @multiply_vector(vector, zero, add, times)
+
+  // Parts have to be joined, which pays if their rows can be added up in fours. But a loop that may
+  // fail joins its results anyway, and on one core, which is too slow if the rows are short.
+  is_by_row = if @pattern.is_worth_streaming() {
+    not @pattern.is_mostly_shifted()
+  } else {
+    E is nothing
   }
 
-  // Taking these rows in fours wouldn't make up for joining the parts' lists.
-  spread.filled_by(@shape().rows, @shape().rows + @entry_count(), row => {
-    @total_row(row, vector, zero, add, times)
-  })
+  if is_by_row {
+    return spread.filled_by(@shape().rows, @shape().rows + @entry_count(), row => {
+      @total_row(row, vector, zero, add, times)
+    })
+  }
+
+  // Rows were mixed together, so a part's failure may not be the first.
+  @try_total_parts(vector, zero, add, times) else @multiply_vector(vector, zero, add, times)
 }
 
 simd fn Pattern.is_mostly_shifted(self) -> Bool {
