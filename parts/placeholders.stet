@@ -1,5 +1,5 @@
 // A list has to be full before it can be written out of order, or shared among cores. Values have
-// no zero, so it's filled with copies of the first triples' values. Nothing says which of those are
+// no zero, so it's filled with copies of some triples' values. Nothing says which of those are
 // large, so the only safe way is to copy none of them more than a few times.
 
 part of csr
@@ -7,21 +7,28 @@ part of csr
 // Fewer would slow down matrices of numbers, since more of the triples would be read twice.
 const slots_per_placeholder = 4
 
+// Returns the triples that a list's placeholders come from, in order. They aren't the first, since
+// large values often come together at the start, as in a table that's given column by column.
+inline fn stand_ins<T>(triples: [Triple<T>], size: Size) -> [Triple<T>] {
+  require size <= triples.size
+  claim result.size == size.ceil_div(slots_per_placeholder)
+
+  triples[size / slots_per_placeholder..][..size.ceil_div(slots_per_placeholder)]
+}
+
 fn placeholders<T: Owned + Copy>(triples: [Triple<T>], size: Size) -> List<T> {
   require size <= triples.size
   claim result.size == size
 
+  used = stand_ins(triples, size)
   var values = List<T>()
   values.reserve_exact(size)
-  for at, triple in triples[..size / slots_per_placeholder] {
-    triples.prefetch(at + triples_ahead)
+  for at, triple in used[..size / slots_per_placeholder] {
+    used.prefetch(at + triples_ahead)
     values.grow_by(slots_per_placeholder, triple.value)
   }
 
-  if values.size < size {
-    values.grow_to(size, triples[size / slots_per_placeholder].value)
-  }
-
+  if values.size < size { values.grow_to(size, used[used.size - 1].value) }
   values
 }
 
@@ -30,9 +37,10 @@ fn placeholders_in_parallel<T: Owned + Copy>(triples: [Triple<T>], size: Size) -
   require size <= triples.size
   claim result.size == size
 
+  used = stand_ins(triples, size)
   spread.filled_by(size, size, slot => {
     at = slot / slots_per_placeholder
-    triples.prefetch(at + triples_ahead)
-    triples[at].value
+    used.prefetch(at + triples_ahead)
+    used[at].value
   })
 }

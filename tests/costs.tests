@@ -69,14 +69,14 @@ test "a staged plan copies a large value only a few times" {
   var rng = random.new(1)
   triples = List.filled_by(300, _ => Triple { row: rng.below(800_000), column: 0, value: u64(0) })
   sample = Sample { shape: Shape { rows: 800_000, columns: 1 }, triples }
-  expect filling_copies(each(Filling.refill, Filling.refill_in_parallel), sample, each(0, 299))
+  expect filling_copies(each(Filling.refill, Filling.refill_in_parallel), sample, each(0, 100, 299))
     <= max_copies
 }
 
 test "a refill on several cores copies a large value only a few times" {
   triples = List.filled_by(70_000, row => Triple { row, column: 0, value: u64(0) })
   sample = Sample { shape: Shape { rows: triples.size, columns: 1 }, triples }
-  expect filling_copies(:refill_in_parallel, sample, 0) <= max_copies
+  expect filling_copies(:refill_in_parallel, sample, each(0, 20_000)) <= max_copies
 }
 
 // Makes each entry's value from its slot.

@@ -253,6 +253,17 @@ fn make_tables_of_each_width(is_twin: Bool) {
   }
 }
 
+// The large values come all together, at the start.
+fn make_a_table_by_column(is_twin: Bool) {
+  shape = Shape { rows: 300, columns: 41 }
+  triples = table_triples(shape).sorted_by(triple => triple.column)
+  tables = [Matrix.assemble(shape, triples, keep_first)]
+  for call in [TableCall.assemble, :refill] {
+    check_table(call.name, call.make(triples, tables, is_twin), shape)
+    check_peak(call.name, 200)
+  }
+}
+
 fn repeat_a_row(is_twin: Bool) {
   shape = Shape { rows: 1, columns: 41 }
   table = Matrix.assemble(shape, table_triples(shape), keep_first)
@@ -329,6 +340,7 @@ type Case =
   | wide_collected_sums
   | any_collected_sum
   | tables_of_each_width
+  | table_by_column
   | repeated_row
   | large_zero
   | any_large_zero
@@ -340,6 +352,7 @@ fn Case.run(self, is_twin: Bool) {
     :wide_collected_sums => collect_wide_sums(is_twin)
     :any_collected_sum => collect_by_every_call(is_twin)
     :tables_of_each_width => make_tables_of_each_width(is_twin)
+    :table_by_column => make_a_table_by_column(is_twin)
     :repeated_row => repeat_a_row(is_twin)
     :large_zero => start_from_a_large_value(is_twin)
     :any_large_zero => start_any_rows_from_a_large_value(is_twin)
