@@ -1,7 +1,8 @@
 # Notes
 
 ## Open questions about the spec
-- What should renumbering do when two columns get the same new number, and one row has an entry in both? The ticket doesn't refuse it, but keeping both entries would break rule 1, and there's no arithmetic to combine them. For now that's refused. Columns that share a number but no row are accepted, as the ticket says. Should there be a way to add such entries up?
+- Is it enough that joining texts is quick when the addition appends to its first operand? With `(a, b) => a + b` on texts, a long sum still takes quadratic time in every call. Stet builds a new text inside that function, and the only way round it would be to add the terms in another order.
+- Is this price right for a twin that doesn't copy `zero` for every row? On numbers, `multiply_vector_in_parallel` is up to 5% slower than it was on a mesh, and 15 to 30% slower on a narrow band, or on short rows with arithmetic that may fail. It can also take 8 more bytes for each row while it works. On scattered rows it's quicker. A package can't tell numbers from large values, and every other way that was tried was slower.
 
 ## Rules that must always hold
 1. The columns in each row of any matrix strictly increase, and lie inside its shape.
@@ -20,6 +21,7 @@
 - A matrix or a block may have no rows or no columns. An empty block may start at the matrix's far edge, but not beyond it.
 - A negative index is outside the matrix. It doesn't count from the end.
 - Two matrices are equal when they have the same shape and the same entries. A stored zero differs from no entry.
+- Every message writes its numbers in plain digits, with no separators.
 - A triple prints as `(row, column, value)`, and a shape as `2 by 3`.
 - A plan refuses the same positions in another order.
 - A plan is a value that a program keeps between rounds. It has no file format.

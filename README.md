@@ -122,13 +122,17 @@ Rows and columns count from 0. No call changes a matrix.
 - **No value counts as zero.** Values that cancel still leave an entry, and a product has a term only where both factors have an entry. So `min` and `+` find shortest paths, and `or` and `and` find what's reachable.
 - **Your arithmetic may fail,** as on an overflow, and the call passes that failure on. It needn't be commutative or associative.
 - **Every row costs 9 bytes, even an empty one, and columns cost nothing.** A matrix can be 2^56 columns wide. But one with more rows than memory can hold, such as that one's transpose, ends the program, so check a row count that comes from outside.
-- **A product's time follows its left factor and its terms.** So a few rows times a huge matrix is quick, however wide that matrix is.
-- **Values can be large, and of uneven sizes.** While a call works, it may hold some forty copies of any one value, but never a copy for each entry.
+- **A product's time follows its left factor and its terms.** So a few rows times a huge matrix is quick, however tall or wide that matrix is.
+- **Your addition may collect its terms.** In a program from `stet build` or a release, each sum is handed to it without a copy, so `(a, b) => a + b` on lists takes time for just the terms. But on texts, Stet's `a + b` always builds a new one, which is slow for a long sum. Append instead, with `fn join(take a: Text, b: Text) -> Text { a += b; a }`.
+- **Values can be large, and of uneven sizes.** Besides your triples, `assemble` and `refill` usually take up to about twice the size of the whole table while they work, at any width. At worst they take five times its size, if the large values are bunched in one quarter of the triples. The calls that only move values copy them just into the result.
+- **A product with a vector keeps `zero` only for the empty rows,** and for the rows that it's working on. Those are at most four for each core.
 
 ## Using all cores
 The calls above sort and work out the columns on all cores. But they keep your values and your arithmetic on your own thread, so the values can be tied to it, and the arithmetic can have effects.
 
 If you need neither, as with numbers, add `_in_parallel` to a call's name, as in `plan.refill_in_parallel(triples, plus)`. There's such a twin of `assemble`, `Plan.new`, `refill`, `transposed`, both stacks, `submatrix`, both selections, `renumber_columns`, all three products, `add`, `map` and `filter`. It takes the same arguments, and gives the same answer or failure, to the last bit, on any number of cores. Its arithmetic has to be pure, and may be called more than once for a value, or before the call is refused. So if your arithmetic panics, as `+` does on an overflow, a twin may panic where the ordinary call would have been refused first, or would have stopped at an earlier failure of yours.
+
+A twin that calls your arithmetic may hold its result's values twice for a moment. The twins that stack, cut and select gain little unless they copy runs of several thousand entries, since shorter runs' values are copied on your thread.
 
 ## Speed
 bench/load.stet has two jobs on F64 values. The solver's assembles the 21 million triples of a mesh, and then refills, selects and multiplies for 20 rounds. The analyst's assembles 10 million scattered triples, refills them 5 times, transposes and multiplies. Run it with `stet build bench/load.stet -o tmp/load && tmp/load solver`.
@@ -141,7 +145,7 @@ These are the times in the package's calls, as medians of five runs on a busy ma
 | The ordinary calls | 10.6 s, 1,264 MB | 1.3 s, 776 MB |
 | The `_in_parallel` calls | 6.1 s, 1,265 MB | 0.7 s, 775 MB |
 
-Those times are from an earlier version. Today's are within a few percent of them, except that the solver's `_in_parallel` calls are 10 to 15% slower, which is the price of not copying one value for every entry.
+Those times are from an earlier version. Today's are within a few percent of them, except that the solver's `_in_parallel` calls are 15 to 20% slower, which is the price of not filling their lists with copies of one value.
 
 The tuning is for large matrices. On a dozen triples, each call takes under a microsecond, but up to some tens of thousands of triples, a call can take up to four times as long as it did before.
 
@@ -183,4 +187,4 @@ Either of these panics if it fails.
 - Functions of yours that have effects, and how often and in what order they're called. test/compare.sh compares every call with a plain version on up to 200,000 triples, and assembly on 900,000. Nothing tests a billion triples or more.
 - That a failure of your function is passed on, whether it's the first call, a middle one or the last, and that an ordinary call stops there. Also that a refused `refill`, sum or entrywise product never calls your arithmetic.
 - Which failure is reported, with its details and message, and that a twin reports the same one.
-- Speed and memory, on matrices of a million rows and on ones that are 2^56 columns wide. tests/costs.tests measures how often a large value is copied, that positions are shared, that a renumbering's width takes no memory, and what a call that reads one row costs.
+- Speed and memory, on matrices of a million rows and on ones that are 2^56 columns wide. tests/costs.tests measures how often large values are copied, that positions are shared, that a renumbering's width takes no memory, and what a small product or a call that reads one row costs. test/costs.sh times additions that collect their terms and products with a tall factor, and checks the peak memory for large values and for a large `zero`.
