@@ -132,7 +132,7 @@ The calls above sort and work out the columns on all cores. But they keep your v
 
 If you need neither, as with numbers, add `_in_parallel` to a call's name, as in `plan.refill_in_parallel(triples, plus)`. There's such a twin of `assemble`, `Plan.new`, `refill`, `transposed`, both stacks, `submatrix`, both selections, `renumber_columns`, all three products, `add`, `map` and `filter`. It takes the same arguments, and gives the same answer or failure, to the last bit, on any number of cores. Its arithmetic has to be pure, and may be called more than once for a value, or before the call is refused. So if your arithmetic panics, as `+` does on an overflow, a twin may panic where the ordinary call would have been refused first, or would have stopped at an earlier failure of yours.
 
-A twin that calls your arithmetic may hold its result's values twice for a moment. The twins that stack, cut and select gain little unless they copy runs of several thousand entries, since shorter runs' values are copied on your thread.
+A twin that calls your arithmetic may hold its result's values twice for a moment. The twins that stack, cut and select may copy the values on your own thread, as the ordinary calls do, unless they come in runs of several thousand.
 
 ## Speed
 bench/load.stet has two jobs on F64 values. The solver's assembles the 21 million triples of a mesh, and then refills, selects and multiplies for 20 rounds. The analyst's assembles 10 million scattered triples, refills them 5 times, transposes and multiplies. Run it with `stet build bench/load.stet -o tmp/load && tmp/load solver`.
@@ -145,7 +145,7 @@ These are the times in the package's calls, as medians of five runs on a busy ma
 | The ordinary calls | 10.6 s, 1,264 MB | 1.3 s, 776 MB |
 | The `_in_parallel` calls | 6.1 s, 1,265 MB | 0.7 s, 775 MB |
 
-Those times are from an earlier version. Today's are within a few percent of them, except that the solver's `_in_parallel` calls are 15 to 20% slower, which is the price of not filling their lists with copies of one value.
+Those times are from an earlier version. Today's are within a few percent of them, except that the solver's `_in_parallel` calls are 10 to 20% slower, which is the price of not filling their lists with copies of one value.
 
 The tuning is for large matrices. On a dozen triples, each call takes under a microsecond, but up to some tens of thousands of triples, a call can take up to four times as long as it did before.
 
