@@ -4,6 +4,7 @@
 import csr { Matrix, Plan, Shape, Triple }
 import random
 import sim
+import ./calls { Call }
 import ./comparison { Kind, Sample }
 import ./model { sum }
 
@@ -39,29 +40,28 @@ fn texts_of(sample: Sample, chosen: Int, is_large: Bool) -> List<Triple<Text>> {
   })
 }
 
-type Filling = assemble | assemble_in_parallel | refill | refill_in_parallel
+type Filling = assemble | refill
 
-fn filling_cost(call: Filling, shape: Shape, triples: [Triple<Text>]) -> Int {
+fn filling_cost(call: Call, how: Filling, shape: Shape, triples: [Triple<Text>]) -> Int {
   plan = Plan.new(shape, triples)
   sim.bytes_allocated(() => {
-    _ = match call {
-      :assemble => Matrix.assemble(shape, triples, keep_last)
-      :assemble_in_parallel => Matrix.assemble_in_parallel(shape, triples, keep_last)
-      :refill => plan.refill(triples, keep_last)
-      :refill_in_parallel => plan.refill_in_parallel(triples, keep_last)
+    _ = match how {
+      :assemble => call.assemble(shape, triples, keep_last)
+      :refill => call.refill(plan, triples, keep_last)
     }
   })
 }
 
-fn filling_copies(call: Filling, sample: Sample, chosen: Int) -> Int {
-  copies(is_large => filling_cost(call, sample.shape, texts_of(sample, chosen, is_large)))
+fn filling_copies(call: Call, how: Filling, sample: Sample, chosen: Int) -> Int {
+  copies(is_large => filling_cost(call, how, sample.shape, texts_of(sample, chosen, is_large)))
 }
 
 test "assembling and refilling copy a large value only a few times" (kind: Kind, seed: u8) {
   set_time_limit(120s)
   var rng = random.new(seed)
   sample = Sample.new(kind, 300, edit rng)
-  expect filling_copies(each(Filling.all), sample, each(0, rng.below(300))) <= max_copies
+  expect filling_copies(each(Call.all), each(Filling.all), sample, each(0, rng.below(300)))
+    <= max_copies
 }
 
 // With so many rows, a plan treats a few triples as scattered.
@@ -69,14 +69,13 @@ test "a staged plan copies a large value only a few times" {
   var rng = random.new(1)
   triples = List.filled_by(300, _ => Triple { row: rng.below(800_000), column: 0, value: u64(0) })
   sample = Sample { shape: Shape { rows: 800_000, columns: 1 }, triples }
-  expect filling_copies(each(Filling.refill, Filling.refill_in_parallel), sample, each(0, 100, 299))
-    <= max_copies
+  expect filling_copies(each(Call.all), :refill, sample, each(0, 100, 299)) <= max_copies
 }
 
 test "a refill on several cores copies a large value only a few times" {
   triples = List.filled_by(70_000, row => Triple { row, column: 0, value: u64(0) })
   sample = Sample { shape: Shape { rows: triples.size, columns: 1 }, triples }
-  expect filling_copies(:refill_in_parallel, sample, each(0, 20_000)) <= max_copies
+  expect filling_copies(:twin, :refill, sample, each(0, 20_000)) <= max_copies
 }
 
 // Makes each entry's value from its slot.
@@ -91,31 +90,24 @@ fn by_slot<T: Owned + Copy>(sample: Sample, value_at: fn(Int) -> T) -> Matrix<T>
 
 type Move = transpose | stack_down | stack_across | block | rows | columns | renumber
 
-fn move(how: Move, matrix: Matrix<Text>, is_twin: Bool) -> Matrix<Text> {
+fn move(call: Call, how: Move, matrix: Matrix<Text>) -> Matrix<Text> {
   shape = matrix.shape()
   block = Shape { ..shape, rows: shape.rows - 1 }
   rows = List.filled_by(shape.rows, row => shape.rows - 1 - row)
   columns = List.filled_by(shape.columns, column => column)
-  match (how, is_twin) {
-    (:transpose, false) => matrix.transposed()
-    (:transpose, true) => matrix.transposed_in_parallel()
-    (:stack_down, false) => Matrix.stack_vertically([matrix])
-    (:stack_down, true) => Matrix.stack_vertically_in_parallel([matrix])
-    (:stack_across, false) => Matrix.stack_horizontally([matrix])
-    (:stack_across, true) => Matrix.stack_horizontally_in_parallel([matrix])
-    (:block, false) => matrix.submatrix(1, 0, block)
-    (:block, true) => matrix.submatrix_in_parallel(1, 0, block)
-    (:rows, false) => matrix.select_rows(rows)
-    (:rows, true) => matrix.select_rows_in_parallel(rows)
-    (:columns, false) => matrix.select_columns(columns)
-    (:columns, true) => matrix.select_columns_in_parallel(columns)
-    (:renumber, false) => matrix.renumber_columns(columns.reversed(), shape.columns)
-    (:renumber, true) => matrix.renumber_columns_in_parallel(columns.reversed(), shape.columns)
+  match how {
+    :transpose => call.transposed(matrix)
+    :stack_down => call.stack_vertically([matrix])
+    :stack_across => call.stack_horizontally([matrix])
+    :block => call.submatrix(matrix, 1, 0, block)
+    :rows => call.select_rows(matrix, rows)
+    :columns => call.select_columns(matrix, columns)
+    :renumber => call.renumber_columns(matrix, columns.reversed(), shape.columns)
   }
 }
 
-fn moving_cost(how: Move, matrix: Matrix<Text>, is_twin: Bool) -> Int {
-  sim.bytes_allocated(() => { _ = move(how, matrix, is_twin) })
+fn moving_cost(call: Call, how: Move, matrix: Matrix<Text>) -> Int {
+  sim.bytes_allocated(() => { _ = move(call, how, matrix) })
 }
 
 // A wide matrix has too many columns to list, or to turn into rows.
@@ -123,11 +115,11 @@ test "moving values copies a large one only a few times" (kind: Kind, how: Move,
   set_time_limit(120s)
   var rng = random.new(seed)
   sample = Sample.new(if kind is :wide { :scattered } else { kind }, 300, edit rng)
-  is_twin = each(false, true)
+  call = each(Call.all)
   chosen = each(0, rng.below(100))
   small = by_slot(sample, _ => text_of(false))
   large = by_slot(sample, slot => text_of(slot == chosen))
-  expect copies(is_large => moving_cost(how, if is_large { large } else { small }, is_twin))
+  expect copies(is_large => moving_cost(call, how, if is_large { large } else { small }))
     <= max_copies
 }
 
@@ -151,7 +143,8 @@ fn spaced_triples(
 test "large values are copied only a few times, however they're spaced" (
   width: Width,
   spacing: Spacing,
-  call: Filling,
+  call: Call,
+  filling: Filling,
   how: Move,
   seed: u8,
 ) {
@@ -161,11 +154,12 @@ test "large values are copied only a few times, however they're spaced" (
   small = spaced_triples(shape, spacing, first, false)
   large = spaced_triples(shape, spacing, first, true)
   allowed = max_copies * large.count(triple => triple.value.size == large_size)
-  expect copies(is_large => filling_cost(call, shape, if is_large { large } else { small }))
-    <= allowed
+  expect copies(
+    is_large => filling_cost(call, filling, shape, if is_large { large } else { small })
+  ) <= allowed
 
   matrices = [Matrix.assemble(shape, small, keep_last), Matrix.assemble(shape, large, keep_last)]
-  expect copies(is_large => moving_cost(how, matrices[Int(is_large)], true)) <= allowed
+  expect copies(is_large => moving_cost(:twin, how, matrices[Int(is_large)])) <= allowed
 }
 
 test "a row's large value is copied once for each time that the row is selected" (
@@ -175,23 +169,17 @@ test "a row's large value is copied once for each time that the row is selected"
   shape = Shape { rows: 1, columns: width }
   rows = List.filled(10, 0)
   first = each(0, Int(column))
-  is_twin = each(false, true)
+  call = each(Call.all)
   expect copies(is_large => {
     matrix = Matrix.assemble(shape, spaced_triples(shape, width, first, is_large), keep_last)
-    sim.bytes_allocated(() => {
-      _ = if is_twin { matrix.select_rows_in_parallel(rows) } else { matrix.select_rows(rows) }
-    })
+    sim.bytes_allocated(() => { _ = call.select_rows(matrix, rows) })
   }) <= rows.size
 }
 
 // The term is large if it comes from the right factor's value `large`.
-fn product_cost(left: Matrix<Int>, right: Matrix<Int>, large: Int?, is_twin: Bool) -> Int {
+fn product_cost(call: Call, left: Matrix<Int>, right: Matrix<Int>, large: Int?) -> Int {
   sim.bytes_allocated(() => {
-    _ = if is_twin {
-      left.multiply_in_parallel(right, keep_last, (_, value) => text_of(value == large))
-    } else {
-      left.multiply(right, keep_last, (_, value) => text_of(value == large))
-    }
+    _ = call.multiply(left, right, keep_last, (_, value) => text_of(value == large))
   })
 }
 
@@ -205,11 +193,10 @@ test "a product copies a large term only a few times" (kind: Kind, seed: u8) {
   height = each(inners, 1)
   triples = List.filled_by(inners, at => Triple { row: at % height, column: at, value: 0 })
   left = Matrix.assemble(Shape { rows: height, columns: inners }, triples, (a, _) => a)
-  is_twin = each(false, true)
+  call = each(Call.all)
   chosen = each(0, rng.below(100))
-  expect copies(
-    is_large => product_cost(left, right, if is_large { chosen } else { none }, is_twin)
-  ) <= max_copies
+  expect copies(is_large => product_cost(call, left, right, if is_large { chosen } else { none }))
+    <= max_copies
 }
 
 fn ones(shape: Shape, count: Size, position_of: fn(Int) -> (Int, Int)) -> Matrix<Int> {
@@ -248,15 +235,8 @@ test "a product's cost follows its terms, at any height and width of its right f
   })
 
   terms = left.columns().sum(inner => right.offsets()[inner + 1] - right.offsets()[inner])
-  is_twin = each(false, true)
-  cost = sim.bytes_allocated(() => {
-    _ = if is_twin {
-      left.multiply_in_parallel(right, sum, sum)
-    } else {
-      left.multiply(right, sum, sum)
-    }
-  })
-
+  call = each(Call.all)
+  cost = sim.bytes_allocated(() => { _ = call.multiply(left, right, sum, sum) })
   expect cost <= 5000 + 2500 * terms
 }
 
@@ -264,20 +244,14 @@ test "the width that a matrix is renumbered into costs no memory" {
   matrix = ones(Shape { rows: 100, columns: 1000 }, 1000, at => (at % 100, at))
   width = each(1000, 1 << 24, 1 << 56)
   numbers = List.filled_by(1000, column => width - 1 - column * (width / 1000))
-  is_twin = each(false, true)
-  cost = sim.bytes_allocated(() => {
-    _ = if is_twin {
-      matrix.renumber_columns_in_parallel(numbers, width)
-    } else {
-      matrix.renumber_columns(numbers, width)
-    }
-  })
+  call = each(Call.all)
+  cost = sim.bytes_allocated(() => { _ = call.renumber_columns(matrix, numbers, width) })
 
   // An entry takes 16 bytes in the result, and 16 more while the call works.
   expect cost < 35 * matrix.entry_count()
 }
 
-type Query = multiply | multiply_in_parallel | select_rows | submatrix
+type Query = multiply | select_rows | submatrix
 
 // Whatever else the matrix holds, and however wide it is.
 test "a call that reads one row costs in proportion to that row" (kind: Kind, seed: u8) {
@@ -286,38 +260,37 @@ test "a call that reads one row costs in proportion to that row" (kind: Kind, se
   matrix = by_slot(sample, _ => 1)
   row = rng.below(sample.shape.rows)
   picker = ones(Shape { rows: 1, columns: sample.shape.rows }, 1, _ => (0, row))
-  query = each(Query.all)
-  cost = sim.bytes_allocated(() => {
-    _ = match query {
-      :multiply => picker.multiply(matrix, sum, sum)
-      :multiply_in_parallel => picker.multiply_in_parallel(matrix, sum, sum)
-      :select_rows => matrix.select_rows([row])
-      :submatrix => matrix.submatrix(row, 0, Shape { ..sample.shape, rows: 1 })
-    }
-  })
+  allowed = 2000 + 2500 * matrix.select_rows([row]).entry_count()
+  for call in Call.all {
+    for query in Query.all {
+      cost = sim.bytes_allocated(() => {
+        _ = match query {
+          :multiply => call.multiply(picker, matrix, sum, sum)
+          :select_rows => call.select_rows(matrix, [row])
+          :submatrix => call.submatrix(matrix, row, 0, Shape { ..sample.shape, rows: 1 })
+        }
+      })
 
-  expect cost <= 2000 + 2500 * matrix.select_rows([row]).entry_count()
+      expect cost <= allowed
+    }
+  }
 }
 
 type Entrywise = add | multiply | map | filter
 
 // Each keeps the values of `left`, so that only the package makes any further copies.
 fn entrywise_cost<T: Owned + Copy>(
+  call: Call,
   how: Entrywise,
   left: Matrix<T>,
   right: Matrix<T>,
-  is_twin: Bool,
 ) -> Int {
   sim.bytes_allocated(() => {
-    _ = match (how, is_twin) {
-      (:add, false) => left.add(right, (a, _) => a)
-      (:add, true) => left.add_in_parallel(right, (a, _) => a)
-      (:multiply, false) => left.multiply_entrywise(right, (a, _) => a)
-      (:multiply, true) => left.multiply_entrywise_in_parallel(right, (a, _) => a)
-      (:map, false) => left.map((_, _, value) => value)
-      (:map, true) => left.map_in_parallel((_, _, value) => value)
-      (:filter, false) => left.filter((row, _, _) => row % 3 != 1)
-      (:filter, true) => left.filter_in_parallel((row, _, _) => row % 3 != 1)
+    _ = match how {
+      :add => call.add(left, right, (a, _) => a)
+      :multiply => call.multiply_entrywise(left, right, (a, _) => a)
+      :map => call.map(left, (_, _, value) => value)
+      :filter => call.filter(left, (row, _, _) => row % 3 != 1)
     }
   })
 }
@@ -327,14 +300,13 @@ test "entrywise calls copy a large value only once" (kind: Kind, how: Entrywise,
   var rng = random.new(seed)
   sample = Sample.new(kind, 100, edit rng)
   other = Sample { ..sample, triples: sample.triples[..each(50, 100)].list() }
-  is_twin = each(false, true)
+  call = each(Call.all)
   chosen = each(0, rng.below(30))
   right = by_slot(other, _ => text_of(false))
   small = by_slot(sample, _ => text_of(false))
   large = by_slot(sample, slot => text_of(slot == chosen))
-  expect copies(
-    is_large => entrywise_cost(how, if is_large { large } else { small }, right, is_twin)
-  ) <= 1
+  expect copies(is_large => entrywise_cost(call, how, if is_large { large } else { small }, right))
+    <= 1
 }
 
 // The values take 8 bytes an entry. The columns would take 8 more, and so would the offsets here.
@@ -343,6 +315,6 @@ test "a map, or a sum or entrywise product from one plan, doesn't copy the posit
   plan = Plan.new(Shape { rows: triples.size, columns: 1 << 56 }, triples)
   (k, m) = (plan.refill(triples, sum), plan.refill(triples, sum))
   how = each(Entrywise.add, :multiply, :map)
-  expect entrywise_cost(how, k, m.map((_, _, value) => 2 * value), each(false, true))
+  expect entrywise_cost(each(Call.all), how, k, m.map((_, _, value) => 2 * value))
     < 9 * triples.size
 }

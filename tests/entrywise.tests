@@ -1,6 +1,7 @@
 // The examples hold for the ordinary calls and for their twins.
 
 import csr { Matrix, Plan, Shape, ShapeMismatch, Triple }
+import ./calls { Call }
 import ./model { Dense, Extent, Spots, at, expect_same, plus, sample, sum, times }
 
 const two_by_three = Shape { rows: 2, columns: 3 }
@@ -11,43 +12,6 @@ fn matrix_a() -> Matrix<Int> {
 
 fn matrix_b() -> Matrix<Int> {
   Matrix.assemble(two_by_three, [at(0, 1, 10), at(0, 2, -2), at(1, 1, 5), at(1, 2, 7)], sum)
-}
-
-type Call = ordinary | twin
-
-fn Call.map<T: Owned, U: Owned, E>(
-  self,
-  matrix: Matrix<T>,
-  convert: pure fn(Int, Int, T) -> U fails E,
-) -> Matrix<U> fails E {
-  if self is :twin { matrix.map_in_parallel(convert) } else { matrix.map(convert) }
-}
-
-fn Call.add<T: Owned + Copy, E>(
-  self,
-  left: Matrix<T>,
-  right: Matrix<T>,
-  add: pure fn(T, T) -> T fails E,
-) -> Matrix<T> fails ShapeMismatch | E {
-  if self is :twin { left.add_in_parallel(right, add) } else { left.add(right, add) }
-}
-
-fn Call.multiply<T: Owned, U: Owned, V: Owned, E>(
-  self,
-  left: Matrix<T>,
-  right: Matrix<U>,
-  multiply: pure fn(T, U) -> V fails E,
-) -> Matrix<V> fails ShapeMismatch | E {
-  if self is :twin { return left.multiply_entrywise_in_parallel(right, multiply) }
-  left.multiply_entrywise(right, multiply)
-}
-
-fn Call.filter<T: Owned + Copy, E>(
-  self,
-  matrix: Matrix<T>,
-  passes: pure fn(Int, Int, T) -> Bool fails E,
-) -> Matrix<T> fails E {
-  if self is :twin { matrix.filter_in_parallel(passes) } else { matrix.filter(passes) }
 }
 
 fn labeled<T: Shown>(row: Int, column: Int, value: T) -> Text { "{row}:{column}:{value}" }
@@ -190,20 +154,21 @@ test "an entrywise product agrees with a dense table" (call: Call, given: Operan
   (left, a) = sample(given.rows, given.columns, given.left, "a")
   (right, b) = sample(given.rows, given.columns, each(given.left, given.right), "b")
   expect_same(
-    call.multiply(left, right, times),
+    call.multiply_entrywise(left, right, times),
     Dense.of(a.shape, (row, column) => times(try a.cells[row][column], try b.cells[row][column])),
   )
 }
 
 test "an entrywise product has an entry only where both matrices do" {
   call = each(Call.all)
-  product = call.multiply(matrix_a(), matrix_b(), (a, b) => a * b)
+  product = call.multiply_entrywise(matrix_a(), matrix_b(), (a, b) => a * b)
   expect product.offsets() == [0, 1, 2] and product.columns() == [2, 1]
   expect product.values() == [-4, 15]
 
-  texts = call.multiply(two_texts(0, "a", "b"), two_texts(1, "c", "d"), (a, b) => "({a}*{b})")
+  texts =
+    call.multiply_entrywise(two_texts(0, "a", "b"), two_texts(1, "c", "d"), (a, b) => "({a}*{b})")
   expect texts.triples() == [Triple<Text> { row: 0, column: 1, value: "(b*c)" }]
-  expect call.multiply(widest(0, 1, 2), widest(5, 3, 4), (a, b) => a * b).triples()
+  expect call.multiply_entrywise(widest(0, 1, 2), widest(5, 3, 4), (a, b) => a * b).triples()
     == [at(0, last_column, 8)]
 }
 
@@ -211,18 +176,19 @@ test "a mask's false is an entry like any other, and all three types may differ"
   call = each(Call.all)
   flags = [Triple { row: 0, column: 2, value: false }, Triple { row: 1, column: 0, value: true }]
   mask = Matrix.assemble(two_by_three, flags, (a, b) => a or b)
-  expect call.multiply(matrix_a(), mask, (value, _) => value).triples() == [at(0, 2, 2)]
-  expect call.multiply(matrix_a(), mask, (value, flag) => "{value} {flag}").values() == ["2 false"]
+  expect call.multiply_entrywise(matrix_a(), mask, (value, _) => value).triples() == [at(0, 2, 2)]
+  expect call.multiply_entrywise(matrix_a(), mask, (value, flag) => "{value} {flag}").values()
+    == ["2 false"]
 }
 
 test "an entrywise product of different shapes is refused before any arithmetic" {
   call = each(Call.all)
-  expect call.multiply(matrix_a(), matrix_a().transposed(), refuse) fails ShapeMismatch {
+  expect call.multiply_entrywise(matrix_a(), matrix_a().transposed(), refuse) fails ShapeMismatch {
     left: two_by_three,
     right: Shape { rows: 3, columns: 2 },
   }
 
-  expect call.multiply(empty(0, 3), empty(0, 4), refuse) fails ShapeMismatch { .. }
+  expect call.multiply_entrywise(empty(0, 3), empty(0, 4), refuse) fails ShapeMismatch { .. }
 }
 
 // Each position of a 5 by 5 matrix has a bit of its own.
@@ -274,10 +240,8 @@ fn tridiagonal(diagonal: Int) -> Matrix<Int> {
 test "a band with one entry filtered out gives the right product" {
   kept = each(Call.all).filter(tridiagonal(2), (row, column, _) => (row, column) != (2, 1))
   expect kept.entry_count() == 12
-
-  (vector, expected) = ([1, 2, 4, 8, 16], [0, -1, 0, -4, 24])
-  expect kept.multiply_vector(vector, 0, sum, (a, b) => a * b) == expected
-  expect kept.multiply_vector_in_parallel(vector, 0, sum, (a, b) => a * b) == expected
+  expect each(Call.all).multiply_vector(kept, [1, 2, 4, 8, 16], 0, sum, (a, b) => a * b)
+    == [0, -1, 0, -4, 24]
 }
 
 test "a lower triangle and its transpose add up to the whole, with its diagonal doubled" {

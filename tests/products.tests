@@ -1,4 +1,5 @@
 import csr { FactorMismatch, Matrix, Shape, Triple }
+import ./calls { Call }
 import ./model { Dense, Extent, Overflow, Spots, at, expect_same, plus, sample, sum, times, total }
 
 fn dense_product(left: Dense, right: Dense) -> Dense {
@@ -57,8 +58,8 @@ test "each row starts from zero, and an empty one keeps it" {
   matrix = Matrix.assemble(Shape { rows: 3, columns: 1 }, [at(1, 0, 1)], sum)
   vector: List<Text> = ["a"]
   expected: List<Text> = ["z", "za", "z"]
-  expect matrix.multiply_vector(vector, Text("z"), (a, b) => a + b, (_, item) => item) == expected
-  expect matrix.multiply_vector_in_parallel(vector, Text("z"), (a, b) => a + b, (_, item) => item)
+  call = each(Call.all)
+  expect call.multiply_vector(matrix, vector, Text("z"), (a, b) => a + b, (_, item) => item)
     == expected
 }
 

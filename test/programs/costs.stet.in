@@ -4,6 +4,7 @@
 import csr { Matrix, Plan, Shape, Triple }
 import random
 import unix { Process }
+import /tests/calls { Call }
 
 // An optimized build's panic doesn't print values, so they're logged first.
 fn complain(complaint: Str) {
@@ -45,18 +46,15 @@ fn full(rows: Size, columns: Size) -> Matrix<Int> {
   })
 }
 
+// Each term is made from the left factor's value alone.
 fn product<V: Owned + Copy, E>(
+  call: Call,
   left: Matrix<Int>,
   right: Matrix<Int>,
-  is_twin: Bool,
   add: pure fn(V, V) -> V fails E,
   term: pure fn(Int) -> V,
 ) -> Matrix<V> {
-  if is_twin {
-    return left.multiply_in_parallel(right, add, (value, _) => term(value))
-  }
-
-  left.multiply(right, add, (value, _) => term(value))
+  call.multiply(left, right, add, (value, _) => term(value))
 }
 
 fn alone(item: Int) -> List<Int> { [item] }
@@ -67,24 +65,24 @@ fn join_texts(take a: Text, b: Text) -> Text {
   a
 }
 
-fn collect_one_sum(is_twin: Bool) {
+fn collect_one_sum(call: Call) {
   left = full(1, 500_000)
   right = left.transposed()
-  lists = in_under(1s, "joining lists", () => product(left, right, is_twin, (a, b) => a + b, alone))
+  lists = in_under(1s, "joining lists", () => product(call, left, right, (a, b) => a + b, alone))
   check("joining lists", lists.shape() == Shape { rows: 1, columns: 1 })
   check("joining lists", lists.values() == [List.filled_by(500_000, k => k)])
 
-  texts = in_under(1s, "joining texts", () => product(left, right, is_twin, join_texts, _ => "ab"))
+  texts = in_under(1s, "joining texts", () => product(call, left, right, join_texts, _ => "ab"))
   check("joining texts", texts.values() == ["ab".repeat(500_000)])
 }
 
-fn collect_wide_sums(is_twin: Bool) {
+fn collect_wide_sums(call: Call) {
   left = full(3, 200_000)
   right = matrix_of(Shape { rows: 200_000, columns: 1 << 40 }, 400_000, at => {
     Triple { row: at / 2, column: at % 2 * ((1 << 40) - 1), value: 1 }
   })
 
-  lists = in_under(2s, "joining lists", () => product(left, right, is_twin, (a, b) => a + b, alone))
+  lists = in_under(2s, "joining lists", () => product(call, left, right, (a, b) => a + b, alone))
   check("joining lists", lists.offsets() == [0, 2, 4, 6])
   check("joining lists", lists.values() == List.filled(6, List.filled_by(200_000, k => k)))
 }
@@ -129,7 +127,7 @@ fn Factors.right(self) -> Matrix<Int> {
 // `term` makes a value whose size is 1, and `add` joins two values.
 fn collect_everywhere<V: Owned + Copy, E>(
   name: Str,
-  is_twin: Bool,
+  call: Call,
   zero: V,
   add: pure fn(V, V) -> V fails E,
   term: pure fn(Int) -> V,
@@ -140,15 +138,8 @@ fn collect_everywhere<V: Owned + Copy, E>(
     triples = spread.rows().map(row => Triple { row, column: 0, value: term(row) })
     shape = Shape { rows: 1 + (triples.max_by(triple => triple.row)?.row else 0), columns: 1 }
     plan = Plan.new(shape, triples)
-    assembled = in_under(time_limit, "assembling {label}", () => {
-      if is_twin { return Matrix.assemble_in_parallel(shape, triples, add) }
-      Matrix.assemble(shape, triples, add)
-    })
-
-    refilled = in_under(time_limit, "refilling {label}", () => {
-      if is_twin { plan.refill_in_parallel(triples, add) } else { plan.refill(triples, add) }
-    })
-
+    assembled = in_under(time_limit, "assembling {label}", () => call.assemble(shape, triples, add))
+    refilled = in_under(time_limit, "refilling {label}", () => call.refill(plan, triples, add))
     check(label, size_of(assembled.values()[0]) == term_count)
     check(label, size_of(refilled.values()[0]) == term_count)
   }
@@ -158,15 +149,11 @@ fn collect_everywhere<V: Owned + Copy, E>(
     label = "{name}, {factors.name}"
     (left, right) = (factors.left(), factors.right())
     matrix =
-      in_under(time_limit, "multiplying {label}", () => product(left, right, is_twin, add, term))
+      in_under(time_limit, "multiplying {label}", () => product(call, left, right, add, term))
     check(label, matrix.values().all(sum => size_of(sum) == term_count))
 
     sums = in_under(time_limit, "multiplying a vector by {label}", () => {
-      if is_twin {
-        return left.multiply_vector_in_parallel(vector, zero, add, (a, _) => term(a))
-      }
-
-      left.multiply_vector(vector, zero, add, (a, _) => term(a))
+      call.multiply_vector(left, vector, zero, add, (a, _) => term(a))
     })
 
     check(label, size_of(sums[0]) == term_count)
@@ -181,18 +168,18 @@ fn try_joining(take a: List<Int>, b: List<Int>) -> List<Int> fails TooLong {
   a
 }
 
-fn collect_by_every_call(is_twin: Bool) {
+fn collect_by_every_call(call: Call) {
   none_yet = List<Int>()
-  collect_everywhere("lists", is_twin, none_yet, (a, b) => a + b, alone, list => list.size)
+  collect_everywhere("lists", call, none_yet, (a, b) => a + b, alone, list => list.size)
   collect_everywhere(
     "lists that may fail",
-    is_twin,
+    call,
     none_yet,
     try_joining,
     alone,
     list => list.size,
   )
-  collect_everywhere("texts", is_twin, Text(""), join_texts, _ => "abcdefgh", text => text.size / 8)
+  collect_everywhere("texts", call, Text(""), join_texts, _ => "abcdefgh", text => text.size / 8)
 }
 
 const large_size = 100_000
@@ -214,83 +201,73 @@ fn check_table(label: Str, table: Matrix<Text>, shape: Shape) {
 
 fn keep_first(a: Text, _b: Text) -> Text { a }
 
-type TableCall = assemble | refill | submatrix | select_columns | stack_down | stack_across
+type Operation = assemble | refill | submatrix | select_columns | stack_down | stack_across
 
-fn TableCall.make(
+fn Operation.make(
   self,
+  call: Call,
   triples: [Triple<Text>],
   tables: [Matrix<Text>],
-  is_twin: Bool,
 ) -> Matrix<Text> {
   shape = tables[0].shape()
   columns = List.filled_by(shape.columns, column => column)
-  match (self, is_twin) {
-    (:assemble, false) => Matrix.assemble(shape, triples, keep_first)
-    (:assemble, true) => Matrix.assemble_in_parallel(shape, triples, keep_first)
-    (:refill, false) => Plan.new(shape, triples).refill(triples, keep_first)
-    (:refill, true) => Plan.new(shape, triples).refill_in_parallel(triples, keep_first)
-    (:submatrix, false) => tables[0].submatrix(0, 0, shape)
-    (:submatrix, true) => tables[0].submatrix_in_parallel(0, 0, shape)
-    (:select_columns, false) => tables[0].select_columns(columns)
-    (:select_columns, true) => tables[0].select_columns_in_parallel(columns)
-    (:stack_down, false) => Matrix.stack_vertically(tables)
-    (:stack_down, true) => Matrix.stack_vertically_in_parallel(tables)
-    (:stack_across, false) => Matrix.stack_horizontally(tables)
-    (:stack_across, true) => Matrix.stack_horizontally_in_parallel(tables)
+  match self {
+    :assemble => call.assemble(shape, triples, keep_first)
+    :refill => call.refill(Plan.new(shape, triples), triples, keep_first)
+    :submatrix => call.submatrix(tables[0], 0, 0, shape)
+    :select_columns => call.select_columns(tables[0], columns)
+    :stack_down => call.stack_vertically(tables)
+    :stack_across => call.stack_horizontally(tables)
   }
 }
 
-fn make_tables_of_each_width(is_twin: Bool) {
+fn make_tables_of_each_width(call: Call) {
   for columns in 2..=130 {
     shape = Shape { rows: 300, columns }
     triples = table_triples(shape)
     tables = [Matrix.assemble(shape, triples, keep_first)]
-    for call in TableCall.all {
-      label = "{call.name} of {shape}"
-      check_table(label, call.make(triples, tables, is_twin), shape)
+    for operation in Operation.all {
+      label = "{operation.name} of {shape}"
+      check_table(label, operation.make(call, triples, tables), shape)
       check_peak(label, 200)
     }
   }
 }
 
 // The large values come all together, at the start.
-fn make_a_table_by_column(is_twin: Bool) {
+fn make_a_table_by_column(call: Call) {
   shape = Shape { rows: 300, columns: 41 }
   triples = table_triples(shape).sorted_by(triple => triple.column)
   tables = [Matrix.assemble(shape, triples, keep_first)]
-  for call in [TableCall.assemble, :refill] {
-    check_table(call.name, call.make(triples, tables, is_twin), shape)
-    check_peak(call.name, 200)
+  for operation in [Operation.assemble, :refill] {
+    check_table(operation.name, operation.make(call, triples, tables), shape)
+    check_peak(operation.name, 200)
   }
 }
 
-fn repeat_a_row(is_twin: Bool) {
+fn repeat_a_row(call: Call) {
   shape = Shape { rows: 1, columns: 41 }
   table = Matrix.assemble(shape, table_triples(shape), keep_first)
   rows = List.filled(1000, 0)
-  repeated = if is_twin { table.select_rows_in_parallel(rows) } else { table.select_rows(rows) }
+  repeated = call.select_rows(table, rows)
   check_table("select_rows", repeated, Shape { ..shape, rows: 1000 })
   check_peak("select_rows", 400)
 }
 
 // Every term is "a", and the addition keeps only its second operand.
-fn last_terms(matrix: Matrix<Int>, zero: Text, is_twin: Bool) -> List<Text> {
+fn last_terms(call: Call, matrix: Matrix<Int>, zero: Text) -> List<Text> {
   vector = List<Text>.filled(matrix.shape().columns, "a")
-  if is_twin {
-    return matrix.multiply_vector_in_parallel(vector, zero, (_, b) => b, (_, item) => item)
-  }
-
-  matrix.multiply_vector(vector, zero, (_, b) => b, (_, item) => item)
+  call.multiply_vector(matrix, vector, zero, (_, b) => b, (_, item) => item)
 }
 
-fn start_from_a_large_value(is_twin: Bool) {
-  sums = last_terms(full(5000, 1), "x".repeat(1_000_000), is_twin)
+fn start_from_a_large_value(call: Call) {
+  sums = last_terms(call, full(5000, 1), "x".repeat(1_000_000))
   check("a product with a vector", sums == List<Text>.filled(5000, "a"))
   check_peak("a product with a vector", 100)
 }
 
 // Only an empty row's sum is large, and there are at most 20 of those.
-fn start_any_rows_from_a_large_value(is_twin: Bool) {
+fn start_any_rows_from_a_large_value(call: Call) {
   var rng = random.new(1)
   zero = "x".repeat(1_000_000)
   shape = Shape { rows: 2000, columns: 4000 }
@@ -305,7 +282,7 @@ fn start_any_rows_from_a_large_value(is_twin: Bool) {
 
       matrix = Matrix.assemble(shape, triples.filter(t => t.row % spacing != 0), (a, _) => a)
       label = "rows of {length} entries, with one in {spacing} empty"
-      for row, sum in last_terms(matrix, zero, is_twin) {
+      for row, sum in last_terms(call, matrix, zero) {
         check(label, sum.size == if row % spacing == 0 { zero.size } else { 1 })
       }
 
@@ -314,7 +291,7 @@ fn start_any_rows_from_a_large_value(is_twin: Bool) {
   }
 }
 
-fn multiply_by_a_tall_factor(is_twin: Bool) {
+fn multiply_by_a_tall_factor(call: Call) {
   height = 50_000_000
   left =
     matrix_of(Shape { rows: 2, columns: height }, 2, row => Triple { row, column: 0, value: 1 })
@@ -324,7 +301,7 @@ fn multiply_by_a_tall_factor(is_twin: Bool) {
     })
 
     products = in_under(1s, "multiplying by {right.shape()}", () => List.filled_by(1000, _ => {
-      product(left, right, is_twin, (a, b) => a + b, value => value)
+      product(call, left, right, (a, b) => a + b, value => value)
     }))
 
     for ones in products {
@@ -346,17 +323,17 @@ type Case =
   | any_large_zero
   | tall_factor
 
-fn Case.run(self, is_twin: Bool) {
+fn Case.run(self, call: Call) {
   match self {
-    :one_collected_sum => collect_one_sum(is_twin)
-    :wide_collected_sums => collect_wide_sums(is_twin)
-    :any_collected_sum => collect_by_every_call(is_twin)
-    :tables_of_each_width => make_tables_of_each_width(is_twin)
-    :table_by_column => make_a_table_by_column(is_twin)
-    :repeated_row => repeat_a_row(is_twin)
-    :large_zero => start_from_a_large_value(is_twin)
-    :any_large_zero => start_any_rows_from_a_large_value(is_twin)
-    :tall_factor => multiply_by_a_tall_factor(is_twin)
+    :one_collected_sum => collect_one_sum(call)
+    :wide_collected_sums => collect_wide_sums(call)
+    :any_collected_sum => collect_by_every_call(call)
+    :tables_of_each_width => make_tables_of_each_width(call)
+    :table_by_column => make_a_table_by_column(call)
+    :repeated_row => repeat_a_row(call)
+    :large_zero => start_from_a_large_value(call)
+    :any_large_zero => start_any_rows_from_a_large_value(call)
+    :tall_factor => multiply_by_a_tall_factor(call)
   }
 }
 
@@ -367,6 +344,6 @@ fn main() {
   }
 
   case = Case.all.first_where(case => name == case.name) else panic("there's no such case")
-  for is_twin in [false, true] { case.run(is_twin) }
+  for call in Call.all { case.run(call) }
   Console.print("{case.name} passed")
 }
