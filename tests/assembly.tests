@@ -1,6 +1,7 @@
 import csr { Matrix, Shape, Triple, TripleOutside }
 import random
-import ./model { Dense, Extent, Overflow, Spots, at, expect_same, plus, sum, triples_in }
+import ./examples { at, matrix_of, sum }
+import ./model { Dense, Extent, Overflow, Spots, expect_same, plus, triples_in }
 
 const three_by_four = Shape { rows: 3, columns: 4 }
 
@@ -56,7 +57,7 @@ test "there's nothing outside a matrix" {
 
 test "width costs no memory" {
   last = (1 << 56) - 1
-  matrix = Matrix.assemble(Shape { rows: 1, columns: 1 << 56 }, [at(0, last, 1), at(0, 0, 2)], sum)
+  matrix = matrix_of(1, 1 << 56, [at(0, last, 1), at(0, 0, 2)])
   expect matrix.triples() == [at(0, 0, 2), at(0, last, 1)]
 }
 

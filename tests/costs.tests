@@ -6,7 +6,7 @@ import random
 import sim
 import ./calls { Call }
 import ./comparison { Kind, Sample }
-import ./model { sum }
+import ./examples { ones, sum }
 
 const large_size = 10_000
 
@@ -199,18 +199,9 @@ test "a product copies a large term only a few times" (kind: Kind, seed: u8) {
     <= max_copies
 }
 
-fn ones(shape: Shape, count: Size, position_of: fn(Int) -> (Int, Int)) -> Matrix<Int> {
-  triples = List.filled_by(count, at => {
-    (row, column) = position_of(at)
-    Triple { row, column, value: 1 }
-  })
-
-  Matrix.assemble(shape, triples, sum)
-}
-
 test "one row times a wide matrix doesn't go through all of that matrix" {
-  wide = ones(Shape { rows: 1000, columns: 1 << 32 }, 10_000, at => (at / 10, at * 7919))
-  query = ones(Shape { rows: 1, columns: 1000 }, 1, _ => (0, 5))
+  wide = ones(1000, 1 << 32, 10_000, at => (at / 10, at * 7919))
+  query = ones(1, 1000, 1, _ => (0, 5))
   expect sim.bytes_allocated(() => { _ = query.multiply(wide, sum, sum) }) < 5000
 }
 
@@ -228,12 +219,12 @@ test "a product's cost follows its terms, at any height and width of its right f
 
   // The right factor has entries in a few rows, and each left row picks some of those.
   inners = List.filled_by(1 + rng.below(3), _ => rng.below(shape.rows))
-  right = ones(shape, rng.below(12), at => (inners[at % inners.size], rng.below(shape.columns)))
-  rows = 1 + rng.below(4)
-  left = ones(Shape { rows, columns: shape.rows }, 2 * rows, at => {
-    (at / 2, inners[rng.below(inners.size)])
+  right = ones(shape.rows, shape.columns, rng.below(12), at => {
+    (inners[at % inners.size], rng.below(shape.columns))
   })
 
+  rows = 1 + rng.below(4)
+  left = ones(rows, shape.rows, 2 * rows, at => (at / 2, inners[rng.below(inners.size)]))
   terms = left.columns().sum(inner => right.offsets()[inner + 1] - right.offsets()[inner])
   call = each(Call.all)
   cost = sim.bytes_allocated(() => { _ = call.multiply(left, right, sum, sum) })
@@ -241,7 +232,7 @@ test "a product's cost follows its terms, at any height and width of its right f
 }
 
 test "the width that a matrix is renumbered into costs no memory" {
-  matrix = ones(Shape { rows: 100, columns: 1000 }, 1000, at => (at % 100, at))
+  matrix = ones(100, 1000, 1000, at => (at % 100, at))
   width = each(1000, 1 << 24, 1 << 56)
   numbers = List.filled_by(1000, column => width - 1 - column * (width / 1000))
   call = each(Call.all)
@@ -259,7 +250,7 @@ test "a call that reads one row costs in proportion to that row" (kind: Kind, se
   sample = Sample.new(kind, 10_000, edit rng)
   matrix = by_slot(sample, _ => 1)
   row = rng.below(sample.shape.rows)
-  picker = ones(Shape { rows: 1, columns: sample.shape.rows }, 1, _ => (0, row))
+  picker = ones(1, sample.shape.rows, 1, _ => (0, row))
   allowed = 2000 + 2500 * matrix.select_rows([row]).entry_count()
   for call in Call.all {
     for query in Query.all {

@@ -2,17 +2,10 @@
 
 import csr { Matrix, Plan, Shape, ShapeMismatch, Triple }
 import ./calls { Call }
-import ./model { Dense, Extent, Spots, at, expect_same, plus, sample, sum, times }
+import ./examples { at, empty, matrix_a, matrix_b, matrix_of, sum, tridiagonal }
+import ./model { Dense, Extent, Spots, expect_same, plus, sample, times }
 
 const two_by_three = Shape { rows: 2, columns: 3 }
-
-fn matrix_a() -> Matrix<Int> {
-  Matrix.assemble(two_by_three, [at(0, 0, 1), at(0, 2, 2), at(1, 1, 3)], sum)
-}
-
-fn matrix_b() -> Matrix<Int> {
-  Matrix.assemble(two_by_three, [at(0, 1, 10), at(0, 2, -2), at(1, 1, 5), at(1, 2, 7)], sum)
-}
 
 fn labeled<T: Shown>(row: Int, column: Int, value: T) -> Text { "{row}:{column}:{value}" }
 
@@ -104,10 +97,6 @@ data Called {}
 
 fn refuse(_a: Int, _b: Int) -> Int fails Called { fail Called {} }
 
-fn empty(rows: Size, columns: Size) -> Matrix<Int> {
-  Matrix.assemble(Shape { rows, columns }, [], sum)
-}
-
 test "a sum of different shapes is refused before any arithmetic" {
   call = each(Call.all)
   expect call.add(matrix_a(), matrix_a().transposed(), refuse) fails ShapeMismatch {
@@ -141,8 +130,7 @@ test "K + 2M leaves K, M and their plan as they were" {
 const last_column = (1 << 56) - 1
 
 fn widest(column: Int, value: Int, last_value: Int) -> Matrix<Int> {
-  triples = [at(0, column, value), at(0, last_column, last_value)]
-  Matrix.assemble(Shape { rows: 1, columns: 1 << 56 }, triples, sum)
+  matrix_of(1, 1 << 56, [at(0, column, value), at(0, last_column, last_value)])
 }
 
 test "a sum can be 2^56 columns wide" {
@@ -229,16 +217,9 @@ test "a filter stops at its first failure" {
   expect calls == 2
 }
 
-// A 5 by 5 matrix with -1 on either side of its diagonal.
-fn tridiagonal(diagonal: Int) -> Matrix<Int> {
-  var triples = List.filled_by(5, row => at(row, row, diagonal))
-  for row in 1..5 { triples.extend([at(row, row - 1, -1), at(row - 1, row, -1)]) }
-  Matrix.assemble(Shape { rows: 5, columns: 5 }, triples, sum)
-}
-
 // Row 2 was a shift of row 1, and row 3 of row 2. A product mustn't still take them for that.
 test "a band with one entry filtered out gives the right product" {
-  kept = each(Call.all).filter(tridiagonal(2), (row, column, _) => (row, column) != (2, 1))
+  kept = each(Call.all).filter(tridiagonal(5, 2), (row, column, _) => (row, column) != (2, 1))
   expect kept.entry_count() == 12
   expect each(Call.all).multiply_vector(kept, [1, 2, 4, 8, 16], 0, sum, (a, b) => a * b)
     == [0, -1, 0, -4, 24]
@@ -246,7 +227,7 @@ test "a band with one entry filtered out gives the right product" {
 
 test "a lower triangle and its transpose add up to the whole, with its diagonal doubled" {
   call = each(Call.all)
-  lower = call.filter(tridiagonal(2), (row, column, _) => column <= row)
+  lower = call.filter(tridiagonal(5, 2), (row, column, _) => column <= row)
   expect lower.offsets() == [0, 1, 3, 5, 7, 9]
-  expect call.add(lower, lower.transposed(), sum) == tridiagonal(4)
+  expect call.add(lower, lower.transposed(), sum) == tridiagonal(5, 4)
 }

@@ -1,5 +1,6 @@
 import csr { ExtractError, Matrix, Shape }
-import ./model { Dense, Extent, Spots, at, expect_same, sample, sum }
+import ./examples { at, matrix_of, sum }
+import ./model { Dense, Extent, Spots, expect_same, sample }
 
 test "every block agrees with a dense table" (rows: Extent, columns: Extent, spots: Spots) {
   (matrix, dense) = sample(rows, columns, spots, "a")
@@ -66,7 +67,7 @@ test "a row or a column that isn't there is refused" {
 
 test "extracting from a very wide matrix costs no more" {
   far = 1 << 55
-  matrix = Matrix.assemble(Shape { rows: 1, columns: 1 << 56 }, [at(0, far, 1), at(0, 3, 2)], sum)
+  matrix = matrix_of(1, 1 << 56, [at(0, far, 1), at(0, 3, 2)])
   expect matrix.select_columns([far, 0, 3]).triples() == [at(0, 0, 1), at(0, 2, 2)]
   expect matrix.submatrix(0, far, Shape { rows: 1, columns: far }).triples() == [at(0, 0, 1)]
 }

@@ -8,10 +8,6 @@ import csr { Matrix, Shape, Triple }
 pub fn plus(a: Text, b: Text) -> Text { "({a}+{b})" }
 pub fn times(a: Text, b: Text) -> Text { "[{a}*{b}]" }
 
-// These two are for examples that are written out by hand.
-pub fn at(row: Int, column: Int, value: Int) -> Triple<Int> { Triple { row, column, value } }
-pub fn sum(a: Int, b: Int) -> Int { a + b }
-
 // A failure of the caller's own arithmetic.
 pub data Overflow {}
 

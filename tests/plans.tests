@@ -1,5 +1,6 @@
 import csr { Matrix, Plan, PlanMismatch, Shape, Triple, TripleOutside }
-import ./model { Dense, Extent, Spots, at, expect_same, plus, sum, triples_in }
+import ./examples { at, sum }
+import ./model { Dense, Extent, Spots, expect_same, plus, triples_in }
 
 const square = Shape { rows: 3, columns: 3 }
 

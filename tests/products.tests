@@ -1,6 +1,7 @@
 import csr { FactorMismatch, Matrix, Shape, Triple }
 import ./calls { Call }
-import ./model { Dense, Extent, Overflow, Spots, at, expect_same, plus, sample, sum, times, total }
+import ./examples { at, matrix_of, sum }
+import ./model { Dense, Extent, Overflow, Spots, expect_same, plus, sample, times, total }
 
 fn dense_product(left: Dense, right: Dense) -> Dense {
   Dense.of(Shape { rows: left.shape.rows, columns: right.shape.columns }, (row, column) => {
@@ -55,7 +56,7 @@ test "a product with a vector agrees with a dense table" (
 }
 
 test "each row starts from zero, and an empty one keeps it" {
-  matrix = Matrix.assemble(Shape { rows: 3, columns: 1 }, [at(1, 0, 1)], sum)
+  matrix = matrix_of(3, 1, [at(1, 0, 1)])
   vector: List<Text> = ["a"]
   expected: List<Text> = ["z", "za", "z"]
   call = each(Call.all)

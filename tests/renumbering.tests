@@ -2,13 +2,8 @@
 
 import csr { Matrix, RenumberError, Shape, Triple }
 import ./calls { Call }
-import ./model { Dense, Extent, Spots, at, expect_same, plus, sample, sum }
-
-fn matrix_of(rows: Size, columns: Size, triples: [Triple<Int>]) -> Matrix<Int> {
-  Matrix.assemble(Shape { rows, columns }, triples, sum)
-}
-
-fn matrix_a() -> Matrix<Int> { matrix_of(2, 3, [at(0, 0, 1), at(0, 2, 2), at(1, 1, 3)]) }
+import ./examples { at, empty, matrix_a, matrix_of, sum, tridiagonal }
+import ./model { Dense, Extent, Spots, expect_same, plus, sample }
 
 test "each entry moves to its column's new number" {
   (call, a) = (each(Call.all), matrix_a())
@@ -47,11 +42,19 @@ test "a list of the wrong length is refused before its numbers are looked at" {
 }
 
 test "the first number outside the result is refused, even for an empty column" {
-  (call, a, empty) = (each(Call.all), matrix_a(), matrix_of(2, 3, []))
+  (call, a) = (each(Call.all), matrix_a())
   expect call.renumber_columns(a, [0, 8, 9], 8) fails RenumberError.number_outside(1, 8, 8)
   expect call.renumber_columns(a, [-1, 0, 1], 8) fails RenumberError.number_outside(0, -1, 8)
-  expect call.renumber_columns(empty, [0, 1, 8], 8) fails RenumberError.number_outside(2, 8, 8)
-  expect call.renumber_columns(empty, [0, 0, 0], 0) fails RenumberError.number_outside(0, 0, 0)
+  expect call.renumber_columns(empty(2, 3), [0, 1, 8], 8) fails RenumberError.number_outside(
+    2,
+    8,
+    8,
+  )
+  expect call.renumber_columns(empty(2, 3), [0, 0, 0], 0) fails RenumberError.number_outside(
+    0,
+    0,
+    0,
+  )
 
   widest = 1 << 56
   far = each(Int.min_value(), widest, Int.max_value())
@@ -64,10 +67,10 @@ test "the first number outside the result is refused, even for an empty column" 
 
 test "a matrix with no columns or no rows can be renumbered" {
   call = each(Call.all)
-  widened = call.renumber_columns(matrix_of(2, 0, []), [], 5)
+  widened = call.renumber_columns(empty(2, 0), [], 5)
   expect widened.shape() == Shape { rows: 2, columns: 5 }
   expect widened.offsets() == [0, 0, 0]
-  expect call.renumber_columns(matrix_of(0, 3, []), [0, 1, 2], 4) == matrix_of(0, 4, [])
+  expect call.renumber_columns(empty(0, 3), [0, 1, 2], 4) == empty(0, 4)
 }
 
 test "the result can be 2^56 columns wide" {
@@ -78,11 +81,9 @@ test "the result can be 2^56 columns wide" {
   expect wide.values() == [1, 2, 3]
 }
 
-// T's third row is a shift of its second, and isn't once it's renumbered.
+// The band's third row is a shift of its second, and isn't once it's renumbered.
 test "a renumbered band multiplies a vector by its new columns" {
-  var triples = List.filled_by(4, i => at(i, i, 2))
-  for i in 0..3 { triples.extend([at(i, i + 1, -1), at(i + 1, i, -1)]) }
-  spaced = each(Call.all).renumber_columns(matrix_of(4, 4, triples), [0, 1, 3, 6], 7)
+  spaced = each(Call.all).renumber_columns(tridiagonal(4, 2), [0, 1, 3, 6], 7)
   expect spaced.multiply_vector([1, 2, 100, 4, 100, 100, 8], 0, sum, (a, b) => a * b)
     == [0, -1, -2, 12]
 }

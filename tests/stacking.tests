@@ -1,5 +1,6 @@
 import csr { Matrix, Shape, StackError }
-import ./model { Dense, Extent, Spots, at, expect_same, sample, sum }
+import ./examples { at, empty, matrix_of }
+import ./model { Dense, Extent, Spots, expect_same, sample }
 
 type Blocks = List<(Extent, Spots)> where 1 <= it.size <= 4
 
@@ -27,12 +28,8 @@ test "a horizontal stack joins the blocks' rows" (rows: Extent, blocks: Blocks) 
   expect_same(Matrix.stack_horizontally(matrices), expected)
 }
 
-fn blank(rows: Size, columns: Size) -> Matrix<Int> {
-  Matrix.assemble(Shape { rows, columns }, [], sum)
-}
-
 test "the first block that doesn't line up is named" {
-  blocks = [blank(2, 3), blank(2, 4), blank(0, 3)]
+  blocks = [empty(2, 3), empty(2, 4), empty(0, 3)]
   first = Shape { rows: 2, columns: 3 }
   expect Matrix.stack_vertically(blocks) fails StackError.misfit(
     1,
@@ -50,8 +47,8 @@ expect Matrix<Int>.stack_vertically([]) fails StackError.no_blocks
 expect Matrix<Int>.stack_horizontally([]) fails StackError.no_blocks
 
 test "a stack can be as wide as a Size allows, and no wider" {
-  one = Matrix.assemble(Shape { rows: 1, columns: 1 }, [at(0, 0, 7)], sum)
-  widest = Matrix.stack_horizontally([blank(1, (1 << 56) - 1), one])
+  one = matrix_of(1, 1, [at(0, 0, 7)])
+  widest = Matrix.stack_horizontally([empty(1, (1 << 56) - 1), one])
   expect widest.triples() == [at(0, (1 << 56) - 1, 7)]
   expect Matrix.stack_horizontally([widest, one]) fails StackError.too_large
 }

@@ -5,6 +5,7 @@ import csr { Matrix, Plan, Shape, Triple }
 import random
 import unix { Process }
 import /tests/calls { Call }
+import /tests/examples { full, ones }
 
 // An optimized build's panic doesn't print values, so they're logged first.
 fn complain(complaint: Str) {
@@ -33,17 +34,6 @@ fn in_under<R, E>(limit: Duration, label: Str, work: fn() -> R fails E) -> R fai
 fn check_peak(label: Str, megabytes: Int) {
   :ok(_, _, peak) = Process.resource_usage() else panic("can't read the peak memory")
   if peak >= megabytes * 1_000_000 { complain("{label} peaked at {peak / 1_000_000} MB") }
-}
-
-fn matrix_of<T: Owned + Copy>(shape: Shape, count: Size, entry: fn(Int) -> Triple<T>) -> Matrix<T> {
-  Matrix.assemble(shape, List.filled_by(count, entry), (a, _) => a)
-}
-
-// Every position has an entry, which is its column.
-fn full(rows: Size, columns: Size) -> Matrix<Int> {
-  matrix_of(Shape { rows, columns }, rows * columns, at => {
-    Triple { row: at / columns, column: at % columns, value: at % columns }
-  })
 }
 
 // Each term is made from the left factor's value alone.
@@ -78,10 +68,7 @@ fn collect_one_sum(call: Call) {
 
 fn collect_wide_sums(call: Call) {
   left = full(3, 200_000)
-  right = matrix_of(Shape { rows: 200_000, columns: 1 << 40 }, 400_000, at => {
-    Triple { row: at / 2, column: at % 2 * ((1 << 40) - 1), value: 1 }
-  })
-
+  right = ones(200_000, 1 << 40, 400_000, at => (at / 2, at % 2 * ((1 << 40) - 1)))
   lists = in_under(2s, "joining lists", () => product(call, left, right, (a, b) => a + b, alone))
   check("joining lists", lists.offsets() == [0, 2, 4, 6])
   check("joining lists", lists.values() == List.filled(6, List.filled_by(200_000, k => k)))
@@ -114,9 +101,7 @@ fn Factors.left(self) -> Matrix<Int> {
   match self {
     :one_row | :wide => full(1, term_count)
     :many_rows => full(5, term_count)
-    :tall => matrix_of(Shape { rows: term_count, columns: term_count }, term_count, column => {
-      Triple { row: 0, column, value: column }
-    })
+    :tall => ones(term_count, term_count, term_count, column => (0, column))
   }
 }
 
@@ -171,14 +156,7 @@ fn try_joining(take a: List<Int>, b: List<Int>) -> List<Int> fails TooLong {
 fn collect_by_every_call(call: Call) {
   none_yet = List<Int>()
   collect_everywhere("lists", call, none_yet, (a, b) => a + b, alone, list => list.size)
-  collect_everywhere(
-    "lists that may fail",
-    call,
-    none_yet,
-    try_joining,
-    alone,
-    list => list.size,
-  )
+  collect_everywhere("lists that may fail", call, none_yet, try_joining, alone, list => list.size)
   collect_everywhere("texts", call, Text(""), join_texts, _ => "abcdefgh", text => text.size / 8)
 }
 
@@ -293,21 +271,20 @@ fn start_any_rows_from_a_large_value(call: Call) {
 
 fn multiply_by_a_tall_factor(call: Call) {
   height = 50_000_000
-  left =
-    matrix_of(Shape { rows: 2, columns: height }, 2, row => Triple { row, column: 0, value: 1 })
+  left = ones(2, height, 2, row => (row, 0))
   for width in [1 << 32, 1 << 56] {
-    right = matrix_of(Shape { rows: height, columns: width }, 10, column => {
-      Triple { row: 0, column, value: 1 }
-    })
-
+    right = ones(height, width, 10, column => (0, column))
     products = in_under(1s, "multiplying by {right.shape()}", () => List.filled_by(1000, _ => {
       product(call, left, right, (a, b) => a + b, value => value)
     }))
 
-    for ones in products {
-      check("a tall product", ones.shape() == Shape { rows: 2, columns: width })
-      check("a tall product", ones.offsets() == [0, 10, 20] and ones.values() == List.filled(20, 1))
-      check("a tall product", ones.columns() == List.filled_by(20, slot => Size(slot % 10)))
+    for small in products {
+      check("a tall product", small.shape() == Shape { rows: 2, columns: width })
+      check(
+        "a tall product",
+        small.offsets() == [0, 10, 20] and small.values() == List.filled(20, 1),
+      )
+      check("a tall product", small.columns() == List.filled_by(20, slot => Size(slot % 10)))
     }
   }
 }
