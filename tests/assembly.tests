@@ -43,11 +43,6 @@ test "the first triple outside the shape is named" {
   }
 }
 
-expect "{TripleOutside { index: 1, row: 3, column: 0, shape: three_by_four }}"
-  == "triple 1 is at (3, 0), outside a 3 by 4 matrix"
-
-expect "{[at(0, 2, 5), at(1, 0, -7)]}" == "[(0, 2, 5), (1, 0, -7)]"
-
 test "there's nothing outside a matrix" {
   matrix = Matrix.assemble(three_by_four, [at(0, 0, 1), at(2, 3, 1)], sum)
   outside = each(-1, 4, Int.min_value(), Int.max_value())

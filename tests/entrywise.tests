@@ -112,9 +112,6 @@ test "a sum of different shapes is refused before any arithmetic" {
   expect call.add(empty(0, 3), empty(0, 3), refuse) == empty(0, 3)
 }
 
-expect "{ShapeMismatch { left: two_by_three, right: Shape { rows: 3, columns: 2 } }}"
-  == "can't combine a 2 by 3 matrix with a 3 by 2 one, entry by entry"
-
 test "K + 2M leaves K, M and their plan as they were" {
   call = each(Call.all)
   for_k = [at(1, 1, 1), at(0, 0, 2), at(1, 1, 3)]

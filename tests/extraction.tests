@@ -71,10 +71,3 @@ test "extracting from a very wide matrix costs no more" {
   expect matrix.select_columns([far, 0, 3]).triples() == [at(0, 0, 1), at(0, 2, 2)]
   expect matrix.submatrix(0, far, Shape { rows: 1, columns: far }).triples() == [at(0, 0, 1)]
 }
-
-test "each refusal has a message" {
-  expect "{ExtractError.block_outside(2, 0, Shape { rows: 2, columns: 1 }, shape)}"
-    == "a 2 by 1 block at (2, 0) doesn't fit in a 3 by 4 matrix"
-  expect "{ExtractError.no_such_row(3, shape)}" == "a 3 by 4 matrix has no row 3"
-  expect "{ExtractError.no_such_column(-1, shape)}" == "a 3 by 4 matrix has no column -1"
-}

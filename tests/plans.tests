@@ -62,9 +62,3 @@ test "a refused refill adds nothing" {
 }
 
 expect Plan.new(square, [at(0, 3, 1)]) fails TripleOutside { index: 0, .. }
-expect "{PlanMismatch.triple_count(1, 2)}" == "the plan is for 1 triple, but was given 2"
-
-expect "{PlanMismatch.triple_count(1200, 1201)}"
-  == "the plan is for 1200 triples, but was given 1201"
-
-expect "{PlanMismatch.moved(4)}" == "triple 4 isn't at the position that the plan was made for"

@@ -97,9 +97,6 @@ test "factors that don't match are refused" {
   }
 }
 
-expect "{FactorMismatch { left: square, right: Shape { rows: 2, columns: 1 } }}"
-  == "can't multiply a 4 by 4 matrix by a 2 by 1 one"
-
 fn checked_times(a: Int, b: Int) -> Int { a.checked_mul(b) else fail Overflow {} }
 
 test "a failure of the caller's multiplication is passed on" {

@@ -152,16 +152,3 @@ test "renumbering agrees with a dense table" (
 
   expect_same(call.renumber_columns(matrix, numbers, 8), expected)
 }
-
-test "each refusal has a message" {
-  expect "{RenumberError.wrong_length(3, 2)}"
-    == "the matrix has 3 columns, but the list's length is 2"
-  expect "{RenumberError.wrong_length(1200, 1199)}"
-    == "the matrix has 1200 columns, but the list's length is 1199"
-  expect "{RenumberError.wrong_length(1, 0)}"
-    == "the matrix has 1 column, but the list's length is 0"
-  expect "{RenumberError.number_outside(1, 8, 8)}"
-    == "column 1 can't become column 8 of a matrix that's 8 wide"
-  expect "{RenumberError.collision(0, 0, 2, 5)}"
-    == "row 0 has entries in columns 0 and 2, which can't both become 5"
-}

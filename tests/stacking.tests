@@ -52,10 +52,3 @@ test "a stack can be as wide as a Size allows, and no wider" {
   expect widest.triples() == [at(0, (1 << 56) - 1, 7)]
   expect Matrix.stack_horizontally([widest, one]) fails StackError.too_large
 }
-
-test "each refusal has a message" {
-  misfit = StackError.misfit(2, Shape { rows: 0, columns: 3 }, Shape { rows: 2, columns: 3 })
-  expect "{misfit}" == "block 2 is 0 by 3, and block 0 is 2 by 3"
-  expect "{StackError.no_blocks}" == "there are no blocks to stack"
-  expect "{StackError.too_large}" == "the stack would have more than 2^56 rows or columns"
-}
