@@ -16,8 +16,11 @@ test "assembly's refusal has a message" {
 
 test "each refusal to refill has a message" {
   expect "{PlanMismatch.triple_count(1, 2)}" == "the plan is for 1 triple, but was given 2"
+  expect "{PlanMismatch.triple_count(2, 1)}" == "the plan is for 2 triples, but was given 1"
+  expect "{PlanMismatch.triple_count(0, 1)}" == "the plan is for 0 triples, but was given 1"
   expect "{PlanMismatch.triple_count(1200, 1201)}"
     == "the plan is for 1200 triples, but was given 1201"
+  expect "{PlanMismatch.moved(1)}" == "triple 1 isn't at the position that the plan was made for"
   expect "{PlanMismatch.moved(4)}" == "triple 4 isn't at the position that the plan was made for"
 }
 
@@ -31,6 +34,8 @@ test "each refusal to stack has a message" {
 test "each refusal to extract has a message" {
   expect "{ExtractError.block_outside(2, 0, Shape { rows: 2, columns: 1 }, three_by_four)}"
     == "a 2 by 1 block at (2, 0) doesn't fit in a 3 by 4 matrix"
+  expect "{ExtractError.block_outside(3, 1, Shape { rows: 0, columns: 2 }, two_by_three)}"
+    == "a 0 by 2 block at (3, 1) doesn't fit in a 2 by 3 matrix"
   expect "{ExtractError.no_such_row(3, three_by_four)}" == "a 3 by 4 matrix has no row 3"
   expect "{ExtractError.no_such_column(-1, three_by_four)}" == "a 3 by 4 matrix has no column -1"
 }
