@@ -7,37 +7,7 @@
 import parallel
 import ./counting { Keys, origin_of, place_of, seen, start_of }
 import ./spread { are_bounds }
-
-// How a row, a column or a slot is stored. An i32 halves the memory that's moved, and an Int is for
-// the matrices that are too large for that.
-internal trait Word: Plain + Equal {
-  pack(number: Int) -> Self
-    proved require -Self.largest() - 1 <= number <= Self.largest()
-    claim result.unpack() == number
-
-  unpack(self) -> Int
-    claim -Self.largest() - 1 <= result <= Self.largest()
-
-  spec largest() -> Int
-    claim 0 <= result < 1 << 63
-}
-
-pub i32 is Word {
-  fn pack(number: Int) -> i32 { i32(number) }
-  fn unpack(self) -> Int { self }
-  spec fn largest() -> Int { (1 << 31) - 1 }
-}
-
-pub Int is Word {
-  fn pack(number: Int) -> Int { number }
-  fn unpack(self) -> Int { self }
-  spec fn largest() -> Int { (1 << 63) - 1 }
-}
-
-// Whether an i32 can hold every row and column, and every slot with a flag beside it.
-internal fn fits_i32(rows: Size, columns: Size, count: Size) -> Bool {
-  max(max(rows, columns), 2 * count) <= i32.max_value()
-}
+import ./words { Word, is_column }
 
 internal data Position<W: Word> { row: W, column: W }
 
@@ -348,50 +318,6 @@ internal inline fn add_to_each<W: Word>(words: [W], amount: Int, edit sums: [Siz
 
   for at, word in words { sums[at] = amount + word.unpack() }
 }
-
-// Replaces the count of each key by the total of those before it.
-internal fn count_to_starts<W: Word>(edit counts: [W], keys: Keys) {
-  proved require keys.size <= W.largest(), every key in keys { 0 <= key < counts.size }
-  proved require every key, count in counts { count.unpack() == seen(keys, key, keys.size) }
-  claim every key, start in counts { start.unpack() == start_of(keys, key) }
-
-  var total = 0
-  for key in 0..counts.size {
-    invariant total == start_of(keys, key)
-
-    total += replace(edit counts[key], W.pack(total)).unpack()
-  }
-}
-
-// Adds one to a count, and returns what it was before.
-internal inline fn advance<W: Word>(edit counts: [W], at: Int) -> Int {
-  proved require 0 <= at < counts.size, counts[at].unpack() < W.largest()
-
-  count = counts[at].unpack()
-  counts[at] = W.pack(count + 1)
-  count
-}
-
-// Adds up entries. Only a result that's far too large for any memory could have this many.
-internal inline fn add_sizes(a: Size, b: Size) -> Size {
-  Size.of(a + b) else panic("a matrix can't have more than 2^56 entries")
-}
-
-// Returns 0, and then the total after each size.
-internal fn running_totals(sizes: [Size]) -> List<Int> {
-  claim result.size == sizes.size + 1 and are_bounds(result, sizes.sum()) and sizes.sum() <= 1 << 56
-  claim every at, size in sizes { result[at + 1] == result[at] + size }
-
-  var totals = List.filled(sizes.size + 1, 0), total: Size = 0
-  for at, size in sizes {
-    total = add_sizes(total, size)
-    totals[at + 1] = total
-  }
-
-  totals
-}
-
-internal spec fn is_column<W: Word>(column: W) -> Bool { 0 <= column.unpack() <= 1 << 56 }
 
 // How many of the positions are in a bucket.
 internal spec fn Buckets.member_count(self, bucket: Int) -> Int { seen(@keys, bucket, @keys.size) }

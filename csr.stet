@@ -7,13 +7,13 @@
 pub module
 
 import parallel
-import ./buckets {
-  Buckets, Position, Word, add_sizes, advance, batch_size, count_to_starts, running_totals,
-}
+import ./buckets { Buckets, Position, batch_size }
 import ./counting { Keys, origin_of, place_of, seen, start_of }
 import ./slots { Slots, is_repeat, slot_of }
 import ./slotting { Slotting }
 import ./spread { are_bounds, part_of }
+import ./totals { add_sizes, advance, count_to_starts, running_totals }
+import ./words { Word, fits_i32, is_column }
 
 part parts/shifts
 part parts/splitting

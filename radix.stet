@@ -1,7 +1,8 @@
 // Sorts numbers a digit at a time, from the lowest.
 
-import ./buckets { Word, advance, count_to_starts }
 import ./counting { Keys, origin_of, seen, start_of }
+import ./totals { advance, count_to_starts }
+import ./words { Word }
 
 internal type Shift = Int where 0 <= it <= 62
 internal type Packed = Int where 0 <= it < 1 << 62

@@ -1,9 +1,11 @@
 // Gives each distinct position a slot, by sorting each bucket of positions on a core of its own.
 
-import ./buckets { Buckets, Position, Word, add_to_each, is_column, running_totals }
+import ./buckets { Buckets, Position, add_to_each }
 import ./radix { Packed, Shift }
 import ./slotting { Slotting }
 import ./spread { are_bounds, part_of }
+import ./totals { running_totals }
+import ./words { Word, is_column }
 
 part proofs/slots
 

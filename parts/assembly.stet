@@ -66,7 +66,7 @@ pub fn Plan.new<T>(shape: Shape, triples: [Triple<T>]) -> Plan fails TripleOutsi
   claim fails == any triple in triples { is_outside(triple, shape) }
   claim if succeeds { result.pattern.shape == shape and result.is_for(triples) }
 
-  if buckets.fits_i32(shape.rows, shape.columns, triples.size) {
+  if fits_i32(shape.rows, shape.columns, triples.size) {
     (pattern, router) = sort_positions(shape, positions_of<T, i32>(shape, triples))
     Plan { pattern, triple_count: triples.size, routing: :narrow(router) }
   } else {

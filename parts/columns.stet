@@ -45,7 +45,7 @@ fn column_selection(source: Frozen<Pattern>, columns: [Int]) -> Selection fails 
     return :spans(columns_collage(source, columns))
   }
 
-  if buckets.fits_i32(0, columns.size, source.columns.size) {
+  if fits_i32(0, columns.size, source.columns.size) {
     :slots(columns_shuffle<i32>(source, columns, has_table))
   } else {
     :slots(columns_shuffle<Int>(source, columns, has_table))

@@ -9,7 +9,7 @@ pub fn Plan.new_in_parallel<T>(shape: Shape, triples: [Triple<T>]) -> Plan fails
   claim if succeeds { result.pattern.shape == shape and result.is_for(triples) }
   tested claim same as Plan.new
 
-  if buckets.fits_i32(shape.rows, shape.columns, triples.size) {
+  if fits_i32(shape.rows, shape.columns, triples.size) {
     (pattern, router) = sort_positions(shape, positions_in_parallel<T, i32>(shape, triples))
     Plan { pattern, triple_count: triples.size, routing: :narrow(router) }
   } else {

@@ -7,7 +7,7 @@ type Shuffle { pattern: Pattern, sources: List<Int> } where sources.size == patt
 data Moved<W: Word> { column: W, source: W }
 
 fn Moved.columns(entries: [Moved<W>]) -> List<Size> {
-  proved require every entry in entries { buckets.is_column(entry.column) }
+  proved require every entry in entries { is_column(entry.column) }
   claim result.size == entries.size
     and every at, column in result { column == entries[at].column.unpack() }
 

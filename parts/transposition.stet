@@ -15,7 +15,7 @@ fn Pattern.transposed(self) -> Shuffle {
 
   if @columns.size + @shape.columns <= max_direct_size {
     @transposed_directly()
-  } else if buckets.fits_i32(@shape.rows, @shape.columns, @columns.size) {
+  } else if fits_i32(@shape.rows, @shape.columns, @columns.size) {
     @transposed_with<i32>()
   } else {
     @transposed_with<Int>()
