@@ -33,10 +33,10 @@ inline fn Part.add_row(edit self, source: Size, pattern: Pattern, row: Int) {
 }
 
 // What a collage is made from, and the shape that it has.
-type Frame { shape: Shape, sources: List<Frozen<Pattern>>, renumbering: Renumbering }
+type Frame { shape: Shape, sources: List<Frozen<Pattern>>, placement: Placement }
 
-// How to turn a source's column into the result's.
-type Renumbering =
+// Where a source's columns go in the result.
+type Placement =
   // Each source moves this far to the right.
   | moved(List<Int>)
   // Each column is looked up, in a table that counts from 1.
@@ -302,7 +302,7 @@ inline fn Collage.paste_columns(self, first: Size, edit run: [Size], sources: [[
 
   claim every at, column in run { column == @cut.new_columns(@frame)[first + at] }
 
-  match @frame.renumbering {
+  match @frame.placement {
     :moved(distances) => @cut.paste(
       first,
       edit run,

@@ -58,7 +58,7 @@ fn columns_collage(source: Frozen<Pattern>, columns: [Int]) -> Collage {
 
   (places, rooms) = places_of(columns, source.shape.columns)
   shape = Shape { ..source.shape, columns: columns.size }
-  frame = Frame { shape, sources: [source], renumbering: :looked_up(places) }
+  frame = Frame { shape, sources: [source], placement: :looked_up(places) }
   cut = Cut.new(ColumnCutter { columns, rooms }, frame, source.bounds())
   prove every row in 0..shape.rows {
     every index, column in columns {
@@ -129,7 +129,7 @@ inline fn ColumnCutter.cut_gaps(self, frame: Frame, row: Size, edit part: Part) 
   claim identical(part.picks, old part.picks + frame.kept_in_row(row))
   claim result == -1 or frame.row_has_room(@columns, row, result)
 
-  :looked_up(places) = frame.renumbering else never
+  :looked_up(places) = frame.placement else never
   source = frame.sources[0]
   first = source.offsets[row]
   var start = first, room = Int(unrelated) - 1

@@ -43,7 +43,7 @@ fn block_collage(source: Frozen<Pattern>, top: Int, left: Int, block: Shape) -> 
     fail :block_outside(top, left, block, shape)
   }
 
-  frame = Frame { shape: block, sources: [source], renumbering: :moved([-left]) }
+  frame = Frame { shape: block, sources: [source], placement: :moved([-left]) }
   cutter = BlockCutter { top, left }
   cut = Cut.new(cutter, frame, even_bounds(block.rows, 16))
   prove every row in 0..block.rows {
@@ -154,7 +154,7 @@ fn rows_collage(source: Frozen<Pattern>, rows: [Int]) -> Collage fails ExtractEr
   frame = Frame {
     shape: Shape { ..shape, rows: rows.size },
     sources: [source],
-    renumbering: :moved([0]),
+    placement: :moved([0]),
   }
 
   cut = Cut.new(RowCutter { rows }, frame, even_bounds(rows.size, 2))

@@ -9,8 +9,8 @@ type Layout {
   // The others have `unrelated`.
   reuses: List<u8>,
 
-  // The right factor. If it was very wide, its columns have been numbered from 0 without gaps, and
-  // `pattern` has those numbers too. `wide_columns` then has the column for each.
+  // The right factor. If it was very wide, it has been narrowed to the columns that have entries,
+  // and so has `pattern`. `wide_columns` then has the real column for each of theirs.
   right: Frozen<Pattern>,
   wide_columns: List<Size>?,
 
@@ -22,13 +22,13 @@ type Layout {
 // Clearing this many items of a table costs about as much as sorting and placing one term does.
 const columns_per_term = 256
 
-// So does renumbering this many of a factor's rows, even if they're empty.
+// So does narrowing this many of a factor's rows, even if they're empty.
 const rows_per_term = 32
 
 fn Layout.new(left: Pattern, right: Frozen<Pattern>) -> Layout fails FactorMismatch {
   claim succeeds == (left.shape.columns == right.shape.rows)
   claim if succeeds {
-    result.is_for(left) and renumbers(result.right, result.wide_columns, right)
+    result.is_for(left) and is_narrowing(result.right, result.wide_columns, right)
   }
 
   if left.shape.columns != right.shape.rows {
@@ -41,7 +41,7 @@ fn Layout.new(left: Pattern, right: Frozen<Pattern>) -> Layout fails FactorMisma
     return Layout.of(left, right, none, has_tables)
   }
 
-  // Renumbering sorts all of the factor's entries and copies all of its rows, which only pays if
+  // Narrowing sorts all of the factor's entries and copies all of its rows, which only pays if
   // there are more terms to sort.
   if not has_more_terms(left, right, max(right.columns.size, right.shape.rows / rows_per_term)) {
     return Layout.of(left, right, none, false)
@@ -268,9 +268,9 @@ inline fn Pattern.distance_down(self, above: Size, below: Size) -> u8 {
 
 // Returns the product's pattern, with the real columns of the right factor.
 fn Layout.into_pattern(take self, right: Pattern) -> Pattern {
-  proved require renumbers(@right, @wide_columns, right),
+  proved require is_narrowing(@right, @wide_columns, right),
     @pattern.shape.columns == @right.shape.columns
-  claim renumbers((old self).pattern, (old self).wide_columns, result)
+  claim is_narrowing((old self).pattern, (old self).wide_columns, result)
     and result.shape.columns == right.shape.columns
 
   used = @wide_columns else return take @pattern

@@ -45,8 +45,8 @@ fn vertical_collage(blocks: [Frozen<Pattern>]) -> Collage fails StackError {
   tops = running_totals(blocks.map(block => block.shape.rows))
   prove every index in 0..tops.size { tops[index] == top_of(blocks, index) }
 
-  renumbering = Renumbering.moved(List.filled(blocks.size, 0))
-  frame = Frame { shape: Shape { rows, columns }, sources: blocks, renumbering }
+  placement = Placement.moved(List.filled(blocks.size, 0))
+  frame = Frame { shape: Shape { rows, columns }, sources: blocks, placement }
   cut = Cut.new(VerticalCutter { tops }, frame, even_bounds(rows, 4))
   prove every row: Int, column: Int {
     identical(
@@ -118,7 +118,7 @@ fn horizontal_collage(blocks: [Frozen<Pattern>]) -> Collage fails StackError {
   (rows, columns) = stack_extents(blocks, each => each.rows, each => each.columns)
   lefts = running_totals(blocks.map(block => block.shape.columns))
 
-  frame = Frame { shape: Shape { rows, columns }, sources: blocks, renumbering: :moved(lefts) }
+  frame = Frame { shape: Shape { rows, columns }, sources: blocks, placement: :moved(lefts) }
   cut = Cut.new(HorizontalCutter {}, frame, even_bounds(rows, blocks.size))
   prove every row: Int, column: Int {
     identical(

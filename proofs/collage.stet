@@ -55,7 +55,7 @@ spec fn Span.covers(self, picks: [Pick], next: Int) -> Bool {
 spec fn Frame.column_of(self, pick: Pick) -> Int {
   source = @sources.get(pick.source) else return -1
   column = source.columns.get(pick.slot) else return -1
-  match @renumbering {
+  match @placement {
     :moved(distances) => if distances.get(pick.source) is some(distance) {
       column + distance
     } else {

@@ -45,12 +45,12 @@ spec fn are_rooms(rooms: [u8], places: [Int], columns: [Int]) -> Bool {
 }
 
 spec fn Frame.places(self) -> [Int] {
-  if @renumbering is :looked_up(places) { places } else { [] }
+  if @placement is :looked_up(places) { places } else { [] }
 }
 
 spec fn Frame.chooses(self, columns: [Int]) -> Bool {
   @sources.size == 1
-    and @renumbering is :looked_up(_)
+    and @placement is :looked_up(_)
     and @shape.rows == @sources[0].shape.rows
     and @shape.columns == columns.size
     and @places().size == @sources[0].shape.columns

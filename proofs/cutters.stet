@@ -3,12 +3,12 @@
 part of csr
 
 spec fn Frame.distance(self, source: Int) -> Int {
-  if @renumbering is :moved(distances) { distances.get(source) else 0 } else { 0 }
+  if @placement is :moved(distances) { distances.get(source) else 0 } else { 0 }
 }
 
 spec fn Frame.moves(self, source: Int, distance: Int) -> Bool {
   0 <= source < @sources.size
-    and @renumbering is :moved(distances)
+    and @placement is :moved(distances)
     and distances.get(source) == distance
 }
 

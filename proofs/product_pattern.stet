@@ -386,7 +386,8 @@ spec fn Pattern.is_narrowed(self, wide: Pattern, used: [Size]) -> Bool {
     and every slot in 0..@columns.size { used[@columns[slot]] == wide.columns[slot] }
 }
 
-spec fn renumbers(narrow: Pattern, wide_columns: List<Size>?, wide: Pattern) -> Bool {
+// As `is_narrowed`, except that with no `wide_columns` the two patterns are the same.
+spec fn is_narrowing(narrow: Pattern, wide_columns: List<Size>?, wide: Pattern) -> Bool {
   used = wide_columns else return identical(narrow, wide)
   is_rising(used)
     and narrow.is_narrowed(wide, used)

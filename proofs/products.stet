@@ -273,19 +273,19 @@ proof fn totals_are_sums<T: Owned, U: Owned, V>(
   }
 }
 
-// The number that a column has once it's renumbered, which is -1 if it's unused.
+// The number that a column has once its factor is narrowed, which is -1 if it's unused.
 spec fn number_of(wide_columns: List<Size>?, column: Int) -> Int {
   if wide_columns is some(used) { index_in(used, column) } else { column }
 }
 
-proof fn renumbering_keeps_slots(
+proof fn narrowing_keeps_slots(
   narrow: Pattern,
   wide_columns: List<Size>?,
   wide: Pattern,
   row: Int,
   column: Int,
 ) {
-  require renumbers(narrow, wide_columns, wide)
+  require is_narrowing(narrow, wide_columns, wide)
   claim narrow.slot_at(row, number_of(wide_columns, column)) == wide.slot_at(row, column)
 }
 
@@ -299,7 +299,7 @@ proof fn total_is_the_textbook_sum<T: Owned, U: Owned, V>(
   add: fn(V, V) -> V,
   times: fn(T, U) -> V,
 ) {
-  require renumbers(layout.right, layout.wide_columns, right.pattern),
+  require is_narrowing(layout.right, layout.wide_columns, right.pattern),
     0 <= row < left.shape().rows,
     count >= 0
 
@@ -316,7 +316,7 @@ proof fn total_is_the_textbook_sum<T: Owned, U: Owned, V>(
 
   if count == 0 { return }
   total_is_the_textbook_sum(layout, left, right, row, column, count - 1, add, times)
-  renumbering_keeps_slots(layout.right, layout.wide_columns, right.pattern, count - 1, column)
+  narrowing_keeps_slots(layout.right, layout.wide_columns, right.pattern, count - 1, column)
 }
 
 proof fn sums_make_the_product<T: Owned, U: Owned, V: Owned>(
@@ -329,8 +329,8 @@ proof fn sums_make_the_product<T: Owned, U: Owned, V: Owned>(
 ) {
   require layout.has_factors(left, right),
     layout.has_sums(product.slot_values, 0, left, right, add, times)
-  require renumbers(layout.right, layout.wide_columns, right.pattern),
-    renumbers(layout.pattern, layout.wide_columns, product.pattern)
+  require is_narrowing(layout.right, layout.wide_columns, right.pattern),
+    is_narrowing(layout.pattern, layout.wide_columns, product.pattern)
   claim every row in 0..left.shape().rows {
     every column: Int {
       identical(
@@ -340,7 +340,7 @@ proof fn sums_make_the_product<T: Owned, U: Owned, V: Owned>(
     }
   } by {
     total_is_the_textbook_sum(layout, left, right, row, column, left.shape().columns, add, times)
-    renumbering_keeps_slots(layout.pattern, layout.wide_columns, product.pattern, row, column)
+    narrowing_keeps_slots(layout.pattern, layout.wide_columns, product.pattern, row, column)
     slot = product.pattern.slot_at(row, column)
     if slot == no_slot {
       row_has_its_entries(layout.pattern, row, number_of(layout.wide_columns, column))
