@@ -295,16 +295,16 @@ internal fn Buckets.join_offsets(self, first_slots: [Int], row_ends: [[W]]) -> L
 
   var offsets = List<Size>.filled(@row_count() + 1, 0)
   spread.parts(edit offsets[1..], @tops, (bucket, edit ends) => {
-    add_to_each(row_ends[bucket], first_slots[bucket], edit ends)
+    write_offsets(row_ends[bucket], first_slots[bucket], edit ends)
   })
 
   offsets
 }
 
-internal inline fn add_to_each<W: Word>(words: [W], amount: Int, edit sums: [Size]) {
-  require words.size == sums.size
-  proved require every word in words { 0 <= amount + word.unpack() <= 1 << 56 }
-  claim every at, sum in sums { sum == amount + words[at].unpack() }
+inline fn write_offsets<W: Word>(row_ends: [W], first_slot: Int, edit offsets: [Size]) {
+  require row_ends.size == offsets.size
+  proved require every end in row_ends { 0 <= first_slot + end.unpack() <= 1 << 56 }
+  claim every at, offset in offsets { offset == first_slot + row_ends[at].unpack() }
 
-  for at, word in words { sums[at] = amount + word.unpack() }
+  for at, end in row_ends { offsets[at] = first_slot + end.unpack() }
 }

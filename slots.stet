@@ -1,11 +1,11 @@
 // Gives each distinct position a slot, by sorting each bucket of positions on a core of its own.
 
-import ./buckets { Buckets, Position, add_to_each }
+import ./buckets { Buckets, Position }
 import ./radix { Packed, Shift }
 import ./slotting { Slotting }
 import ./spread { are_bounds, part_of }
 import ./totals { running_totals }
-import ./words { Word, is_column }
+import ./words { Word, is_column, unpack_columns }
 
 part proofs/slots
 
@@ -66,7 +66,7 @@ internal fn Slots.columns(self) -> List<Size> {
 
   var columns = List<Size>.filled(@count(), 0)
   spread.parts(edit columns, @starts, (bucket, edit part) => {
-    add_to_each(@buckets[bucket].columns, 0, edit part)
+    unpack_columns(@buckets[bucket].columns, edit part)
   })
 
   columns

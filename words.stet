@@ -31,4 +31,12 @@ internal fn fits_i32(rows: Size, columns: Size, count: Size) -> Bool {
   max(max(rows, columns), 2 * count) <= i32.max_value()
 }
 
+internal inline fn unpack_columns<W: Word>(packed: [W], edit columns: [Size]) {
+  require packed.size == columns.size
+  proved require every column in packed { is_column(column) }
+  claim every at, column in columns { column == packed[at].unpack() }
+
+  for at, column in packed { columns[at] = column.unpack() }
+}
+
 internal spec fn is_column<W: Word>(column: W) -> Bool { 0 <= column.unpack() <= 1 << 56 }

@@ -157,14 +157,14 @@ fn add_starts(edit offsets: [Size], bounds: [Int], starts: [Int]) {
         == before[row] + if 0 < row <= bounds[index] { starts[part_of(bounds, row - 1)] } else { 0 }
     }
 
-    add_to_all(edit ends, starts[index])
+    add_start(edit ends, starts[index])
   })
 }
 
-inline fn add_to_all(edit ends: [Size], amount: Size) {
-  claim every at, end in ends { end == (old ends)[at] + amount }
+inline fn add_start(edit ends: [Size], start: Size) {
+  claim every at, end in ends { end == (old ends)[at] + start }
 
-  for edit end in ends { end = add_sizes(end, amount) }
+  for edit end in ends { end = add_sizes(end, start) }
 }
 
 fn Cut.size(self) -> Size { @offsets[@offsets.size - 1] }

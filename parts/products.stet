@@ -247,7 +247,7 @@ inline fn Factors.add_scattered<T, U, V: Owned, E>(
     place = places.of(column, terms)
     term = times(value, rights[at])
     if edit sums[place] is some(sum) {
-      add_to(edit sum, term, add)
+      add_term(edit sum, term, add)
     } else {
       sums[place] = some(term)
     }
@@ -309,7 +309,7 @@ inline fn Factors.add_recorded<T, U, V: Owned, E>(
     term = times(value, rights[at])
 
     // One comparison both finds a repeat and guards its index.
-    if 0 <= place < sums.size { add_to(edit sums[place], term, add) } else { sums[~place] = term }
+    if 0 <= place < sums.size { add_term(edit sums[place], term, add) } else { sums[~place] = term }
   }
 }
 

@@ -273,7 +273,7 @@ inline fn put<T: Owned + Copy, E>(
   is_added: Bool,
   add: fn(T, T) -> T fails E,
 ) fails E {
-  if is_added { add_to(edit sum, value, add) } else { sum = value }
+  if is_added { add_term(edit sum, value, add) } else { sum = value }
 }
 
 spec fn Route.is_for(self, model: Slotting, index: Int) -> Bool {

@@ -4,8 +4,10 @@
 part of csr
 
 // Use this for any sum that's kept in a list. It moves the sum out, so that an optimized build can
-// hand it to `add` without a copy, even if `add` may fail. The term holds its place meanwhile.
-inline fn add_to<T: Owned, E>(edit sum: T, take term: T, add: fn(T, T) -> T fails E) fails E {
-  earlier = replace(edit sum, term)
-  sum = add(earlier, sum)
+// hand it to `add` without a copy, even if `add` may fail.
+inline fn add_term<T: Owned, E>(edit place: T, take term: T, add: fn(T, T) -> T fails E) fails E {
+  // A list can't have a gap, and T has no zero, so the term waits in the sum's place.
+  sum = replace(edit place, term)
+  waiting_term = place
+  place = add(sum, waiting_term)
 }

@@ -233,7 +233,7 @@ fn Stages.add_repeats<W: Word, T: Owned + Copy, E>(
       only_repeats_add(@repeats, @model, triples, at, index.unpack(), add)
     }
 
-    add_to(edit values[slot.unpack()], triples[index.unpack()].value, add)
+    add_term(edit values[slot.unpack()], triples[index.unpack()].value, add)
   }
 
   proof if E is nothing {
