@@ -93,6 +93,13 @@ type Pattern {
 
 Pattern is Equal
 
+// Works out the rows' shifts from their columns.
+inline fn Pattern.new(shape: Shape, take offsets: List<Size>, take columns: List<Size>) -> Pattern {
+  proved require is_pattern(shape, offsets, columns)
+
+  Pattern { shape, shifts: row_shifts(offsets, columns), offsets, columns }
+}
+
 // The pattern is frozen so that a plan can share it with every matrix that it fills.
 pub type Matrix<T: Owned> { pattern: Frozen<Pattern>, slot_values: List<T> }
   claim @slot_values.size == @pattern.columns.size

@@ -168,7 +168,7 @@ fn sort_positions<W: Word>(
   }
 
   proof slots_make_a_pattern(sorted.model, shape, offsets, columns)
-  (Frozen.of(Pattern { shape, shifts: row_shifts(offsets, columns), offsets, columns }), router)
+  (Frozen.of(Pattern.new(shape, offsets, columns)), router)
 }
 
 fn Router.new(take positions: Buckets<W>, sorted: Slots<W>) -> Router<W> {

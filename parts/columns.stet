@@ -229,7 +229,7 @@ inline fn shuffle_by_chains<W: Word>(
 
   places = Moved.columns(entries)
   proof chosen_rows_make_a_pattern(source, columns, offsets, entries, places)
-  pattern = Pattern { shape, shifts: row_shifts(offsets, places), offsets, columns: places }
+  pattern = Pattern.new(shape, offsets, places)
   shuffle = Shuffle { pattern, sources: Moved.sources(entries) }
   proof chosen_rows_have_entries(source, columns, entries, shuffle)
   shuffle

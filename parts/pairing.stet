@@ -59,8 +59,7 @@ fn Pairing.new(left: Pattern, right: Pattern, keep: Keep) -> Pairing {
   proof pairs_are_in_rows(left, right, keep, offsets, pairs)
   columns = spread.map(pairs, pair => pair.column(left, right))
   proof pairs_make_a_pattern(left, right, keep, offsets, pairs, columns)
-  pattern = Pattern { shape: left.shape, shifts: row_shifts(offsets, columns), offsets, columns }
-  pairing = Pairing { pattern: Frozen.of(pattern), pairs }
+  pairing = Pairing { pattern: Frozen.of(Pattern.new(left.shape, offsets, columns)), pairs }
   proof pairs_are_at_their_positions(left, right, keep, pairing)
   pairing
 }

@@ -82,9 +82,7 @@ fn Pattern.narrowed(self, used: [Size]) -> Pattern {
   claim result.is_narrowed(self, used)
 
   columns = spread.map(@columns, column => Size(used.partition_point(other => other < column)))
-
-  shape = Shape { ..@shape, columns: used.size }
-  Pattern { shape, offsets: @offsets, shifts: row_shifts(@offsets, columns), columns }
+  Pattern.new(Shape { ..@shape, columns: used.size }, @offsets, columns)
 }
 
 fn Layout.of(
@@ -275,11 +273,5 @@ fn Layout.into_pattern(take self, right: Pattern) -> Pattern {
 
   used = @wide_columns else return take @pattern
   columns = spread.map(@pattern.columns, number => used[number])
-  offsets = @pattern.offsets
-  Pattern {
-    shape: Shape { ..@pattern.shape, columns: right.shape.columns },
-    shifts: row_shifts(offsets, columns),
-    offsets,
-    columns,
-  }
+  Pattern.new(Shape { ..@pattern.shape, columns: right.shape.columns }, @pattern.offsets, columns)
 }

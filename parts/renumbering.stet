@@ -52,13 +52,7 @@ fn Pattern.renumbered(self, numbers: [Int], width: Size) -> Shuffle fails Renumb
   columns = spread.map(sources, source => unsorted[source])
   @check_collisions(columns, sources)
   proof untied_rows_increase(self, unsorted, sources, columns)
-  pattern = Pattern {
-    shape: Shape { ..@shape, columns: width },
-    shifts: row_shifts(@offsets, columns),
-    offsets: @offsets,
-    columns,
-  }
-
+  pattern = Pattern.new(Shape { ..@shape, columns: width }, @offsets, columns)
   shuffle = Shuffle { pattern, sources }
   proof sorted_rows_are_renumbered(self, numbers, unsorted, shuffle)
   shuffle

@@ -73,8 +73,7 @@ fn Pattern.transpose_of(
 
   shape = Shape { rows: @shape.columns, columns: @shape.rows }
   proof sorting_makes_a_pattern(self, offsets, columns, sources)
-  pattern = Pattern { shape, shifts: row_shifts(offsets, columns), offsets, columns }
-  shuffle = Shuffle { pattern, sources }
+  shuffle = Shuffle { pattern: Pattern.new(shape, offsets, columns), sources }
   proof sorting_transposes(self, shuffle)
   shuffle
 }
