@@ -53,7 +53,7 @@ fn column_selection(source: Frozen<Pattern>, columns: [Int]) -> Selection fails 
 }
 
 fn columns_collage(source: Frozen<Pattern>, columns: [Int]) -> Collage {
-  proved require are_rising(columns), every column in columns { 0 <= column < source.shape.columns }
+  proved require is_rising(columns), every column in columns { 0 <= column < source.shape.columns }
   claim result.has_columns(source, columns)
 
   (places, rooms) = places_of(columns, source.shape.columns)
@@ -74,11 +74,12 @@ fn columns_collage(source: Frozen<Pattern>, columns: [Int]) -> Collage {
 // Returns each column's place among those chosen, counting from 1, and its room. That's how many of
 // the columns just after it are chosen too, as far as a byte can say.
 fn places_of(columns: [Int], width: Size) -> (List<Int>, List<u8>) {
-  proved require are_rising(columns), every column in columns { 0 <= column < width }
+  proved require is_rising(columns), every column in columns { 0 <= column < width }
   claim result.0.size == width
     and are_places(result.0, columns, 0)
     and are_rooms(result.1, result.0, columns)
 
+  proof rising_items_spread(columns)
   var places = List.filled(width, 0), rooms = List<u8>.filled(width, 0)
   for index, column in reverse columns {
     rooms[column] = if columns.get(index + 1) == column + 1 {

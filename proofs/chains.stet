@@ -91,7 +91,7 @@ proof fn taken_are_listed(source: Pattern, columns: [Int], row: Int, slot: Int, 
 
   decreases count
 
-  claim are_rising(taken) and every index in taken {
+  claim is_rising(taken) and every index in taken {
     index < count and is_taken(source, columns, row, slot, 0, index)
   }
 
@@ -189,7 +189,7 @@ spec fn are_taken<W: Word>(
 
 // A rising list that's as long as one that has all of its items is that list.
 proof fn full_subset_is_equal(part: [Int], whole: [Int]) {
-  require part.size == whole.size, are_rising(whole), every item in part { whole.has(item) }
+  require part.size == whole.size, is_rising(whole), every item in part { whole.has(item) }
   require every at in 1..part.size { part[at - 1] < part[at] }
   claim every at, item in part { item == whole[at] }
 

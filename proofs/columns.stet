@@ -13,12 +13,6 @@ spec fn Collage.has_columns(self, source: Frozen<Pattern>, columns: [Int]) -> Bo
     }
 }
 
-spec fn are_rising(columns: [Int]) -> Bool {
-  every j in 0..columns.size {
-    every i in 0..j { columns[j] - columns[i] >= j - i }
-  }
-}
-
 // The table has the place of each chosen column from the index `first` on, and 0 for all others.
 spec fn are_places(places: [Int], columns: [Int], first: Int) -> Bool {
   require first >= 0
@@ -54,7 +48,7 @@ spec fn Frame.chooses(self, columns: [Int]) -> Bool {
     and @shape.rows == @sources[0].shape.rows
     and @shape.columns == columns.size
     and @places().size == @sources[0].shape.columns
-    and are_rising(columns)
+    and is_rising(columns)
     and are_places(@places(), columns, 0)
 }
 
@@ -155,12 +149,13 @@ proof fn shifted_row_is_kept(frame: Frame, columns: [Int], row: Int, room: Int) 
 }
 
 proof fn room_is_used(places: [Int], columns: [Int], column: Int, room: Int, shift: Int) {
-  require are_rising(columns),
+  require is_rising(columns),
     are_places(places, columns, 0),
     has_room(places, columns, column, room),
     0 <= shift <= room
   claim has_room(places, columns, column + shift, room - shift)
     and places[column + shift] == places[column] + shift
 
+  rising_items_spread(columns)
   prove columns[places[column] - 1 + shift] == column + shift
 }

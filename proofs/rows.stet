@@ -12,7 +12,21 @@ spec fn Pattern.row(self, row: Int) -> [Size] {
   row_in(@offsets, @columns, row)
 }
 
-spec fn is_rising(columns: [Size]) -> Bool { increases(columns, 0, columns.size) }
+spec fn is_rising(items: [Int]) -> Bool {
+  every j in 0..items.size {
+    every i in 0..j { items[i] < items[j] }
+  }
+}
+
+proof fn rising_items_spread(items: [Int]) {
+  require is_rising(items)
+  decreases items.size
+  claim every j in 0..items.size {
+    every i in 0..j { items[j] - items[i] >= j - i }
+  }
+
+  if items.size > 1 { rising_items_spread(items[..items.size - 1]) }
+}
 
 // Where a column is in a list, or -1.
 spec fn index_in(columns: [Size], column: Int) -> Int {
