@@ -3,6 +3,10 @@
 // A matrix keeps the columns and the values of its entries in two flat lists, row after row, with
 // an offset for where each row starts. An index into those lists is called a slot. The caller
 // supplies all arithmetic, so no value is treated as zero: a position has an entry or it doesn't.
+//
+// The ordinary calls keep the values and the arithmetic on the caller's thread, since some values
+// can't leave it, and the arithmetic may have effects. Each has an `_in_parallel` twin, which may
+// use all cores for those too.
 
 pub module
 
@@ -38,7 +42,6 @@ part parts/pairing
 part parts/entrywise
 part parts/filtering
 part parts/parallel_assembly
-part parts/parallel_moves
 part parts/parallel_products
 part proofs/assembly
 part proofs/transposition

@@ -339,6 +339,21 @@ fn Collage.apply<T: Owned + Copy>(take self, values: [[T]]) -> Matrix<T> {
   @into_matrix(columns, shifts, slot_values, values)
 }
 
+// Finding a slot's span takes a search, which only pays if spans are this long on average. Shorter
+// ones are copied on this thread, while the other cores write the columns.
+const long_span = 1 << 13
+
+fn Collage.apply_in_parallel<T: Owned + Copy>(take self, values: [[T]]) -> Matrix<T> {
+  proved require @frame.has_values(values)
+  claim (old self).gives(result, values)
+
+  if @cut.parts.any(part => part.spans.size > part.size / long_span + 1) { return @apply(values) }
+
+  (columns, shifts) = @columns()
+  slot_values = @cut.values_in_parallel(values)
+  @into_matrix(columns, shifts, slot_values, values)
+}
+
 fn Collage.into_matrix<T: Owned>(
   take self,
   take columns: List<Size>,
@@ -377,4 +392,31 @@ fn Cut.values<T: Owned + Copy>(self, sources: [[T]]) -> List<T> {
   }
 
   values
+}
+
+fn Cut.values_in_parallel<T: Owned + Copy>(self, sources: [[T]]) -> List<T> {
+  proved require @picks_from(sources)
+  claim result.size == @size() and @has_picked(result, sources)
+
+  spread.joined(@size(), slot => @span_from(slot, sources))
+}
+
+// Returns the values of a slot, and of the later ones in its span.
+fn Cut.span_from<T>(self, slot: Int, sources: [[T]]) -> [T] {
+  from sources
+  proved require 0 <= slot < @size(), @picks_from(sources)
+  claim 0 < result.size <= @size() - slot
+  claim every step, value in result {
+    pick = @pick(slot + step)
+    pick.is_in(sources) and identical(value, sources[pick.source][pick.slot])
+  }
+
+  index = @starts.partition_point(start => start <= slot) - 1
+  (spans, at) = (@parts[index].spans[..], slot - @starts[index])
+  span = spans[spans.partition_point(other => other.at <= at) - 1]
+
+  // The span's last slot is in its source, so all of it is in range.
+  proof part_has_picks(self, index)
+  prove @parts[index].picks[span.at + span.end - span.start - 1].is_in(sources)
+  sources[span.source][span.start + at - span.at..span.end]
 }

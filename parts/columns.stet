@@ -16,6 +16,19 @@ pub fn Matrix.select_columns<T: Owned + Copy>(self, columns: [Int]) -> Matrix<T>
   }
 }
 
+// As `select_columns`, on all cores.
+pub fn Matrix.select_columns_in_parallel<T: Owned + Copy>(self, columns: [Int]) -> Matrix<T>
+    fails ExtractError {
+  claim succeeds == every column in columns { 0 <= column < @shape().columns }
+  claim if succeeds { has_columns(result, self, columns) }
+  tested claim same as Matrix.select_columns
+
+  match column_selection(@pattern, columns) {
+    :spans(collage) => collage.apply_in_parallel([@values()])
+    :slots(shuffle) => shuffle.apply_in_parallel(@slot_values)
+  }
+}
+
 type Selection = spans(Collage) | slots(Shuffle)
 
 // Spans pay if the chosen columns have at most one gap in this many.

@@ -27,6 +27,20 @@ pub fn Matrix.submatrix<T: Owned + Copy>(self, top: Int, left: Int, block: Shape
   block_collage(@pattern, top, left, block).apply([@values()])
 }
 
+// As `submatrix`, on all cores.
+pub fn Matrix.submatrix_in_parallel<T: Owned + Copy>(
+  self,
+  top: Int,
+  left: Int,
+  block: Shape,
+) -> Matrix<T> fails ExtractError {
+  claim succeeds == has_block(@shape(), top, left, block)
+  claim if succeeds { is_submatrix(result, self, top, left, block) }
+  tested claim same as Matrix.submatrix
+
+  block_collage(@pattern, top, left, block).apply_in_parallel([@values()])
+}
+
 fn block_collage(source: Frozen<Pattern>, top: Int, left: Int, block: Shape) -> Collage
     fails ExtractError {
   claim succeeds == has_block(source.shape, top, left, block)
@@ -133,6 +147,16 @@ pub fn Matrix.select_rows<T: Owned + Copy>(self, rows: [Int]) -> Matrix<T> fails
   claim if succeeds { has_rows(result, self, rows) }
 
   rows_collage(@pattern, rows).apply([@values()])
+}
+
+// As `select_rows`, on all cores.
+pub fn Matrix.select_rows_in_parallel<T: Owned + Copy>(self, rows: [Int]) -> Matrix<T>
+    fails ExtractError {
+  claim succeeds == every row in rows { 0 <= row < @shape().rows }
+  claim if succeeds { has_rows(result, self, rows) }
+  tested claim same as Matrix.select_rows
+
+  rows_collage(@pattern, rows).apply_in_parallel([@values()])
 }
 
 fn rows_collage(source: Frozen<Pattern>, rows: [Int]) -> Collage fails ExtractError {

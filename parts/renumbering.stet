@@ -38,6 +38,19 @@ pub fn Matrix.renumber_columns<T: Owned + Copy>(self, numbers: [Int], width: Siz
   @pattern.renumbered(numbers, width).apply(@slot_values)
 }
 
+// As `renumber_columns`, on all cores.
+pub fn Matrix.renumber_columns_in_parallel<T: Owned + Copy>(
+  self,
+  numbers: [Int],
+  width: Size,
+) -> Matrix<T> fails RenumberError {
+  claim succeeds == can_renumber(self, numbers, width)
+  claim if succeeds { is_renumbered(result, self, numbers, width) }
+  tested claim same as Matrix.renumber_columns
+
+  @pattern.renumbered(numbers, width).apply_in_parallel(@slot_values)
+}
+
 fn Pattern.renumbered(self, numbers: [Int], width: Size) -> Shuffle fails RenumberError {
   claim succeeds == (are_new_numbers(numbers, @shape.columns, width) and @stays_apart(numbers))
   claim if succeeds { result.renumbers(self, numbers, width) }

@@ -30,6 +30,15 @@ fn Shuffle.apply<T: Owned + Copy>(take self, values: [T]) -> Matrix<T> {
   Matrix { pattern: Frozen.of(pattern), slot_values }
 }
 
+fn Shuffle.apply_in_parallel<T: Owned + Copy>(take self, values: [T]) -> Matrix<T> {
+  proved require @is_from(values.size)
+  claim (old self).gives(result, values)
+
+  Shuffle { pattern, sources } = take self
+  slot_values = spread.filled_by(sources.size, sources.size, slot => fetch(values, sources, slot))
+  Matrix { pattern: Frozen.of(pattern), slot_values }
+}
+
 spec fn Shuffle.is_from(self, slot_count: Int) -> Bool {
   every source in @sources { 0 <= source < slot_count }
 }

@@ -27,6 +27,17 @@ pub fn Matrix.stack_vertically<T: Owned + Copy>(blocks: [Matrix<T>]) -> Matrix<T
   vertical_collage(patterns_of(blocks)).apply(values_of(blocks))
 }
 
+// As `stack_vertically`, on all cores.
+pub fn Matrix.stack_vertically_in_parallel<T: Owned + Copy>(blocks: [Matrix<T>]) -> Matrix<T>
+    fails StackError {
+  claim succeeds == can_stack_vertically(blocks)
+  claim if succeeds { is_vertical_stack(result, blocks) }
+  tested claim same as Matrix.stack_vertically
+
+  proof vertical_picks_are_entries(blocks, patterns_of(blocks), values_of(blocks), blocks.size)
+  vertical_collage(patterns_of(blocks)).apply_in_parallel(values_of(blocks))
+}
+
 fn vertical_collage(blocks: [Frozen<Pattern>]) -> Collage fails StackError {
   claim succeeds
     == (blocks.size > 0
@@ -99,6 +110,17 @@ pub fn Matrix.stack_horizontally<T: Owned + Copy>(blocks: [Matrix<T>]) -> Matrix
 
   proof horizontal_picks_are_entries(blocks, patterns_of(blocks), values_of(blocks), blocks.size)
   horizontal_collage(patterns_of(blocks)).apply(values_of(blocks))
+}
+
+// As `stack_horizontally`, on all cores.
+pub fn Matrix.stack_horizontally_in_parallel<T: Owned + Copy>(blocks: [Matrix<T>]) -> Matrix<T>
+    fails StackError {
+  claim succeeds == can_stack_horizontally(blocks)
+  claim if succeeds { is_horizontal_stack(result, blocks) }
+  tested claim same as Matrix.stack_horizontally
+
+  proof horizontal_picks_are_entries(blocks, patterns_of(blocks), values_of(blocks), blocks.size)
+  horizontal_collage(patterns_of(blocks)).apply_in_parallel(values_of(blocks))
 }
 
 fn horizontal_collage(blocks: [Frozen<Pattern>]) -> Collage fails StackError {

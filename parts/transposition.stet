@@ -7,6 +7,14 @@ pub fn Matrix.transposed<T: Owned + Copy>(self) -> Matrix<T> {
   @pattern.transposed().apply(@slot_values)
 }
 
+// As `transposed`, on all cores.
+pub fn Matrix.transposed_in_parallel<T: Owned + Copy>(self) -> Matrix<T> {
+  claim is_transpose(result, self)
+  tested claim same as Matrix.transposed
+
+  @pattern.transposed().apply_in_parallel(@slot_values)
+}
+
 // Up to this size the result fits in the cache, and sorting by buckets would only add work.
 const max_direct_size = 1 << 18
 
