@@ -61,6 +61,26 @@ pub fn Matrix.assemble<T: Owned + Copy, E>(
   matrix
 }
 
+// As `assemble`, on all cores.
+pub fn Matrix.assemble_in_parallel<T: Owned + Copy, E>(
+  shape: Shape,
+  triples: [Triple<T>],
+  add: pure fn(T, T) -> T fails E,
+) -> Matrix<T> fails TripleOutside | E {
+  claim if E is nothing {
+    fails == any triple in triples { is_outside(triple, shape) }
+  }
+
+  claim if E is nothing and succeeds {
+    result.shape() == shape and is_assembled(result, triples, add)
+  }
+
+  tested claim same as Matrix.assemble
+
+  Plan.new_in_parallel(shape, triples).try_in_parallel(triples, add)
+    else Matrix.assemble(shape, triples, add)
+}
+
 // Makes a plan for the triples' positions. Their values are ignored.
 pub fn Plan.new<T>(shape: Shape, triples: [Triple<T>]) -> Plan fails TripleOutside {
   claim fails == any triple in triples { is_outside(triple, shape) }
@@ -71,6 +91,21 @@ pub fn Plan.new<T>(shape: Shape, triples: [Triple<T>]) -> Plan fails TripleOutsi
     Plan { pattern, triple_count: triples.size, routing: :narrow(router) }
   } else {
     (pattern, router) = sort_positions(shape, positions_of<T, Int>(shape, triples))
+    Plan { pattern, triple_count: triples.size, routing: :wide(router) }
+  }
+}
+
+// As `Plan.new`, on all cores.
+pub fn Plan.new_in_parallel<T>(shape: Shape, triples: [Triple<T>]) -> Plan fails TripleOutside {
+  claim fails == any triple in triples { is_outside(triple, shape) }
+  claim if succeeds { result.pattern.shape == shape and result.is_for(triples) }
+  tested claim same as Plan.new
+
+  if fits_i32(shape.rows, shape.columns, triples.size) {
+    (pattern, router) = sort_positions(shape, positions_in_parallel<T, i32>(shape, triples))
+    Plan { pattern, triple_count: triples.size, routing: :narrow(router) }
+  } else {
+    (pattern, router) = sort_positions(shape, positions_in_parallel<T, Int>(shape, triples))
     Plan { pattern, triple_count: triples.size, routing: :wide(router) }
   }
 }
@@ -98,6 +133,48 @@ pub fn Plan.refill<T: Owned + Copy, E>(
   matrix
 }
 
+// As `refill`, on all cores. It checks the positions as it goes, so it may call `add` and then find
+// that a triple has moved.
+pub fn Plan.refill_in_parallel<T: Owned + Copy, E>(
+  self,
+  triples: [Triple<T>],
+  add: pure fn(T, T) -> T fails E,
+) -> Matrix<T> fails PlanMismatch | E {
+  claim if E is nothing { succeeds == @is_for(triples) }
+  claim if E is nothing and succeeds {
+    result.shape() == @pattern.shape and is_assembled(result, triples, add)
+  }
+
+  tested claim same as Plan.refill
+
+  @check_count(triples.size)
+  @try_in_parallel(triples, add) else @refill(triples, add)
+}
+
+// Returns none if anything fails. The cores don't meet failures in the order of the triples, so the
+// caller then repeats the work in order, to find the one to report.
+fn Plan.try_in_parallel<T: Owned + Copy, E>(
+  self,
+  triples: [Triple<T>],
+  add: pure fn(T, T) -> T fails E,
+) -> Matrix<T>? {
+  require triples.size == @triple_count
+  claim if E is nothing and result is some(matrix) {
+    @is_for(triples) and matrix.shape() == @pattern.shape and is_assembled(matrix, triples, add)
+  }
+
+  values = try match @routing {
+    :narrow(:direct(routes)) => routes.refill_in_parallel(triples, add)
+    :narrow(:staged(stages)) => stages.refill_in_parallel(triples, add)
+    :wide(:direct(routes)) => routes.refill_in_parallel(triples, add)
+    :wide(:staged(stages)) => stages.refill_in_parallel(triples, add)
+  }
+
+  matrix = @with_values(values)
+  proof if E is nothing { sums_are_entries(matrix, @routing.model(), triples, add) }
+  matrix
+}
+
 fn Plan.with_values<T: Owned>(self, take slot_values: List<T>) -> Matrix<T> {
   require slot_values.size == @pattern.columns.size
 
@@ -120,6 +197,39 @@ fn positions_of<T, W: Word>(shape: Shape, triples: [Triple<T>]) -> List<Position
   var positions = List.filled(triples.size, Position { row: W.pack(0), column: W.pack(0) })
   copy_positions(shape, triples, 0, edit positions)
   positions
+}
+
+// A proof can't follow a parallel pass that fails. So each pass here says whether it succeeded, and
+// if one didn't, the ordinary code finds the failure.
+fn positions_in_parallel<T, W: Word>(shape: Shape, triples: [Triple<T>]) -> List<Position<W>>
+    fails TripleOutside {
+  proved require max(shape.rows, shape.columns) <= W.largest()
+  claim fails == any triple in triples { is_outside(triple, shape) }
+  claim if succeeds { are_positions(result, triples) }
+
+  var positions = List.filled(triples.size, Position { row: W.pack(0), column: W.pack(0) })
+  var are_inside = List.filled(triples.size.ceil_div(slots_per_chunk), false)
+  parallel.each_index(are_inside.size, chunk => {
+    invariant every index in 0..min(chunk * slots_per_chunk, triples.size) {
+      if are_inside[index / slots_per_chunk] {
+        is_at(triples[index], positions[index]) and not is_outside(triples[index], shape)
+      }
+    }
+
+    are_inside[chunk] = {
+      copy_positions(
+        shape,
+        triples,
+        chunk * slots_per_chunk,
+        edit positions.chunk_up_to(chunk, slots_per_chunk),
+      )
+      true
+    } catch _ {
+      false
+    }
+  })
+
+  if are_inside.has(false) { positions_of<T, W>(shape, triples) } else { positions }
 }
 
 // Fills `positions` from the triples at `first` and after.

@@ -276,6 +276,148 @@ inline fn put<T: Owned + Copy, E>(
   if is_added { add_term(edit sum, value, add) } else { sum = value }
 }
 
+// Each core takes a range of slots, and goes through the batches that have any triple in it.
+fn Routes.refill_in_parallel<W: Word, T: Owned + Copy, E>(
+  self,
+  triples: [Triple<T>],
+  add: pure fn(T, T) -> T fails E,
+) -> List<T>? {
+  proved require triples.size == @model.slots.size
+  claim if result is some(values) { has_triples(@model, triples) and values.size == @slot_count }
+  claim if E is nothing and result is some(values) { are_sums(values, @model, triples, add) }
+
+  count = @range_count()
+  if count == 1 {
+    if not @accepts_in_parallel(triples) { return none }
+    return @fill(triples, add) catch _ { return none }
+  }
+
+  var values = placeholders_in_parallel(triples, @slot_count)
+  bounds = equal_parts(@slot_count, count)
+  are_filled = parallel.map_parts(edit values, bounds, (range, edit part) => {
+    invariant if E is nothing and has_triples(@model, triples) {
+      every slot in 0..bounds[range] {
+        identical(values[slot], slot_sum(@model, triples, slot, triples.size, add))
+      }
+    }
+
+    @refill_range(bounds[range], edit part, triples, add)
+  })
+
+  if are_filled.has(false) { return none }
+  prove every index, triple in triples { is_in_place(@model, triple, index) } by {
+    prove are_filled[part_of(bounds, @model.slots[index])]
+  }
+
+  values
+}
+
+fn Routes.accepts_in_parallel<W: Word, T>(self, triples: [Triple<T>]) -> Bool {
+  proved require triples.size == @model.slots.size
+  claim if result { has_triples(@model, triples) }
+
+  are_accepted = parallel.filled_by(@batches.size, batch => @accepts_batch(batch, triples))
+  prove every index, triple in triples {
+    if are_accepted[index / batch_size] { is_in_place(@model, triple, index) }
+  }
+
+  not are_accepted.has(false)
+}
+
+fn Routes.accepts_batch<W: Word, T>(self, batch: Int, triples: [Triple<T>]) -> Bool {
+  proved require triples.size == @model.slots.size, 0 <= batch < @batches.size
+  claim result == are_in_place(@model, triples, batch * batch_size, (batch + 1) * batch_size)
+
+  @check_batch(batch, triples) catch _ { return false }
+  true
+}
+
+// Fills the slots from `low` on. Returns false if one of their triples has moved, or `add` fails.
+fn Routes.refill_range<W: Word, T: Owned + Copy, E>(
+  self,
+  low: Size,
+  edit values: [T],
+  triples: [Triple<T>],
+  add: fn(T, T) -> T fails E,
+) -> Bool {
+  proved require triples.size == @model.slots.size, low + values.size <= @slot_count
+  claim if result {
+    are_in_place_for(@model, triples, triples.size, low, low + values.size)
+  }
+
+  claim if E is nothing and has_triples(@model, triples) {
+    every at, value in values {
+      identical(value, slot_sum(@model, triples, low + at, triples.size, add))
+    }
+  }
+
+  for batch, BatchRoutes { blocks, first_slot, last_slot, .. } in @batches {
+    invariant if E is nothing {
+      are_partial_sums(values, low, @model, triples, min(batch * batch_size, triples.size), add)
+    }
+
+    if last_slot < low or first_slot >= low + values.size {
+      spec end = min((batch + 1) * batch_size, triples.size)
+
+      proof if E is nothing {
+        others_add_nothing(values, low, @model, triples, batch * batch_size, end, add)
+      }
+
+      continue
+    }
+
+    for block in 0..blocks.size {
+      invariant are_in_place_for(
+        @model,
+        triples,
+        batch * batch_size + block * block_size,
+        low,
+        low + values.size,
+      )
+      invariant if E is nothing {
+        are_partial_sums(
+          values,
+          low,
+          @model,
+          triples,
+          min(batch * batch_size + block * block_size, triples.size),
+          add,
+        )
+      }
+
+      Leg { first, base, routes } = @leg(batch, block, triples.size)
+      for at, triple in triples[first..first + routes.size] {
+        invariant are_in_place_for(@model, triples, first + at, low, low + values.size)
+        invariant if E is nothing {
+          are_partial_sums(values, low, @model, triples, first + at, add)
+        }
+
+        triples.prefetch(first + at + triples_ahead)
+        route = routes[at].plus(base)
+        proof target_has_both(@model, first + at, route.target)
+        place = slot_of(route.target) - low
+        if 0 <= place < values.size {
+          if has_moved(triple, route) { return false }
+          put(edit values[place], triple.value, is_repeat(route.target), add) catch _ {
+            return false
+          }
+        }
+      }
+    }
+  }
+
+  true
+}
+
+// A batch is read once for each range that it reaches. So there are only as many ranges as keep
+// that extra reading small, and just one if a typical batch reaches most of the slots.
+fn Routes.range_count(self) -> PartCount {
+  total = @batches.sum(batch => i128(batch.last_slot) - batch.first_slot + 1)
+  reach = total / max(@batches.size, 1)
+  reaches = Int(@slot_count / max(reach, 1))
+  if reaches < 4 { 1 } else { 4 * (reaches / 32).clamp(1, max_parts / 4) }
+}
+
 spec fn Route.is_for(self, model: Slotting, index: Int) -> Bool {
   @row.unpack() == model.row_of(index)
     and @column.unpack() == model.column_of(index)

@@ -241,6 +241,79 @@ fn Stages.add_repeats<W: Word, T: Owned + Copy, E>(
   }
 }
 
+// Each batch prefetches the next, so a core should take several in a row.
+const batches_per_chunk = 16
+const cells_per_chunk = batches_per_chunk * batch_size
+
+fn Stages.refill_in_parallel<W: Word, T: Owned + Copy, E>(
+  self,
+  triples: [Triple<T>],
+  add: fn(T, T) -> T fails E,
+) -> List<T>? {
+  proved require triples.size == @model.slots.size
+  claim if result is some(values) {
+    has_triples(@model, triples) and values.size == @model.rows.size
+  }
+
+  claim if E is nothing and result is some(values) { are_sums(values, @model, triples, add) }
+
+  staged = try @stage_in_parallel(triples)
+  var values = parallel.filled_by(@sources.size, slot => fetch(staged, @sources, slot))
+  @add_repeats(edit values, triples, add) catch _ { return none }
+  values
+}
+
+// As `stage`, but returns none if a triple has moved.
+fn Stages.stage_in_parallel<W: Word, T: Owned + Copy>(self, triples: [Triple<T>]) -> List<T>? {
+  proved require triples.size == @model.slots.size
+  claim if result is some(staged) {
+    has_triples(@model, triples) and staged.size == triples.size and @has_staged(staged, 0, triples)
+  }
+
+  var staged = placeholders_in_parallel(triples, triples.size)
+  var are_staged = List.filled(triples.size.ceil_div(cells_per_chunk), false)
+  parallel.each_index(are_staged.size, chunk => {
+    invariant every index in 0..min(chunk * cells_per_chunk, triples.size) {
+      if are_staged[index / cells_per_chunk] {
+        is_in_place(@model, triples[index], index)
+          and identical(staged[index], triples[@positions.source_of(index)].value)
+      }
+    }
+
+    are_staged[chunk] =
+      @stage_chunk(chunk, triples, edit staged.chunk_up_to(chunk, cells_per_chunk))
+  })
+
+  if are_staged.has(false) { none } else { staged }
+}
+
+fn Stages.stage_chunk<W: Word, T: Owned + Copy>(
+  self,
+  chunk: Size,
+  triples: [Triple<T>],
+  edit staged: [T],
+) -> Bool {
+  spec first = chunk * cells_per_chunk
+  proved require triples.size == @model.slots.size,
+    staged.size == min(cells_per_chunk, triples.size - first)
+  claim if result {
+    are_in_place(@model, triples, first, first + staged.size)
+      and @has_staged(staged, first, triples)
+  }
+
+  for batch in 0..staged.size.ceil_div(batch_size) {
+    @stage_batch(
+      chunk * batches_per_chunk + batch,
+      triples,
+      edit staged.chunk_up_to(batch, batch_size),
+    ) catch _ {
+      return false
+    }
+  }
+
+  true
+}
+
 // The values are those of the cells from `first` on.
 spec fn Stages.has_staged<W: Word, T>(self, staged: [T], first: Int, triples: [Triple<T>]) -> Bool {
   0 <= first <= triples.size - staged.size
