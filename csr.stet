@@ -41,7 +41,6 @@ part parts/mapping
 part parts/pairing
 part parts/entrywise
 part parts/filtering
-part parts/parallel_products
 part proofs/assembly
 part proofs/transposition
 part proofs/collage

@@ -30,6 +30,28 @@ pub fn Matrix.multiply<T: Owned, U: Owned, V: Owned + Copy, E>(
   product
 }
 
+// As `multiply`, on all cores.
+pub fn Matrix.multiply_in_parallel<T: Owned, U: Owned, V: Owned + Copy, E>(
+  self,
+  right: Matrix<U>,
+  add: pure fn(V, V) -> V fails E,
+  times: pure fn(T, U) -> V fails E,
+) -> Matrix<V> fails FactorMismatch | E {
+  claim if E is nothing { succeeds == (@shape().columns == right.shape().rows) }
+  claim if E is nothing and succeeds { is_product(result, self, right, add, times) }
+  tested claim same as Matrix.multiply
+
+  layout = Layout.new(@pattern, right.pattern)
+  values = layout.add_up_in_parallel(self, right, add, times)
+  spec planned = layout
+  product = Matrix { pattern: Frozen.of(layout.into_pattern(right.pattern)), slot_values: values }
+  proof if E is nothing {
+    sums_make_the_product(planned, product, self, right, add, times)
+  }
+
+  product
+}
+
 // Returns the values of the rows top..end.
 fn Layout.add_up_rows<T: Owned, U: Owned, V: Owned + Copy, E>(
   self,
@@ -58,6 +80,65 @@ fn Layout.add_up_rows<T: Owned, U: Owned, V: Owned + Copy, E>(
   }
 
   values
+}
+
+fn Layout.add_up_in_parallel<T: Owned, U: Owned, V: Owned + Copy, E>(
+  self,
+  left: Matrix<T>,
+  right: Matrix<U>,
+  add: pure fn(V, V) -> V fails E,
+  times: pure fn(T, U) -> V fails E,
+) -> List<V> fails E {
+  proved require @has_factors(left, right)
+  claim if succeeds { result.size == @pattern.columns.size }
+  claim if E is nothing and succeeds { @has_sums(result, 0, left, right, add, times) }
+
+  bounds = @bounds_for(estimated_terms(left.pattern, right.pattern))
+  if bounds.size == 2 {
+    return @add_up_rows(left, right, 0, @pattern.shape.rows, add, times)
+  }
+
+  // Each part makes a list of its own, since one list would have to be full before they began.
+  parts = parallel.filled_by(bounds.size - 1, index => {
+    @try_rows(left, right, bounds[index], bounds[index + 1], add, times)
+  })
+
+  var values = List<V>()
+  values.reserve_exact(@pattern.columns.size)
+  for index, part in take parts {
+    invariant values.size == @pattern.offsets[bounds[index]]
+
+    // If a part failed, the ordinary code finds the failure to report.
+    values.append(part else return @add_up_rows(left, right, 0, @pattern.shape.rows, add, times))
+  }
+
+  values
+}
+
+fn Layout.try_rows<T: Owned, U: Owned, V: Owned + Copy, E>(
+  self,
+  left: Matrix<T>,
+  right: Matrix<U>,
+  top: Size,
+  end: Size,
+  add: fn(V, V) -> V fails E,
+  times: fn(T, U) -> V fails E,
+) -> List<V>? {
+  proved require @has_factors(left, right), top <= end <= @pattern.shape.rows
+  claim if result is some(values) { values.size == @pattern.offsets[end] - @pattern.offsets[top] }
+  claim if E is nothing and result is some(values) {
+    @has_sums(values, @pattern.offsets[top], left, right, add, times)
+  }
+
+  @add_up_rows(left, right, top, end, add, times) catch _ { return none }
+}
+
+// Each part has a table of its own, so it should have at least that much to do.
+fn Layout.bounds_for(self, terms: Int) -> List<Int> {
+  claim are_bounds(result, @pattern.shape.rows)
+
+  steps = max(terms, @pattern.columns.size)
+  balanced_bounds(@pattern.offsets, min(part_count(steps) - 1, steps / (@table_size() + 1)) + 1)
 }
 
 // This is Gustavson's method, which adds up one row of the result at a time. Its targets are as
