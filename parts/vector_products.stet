@@ -1,3 +1,8 @@
+// A product with a vector totals each row in one of three ways, which all give the same sum.
+// `total_row` reads the row's own columns. `total_viewed_row` reads them through a RowView, which
+// is quicker if most rows are shifts. `total_four_rows` does that for four rows side by side. It
+// mixes up the order of their arithmetic, so only the twin uses it.
+
 part of csr
 
 // Multiplies by a dense vector, which has an item for each column. Each row's sum starts at `zero`,
@@ -33,23 +38,63 @@ pub fn Matrix.multiply_vector_in_parallel<T: Owned, U, V: Owned + Copy, E>(
   tested claim same as Matrix.multiply_vector
 
   @pattern.check_vector_size(vector.size)
-
-  // Parts have to be joined, which pays if their rows can be added up in fours. But a loop that may
-  // fail joins its results anyway, and on one core, which is too slow if the rows are short.
-  is_by_row = if @pattern.is_worth_streaming() {
-    not @pattern.is_mostly_shifted()
-  } else {
-    E is nothing
-  }
-
-  if is_by_row {
-    return spread.filled_by(@shape().rows, @shape().rows + @entry_count(), row => {
+  match sharing_for(@pattern.row_kind(), can_fail: E is not nothing) {
+    :by_row => spread.filled_by(@shape().rows, @shape().rows + @entry_count(), row => {
       @total_row(row, vector, zero, add, times)
     })
+    // A part's failure may not be the first, so the ordinary call finds the one to report.
+    :in_parts =>
+      @try_total_parts(vector, zero, add, times) else @multiply_vector(vector, zero, add, times)
   }
+}
 
-  // Rows were mixed together, so a part's failure may not be the first.
-  @try_total_parts(vector, zero, add, times) else @multiply_vector(vector, zero, add, times)
+fn Pattern.check_vector_size(self, size: Size) fails FactorMismatch {
+  if @shape.columns != size {
+    fail FactorMismatch { left: @shape, right: Shape { rows: size, columns: 1 } }
+  }
+}
+
+// Following shifts and prefetching add work to each row. That's wasted if the rows are shorter than
+// this on average, or if the whole matrix has so few entries that it stays in the cache.
+const min_streamed_row = 3
+const min_streamed_entries = 1 << 13
+
+fn Pattern.is_worth_streaming(self) -> Bool {
+  @columns.size >= max(min_streamed_row * @shape.rows, min_streamed_entries)
+}
+
+type RowKind =
+  // They aren't worth streaming, as in a diagonal or any small matrix.
+  | few_entries
+  // Most are shifts of the row above, as in a band or a regular mesh.
+  | shifted
+  // At least half aren't, as in a table of ratings.
+  | scattered
+
+fn Pattern.row_kind(self) -> RowKind {
+  if not @is_worth_streaming() { return :few_entries }
+  if @is_mostly_shifted() { :shifted } else { :scattered }
+}
+
+simd fn Pattern.is_mostly_shifted(self) -> Bool {
+  @shifts.count(shift => shift != unrelated) > @shape.rows / 2
+}
+
+// How the twin shares the rows among cores.
+type Sharing =
+  // Each row is totaled alone, straight into the result.
+  | by_row
+  // Each core totals runs of rows into lists, which then have to be joined.
+  | in_parts
+
+table sharing_for(rows: RowKind, can_fail: Bool) -> Sharing {
+  // Totaling four rows at once more than pays for the joining.
+  :shifted     | _     => :in_parts
+  :scattered   | _     => :by_row
+  :few_entries | false => :by_row
+  // Stet joins the results of a loop that can fail on one core, which takes longer than such short
+  // rows do. Parts are joined on all cores.
+  :few_entries | true  => :in_parts
 }
 
 inline fn Matrix.total_row<T: Owned, U, V: Owned + Copy, E>(
@@ -82,6 +127,8 @@ inline fn Matrix.total_row<T: Owned, U, V: Owned + Copy, E>(
   sum
 }
 
+// Each run of shifted rows has an inner loop, which reads no offsets. One loop that called
+// `move_to` for every row would be plainer, but takes 15 to 30% longer on a band.
 inline fn Matrix.total_rows_by_shifts<T: Owned, U, V: Owned + Copy, E>(
   self,
   vector: [U],
@@ -98,7 +145,7 @@ inline fn Matrix.total_rows_by_shifts<T: Owned, U, V: Owned + Copy, E>(
   shifts = @pattern.shifts[..]
   var row = 0
   while row < @shape().rows {
-    var view = RowView { columns: @pattern.row_columns(row), items: vector }
+    var view = RowView.at(@pattern, row, vector)
     var start = @pattern.offsets[row]
     loop {
       invariant sums.size == row < @shape().rows
@@ -110,12 +157,12 @@ inline fn Matrix.total_rows_by_shifts<T: Owned, U, V: Owned + Copy, E>(
         view_makes_the_total(self, vector, row, view, zero, add, times)
       }
 
-      sums.push(@add_row_terms(start, view, zero, add, times))
+      sums.push(@total_viewed_row(start, view, zero, add, times))
       row += 1
       if row == @shape().rows or shifts[row] == unrelated { break }
       start += view.columns.size
       proof view_follows_shift(@pattern, vector, row, view)
-      view.items = view.items[shifts[row]..]
+      view.move_by(shifts[row])
     }
   }
 
@@ -171,14 +218,14 @@ simd fn Matrix.total_rows_in_fours<T: Owned, U, V: Owned + Copy, E>(
   while at < shifts.size {
     view.move_to(@pattern, top + at, vector)
     if shifts.slice(at + 1, at + 4) is some(below) and below.all(shift => shift != unrelated) {
-      sums.extend(@add_four_rows(top + at, edit view, vector, zero, add, times))
+      sums.extend(@total_four_rows(top + at, edit view, vector, zero, add, times))
       at += 4
     } else {
       proof if E is nothing {
         view_makes_the_total(self, vector, top + at, view, zero, add, times)
       }
 
-      sums.push(@add_row_terms(@pattern.offsets[top + at], view, zero, add, times))
+      sums.push(@total_viewed_row(@pattern.offsets[top + at], view, zero, add, times))
       at += 1
     }
   }
@@ -186,26 +233,23 @@ simd fn Matrix.total_rows_in_fours<T: Owned, U, V: Owned + Copy, E>(
   sums
 }
 
-// Following shifts and prefetching add work to each row. That's wasted if the rows are very short,
-// or the whole matrix is in the cache.
-fn Pattern.is_worth_streaming(self) -> Bool { @columns.size >= max(3 * @shape.rows, 1 << 13) }
-
-simd fn Pattern.is_mostly_shifted(self) -> Bool {
-  @shifts.count(shift => shift != unrelated) > @shape.rows / 2
-}
-
-fn Pattern.check_vector_size(self, size: Size) fails FactorMismatch {
-  if @shape.columns != size {
-    fail FactorMismatch { left: @shape, right: Shape { rows: size, columns: 1 } }
-  }
-}
-
 // A row's entry at each of `columns` is multiplied by that one of `items`. A row that's a shift of
 // the one above keeps that one's columns, which are in the cache, and moves along the vector
 // instead. So only its values come from memory.
 type RowView<U> { columns: [Size], items: [U] }
 
+// A new view isn't at any row yet.
 inline fn RowView.new(vector: [U]) -> RowView<U> { RowView { columns: [], items: vector } }
+
+inline fn RowView.at(pattern: Pattern, row: Int, vector: [U]) -> RowView<U> {
+  from pattern, vector
+  proved require 0 <= row < pattern.shape.rows
+
+  RowView { columns: pattern.row_columns(row), items: vector }
+}
+
+// Moves to the row below, which has this shift.
+inline fn RowView.move_by(edit self, shift: u8) { @items = @items[shift..] }
 
 // The view has to be new, or at the row above.
 inline fn RowView.move_to(edit self, pattern: Pattern, row: Int, vector: [U]) {
@@ -215,15 +259,14 @@ inline fn RowView.move_to(edit self, pattern: Pattern, row: Int, vector: [U]) {
   claim @is_at(pattern, row, vector)
 
   if @columns.is_empty() or pattern.shifts[row] == unrelated {
-    @columns = pattern.row_columns(row)
-    @items = vector
+    self = RowView.at(pattern, row, vector)
   } else {
-    @items = @items[pattern.shifts[row]..]
+    @move_by(pattern.shifts[row])
   }
 }
 
 // The row's values are in the slots from `start` on.
-inline fn Matrix.add_row_terms<T: Owned, U, V: Owned + Copy, E>(
+inline fn Matrix.total_viewed_row<T: Owned, U, V: Owned + Copy, E>(
   self,
   start: Int,
   view: RowView<U>,
@@ -251,7 +294,7 @@ inline fn Matrix.add_row_terms<T: Owned, U, V: Owned + Copy, E>(
 }
 
 // The view is at the row `top`, and is left at the last of the four.
-inline fn Matrix.add_four_rows<T: Owned, U, V: Owned + Copy, E>(
+inline fn Matrix.total_four_rows<T: Owned, U, V: Owned + Copy, E>(
   self,
   top: Size,
   edit view: RowView<U>,
