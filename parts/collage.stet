@@ -169,87 +169,6 @@ inline fn add_start(edit ends: [Size], start: Size) {
 
 fn Cut.size(self) -> Size { @offsets[@offsets.size - 1] }
 
-// Fills `run` for the slots from `first` on. `convert` gets a source's index, and one of its items.
-// `is_safe` is only for the proofs, and says which items it can take without a panic.
-inline fn Cut.paste<T: Owned>(
-  self,
-  first: Size,
-  edit run: [T],
-  sources: [[T]],
-  convert: fn(Int, T) -> T,
-  is_safe: fn(Int, T) -> Bool,
-) {
-  proved require first + run.size <= @size(), @picks_from(sources)
-  proved require every slot in 0..@size() { @pick(slot).meets(is_safe, sources) }
-  claim every at, item in run { is_pasted(item, @pick(first + at), sources, convert) }
-
-  var done = 0, index = @starts.partition_point(start => start <= first) - 1
-  while done < run.size {
-    end = min(@starts[index + 1] - first, run.size)
-    proof part_has_picks(self, index)
-    @parts[index].paste(
-      first + done - @starts[index],
-      edit run[done..end],
-      sources,
-      convert,
-      is_safe,
-    )
-    (done, index) = (end, index + 1)
-  }
-}
-
-inline fn Part.paste<T: Owned>(
-  self,
-  first: Size,
-  edit run: [T],
-  sources: [[T]],
-  convert: fn(Int, T) -> T,
-  is_safe: fn(Int, T) -> Bool,
-) {
-  proved require first + run.size <= @size, every pick in @picks { pick.meets(is_safe, sources) }
-  claim every at, item in run { is_pasted(item, @picks[first + at], sources, convert) }
-
-  var done = 0, index = @spans.partition_point(span => span.at <= first) - 1
-  while done < run.size {
-    invariant done == run.size
-      or (0 <= index < @spans.size
-        and @spans[index].at <= first + done < start_of_span(@spans, index + 1, @size))
-
-    span = @spans[index]
-    start = span.start + (first + done - span.at)
-    count = min(span.end - start, run.size - done)
-    prove @picks[first + done + count - 1].is_in(sources)
-    prove every slot in start..start + count {
-      is_safe(span.source, sources[span.source][slot])
-    } by {
-      prove @picks[first + done + slot - start].meets(is_safe, sources)
-    }
-
-    convert_each(
-      sources[span.source][start..start + count],
-      span.source,
-      edit run[done..done + count],
-      convert,
-      is_safe,
-    )
-    (done, index) = (done + count, index + 1)
-  }
-}
-
-inline fn convert_each<T: Owned>(
-  from: [T],
-  source: Int,
-  edit to: [T],
-  convert: fn(Int, T) -> T,
-  is_safe: fn(Int, T) -> Bool,
-) {
-  require from.size == to.size
-  proved require every item in from { is_safe(source, item) }
-  claim every at, item in to { identical(item, convert(source, from[at])) }
-
-  for at, item in from { to[at] = convert(source, item) }
-}
-
 type Collage { frame: Frame, cut: Cut }
   claim @cut.hints.size == @frame.shape.rows and @cut.fits(@frame)
 
@@ -278,6 +197,8 @@ fn Collage.write_rows(self, top: Size, end: Size, edit columns: [Size]) {
   claim is_written(columns, @cut.new_columns(@frame), @cut.offsets[top], @cut.offsets[end])
 
   wanted: ProofOnly<List<Size>> = proof_only(@cut.new_columns(@frame))
+
+  // Going through the frame for each span's columns would slow down short spans.
   sources = List.filled_by(@frame.sources.size, index => @frame.sources[index].columns[..])
   (offsets, hints) = (@cut.offsets[..], @cut.hints[..])
   var row = top
@@ -294,31 +215,68 @@ fn Collage.write_rows(self, top: Size, end: Size, edit columns: [Size]) {
   }
 }
 
+// Fills `run` with the columns of the slots from `first` on.
 inline fn Collage.paste_columns(self, first: Size, edit run: [Size], sources: [[Size]]) {
-  proved require first + run.size <= @cut.size(), sources.size == @frame.sources.size
-  proved require every index, columns in sources {
-    identical(columns, @frame.sources[index].columns)
-  }
-
+  proved require first + run.size <= @cut.size(), @frame.has_columns(sources)
   claim every at, column in run { column == @cut.new_columns(@frame)[first + at] }
 
-  match @frame.placement {
-    :moved(distances) => @cut.paste(
-      first,
-      edit run,
+  starts = @cut.starts[..]
+  var done = 0, index = starts.partition_point(start => start <= first) - 1
+  while done < run.size {
+    end = min(starts[index + 1] - first, run.size)
+    proof part_has_picks(@cut, index)
+    @cut.parts[index].paste_columns(
+      @frame,
+      first + done - starts[index],
+      edit run[done..end],
       sources,
-      (source, column) => column + distances[source],
-      (source, column) => distances.get(source) is some(distance)
-        and -column <= distance <= (1 << 56) - column,
     )
-    :looked_up(places) => @cut.paste(
-      first,
-      edit run,
-      sources,
-      (_, column) => places[column] - 1,
-      (_, column) => places.get(column) is some(place) and 1 <= place <= 1 << 56,
-    )
+    (done, index) = (end, index + 1)
   }
+}
+
+inline fn Part.paste_columns(self, frame: Frame, first: Size, edit run: [Size], sources: [[Size]]) {
+  proved require first + run.size <= @size, frame.has_columns(sources)
+  proved require every pick in @picks { frame.is_inside(pick) }
+  claim every at, column in run { column == frame.column_of(@picks[first + at]) }
+
+  var done = 0, index = @spans.partition_point(span => span.at <= first) - 1
+  while done < run.size {
+    invariant done == run.size
+      or (0 <= index < @spans.size
+        and @spans[index].at <= first + done < start_of_span(@spans, index + 1, @size))
+
+    span = @spans[index]
+    start = span.start + (first + done - span.at)
+    count = min(span.end - start, run.size - done)
+    prove every slot in start..start + count {
+      frame.is_inside(Pick { source: span.source, slot })
+    } by {
+      prove frame.is_inside(@picks[first + done + slot - start])
+    }
+
+    // The last slot is in its source, so all of them are.
+    prove frame.is_inside(@picks[first + done + count - 1])
+    columns = sources[span.source][start..start + count]
+    match frame.placement {
+      :moved(distances) =>
+        move_columns(columns, distances[span.source], edit run[done..done + count])
+      :looked_up(places) => look_up_columns(columns, places, edit run[done..done + count])
+    }
+
+    (done, index) = (done + count, index + 1)
+  }
+}
+
+inline fn look_up_columns(from: [Size], places: [Int], edit to: [Size]) {
+  require from.size == to.size
+  proved require every column in from {
+    column < places.size and 0 <= places[column] - 1 <= 1 << 56
+  }
+
+  claim every at, column in to { column == places[from[at]] - 1 }
+
+  for at, column in from { to[at] = places[column] - 1 }
 }
 
 // `values` has each source's. They're copied on this thread, while the other cores write the

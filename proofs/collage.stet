@@ -24,20 +24,12 @@ spec fn Pick.is_in<T>(self, sources: [[T]]) -> Bool {
   0 <= @source < sources.size and 0 <= @slot < sources[@source].size
 }
 
-spec fn Pick.meets<T>(self, condition: fn(Int, T) -> Bool, sources: [[T]]) -> Bool {
-  @is_in(sources) and condition(@source, sources[@source][@slot])
-}
-
 spec fn picked<T>(pick: Pick?, sources: [[T]]) -> T? {
   if pick is some(found) and found.is_in(sources) {
     sources[found.source][found.slot]
   } else {
     none
   }
-}
-
-spec fn is_pasted<T>(item: T, pick: Pick, sources: [[T]], convert: fn(Int, T) -> T) -> Bool {
-  pick.is_in(sources) and identical(item, convert(pick.source, sources[pick.source][pick.slot]))
 }
 
 spec fn start_of_span(spans: [Span], index: Int, size: Int) -> Int {
@@ -64,6 +56,8 @@ spec fn Frame.column_of(self, pick: Pick) -> Int {
     :looked_up(places) => (places.get(column) else 0) - 1
   }
 }
+
+spec fn Frame.is_inside(self, pick: Pick) -> Bool { 0 <= @column_of(pick) < @shape.columns }
 
 // The picks' columns strictly increase, and lie inside the shape.
 spec fn Frame.is_row(self, picks: [Pick]) -> Bool {
@@ -96,6 +90,11 @@ spec fn Frame.pick_at(self, picks: [Pick], column: Int) -> Pick? {
 spec fn Frame.has_values<T>(self, values: [[T]]) -> Bool {
   values.size == @sources.size
     and every index in 0..values.size { values[index].size == @sources[index].columns.size }
+}
+
+spec fn Frame.has_columns(self, columns: [[Size]]) -> Bool {
+  columns.size == @sources.size
+    and every index in 0..columns.size { identical(columns[index], @sources[index].columns) }
 }
 
 spec fn are_parts(parts: [Part], starts: [Int]) -> Bool {
