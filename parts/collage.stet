@@ -42,20 +42,22 @@ type Placement =
   // Each column is looked up, in a table that counts from 1.
   | looked_up(List<Int>)
 
-// Says which slots make up each row of a collage.
-trait Cutter {
-  // Adds a row's spans. Returns its shift if that's known already, or else `unrelated`. `room` is a
-  // number for it to remember things by, which starts at -1 in each part.
-  cut_row(self, frame: Frame, row: Size, edit part: Part, edit room: Int) -> u8
-    proved require row < frame.shape.rows, @is_for(frame), room == -1 or @is_room(frame, row, room)
+// Says which slots make up each row of a collage. Each part has its own copy of the cutter, and
+// gives it the rows in order, so it can remember something about the row above.
+trait Cutter: Copy {
+  // Adds a row's spans. Returns its shift if that's known already, or else `unrelated`.
+  cut_row(edit self, frame: Frame, row: Size, edit part: Part) -> u8
+    proved require row < frame.shape.rows, @is_ready_for(frame, row)
+    claim @is_ready_for(frame, row + 1)
+    claim every other: Int {
+      identical(@picks(frame, other), (old self).picks(frame, other))
+    }
     claim identical(part.picks, old part.picks + @picks(frame, row))
     claim frame.is_row(@picks(frame, row))
     claim result == unrelated
       or (row > 0 and frame.are_moved(@picks(frame, row - 1), @picks(frame, row), result))
-    claim room == -1 or @is_room(frame, row + 1, room)
 
-  spec is_for(self, frame: Frame) -> Bool
-  spec is_room(self, frame: Frame, row: Int, room: Int) -> Bool
+  spec is_ready_for(self, frame: Frame, row: Int) -> Bool
   spec picks(self, frame: Frame, row: Int) -> [Pick]
 }
 
@@ -66,7 +68,8 @@ type Cut { offsets: List<Size>, starts: List<Int>, parts: List<Part>, hints: Lis
 
 // Cuts each part on a core of its own.
 fn Cut.new<C: Cutter>(cutter: C, frame: Frame, bounds: [Int]) -> Cut {
-  proved require cutter.is_for(frame), are_bounds(bounds, frame.shape.rows)
+  proved require are_bounds(bounds, frame.shape.rows),
+    every top in bounds { cutter.is_ready_for(frame, top) }
   claim result.hints.size == frame.shape.rows and result.fits(frame)
   claim every row in 0..frame.shape.rows {
     identical(result.row_picks(row), cutter.picks(frame, row))
@@ -99,15 +102,20 @@ fn Cut.new<C: Cutter>(cutter: C, frame: Frame, bounds: [Int]) -> Cut {
 
 // Cuts the rows from `top` on, and notes where each ends in the part. Returns it, and their hints.
 fn cut_part<C: Cutter>(cutter: C, frame: Frame, top: Size, edit ends: [Size]) -> (Part, List<u8>) {
-  proved require cutter.is_for(frame), top + ends.size <= frame.shape.rows
+  proved require cutter.is_ready_for(frame, top), top + ends.size <= frame.shape.rows
   claim identical(result.0.picks, picks_between(cutter, frame, top, top + ends.size))
   claim every at, end in ends { end == picks_between(cutter, frame, top, top + at + 1).size }
   claim result.1.size == ends.size
     and every at, hint in result.1 { is_cut_well(cutter, frame, top + at, hint) }
 
-  var part = Part {}, room = -1, hints = List.filled(ends.size, unrelated)
+  var part = Part {}, own_cutter = copy cutter, hints = List.filled(ends.size, unrelated)
   for at in 0..ends.size {
-    hints[at] = cutter.cut_row(frame, top + at, edit part, edit room)
+    invariant own_cutter.is_ready_for(frame, top + at)
+    invariant every row: Int {
+      identical(own_cutter.picks(frame, row), cutter.picks(frame, row))
+    }
+
+    hints[at] = own_cutter.cut_row(frame, top + at, edit part)
     ends[at] = part.size
   }
 
@@ -217,7 +225,7 @@ fn Collage.write_rows(self, top: Size, end: Size, edit columns: [Size]) {
 
 // Fills `run` with the columns of the slots from `first` on.
 inline fn Collage.paste_columns(self, first: Size, edit run: [Size], sources: [[Size]]) {
-  proved require first + run.size <= @cut.size(), @frame.has_columns(sources)
+  proved require first + run.size <= @cut.size(), @frame.has_source_columns(sources)
   claim every at, column in run { column == @cut.new_columns(@frame)[first + at] }
 
   starts = @cut.starts[..]
@@ -236,7 +244,7 @@ inline fn Collage.paste_columns(self, first: Size, edit run: [Size], sources: [[
 }
 
 inline fn Part.paste_columns(self, frame: Frame, first: Size, edit run: [Size], sources: [[Size]]) {
-  proved require first + run.size <= @size, frame.has_columns(sources)
+  proved require first + run.size <= @size, frame.has_source_columns(sources)
   proved require every pick in @picks { frame.is_inside(pick) }
   claim every at, column in run { column == frame.column_of(@picks[first + at]) }
 

@@ -107,59 +107,66 @@ fn places_of(columns: [Int], width: Size) -> (List<Int>, List<u8>) {
   (places, rooms)
 }
 
-data ColumnCutter { columns: [Int], rooms: [u8] }
+data ColumnCutter {
+  columns: [Int],
+  rooms: [u8],
+
+  // The least room of any column in the row above. That row could move so far and still keep all of
+  // its entries.
+  room_above: Int = no_room,
+}
+
+// The room of a row that has lost an entry, or isn't in this part. No shift is this small.
+const no_room = -1
 
 ColumnCutter is Cutter {
-  // `room` is how far the row above could move and still keep all of its entries.
-  inline fn cut_row(self, frame: Frame, row: Size, edit part: Part, edit room: Int) -> u8 {
+  inline fn cut_row(edit self, frame: Frame, row: Size, edit part: Part) -> u8 {
     source = frame.sources[0]
     proof kept_slots_are_a_row(frame, @columns, row, source.offsets[row + 1])
     shift = source.shifts[row]
-    if shift > room {
-      room = @cut_gaps(frame, row, edit part)
+    if shift > @room_above {
+      @room_above = @cut_gaps(frame, row, edit part)
       return unrelated
     }
 
-    proof shifted_row_is_kept(frame, @columns, row, room)
-    room -= shift
+    proof shifted_row_is_kept(frame, @columns, row, @room_above)
+    @room_above -= shift
     part.add_row(0, source, row)
     shift
   }
 
-  spec fn is_for(self, frame: Frame) -> Bool {
-    frame.chooses(@columns) and are_rooms(@rooms, frame.places(), @columns)
-  }
-
-  spec fn is_room(self, frame: Frame, row: Int, room: Int) -> Bool {
-    frame.row_has_room(@columns, row - 1, room)
+  spec fn is_ready_for(self, frame: Frame, row: Int) -> Bool {
+    @is_for(frame)
+      and (@room_above == no_room or frame.row_has_room(@columns, row - 1, @room_above))
   }
 
   spec fn picks(self, frame: Frame, row: Int) -> [Pick] { frame.kept_in_row(row) }
 }
 
-// Adds the spans between a row's gaps. Returns its room, which is -1 if it has any gap.
+// Adds the spans between a row's gaps. Returns its room, which is `no_room` if it has any gap.
 inline fn ColumnCutter.cut_gaps(self, frame: Frame, row: Size, edit part: Part) -> Int {
   proved require @is_for(frame), row < frame.shape.rows
   claim identical(part.picks, old part.picks + frame.kept_in_row(row))
-  claim result == -1 or frame.row_has_room(@columns, row, result)
+  claim result == no_room or frame.row_has_room(@columns, row, result)
 
   :looked_up(places) = frame.placement else never
   source = frame.sources[0]
   first = source.offsets[row]
+  proof rising_items_spread(@columns)
   var start = first, room = Int(unrelated) - 1
   for at, column in source.row_columns(row) {
-    invariant first <= start <= first + at and -1 <= room < unrelated
+    invariant first <= start <= first + at and no_room <= room < unrelated
     invariant identical(
       part.picks + picks_in(0, start, first + at),
       old part.picks + frame.kept(first, first + at),
     )
-    invariant room == -1
+    invariant room == no_room
       or every slot in first..first + at { has_room(places, @columns, source.columns[slot], room) }
 
     room = min(room, @rooms[column])
     if places[column] == 0 {
       part.add(0, start, first + at)
-      (start, room) = (first + at + 1, -1)
+      (start, room) = (first + at + 1, no_room)
     }
   }
 

@@ -82,18 +82,26 @@ fn block_collage(source: Frozen<Pattern>, top: Int, left: Int, block: Shape) -> 
   Collage { frame, cut }
 }
 
-data BlockCutter { top: Size, left: Size }
+data BlockCutter {
+  top: Size,
+  left: Size,
+
+  // How far the row above could move without an entry crossing an edge of the block.
+  clearance: Int = no_clearance,
+}
+
+// No shift is this small, so a part's first row never counts as one.
+const no_clearance = -1
 
 BlockCutter is Cutter {
-  // `room` is how far the row above could move without an entry crossing an edge of the block.
-  inline fn cut_row(self, frame: Frame, index: Size, edit part: Part, edit room: Int) -> u8 {
+  inline fn cut_row(edit self, frame: Frame, index: Size, edit part: Part) -> u8 {
     source = frame.sources[0]
     (row, right) = (@top + index, @left + frame.shape.columns)
     (start, end) = (source.first_slot_from(row, @left), source.first_slot_from(row, right))
     prove start == source.slot_from(row, @left) and end == source.slot_from(row, right)
     part.add(0, start, end)
 
-    shift = if source.shifts[row] <= room { source.shifts[row] } else { unrelated }
+    shift = if source.shifts[row] <= @clearance { source.shifts[row] } else { unrelated }
     proof if shift != unrelated {
       edge_stays(source, row, @left)
       edge_stays(source, row, right)
@@ -108,19 +116,22 @@ BlockCutter is Cutter {
       )
     }
 
-    room = min(source.room_before(row, start, @left), source.room_before(row, end, right))
+    @clearance =
+      min(source.clearance_before(row, start, @left), source.clearance_before(row, end, right))
     shift
   }
 
-  spec fn is_for(self, frame: Frame) -> Bool {
-    frame.moves(0, -@left) and has_block(frame.sources[0].shape, @top, @left, frame.shape)
-  }
-
-  spec fn is_room(self, frame: Frame, index: Int, room: Int) -> Bool {
-    index > 0
-      and frame.sources.size > 0
-      and frame.sources[0].has_room(@top + index - 1, @left, room)
-      and frame.sources[0].has_room(@top + index - 1, @left + frame.shape.columns, room)
+  spec fn is_ready_for(self, frame: Frame, index: Int) -> Bool {
+    frame.moves(0, -@left)
+      and has_block(frame.sources[0].shape, @top, @left, frame.shape)
+      and (@clearance == no_clearance
+        or (index > 0
+          and frame.sources[0].has_clearance(@top + index - 1, @left, @clearance)
+          and frame.sources[0].has_clearance(
+            @top + index - 1,
+            @left + frame.shape.columns,
+            @clearance,
+          )))
   }
 
   spec fn picks(self, frame: Frame, index: Int) -> [Pick] {
@@ -134,9 +145,9 @@ BlockCutter is Cutter {
 }
 
 // How far a row's entries to the left of `slot` could move, and still be to the left of `edge`.
-inline fn Pattern.room_before(self, row: Int, slot: Int, edge: Int) -> Int {
+inline fn Pattern.clearance_before(self, row: Int, slot: Int, edge: Int) -> Int {
   proved require 0 <= row < @shape.rows, edge >= 0, slot == @slot_from(row, edge)
-  claim @has_room(row, edge, result)
+  claim @has_clearance(row, edge, result)
 
   if slot == @offsets[row] { Int.max_value() } else { edge - 1 - @columns[slot - 1] }
 }
@@ -196,7 +207,7 @@ fn rows_collage(source: Frozen<Pattern>, rows: [Int]) -> Collage fails ExtractEr
 data RowCutter { rows: [Int] }
 
 RowCutter is Cutter {
-  inline fn cut_row(self, frame: Frame, index: Size, edit part: Part, edit _room: Int) -> u8 {
+  inline fn cut_row(edit self, frame: Frame, index: Size, edit part: Part) -> u8 {
     source = frame.sources[0]
     row = @rows[index]
     proof whole_row_is_cut(frame, 0, row)
@@ -204,13 +215,11 @@ RowCutter is Cutter {
     if index > 0 and @rows[index - 1] == row - 1 { source.shifts[row] } else { unrelated }
   }
 
-  spec fn is_for(self, frame: Frame) -> Bool {
+  spec fn is_ready_for(self, frame: Frame, _row: Int) -> Bool {
     frame.holds(0)
       and @rows.size == frame.shape.rows
       and every row in @rows { 0 <= row < frame.sources[0].shape.rows }
   }
-
-  spec fn is_room(self, _frame: Frame, _row: Int, _room: Int) -> Bool { true }
 
   spec fn picks(self, frame: Frame, index: Int) -> [Pick] {
     frame.whole_row(0, @rows.get(index) else -1)

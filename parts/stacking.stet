@@ -78,7 +78,7 @@ fn vertical_collage(blocks: [Frozen<Pattern>]) -> Collage fails StackError {
 data VerticalCutter { tops: [Int] }
 
 VerticalCutter is Cutter {
-  inline fn cut_row(self, frame: Frame, row: Size, edit part: Part, edit _room: Int) -> u8 {
+  inline fn cut_row(edit self, frame: Frame, row: Size, edit part: Part) -> u8 {
     index = @tops.partition_point(top => top <= row) - 1
     prove index == part_of(@tops, row) and (row == @tops[index] or index == part_of(@tops, row - 1))
     proof whole_row_is_cut(frame, index, row - @tops[index])
@@ -86,15 +86,13 @@ VerticalCutter is Cutter {
     frame.sources[index].shifts[row - @tops[index]]
   }
 
-  spec fn is_for(self, frame: Frame) -> Bool {
+  spec fn is_ready_for(self, frame: Frame, _row: Int) -> Bool {
     are_bounds(@tops, frame.shape.rows)
       and @tops.size == frame.sources.size + 1
       and every index, block in frame.sources {
         frame.holds(index) and @tops[index + 1] == @tops[index] + block.shape.rows
       }
   }
-
-  spec fn is_room(self, _frame: Frame, _row: Int, _room: Int) -> Bool { true }
 
   spec fn picks(self, frame: Frame, row: Int) -> [Pick] {
     index = part_of(@tops, row)
@@ -157,7 +155,7 @@ fn horizontal_collage(blocks: [Frozen<Pattern>]) -> Collage fails StackError {
 data HorizontalCutter {}
 
 HorizontalCutter is Cutter {
-  inline fn cut_row(self, frame: Frame, row: Size, edit part: Part, edit _room: Int) -> u8 {
+  inline fn cut_row(edit self, frame: Frame, row: Size, edit part: Part) -> u8 {
     blocks = frame.sources[..]
     for index, block in blocks {
       invariant identical(part.picks, old part.picks + frame.joined_rows(row, index))
@@ -175,9 +173,9 @@ HorizontalCutter is Cutter {
     shift
   }
 
-  spec fn is_for(self, frame: Frame) -> Bool { frame.sources.size > 0 and frame.is_side_by_side() }
-
-  spec fn is_room(self, _frame: Frame, _row: Int, _room: Int) -> Bool { true }
+  spec fn is_ready_for(self, frame: Frame, _row: Int) -> Bool {
+    frame.sources.size > 0 and frame.is_side_by_side()
+  }
 
   spec fn picks(self, frame: Frame, row: Int) -> [Pick] {
     frame.joined_rows(row, frame.sources.size)

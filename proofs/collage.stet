@@ -92,7 +92,7 @@ spec fn Frame.has_values<T>(self, values: [[T]]) -> Bool {
     and every index in 0..values.size { values[index].size == @sources[index].columns.size }
 }
 
-spec fn Frame.has_columns(self, columns: [[Size]]) -> Bool {
+spec fn Frame.has_source_columns(self, columns: [[Size]]) -> Bool {
   columns.size == @sources.size
     and every index in 0..columns.size { identical(columns[index], @sources[index].columns) }
 }

@@ -52,6 +52,10 @@ spec fn Frame.chooses(self, columns: [Int]) -> Bool {
     and are_places(@places(), columns, 0)
 }
 
+spec fn ColumnCutter.is_for(self, frame: Frame) -> Bool {
+  frame.chooses(@columns) and are_rooms(@rooms, frame.places(), @columns)
+}
+
 spec fn Frame.row_has_room(self, columns: [Int], row: Int, room: Int) -> Bool {
   source = @sources.first() else return false
   0 <= row < source.shape.rows

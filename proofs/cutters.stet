@@ -108,14 +108,14 @@ spec fn Pattern.slot_from(self, row: Int, column: Int) -> Int {
 }
 
 // The row's entries to the left of `edge` would still be there if they moved this far.
-spec fn Pattern.has_room(self, row: Int, edge: Int, room: Int) -> Bool {
+spec fn Pattern.has_clearance(self, row: Int, edge: Int, clearance: Int) -> Bool {
   0 <= row < @shape.rows
-    and every slot in @offsets[row]..@slot_from(row, edge) { @columns[slot] + room < edge }
+    and every slot in @offsets[row]..@slot_from(row, edge) { @columns[slot] + clearance < edge }
 }
 
 proof fn edge_stays(pattern: Pattern, row: Int, edge: Int) {
   require 0 < row < pattern.shape.rows, pattern.shifts[row] != unrelated
-  require pattern.has_room(row - 1, edge, pattern.shifts[row])
+  require pattern.has_clearance(row - 1, edge, pattern.shifts[row])
 
   spec size = pattern.offsets[row] - pattern.offsets[row - 1]
   claim pattern.slot_from(row, edge) == pattern.slot_from(row - 1, edge) + size
