@@ -84,8 +84,11 @@ fn columns_collage(source: Frozen<Pattern>, columns: [Int]) -> Collage {
   Collage { frame, cut }
 }
 
+// A row keeps its entries if its shift is within their room, so `unrelated` must never be.
+const max_room: u8 = unrelated - 1
+
 // Returns each column's place among those chosen, counting from 1, and its room. That's how many of
-// the columns just after it are chosen too, as far as a byte can say.
+// the columns just after it are chosen too, up to `max_room`.
 fn places_of(columns: [Int], width: Size) -> (List<Int>, List<u8>) {
   proved require is_rising(columns), every column in columns { 0 <= column < width }
   claim result.0.size == width
@@ -96,7 +99,7 @@ fn places_of(columns: [Int], width: Size) -> (List<Int>, List<u8>) {
   var places = List.filled(width, 0), rooms = List<u8>.filled(width, 0)
   for index, column in reverse columns {
     rooms[column] = if columns.get(index + 1) == column + 1 {
-      min(rooms[column + 1], 253) + 1
+      min(rooms[column + 1], max_room - 1) + 1
     } else {
       0
     }
@@ -153,7 +156,7 @@ inline fn ColumnCutter.cut_gaps(self, frame: Frame, row: Size, edit part: Part) 
   source = frame.sources[0]
   first = source.offsets[row]
   proof rising_items_spread(@columns)
-  var start = first, room = Int(unrelated) - 1
+  var start = first, room = Int(max_room)
   for at, column in source.row_columns(row) {
     invariant first <= start <= first + at and no_room <= room < unrelated
     invariant identical(

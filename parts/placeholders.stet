@@ -5,15 +5,22 @@
 part of csr
 
 // Fewer would slow down matrices of numbers, since more of the triples would be read twice.
+//
+// README.md's worst case for memory follows from this. If all of a table's size is in the
+// stand-ins, the placeholders take four times that, and the real values take the fifth.
 const slots_per_placeholder = 4
 
-// Returns the triples that a list's placeholders come from, in order. They aren't the first, since
-// large values often come together at the start, as in a table that's given column by column.
+// The stand-ins start at the list's size divided by this. Large values often come together at the
+// start, as in a table that's given column by column, which would otherwise be the worst case.
+// Starting elsewhere changes which tables are the worst, but not how bad they are.
+const skip_divisor = 4
+
+// Returns the triples that a list's placeholders come from, in order.
 inline fn stand_ins<T>(triples: [Triple<T>], size: Size) -> [Triple<T>] {
   require size <= triples.size
   claim result.size == size.ceil_div(slots_per_placeholder)
 
-  triples[size / slots_per_placeholder..][..size.ceil_div(slots_per_placeholder)]
+  triples[size / skip_divisor..][..size.ceil_div(slots_per_placeholder)]
 }
 
 fn placeholders<T: Owned + Copy>(triples: [Triple<T>], size: Size) -> List<T> {

@@ -291,7 +291,7 @@ inline fn Factors.add_all_scattered<T, U, V: Owned, E>(
       terms.has_partial_totals(sums, @lefts, @rights, index, 0, add, times)
     }
 
-    @prefetch_after(index)
+    @prefetch_rows(index)
     @add_scattered(index, edit sums, places, terms, add, times)
   }
 }
@@ -442,11 +442,14 @@ fn record(
 }
 
 // If the right rows that will be read next are scattered, each one misses the cache for its offset
-// and then for its entries, so those are fetched in two stages.
-inline fn Factors.prefetch_after(self, index: Size) {
-  if index + 12 >= @inners.size { return }
-  @offsets.prefetch(@inners[index + 12])
-  start = @offsets[@inners[index + 6]]
+// and then for its entries. So the offset is asked for this many rows early, and the entries half
+// as many, by when the offset has arrived.
+const rows_ahead = 12
+
+inline fn Factors.prefetch_rows(self, index: Size) {
+  if index + rows_ahead >= @inners.size { return }
+  @offsets.prefetch(@inners[index + rows_ahead])
+  start = @offsets[@inners[index + rows_ahead / 2]]
   @columns.prefetch(start)
   @rights.prefetch(start)
 }

@@ -409,13 +409,23 @@ fn Routes.refill_range<W: Word, T: Owned + Copy, E>(
   true
 }
 
-// A batch is read once for each range that it reaches. So there are only as many ranges as keep
-// that extra reading small, and just one if a typical batch reaches most of the slots.
+// Ranges come in groups of this many, so that two or four cores get equal shares.
+const ranges_per_group = 4
+
+// If a range is this many times as wide as a batch's reach, only one batch in this many is in two.
+const reaches_per_range = 8
+
+// A batch is read once for each range that it reaches. So there are only as many groups as keep
+// that extra reading small. If a batch reaches further than even one group's ranges are wide, the
+// slots aren't divided at all.
 fn Routes.range_count(self) -> PartCount {
   total = @batches.sum(batch => i128(batch.last_slot) - batch.first_slot + 1)
   reach = total / max(@batches.size, 1)
   reaches = Int(@slot_count / max(reach, 1))
-  if reaches < 4 { 1 } else { 4 * (reaches / 32).clamp(1, max_parts / 4) }
+  if reaches < ranges_per_group { return 1 }
+
+  groups = reaches / (reaches_per_range * ranges_per_group)
+  ranges_per_group * groups.clamp(1, max_parts / ranges_per_group)
 }
 
 spec fn Route.is_for(self, model: Slotting, index: Int) -> Bool {

@@ -55,10 +55,14 @@ spec fn Shuffle.gives<T: Owned>(self, matrix: Matrix<T>, values: [T]) -> Bool {
     and every slot, value in matrix.slot_values { identical(value, values[@sources[slot]]) }
 }
 
+// The sources are out of order, so each value would miss the cache. It's asked for this many slots
+// early, which gives it time to arrive.
+const sources_ahead = 48
+
 inline fn fetch<T: Copy, W: Word>(values: [T], sources: [W], slot: Int) -> T {
   proved require 0 <= slot < sources.size, 0 <= sources[slot].unpack() < values.size
   claim identical(result, values[sources[slot].unpack()])
 
-  if sources.get(slot + 48) is some(later) { values.prefetch(later.unpack()) }
+  if sources.get(slot + sources_ahead) is some(later) { values.prefetch(later.unpack()) }
   values[sources[slot].unpack()]
 }

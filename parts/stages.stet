@@ -204,6 +204,10 @@ inline fn Stages.stage_batch<W: Word, T: Owned + Copy>(
   if moved < given.size { fail :moved(first + moved) }
 }
 
+// A repeat misses the cache for both its slot and its triple, so those are asked for this many
+// repeats early.
+const repeats_ahead = 16
+
 fn Stages.add_repeats<W: Word, T: Owned + Copy, E>(
   self,
   edit values: [T],
@@ -224,7 +228,7 @@ fn Stages.add_repeats<W: Word, T: Owned + Copy, E>(
       }
     }
 
-    if @repeats.get(at + 16) is some(later) {
+    if @repeats.get(at + repeats_ahead) is some(later) {
       values.prefetch(later.slot.unpack())
       triples.prefetch(later.index.unpack())
     }

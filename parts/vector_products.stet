@@ -280,7 +280,7 @@ inline fn Matrix.total_viewed_row<T: Owned, U, V: Owned + Copy, E>(
   }
 
   values = @slot_values[start..start + view.columns.size]
-  prefetch_after(@slot_values, start, values.size)
+  prefetch_values(@slot_values, start, values.size)
   var sum = copy zero
   for at, column in view.columns {
     invariant if E is nothing {
@@ -318,7 +318,7 @@ inline fn Matrix.total_four_rows<T: Owned, U, V: Owned + Copy, E>(
 
   size = view.columns.size
   values = @slot_values[start..start + 4 * size]
-  prefetch_after(@slot_values, start, values.size)
+  prefetch_values(@slot_values, start, values.size)
   (values_a, values_b) = (values[..size], values[size..][..size])
   (values_c, values_d) = (values[2 * size..][..size], values[3 * size..][..size])
 
@@ -354,10 +354,19 @@ inline fn Matrix.total_four_rows<T: Owned, U, V: Owned + Copy, E>(
   [a, b, c, d]
 }
 
-// The processor doesn't look far enough ahead by itself, even for items that are read in order. It
-// does catch up in a long run, so only the start of one is fetched.
-inline fn prefetch_after<T>(items: [T], start: Int, count: Int) {
-  for offset in 0..min(count, 256) by 8 { items.prefetch(start + offset + 1024) }
+// The processor doesn't look far enough ahead by itself, even for values that are read in order.
+const values_ahead = 1024
+
+// It does catch up in a long run, so only this many at the start of one are asked for.
+const max_prefetched_values = 256
+
+// A prefetch brings in a whole cache line, which holds this many 8-byte numbers.
+const values_per_line = 8
+
+inline fn prefetch_values<T>(values: [T], start: Int, count: Int) {
+  for offset in 0..min(count, max_prefetched_values) by values_per_line {
+    values.prefetch(start + offset + values_ahead)
+  }
 }
 
 // The sums are those of the rows from `first` on.
