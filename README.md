@@ -1,7 +1,18 @@
 # csr
-Sparse matrices in compressed sparse row form, for Stet programs. You give it (row, column, value) triples in any order, and it sorts them into flat lists of columns and values, with an offset for where each row starts. It transposes, stacks, extracts, renumbers and multiplies them, and adds, masks, maps and filters them entry by entry. The values can be of any type that can be copied, since you supply the addition and the multiplication.
+This Stet package is for tables that are huge and mostly empty, such as a mesh's stiffness matrix or a table of ratings. You give it (row, column, value) triples in any order. It sorts them into compressed sparse rows, which are flat lists of columns and values, with an offset for where each row starts.
 
-Add it to your project with `stet add PATH/TO/THIS/FOLDER sparse/csr`.
+It can then transpose, stack, cut, renumber and multiply those matrices, and add, mask, map and filter them entry by entry. The values can be of any type that can be copied, since you supply the addition and the multiplication. When only the values change between rounds, a plan refills a matrix without sorting again.
+
+## Assembling a matrix
+Make a program, and add the package to it.
+
+```sh
+stet new app tool empty
+cd app
+stet add PATH/TO/THIS/FOLDER sparse/csr
+```
+
+Put this in src/main.stet, and run it with `stet run`. Each line that prints has its output in a comment.
 
 ```stet
 import sparse/csr { Matrix, Plan, Shape, Triple }
@@ -66,12 +77,10 @@ fn main() {
 }
 ```
 
-- **Your function is called once for each position that needs it,** by row and then by column. If it fails, the call stops there.
-- **Time is in proportion to the rows and entries that you give.**
-- **A map shares its positions with the matrix that it came from,** and takes memory for little but its values. So does a sum or an entrywise product of two matrices with the same positions, such as two that one plan filled.
+Your function is called once for each position that needs it, by row and then by column. If it fails, the call stops there.
 
 ## Renumbering columns
-Two tables can only be added or stacked if they number their columns alike. `renumber_columns` takes a new number for each of a matrix's columns, and the number of columns that the result is to have.
+Two tables can only be added or stacked if they number their columns alike. `renumber_columns` takes a new number for each of a matrix's columns, and the number of columns that the result is to have. The new numbers can be in any order.
 
 ```stet
 import sparse/csr { Matrix, Shape, Triple }
@@ -91,7 +100,6 @@ fn main() {
 }
 ```
 
-- **The new numbers can be in any order,** and the result's width costs no time or memory.
 - **Two columns can get the same number, unless some row has an entry in both.** That's refused as a `collision`, since a position holds one value, and renumbering has no addition to combine two. To add them up, change the triples and assemble them again.
 - **A list of the wrong length is refused,** as `wrong_length`. So is a new number outside the result, as `number_outside`, even if its column has no entries.
 
@@ -121,37 +129,55 @@ Rows and columns count from 0. No call changes a matrix.
 
 - **No value counts as zero.** Values that cancel still leave an entry, and a product has a term only where both factors have an entry. So `min` and `+` find shortest paths, and `or` and `and` find what's reachable.
 - **Your arithmetic may fail,** as on an overflow, and the call passes that failure on. It needn't be commutative or associative.
-- **Every row costs 9 bytes, even an empty one, and columns cost nothing.** A matrix can be 2^56 columns wide. But one with more rows than memory can hold, such as that one's transpose, ends the program, so check a row count that comes from outside.
-- **A product's time follows its left factor and its terms.** So a few rows times a huge matrix is quick, however tall or wide that matrix is.
-- **Your addition may collect its terms.** In a program from `stet build` or a release, each sum is handed to it without a copy, so `(a, b) => a + b` on lists takes time for just the terms. But on texts, Stet's `a + b` always builds a new one, which is slow for a long sum. Append instead, with `fn join(take a: Text, b: Text) -> Text { a += b; a }`.
-- **Values can be large, and of uneven sizes.** Besides your triples, `assemble` and `refill` usually take up to about twice the size of the whole table while they work, at any width. At worst they take five times its size, if the large values are bunched in one quarter of the triples. The calls that only move values copy them just into the result.
-- **A product with a vector keeps `zero` only for the empty rows,** and for the rows that it's working on. Those are at most four for each core.
 
 ## Using all cores
 The calls above sort and work out the columns on all cores. But they keep your values and your arithmetic on your own thread, so the values can be tied to it, and the arithmetic can have effects.
 
-If you need neither, as with numbers, add `_in_parallel` to a call's name, as in `plan.refill_in_parallel(triples, plus)`. There's such a twin of `assemble`, `Plan.new`, `refill`, `transposed`, both stacks, `submatrix`, both selections, `renumber_columns`, all three products, `add`, `map` and `filter`. It takes the same arguments, and gives the same answer or failure, to the last bit, on any number of cores. Its arithmetic has to be pure, and may be called more than once for a value, or before the call is refused. So if your arithmetic panics, as `+` does on an overflow, a twin may panic where the ordinary call would have been refused first, or would have stopped at an earlier failure of yours.
+If you need neither, as with numbers, add `_in_parallel` to a call's name, as in `plan.refill_in_parallel(triples, plus)`. There's such a twin of `assemble`, `Plan.new`, `refill`, `transposed`, both stacks, `submatrix`, both selections, `renumber_columns`, all three products, `add`, `map` and `filter`. It takes the same arguments, and gives the same answer or failure, to the last bit, on any number of cores.
 
-A twin that calls your arithmetic may hold its result's values twice for a moment. The twins that stack, cut and select may copy the values on your own thread, as the ordinary calls do, unless they come in runs of several thousand.
+A twin's arithmetic has to be pure, and may be called more than once for a value, or before the call is refused. So if your arithmetic panics, as `+` does on an overflow, a twin may panic where the ordinary call would have been refused first, or would have stopped at an earlier failure of yours.
 
-## Speed
-bench/load.stet has two jobs on F64 values. The solver's assembles the 21 million triples of a mesh, and then refills, selects and multiplies for 20 rounds. The analyst's assembles 10 million scattered triples, refills them 5 times, transposes and multiplies. Run it with `stet build bench/load.stet -o tmp/load && tmp/load solver`.
+## What calls cost
+### Time
+- **A sum, an entrywise product, a map or a filter takes time in proportion to the rows and entries that you give.**
+- **A product's time follows its left factor and its terms.** So a few rows times a huge matrix is quick, however tall or wide that matrix is.
+- **The width that you renumber into costs no time or memory.** But each row is sorted on one core, so a single shuffled row of 30 million entries takes about 3 s.
+- **Your addition may collect its terms.** In a program from `stet build` or a release, each sum is handed to it without a copy, so `(a, b) => a + b` on lists takes time for just the terms. But on texts, Stet's `a + b` always builds a new one, so a long sum takes quadratic time. Append instead, with `fn join(take a: Text, b: Text) -> Text { a += b; a }`.
+- **The twins that stack, cut and select may be no quicker than the ordinary calls.** They may copy the values on your own thread too, unless those come in runs of several thousand.
 
-These are the times in the package's calls, as medians of five runs on a busy machine with four cores. The memory includes the caller's triples.
+### Memory
+- **Every row costs 9 bytes, even an empty one, and columns cost nothing.** A matrix can be 2^56 columns wide. But one with more rows than memory can hold, such as that one's transpose, ends the program, so check a row count that comes from outside.
+- **Values can be large, and of uneven sizes.** Besides your triples, `assemble` and `refill` usually take up to about twice the size of the whole table while they work, at any width. At worst they take five times its size, if the large values are bunched in one quarter of the triples. The calls that only move values copy them just into the result.
+- **A map shares its positions with the matrix that it came from,** and takes memory for little but its values. So does a sum or an entrywise product of two matrices with the same positions, such as two that one plan filled.
+- **Other sums and entrywise products take 16 more bytes for each entry of the result while they work.** So do filters and renumbering.
+- **A product with a vector keeps `zero` only for the empty rows,** and for the rows that it's working on. Those are at most four for each core.
+- **A twin that calls your arithmetic may hold its result's values twice for a moment.**
 
-| | Solver | Analyst |
+### Measurements
+These are medians for F64 values, on a shared machine with four cores, where runs often differ by 10% or more.
+
+bench/load.stet has two jobs. The solver's assembles the 21 million triples of a mesh, and then refills, selects and multiplies for 20 rounds. The analyst's assembles 10 million scattered triples, refills them 5 times, transposes and multiplies. Build it with `stet build bench/load.stet -o tmp/load`. Then run `tmp/load solver` for the ordinary calls, or `tmp/load solver 1 parallel` for the twins. The times are those spent in the package's calls, and the peak memory includes the caller's triples.
+
+| Job | Ordinary calls | Twins |
 |-|-|-|
-| Before tuning | 20.6 s, 1,577 MB | 2.8 s, 962 MB |
-| The ordinary calls | 10.6 s, 1,264 MB | 1.3 s, 776 MB |
-| The `_in_parallel` calls | 6.1 s, 1,265 MB | 0.7 s, 775 MB |
+| Solver | 6.8 s, 1,330 MB | 3.4 s, 1,330 MB |
+| Analyst | 1.3 s, 800 MB | 0.7 s, 800 MB |
 
-Those times are from an earlier version. Today's are within a few percent of them, except that the solver's `_in_parallel` calls are 10 to 20% slower, which is the price of not filling their lists with copies of one value.
+The next table is for single calls on a square mesh, whose 16 million triples make a million rows and 9 million entries.
 
-The tuning is for large matrices. On a dozen triples, each call takes under a microsecond, but up to some tens of thousands of triples, a call can take up to four times as long as it did before.
+| Work | Ordinary calls | Twins |
+|-|-|-|
+| Assembling it | 235 ms | 175 ms |
+| Refilling it | 90 ms | 25 ms |
+| Multiplying it by a vector | 9 ms | 4 ms |
+| Multiplying it by itself | 190 ms | 130 ms |
+| Transposing it | 75 ms | 60 ms |
+| Renumbering its columns in reverse | 95 ms | 75 ms |
+| K + cM, where one plan filled both | 50 ms | 35 ms |
+| Adding a diagonal to it | 80 ms | 60 ms |
+| Filtering out half of its entries at random | 100 ms | 80 ms |
 
-On a mesh of 9 million entries, K + cM takes about 30 ms if one plan filled both, or 15 ms by the twins. Assembling it from their triples takes 350 ms, and a refill 90. Adding a diagonal to that mesh, or filtering it, takes 60 to 70 ms, or 40 to 50 by the twins. Those two merge rows, which takes 16 more bytes for each entry of the result while the call works.
-
-Renumbering that mesh's columns takes 110 to 160 ms, or 80 to 110 by the twin, and 16 more bytes for each entry while it works. Each row is sorted on one core, so a single shuffled row of 30 million entries takes about 5 s.
+The package is tuned for large matrices, and that adds some work to a small one. On a matrix of 20 entries, a call takes up to about a microsecond.
 
 ## What's proved
 These hold for the ordinary calls and for their `_in_parallel` twins, at any size, within the limits under "Where the proofs stop".
@@ -176,15 +202,17 @@ These hold for the ordinary calls and for their `_in_parallel` twins, at any siz
 - They don't rule out an endless loop, running out of memory, or a panic in your arithmetic or in Stet's own library.
 
 ### What's checked as it runs
-Either of these panics if it fails.
-- That a result has at most 2^56 entries, which is far more than any memory holds.
-- That each row falls in one of the sort's buckets. Only a bug in the package could break that.
+A call panics if either of these checks fails.
+- A result must have at most 2^56 entries, which is far more than any memory holds.
+- Each row must fall in one of the sort's buckets. Only a bug in the package could break that.
 
 ## What's only tested
-- That each call ends.
-- Other types of value. The tests compare each ordinary call with a dense table of texts, whose arithmetic records the order of its operands.
-- The bits of float results. test/floats.sh compares every call and its twin with a plain version, on 1, 2, 3 and 8 cores. It uses sums that depend on their order, signed zeros, infinities and NaNs. Stet gives every NaN the same bits.
-- Functions of yours that have effects, and how often and in what order they're called. test/compare.sh compares every call with a plain version on up to 200,000 triples, and assembly on 900,000. Nothing tests a billion triples or more.
-- That a failure of your function is passed on, whether it's the first call, a middle one or the last, and that an ordinary call stops there. Also that a refused `refill`, sum or entrywise product never calls your arithmetic.
-- Which failure is reported, with its details and message, and that a twin reports the same one.
-- Speed and memory, on matrices of a million rows and on ones that are 2^56 columns wide. tests/costs.tests measures how often large values are copied, that positions are shared, that a renumbering's width takes no memory, and what a small product or a call that reads one row costs. test/costs.sh times additions that collect their terms and products with a tall factor, and checks the peak memory for large values and for a large `zero`.
+- Only the tests show that each call ends.
+- For other types of value, the tests compare each ordinary call with a dense table of texts, whose arithmetic records the order of its operands.
+- test/floats.sh compares the bits of every call's float results, and its twin's, with a plain version's, on 1, 2, 3 and 8 cores. It uses sums that depend on their order, signed zeros, infinities and NaNs. Stet gives every NaN the same bits.
+- test/compare.sh checks functions of yours that have effects, and how often and in what order they're called. It compares every call with a plain version on up to 200,000 triples, and assembly on 900,000. Nothing tests a billion triples or more.
+- The tests check that a failure of your function is passed on, whether it's the first call, a middle one or the last, and that an ordinary call stops there. They also check that a refused `refill`, sum or entrywise product never calls your arithmetic.
+- They check which failure is reported, with its details and message, and that a twin reports the same one.
+- Speed and memory are tested on matrices of a million rows, and on ones that are 2^56 columns wide. tests/costs.tests measures how often large values are copied, that positions are shared, that a renumbering's width takes no memory, and what a small product or a call that reads one row costs. test/costs.sh times additions that collect their terms and products with a tall factor, and checks the peak memory for large values and for a large `zero`.
+
+To check all of this yourself, run `stet prove --thorough`, which can take over half an hour, and then `stet test --thorough --scripts`.
