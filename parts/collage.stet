@@ -110,6 +110,7 @@ fn cut_part<C: Cutter>(cutter: C, frame: Frame, top: Size, edit ends: [Size]) ->
 
   var part = Part {}, own_cutter = copy cutter, hints = List.filled(ends.size, unrelated)
   for at in 0..ends.size {
+    // What a cutter remembers never changes which slots it picks.
     invariant own_cutter.is_ready_for(frame, top + at)
     invariant every row: Int {
       identical(own_cutter.picks(frame, row), cutter.picks(frame, row))
